@@ -1,0 +1,47 @@
+// Places on the site. Distances along the ground are whole meters, measured east and south from the
+// site's northwest corner. Heights are whole decimeters, so that a gentle slope has no steps in it.
+
+pub const site_width = 1600
+pub const site_depth = 1000
+pub const decimeters_per_meter = 10
+
+pub type East = Int where 0 <= it <= site_width, "Enter 0 to 1600 meters."
+pub type South = Int where 0 <= it <= site_depth, "Enter 0 to 1000 meters."
+
+pub data Point { x: East, y: South }
+
+// The point of the site that's closest to these coordinates.
+pub fn Point.nearest(x: Int, y: Int) -> Point {
+  Point { x: x.clamp(0, site_width), y: y.clamp(0, site_depth) }
+}
+
+pub fn Point.moved(self, east: Int, south: Int) -> Point { Point.nearest(@x + east, @y + south) }
+
+pub fn Point.squared_distance(self, other: Point) -> Int {
+  (@x - other.x) * (@x - other.x) + (@y - other.y) * (@y - other.y)
+}
+
+// The distance in meters, rounded up so that no trip is taken for shorter than it is.
+pub fn Point.distance(self, other: Point) -> Int {
+  claim 0 <= result <= site_width + site_depth
+  claim result * result >= @squared_distance(other)
+
+  squared = @squared_distance(other)
+  root = squared.isqrt()
+  if root * root == squared { root } else { root + 1 }
+}
+
+// Altitudes are measured from the same zero as the ground's heights.
+pub type Altitude = Int where 0 <= it <= 10_000
+
+// A place in the air, or on the ground.
+pub data Position { point: Point, altitude: Altitude }
+
+test "a distance is exact where it can be, and is otherwise rounded up" {
+  corner = Point { x: 10, y: 20 }
+  expect corner.distance(Point { x: 40, y: 60 }) == 50
+  expect corner.distance(Point { x: 11, y: 21 }) == 2
+  expect corner.distance(corner) == 0
+}
+
+expect Point { x: 1590, y: 5 }.moved(20, -20) == Point { x: 1600, y: 0 }

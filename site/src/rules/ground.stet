@@ -1,0 +1,127 @@
+// The shape of the land. Its height is kept at a grid of spots, and is blended between them.
+import ./geometry { Point, Position, site_depth, site_width }
+
+pub const spot_spacing = 10
+pub const columns = site_width / spot_spacing + 1
+pub const rows = site_depth / spot_spacing + 1
+pub const spot_count = columns * rows
+pub const max_height = 3000
+
+pub type Height = Int where 0 <= it <= max_height
+
+// Spots are numbered row by row, from the northwest corner.
+pub type Spot = Int where 0 <= it < spot_count
+
+pub fn point_of(spot: Spot) -> Point {
+  Point { x: spot % columns * spot_spacing, y: spot / columns * spot_spacing }
+}
+
+pub fn spot_nearest(point: Point) -> Spot {
+  half = spot_spacing / 2
+  (point.y + half) / spot_spacing * columns + (point.x + half) / spot_spacing
+}
+
+pub type Ground {
+  // Plans and their undo steps share the heights until one of them is changed.
+  pub readonly heights: Frozen<List<Height>>,
+  // The greatest difference in height between two spots that are side by side.
+  steepest_step: Height,
+} where heights.size == spot_count
+
+pub fn Ground.new(take heights: List<Height>) -> Ground {
+  require heights.size == spot_count
+
+  var steepest_step: Height = 0
+  for spot, height in heights {
+    if spot % columns > 0 {
+      steepest_step = max(steepest_step, (height - heights[spot - 1]).abs())
+    }
+
+    if spot >= columns {
+      steepest_step = max(steepest_step, (height - heights[spot - columns]).abs())
+    }
+  }
+
+  Ground { heights: Frozen.of(heights), steepest_step }
+}
+
+pub fn Ground.shaped(height_at: fn(Point) -> Height) -> Ground {
+  Ground(List.filled_by(spot_count, spot => height_at(point_of(spot))))
+}
+
+pub fn Ground.flat(height: Height) -> Ground { Ground.shaped(_ => height) }
+
+pub Ground is StandIn {
+  fn stand_in(self) -> List<Height> { @heights.value }
+
+  fn from_stand_in(take heights: List<Height>) -> Ground? {
+    if heights.size == spot_count { Ground(heights) } else { none }
+  }
+}
+
+pub fn Ground.height_at(self, point: Point) -> Height {
+  column = min(point.x / spot_spacing, columns - 2)
+  row = min(point.y / spot_spacing, rows - 2)
+  (east, south) = (point.x - column * spot_spacing, point.y - row * spot_spacing)
+  corner = row * columns + column
+  north_edge = blend(@heights[corner], @heights[corner + 1], east)
+  south_edge = blend(@heights[corner + columns], @heights[corner + columns + 1], east)
+  blend(north_edge, south_edge, south) / (spot_spacing * spot_spacing)
+}
+
+// The value so many meters from one spot toward the next, multiplied by the spots' spacing.
+fn blend(from: Int, to: Int, meters: Int) -> Int { from * (spot_spacing - meters) + to * meters }
+
+pub fn Ground.position_at(self, point: Point) -> Position {
+  Position { point, altitude: @height_at(point) }
+}
+
+pub fn Ground.position_of(self, spot: Spot) -> Position {
+  Position { point: point_of(spot), altitude: @heights[spot] }
+}
+
+// The height of the highest spot around a straight line. No ground under the line is higher.
+pub fn Ground.highest_between(self, from: Point, to: Point) -> Height {
+  steps = max(from.distance(to).ceil_div(spot_spacing), 1)
+  var highest: Height = 0
+  for step in 0..steps {
+    (near, far) = (part_way(from, to, step, steps), part_way(from, to, step + 1, steps))
+    highest = max(highest, @highest_in_box(near, far))
+  }
+
+  highest
+}
+
+// The height of the highest spot in the smallest box of spots that holds both points.
+fn Ground.highest_in_box(self, a: Point, b: Point) -> Height {
+  var highest: Height = 0
+  for row in min(a.y, b.y) / spot_spacing..=max(a.y, b.y).ceil_div(spot_spacing) {
+    for column in min(a.x, b.x) / spot_spacing..=max(a.x, b.x).ceil_div(spot_spacing) {
+      highest = max(highest, @heights[row * columns + column])
+    }
+  }
+
+  highest
+}
+
+fn part_way(from: Point, to: Point, step: Int, steps: Int) -> Point {
+  from.moved((to.x - from.x) * step / steps, (to.y - from.y) * step / steps)
+}
+
+// Whether the land gets in the way of a camera's view of a place on the ground. The line of sight
+// is tried at least once for each spot that it passes.
+pub fn Ground.hides(self, target: Position, camera: Position) -> Bool {
+  rise = camera.altitude - target.altitude
+  run = (camera.point.x - target.point.x).abs() + (camera.point.y - target.point.y).abs()
+
+  // Nearly every line of sight is steeper than the steepest slope, and so can't meet the ground.
+  if rise * spot_spacing > @steepest_step * run { return false }
+
+  steps = run.ceil_div(spot_spacing)
+  for step in 1..=steps {
+    below = part_way(target.point, camera.point, step, steps)
+    if @height_at(below) > target.altitude + rise * step / steps { return true }
+  }
+
+  false
+}

@@ -1,0 +1,48 @@
+// Flat land with a wall 60 m high along the spots that are 500 m east.
+fn walled() -> Ground {
+  Ground.shaped(point => if point.x == 500 { 600 } else { 0 })
+}
+
+fn above(x: Int, y: Int, altitude: Int) -> Position { Position { point: Point { x, y }, altitude } }
+
+test "a spot is found again from its point, and has its own height there" (spot: Spot) {
+  ground = Ground.shaped(point => (point.x * 7 + point.y * 13) % max_height)
+  expect spot_nearest(point_of(spot)) == spot
+  expect ground.position_at(point_of(spot)) == ground.position_of(spot)
+}
+
+test "heights are blended between spots" {
+  slope = Ground.shaped(point => point.x + point.y / 2)
+  expect slope.height_at(Point { x: 123, y: 456 }) == 123 + 228
+  expect slope.height_at(Point { x: 1600, y: 1000 }) == 2100
+  expect walled().height_at(Point { x: 497, y: 31 }) == 420
+}
+
+test "no ground under a line is higher than the highest that's found" (from: Point, to: Point) {
+  spikes = Ground.shaped(point => if (point.x * 3 + point.y * 7) % 970 == 0 { 900 } else { 0 })
+  highest = spikes.highest_between(from, to)
+  for step in 0..=2000 {
+    expect spikes.height_at(part_way(from, to, step, 2000)) <= highest
+  }
+}
+
+test "high ground that a line doesn't come near is left out" {
+  expect walled().highest_between(Point { x: 0, y: 0 }, Point { x: 490, y: 900 }) == 0
+  expect walled().highest_between(Point { x: 0, y: 0 }, Point { x: 900, y: 900 }) == 600
+}
+
+test "a wall hides the ground behind it, until the camera is high enough to see over" {
+  behind = above(520, 100, 0)
+  expect walled().hides(behind, above(480, 100, 1100))
+  expect not walled().hides(behind, above(480, 100, 1300))
+  expect not walled().hides(behind, above(560, 100, 100))
+}
+
+test "a camera that's inside a hill sees nothing" {
+  expect walled().hides(above(520, 100, 0), above(500, 100, 500))
+}
+
+test "saved heights are read back only if there's one for each spot" {
+  expect Ground.from_stand_in(walled().stand_in()) == walled()
+  expect Ground.from_stand_in([1, 2, 3]) is none
+}
