@@ -1,0 +1,80 @@
+// A camera that points straight down, and what its photographs take in.
+import ./geometry { Position, decimeters_per_meter }
+import ./ground { Ground }
+
+pub type Millimeters = Decimal(2)
+pub type Measurement = Millimeters where 1 <= it <= 100, "Enter 1 to 100 mm."
+pub type Pixels = Int where 500 <= it <= 20_000, "Enter 500 to 20000 pixels."
+pub type Interval = Int where 1 <= it <= 30, "Enter 1 to 30 seconds."
+
+// The sensor's width lies across the direction of flight, and its height lies along it.
+pub data Camera {
+  sensor_width: Measurement,
+  sensor_height: Measurement,
+  focal_length: Measurement,
+  image_width: Pixels,
+  seconds_per_photo: Interval,
+}
+
+pub table Heading | label: Str {
+  east_west       | "East–west"
+  north_south     | "North–south"
+}
+
+pub data Photo { position: Position, heading: Heading }
+
+// The sides of the sensor that lie from west to east and from north to south.
+pub fn Camera.sides(self, heading: Heading) -> (Measurement, Measurement) {
+  match heading {
+    :east_west => (@sensor_height, @sensor_width)
+    :north_south => (@sensor_width, @sensor_height)
+  }
+}
+
+// How far a photograph reaches from its center, in whole meters, toward the two edges that are
+// `side` apart on the sensor, on ground that's `drop` decimeters below the camera.
+pub fn Camera.reach(self, side: Measurement, drop: Size) -> Int {
+  require drop <= 10_000
+  claim 0 <= result <= 50_000
+
+  drop * side.units / (2 * decimeters_per_meter * @focal_length.units)
+}
+
+// Whether a place falls inside a photograph's frame. The higher the place, the smaller the frame.
+pub fn Camera.frames(self, photo: Photo, target: Position) -> Bool {
+  drop = photo.position.altitude - target.altitude
+  (east_side, south_side) = @sides(photo.heading)
+  east = (target.point.x - photo.position.point.x).abs()
+  south = (target.point.y - photo.position.point.y).abs()
+
+  // By similar triangles, a place lands on the sensor at its offset × focal length ÷ drop from the
+  // middle. Multiplying out keeps the comparison exact.
+  scale = 2 * decimeters_per_meter * @focal_length.units
+  drop > 0 and east * scale <= east_side.units * drop and south * scale <= south_side.units * drop
+}
+
+// Whether a place appears in a photograph: it's in the frame, and no hill is in the way.
+pub fn Camera.shows(self, photo: Photo, target: Position, ground: Ground) -> Bool {
+  @frames(photo, target) and not ground.hides(target, photo.position)
+}
+
+// The width of ground that one pixel takes in, in centimeters, from `drop` decimeters above it.
+pub fn Camera.centimeters_per_pixel(self, drop: Int) -> F64 {
+  F64(drop * 10 * @sensor_width.units) / F64(@focal_length.units * @image_width)
+}
+
+// Raising the ground never brings a place into a frame, so a hill can only shrink a footprint.
+pub proof fn hills_shrink_footprints(camera: Camera, photo: Photo, low: Position, high: Position) {
+  require low.point == high.point and low.altitude <= high.altitude
+  claim if camera.frames(photo, high) { camera.frames(photo, low) }
+}
+
+// A frame holds exactly the lower places that are within its reach each way.
+pub proof fn frames_what_it_reaches(camera: Camera, photo: Photo, target: Position) {
+  spec drop = photo.position.altitude - target.altitude
+  spec sides = camera.sides(photo.heading)
+  claim camera.frames(photo, target)
+    == (drop > 0
+      and (target.point.x - photo.position.point.x).abs() <= camera.reach(sides.0, drop)
+      and (target.point.y - photo.position.point.y).abs() <= camera.reach(sides.1, drop))
+}
