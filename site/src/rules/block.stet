@@ -1,0 +1,107 @@
+// A flight block, and the passes that mow it.
+//
+// As in most drones' apps, a block is flown level, at a height above the launch point, and its
+// photographs are spaced as though all the ground were as low as that point. Hills break that.
+import ./camera { Camera, Heading, Measurement, Photo }
+import ./geometry { Altitude, Point, Position, decimeters_per_meter }
+import ./ground { Height }
+import ./rectangle { Rectangle }
+
+pub const max_blocks = 12
+pub const max_overlap = 95
+
+pub type BlockId = Int where 0 <= it < max_blocks
+pub type FlyingHeight = Int where 20 <= it <= 500, "Enter 20 to 500 meters."
+pub type Overlap = Int where 0 <= it <= max_overlap, "Enter 0 to 95 percent."
+
+pub data Block {
+  key id: BlockId,
+  outline: Rectangle,
+  heading: Heading = :east_west,
+  height: FlyingHeight = 120,
+  forward_overlap: Overlap = 70,
+  side_overlap: Overlap = 60,
+}
+
+pub fn letter(id: BlockId) -> Text { "{Char(u8('A' + id))}" }
+
+// One straight run across a block. Its photographs are in the order that they're taken.
+pub data Pass { block: BlockId, number: Int, photos: List<Photo> } where photos.size >= 2
+
+pub fn Pass.start(self) -> Position { @photos[0].position }
+pub fn Pass.end(self) -> Position { @photos[@photos.size - 1].position }
+pub fn Pass.name(self) -> Text { "{letter(@block)}{@number}" }
+
+pub fn Block.altitude(self, launch_height: Height) -> Altitude {
+  launch_height + @height * decimeters_per_meter
+}
+
+// The most meters between two photographs at which they still overlap as much as was asked, on
+// ground that's level with the launch point.
+fn widest_gap(camera: Camera, side: Measurement, height: FlyingHeight, overlap: Overlap) -> Int {
+  claim result >= 0
+  claim result * camera.focal_length.units * 100 <= height * side.units * (100 - overlap)
+
+  height * side.units * (100 - overlap) / (camera.focal_length.units * 100)
+}
+
+// Evenly spread places from one edge of a block to the other, none more than `gap` from the next.
+fn stations(from: Int, to: Int, gap: Int) -> List<Int> {
+  require 0 <= from < to <= 10_000 and gap >= 1
+  claim result.size >= 2 and result[0] == from and result[result.size - 1] == to
+  claim every i in 1..result.size { 0 <= result[i] - result[i - 1] <= gap }
+
+  steps = (to - from).ceil_div(gap)
+  List.filled_by(steps + 1, step => from + (to - from) * step / steps)
+}
+
+// Where a block's photographs are taken: at each of `along` on each of the lines at `across`.
+pub data Grid { along: List<Int>, across: List<Int> } where along.size >= 2 and across.size >= 2
+
+pub fn Grid.photo_count(self) -> Int { @along.size * @across.size }
+
+// It's none if the photographs would have to be less than a meter apart.
+pub fn Block.grid(self, camera: Camera) -> Grid? {
+  forward_gap = widest_gap(camera, camera.sensor_height, @height, @forward_overlap)
+  side_gap = widest_gap(camera, camera.sensor_width, @height, @side_overlap)
+  if forward_gap == 0 or side_gap == 0 { return none }
+  Rectangle { west, north, east, south } = @outline
+  match @heading {
+    :east_west => Grid {
+      along: stations(west, east, forward_gap),
+      across: stations(north, south, side_gap),
+    }
+    :north_south => Grid {
+      along: stations(north, south, forward_gap),
+      across: stations(west, east, side_gap),
+    }
+  }
+}
+
+// The passes begin at the northwest corner, and each runs the opposite way to the one before.
+pub fn Block.passes(self, grid: Grid, launch_height: Height) -> List<Pass> {
+  altitude = @altitude(launch_height)
+  List.filled_by(grid.across.size, line => {
+    var photos = grid.along.map(along => @photo_at(along, grid.across[line], altitude))
+    if line % 2 == 1 { photos.reverse() }
+    Pass { block: @id, number: line + 1, photos }
+  })
+}
+
+fn Block.photo_at(self, along: Int, across: Int, altitude: Altitude) -> Photo {
+  point = match @heading {
+    :east_west => Point { x: along, y: across }
+    :north_south => Point { x: across, y: along }
+  }
+
+  Photo { position: Position { point, altitude }, heading: @heading }
+}
+
+// The share of one photograph that the next one repeats, in percent, on ground that's `drop`
+// decimeters below them. It's negative where they leave a strip between them unseen.
+pub fn overlap_at(camera: Camera, side: Measurement, stations: [Int], drop: Int) -> Int {
+  require stations.size >= 2 and drop > 0
+
+  gap = (stations[stations.size - 1] - stations[0]).ceil_div(stations.size - 1)
+  100 - (100 * gap * decimeters_per_meter * camera.focal_length.units).ceil_div(side.units * drop)
+}

@@ -1,0 +1,67 @@
+// The outline of a flight block, and the ways to drag one. It always stays on the site.
+import ./geometry { East, Point, South, site_depth, site_width }
+
+pub const least_side = 20
+
+pub data Rectangle { west: East, north: South, east: East, south: South }
+  where west + least_side <= east and north + least_side <= south
+
+// The rectangle between two opposite corners, or none if that would be too thin to fly.
+pub fn Rectangle.between(a: Point, b: Point) -> Rectangle? {
+  if (a.x - b.x).abs() < least_side or (a.y - b.y).abs() < least_side { return none }
+  Rectangle { west: min(a.x, b.x), north: min(a.y, b.y), east: max(a.x, b.x), south: max(a.y, b.y) }
+}
+
+pub fn Rectangle.width(self) -> Int { @east - @west }
+pub fn Rectangle.depth(self) -> Int { @south - @north }
+
+pub fn Rectangle.contains(self, point: Point) -> Bool {
+  @west <= point.x <= @east and @north <= point.y <= @south
+}
+
+// It stops at the edge of the site.
+pub fn Rectangle.moved(self, east: Int, south: Int) -> Rectangle {
+  claim result.width() == @width() and result.depth() == @depth()
+
+  dx = east.clamp(-@west, site_width - @east)
+  dy = south.clamp(-@north, site_depth - @south)
+  Rectangle { west: @west + dx, north: @north + dy, east: @east + dx, south: @south + dy }
+}
+
+// The places by which a rectangle is stretched. Each column says which edge follows, with -1 for
+// the west or the north, 1 for the east or the south, and 0 for neither.
+pub table Grip | across: Int | down: Int {
+  northwest    | -1          | -1
+  north        | 0           | -1
+  northeast    | 1           | -1
+  east         | 1           | 0
+  southeast    | 1           | 1
+  south        | 0           | 1
+  southwest    | -1          | 1
+  west         | -1          | 0
+}
+
+pub fn Rectangle.point_at(self, grip: Grip) -> Point {
+  Point { x: @west + @width() * (grip.across + 1) / 2, y: @north + @depth() * (grip.down + 1) / 2 }
+}
+
+// An edge stops short of the one that's opposite.
+pub fn Rectangle.stretched(self, grip: Grip, to: Point) -> Rectangle {
+  Rectangle {
+    west: if grip.across < 0 { min(to.x, @east - least_side) } else { @west },
+    north: if grip.down < 0 { min(to.y, @south - least_side) } else { @north },
+    east: if grip.across > 0 { max(to.x, @west + least_side) } else { @east },
+    south: if grip.down > 0 { max(to.y, @north + least_side) } else { @south },
+  }
+}
+
+const field = Rectangle { west: 100, north: 200, east: 400, south: 300 }
+
+expect Rectangle.between(Point { x: 400, y: 200 }, Point { x: 100, y: 300 }) == field
+expect Rectangle.between(Point { x: 400, y: 200 }, Point { x: 100, y: 219 }) is none
+expect field.moved(-500, 10) == Rectangle { west: 0, north: 210, east: 300, south: 310 }
+expect field.stretched(:east, Point { x: 0, y: 0 }) == Rectangle { ..field, east: 120 }
+
+test "a grip that's put back where it was changes nothing" (rectangle: Rectangle, grip: Grip) {
+  expect rectangle.stretched(grip, rectangle.point_at(grip)) == rectangle
+}
