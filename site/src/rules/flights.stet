@@ -1,0 +1,102 @@
+// Splitting the passes into flights that fit the batteries.
+import ./block { Pass }
+import ./camera { Camera }
+import ./drone { Drone }
+import ./geometry { Position }
+import ./ground { Ground }
+
+// Everything that a flight's time depends on, apart from its passes.
+pub data Conditions { drone: Drone, camera: Camera, ground: Ground, launch: Position }
+
+pub fn Conditions.travel_time(self, from: Position, to: Position) -> Int {
+  @drone.travel_time(from, to, @ground)
+}
+
+pub fn Conditions.pass_time(self, pass: Pass) -> Int { @drone.pass_time(pass, @camera) }
+
+// One battery's work. Its times are in seconds, and `surveying` includes the hops between passes.
+pub data Flight { passes: List<Pass>, outward: Int, surveying: Int, homeward: Int }
+  where passes.size >= 1
+
+pub fn Flight.seconds(self) -> Int { @outward + @surveying + @homeward }
+pub fn Flight.fits(self, drone: Drone) -> Bool { @seconds() <= drone.usable_seconds() }
+pub fn Flight.photo_count(self) -> Int { @passes.sum(pass => pass.photos.size) }
+
+// The time from the start of the first pass to the end of the last.
+spec fn survey_time(passes: [Pass], conditions: Conditions) -> Int {
+  last = passes.last() else return 0
+  earlier = passes[..passes.size - 1]
+  previous = earlier.last() else return conditions.pass_time(last)
+  hop = conditions.travel_time(previous.end(), last.start())
+  survey_time(earlier, conditions) + hop + conditions.pass_time(last)
+}
+
+// The estimate is for the whole trip: getting there, flying every pass and coming home.
+pub spec fn is_round_trip(flight: Flight, conditions: Conditions) -> Bool {
+  (first, last) = (flight.passes[0], flight.passes[flight.passes.size - 1])
+  flight.outward == conditions.travel_time(conditions.launch, first.start())
+    and flight.surveying == survey_time(flight.passes, conditions)
+    and flight.homeward == conditions.travel_time(last.end(), conditions.launch)
+}
+
+fn Flight.of(pass: Pass, conditions: Conditions) -> Flight {
+  claim result.passes == [pass] and is_round_trip(result, conditions)
+
+  Flight {
+    passes: [pass],
+    outward: conditions.travel_time(conditions.launch, pass.start()),
+    surveying: conditions.pass_time(pass),
+    homeward: conditions.travel_time(pass.end(), conditions.launch),
+  }
+}
+
+// Adds the pass if the drone could fly it too and still get home, and returns whether it did.
+fn Flight.extend(edit self, pass: Pass, conditions: Conditions) -> Bool {
+  proved require is_round_trip(self, conditions)
+  claim is_round_trip(self, conditions)
+  claim result == has_room(old self, pass, conditions)
+  claim if result {
+    @passes == old @passes + [pass] and @fits(conditions.drone)
+  } else {
+    identical(self, old self)
+  }
+
+  hop = conditions.travel_time(@passes[@passes.size - 1].end(), pass.start())
+  surveying = @surveying + hop + conditions.pass_time(pass)
+  homeward = conditions.travel_time(pass.end(), conditions.launch)
+  if @outward + surveying + homeward > conditions.drone.usable_seconds() { return false }
+  @passes.push(pass)
+  (@surveying, @homeward) = (surveying, homeward)
+  true
+}
+
+spec fn has_room(flight: Flight, pass: Pass, conditions: Conditions) -> Bool {
+  home = conditions.travel_time(pass.end(), conditions.launch)
+  flight.outward + survey_time(flight.passes + [pass], conditions) + home
+    <= conditions.drone.usable_seconds()
+}
+
+// A pass that's too much for a battery even by itself still gets a flight, which doesn't fit. That
+// way it's reported, and not lost.
+pub fn split_into_flights(passes: [Pass], conditions: Conditions) -> List<Flight> {
+  // Every pass belongs to exactly one flight, and they stay in order.
+  claim result.flat_map(flight => flight.passes) == passes
+  claim every flight in result { is_round_trip(flight, conditions) }
+  claim every flight in result { flight.fits(conditions.drone) or flight.passes.size == 1 }
+
+  // No battery is changed while it still has room for the next pass.
+  claim every i in 1..result.size { not has_room(result[i - 1], result[i].passes[0], conditions) }
+
+  var flights = List<Flight>()
+  var current = Flight.of(passes.first() else return flights, conditions)
+  for next in 1..passes.size {
+    invariant flights.flat_map(flight => flight.passes) + current.passes == passes[..next]
+
+    if current.extend(passes[next], conditions) { continue }
+    flights.push(current)
+    current = Flight.of(passes[next], conditions)
+  }
+
+  flights.push(current)
+  flights
+}
