@@ -93,7 +93,7 @@ pub fn Ground.highest_between(self, from: Point, to: Point) -> Height {
 }
 
 // The height of the highest spot in the smallest box of spots that holds both points.
-fn Ground.highest_in_box(self, a: Point, b: Point) -> Height {
+pub fn Ground.highest_in_box(self, a: Point, b: Point) -> Height {
   var highest: Height = 0
   for row in min(a.y, b.y) / spot_spacing..=max(a.y, b.y).ceil_div(spot_spacing) {
     for column in min(a.x, b.x) / spot_spacing..=max(a.x, b.x).ceil_div(spot_spacing) {

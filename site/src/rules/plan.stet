@@ -1,0 +1,39 @@
+// Everything that the volunteers enter. The rest is worked out from this, by survey.stet.
+import ./block { Block, BlockId, max_blocks }
+import ./boundary { Boundary }
+import ./camera { Camera }
+import ./drone { Drone }
+import ./flights { Conditions }
+import ./geometry { Point, Position }
+import ./ground { Ground }
+
+pub const max_markers = 40
+
+pub type MarkerNumber = Int where 1 <= it <= max_markers
+pub type RequiredPhotos = Int where 1 <= it <= 30, "Enter 1 to 30 photographs."
+
+pub data Marker { key number: MarkerNumber, point: Point }
+
+pub data Plan {
+  ground: Ground,
+  boundary: Boundary,
+  launch: Point,
+  camera: Camera,
+  drone: Drone,
+  required_photos: RequiredPhotos,
+  // They're flown in this order.
+  blocks: List<Block>,
+  markers: List<Marker>,
+}
+
+pub fn Plan.launch_position(self) -> Position { @ground.position_at(@launch) }
+
+pub fn Plan.conditions(self) -> Conditions {
+  Conditions { drone: @drone, camera: @camera, ground: @ground, launch: @launch_position() }
+}
+
+pub fn Plan.block(self, id: Int) -> Block? { @blocks.first_where(block => block.id == id) }
+
+pub fn Plan.marker(self, number: Int) -> Marker? {
+  @markers.first_where(marker => marker.number == number)
+}

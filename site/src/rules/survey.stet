@@ -1,0 +1,79 @@
+// What would come of flying a plan. All that the page reports comes from here.
+import ./block { Pass }
+import ./camera { Photo }
+import ./coverage { appearances, count_appearances }
+import ./flights { Flight, is_round_trip, split_into_flights }
+import ./geometry { Point }
+import ./ground { Spot, point_of, spot_count, spot_spacing }
+import ./layout { Layout, lay_out }
+import ./plan { Marker, Plan }
+
+pub data Sighting { marker: Marker, photo_count: Int }
+
+pub data Survey {
+  layouts: List<Layout>,
+  photos: List<Photo>,
+  flights: List<Flight>,
+  sightings: List<Sighting>,
+  // How many photographs each spot of the site appears in.
+  counts: List<Int>,
+  // The spots inside the boundary, and those of them that aren't covered.
+  area: List<Spot>,
+  gaps: List<Spot>,
+} where counts.size == spot_count and gaps.size <= area.size
+
+pub fn Survey.of(plan: Plan) -> Survey {
+  // A spot counts as covered when it appears in the required number of photographs at its own
+  // ground height, and only then.
+  claim every spot in 0..spot_count {
+    result.counts[spot] == appearances(spot, result.photos, plan.camera, plan.ground)
+  }
+
+  claim every spot in 0..spot_count {
+    result.area.has(spot) == plan.boundary.contains(point_of(spot))
+  }
+
+  claim result.gaps == result.area.filter(spot => result.counts[spot] < plan.required_photos)
+
+  // Every pass belongs to exactly one flight, and the photographs that are counted are the ones
+  // that those flights take.
+  spec flown = result.flights.flat_map(flight => flight.passes)
+  claim flown == result.layouts.flat_map(layout => layout.passes)
+  claim result.photos == flown.flat_map(pass => pass.photos)
+  claim every flight in result.flights { is_round_trip(flight, plan.conditions()) }
+
+  layouts = lay_out(plan)
+  passes = layouts.flat_map(layout => layout.passes)
+  photos = passes.flat_map(pass => pass.photos)
+  counts = count_appearances(photos, plan.camera, plan.ground)
+  area = plan.boundary.spots()
+  Survey {
+    flights: split_into_flights(passes, plan.conditions()),
+    sightings: plan.markers.map(marker => Sighting {
+      marker,
+      photo_count: photos_showing(marker.point, photos, plan).size,
+    }),
+    gaps: area.filter(spot => counts[spot] < plan.required_photos),
+    layouts,
+    photos,
+    counts,
+    area,
+  }
+}
+
+// The photographs in which a point on the ground appears.
+pub fn photos_showing(point: Point, photos: [Photo], plan: Plan) -> List<Photo> {
+  target = plan.ground.position_at(point)
+  photos.filter(photo => plan.camera.shows(photo, target, plan.ground))
+}
+
+// The share of the area that's covered, in tenths of a percent.
+pub fn Survey.covered_per_mille(self) -> Int {
+  // Rounding never hides a gap, however small.
+  claim (result == 1000) == (@gaps.is_empty() and not @area.is_empty())
+
+  if @area.is_empty() { return 0 }
+  (@area.size - @gaps.size) * 1000 / @area.size
+}
+
+pub fn square_meters(spots: Int) -> Int { spots * spot_spacing * spot_spacing }

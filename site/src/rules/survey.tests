@@ -1,0 +1,66 @@
+import ./block { Block }
+import ./boundary { Boundary }
+import ./fixtures { field_plan, plain_block, plateau_plan }
+import ./ground { Ground, spot_nearest }
+import ./rectangle { Rectangle }
+
+test "a flat field is covered, in one flight" {
+  survey = Survey.of(field_plan())
+  expect square_meters(survey.area.size) == 120_000
+  expect survey.photos.size == 36 and survey.covered_per_mille() == 1000
+  expect survey.flights.map(flight => flight.passes.size) == [4]
+
+  // The marker is between two passes, and between two photographs on each.
+  expect survey.sightings.map(sighting => sighting.photo_count) == [4]
+}
+
+test "the same block leaves a plateau uncovered" {
+  survey = Survey.of(plateau_plan())
+  expect survey.gaps.filter(spot => point_of(spot).x >= 500).size == 20 * 30
+  expect survey.counts[spot_nearest(Point { x: 610, y: 500 })] == 1
+  expect survey.counts[spot_nearest(Point { x: 610, y: 550 })] == 0
+  expect survey.layouts[0].clearance() == 500
+  expect survey.layouts[0].least_overlaps(plateau_plan()) == (0, -34)
+}
+
+test "launching from the plateau lifts the block, and covers it" {
+  expect Survey.of(Plan { ..plateau_plan(), launch: Point { x: 900, y: 0 } }).gaps.is_empty()
+}
+
+test "a block that needs too many photographs is left out, and the others are still flown" {
+  outline = Rectangle { west: 0, north: 0, east: 1600, south: 1000 }
+  dense = Block { id: 1, outline, height: 20 }
+  survey = Survey.of(Plan { ..field_plan(), blocks: [dense, plain_block] })
+  expect survey.layouts.map(layout => layout.photo_count()) == [0, 36]
+}
+
+test "a boundary with nothing inside it isn't called covered" {
+  boundary = Boundary.through([(0, 0), (50, 50), (100, 100)])
+  expect Survey.of(Plan { ..field_plan(), boundary }).covered_per_mille() == 0
+}
+
+// This follows the ray from a place through the lens, in floats, and shares no code with the page.
+fn lands_on_sensor(photo: Photo, point: Point, height: Int) -> Bool {
+  drop = F64(photo.position.altitude - height) / 10.0
+  east = F64(point.x - photo.position.point.x).abs() * 10.0 / drop
+  south = F64(point.y - photo.position.point.y).abs() * 10.0 / drop
+  (along, across) = if photo.heading == :east_west { (east, south) } else { (south, east) }
+  drop > 0.0 and along <= 5.000001 and across <= 7.500001
+}
+
+test "counts on rolling ground agree with rays through the lens" (
+  outline: Rectangle,
+  spots: List<Spot>,
+) {
+  ground = Ground.shaped(point => (point.x % 400 - 200).abs() * 2 + (point.y % 300 - 150).abs())
+  blocks: List<Block> = [
+    plain_block,
+    Block { ..plain_block, id: 1, outline, heading: :north_south },
+  ]
+  survey = Survey.of(Plan { ..field_plan(), ground, blocks })
+  for spot in spots + survey.area[..200] {
+    seen =
+      survey.photos.count(photo => lands_on_sensor(photo, point_of(spot), ground.heights[spot]))
+    expect survey.counts[spot] == seen
+  }
+}
