@@ -1,7 +1,39 @@
-import test_tabs { css, open_tab }
+import test_tabs { css, open_blank_tab, open_tab }
+import ./helpers { open_plan, path_of, text_of }
+import ./rules/fixtures { field_plan }
+import ./rules/geometry { Point }
+import ./rules/ground { Ground }
+import ./rules/plan { Plan }
 
-test "the first visit shows a valley, with its river and its contours" with test_tabs {
+with test_tabs
+
+test "the first visit shows a valley, with its river, its contours and some gaps" {
   tab = open_tab("/")
-  expect tab.attribute(css(".water"), "d") != ""
+  expect path_of(tab, ".water") != "" and path_of(tab, ".gaps") != ""
   expect tab.count(css(".contour")) >= 10
+}
+
+test "a covered field shows its totals and its passes, and no gaps" {
+  tab = open_plan(field_plan())
+  expect text_of(tab, ".headline") == "100% of 12.0 ha covered"
+
+  // It's 75 s there, four passes of 40 s with three hops of 15 s, and 102 s home.
+  expect text_of(tab, ".totals span") == "36 photographs | 1 flight | 6:22 in the air"
+  expect path_of(tab, ".passes").starts_with("M300 400L350 400")
+  expect path_of(tab, ".passes").contains("L700 400L700 500L650 500")
+  expect path_of(tab, ".gaps") == ""
+}
+
+test "one raised spot is drawn as a gap, and keeps the total from 100%" {
+  ground = Ground.shaped(point => if point == Point { x: 420, y: 450 } { 600 } else { 100 })
+  tab = open_plan(Plan { ..field_plan(), ground })
+  expect path_of(tab, ".gaps") == "M420.0 445.0L415.0 450.0L420.0 455.0L425.0 450.0Z"
+  expect text_of(tab, ".headline") == "99.9% of 12.0 ha covered"
+}
+
+test "a saved plan that can't be read is reported" {
+  tab = open_blank_tab()
+  tab.store(:local, "plan", `{"ground": [1, 2]}`)
+  tab.visit("/")
+  expect tab.is_visible("The saved plan couldn't be read, so this is the example.")
 }

@@ -1,5 +1,6 @@
 // Everything that the volunteers enter. The rest is worked out from this, by survey.stet.
-import ./block { Block, BlockId, max_blocks }
+import json { Json }
+import ./block { Block }
 import ./boundary { Boundary }
 import ./camera { Camera }
 import ./drone { Drone }
@@ -25,6 +26,12 @@ pub data Plan {
   blocks: List<Block>,
   markers: List<Marker>,
 }
+  where are_distinct(blocks.map(it => Int(it.id)))
+    and are_distinct(markers.map(it => Int(it.number)))
+
+pub Plan is Json
+
+fn are_distinct(numbers: [Int]) -> Bool { Set.of(numbers).size == numbers.size }
 
 pub fn Plan.launch_position(self) -> Position { @ground.position_at(@launch) }
 

@@ -1,0 +1,21 @@
+// The plan at a glance.
+import ../state/editor
+import ../words
+
+pub view Summary() {
+  survey = editor.survey
+  covered = survey.covered_per_mille()
+
+  <section class="summary" aria-label="Summary">
+    <p class="headline">
+      <strong>{words.percent(covered)}</strong>
+      " of {words.area(survey.area.size)} covered"
+    </p>
+    <div class="meter"><div style.width="{F64(covered) / 10.0}%"></div></div>
+    <p class="totals muted">
+      <span>{words.photographs(survey.photos.size)}</span>
+      <span>{survey.flights.size.with_noun("flight")}</span>
+      <span>"{words.minutes(survey.flights.sum(flight => flight.seconds()))} in the air"</span>
+    </p>
+  </section>
+}

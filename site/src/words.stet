@@ -1,0 +1,24 @@
+// How measurements are written on the page.
+import ./rules/geometry { decimeters_per_meter }
+import ./rules/survey { square_meters }
+
+// A height is rounded down, so that a clearance is never overstated.
+pub fn meters(decimeters: Int) -> Text { "{decimeters.floor_div(decimeters_per_meter)} m" }
+
+pub fn minutes(seconds: Int) -> Text { "{seconds / 60}:{(seconds % 60).zero_pad(2)}" }
+
+pub fn percent(per_mille: Int) -> Text {
+  if per_mille % 10 == 0 { "{per_mille / 10}%" } else { "{per_mille / 10}.{per_mille % 10}%" }
+}
+
+pub fn area(spots: Int) -> Text {
+  size = square_meters(spots)
+  if size < 10_000 { "{size.with_commas()} m²" } else { "{(F64(size) / 10_000.0).to_fixed(1)} ha" }
+}
+
+pub fn photographs(count: Int) -> Text { count.with_noun("photograph") }
+
+expect meters(299) == "29 m" and meters(-1) == "-1 m"
+expect minutes(605) == "10:05"
+expect percent(1000) == "100%" and percent(999) == "99.9%"
+expect area(99) == "9,900 m²" and area(1234) == "12.3 ha"

@@ -1,0 +1,28 @@
+/* The frame fills the window, with the map beside the panel. On a phone they're stacked. */
+.app {
+  display: grid;
+  grid-template: auto minmax(0, 1fr) / minmax(0, 1fr) 25rem;
+  height: 100dvh;
+  min-height: 38rem;
+}
+
+.top-bar {
+  grid-column: 1 / -1;
+  display: flex;
+  align-items: center;
+  gap: 0.25rem;
+  padding: 0.4rem 1rem;
+  border-bottom: 1px solid var(--border);
+}
+.top-bar h1 { display: flex; align-items: center; gap: 0.5rem; margin: 0 auto 0 0; font-size: 1.05rem }
+.top-bar h1 svg { flex: none; color: var(--primary-text) }
+
+.stage { display: flex; flex-direction: column; min-width: 0; background: var(--muted) }
+.map-frame { position: relative; flex: 1; min-height: 0; container-type: size }
+.side-panel { display: flex; flex-direction: column; overflow-y: auto; border-left: 1px solid var(--border) }
+
+@media (max-width: 56rem) {
+  .app { display: block; height: auto }
+  .map-frame { flex: none; aspect-ratio: 16 / 10 }
+  .side-panel { border-left: none }
+}

@@ -1,0 +1,38 @@
+/* The map is a sheet of paper, so it keeps its colors in the dark. Its lines are measured in
+   `--hair`, which keeps them as thin on the screen when it's zoomed. */
+.sheet {
+  --ink: #1d2f4d;
+  --hair: calc(1.8px / var(--zoom));
+  position: relative;
+  width: min(100cqw, 160cqh);
+  user-select: none;
+}
+.sheet canvas { position: absolute; inset: 0; width: 100%; height: 100% }
+.sheet svg { position: relative; display: block; width: 100%; stroke-linejoin: round; stroke-linecap: round }
+.sheet path { pointer-events: none }
+.sheet text { font-size: 21px; font-weight: 700; text-anchor: middle; dominant-baseline: central }
+
+/* A pin keeps its size on the screen too. */
+.pin { scale: calc(1 / var(--zoom)) }
+
+.water { fill: #9cc9de; stroke: #6aa5c2; stroke-width: var(--hair) }
+.contour { fill: none; stroke: #7a5a2e; stroke-opacity: 0.28; stroke-width: calc(0.7 * var(--hair)) }
+.contour.major { stroke-opacity: 0.5; stroke-width: calc(1.1 * var(--hair)) }
+
+.outside { fill: #fbf9f3; fill-opacity: 0.42; fill-rule: evenodd }
+.boundary {
+  fill: none;
+  stroke: #3d3422;
+  stroke-width: calc(1.6 * var(--hair));
+  stroke-dasharray: calc(7 * var(--hair)) calc(5 * var(--hair));
+}
+
+.gaps { fill: url(#stripes); stroke: #a8142a; stroke-width: var(--hair) }
+.gap-wash { fill: var(--gap-color); fill-opacity: 0.42 }
+.gap-stripe { fill: var(--gap-color); fill-opacity: 0.7 }
+
+.block > rect { fill: transparent; stroke: var(--ink); stroke-opacity: 0.6; stroke-width: var(--hair) }
+.block .passes { fill: none; stroke: var(--ink); stroke-opacity: 0.4; stroke-width: calc(0.8 * var(--hair)) }
+.block .photos { stroke: var(--ink); stroke-opacity: 0.75; stroke-width: calc(3 * var(--hair)) }
+.block .pin rect { fill: var(--ink) }
+.block .pin text { fill: white }
