@@ -1,14 +1,14 @@
 // A planner for drone surveys, which shows where rising land shrinks the photographs' overlap.
-import icons { Icon }
+import widgets/tooltips
 import ./map/site_map { SiteMap }
+import ./panels/equipment { Equipment }
 import ./panels/summary { Summary }
 import ./state/editor
+import ./top_bar { TopBar }
 
 view Page() {
   <div class="app">
-    <header class="top-bar">
-      <h1><Icon name={icons.drone}/>"Aerial Photo Overlap Planner"</h1>
-    </header>
+    <TopBar/>
     <main class="stage">
       if editor.is_saved_plan_unreadable {
         <p class="alert warning" role="alert">
@@ -19,6 +19,8 @@ view Page() {
     </main>
     <aside class="side-panel">
       <Summary/>
+      <div class="panel"><Equipment/></div>
     </aside>
+    <tooltips.Tooltips/>
   </div>
 }

@@ -5,3 +5,12 @@
 
 .meter { height: 0.5rem; border-radius: 1rem; overflow: hidden; background: var(--gap-color) }
 .meter > div { height: 100%; background: var(--covered-color) }
+
+.requirement { display: flex; align-items: center; gap: 0.4rem; font-weight: normal }
+.requirement input { width: 2.8rem; min-height: 0; padding: 0.15rem; text-align: center }
+
+.panel { display: flex; flex-direction: column; gap: 0.7rem; padding: 0.9rem 1rem 1.5rem }
+.panel h2 { margin: 0; font-size: 1rem }
+.panel .note { margin: 0; color: var(--muted-foreground); font-size: 0.92em }
+.fields { display: grid; grid-template-columns: repeat(2, minmax(0, 1fr)); gap: 0.6rem 0.75rem }
+.fields :is(input, select) { width: 100%; min-width: 0 }

@@ -12,6 +12,16 @@ pub view Summary() {
       " of {words.area(survey.area.size)} covered"
     </p>
     <div class="meter"><div style.width="{F64(covered) / 10.0}%"></div></div>
+    <label class="requirement">
+      "Each spot has to be in"
+      <input
+        inputmode="numeric"
+        aria-label="Photographs required"
+        value={editor.plan.required_photos}
+        on.change={editor.change(plan => plan.required_photos = value)}
+      />
+      "or more photographs."
+    </label>
     <p class="totals muted">
       <span>{words.photographs(survey.photos.size)}</span>
       <span>{survey.flights.size.with_noun("flight")}</span>

@@ -58,6 +58,11 @@ pub fn Camera.shows(self, photo: Photo, target: Position, ground: Ground) -> Boo
   @frames(photo, target) and not ground.hides(target, photo.position)
 }
 
+// The meters of level ground that one side of the sensor takes in, from `meters_up` above it.
+pub fn Camera.span(self, side: Measurement, meters_up: Int) -> Int {
+  meters_up * side.units / @focal_length.units
+}
+
 // The width of ground that one pixel takes in, in centimeters, from `drop` decimeters above it.
 pub fn Camera.centimeters_per_pixel(self, drop: Int) -> F64 {
   F64(drop * 10 * @sensor_width.units) / F64(@focal_length.units * @image_width)

@@ -1,19 +1,30 @@
 // Plans to start from.
 import ./block { Block }
 import ./boundary { Boundary }
-import ./camera { Camera }
+import ./camera { Camera, Interval, Measurement, Pixels }
 import ./drone { Drone }
 import ./geometry { Point, decimeters_per_meter }
 import ./ground { Ground, Height, max_height }
 import ./plan { Marker, Plan }
 import ./rectangle { Rectangle }
 
-const usual_camera = Camera {
-  sensor_width: 13.2,
-  sensor_height: 8.8,
-  focal_length: 8.8,
-  image_width: 5472,
-  seconds_per_photo: 2,
+// Cameras that are common on drones.
+pub table Preset | label: Str | width: Measurement | height: Measurement | lens: Measurement
+    | pixels: Pixels {
+  small       | "1/2.3-inch, 12 MP"  | 6.17 | 4.55 | 4.49  | 4000
+  one_inch    | "1-inch, 20 MP"      | 13.2 | 8.8  | 8.8   | 5472
+  four_thirds | "Four Thirds, 20 MP" | 17.3 | 13   | 12.29 | 5280
+  full_frame  | "Full frame, 45 MP"  | 35.9 | 24   | 35    | 8192
+}
+
+pub fn Preset.camera(self, seconds_per_photo: Interval) -> Camera {
+  Camera {
+    sensor_width: @width,
+    sensor_height: @height,
+    focal_length: @lens,
+    image_width: @pixels,
+    seconds_per_photo,
+  }
 }
 
 const usual_drone = Drone {
@@ -30,7 +41,7 @@ pub fn blank() -> Plan {
     ground: Ground.flat(100),
     boundary: Boundary.through([(300, 250), (1300, 250), (1300, 750), (300, 750)]),
     launch: Point { x: 800, y: 850 },
-    camera: usual_camera,
+    camera: Preset.one_inch.camera(2),
     drone: usual_drone,
     required_photos: 5,
     blocks: [],
