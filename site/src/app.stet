@@ -1,13 +1,16 @@
 // A planner for drone surveys, which shows where rising land shrinks the photographs' overlap.
+import widgets/toasts
 import widgets/tooltips
+import ./commands
 import ./map/site_map { SiteMap }
+import ./map/toolbar { Toolbar }
 import ./panels/equipment { Equipment }
 import ./panels/summary { Summary }
 import ./state/editor
 import ./top_bar { TopBar }
 
 view Page() {
-  <div class="app">
+  <div class="app" on.keydown={commands.hear(event)}>
     <TopBar/>
     <main class="stage">
       if editor.is_saved_plan_unreadable {
@@ -15,12 +18,14 @@ view Page() {
           "The saved plan couldn't be read, so this is the example."
         </p>
       }
+      <Toolbar/>
       <SiteMap/>
     </main>
     <aside class="side-panel">
       <Summary/>
       <div class="panel"><Equipment/></div>
     </aside>
+    <toasts.ToastList/>
     <tooltips.Tooltips/>
   </div>
 }

@@ -18,6 +18,7 @@
 .top-bar h1 svg { flex: none; color: var(--primary-text) }
 
 .stage { display: flex; flex-direction: column; min-width: 0; background: var(--muted) }
+.toolbar { display: flex; flex-wrap: wrap; justify-content: space-between; gap: 0.4rem; padding: 0.4rem 0.75rem }
 .map-frame { position: relative; flex: 1; min-height: 0; container-type: size }
 .side-panel { display: flex; flex-direction: column; overflow-y: auto; border-left: 1px solid var(--border) }
 

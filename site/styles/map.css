@@ -36,3 +36,18 @@
 .block .photos { stroke: var(--ink); stroke-opacity: 0.75; stroke-width: calc(3 * var(--hair)) }
 .block .pin rect { fill: var(--ink) }
 .block .pin text { fill: white }
+.block.selected > rect { fill: #ffffff1f; stroke-opacity: 1; stroke-width: calc(2 * var(--hair)) }
+
+.movable { cursor: move; outline: none }
+.grip rect { fill: white; stroke: var(--ink); stroke-width: 3px }
+/* This is an unseen margin, which makes a small thing easier to hit. */
+.sheet .reach { fill: transparent; stroke: none }
+.grip:is([data-grip=north], [data-grip=south]) { cursor: ns-resize }
+.grip:is([data-grip=east], [data-grip=west]) { cursor: ew-resize }
+.grip:is([data-grip=northwest], [data-grip=southeast]) { cursor: nwse-resize }
+.grip:is([data-grip=northeast], [data-grip=southwest]) { cursor: nesw-resize }
+
+#map { touch-action: none }
+#map:not([data-tool=move]) { cursor: crosshair }
+#map[data-tool=pan] { cursor: grab }
+#map:not([data-tool=move]) * { pointer-events: none }

@@ -1,6 +1,8 @@
 // The map, with its layers from the ground up.
 import extra/zoomable { Zoom, Zoomable }
 import ../rules/geometry { site_depth, site_width }
+import ../state/dragging
+import ../state/workspace
 import ./block_layer
 import ./coverage_layer
 import ./terrain
@@ -12,11 +14,20 @@ pub view SiteMap() {
     <Zoomable label="Map" zoom={edit @zoom} fills={true} wheel_zooms={true} most={6.0}>
       <div class="sheet" style.--zoom={@zoom.scale}>
         <terrain.Relief/>
-        <svg id="map" viewBox="0 0 {site_width} {site_depth}">
+        <svg
+          id="map"
+          viewBox="0 0 {site_width} {site_depth}"
+          data-tool={workspace.tool}
+          on.pointerdown={dragging.press(event)}
+          on.pointermove={dragging.move(event)}
+          on.pointerup={dragging.release(event)}
+          on.pointercancel={dragging.cancel()}
+        >
           <terrain.Contours/>
           <coverage_layer.Area/>
           <coverage_layer.Gaps/>
           <block_layer.Blocks/>
+          <block_layer.Grips/>
         </svg>
       </div>
     </Zoomable>

@@ -22,9 +22,12 @@ test "a kind of camera fills in its measurements, until one of them is changed" 
 
 test "a measurement that makes no sense changes nothing" {
   tab = open_plan(field_plan())
-  enter(tab, "Focal length", each("0", "", "wide", "-4"))
-  tab.focus("Speed")
-  expect tab.is_disabled("Undo")
+  for entry in ["0", "", "wide", "-4"] {
+    enter(tab, "Focal length", entry)
+    tab.focus("Speed")
+    expect tab.is_disabled("Undo")
+  }
+
   expect text_of(tab, ".totals span").starts_with("36 photographs")
 }
 

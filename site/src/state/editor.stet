@@ -8,15 +8,24 @@ import ../rules/survey { Survey }
 
 var history = undo.History<Plan>.new(max_steps: 200)
 
-// Undoing past another tab's change would erase that tab's work.
-live saved = storage.slot("plan", examples.valley(), on.outside_change: @history.clear())
+// The plan as a drag would leave it. It's shown, but isn't saved until the drag ends.
+var draft: Plan? = none
 
-pub live plan = @saved.value
+live saved = storage.slot("plan", examples.valley(), on.outside_change: accept_outside_change())
+
+pub live plan = @draft else @saved.value
+pub live has_draft = @draft is not none
 pub live ground = @plan.ground
 pub live survey = Survey.of(@plan)
 pub live is_saved_plan_unreadable = @saved.is_unreadable
 pub live can_undo = @history.can_undo()
 pub live can_redo = @history.can_redo()
+
+// Finishing a drag, or undoing a step, would now erase the other tab's work.
+fn accept_outside_change() {
+  @history.clear()
+  @draft = none
+}
 
 pub fn change(make_change: fn(edit Plan)) {
   var next = copy @saved.value
@@ -25,17 +34,34 @@ pub fn change(make_change: fn(edit Plan)) {
 }
 
 pub fn replace_plan(next: Plan) {
+  @draft = none
   if next == @saved.value { return }
   @history.record(@saved.value)
   @saved.set(next)
 }
 
+// In the middle of a drag, it takes back just that drag.
 pub fn step_back() {
+  if @has_draft { return drop_draft() }
   var restored = copy @saved.value
   if @history.undo(edit restored) { @saved.set(restored) }
 }
 
 pub fn step_forward() {
+  @draft = none
   var restored = copy @saved.value
   if @history.redo(edit restored) { @saved.set(restored) }
 }
+
+// Shows the saved plan with a change, in place of any earlier draft.
+pub fn preview(make_change: fn(edit Plan)) {
+  var next = copy @saved.value
+  make_change(edit next)
+  @draft = next
+}
+
+pub fn keep_draft() {
+  if @draft is some(draft) { replace_plan(copy draft) }
+}
+
+pub fn drop_draft() { @draft = none }

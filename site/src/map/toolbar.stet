@@ -1,0 +1,25 @@
+// The tools that work on the map.
+import icons { Icon }
+import ../state/workspace { Tool }
+
+pub view Toolbar() {
+  <div class="toolbar">
+    <div class="segmented" role="group" aria-label="Tool">
+      for tool in Tool.all {
+        <button
+          aria-pressed={workspace.tool == tool}
+          aria-label="{tool.label} tool"
+          data-tip={tool.hint}
+          on.click={workspace.pick_up(tool)}
+        >
+          match tool {
+            :move => <Icon name={icons.mouse_pointer_2}/>
+            :pan => <Icon name={icons.hand}/>
+            :block => <Icon name={icons.square_dashed}/>
+          }
+          <span class="wide-only">{tool.label}</span>
+        </button>
+      }
+    </div>
+  </div>
+}

@@ -1,0 +1,50 @@
+// Adding, moving and removing the things that stand on the map.
+import ./block { Block, BlockId, max_blocks }
+import ./camera { Heading }
+import ./plan { Plan }
+import ./rectangle { Rectangle }
+
+// Something that can be selected.
+pub type Part = block(BlockId)
+
+pub fn has(plan: Plan, part: Part) -> Bool {
+  match part {
+    :block(id) => plan.block(id) is not none
+  }
+}
+
+pub fn move(edit plan: Plan, part: Part, east: Int, south: Int) {
+  match part {
+    :block(id) =>
+      change_block(edit plan, id, block => block.outline = block.outline.moved(east, south))
+  }
+}
+
+pub fn remove(edit plan: Plan, part: Part) {
+  match part {
+    :block(id) => plan.blocks.retain(block => block.id != id)
+  }
+}
+
+pub fn change_block(edit plan: Plan, id: BlockId, make_change: fn(edit Block)) {
+  index = plan.blocks.find_where(block => block.id == id) else return
+  var block = plan.blocks[index]
+  make_change(edit block)
+  plan.blocks[index] = block
+}
+
+// The first letter that no block has, if there's one left.
+pub fn free_block_id(plan: Plan) -> BlockId? {
+  for id in 0..max_blocks {
+    if plan.block(id) is none { return id }
+  }
+
+  none
+}
+
+// A new block has the last one's settings. Its passes run the long way, which takes fewer turns.
+pub fn add_block(edit plan: Plan, id: BlockId, outline: Rectangle) {
+  heading: Heading = if outline.width() >= outline.depth() { :east_west } else { :north_south }
+  model = plan.blocks.last() else Block { id, outline }
+  plan.blocks.push(Block { ..model, id, outline, heading })
+}

@@ -1,0 +1,122 @@
+// What the pointer does on the map. A drag changes a draft of the plan, which is kept when the
+// pointer is let go, and dropped if anything interrupts it.
+import widgets/toasts
+import ../rules/block { BlockId, max_blocks }
+import ../rules/edits { Part }
+import ../rules/geometry { Point, site_depth, site_width }
+import ../rules/rectangle { Grip, Rectangle, least_side }
+import ./editor
+import ./workspace
+
+// A press that moves by fewer pixels than this is a click, and moves nothing.
+const click_slack = 4.0
+
+pub type Handle = part(Part) | grip(BlockId, Grip) | new_block(BlockId)
+
+data Drag { handle: Handle, press: PointerEvent, has_moved: Bool = false }
+
+var drag: Drag? = none
+var aimed_at: Handle? = none
+
+// A shape calls this when it's pressed, just before that press bubbles up to the map.
+pub fn aim(handle: Handle) { @aimed_at = handle }
+
+fn point_under(event: PointerEvent) -> Point {
+  x = (event.x * F64(site_width) / event.width).round().to_int_clamped(0, site_width)
+  y = (event.y * F64(site_depth) / event.height).round().to_int_clamped(0, site_depth)
+  Point { x, y }
+}
+
+// A press that has nothing to drag is left to the frame round the map, which pans.
+pub fn press(event: PointerEvent) {
+  aimed = @aimed_at.take()
+  if event.button != 0 { return }
+
+  // A second finger calls off what the first was doing.
+  if @drag is some(earlier) and earlier.press.id != event.id {
+    cancel()
+    return event.stop_propagation()
+  }
+
+  handle = handle_for(aimed) else return
+  event.stop_propagation()
+  @drag = Drag { handle, press: event }
+  editor.preview(_ => {})
+}
+
+fn handle_for(aimed: Handle?) -> Handle? {
+  match workspace.tool {
+    :pan => none
+    :move => {
+      if aimed is some(:part(part)) { workspace.select(part) }
+      if aimed is none { workspace.select(none) }
+      aimed
+    }
+    :block => {
+      id = edits.free_block_id(editor.plan) else {
+        toasts.show("A plan can have up to {max_blocks} blocks.", kind: :warning)
+        return none
+      }
+
+      :new_block(id)
+    }
+  }
+}
+
+pub fn move(event: PointerEvent) {
+  Drag { handle, press, has_moved } = @drag else return
+  if event.id != press.id or not editor.has_draft { return }
+  if not has_moved and (event.x - press.x).hypot(event.y - press.y) < click_slack { return }
+  @drag = Drag { handle, press, has_moved: true }
+  follow(handle, point_under(press), point_under(event))
+}
+
+fn follow(handle: Handle, from: Point, to: Point) {
+  editor.preview(plan => match handle {
+    :part(part) => edits.move(edit plan, part, to.x - from.x, to.y - from.y)
+    :grip(id, grip) =>
+      edits.change_block(edit plan, id, block => block.outline = block.outline.stretched(grip, to))
+    :new_block(id) => if Rectangle.between(from, to) is some(outline) {
+      edits.add_block(edit plan, id, outline)
+    }
+  })
+}
+
+pub fn release(event: PointerEvent) {
+  Drag { handle, press, .. } = @drag else return
+  if event.id != press.id { return }
+  @drag = none
+  if not editor.has_draft { return }
+  editor.keep_draft()
+  if handle is :new_block(id) { finish_block(id) }
+}
+
+fn finish_block(id: BlockId) {
+  if editor.plan.block(id) is none {
+    return toasts.show("Drag out a block that's at least {least_side} m each way.")
+  }
+
+  workspace.pick_up(:move)
+  workspace.select(:block(id))
+}
+
+pub fn cancel() {
+  @drag = none
+  editor.drop_draft()
+}
+
+// The arrow keys move what has the focus by 10 m, or by 1 m with Shift.
+pub fn nudge(event: KeyEvent, part: Part) {
+  step = if event.shift { 1 } else { 10 }
+  (east, south) = match event.key {
+    "ArrowLeft" => (-step, 0)
+    "ArrowRight" => (step, 0)
+    "ArrowUp" => (0, -step)
+    "ArrowDown" => (0, step)
+    else => return
+  }
+
+  event.prevent_default()
+  event.stop_propagation()
+  editor.change(plan => edits.move(edit plan, part, east, south))
+}

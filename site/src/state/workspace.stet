@@ -1,0 +1,32 @@
+// What the person is working on: the tool in hand, and the thing that's selected.
+import ../rules/edits { Part }
+import ./editor
+
+pub table Tool | label: Str | keys: Str | hint: Str {
+  move         | "Move"     | "v"       | "Drag anything to move it. Click a block to resize it or change how it's flown."
+  pan          | "Pan"      | "h"       | "Scroll or pinch to zoom in, and then drag to look around."
+  block        | "Block"    | "b"       | "Drag from corner to corner to draw a flight block."
+}
+
+pub var tool = Tool.move
+var chosen: Part? = none
+
+// Undo, or another tab, may have taken away what was chosen.
+pub live selected: Part? = if @chosen is some(part) and edits.has(editor.plan, part) {
+  part
+} else {
+  none
+}
+
+pub fn pick_up(tool: Tool) {
+  editor.drop_draft()
+  @tool = tool
+}
+
+pub fn select(part: Part?) { @chosen = part }
+
+pub fn remove_selected() {
+  part = @selected else return
+  editor.change(plan => edits.remove(edit plan, part))
+  @chosen = none
+}
