@@ -4,8 +4,7 @@ import widgets/tooltips
 import ./commands
 import ./map/site_map { SiteMap }
 import ./map/toolbar { Toolbar }
-import ./panels/equipment { Equipment }
-import ./panels/summary { Summary }
+import ./panels/side_panel { SidePanel }
 import ./state/editor
 import ./top_bar { TopBar }
 
@@ -21,10 +20,7 @@ view Page() {
       <Toolbar/>
       <SiteMap/>
     </main>
-    <aside class="side-panel">
-      <Summary/>
-      <div class="panel"><Equipment/></div>
-    </aside>
+    <SidePanel/>
     <toasts.ToastList/>
     <tooltips.Tooltips/>
   </div>

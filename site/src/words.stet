@@ -16,6 +16,10 @@ pub fn area(spots: Int) -> Text {
   if size < 10_000 { "{size.with_commas()} m²" } else { "{(F64(size) / 10_000.0).to_fixed(1)} ha" }
 }
 
+pub fn overlap(percent: Int) -> Text {
+  if percent > 0 { "{percent}%" } else { "None" }
+}
+
 pub fn photographs(count: Int) -> Text { count.with_noun("photograph") }
 
 expect meters(299) == "29 m" and meters(-1) == "-1 m"

@@ -14,3 +14,25 @@
 .panel .note { margin: 0; color: var(--muted-foreground); font-size: 0.92em }
 .fields { display: grid; grid-template-columns: repeat(2, minmax(0, 1fr)); gap: 0.6rem 0.75rem }
 .fields :is(input, select) { width: 100%; min-width: 0 }
+
+.side-panel > * { flex: none }
+.side-panel [role=tablist] { padding-inline: 1rem }
+
+.block-row { display: flex; flex: 1; align-items: center; gap: 0.6rem; padding: 0.3rem 0.4rem; border-radius: var(--radius) }
+.block-row[aria-pressed=true] { background: var(--accent) }
+.block-row small { margin-left: auto }
+.letter {
+  display: grid;
+  place-items: center;
+  width: 1.5rem;
+  height: 1.5rem;
+  border-radius: 0.3rem;
+  background: #1d2f4d;
+  color: white;
+  font-weight: 700;
+}
+
+.figures { display: grid; grid-auto-flow: column; grid-auto-columns: 1fr; gap: 0.5rem; margin: 0 }
+.figures > div { padding: 0.4rem 0.6rem; border-radius: var(--radius); background: var(--muted) }
+.figures dt { color: var(--muted-foreground); font-size: 0.88em }
+.figures dd { margin: 0; font-size: 1.15rem; font-weight: 600; font-variant-numeric: tabular-nums }

@@ -1,11 +1,17 @@
-import test_tabs
+import test_tabs { BrowserTab }
 import ../helpers { enter, open_plan, text_of }
 import ../rules/fixtures { field_plan }
 
 with test_tabs
 
-test "a longer lens takes in less, and so needs more photographs" {
+fn open_equipment() -> BrowserTab {
   tab = open_plan(field_plan())
+  tab.click("Equipment")
+  tab
+}
+
+test "a longer lens takes in less, and so needs more photographs" {
+  tab = open_equipment()
   expect text_of(tab, "#camera-note").contains("150 × 100 m, at 3.0 cm a pixel")
   enter(tab, "Focal length", "20")
   expect text_of(tab, "#camera-note").contains("75 × 50 m, at 1.5 cm a pixel")
@@ -13,7 +19,7 @@ test "a longer lens takes in less, and so needs more photographs" {
 }
 
 test "a kind of camera fills in its measurements, until one of them is changed" {
-  tab = open_plan(field_plan())
+  tab = open_equipment()
   tab.type("Kind", "Four Thirds, 20 MP")
   expect tab.value("Focal length") == "12.29" and tab.value("Image width") == "5280"
   enter(tab, "Sensor height", "9.75")
@@ -21,7 +27,7 @@ test "a kind of camera fills in its measurements, until one of them is changed" 
 }
 
 test "a measurement that makes no sense changes nothing" {
-  tab = open_plan(field_plan())
+  tab = open_equipment()
   for entry in ["0", "", "wide", "-4"] {
     enter(tab, "Focal length", entry)
     tab.focus("Speed")
@@ -32,14 +38,14 @@ test "a measurement that makes no sense changes nothing" {
 }
 
 test "a smaller battery splits the flight" {
-  tab = open_plan(field_plan())
+  tab = open_equipment()
   enter(tab, "A battery lasts", "7")
   expect text_of(tab, "#drone-note").starts_with("A flight may take 5:36,")
   expect text_of(tab, ".totals span").contains("| 2 flights |")
 }
 
 test "each field is saved as its own setting" {
-  tab = open_plan(field_plan())
+  tab = open_equipment()
   entries = [
     ("Sensor width", "14.25"),
     ("Sensor height", "9.75"),
@@ -54,5 +60,6 @@ test "each field is saved as its own setting" {
   ]
   for (label, text) in entries { enter(tab, label, text) }
   tab.reload()
+  tab.click("Equipment")
   for (label, text) in entries { expect tab.value(label) == text }
 }

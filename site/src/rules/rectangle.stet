@@ -12,6 +12,16 @@ pub fn Rectangle.between(a: Point, b: Point) -> Rectangle? {
   Rectangle { west: min(a.x, b.x), north: min(a.y, b.y), east: max(a.x, b.x), south: max(a.y, b.y) }
 }
 
+// The smallest rectangle that holds the points, with a margin wherever the site has room for one.
+pub fn Rectangle.around(points: [Point], margin: Int) -> Rectangle {
+  require not points.is_empty() and margin >= least_side
+
+  (xs, ys) = (points.map(point => point.x).sorted(), points.map(point => point.y).sorted())
+  northwest = Point.nearest(xs[0] - margin, ys[0] - margin)
+  southeast = Point.nearest(xs[xs.size - 1] + margin, ys[ys.size - 1] + margin)
+  Rectangle { west: northwest.x, north: northwest.y, east: southeast.x, south: southeast.y }
+}
+
 pub fn Rectangle.width(self) -> Int { @east - @west }
 pub fn Rectangle.depth(self) -> Int { @south - @north }
 

@@ -44,11 +44,14 @@ test "a click selects a block without moving it, and then its grips resize it" {
 
 test "a drag that's interrupted by a key changes nothing" {
   tab = open_plan(field_plan())
-  start_drag(tab, (500, 550), (1200, 550))
-  tab.press(each("escape", "ctrl+z", "b"))
-  point_at(tab, 1100, 550)
-  tab.pointer_up()
-  expect text_of(tab, ".headline strong") == "100%" and tab.is_disabled("Undo")
+  for key in ["escape", "ctrl+z", "b"] {
+    start_drag(tab, (500, 550), (1200, 550))
+    expect text_of(tab, ".headline strong") == "0%"
+    tab.press(key)
+    point_at(tab, 1100, 550)
+    tab.pointer_up()
+    expect text_of(tab, ".headline strong") == "100%" and tab.is_disabled("Undo")
+  }
 }
 
 test "a drag is called off by a second finger, or when the browser takes the touch" {

@@ -1,5 +1,6 @@
-// What the person is working on: the tool in hand, and the thing that's selected.
+// What the person is working on: the tool in hand, the open tab and the thing that's selected.
 import ../rules/edits { Part }
+import ../rules/rectangle { Rectangle }
 import ./editor
 
 pub table Tool | label: Str | keys: Str | hint: Str {
@@ -8,7 +9,13 @@ pub table Tool | label: Str | keys: Str | hint: Str {
   block        | "Block"    | "b"       | "Drag from corner to corner to draw a flight block."
 }
 
+pub table Tab | label: Str {
+  blocks      | "Blocks"
+  equipment   | "Equipment"
+}
+
 pub var tool = Tool.move
+pub var tab = Tab.blocks
 var chosen: Part? = none
 
 // Undo, or another tab, may have taken away what was chosen.
@@ -23,7 +30,22 @@ pub fn pick_up(tool: Tool) {
   @tool = tool
 }
 
-pub fn select(part: Part?) { @chosen = part }
+pub fn open(tab: Tab) { @tab = tab }
+
+// The panel turns to the settings of what's selected.
+pub fn select(part: Part?) {
+  @chosen = part
+  match part {
+    some(:block(_)) => @tab = :blocks
+    none => {}
+  }
+}
+
+pub fn add_block_round_area() {
+  id = edits.free_block_id(editor.plan) else return
+  editor.change(plan => edits.add_block(edit plan, id, Rectangle.around(plan.boundary.corners, 40)))
+  select(:block(id))
+}
 
 pub fn remove_selected() {
   part = @selected else return

@@ -1,0 +1,66 @@
+import test_tabs { css }
+import ../helpers { enter, open_plan, path_of, saved_plan, text_of }
+import ../rules/fixtures { field_plan, plain_block, plateau_plan }
+import ../rules/plan { Plan }
+
+with test_tabs
+
+fn two_blocks() -> Plan {
+  Plan { ..field_plan(), blocks: [plain_block, Block { ..plain_block, id: 1, height: 200 }] }
+}
+
+test "a block shows what's left of its overlap on high ground, which flying higher restores" {
+  tab = open_plan(plateau_plan())
+  tab.click("Settings of block A")
+  expect text_of(tab, ".block-row span, .block-row small")
+    == "A | 400 × 300 m | 4 passes, 36 photographs"
+  expect text_of(tab, ".figures dd") == "None | None | 50 m"
+
+  // Now photographs are 100 m and 150 m apart, and are 150 m by 225 m on the plateau.
+  enter(tab, "Height above launch", "200")
+  expect text_of(tab, ".figures dd") == "33% | 33% | 150 m"
+  expect tab.has_text(css(".panel .note"), "a pixel is 6.0 cm wide")
+}
+
+test "the overlaps and the direction change the passes" {
+  tab = open_plan(field_plan())
+  tab.click("Settings of block A")
+  enter(tab, "Forward overlap", "75")
+  expect text_of(tab, ".block-row small") == "4 passes, 68 photographs"
+  enter(tab, "Side overlap", "60")
+  expect text_of(tab, ".block-row small") == "6 passes, 102 photographs"
+  tab.type("Passes run", "North–south")
+  expect path_of(tab, ".passes").starts_with("M300 400L300 425")
+}
+
+test "an entry that's left in a field goes to its own block, and not to the next one chosen" {
+  tab = open_plan(two_blocks())
+  tab.click("Settings of block A")
+  tab.type("Height above launch", "150")
+  tab.click("Settings of block B")
+  expect saved_plan(tab).blocks.map(block => Int(block.height)) == [150, 200]
+  expect tab.value("Height above launch") == "200"
+}
+
+test "Backspace in a field doesn't remove the block" {
+  tab = open_plan(field_plan())
+  tab.click("Settings of block A")
+  tab.press_in("Side overlap", "backspace")
+  expect tab.count(css(".block")) == 1
+}
+
+test "blocks can be put in another order" {
+  tab = open_plan(two_blocks())
+  tab.drag("Settings of block A", "Settings of block B")
+  expect saved_plan(tab).blocks.map(block => letter(block.id)) == ["B", "A"]
+}
+
+test "with the last block removed, one can be added round the whole area" {
+  tab = open_plan(field_plan())
+  tab.click("Settings of block A")
+  tab.click("Remove block")
+  expect text_of(tab, ".totals span") == "0 photographs | 0 flights | 0:00 in the air"
+  tab.click("Add a block round the area")
+  expect tab.has_text(css(".block-row"), "480 × 380 m")
+  expect text_of(tab, ".headline strong") == "100%"
+}

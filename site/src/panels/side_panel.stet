@@ -1,0 +1,27 @@
+// The panel beside the map: the summary, and a tab for each part of the plan.
+import widgets/tabs
+import ../state/workspace { Tab }
+import ./blocks { Blocks }
+import ./equipment { Equipment }
+import ./summary { Summary }
+
+pub view SidePanel() {
+  <aside class="side-panel">
+    <Summary/>
+    <tabs.Tabs
+      id="parts"
+      aria-label="Parts of the plan"
+      items={Tab.all}
+      selected={workspace.tab}
+      on.select={workspace.open(value)}
+    >
+      view label(tab) { {tab.label} }
+    </tabs.Tabs>
+    <tabs.Panel id="parts" class="panel">
+      match workspace.tab {
+        :blocks => <Blocks/>
+        :equipment => <Equipment/>
+      }
+    </tabs.Panel>
+  </aside>
+}
