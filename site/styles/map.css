@@ -38,6 +38,14 @@
 .block .pin text { fill: white }
 .block.selected > rect { fill: #ffffff1f; stroke-opacity: 1; stroke-width: calc(2 * var(--hair)) }
 
+.marker rect { fill: white; stroke: #111; stroke-width: 2px }
+.marker path { fill: #111 }
+.marker text { fill: #111; stroke: white; stroke-width: 6px; paint-order: stroke }
+.marker.short :is(path, text) { fill: #b00d25 }
+.marker.short rect { stroke: #b00d25 }
+.halo { fill: none }
+.selected .halo { fill: #ffffffb0; stroke: var(--ink); stroke-width: 3px }
+
 .movable { cursor: move; outline: none }
 .grip rect { fill: white; stroke: var(--ink); stroke-width: 3px }
 /* This is an unseen margin, which makes a small thing easier to hit. */

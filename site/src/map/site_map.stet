@@ -5,6 +5,7 @@ import ../state/dragging
 import ../state/workspace
 import ./block_layer
 import ./coverage_layer
+import ./marker_layer
 import ./terrain
 
 pub view SiteMap() {
@@ -28,6 +29,7 @@ pub view SiteMap() {
           <coverage_layer.Gaps/>
           <block_layer.Blocks/>
           <block_layer.Grips/>
+          <marker_layer.Markers/>
         </svg>
       </div>
     </Zoomable>

@@ -16,6 +16,7 @@ pub view Toolbar() {
             :move => <Icon name={icons.mouse_pointer_2}/>
             :pan => <Icon name={icons.hand}/>
             :block => <Icon name={icons.square_dashed}/>
+            :marker => <Icon name={icons.map_pin}/>
           }
           <span class="wide-only">{tool.label}</span>
         </button>

@@ -3,6 +3,7 @@ import widgets/tabs
 import ../state/workspace { Tab }
 import ./blocks { Blocks }
 import ./equipment { Equipment }
+import ./markers { Markers }
 import ./summary { Summary }
 
 pub view SidePanel() {
@@ -20,6 +21,7 @@ pub view SidePanel() {
     <tabs.Panel id="parts" class="panel">
       match workspace.tab {
         :blocks => <Blocks/>
+        :markers => <Markers/>
         :equipment => <Equipment/>
       }
     </tabs.Panel>

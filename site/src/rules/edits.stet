@@ -1,15 +1,16 @@
 // Adding, moving and removing the things that stand on the map.
 import ./block { Block, BlockId, max_blocks }
 import ./camera { Heading }
-import ./plan { Plan }
+import ./plan { Marker, MarkerNumber, Plan, max_markers }
 import ./rectangle { Rectangle }
 
 // Something that can be selected.
-pub type Part = block(BlockId)
+pub type Part = block(BlockId) | marker(MarkerNumber)
 
 pub fn has(plan: Plan, part: Part) -> Bool {
   match part {
     :block(id) => plan.block(id) is not none
+    :marker(number) => plan.marker(number) is not none
   }
 }
 
@@ -17,12 +18,18 @@ pub fn move(edit plan: Plan, part: Part, east: Int, south: Int) {
   match part {
     :block(id) =>
       change_block(edit plan, id, block => block.outline = block.outline.moved(east, south))
+    :marker(number) => plan.markers = plan.markers.map(it => if it.number == number {
+      Marker { number, point: it.point.moved(east, south) }
+    } else {
+      it
+    })
   }
 }
 
 pub fn remove(edit plan: Plan, part: Part) {
   match part {
     :block(id) => plan.blocks.retain(block => block.id != id)
+    :marker(number) => plan.markers.retain(marker => marker.number != number)
   }
 }
 
@@ -47,4 +54,13 @@ pub fn add_block(edit plan: Plan, id: BlockId, outline: Rectangle) {
   heading: Heading = if outline.width() >= outline.depth() { :east_west } else { :north_south }
   model = plan.blocks.last() else Block { id, outline }
   plan.blocks.push(Block { ..model, id, outline, heading })
+}
+
+// The lowest number that no marker has, if there's one left.
+pub fn free_marker_number(plan: Plan) -> MarkerNumber? {
+  for number in 1..=max_markers {
+    if plan.marker(number) is none { return number }
+  }
+
+  none
 }

@@ -11,7 +11,7 @@ import ./workspace
 // A press that moves by fewer pixels than this is a click, and moves nothing.
 const click_slack = 4.0
 
-pub type Handle = part(Part) | grip(BlockId, Grip) | new_block(BlockId)
+pub type Handle = part(Part) | grip(BlockId, Grip) | new_block(BlockId) | new_marker
 
 data Drag { handle: Handle, press: PointerEvent, has_moved: Bool = false }
 
@@ -47,6 +47,7 @@ pub fn press(event: PointerEvent) {
 fn handle_for(aimed: Handle?) -> Handle? {
   match workspace.tool {
     :pan => none
+    :marker => :new_marker
     :move => {
       if aimed is some(:part(part)) { workspace.select(part) }
       if aimed is none { workspace.select(none) }
@@ -79,6 +80,7 @@ fn follow(handle: Handle, from: Point, to: Point) {
     :new_block(id) => if Rectangle.between(from, to) is some(outline) {
       edits.add_block(edit plan, id, outline)
     }
+    :new_marker => {}
   })
 }
 
@@ -89,6 +91,7 @@ pub fn release(event: PointerEvent) {
   if not editor.has_draft { return }
   editor.keep_draft()
   if handle is :new_block(id) { finish_block(id) }
+  if handle is :new_marker { workspace.add_marker(point_under(event)) }
 }
 
 fn finish_block(id: BlockId) {

@@ -1,5 +1,8 @@
 // What the person is working on: the tool in hand, the open tab and the thing that's selected.
+import widgets/toasts
 import ../rules/edits { Part }
+import ../rules/geometry { Point }
+import ../rules/plan { Marker, max_markers }
 import ../rules/rectangle { Rectangle }
 import ./editor
 
@@ -7,10 +10,12 @@ pub table Tool | label: Str | keys: Str | hint: Str {
   move         | "Move"     | "v"       | "Drag anything to move it. Click a block to resize it or change how it's flown."
   pan          | "Pan"      | "h"       | "Scroll or pinch to zoom in, and then drag to look around."
   block        | "Block"    | "b"       | "Drag from corner to corner to draw a flight block."
+  marker       | "Marker"   | "m"       | "Click to lay a marker on the ground."
 }
 
 pub table Tab | label: Str {
   blocks      | "Blocks"
+  markers     | "Markers"
   equipment   | "Equipment"
 }
 
@@ -37,6 +42,7 @@ pub fn select(part: Part?) {
   @chosen = part
   match part {
     some(:block(_)) => @tab = :blocks
+    some(:marker(_)) => @tab = :markers
     none => {}
   }
 }
@@ -45,6 +51,14 @@ pub fn add_block_round_area() {
   id = edits.free_block_id(editor.plan) else return
   editor.change(plan => edits.add_block(edit plan, id, Rectangle.around(plan.boundary.corners, 40)))
   select(:block(id))
+}
+
+pub fn add_marker(point: Point) {
+  number = edits.free_marker_number(editor.plan)
+    else return toasts.show("A plan can have up to {max_markers} markers.", kind: :warning)
+
+  editor.change(plan => plan.markers.push(Marker { number, point }))
+  select(:marker(number))
 }
 
 pub fn remove_selected() {
