@@ -46,6 +46,8 @@
 .halo { fill: none }
 .selected .halo { fill: #ffffffb0; stroke: var(--ink); stroke-width: 3px }
 
+.brush-ring { fill: #ffffff22; stroke: var(--ink); stroke-width: calc(1.2 * var(--hair)) }
+
 .movable { cursor: move; outline: none }
 .grip rect { fill: white; stroke: var(--ink); stroke-width: 3px }
 /* This is an unseen margin, which makes a small thing easier to hit. */

@@ -4,6 +4,7 @@ import ../rules/geometry { site_depth, site_width }
 import ../state/dragging
 import ../state/workspace
 import ./block_layer
+import ./brush_ring { BrushRing }
 import ./coverage_layer
 import ./marker_layer
 import ./terrain
@@ -22,6 +23,7 @@ pub view SiteMap() {
           on.pointerdown={dragging.press(event)}
           on.pointermove={dragging.move(event)}
           on.pointerup={dragging.release(event)}
+          on.pointerleave={dragging.leave()}
           on.pointercancel={dragging.cancel()}
         >
           <terrain.Contours/>
@@ -30,6 +32,7 @@ pub view SiteMap() {
           <block_layer.Blocks/>
           <block_layer.Grips/>
           <marker_layer.Markers/>
+          <BrushRing/>
         </svg>
       </div>
     </Zoomable>

@@ -17,6 +17,7 @@ pub view Toolbar() {
             :pan => <Icon name={icons.hand}/>
             :block => <Icon name={icons.square_dashed}/>
             :marker => <Icon name={icons.map_pin}/>
+            :ground => <Icon name={icons.mountain}/>
           }
           <span class="wide-only">{tool.label}</span>
         </button>

@@ -3,6 +3,7 @@ import widgets/tabs
 import ../state/workspace { Tab }
 import ./blocks { Blocks }
 import ./equipment { Equipment }
+import ./ground { GroundPanel }
 import ./markers { Markers }
 import ./summary { Summary }
 
@@ -21,6 +22,7 @@ pub view SidePanel() {
     <tabs.Panel id="parts" class="panel">
       match workspace.tab {
         :blocks => <Blocks/>
+        :ground => <GroundPanel/>
         :markers => <Markers/>
         :equipment => <Equipment/>
       }

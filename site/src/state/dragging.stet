@@ -6,15 +6,18 @@ import ../rules/edits { Part }
 import ../rules/geometry { Point, site_depth, site_width }
 import ../rules/rectangle { Grip, Rectangle, least_side }
 import ./editor
+import ./sketching
 import ./workspace
 
 // A press that moves by fewer pixels than this is a click, and moves nothing.
 const click_slack = 4.0
 
-pub type Handle = part(Part) | grip(BlockId, Grip) | new_block(BlockId) | new_marker
+pub type Handle = part(Part) | grip(BlockId, Grip) | new_block(BlockId) | new_marker | brush
 
 data Drag { handle: Handle, press: PointerEvent, has_moved: Bool = false }
 
+// Where the pointer is, while it's over the map.
+pub var pointer: Point? = none
 var drag: Drag? = none
 var aimed_at: Handle? = none
 
@@ -42,11 +45,13 @@ pub fn press(event: PointerEvent) {
   event.stop_propagation()
   @drag = Drag { handle, press: event }
   editor.preview(_ => {})
+  if handle is :brush { sketching.begin_stroke(point_under(event)) }
 }
 
 fn handle_for(aimed: Handle?) -> Handle? {
   match workspace.tool {
     :pan => none
+    :ground => :brush
     :marker => :new_marker
     :move => {
       if aimed is some(:part(part)) { workspace.select(part) }
@@ -64,9 +69,13 @@ fn handle_for(aimed: Handle?) -> Handle? {
   }
 }
 
+pub fn leave() { @pointer = none }
+
 pub fn move(event: PointerEvent) {
+  @pointer = point_under(event)
   Drag { handle, press, has_moved } = @drag else return
   if event.id != press.id or not editor.has_draft { return }
+  if handle is :brush { return sketching.continue_stroke(point_under(event)) }
   if not has_moved and (event.x - press.x).hypot(event.y - press.y) < click_slack { return }
   @drag = Drag { handle, press, has_moved: true }
   follow(handle, point_under(press), point_under(event))
@@ -80,7 +89,7 @@ fn follow(handle: Handle, from: Point, to: Point) {
     :new_block(id) => if Rectangle.between(from, to) is some(outline) {
       edits.add_block(edit plan, id, outline)
     }
-    :new_marker => {}
+    :new_marker | :brush => {}
   })
 }
 
@@ -88,6 +97,7 @@ pub fn release(event: PointerEvent) {
   Drag { handle, press, .. } = @drag else return
   if event.id != press.id { return }
   @drag = none
+  sketching.end_stroke()
   if not editor.has_draft { return }
   editor.keep_draft()
   if handle is :new_block(id) { finish_block(id) }
@@ -105,6 +115,7 @@ fn finish_block(id: BlockId) {
 
 pub fn cancel() {
   @drag = none
+  sketching.end_stroke()
   editor.drop_draft()
 }
 

@@ -60,6 +60,13 @@ pub fn preview(make_change: fn(edit Plan)) {
   @draft = next
 }
 
+// Adds to the draft, as each dab of a brush does.
+pub fn revise_draft(make_change: fn(edit Plan)) {
+  var next = copy @draft else return
+  make_change(edit next)
+  @draft = next
+}
+
 pub fn keep_draft() {
   if @draft is some(draft) { replace_plan(copy draft) }
 }

@@ -11,10 +11,12 @@ pub table Tool | label: Str | keys: Str | hint: Str {
   pan          | "Pan"      | "h"       | "Scroll or pinch to zoom in, and then drag to look around."
   block        | "Block"    | "b"       | "Drag from corner to corner to draw a flight block."
   marker       | "Marker"   | "m"       | "Click to lay a marker on the ground."
+  ground       | "Ground"   | "g"       | "Drag or hold to sketch the ground's heights."
 }
 
 pub table Tab | label: Str {
   blocks      | "Blocks"
+  ground      | "Ground"
   markers     | "Markers"
   equipment   | "Equipment"
 }
@@ -33,6 +35,7 @@ pub live selected: Part? = if @chosen is some(part) and edits.has(editor.plan, p
 pub fn pick_up(tool: Tool) {
   editor.drop_draft()
   @tool = tool
+  if tool == :ground { @tab = :ground }
 }
 
 pub fn open(tab: Tab) { @tab = tab }
