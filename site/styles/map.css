@@ -46,6 +46,9 @@
 .halo { fill: none }
 .selected .halo { fill: #ffffffb0; stroke: var(--ink); stroke-width: 3px }
 
+.corner .dot { fill: #3d3422; stroke: white; stroke-width: 3px }
+.new-corner { fill: white; stroke: #3d3422; stroke-width: 2.5px; cursor: copy }
+
 .brush-ring { fill: #ffffff22; stroke: var(--ink); stroke-width: calc(1.2 * var(--hair)) }
 
 .movable { cursor: move; outline: none }

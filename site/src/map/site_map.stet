@@ -5,6 +5,7 @@ import ../state/dragging
 import ../state/workspace
 import ./block_layer
 import ./brush_ring { BrushRing }
+import ./corner_layer
 import ./coverage_layer
 import ./marker_layer
 import ./terrain
@@ -30,6 +31,7 @@ pub view SiteMap() {
           <coverage_layer.Area/>
           <coverage_layer.Gaps/>
           <block_layer.Blocks/>
+          <corner_layer.Corners/>
           <block_layer.Grips/>
           <marker_layer.Markers/>
           <BrushRing/>

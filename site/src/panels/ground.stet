@@ -1,13 +1,17 @@
-// The brush that shapes the ground.
+// The brush that shapes the ground, and the boundary of the area to map.
+import icons { Icon }
+import ../rules/boundary { least_corners }
 import ../rules/brush { Brush, Effect }
 import ../state/editor
 import ../state/sketching
 import ../state/workspace
 import ../words
 import ./field { Field }
+import ./point_fields { PointFields }
 
 pub view GroundPanel() {
   <BrushSettings/>
+  <BoundarySettings/>
 }
 
 view BrushSettings() {
@@ -56,5 +60,25 @@ view BrushSettings() {
     "The ground runs from {words.meters(@heights.min() else 0)} to {words.meters(@heights.max() else 0)}. "
     "Contours are 10 m apart, and anything below 3 m is drawn as water. "
     "To copy a real map, use Set height, from its lowest contour up."
+  </p>
+}
+
+view BoundarySettings() {
+  corners = editor.plan.boundary.corners
+
+  <header class="row">
+    <h2>"The area to map"</h2>
+    if workspace.selected is some(:corner(_)) {
+      <button class="ghost small end" disabled={corners.size == least_corners} on.click={workspace.remove_selected()}>
+        <Icon name={icons.trash_2}/>"Remove corner"
+      </button>
+    }
+  </header>
+  if workspace.selected is some(:corner(index)) {
+    <PointFields key={index} part={:corner(index)} point={corners[index]}/>
+  }
+  <p class="note">
+    "Only the ground inside the dashed line has to be covered. With the Move tool, drag its corners, "
+    "or click one and then drag a + to add another."
   </p>
 }

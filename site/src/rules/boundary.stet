@@ -40,6 +40,10 @@ pub fn Boundary.middle_of_side(self, index: Int) -> Point {
   Point { x: (from.x + to.x) / 2, y: (from.y + to.y) / 2 }
 }
 
+pub fn Boundary.move_corner(edit self, index: Int, east: Int, south: Int) {
+  @corners[index] = @corners[index].moved(east, south)
+}
+
 // Puts a new corner, at `index + 1`, in the middle of a side. Returns false if there's no room.
 pub fn Boundary.split_side(edit self, index: Int) -> Bool {
   if @corners.size == most_corners { return false }

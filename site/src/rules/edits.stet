@@ -5,12 +5,13 @@ import ./plan { Marker, MarkerNumber, Plan, max_markers }
 import ./rectangle { Rectangle }
 
 // Something that can be selected.
-pub type Part = block(BlockId) | marker(MarkerNumber)
+pub type Part = block(BlockId) | marker(MarkerNumber) | corner(Int)
 
 pub fn has(plan: Plan, part: Part) -> Bool {
   match part {
     :block(id) => plan.block(id) is not none
     :marker(number) => plan.marker(number) is not none
+    :corner(index) => index < plan.boundary.corners.size
   }
 }
 
@@ -23,13 +24,16 @@ pub fn move(edit plan: Plan, part: Part, east: Int, south: Int) {
     } else {
       it
     })
+    :corner(index) => plan.boundary.move_corner(index, east, south)
   }
 }
 
+// The area keeps its last three corners.
 pub fn remove(edit plan: Plan, part: Part) {
   match part {
     :block(id) => plan.blocks.retain(block => block.id != id)
     :marker(number) => plan.markers.retain(marker => marker.number != number)
+    :corner(index) => _ = plan.boundary.remove_corner(index)
   }
 }
 

@@ -12,7 +12,7 @@ import ./workspace
 // A press that moves by fewer pixels than this is a click, and moves nothing.
 const click_slack = 4.0
 
-pub type Handle = part(Part) | grip(BlockId, Grip) | new_block(BlockId) | new_marker | brush
+pub type Handle = part(Part) | grip(BlockId, Grip) | new_block(BlockId) | new_marker | new_corner(side: Int) | brush
 
 data Drag { handle: Handle, press: PointerEvent, has_moved: Bool = false }
 
@@ -44,8 +44,9 @@ pub fn press(event: PointerEvent) {
   handle = handle_for(aimed) else return
   event.stop_propagation()
   @drag = Drag { handle, press: event }
-  editor.preview(_ => {})
-  if handle is :brush { sketching.begin_stroke(point_under(event)) }
+  point = point_under(event)
+  if handle is :new_corner(_) { follow(handle, point, point) } else { editor.preview(_ => {}) }
+  if handle is :brush { sketching.begin_stroke(point) }
 }
 
 fn handle_for(aimed: Handle?) -> Handle? {
@@ -89,6 +90,9 @@ fn follow(handle: Handle, from: Point, to: Point) {
     :new_block(id) => if Rectangle.between(from, to) is some(outline) {
       edits.add_block(edit plan, id, outline)
     }
+    :new_corner(side) => if plan.boundary.split_side(side) {
+      plan.boundary.move_corner(side + 1, to.x - from.x, to.y - from.y)
+    }
     :new_marker | :brush => {}
   })
 }
@@ -100,8 +104,12 @@ pub fn release(event: PointerEvent) {
   sketching.end_stroke()
   if not editor.has_draft { return }
   editor.keep_draft()
-  if handle is :new_block(id) { finish_block(id) }
-  if handle is :new_marker { workspace.add_marker(point_under(event)) }
+  match handle {
+    :new_block(id) => finish_block(id)
+    :new_marker => workspace.add_marker(point_under(event))
+    :new_corner(side) => workspace.select(:corner(side + 1))
+    else => {}
+  }
 }
 
 fn finish_block(id: BlockId) {

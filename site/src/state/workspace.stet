@@ -46,6 +46,7 @@ pub fn select(part: Part?) {
   match part {
     some(:block(_)) => @tab = :blocks
     some(:marker(_)) => @tab = :markers
+    some(:corner(_)) => @tab = :ground
     none => {}
   }
 }
