@@ -11,3 +11,11 @@
   --gap-color: #d92d43;
   --covered-color: #2b8a78;
 }
+
+/* Flights take these colors in turn, on the map and in their table. */
+.flight-0 { --flight-color: #1f62d0 }
+.flight-1 { --flight-color: #c25a00 }
+.flight-2 { --flight-color: #8a3fc7 }
+.flight-3 { --flight-color: #0a7f6f }
+.flight-4 { --flight-color: #c22e86 }
+.flight-5 { --flight-color: #66700f }

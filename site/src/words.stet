@@ -1,4 +1,5 @@
 // How measurements are written on the page.
+import ./rules/block { Pass }
 import ./rules/geometry { decimeters_per_meter }
 import ./rules/survey { square_meters }
 
@@ -21,6 +22,18 @@ pub fn overlap(percent: Int) -> Text {
 }
 
 pub fn photographs(count: Int) -> Text { count.with_noun("photograph") }
+
+// A flight's passes are in order, so the first and the last in each block name them all.
+pub fn pass_range(passes: [Pass]) -> Text {
+  var ranges = List<Text>(), first = 0
+  for index, pass in passes {
+    if passes.get(index + 1)?.block == pass.block { continue }
+    ranges.push(if first == index { pass.name() } else { "{passes[first].name()}–{pass.number}" })
+    first = index + 1
+  }
+
+  ranges.join(", ")
+}
 
 expect meters(299) == "29 m" and meters(-1) == "-1 m"
 expect minutes(605) == "10:05"

@@ -49,6 +49,18 @@
 .corner .dot { fill: #3d3422; stroke: white; stroke-width: 3px }
 .new-corner { fill: white; stroke: #3d3422; stroke-width: 2.5px; cursor: copy }
 
+.launch .pad { fill: #ffc93c; stroke: var(--ink); stroke-width: 3px }
+.launch text { fill: var(--ink) }
+
+.route { pointer-events: none }
+.route.dimmed { opacity: 0.2 }
+.route path { fill: none; stroke: var(--flight-color) }
+.route .transit { stroke-width: calc(1.6 * var(--hair)); stroke-dasharray: calc(2 * var(--hair)) calc(4 * var(--hair)) }
+.route .casing { stroke: white; stroke-width: calc(4.4 * var(--hair)) }
+.route .work { stroke-width: calc(2.4 * var(--hair)) }
+.route circle { fill: var(--flight-color); stroke: white; stroke-width: 3px }
+.route text { fill: white }
+
 .brush-ring { fill: #ffffff22; stroke: var(--ink); stroke-width: calc(1.2 * var(--hair)) }
 
 .movable { cursor: move; outline: none }

@@ -36,3 +36,8 @@
 .figures > div { padding: 0.4rem 0.6rem; border-radius: var(--radius); background: var(--muted) }
 .figures dt { color: var(--muted-foreground); font-size: 0.88em }
 .figures dd { margin: 0; font-size: 1.15rem; font-weight: 600; font-variant-numeric: tabular-nums }
+
+.flight-name { display: inline-flex; align-items: center; gap: 0.4rem; white-space: nowrap }
+.flight-name::before { content: ""; width: 0.7rem; height: 0.7rem; border-radius: 50%; background: var(--flight-color) }
+.panel tr:has([aria-pressed=true]) { --row-background: var(--accent) }
+.panel .wraps { white-space: normal }

@@ -7,6 +7,7 @@ import ./block_layer
 import ./brush_ring { BrushRing }
 import ./corner_layer
 import ./coverage_layer
+import ./flight_layer
 import ./marker_layer
 import ./terrain
 
@@ -31,9 +32,11 @@ pub view SiteMap() {
           <coverage_layer.Area/>
           <coverage_layer.Gaps/>
           <block_layer.Blocks/>
+          if workspace.tab == :flights { <flight_layer.Routes/> }
           <corner_layer.Corners/>
           <block_layer.Grips/>
           <marker_layer.Markers/>
+          <flight_layer.Launch/>
           <BrushRing/>
         </svg>
       </div>

@@ -9,28 +9,23 @@ import ../state/workspace
 import ../words
 import ./point_fields { PointFields }
 
-data Row { number: MarkerNumber, height: Int, photos: Int }
+data Row { number: MarkerNumber, name: Text, height: Int, photos: Int }
 Row is fields.Fields
 
 pub view Markers() {
-  live rows = editor.survey.sightings.map(it => Row {
+  live rows = editor.survey.sightings.sorted_by(it => it.marker.number).map(it => Row {
     number: it.marker.number,
+    name: "Marker {it.marker.number}",
     height: editor.ground.height_at(it.marker.point),
     photos: it.photo_count,
   })
 
   live columns = [
-    data_table.column("number", "Marker"),
-    data_table.column("height", "Ground", numeric: true),
-    data_table.column("photos", "Photographs", numeric: true),
+    data_table.column("name", "Marker", sortable: false, width: 120),
+    data_table.column("height", "Ground", width: 100, numeric: true),
+    data_table.column("photos", "Photographs", width: 140, numeric: true),
   ]
-  live table = data_table.table(
-    @rows,
-    row => "{row.number}",
-    @columns,
-    default_sort: "number",
-    is_paged: false,
-  )
+  live table = data_table.table(@rows, row => "{row.number}", @columns, is_paged: false)
 
   <p class="note">
     "Markers are targets that you lay on the ground, which tie the photographs to real places."
@@ -39,8 +34,8 @@ pub view Markers() {
   <data_table.Table table={@table} label="Markers" empty="There are no markers yet." cards={false}>
     view cell(row, field) {
       match field {
-        "number" => <button class="link" on.click={workspace.select(:marker(row.number))}>
-          "Marker {row.number}"
+        "name" => <button class="link" on.click={workspace.select(:marker(row.number))}>
+          {row.name}
         </button>
         "height" => "{words.meters(row.height)}"
         else => {

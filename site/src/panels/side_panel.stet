@@ -3,6 +3,7 @@ import widgets/tabs
 import ../state/workspace { Tab }
 import ./blocks { Blocks }
 import ./equipment { Equipment }
+import ./flights { Flights }
 import ./ground { GroundPanel }
 import ./markers { Markers }
 import ./summary { Summary }
@@ -25,6 +26,7 @@ pub view SidePanel() {
         :ground => <GroundPanel/>
         :markers => <Markers/>
         :equipment => <Equipment/>
+        :flights => <Flights/>
       }
     </tabs.Panel>
   </aside>

@@ -5,13 +5,14 @@ import ./plan { Marker, MarkerNumber, Plan, max_markers }
 import ./rectangle { Rectangle }
 
 // Something that can be selected.
-pub type Part = block(BlockId) | marker(MarkerNumber) | corner(Int)
+pub type Part = block(BlockId) | marker(MarkerNumber) | corner(Int) | launch
 
 pub fn has(plan: Plan, part: Part) -> Bool {
   match part {
     :block(id) => plan.block(id) is not none
     :marker(number) => plan.marker(number) is not none
     :corner(index) => index < plan.boundary.corners.size
+    :launch => true
   }
 }
 
@@ -25,15 +26,17 @@ pub fn move(edit plan: Plan, part: Part, east: Int, south: Int) {
       it
     })
     :corner(index) => plan.boundary.move_corner(index, east, south)
+    :launch => plan.launch = plan.launch.moved(east, south)
   }
 }
 
-// The area keeps its last three corners.
+// A plan keeps its launch point, and the area's last three corners.
 pub fn remove(edit plan: Plan, part: Part) {
   match part {
     :block(id) => plan.blocks.retain(block => block.id != id)
     :marker(number) => plan.markers.retain(marker => marker.number != number)
     :corner(index) => _ = plan.boundary.remove_corner(index)
+    :launch => {}
   }
 }
 

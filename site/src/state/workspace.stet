@@ -19,11 +19,13 @@ pub table Tab | label: Str {
   ground      | "Ground"
   markers     | "Markers"
   equipment   | "Equipment"
+  flights | "Flights"
 }
 
 pub var tool = Tool.move
 pub var tab = Tab.blocks
 var chosen: Part? = none
+var chosen_flight: Int? = none
 
 // Undo, or another tab, may have taken away what was chosen.
 pub live selected: Part? = if @chosen is some(part) and edits.has(editor.plan, part) {
@@ -31,6 +33,10 @@ pub live selected: Part? = if @chosen is some(part) and edits.has(editor.plan, p
 } else {
   none
 }
+
+pub live flight: Int? = if @chosen_flight is some(index) and index < editor.survey.flights.size { index } else { none }
+
+pub fn toggle_flight(index: Int) { @chosen_flight = if @flight == index { none } else { index } }
 
 pub fn pick_up(tool: Tool) {
   editor.drop_draft()
@@ -47,6 +53,7 @@ pub fn select(part: Part?) {
     some(:block(_)) => @tab = :blocks
     some(:marker(_)) => @tab = :markers
     some(:corner(_)) => @tab = :ground
+    some(:launch) => @tab = :flights
     none => {}
   }
 }

@@ -1,0 +1,79 @@
+// The flights, with what each one asks of its battery.
+import fields
+import extra/data_table
+import ../rules/flights { Flight }
+import ../state/editor
+import ../state/workspace
+import ../words
+import ./point_fields { PointFields }
+
+// `battery` is the percent that's used.
+data Row { index: Int, name: Text, passes: Text, seconds: Int, battery: Int, fits: Bool }
+Row is fields.Fields
+
+pub view Flights() {
+  <FlightTable/>
+  if workspace.flight is some(index) {
+    <FlightDetails index={index} flight={editor.survey.flights[index]}/>
+  }
+  <h2>"Launch point"</h2>
+  <PointFields part={:launch} point={editor.plan.launch}/>
+  <p class="note" id="launch-note">
+    "Every flight starts and ends at the H, where the ground is at {words.meters(editor.plan.launch_position().altitude)}. "
+    "Blocks' heights are measured from there."
+  </p>
+}
+
+fn row_for(index: Int) -> Row {
+  (flight, drone) = (editor.survey.flights[index], editor.plan.drone)
+  Row {
+    index,
+    name: "Flight {index + 1}",
+    passes: words.pass_range(flight.passes),
+    seconds: flight.seconds(),
+    battery: drone.battery_used(flight.seconds()),
+    fits: flight.fits(drone),
+  }
+}
+
+view FlightTable() {
+  live rows = List.filled_by(editor.survey.flights.size, index => row_for(index))
+  live columns = [
+    data_table.column("name", "Flight", sortable: false, width: 104),
+    data_table.column("passes", "Passes", sortable: false, width: 104, cell_class: "wraps"),
+    data_table.column("seconds", "Time", width: 72, numeric: true),
+    data_table.column("battery", "Battery", width: 84, numeric: true),
+  ]
+  live table = data_table.table(@rows, row => "{row.index}", @columns, is_paged: false)
+
+  <data_table.Table
+    table={@table}
+    label="Flights"
+    empty="Draw a block to get some flights."
+    cards={false}
+  >
+    view cell(row, field) {
+      match field {
+        "name" => <button
+          class="link flight-name flight-{row.index % 6}"
+          aria-pressed={workspace.flight == row.index}
+          on.click={workspace.toggle_flight(row.index)}
+        >
+          {row.name}
+        </button>
+        "passes" => "{row.passes}"
+        "seconds" => "{words.minutes(row.seconds)}"
+        else => <span class="badge" class.danger={not row.fits}>"{row.battery}%"</span>
+      }
+    }
+  </data_table.Table>
+}
+
+view FlightDetails(index: Int, flight: Flight) {
+  <h2>"Flight {index + 1} takes {words.photographs(flight.photo_count())}"</h2>
+  <dl class="figures">
+    <div><dt>"Getting there"</dt><dd>{words.minutes(flight.outward)}</dd></div>
+    <div><dt>"Surveying"</dt><dd>{words.minutes(flight.surveying)}</dd></div>
+    <div><dt>"Coming home"</dt><dd>{words.minutes(flight.homeward)}</dd></div>
+  </dl>
+}

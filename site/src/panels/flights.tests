@@ -1,0 +1,60 @@
+import test_tabs { BrowserTab, css }
+import ../helpers { drag, enter, open_plan, path_of, text_of }
+import ../rules/block { Block }
+import ../rules/fixtures { field_plan, plain_block, plateau_plan }
+import ../rules/plan { Plan }
+
+with test_tabs
+
+const cells = "tbody td"
+
+fn open_flights(plan: Plan, battery_minutes: Int) -> BrowserTab {
+  var changed = copy plan
+  changed.drone.battery_minutes = battery_minutes
+  tab = open_plan(changed)
+  tab.click("Flights")
+  tab
+}
+
+test "each flight lists its passes, and a time that includes getting there and home" {
+  tab = open_flights(field_plan(), 7)
+
+  // The first is 75 + 95 + 84 seconds, and couldn't add A3 and get home in 336. The second is 93 +
+  // 95 + 102.
+  expect text_of(tab, cells) == "Flight 1 | A1–2 | 4:14 | 61% | Flight 2 | A3–4 | 4:50 | 70%"
+  tab.click("Flight 2")
+  expect text_of(tab, ".figures dd") == "1:33 | 1:35 | 1:42"
+  expect tab.is_visible("Flight 2 takes 18 photographs")
+  expect path_of(tab, ".route:not(.dimmed) .work") == "M300 600L700 600L700 700L300 700"
+  expect path_of(tab, ".route:not(.dimmed) .transit") == "M300 700L0 0L300 600"
+}
+
+test "one flight can go on from one block to the next" {
+  tab = open_flights(
+    Plan { ..field_plan(), blocks: [plain_block, Block { ..plain_block, id: 2 }] },
+    10,
+  )
+  expect text_of(tab, "tbody td:nth-child(2)") == "A1–4, C1 | C2–4"
+}
+
+test "a pass that's too far for a battery is still listed, and is marked" {
+  tab = open_flights(field_plan(), 5)
+  expect text_of(tab, "tbody td:nth-child(2)") == "A1 | A2 | A3 | A4"
+  expect text_of(tab, "tbody .danger") == "84% | 89%"
+}
+
+test "moving the launch point changes the trips, and the height of the blocks" {
+  tab = open_flights(plateau_plan(), 10)
+  enter(tab, "From the west edge", "100")
+  enter(tab, "From the north edge", "400")
+  drag(tab, (100, 400), (600, 200))
+  expect text_of(tab, "#launch-note").contains("the ground is at 60 m")
+  expect text_of(tab, ".headline strong") == "100%"
+}
+
+test "a flight that's chosen and then no longer needed is let go" {
+  tab = open_flights(field_plan(), 7)
+  tab.click("Flight 2")
+  enter(tab, "From the north edge", "550")
+  expect text_of(tab, "td button") == "Flight 1" and tab.count(css(".dimmed")) == 0
+}
