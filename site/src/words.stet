@@ -23,6 +23,11 @@ pub fn overlap(percent: Int) -> Text {
 
 pub fn photographs(count: Int) -> Text { count.with_noun("photograph") }
 
+pub fn listed(items: [Text]) -> Text {
+  if items.size < 2 { return items.join("") }
+  "{items[..items.size - 1].join(", ")} and {items[items.size - 1]}"
+}
+
 // A flight's passes are in order, so the first and the last in each block name them all.
 pub fn pass_range(passes: [Pass]) -> Text {
   var ranges = List<Text>(), first = 0
@@ -39,3 +44,4 @@ expect meters(299) == "29 m" and meters(-1) == "-1 m"
 expect minutes(605) == "10:05"
 expect percent(1000) == "100%" and percent(999) == "99.9%"
 expect area(99) == "9,900 m²" and area(1234) == "12.3 ha"
+expect listed(["2", "5", "7"]) == "2, 5 and 7" and listed(["2"]) == "2"

@@ -6,6 +6,12 @@
 .meter { height: 0.5rem; border-radius: 1rem; overflow: hidden; background: var(--gap-color) }
 .meter > div { height: 100%; background: var(--covered-color) }
 
+.verdict { display: grid; gap: 0.3rem; margin: 0; padding: 0.55rem 0.7rem; border-radius: var(--radius); list-style: none }
+.verdict { --tone: var(--gap-color); background: color-mix(in srgb, var(--tone) 11%, transparent) }
+.verdict:has(.ready) { --tone: var(--covered-color) }
+.verdict li { display: flex; gap: 0.5rem; margin: 0 }
+.verdict li > svg { flex: none; margin-top: 0.15rem; color: var(--tone) }
+
 .requirement { display: flex; align-items: center; gap: 0.4rem; font-weight: normal }
 .requirement input { width: 2.8rem; min-height: 0; padding: 0.15rem; text-align: center }
 

@@ -1,6 +1,7 @@
 // The plan at a glance.
 import ../state/editor
 import ../words
+import ./verdict { Verdict }
 
 pub view Summary() {
   survey = editor.survey
@@ -27,5 +28,6 @@ pub view Summary() {
       <span>{survey.flights.size.with_noun("flight")}</span>
       <span>"{words.minutes(survey.flights.sum(flight => flight.seconds()))} in the air"</span>
     </p>
+    <Verdict/>
   </section>
 }

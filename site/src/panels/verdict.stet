@@ -1,0 +1,42 @@
+// Whether the plan is ready to fly, and if it isn't, why not.
+import icons { Icon }
+import ../rules/block { letter }
+import ../rules/drone { safe_clearance }
+import ../rules/layout { max_photos }
+import ../rules/problems { Problem, problems_of }
+import ../state/editor
+import ../words
+
+pub view Verdict() {
+  live found = problems_of(editor.plan, editor.survey)
+
+  <ul class="verdict" aria-label="Is the plan ready?">
+    for index, problem in @found key index {
+      <li><Icon name={icons.triangle_alert}/><span>{describe(problem)}</span></li>
+    }
+    if @found.is_empty() {
+      <li class="ready">
+        <Icon name={icons.circle_check}/>
+        <span>"Ready. Every spot and marker is seen enough, and every flight fits a battery."</span>
+      </li>
+    }
+  </ul>
+}
+
+fn describe(problem: Problem) -> Text {
+  match problem {
+    :no_area => "The area has nothing in it. Drag its corners apart."
+    :no_blocks => "There's nothing to fly yet. Draw a block over the area."
+    :left_out(id) => "Block {letter(id)} isn't flown, as it needs too many photographs. A plan can have {max_photos.with_commas()}, at least a meter apart."
+    :too_low(id, clearance) if clearance <= 0 =>
+      "Block {letter(id)} would fly into the ground. Fly it higher."
+    :too_low(id, clearance) => "Block {letter(id)} clears the ground by only {words.meters(clearance)}. Allow {words.meters(safe_clearance)}."
+    :gaps(spots) => "{words.area(spots)} is in too few photographs."
+    :markers_missed([number]) => "Marker {number} is in too few photographs."
+    :markers_missed(numbers) =>
+      "Markers {words.listed(numbers.map(it => "{it}"))} are in too few photographs."
+    :flights_too_long(count) => "{count.with_noun("pass is", "passes are")} too much for a battery. Launch closer, or shorten the block."
+    :too_few_batteries(needed) =>
+      "The flights need {needed} batteries, and you have {editor.plan.drone.batteries}."
+  }
+}

@@ -1,0 +1,54 @@
+import test_tabs
+import ../helpers { enter, open_plan, text_of }
+import ../rules/block { Block }
+import ../rules/boundary { Boundary }
+import ../rules/fixtures { field_plan, plain_block, plateau_plan }
+import ../rules/geometry { Point }
+import ../rules/ground { Ground }
+import ../rules/plan { Marker, Plan }
+
+with test_tabs
+
+const lines = ".verdict span"
+
+test "a plan is ready until its batteries fall short" {
+  tab = open_plan(field_plan())
+  expect text_of(tab, lines).starts_with("Ready.")
+  tab.click("Equipment")
+  enter(tab, "A battery lasts", "5")
+  expect text_of(tab, lines)
+    == "2 passes are too much for a battery. Launch closer, or shorten the block."
+  enter(tab, "A battery lasts", "7")
+  enter(tab, "Batteries", "1")
+  expect text_of(tab, lines) == "The flights need 2 batteries, and you have 1."
+}
+
+test "a block that's too low over its highest ground is named first" {
+  tab = open_plan(plateau_plan())
+  tab.click("Settings of block A")
+  enter(tab, "Height above launch", "79")
+  expect text_of(tab, lines).starts_with("Block A clears the ground by only 29 m. Allow 30 m.")
+  enter(tab, "Height above launch", "50")
+  expect text_of(tab, lines).starts_with("Block A would fly into the ground.")
+  enter(tab, "Height above launch", "80")
+  expect not text_of(tab, lines).contains("Block A")
+}
+
+test "a gap of one spot, and markers that are missed, are reported" {
+  ground = Ground.shaped(point => if point == Point { x: 420, y: 450 } { 600 } else { 100 })
+  far = Marker { number: 7, point: Point { x: 1200, y: 200 } }
+  tab = open_plan(Plan { ..field_plan(), ground, markers: [far] + field_plan().markers })
+  expect text_of(tab, lines)
+    == "100 m² is in too few photographs. | Markers 1 and 7 are in too few photographs."
+}
+
+test "a block that isn't flown keeps a covered plan from being ready" {
+  dense = Block { ..plain_block, id: 1, height: 35, forward_overlap: 95, side_overlap: 95 }
+  tab = open_plan(Plan { ..field_plan(), blocks: [plain_block, dense] })
+  expect text_of(tab, lines).starts_with("Block B isn't flown, as it needs too many photographs.")
+}
+
+test "an empty area isn't ready" {
+  tab = open_plan(Plan { ..field_plan(), boundary: Boundary.through([(0, 0), (50, 0), (90, 0)]) })
+  expect text_of(tab, lines) == "The area has nothing in it. Drag its corners apart."
+}
