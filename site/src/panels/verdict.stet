@@ -1,8 +1,10 @@
 // Whether the plan is ready to fly, and if it isn't, why not.
 import icons { Icon }
+import widgets/toasts
 import ../rules/block { letter }
 import ../rules/drone { safe_clearance }
 import ../rules/layout { max_photos }
+import ../rules/mending { with_more_overlap }
 import ../rules/problems { Problem, problems_of }
 import ../state/editor
 import ../words
@@ -20,7 +22,30 @@ pub view Verdict() {
         <span>"Ready. Every spot and marker is seen enough, and every flight fits a battery."</span>
       </li>
     }
+    if @found.any(problem => problem is :gaps(_) | :markers_missed(_)) {
+      <li>
+        <button class="primary small" disabled={close_gaps.running} on.click={close_gaps()}>
+          <Icon name={icons.wand_sparkles}/>"Raise the overlap to close the gaps"
+        </button>
+      </li>
+    }
   </ul>
+}
+
+action close_gaps() {
+  skip if running
+
+  // The search can take a moment, so the button is first drawn as busy.
+  await sleep(30ms)
+  before = editor.survey.photos.size
+  mended = with_more_overlap(editor.plan) else return toasts.show(
+    "More overlap won't help. Stretch a block over the gaps, or fly it higher.",
+    kind: :warning,
+  )
+
+  editor.replace_plan(mended)
+  added = editor.survey.photos.size - before
+  toasts.show("The overlap is higher where it was short. That adds {words.photographs(added)}.")
 }
 
 fn describe(problem: Problem) -> Text {

@@ -1,5 +1,5 @@
-import test_tabs
-import ../helpers { enter, open_plan, text_of }
+import test_tabs { wait }
+import ../helpers { enter, open_plan, saved_plan, text_of }
 import ../rules/block { Block }
 import ../rules/boundary { Boundary }
 import ../rules/fixtures { field_plan, plain_block, plateau_plan }
@@ -10,6 +10,7 @@ import ../rules/plan { Marker, Plan }
 with test_tabs
 
 const lines = ".verdict span"
+const close_button = "Raise the overlap to close the gaps"
 
 test "a plan is ready until its batteries fall short" {
   tab = open_plan(field_plan())
@@ -51,4 +52,20 @@ test "a block that isn't flown keeps a covered plan from being ready" {
 test "an empty area isn't ready" {
   tab = open_plan(Plan { ..field_plan(), boundary: Boundary.through([(0, 0), (50, 0), (90, 0)]) })
   expect text_of(tab, lines) == "The area has nothing in it. Drag its corners apart."
+}
+
+test "one press closes the gaps on a plateau, and Undo opens them again" {
+  tab = open_plan(plateau_plan())
+  tab.click(close_button)
+  wait(1s)
+  expect text_of(tab, ".headline strong") == "100%" and not tab.is_visible(close_button)
+  tab.click("Undo")
+  expect tab.is_visible(close_button) and saved_plan(tab) == plateau_plan()
+}
+
+test "where overlap can't close a gap, the page says so and changes nothing" {
+  tab = open_plan(Plan { ..field_plan(), boundary: Boundary.through([(0, 0), (90, 0), (90, 90)]) })
+  tab.click(close_button)
+  wait(1s)
+  expect text_of(tab, ".toast").starts_with("More overlap won't help.") and tab.is_disabled("Undo")
 }

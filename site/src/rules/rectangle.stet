@@ -25,8 +25,8 @@ pub fn Rectangle.around(points: [Point], margin: Int) -> Rectangle {
 pub fn Rectangle.width(self) -> Int { @east - @west }
 pub fn Rectangle.depth(self) -> Int { @south - @north }
 
-pub fn Rectangle.contains(self, point: Point) -> Bool {
-  @west <= point.x <= @east and @north <= point.y <= @south
+pub fn Rectangle.is_near(self, point: Point, margin: Int) -> Bool {
+  @west - margin <= point.x <= @east + margin and @north - margin <= point.y <= @south + margin
 }
 
 // It stops at the edge of the site.
