@@ -27,6 +27,14 @@
   stroke-dasharray: calc(7 * var(--hair)) calc(5 * var(--hair));
 }
 
+.counts { opacity: 0.8 }
+.counts path { fill: var(--band-color) }
+.band-1 { --band-color: #dcf0ef }
+.band-2 { --band-color: #9ed3dc }
+.band-3 { --band-color: #5fa9d0 }
+.band-4 { --band-color: #447bbd }
+.tile { fill: #2f6fd0; fill-opacity: 0.24; stroke: #1c4c9a; stroke-width: var(--hair) }
+
 .gaps { fill: url(#stripes); stroke: #a8142a; stroke-width: var(--hair) }
 .gap-wash { fill: var(--gap-color); fill-opacity: 0.42 }
 .gap-stripe { fill: var(--gap-color); fill-opacity: 0.7 }
@@ -76,3 +84,26 @@
 #map:not([data-tool=move]) { cursor: crosshair }
 #map[data-tool=pan] { cursor: grab }
 #map:not([data-tool=move]) * { pointer-events: none }
+
+.scale-bar path { fill: none; stroke: #3d3422; stroke-width: var(--hair) }
+.scale-bar text { fill: #3d3422; font-weight: 500 }
+
+.legend {
+  position: absolute;
+  top: 0.5rem;
+  left: 0.75rem;
+  display: flex;
+  flex-wrap: wrap;
+  gap: 0.1rem 0.8rem;
+  margin: 0;
+  padding: 0.25rem 0.6rem;
+  border-radius: var(--radius);
+  background: color-mix(in srgb, var(--background) 88%, transparent);
+  font-size: 0.88em;
+  pointer-events: none;
+}
+.legend li { display: flex; align-items: center; gap: 0.35rem; margin: 0 }
+.swatch { width: 0.8rem; height: 0.8rem; border-radius: 0.15rem; background: var(--band-color) }
+.swatch.gap { background: repeating-linear-gradient(135deg, var(--gap-color) 0 2px, #eda0a0 2px 4px) }
+.swatch.photo { width: 0.3rem; height: 0.3rem; border-radius: 50%; background: currentcolor }
+.swatch.footprint { background: #b4cbee; border: 1px solid #1c4c9a }

@@ -1,9 +1,32 @@
-// The area that has to be mapped, and the gaps in it.
+// The area that has to be mapped, and how well the photographs cover it.
 import ../drawing/contours
 import ../drawing/paths
+import ../rules/footprint { footprint, tiling_photos }
 import ../rules/geometry { site_depth, site_width }
 import ../rules/ground { spot_count }
 import ../state/editor
+
+// Counts are shaded at each multiple of the required number, up to this one.
+pub const count_bands = 4
+
+pub view Counts() {
+  <g class="counts">
+    for band in 1..=count_bands {
+      <path
+        class="band-{band}"
+        d={contours.region(editor.survey.counts, band * editor.plan.required_photos)}
+      />
+    }
+  </g>
+}
+
+pub view Footprints() {
+  live tiles = editor.survey.layouts.flat_map(layout => tiling_photos(layout, editor.plan.camera))
+
+  for index, photo in @tiles key index {
+    <path class="tile" d={paths.polygon(footprint(photo, editor.plan.camera, editor.ground))}/>
+  }
+}
 
 pub view Gaps() {
   live outline = {

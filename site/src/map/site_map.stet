@@ -8,6 +8,7 @@ import ./brush_ring { BrushRing }
 import ./corner_layer
 import ./coverage_layer
 import ./flight_layer
+import ./legend
 import ./marker_layer
 import ./terrain
 
@@ -29,8 +30,11 @@ pub view SiteMap() {
           on.pointercancel={dragging.cancel()}
         >
           <terrain.Contours/>
+          if workspace.layer == :counts { <coverage_layer.Counts/> }
           <coverage_layer.Area/>
           <coverage_layer.Gaps/>
+          if workspace.layer == :footprints { <coverage_layer.Footprints/> }
+          <legend.ScaleBar/>
           <block_layer.Blocks/>
           if workspace.tab == :flights { <flight_layer.Routes/> }
           <corner_layer.Corners/>
@@ -41,5 +45,6 @@ pub view SiteMap() {
         </svg>
       </div>
     </Zoomable>
+    <legend.Legend/>
   </div>
 }

@@ -1,6 +1,6 @@
-// The tools that work on the map.
+// The tools that work on the map, and the choice of what it shows.
 import icons { Icon }
-import ../state/workspace { Tool }
+import ../state/workspace { Layer, Tool }
 
 pub view Toolbar() {
   <div class="toolbar">
@@ -21,6 +21,11 @@ pub view Toolbar() {
           }
           <span class="wide-only">{tool.label}</span>
         </button>
+      }
+    </div>
+    <div class="segmented" role="group" aria-label="Show on the map">
+      for layer in Layer.all {
+        <button aria-pressed={workspace.layer == layer} on.click={workspace.show(layer)}>{layer.label}</button>
       }
     </div>
   </div>

@@ -88,7 +88,7 @@ pub fn Block.passes(self, grid: Grid, launch_height: Height) -> List<Pass> {
   })
 }
 
-fn Block.photo_at(self, along: Int, across: Int, altitude: Altitude) -> Photo {
+pub fn Block.photo_at(self, along: Int, across: Int, altitude: Altitude) -> Photo {
   point = match @heading {
     :east_west => Point { x: along, y: across }
     :north_south => Point { x: across, y: along }

@@ -22,6 +22,14 @@ pub table Tab | label: Str {
   flights | "Flights"
 }
 
+// What's drawn under the gaps.
+pub table Layer | label: Str {
+  gaps | "Gaps"
+  counts | "Counts"
+  footprints | "Footprints"
+}
+
+pub var layer = Layer.gaps
 pub var tool = Tool.move
 pub var tab = Tab.blocks
 var chosen: Part? = none
@@ -43,6 +51,8 @@ pub fn pick_up(tool: Tool) {
   @tool = tool
   if tool == :ground { @tab = :ground }
 }
+
+pub fn show(layer: Layer) { @layer = layer }
 
 pub fn open(tab: Tab) { @tab = tab }
 
