@@ -2,6 +2,7 @@
 @import "./styles/frame.css";
 @import "./styles/map.css";
 @import "./styles/panels.css";
+@import "./styles/side_view.css";
 
 @palette { color: #1f6670; gray: warm }
 
@@ -9,6 +10,7 @@
   --font-size: 14px;
   --spacing: 3.5px;
   --gap-color: #d92d43;
+  --probe-color: #1558d6;
   --covered-color: #2b8a78;
 }
 

@@ -2,6 +2,7 @@
 import widgets/toasts
 import widgets/tooltips
 import ./commands
+import ./map/side_view { SideView }
 import ./map/site_map { SiteMap }
 import ./map/toolbar { Toolbar }
 import ./panels/side_panel { SidePanel }
@@ -19,6 +20,7 @@ view Page() {
       }
       <Toolbar/>
       <SiteMap/>
+      <SideView/>
     </main>
     <SidePanel/>
     <toasts.ToastList/>

@@ -69,6 +69,13 @@
 .route circle { fill: var(--flight-color); stroke: white; stroke-width: 3px }
 .route text { fill: white }
 
+.probe { fill: none; stroke: var(--probe-color); stroke-width: var(--hair); pointer-events: none }
+.probe .footprint { fill: #ffffff59; stroke-width: calc(2 * var(--hair)) }
+.probe .level-footprint { stroke-width: calc(1.3 * var(--hair)); stroke-dasharray: calc(3 * var(--hair)) }
+.probe .sight-lines { stroke-opacity: 0.55 }
+.probe .seen-from { stroke-width: calc(6 * var(--hair)) }
+.probe circle { fill: white; stroke-width: 3.5px }
+
 .brush-ring { fill: #ffffff22; stroke: var(--ink); stroke-width: calc(1.2 * var(--hair)) }
 
 .movable { cursor: move; outline: none }
@@ -105,5 +112,6 @@
 .legend li { display: flex; align-items: center; gap: 0.35rem; margin: 0 }
 .swatch { width: 0.8rem; height: 0.8rem; border-radius: 0.15rem; background: var(--band-color) }
 .swatch.gap { background: repeating-linear-gradient(135deg, var(--gap-color) 0 2px, #eda0a0 2px 4px) }
-.swatch.photo { width: 0.3rem; height: 0.3rem; border-radius: 50%; background: currentcolor }
+.swatch.nearest { background: #fff; border: 2px solid var(--probe-color) }
+.swatch.level { border: 1.5px dashed var(--probe-color) }
 .swatch.footprint { background: #b4cbee; border: 1px solid #1c4c9a }

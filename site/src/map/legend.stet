@@ -10,7 +10,10 @@ pub view Legend() {
   <ul class="legend" aria-label="Legend">
     <li><i class="swatch gap"></i>"In fewer than {required.with_noun("photograph")}"</li>
     match workspace.layer {
-      :gaps => <li><i class="swatch photo"></i>"A photograph is taken"</li>
+      :gaps => if workspace.tab != :flights {
+        <li><i class="swatch nearest"></i>"The nearest photograph"</li>
+        <li class="wide-only"><i class="swatch level"></i>"The same, on level ground"</li>
+      }
       :counts => for band in 1..=count_bands {
         <li><i class="swatch band-{band}"></i>"{band * required}+"</li>
       }

@@ -10,6 +10,7 @@ import ./coverage_layer
 import ./flight_layer
 import ./legend
 import ./marker_layer
+import ./probe_layer
 import ./terrain
 
 pub view SiteMap() {
@@ -26,7 +27,7 @@ pub view SiteMap() {
           on.pointerdown={dragging.press(event)}
           on.pointermove={dragging.move(event)}
           on.pointerup={dragging.release(event)}
-          on.pointerleave={dragging.leave()}
+          on.pointerleave={dragging.leave(event)}
           on.pointercancel={dragging.cancel()}
         >
           <terrain.Contours/>
@@ -36,7 +37,7 @@ pub view SiteMap() {
           if workspace.layer == :footprints { <coverage_layer.Footprints/> }
           <legend.ScaleBar/>
           <block_layer.Blocks/>
-          if workspace.tab == :flights { <flight_layer.Routes/> }
+          if workspace.tab == :flights { <flight_layer.Routes/> } else { <probe_layer.Probe/> }
           <corner_layer.Corners/>
           <block_layer.Grips/>
           <marker_layer.Markers/>

@@ -33,6 +33,7 @@ fn point_under(event: PointerEvent) -> Point {
 // A press that has nothing to drag is left to the frame round the map, which pans.
 pub fn press(event: PointerEvent) {
   aimed = @aimed_at.take()
+  @pointer = point_under(event)
   if event.button != 0 { return }
 
   // A second finger calls off what the first was doing.
@@ -70,7 +71,8 @@ fn handle_for(aimed: Handle?) -> Handle? {
   }
 }
 
-pub fn leave() { @pointer = none }
+// A finger leaves as soon as it's lifted, but what it touched is still of interest.
+pub fn leave(event: PointerEvent) { if not event.touch { @pointer = none } }
 
 pub fn move(event: PointerEvent) {
   @pointer = point_under(event)

@@ -1,0 +1,32 @@
+// The place that's being looked into, and the photographs that it appears in.
+import ../drawing/paths
+import ../rules/footprint { footprint, level_footprint }
+import ../rules/geometry { Position }
+import ../state/editor
+import ../state/probe
+
+pub view Probe() {
+  point = probe.probe.point
+
+  <g class="probe">
+    <NearestFootprint/>
+    <path class="sight-lines" d={probe.photos.map(photo => paths.line([point, photo.position.point])).join("")}/>
+    <path class="seen-from" d={paths.dots(probe.photos.map(photo => photo.position.point))}/>
+    <g transform="translate({point.x} {point.y})"><circle class="pin" r="6"/></g>
+  </g>
+}
+
+// The dashed outline is what it would take in if the ground were level with the launch point.
+view NearestFootprint() {
+  live nearest = editor.survey.photos.min_by(photo => photo.position.point.squared_distance(probe.probe.point))
+
+  photo = @nearest else return
+  plan = editor.plan
+  level = Position { ..plan.launch_position(), point: probe.probe.point }
+  drop = photo.position.altitude - level.altitude
+
+  if plan.camera.frames(photo, level) {
+    <path class="level-footprint" d={paths.polygon(level_footprint(photo, plan.camera, drop))}/>
+    <path class="footprint" d={paths.polygon(footprint(photo, plan.camera, plan.ground))}/>
+  }
+}

@@ -1,0 +1,62 @@
+// The land and the cameras from the side, which shows why the overlap shrinks on a hill.
+import ../drawing/slice { Slice }
+import ../rules/camera { Heading }
+import ../state/editor
+import ../state/probe
+import ../words
+
+pub view SideView() {
+  var heading = Heading.east_west
+  live cut = Slice { through: probe.probe.point, heading: @heading }
+
+  <section class="side-view" aria-label="Side view">
+    <header>
+      <p id="readout">
+        "{probe.probe.name}, at a height of {words.meters(probe.position.altitude)}, is in "
+        <strong class.danger={not probe.is_seen_enough}>
+          {words.photographs(probe.photos.size)}
+        </strong>
+        "."
+      </p>
+      <label>
+        <span class="muted">"Side view"</span>
+        <select aria-label="Side view's direction" value={edit @heading}>
+          <option value="east_west">"West to east"</option>
+          <option value="north_south">"North to south"</option>
+        </select>
+      </label>
+    </header>
+    <Drawing cut={@cut}/>
+  </section>
+}
+
+view Drawing(cut: Slice) {
+  live highest = max(
+    editor.ground.heights.max() else 0,
+    editor.survey.layouts.map(it => it.altitude).max() else 1000,
+  )
+  live top = @highest * 11 / 10 + 20
+  live cameras = editor.survey.layouts.flat_map(layout => cut.nearest_row(layout))
+
+  x = cut.along(cut.through)
+
+  <svg
+    viewBox="0 {-@top} {cut.length()} {@top * 11 / 10}"
+    preserveAspectRatio="none"
+    role="img"
+    aria-label="The ground's profile, under the nearest cameras' fields of view"
+  >
+    for index, photo in @cameras key index {
+      <path
+        class="cone"
+        class.sees={probe.photos.has(photo)}
+        d={cut.cone(photo, editor.plan.camera)}
+      />
+    }
+    <path class="profile" d={cut.profile(editor.ground)}/>
+    <path class="missed" d={cut.gaps(editor.ground, editor.survey.gaps)}/>
+    <path class="cameras" d={cut.dots(@cameras)}/>
+    <path class="plumb-line" d="M{x} {-@top}V{-probe.position.altitude}"/>
+    <path class="probe-dot" d="M{x} {-probe.position.altitude}h0.01"/>
+  </svg>
+}

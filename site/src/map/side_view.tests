@@ -1,0 +1,42 @@
+import test_tabs { css }
+import ../helpers { click_at, open_plan, path_of, point_at, text_of }
+import ../rules/fixtures { plateau_plan }
+
+with test_tabs
+
+test "the readout is for the spot under the pointer, a selected marker or the least seen spot" {
+  tab = open_plan(plateau_plan())
+  expect text_of(tab, "#readout")
+    == "The least seen spot, at a height of 60 m, is in 0 photographs."
+  point_at(tab, 612, 497)
+  expect text_of(tab, "#readout") == "This spot, at a height of 60 m, is in 1 photograph."
+  expect tab.count(css("#readout .danger")) == 1
+  click_at(tab, 420, 450)
+  tab.hover("Equipment")
+  expect text_of(tab, "#readout") == "Marker 1, at a height of 10 m, is in 4 photographs."
+  expect tab.count(css("#readout .danger")) == 0
+  expect path_of(tab, ".seen-from") == "M400 400h0M450 400h0M450 500h0M400 500h0"
+}
+
+test "the map shows the nearest footprint, against its size on level ground" {
+  tab = open_plan(plateau_plan())
+  point_at(tab, 610, 500)
+  expect path_of(tab, ".level-footprint") == "M550 425L650 425L650 575L550 575Z"
+  expect path_of(tab, ".probe .footprint").starts_with("M575 463L")
+  point_at(tab, 1200, 500)
+  expect tab.count(css(".probe .footprint")) == 0
+}
+
+test "the side view cuts through the pointer, either way" {
+  tab = open_plan(plateau_plan())
+  point_at(tab, 610, 500)
+  expect path_of(tab, ".profile").contains("L490 -100L500 -600")
+  expect path_of(tab, ".missed").starts_with("M495 -350L505 -600")
+  expect path_of(tab, ".missed").ends_with("M685 -600L695 -600")
+  expect tab.count(css(".cone")) == 9 and path_of(tab, ".cone.sees") == "M600 -1100L545 0H655Z"
+
+  tab.type("Side view's direction", "North to south")
+  point_at(tab, 610, 510)
+  expect not path_of(tab, ".profile").contains("-100")
+  expect tab.count(css(".cone")) == 4 and path_of(tab, ".cone.sees") == "M500 -1100L418 0H582Z"
+}

@@ -1,0 +1,31 @@
+// The place that's being looked into: the spot under the pointer, or else the selected marker, or
+// else the spot that's seen least.
+import ../rules/geometry { Point }
+import ../rules/ground { point_of, spot_nearest }
+import ../rules/survey { photos_showing }
+import ./dragging
+import ./editor
+import ./workspace
+
+pub data Probe { name: Text, point: Point }
+
+// Of several spots that are seen equally seldom, the highest best shows why.
+live weakest = editor.survey.area.min_by(spot => (editor.survey.counts[spot], -editor.ground.heights[spot]))
+
+pub live probe = find_probe()
+pub live position = editor.ground.position_at(@probe.point)
+pub live photos = photos_showing(@probe.point, editor.survey.photos, editor.plan)
+pub live is_seen_enough = @photos.size >= editor.plan.required_photos
+
+fn find_probe() -> Probe {
+  if dragging.pointer is some(point) {
+    return Probe { name: "This spot", point: point_of(spot_nearest(point)) }
+  }
+
+  if workspace.selected is some(:marker(number)) and editor.plan.marker(number) is some(marker) {
+    return Probe { name: "Marker {number}", point: marker.point }
+  }
+
+  spot = @weakest else return Probe { name: "The launch point", point: editor.plan.launch }
+  Probe { name: "The least seen spot", point: point_of(spot) }
+}
