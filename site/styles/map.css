@@ -76,6 +76,10 @@
 .probe .seen-from { stroke-width: calc(6 * var(--hair)) }
 .probe circle { fill: white; stroke-width: 3.5px }
 
+.shot { fill: var(--probe-color); fill-opacity: 0.07 }
+.shot.latest { fill: white; fill-opacity: 0.55; stroke: var(--probe-color); stroke-width: calc(1.5 * var(--hair)) }
+.drone { fill: white; stroke: var(--ink); stroke-width: 4px; pointer-events: none }
+
 .brush-ring { fill: #ffffff22; stroke: var(--ink); stroke-width: calc(1.2 * var(--hair)) }
 
 .movable { cursor: move; outline: none }

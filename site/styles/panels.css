@@ -47,3 +47,7 @@
 .flight-name::before { content: ""; width: 0.7rem; height: 0.7rem; border-radius: 50%; background: var(--flight-color) }
 .panel tr:has([aria-pressed=true]) { --row-background: var(--accent) }
 .panel .wraps { white-space: normal }
+
+.player { display: flex; align-items: center; gap: 0.6rem }
+.player input { flex: 1; min-width: 0 }
+.player span { min-width: 7rem; text-align: right; font-variant-numeric: tabular-nums }

@@ -10,6 +10,7 @@ import ./coverage_layer
 import ./flight_layer
 import ./legend
 import ./marker_layer
+import ./playback_layer
 import ./probe_layer
 import ./terrain
 
@@ -35,6 +36,7 @@ pub view SiteMap() {
           <coverage_layer.Area/>
           <coverage_layer.Gaps/>
           if workspace.layer == :footprints { <coverage_layer.Footprints/> }
+          <playback_layer.Shots/>
           <legend.ScaleBar/>
           <block_layer.Blocks/>
           if workspace.tab == :flights { <flight_layer.Routes/> } else { <probe_layer.Probe/> }
@@ -42,6 +44,7 @@ pub view SiteMap() {
           <block_layer.Grips/>
           <marker_layer.Markers/>
           <flight_layer.Launch/>
+          <playback_layer.FlyingDrone/>
           <BrushRing/>
         </svg>
       </div>

@@ -1,8 +1,10 @@
 // The flights, with what each one asks of its battery.
 import fields
+import icons { Icon }
 import extra/data_table
 import ../rules/flights { Flight }
 import ../state/editor
+import ../state/playback
 import ../state/workspace
 import ../words
 import ./point_fields { PointFields }
@@ -15,6 +17,8 @@ pub view Flights() {
   <FlightTable/>
   if workspace.flight is some(index) {
     <FlightDetails index={index} flight={editor.survey.flights[index]}/>
+  } else if not editor.survey.flights.is_empty() {
+    <p class="note">"Choose a flight to see where its time goes, and to watch it."</p>
   }
   <h2>"Launch point"</h2>
   <PointFields part={:launch} point={editor.plan.launch}/>
@@ -76,4 +80,29 @@ view FlightDetails(index: Int, flight: Flight) {
     <div><dt>"Surveying"</dt><dd>{words.minutes(flight.surveying)}</dd></div>
     <div><dt>"Coming home"</dt><dd>{words.minutes(flight.homeward)}</dd></div>
   </dl>
+  <Player duration={flight.seconds()}/>
+}
+
+view Player(duration: Int) {
+  elapsed = playback.whole_seconds
+  left = max(100 - editor.plan.drone.battery_used(elapsed), 0)
+
+  <div class="player">
+    <button
+      class="icon"
+      aria-label={if playback.is_playing { "Pause" } else { "Play the flight" }}
+      on.click={playback.toggle()}
+    >
+      if playback.is_playing { <Icon name={icons.pause}/> } else { <Icon name={icons.play}/> }
+    </button>
+    <input
+      type="range"
+      aria-label="Time into the flight"
+      min="0"
+      max={duration}
+      value={elapsed}
+      on.input={playback.skip_to(value)}
+    />
+    <span id="clock">"{words.minutes(elapsed)}, {left}% left"</span>
+  </div>
 }

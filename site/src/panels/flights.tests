@@ -1,4 +1,4 @@
-import test_tabs { BrowserTab, css }
+import test_tabs { BrowserTab, css, wait }
 import ../helpers { drag, enter, open_plan, path_of, text_of }
 import ../rules/block { Block }
 import ../rules/fixtures { field_plan, plain_block, plateau_plan }
@@ -57,4 +57,28 @@ test "a flight that's chosen and then no longer needed is let go" {
   tab.click("Flight 2")
   enter(tab, "From the north edge", "550")
   expect text_of(tab, "td button") == "Flight 1" and tab.count(css(".dimmed")) == 0
+}
+
+test "a flight can be stepped through, with its photographs and its battery" {
+  tab = open_flights(field_plan(), 10)
+  tab.click("Flight 1")
+
+  // It reaches the first pass after 75 seconds, and then takes a photograph every 5.
+  tab.type("Time into the flight", "96")
+  expect text_of(tab, "#clock") == "1:36, 84% left" and tab.count(css(".shot")) == 5
+  expect tab.attribute(css(".drone"), "transform") == "translate(510.0 400.0)"
+  expect path_of(tab, ".shot.latest").starts_with("M450 325L")
+}
+
+test "a flight plays until it lands, and is rewound when the plan changes" {
+  tab = open_flights(field_plan(), 10)
+  tab.set_frame_rate(4)
+  tab.click("Flight 1")
+  tab.click("Play the flight")
+  wait(10s)
+  expect text_of(tab, "#clock") == "6:22, 36% left" and tab.count(css(".shot")) == 36
+  tab.click("Play the flight")
+  wait(3s)
+  enter(tab, "From the west edge", "200")
+  expect text_of(tab, "#clock") == "0:00, 100% left" and tab.is_visible("Play the flight")
 }

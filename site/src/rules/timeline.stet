@@ -1,0 +1,42 @@
+// Where the drone is at each moment of a flight, for playing it back.
+import ./flights { Conditions, Flight }
+import ./geometry { Point }
+
+// The drone is at `point` so many seconds after taking off.
+data Arrival { seconds: F64, point: Point }
+
+// It has the launch, then each photograph, and then the landing.
+pub type Timeline { arrivals: List<Arrival> }
+
+pub fn Timeline.of(flight: Flight, conditions: Conditions) -> Timeline {
+  var position = conditions.launch, seconds = 0
+  var arrivals: List<Arrival> = [Arrival { seconds: 0.0, point: position.point }]
+  for pass in flight.passes {
+    seconds += conditions.travel_time(position, pass.start())
+    duration = conditions.pass_time(pass)
+    for index, photo in pass.photos {
+      offset = F64(duration * index) / F64(pass.photos.size - 1)
+      arrivals.push(Arrival { seconds: F64(seconds) + offset, point: photo.position.point })
+    }
+
+    (position, seconds) = (pass.end(), seconds + duration)
+  }
+
+  arrivals.push(Arrival { seconds: F64(seconds + flight.homeward), point: conditions.launch.point })
+  Timeline { arrivals }
+}
+
+pub fn Timeline.photos_taken(self, seconds: F64) -> Int {
+  @arrivals[1..@arrivals.size - 1].partition_point(arrival => arrival.seconds <= seconds)
+}
+
+// Time that's spent climbing is spread over the whole of that trip.
+pub fn Timeline.place_at(self, seconds: F64) -> (F64, F64) {
+  taken = @photos_taken(seconds)
+  (from, to) = (@arrivals[taken], @arrivals[taken + 1])
+  share = min((seconds - from.seconds) / (to.seconds - from.seconds), 1.0)
+  (
+    F64(from.point.x) + F64(to.point.x - from.point.x) * share,
+    F64(from.point.y) + F64(to.point.y - from.point.y) * share,
+  )
+}
