@@ -6,7 +6,7 @@ import ./state/workspace { Tool }
 
 pub type Action = undo | redo | remove | cancel | pick_up(Tool)
 
-pub const all: List<Command<Action>> = Tool.all.map(tool => Command {
+pub const listed: List<Command<Action>> = Tool.all.map(tool => Command {
   id: Action.pick_up(tool),
   label: "{tool.label} tool",
   keys: tool.keys,
@@ -15,9 +15,11 @@ pub const all: List<Command<Action>> = Tool.all.map(tool => Command {
     Command { id: Action.undo, label: "Undo", keys: "mod+z" },
     Command { id: Action.redo, label: "Redo", keys: "mod+shift+z" },
     Command { id: Action.remove, label: "Remove what's selected", keys: "delete" },
-    Command { id: Action.remove, label: "Remove what's selected", keys: "backspace" },
     Command { id: Action.cancel, label: "Call off a drag, or put down the tool", keys: "escape" },
   ]
+
+// A Mac's delete key is Backspace.
+const all = listed + [Command { id: Action.remove, label: "Remove", keys: "backspace" }]
 
 var listener = shortcuts.Listener()
 

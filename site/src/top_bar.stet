@@ -1,8 +1,15 @@
 // The page's name, and the buttons that act on the whole plan.
 import icons { Icon }
+import uploads
+import widgets/menus
+import ./help { Help }
+import ./rules/examples
 import ./state/editor
+import ./state/files
 
 pub view TopBar() {
+  var shows_help = false
+
   <header class="top-bar">
     <h1><Icon name={icons.drone}/>"Aerial Photo Overlap Planner"</h1>
     <button
@@ -23,5 +30,36 @@ pub view TopBar() {
     >
       <Icon name={icons.redo_2}/>
     </button>
+    <uploads.FileButton
+      class="ghost"
+      accept=".json"
+      multiple={false}
+      on.files={for file in value { files.open(file) }}
+    >
+      "Open"
+    </uploads.FileButton>
+    <PlanMenu/>
+    <button class="ghost" on.click={@shows_help = true}>"Help"</button>
   </header>
+  if @shows_help { <Help on.close={@shows_help = false}/> }
+}
+
+view PlanMenu() {
+  <menus.Menu class="ghost" aria-label="Plan">
+    view label() { "Plan" <Icon name={icons.chevron_down}/> }
+    <menus.MenuItem on.click={files.download_plan()}>"Save as a file"</menus.MenuItem>
+    <menus.MenuItem
+      disabled={editor.survey.flights.is_empty()}
+      on.click={files.download_waypoints()}
+    >
+      "Download the waypoints"
+    </menus.MenuItem>
+    <hr/>
+    <menus.MenuItem on.click={files.start_from(examples.blank(), "a blank plan")}>
+      "Start from flat ground"
+    </menus.MenuItem>
+    <menus.MenuItem on.click={files.start_from(examples.valley(), "the example")}>
+      "Start from the example valley"
+    </menus.MenuItem>
+  </menus.Menu>
 }

@@ -51,3 +51,5 @@
 .player { display: flex; align-items: center; gap: 0.6rem }
 .player input { flex: 1; min-width: 0 }
 .player span { min-width: 7rem; text-align: right; font-variant-numeric: tabular-nums }
+
+.help { width: min(38rem, 92vw); max-width: none }

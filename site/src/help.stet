@@ -1,0 +1,29 @@
+// What the page is for, and how to work it.
+import widgets/dialog
+import widgets/shortcuts
+import ./commands
+
+pub view Help(on.close) {
+  <dialog.Dialog aria-label="How it works" class="help" on.close={on.close()}>
+    <header class="row">
+      <h2>"How it works"</h2>
+      <button class="end" on.click={on.close()}>"Close"</button>
+    </header>
+    <p>
+      "To stitch photographs into a map, every spot has to appear in several of them. A drone flies level, "
+      "so over a hill it's closer to the ground, and each photograph takes in less. Where too little overlap "
+      "is left, the map here turns red."
+    </p>
+    <ol>
+      <li><b>"Enter your camera and batteries"</b>" under Equipment."</li>
+      <li><b>"Sketch the hills"</b>" with the Ground tool, and drag the dashed line round your area."</li>
+      <li><b>"Draw blocks"</b>" over it, lay your markers, and put the H where you'll launch."</li>
+      <li><b>"Close the gaps."</b>" Raise a block's overlap, fly it higher, or give a hill a block of its own."</li>
+      <li><b>"Check the flights,"</b>" and download their waypoints from the Plan menu."</li>
+    </ol>
+    <p class="muted">"The plan is only as good as your sketch, and it knows nothing of wind, wires or airspace rules."</p>
+    <h3>"Keys"</h3>
+    <p>"Tab reaches everything on the map. The arrows then move it by 10 m, or by 1 m with Shift."</p>
+    <shortcuts.Sheet commands={commands.listed}/>
+  </dialog.Dialog>
+}

@@ -1,0 +1,85 @@
+import json
+import test_tabs { BrowserTab, css }
+import ./helpers { open_plan, saved_plan, text_of }
+import ./rules/fixtures { field_plan, plain_block, plateau_plan }
+import ./rules/ground { Ground }
+import ./rules/plan { Plan }
+import ./rules/block { Block }
+
+with test_tabs
+
+fn choose(tab: BrowserTab, item: Str) {
+  tab.click("Plan")
+  tab.click(item)
+}
+
+fn open_file(tab: BrowserTab, name: Str, contents: [u8]) {
+  tab.add_file(name, "application/json", contents)
+  tab.type(css("input[type=file]"), name)
+}
+
+test "a plan that's saved as a file opens again, after starting over" {
+  tab = open_plan(plateau_plan())
+  choose(tab, "Save as a file")
+  choose(tab, "Start from flat ground")
+  expect text_of(tab, ".verdict span") == "There's nothing to fly yet. Draw a block over the area."
+  open_file(tab, "mine.json", tab.downloads()[0].body)
+  expect saved_plan(tab) == plateau_plan()
+  open_file(tab, "again.json", tab.downloads()[0].body)
+  expect tab.is_visible("That plan is open already.")
+}
+
+test "starting over can be undone" {
+  tab = open_plan(field_plan())
+  choose(tab, "Start from the example valley")
+  expect tab.count(css(".marker")) == 6
+  tab.click("Undo")
+  expect saved_plan(tab) == field_plan()
+}
+
+test "a file that isn't a sound plan is refused" {
+  tab = open_plan(field_plan())
+  sound =
+    json.encode(Plan { ..field_plan(), blocks: [plain_block, Block { ..plain_block, id: 1 }] })
+
+  files = [
+    ("notes.json", "hello"),
+    ("twins.json", sound.replace(`"id":1`, `"id":0`)),
+    ("inside-out.json", sound.replace(`"west":300`, `"west":900`)),
+  ]
+  for (name, text) in files {
+    open_file(tab, name, text)
+    expect tab.is_visible("{name} isn't a plan that this page saved.") and tab.is_disabled("Undo")
+  }
+}
+
+test "the waypoints are measured from the launch point, and climb over a ridge on the way" {
+  ground = Ground.shaped(point => if point.x == 100 { 1100 } else { 100 })
+  tab = open_plan(Plan { ..field_plan(), ground })
+  choose(tab, "Download the waypoints")
+  sheet = tab.downloads()[0].text()
+  lines = sheet.lines()
+  expect lines[..5] == [
+    "flight,action,pass,east_m,north_m,above_launch_m",
+    "1,take off,,0,0,0.0",
+    "1,fly to,,0,0,130.0",
+    "1,fly to,,300,-400,130.0",
+    "1,photograph,A1,300,-400,100.0",
+  ]
+  expect lines[39..] == [
+    "1,photograph,A4,300,-700,100.0",
+    "1,fly to,,300,-700,130.0",
+    "1,fly to,,0,0,130.0",
+    "1,land,,0,0,0.0",
+  ]
+}
+
+test "help opens and closes, and keeps the keys from the plan behind it" {
+  tab = open_plan(field_plan())
+  tab.click("Settings of block A")
+  tab.click("Help")
+  expect tab.is_visible("How it works")
+  tab.press("delete")
+  tab.press("escape")
+  expect not tab.is_visible("How it works") and tab.is_disabled("Undo")
+}
