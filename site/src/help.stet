@@ -16,14 +16,23 @@ pub view Help(on.close) {
     </p>
     <ol>
       <li><b>"Enter your camera and batteries"</b>" under Equipment."</li>
-      <li><b>"Sketch the hills"</b>" with the Ground tool, and drag the dashed line round your area."</li>
+      <li>
+        <b>"Sketch the hills"</b>" with the Ground tool, and drag the dashed line round your area."
+      </li>
       <li><b>"Draw blocks"</b>" over it, lay your markers, and put the H where you'll launch."</li>
-      <li><b>"Close the gaps."</b>" Raise a block's overlap, fly it higher, or give a hill a block of its own."</li>
+      <li>
+        <b>"Close the gaps."</b>
+        " Raise a block's overlap, fly it higher, or give a hill a block of its own."
+      </li>
       <li><b>"Check the flights,"</b>" and download their waypoints from the Plan menu."</li>
     </ol>
-    <p class="muted">"The plan is only as good as your sketch, and it knows nothing of wind, wires or airspace rules."</p>
+    <p class="muted">
+      "The plan is only as good as your sketch, and it knows nothing of wind, wires or airspace rules."
+    </p>
     <h3>"Keys"</h3>
-    <p>"Tab reaches everything on the map. The arrows then move it by 10 m, or by 1 m with Shift."</p>
+    <p>
+      "Tab reaches everything on the map. The arrows then move it by 10 m, or by 1 m with Shift."
+    </p>
     <shortcuts.Sheet commands={commands.listed}/>
   </dialog.Dialog>
 }

@@ -56,7 +56,7 @@ pub fn Contour.is_major(self) -> Bool { @level % (5 * contour_interval) == 0 }
 
 pub fn contour_lines(ground: Ground) -> List<Contour> {
   heights = ground.heights.value
-  (lowest, highest) = (heights.min() else 0, heights.max() else 0)
+  (lowest, highest) = (heights.min() else 0, ground.highest)
   var lines = List<Contour>()
   for level in contour_interval..=max_height by contour_interval {
     if lowest < level <= highest {

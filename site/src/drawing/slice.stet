@@ -7,21 +7,32 @@ import ../rules/layout { Layout }
 
 pub data Slice { through: Point, heading: Heading }
 
-pub fn Slice.length(self) -> Int { if @heading == :east_west { site_width } else { site_depth } }
+pub fn Slice.length(self) -> Int {
+  if @heading == :east_west { site_width } else { site_depth }
+}
 
-pub fn Slice.along(self, point: Point) -> Int { if @heading == :east_west { point.x } else { point.y } }
+pub fn Slice.along(self, point: Point) -> Int {
+  if @heading == :east_west { point.x } else { point.y }
+}
 
 fn Slice.distance_to(self, point: Point) -> Int {
   if @heading == :east_west { (point.y - @through.y).abs() } else { (point.x - @through.x).abs() }
 }
 
 pub fn Slice.point_at(self, along: Int) -> Point {
-  if @heading == :east_west { Point { ..@through, x: along } } else { Point { ..@through, y: along } }
+  if @heading == :east_west {
+    Point { ..@through, x: along }
+  } else {
+    Point { ..@through, y: along }
+  }
 }
 
 pub fn Slice.profile(self, ground: Ground) -> Text {
   var path = "M0 1000"
-  for along in 0..=@length() by spot_spacing { path.add("L{along} {-ground.height_at(@point_at(along))}") }
+  for along in 0..=@length() by spot_spacing {
+    path.add("L{along} {-ground.height_at(@point_at(along))}")
+  }
+
   path + "V1000Z"
 }
 

@@ -6,7 +6,8 @@ import ../state/playback
 
 pub view Shots() {
   live photos = playback.flight?.passes.flat_map(pass => pass.photos) else []
-  live outlines = @photos.map(photo => paths.polygon(footprint(photo, editor.plan.camera, editor.ground)))
+  live outlines =
+    @photos.map(photo => paths.polygon(footprint(photo, editor.plan.camera, editor.ground)))
   live taken = playback.timeline?.photos_taken(playback.seconds) else 0
 
   for index in 0..@taken {

@@ -10,7 +10,10 @@ pub view Probe() {
 
   <g class="probe">
     <NearestFootprint/>
-    <path class="sight-lines" d={probe.photos.map(photo => paths.line([point, photo.position.point])).join("")}/>
+    <path
+      class="sight-lines"
+      d={probe.photos.map(photo => paths.line([point, photo.position.point])).join("")}
+    />
     <path class="seen-from" d={paths.dots(probe.photos.map(photo => photo.position.point))}/>
     <g transform="translate({point.x} {point.y})"><circle class="pin" r="6"/></g>
   </g>
@@ -18,7 +21,8 @@ pub view Probe() {
 
 // The dashed outline is what it would take in if the ground were level with the launch point.
 view NearestFootprint() {
-  live nearest = editor.survey.photos.min_by(photo => photo.position.point.squared_distance(probe.probe.point))
+  live nearest =
+    editor.survey.photos.min_by(photo => photo.position.point.squared_distance(probe.probe.point))
 
   photo = @nearest else return
   plan = editor.plan

@@ -32,7 +32,7 @@ pub view SideView() {
 
 view Drawing(cut: Slice) {
   live highest = max(
-    editor.ground.heights.max() else 0,
+    editor.ground.highest,
     editor.survey.layouts.map(it => it.altitude).max() else 1000,
   )
   live top = @highest * 11 / 10 + 20

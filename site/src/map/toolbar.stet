@@ -25,7 +25,9 @@ pub view Toolbar() {
     </div>
     <div class="segmented" role="group" aria-label="Show on the map">
       for layer in Layer.all {
-        <button aria-pressed={workspace.layer == layer} on.click={workspace.show(layer)}>{layer.label}</button>
+        <button aria-pressed={workspace.layer == layer} on.click={workspace.show(layer)}>
+          {layer.label}
+        </button>
       }
     </div>
   </div>

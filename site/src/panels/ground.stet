@@ -16,7 +16,7 @@ pub view GroundPanel() {
 
 view BrushSettings() {
   live brush = sketching.brush
-  live heights = editor.ground.heights.value
+  live lowest = editor.ground.heights.min() else 0
 
   fn use_brush(changed: Brush) {
     sketching.set_brush(changed)
@@ -57,7 +57,7 @@ view BrushSettings() {
     }
   </div>
   <p class="note" id="ground-note">
-    "The ground runs from {words.meters(@heights.min() else 0)} to {words.meters(@heights.max() else 0)}. "
+    "The ground runs from {words.meters(@lowest)} to {words.meters(editor.ground.highest)}. "
     "Contours are 10 m apart, and anything below 3 m is drawn as water. "
     "To copy a real map, use Set height, from its lowest contour up."
   </p>
@@ -69,7 +69,11 @@ view BoundarySettings() {
   <header class="row">
     <h2>"The area to map"</h2>
     if workspace.selected is some(:corner(_)) {
-      <button class="ghost small end" disabled={corners.size == least_corners} on.click={workspace.remove_selected()}>
+      <button
+        class="ghost small end"
+        disabled={corners.size == least_corners}
+        on.click={workspace.remove_selected()}
+      >
         <Icon name={icons.trash_2}/>"Remove corner"
       </button>
     }

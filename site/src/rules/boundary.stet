@@ -8,7 +8,9 @@ pub const most_corners = 30
 pub data Boundary { corners: List<Point> } where least_corners <= corners.size <= most_corners
 
 // The corner at the other end of the side that starts at `index`.
-fn Boundary.after(self, index: Int) -> Point { @corners[(index + 1) % @corners.size] }
+fn Boundary.after(self, index: Int) -> Point {
+  @corners[if index + 1 < @corners.size { index + 1 } else { 0 }]
+}
 
 // A point is inside if a line due east from it crosses the edge an odd number of times. So a west
 // or north side belongs to the area, and an east or south side doesn't.

@@ -1,6 +1,6 @@
 // Counting the photographs that each spot appears in.
 import ./camera { Camera, Photo }
-import ./geometry { Position }
+import ./geometry { Point, Position }
 import ./ground { Ground, Spot, columns, point_of, rows, spot_count, spot_spacing }
 
 // The rule itself: a spot is judged where it really is, at its own ground height.
@@ -43,10 +43,15 @@ fn add_photo(edit counts: List<Int>, photo: Photo, camera: Camera, ground: Groun
   for row in first_row..end_row {
     invariant is_added_before(row * columns, counts, old counts, photo, camera, ground)
 
-    for spot in row * columns + first_column..row * columns + end_column {
-      invariant is_added_before(spot, counts, old counts, photo, camera, ground)
+    for column in first_column..end_column {
+      invariant is_added_before(row * columns + column, counts, old counts, photo, camera, ground)
 
-      if camera.shows(photo, ground.position_of(spot), ground) { counts[spot] += 1 }
+      spot = row * columns + column
+
+      // This is `point_of(spot)` without its divisions, which can take most of the time here.
+      spot_point = Point { x: column * spot_spacing, y: row * spot_spacing }
+      target = Position { point: spot_point, altitude: ground.heights[spot] }
+      if camera.shows(photo, target, ground) { counts[spot] += 1 }
     }
   }
 }

@@ -1,5 +1,4 @@
 import ./fixtures { place, plain_camera }
-import ./geometry { Point }
 import ./ground { spot_nearest }
 
 const eastward = Photo { position: place(500, 500, 100), heading: :east_west }

@@ -24,6 +24,7 @@ pub fn spot_nearest(point: Point) -> Spot {
 pub type Ground {
   // Plans and their undo steps share the heights until one of them is changed.
   pub readonly heights: Frozen<List<Height>>,
+  pub readonly highest: Height,
   // The greatest difference in height between two spots that are side by side.
   steepest_step: Height,
 } where heights.size == spot_count
@@ -31,8 +32,9 @@ pub type Ground {
 pub fn Ground.new(take heights: List<Height>) -> Ground {
   require heights.size == spot_count
 
-  var steepest_step: Height = 0
+  var highest: Height = 0, steepest_step: Height = 0
   for spot, height in heights {
+    highest = max(highest, height)
     if spot % columns > 0 {
       steepest_step = max(steepest_step, (height - heights[spot - 1]).abs())
     }
@@ -42,7 +44,7 @@ pub fn Ground.new(take heights: List<Height>) -> Ground {
     }
   }
 
-  Ground { heights: Frozen.of(heights), steepest_step }
+  Ground { heights: Frozen.of(heights), highest, steepest_step }
 }
 
 pub fn Ground.shaped(height_at: fn(Point) -> Height) -> Ground {
@@ -119,8 +121,9 @@ pub fn Ground.hides(self, target: Position, camera: Position) -> Bool {
 
   steps = run.ceil_div(spot_spacing)
   for step in 1..=steps {
-    below = part_way(target.point, camera.point, step, steps)
-    if @height_at(below) > target.altitude + rise * step / steps { return true }
+    altitude = target.altitude + rise * step / steps
+    if rise > 0 and altitude >= @highest { break }
+    if @height_at(part_way(target.point, camera.point, step, steps)) > altitude { return true }
   }
 
   false

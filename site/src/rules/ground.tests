@@ -46,3 +46,22 @@ test "saved heights are read back only if there's one for each spot" {
   expect Ground.from_stand_in(walled().stand_in()) == walled()
   expect Ground.from_stand_in([1, 2, 3]) is none
 }
+
+// It has no shortcuts, and tries every step of the line.
+fn is_blocked(ground: Ground, target: Position, camera: Position) -> Bool {
+  run = (camera.point.x - target.point.x).abs() + (camera.point.y - target.point.y).abs()
+  steps = run.ceil_div(10)
+  steps.any_below(before => {
+    altitude = target.altitude + (camera.altitude - target.altitude) * (before + 1) / steps
+    ground.height_at(part_way(target.point, camera.point, before + 1, steps)) > altitude
+  })
+}
+
+test "the shortcuts agree with trying the whole line of sight" (east: i8, south: i8, rise: u8) {
+  ridges = Ground.shaped(point => (point.x % 120 - 60).abs() * 12 + (point.y % 80 - 40).abs() * 5)
+  for x in 700..820 by 10 {
+    target = ridges.position_at(Point { x, y: 500 })
+    camera = above(x + Int(east), 500 + Int(south), target.altitude + Int(rise) * 10 + 10)
+    expect ridges.hides(target, camera) == is_blocked(ridges, target, camera)
+  }
+}

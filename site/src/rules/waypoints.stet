@@ -16,7 +16,14 @@ pub fn as_csv(flights: [Flight], conditions: Conditions) -> Text {
       Position { point, altitude } = waypoint.position
       (east, north) = (point.x - launch.point.x, launch.point.y - point.y)
       up = F64(altitude - launch.altitude) / F64(decimeters_per_meter)
-      sheet.write_row(["{index + 1}", waypoint.action, waypoint.pass, "{east}", "{north}", up.to_fixed(1)])
+      sheet.write_row([
+        "{index + 1}",
+        waypoint.action,
+        waypoint.pass,
+        "{east}",
+        "{north}",
+        up.to_fixed(1),
+      ])
     }
   }
 

@@ -12,7 +12,13 @@ import ./workspace
 // A press that moves by fewer pixels than this is a click, and moves nothing.
 const click_slack = 4.0
 
-pub type Handle = part(Part) | grip(BlockId, Grip) | new_block(BlockId) | new_marker | new_corner(side: Int) | brush
+pub type Handle =
+  | part(Part)
+  | grip(BlockId, Grip)
+  | new_block(BlockId)
+  | new_marker
+  | new_corner(side: Int)
+  | brush
 
 data Drag { handle: Handle, press: PointerEvent, has_moved: Bool = false }
 
@@ -46,7 +52,12 @@ pub fn press(event: PointerEvent) {
   event.stop_propagation()
   @drag = Drag { handle, press: event }
   point = point_under(event)
-  if handle is :new_corner(_) { follow(handle, point, point) } else { editor.preview(_ => {}) }
+  if handle is :new_corner(_) {
+    follow(handle, point, point)
+  } else {
+    editor.preview(_ => {})
+  }
+
   if handle is :brush { sketching.begin_stroke(point) }
 }
 
@@ -72,7 +83,9 @@ fn handle_for(aimed: Handle?) -> Handle? {
 }
 
 // A finger leaves as soon as it's lifted, but what it touched is still of interest.
-pub fn leave(event: PointerEvent) { if not event.touch { @pointer = none } }
+pub fn leave(event: PointerEvent) {
+  if not event.touch { @pointer = none }
+}
 
 pub fn move(event: PointerEvent) {
   @pointer = point_under(event)

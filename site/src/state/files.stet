@@ -28,7 +28,9 @@ pub action open(file: File) {
   }
 }
 
-pub fn download_plan() { Files.download(File([json.encode(editor.plan)], "survey-plan.json")) }
+pub fn download_plan() {
+  Files.download(File([json.encode(editor.plan)], "survey-plan.json"))
+}
 
 pub fn download_waypoints() {
   sheet = waypoints.as_csv(editor.survey.flights, editor.plan.conditions())

@@ -9,8 +9,18 @@ const speed_up = 45.0
 pub var seconds = 0.0
 pub var is_playing = false
 
-pub live flight: Flight? = if workspace.tab == :flights and workspace.flight is some(index) { editor.survey.flights[index] } else { none }
-pub live timeline = if @flight is some(shown) { some(Timeline.of(shown, editor.plan.conditions())) } else { none }
+pub live flight: Flight? = if workspace.tab == :flights and workspace.flight is some(index) {
+  editor.survey.flights[index]
+} else {
+  none
+}
+
+pub live timeline = if @flight is some(shown) {
+  some(Timeline.of(shown, editor.plan.conditions()))
+} else {
+  none
+}
+
 pub live whole_seconds = @seconds.to_int_clamped()
 live duration = F64(@flight?.seconds() else 0)
 

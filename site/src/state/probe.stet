@@ -10,7 +10,8 @@ import ./workspace
 pub data Probe { name: Text, point: Point }
 
 // Of several spots that are seen equally seldom, the highest best shows why.
-live weakest = editor.survey.area.min_by(spot => (editor.survey.counts[spot], -editor.ground.heights[spot]))
+live weakest =
+  editor.survey.area.min_by(spot => (editor.survey.counts[spot], -editor.ground.heights[spot]))
 
 pub live probe = find_probe()
 pub live position = editor.ground.position_at(@probe.point)

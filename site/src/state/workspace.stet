@@ -19,14 +19,14 @@ pub table Tab | label: Str {
   ground      | "Ground"
   markers     | "Markers"
   equipment   | "Equipment"
-  flights | "Flights"
+  flights     | "Flights"
 }
 
 // What's drawn under the gaps.
 pub table Layer | label: Str {
-  gaps | "Gaps"
-  counts | "Counts"
-  footprints | "Footprints"
+  gaps          | "Gaps"
+  counts        | "Counts"
+  footprints    | "Footprints"
 }
 
 pub var layer = Layer.gaps
@@ -42,9 +42,15 @@ pub live selected: Part? = if @chosen is some(part) and edits.has(editor.plan, p
   none
 }
 
-pub live flight: Int? = if @chosen_flight is some(index) and index < editor.survey.flights.size { index } else { none }
+pub live flight: Int? = if @chosen_flight is some(index) and index < editor.survey.flights.size {
+  index
+} else {
+  none
+}
 
-pub fn toggle_flight(index: Int) { @chosen_flight = if @flight == index { none } else { index } }
+pub fn toggle_flight(index: Int) {
+  @chosen_flight = if @flight == index { none } else { index }
+}
 
 pub fn pick_up(tool: Tool) {
   editor.drop_draft()
