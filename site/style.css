@@ -1,8 +1,8 @@
 @import "stet/look";
-@import "./styles/frame.css";
 @import "./styles/map.css";
 @import "./styles/panels.css";
 @import "./styles/side_view.css";
+@import "./styles/frame.css";
 
 @palette { color: #1f6670; gray: warm }
 

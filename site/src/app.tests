@@ -1,6 +1,6 @@
 import test_tabs { css, open_blank_tab, open_tab }
-import ./helpers { open_plan, path_of, text_of }
-import ./rules/fixtures { field_plan }
+import ./helpers { enter, open_plan, path_of, text_of }
+import ./rules/fixtures { field_plan, plateau_plan }
 import ./rules/geometry { Point }
 import ./rules/ground { Ground }
 import ./rules/plan { Plan }
@@ -36,4 +36,26 @@ test "a saved plan that can't be read is reported" {
   tab.store(:local, "plan", `{"ground": [1, 2]}`)
   tab.visit("/")
   expect tab.is_visible("The saved plan couldn't be read, so this is the example.")
+}
+
+test "every tab fits a phone's screen" {
+  tab = open_tab("/")
+  tab.resize(390, 800)
+  for name in ["Blocks", "Ground", "Markers", "Equipment", "Flights"] {
+    tab.click(name)
+    expect not tab.overflows_horizontally(css("html"))
+  }
+}
+
+test "the fields stay where they are when the verdict changes" {
+  tab = open_plan(field_plan())
+  tab.click("Settings of block A")
+  before = tab.bounding_box("Side overlap")
+  enter(tab, "Height above launch", "20")
+  expect text_of(tab, ".verdict").contains("Block A") and tab.bounding_box("Side overlap") == before
+}
+
+test "random clicking and typing never breaks the page" {
+  set_time_limit(3m)
+  open_plan(plateau_plan()).run_random_steps(120)
 }

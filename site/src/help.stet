@@ -31,7 +31,7 @@ pub view Help(on.close) {
     </p>
     <h3>"Keys"</h3>
     <p>
-      "Tab reaches everything on the map. The arrows then move it by 10 m, or by 1 m with Shift."
+      "With the Move tool, Tab goes through what's on the map, and the arrows move it by 10 m, or by 1 m with Shift."
     </p>
     <shortcuts.Sheet commands={commands.listed}/>
   </dialog.Dialog>

@@ -11,7 +11,10 @@ pub view TopBar() {
   var shows_help = false
 
   <header class="top-bar">
-    <h1><Icon name={icons.drone}/>"Aerial Photo Overlap Planner"</h1>
+    <h1>
+      <Icon name={icons.drone}/>
+      <span><span class="wide-only">"Aerial Photo "</span>"Overlap Planner"</span>
+    </h1>
     <button
       class="ghost icon"
       aria-label="Undo"

@@ -20,10 +20,21 @@
 .stage { display: flex; flex-direction: column; min-width: 0; background: var(--muted) }
 .toolbar { display: flex; flex-wrap: wrap; justify-content: space-between; gap: 0.4rem; padding: 0.4rem 0.75rem }
 .map-frame { position: relative; flex: 1; min-height: 0; container-type: size }
-.side-panel { display: flex; flex-direction: column; overflow-y: auto; border-left: 1px solid var(--border) }
+.side-panel { display: flex; flex-direction: column; border-left: 1px solid var(--border) }
+.side-panel > * { flex: none }
+.side-panel > .panel { flex: 1; min-height: 0; overflow-y: auto }
+.toasts { --toasts-inset: auto auto 1rem 1rem }
 
 @media (max-width: 56rem) {
   .app { display: block; height: auto }
   .map-frame { flex: none; aspect-ratio: 16 / 10 }
   .side-panel { border-left: none }
+  .side-panel > .panel { flex: none }
+  .summary, .verdict { order: -1 }
+  .summary { padding-bottom: 0.75rem }
+  .top-bar { gap: 0; padding-inline: 0.6rem }
+  .top-bar h1 { font-size: 0.95rem; line-height: 1.1 }
+  .top-bar button { padding-inline: 0.4rem }
+  .toolbar { padding-inline: 0.5rem }
+  .toolbar button { padding-inline: 0.45rem }
 }

@@ -2,7 +2,8 @@
    `--hair`, which keeps them as thin on the screen when it's zoomed. */
 .sheet {
   --ink: #1d2f4d;
-  --hair: calc(1.8px / var(--zoom));
+  --pin-size: 1;
+  --hair: calc(1.8px * var(--pin-size) / var(--zoom));
   position: relative;
   width: min(100cqw, 160cqh);
   user-select: none;
@@ -13,7 +14,9 @@
 .sheet text { font-size: 21px; font-weight: 700; text-anchor: middle; dominant-baseline: central }
 
 /* A pin keeps its size on the screen too. */
-.pin { scale: calc(1 / var(--zoom)) }
+.pin { scale: calc(var(--pin-size) / var(--zoom)) }
+@container (max-width: 36rem) { .sheet { --pin-size: 1.6 } }
+@container (min-width: 70rem) { .sheet { --pin-size: 0.8 } }
 
 .water { fill: #9cc9de; stroke: #6aa5c2; stroke-width: var(--hair) }
 .contour { fill: none; stroke: #7a5a2e; stroke-opacity: 0.28; stroke-width: calc(0.7 * var(--hair)) }
@@ -70,6 +73,7 @@
 .route text { fill: white }
 
 .probe { fill: none; stroke: var(--probe-color); stroke-width: var(--hair); pointer-events: none }
+.probe .cut { stroke-opacity: 0.4; stroke-dasharray: calc(1 * var(--hair)) calc(3 * var(--hair)) }
 .probe .footprint { fill: #ffffff59; stroke-width: calc(2 * var(--hair)) }
 .probe .level-footprint { stroke-width: calc(1.3 * var(--hair)); stroke-dasharray: calc(3 * var(--hair)) }
 .probe .sight-lines { stroke-opacity: 0.55 }
@@ -117,5 +121,24 @@
 .swatch { width: 0.8rem; height: 0.8rem; border-radius: 0.15rem; background: var(--band-color) }
 .swatch.gap { background: repeating-linear-gradient(135deg, var(--gap-color) 0 2px, #eda0a0 2px 4px) }
 .swatch.nearest { background: #fff; border: 2px solid var(--probe-color) }
-.swatch.level { border: 1.5px dashed var(--probe-color) }
+.swatch.level { border: 1.5px dashed light-dark(var(--probe-color), #8db4ff) }
 .swatch.footprint { background: #b4cbee; border: 1px solid #1c4c9a }
+
+.tool-hint {
+  position: absolute;
+  bottom: 0.6rem;
+  left: 50%;
+  translate: -50%;
+  margin: 0;
+  padding: 0.3rem 0.8rem;
+  border-radius: 1rem;
+  background: #1d2f4de6;
+  color: white;
+  pointer-events: none;
+}
+
+/* A small map has no room to spare. */
+@container (max-width: 36rem) {
+  .legend { top: 0.2rem; left: 0.2rem; padding: 0.1rem 0.4rem; font-size: 0.75em }
+  .tool-hint { left: 0.2rem; bottom: 0.2rem; translate: none; max-width: 62%; font-size: 0.75em }
+}

@@ -1,4 +1,4 @@
-.summary { display: grid; gap: 0.5rem; padding: 0.9rem 1rem }
+.summary { display: grid; gap: 0.5rem; padding: 0.9rem 1rem 0.3rem }
 .summary p { margin: 0 }
 .headline strong { font-size: 2rem; line-height: 1; letter-spacing: -0.02em; font-variant-numeric: tabular-nums }
 .totals { display: flex; flex-wrap: wrap; gap: 0 1rem }
@@ -6,8 +6,17 @@
 .meter { height: 0.5rem; border-radius: 1rem; overflow: hidden; background: var(--gap-color) }
 .meter > div { height: 100%; background: var(--covered-color) }
 
-.verdict { display: grid; gap: 0.3rem; margin: 0; padding: 0.55rem 0.7rem; border-radius: var(--radius); list-style: none }
-.verdict { --tone: var(--gap-color); background: color-mix(in srgb, var(--tone) 11%, transparent) }
+.verdict {
+  --tone: var(--gap-color);
+  display: grid;
+  gap: 0.35rem;
+  max-height: 30dvh;
+  margin: 0;
+  padding: 0.75rem 1rem;
+  overflow-y: auto;
+  border-top: 2px solid var(--tone);
+  background: color-mix(in srgb, var(--tone) 9%, transparent);
+}
 .verdict:has(.ready) { --tone: var(--covered-color) }
 .verdict li { display: flex; gap: 0.5rem; margin: 0 }
 .verdict li > svg { flex: none; margin-top: 0.15rem; color: var(--tone) }
@@ -16,12 +25,12 @@
 .requirement input { width: 2.8rem; min-height: 0; padding: 0.15rem; text-align: center }
 
 .panel { display: flex; flex-direction: column; gap: 0.7rem; padding: 0.9rem 1rem 1.5rem }
+.panel > * { flex: none }
 .panel h2 { margin: 0; font-size: 1rem }
 .panel .note { margin: 0; color: var(--muted-foreground); font-size: 0.92em }
 .fields { display: grid; grid-template-columns: repeat(2, minmax(0, 1fr)); gap: 0.6rem 0.75rem }
 .fields :is(input, select) { width: 100%; min-width: 0 }
 
-.side-panel > * { flex: none }
 .side-panel [role=tablist] { padding-inline: 1rem }
 
 .block-row { display: flex; flex: 1; align-items: center; gap: 0.6rem; padding: 0.3rem 0.4rem; border-radius: var(--radius) }

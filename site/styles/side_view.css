@@ -14,3 +14,9 @@
 .cameras { stroke: var(--foreground); stroke-width: 4px }
 .plumb-line { stroke: var(--muted-foreground); stroke-dasharray: 2 3 }
 .probe-dot { stroke: var(--probe-color); stroke-width: 8px }
+
+@media (max-width: 36rem) {
+  .side-view label span { display: none }
+  /* The readout keeps two lines, so that the page doesn't jump as it changes. */
+  .side-view p { min-height: 2lh }
+}

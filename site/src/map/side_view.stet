@@ -1,14 +1,10 @@
 // The land and the cameras from the side, which shows why the overlap shrinks on a hill.
 import ../drawing/slice { Slice }
-import ../rules/camera { Heading }
 import ../state/editor
 import ../state/probe
 import ../words
 
 pub view SideView() {
-  var heading = Heading.east_west
-  live cut = Slice { through: probe.probe.point, heading: @heading }
-
   <section class="side-view" aria-label="Side view">
     <header>
       <p id="readout">
@@ -20,21 +16,23 @@ pub view SideView() {
       </p>
       <label>
         <span class="muted">"Side view"</span>
-        <select aria-label="Side view's direction" value={edit @heading}>
+        <select
+          aria-label="Side view's direction"
+          value={probe.cut.heading}
+          on.change={probe.turn_cut(value)}
+        >
           <option value="east_west">"West to east"</option>
           <option value="north_south">"North to south"</option>
         </select>
       </label>
     </header>
-    <Drawing cut={@cut}/>
+    <Drawing cut={probe.cut}/>
   </section>
 }
 
 view Drawing(cut: Slice) {
-  live highest = max(
-    editor.ground.highest,
-    editor.survey.layouts.map(it => it.altitude).max() else 1000,
-  )
+  live highest =
+    max(editor.ground.highest, editor.survey.layouts.map(it => it.altitude).max() else 1000)
   live top = @highest * 11 / 10 + 20
   live cameras = editor.survey.layouts.flat_map(layout => cut.nearest_row(layout))
 

@@ -37,6 +37,7 @@ test "the side view cuts through the pointer, either way" {
 
   tab.type("Side view's direction", "North to south")
   point_at(tab, 610, 510)
+  expect path_of(tab, ".cut") == "M610 0L610 1000"
   expect not path_of(tab, ".profile").contains("-100")
   expect tab.count(css(".cone")) == 4 and path_of(tab, ".cone.sees") == "M500 -1100L418 0H582Z"
 }

@@ -50,5 +50,8 @@ pub view SiteMap() {
       </div>
     </Zoomable>
     <legend.Legend/>
+    if workspace.tool != :move {
+      <p class="tool-hint" role="status">{workspace.tool.hint}</p>
+    }
   </div>
 }

@@ -42,6 +42,10 @@ pub view Blocks() {
       <BlockSettings key={layout.block.id} layout={layout}/>
     } else {
       <p class="note">"Choose a block to change how it's flown. They're flown in this order."</p>
+      <p class="note">
+        "A block is flown level, so a hill brings the ground closer and each photograph takes in less. "
+        "Point at the map to see it happen, or drag a block and watch the gaps change."
+      </p>
     }
   }
 }

@@ -23,8 +23,8 @@ pub view Flights() {
   <h2>"Launch point"</h2>
   <PointFields part={:launch} point={editor.plan.launch}/>
   <p class="note" id="launch-note">
-    "Every flight starts and ends at the H, where the ground is at {words.meters(editor.plan.launch_position().altitude)}. "
-    "Blocks' heights are measured from there."
+    "Here the ground is at {words.meters(editor.plan.launch_position().altitude)}. "
+    "Every flight starts and ends at this H on the map, and blocks' heights are measured from it."
   </p>
 }
 
@@ -43,9 +43,9 @@ fn row_for(index: Int) -> Row {
 view FlightTable() {
   live rows = List.filled_by(editor.survey.flights.size, index => row_for(index))
   live columns = [
-    data_table.column("name", "Flight", sortable: false, width: 104),
-    data_table.column("passes", "Passes", sortable: false, width: 104, cell_class: "wraps"),
-    data_table.column("seconds", "Time", width: 72, numeric: true),
+    data_table.column("name", "Flight", sortable: false, width: 100),
+    data_table.column("passes", "Passes", sortable: false, width: 100, cell_class: "wraps"),
+    data_table.column("seconds", "Time", width: 68, numeric: true),
     data_table.column("battery", "Battery", width: 84, numeric: true),
   ]
   live table = data_table.table(@rows, row => "{row.index}", @columns, is_paged: false)

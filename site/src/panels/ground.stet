@@ -59,7 +59,7 @@ view BrushSettings() {
   <p class="note" id="ground-note">
     "The ground runs from {words.meters(@lowest)} to {words.meters(editor.ground.highest)}. "
     "Contours are 10 m apart, and anything below 3 m is drawn as water. "
-    "To copy a real map, use Set height, from its lowest contour up."
+    "To copy a real map, count heights from its lowest point, and paint each contour with Set height."
   </p>
 }
 

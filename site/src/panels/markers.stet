@@ -21,7 +21,7 @@ pub view Markers() {
   })
 
   live columns = [
-    data_table.column("name", "Marker", sortable: false, width: 120),
+    data_table.column("name", "Marker", sortable: false, width: 110),
     data_table.column("height", "Ground", width: 100, numeric: true),
     data_table.column("photos", "Photographs", width: 140, numeric: true),
   ]
@@ -30,11 +30,14 @@ pub view Markers() {
   <p class="note">
     "Markers are targets that you lay on the ground, which tie the photographs to real places."
   </p>
-  <SelectedMarker/>
   <data_table.Table table={@table} label="Markers" empty="There are no markers yet." cards={false}>
     view cell(row, field) {
       match field {
-        "name" => <button class="link" on.click={workspace.select(:marker(row.number))}>
+        "name" => <button
+          class="link"
+          aria-pressed={workspace.selected == :marker(row.number)}
+          on.click={workspace.select(:marker(row.number))}
+        >
           {row.name}
         </button>
         "height" => "{words.meters(row.height)}"
@@ -47,6 +50,7 @@ pub view Markers() {
       }
     }
   </data_table.Table>
+  <SelectedMarker/>
   <button on.click={workspace.add_marker(Point { x: site_width / 2, y: site_depth / 2 })}>
     <Icon name={icons.plus}/>"Add a marker in the middle"
   </button>

@@ -1,4 +1,4 @@
-// The panel beside the map: the summary, and a tab for each part of the plan.
+// The panel beside the map: the summary, a tab for each part of the plan, and the verdict.
 import widgets/tabs
 import ../state/workspace { Tab }
 import ./blocks { Blocks }
@@ -7,6 +7,7 @@ import ./flights { Flights }
 import ./ground { GroundPanel }
 import ./markers { Markers }
 import ./summary { Summary }
+import ./verdict { Verdict }
 
 pub view SidePanel() {
   <aside class="side-panel">
@@ -29,5 +30,7 @@ pub view SidePanel() {
         :flights => <Flights/>
       }
     </tabs.Panel>
+    // It comes last, so that the fields don't move when it grows or shrinks.
+    <Verdict/>
   </aside>
 }

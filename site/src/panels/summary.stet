@@ -1,7 +1,6 @@
 // The plan at a glance.
 import ../state/editor
 import ../words
-import ./verdict { Verdict }
 
 pub view Summary() {
   survey = editor.survey
@@ -28,6 +27,5 @@ pub view Summary() {
       <span>{survey.flights.size.with_noun("flight")}</span>
       <span>"{words.minutes(survey.flights.sum(flight => flight.seconds()))} in the air"</span>
     </p>
-    <Verdict/>
   </section>
 }

@@ -142,6 +142,14 @@ pub fn cancel() {
   editor.drop_draft()
 }
 
+// A button that's let go in another window may never be reported.
+task cancel_on_leaving {
+  loop {
+    await Window.wait_for(["blur"])
+    cancel()
+  }
+}
+
 // The arrow keys move what has the focus by 10 m, or by 1 m with Shift.
 pub fn nudge(event: KeyEvent, part: Part) {
   step = if event.shift { 1 } else { 10 }

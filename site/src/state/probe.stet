@@ -1,5 +1,7 @@
 // The place that's being looked into: the spot under the pointer, or else the selected marker, or
 // else the spot that's seen least.
+import ../drawing/slice { Slice }
+import ../rules/camera { Heading }
 import ../rules/geometry { Point }
 import ../rules/ground { point_of, spot_nearest }
 import ../rules/survey { photos_showing }
@@ -13,10 +15,15 @@ pub data Probe { name: Text, point: Point }
 live weakest =
   editor.survey.area.min_by(spot => (editor.survey.counts[spot], -editor.ground.heights[spot]))
 
+var cut_heading = Heading.east_west
+
 pub live probe = find_probe()
 pub live position = editor.ground.position_at(@probe.point)
 pub live photos = photos_showing(@probe.point, editor.survey.photos, editor.plan)
 pub live is_seen_enough = @photos.size >= editor.plan.required_photos
+pub live cut = Slice { through: @probe.point, heading: @cut_heading }
+
+pub fn turn_cut(heading: Heading) { @cut_heading = heading }
 
 fn find_probe() -> Probe {
   if dragging.pointer is some(point) {
