@@ -1,10 +1,10 @@
 import json
 import test_tabs { BrowserTab, css }
-import ./helpers { open_plan, saved_plan, text_of }
+import ./helpers { enter, open_plan, saved_plan, text_of }
+import ./rules/block { Block }
 import ./rules/fixtures { field_plan, plain_block, plateau_plan }
 import ./rules/ground { Ground }
 import ./rules/plan { Plan }
-import ./rules/block { Block }
 
 with test_tabs
 
@@ -82,4 +82,14 @@ test "help opens and closes, and keeps the keys from the plan behind it" {
   tab.press("delete")
   tab.press("escape")
   expect not tab.is_visible("How it works") and tab.is_disabled("Undo")
+}
+
+test "waypoints for a plan that isn't ready come with a warning" {
+  warning = "These waypoints are for a plan that isn't ready to fly."
+  tab = open_plan(field_plan())
+  choose(tab, "Download the waypoints")
+  expect not tab.is_visible(warning)
+  enter(tab, "Photographs required", "9")
+  choose(tab, "Download the waypoints")
+  expect tab.is_visible(warning)
 }

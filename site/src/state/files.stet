@@ -3,6 +3,7 @@ import browser
 import json
 import widgets/toasts
 import ../rules/plan { Plan }
+import ../rules/problems { problems_of }
 import ../rules/waypoints
 import ./editor
 import ./workspace
@@ -35,4 +36,7 @@ pub fn download_plan() {
 pub fn download_waypoints() {
   sheet = waypoints.as_csv(editor.survey.flights, editor.plan.conditions())
   Files.download(File([sheet], "waypoints.csv"))
+  if not problems_of(editor.plan, editor.survey).is_empty() {
+    toasts.show("These waypoints are for a plan that isn't ready to fly.", kind: :warning)
+  }
 }
