@@ -9,7 +9,10 @@ pub view Probe() {
   point = probe.probe.point
 
   <g class="probe">
-    <path class="cut" d={paths.line([probe.cut.point_at(0), probe.cut.point_at(probe.cut.length())])}/>
+    <path
+      class="cut"
+      d={paths.line([probe.cut.point_at(0), probe.cut.point_at(probe.cut.length())])}
+    />
     <NearestFootprint/>
     <path
       class="sight-lines"

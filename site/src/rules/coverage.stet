@@ -84,3 +84,15 @@ proof fn within_lowest_reach(camera: Camera, photo: Photo, target: Position) {
 fn spots_within(center: Int, reach: Int, count: Int) -> (Int, Int) {
   (max(center - reach, 0) / spot_spacing, min((center + reach) / spot_spacing + 1, count))
 }
+
+// The harm to rule out is a hill that's called covered, and turns out to be missing from the
+// photographs. Ground that's as high as a camera, or higher, is never counted as seen by it.
+pub proof fn summits_are_not_seen_from_below(
+  spot: Spot,
+  photos: [Photo],
+  camera: Camera,
+  ground: Ground,
+) {
+  require every photo in photos { photo.position.altitude <= ground.heights[spot] }
+  claim appearances(spot, photos, camera, ground) == 0
+}

@@ -24,6 +24,8 @@ pub fn Flight.photo_count(self) -> Int { @passes.sum(pass => pass.photos.size) }
 
 // The time from the start of the first pass to the end of the last.
 spec fn survey_time(passes: [Pass], conditions: Conditions) -> Int {
+  claim result >= 0
+
   last = passes.last() else return 0
   earlier = passes[..passes.size - 1]
   previous = earlier.last() else return conditions.pass_time(last)
@@ -99,4 +101,18 @@ pub fn split_into_flights(passes: [Pass], conditions: Conditions) -> List<Flight
 
   flights.push(current)
   flights
+}
+
+// The harm to rule out is a drone that's stranded. If a flight is said to fit, then it has time
+// to cover the distance there and the distance home, without touching the battery's reserve.
+pub proof fn is_never_stranded(flight: Flight, conditions: Conditions) {
+  (drone, home) = (conditions.drone, conditions.launch.point)
+
+  require is_round_trip(flight, conditions) and flight.fits(drone)
+
+  claim flight.outward * drone.speed >= home.distance(flight.passes[0].start().point)
+  claim flight.homeward * drone.speed
+    >= flight.passes[flight.passes.size - 1].end().point.distance(home)
+  claim (flight.outward + flight.homeward) * 100
+    <= drone.battery_minutes * 60 * (100 - drone.reserve)
 }

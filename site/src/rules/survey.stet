@@ -41,6 +41,16 @@ pub fn Survey.of(plan: Plan) -> Survey {
   claim flown == result.layouts.flat_map(layout => layout.passes)
   claim result.photos == flown.flat_map(pass => pass.photos)
   claim every flight in result.flights { is_round_trip(flight, plan.conditions()) }
+  claim every flight in result.flights { flight.fits(plan.drone) or flight.passes.size == 1 }
+
+  // No block or marker is overlooked, and a marker is judged at its own ground height too.
+  claim result.layouts.map(layout => layout.block) == plan.blocks
+  claim result.sightings.map(sighting => sighting.marker) == plan.markers
+  claim every sighting in result.sightings {
+    sighting.photo_count == result.photos.count(
+      photo => plan.camera.shows(photo, plan.ground.position_at(sighting.marker.point), plan.ground)
+    )
+  }
 
   layouts = lay_out(plan)
   passes = layouts.flat_map(layout => layout.passes)
