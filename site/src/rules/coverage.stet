@@ -44,6 +44,7 @@ fn add_photo(edit counts: List<Int>, photo: Photo, camera: Camera, ground: Groun
     invariant is_added_before(row * columns, counts, old counts, photo, camera, ground)
 
     for column in first_column..end_column {
+      // Spots are visited in the order of their numbers, so all the earlier ones are done.
       invariant is_added_before(row * columns + column, counts, old counts, photo, camera, ground)
 
       spot = row * columns + column
