@@ -21,6 +21,8 @@ test "a covered field shows its totals and its passes, and no gaps" {
   expect text_of(tab, ".totals span") == "36 photographs | 1 flight | 6:22 in the air"
   expect path_of(tab, ".passes").starts_with("M300 400L350 400")
   expect path_of(tab, ".passes").contains("L700 400L700 500L650 500")
+  expect path_of(tab, ".photos").split('M').list().size == 1 + 36
+  expect path_of(tab, ".photos").ends_with("M350 700h0M300 700h0")
   expect path_of(tab, ".gaps") == ""
 }
 
@@ -29,6 +31,13 @@ test "one raised spot is drawn as a gap, and keeps the total from 100%" {
   tab = open_plan(Plan { ..field_plan(), ground })
   expect path_of(tab, ".gaps") == "M420.0 445.0L415.0 450.0L420.0 455.0L425.0 450.0Z"
   expect text_of(tab, ".headline") == "99.9% of 12.0 ha covered"
+}
+
+test "the bar is filled as far as the area is covered" {
+  tab = open_plan(plateau_plan())
+  expect text_of(tab, ".headline strong") == "50%"
+  (whole, filled) = (tab.bounding_box(css(".meter")), tab.bounding_box(css(".meter div")))
+  expect filled.width.is_near(whole.width / 2.0, 1.0)
 }
 
 test "a saved plan that can't be read is reported" {

@@ -40,4 +40,5 @@ test "the side view cuts through the pointer, either way" {
   expect path_of(tab, ".cut") == "M610 0L610 1000"
   expect not path_of(tab, ".profile").contains("-100")
   expect tab.count(css(".cone")) == 4 and path_of(tab, ".cone.sees") == "M500 -1100L418 0H582Z"
+  expect path_of(tab, ".cameras") == [400, 500, 600, 700].map(y => "M{y} -1100h0.01").join("")
 }

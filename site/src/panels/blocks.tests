@@ -20,6 +20,10 @@ test "a block shows what's left of its overlap on high ground, which flying high
   enter(tab, "Height above launch", "200")
   expect text_of(tab, ".figures dd") == "33% | 33% | 150 m"
   expect tab.has_text(css(".panel .note"), "a pixel is 6.0 cm wide")
+
+  // The passes are now 100 m apart.
+  enter(tab, "Side overlap", "60")
+  expect text_of(tab, ".figures dd") == "33% | 55% | 150 m"
 }
 
 test "the overlaps and the direction change the passes" {

@@ -34,6 +34,13 @@ test "a block that needs too many photographs is left out, and the others are st
   expect survey.layouts.map(layout => layout.photo_count()) == [0, 36]
 }
 
+test "the limit on photographs is for all the blocks together" {
+  // Each has 81 photographs on each of 44 passes.
+  dense = Block { ..plain_block, forward_overlap: 95, side_overlap: 95 }
+  layouts = lay_out(Plan { ..field_plan(), blocks: List.filled_by(3, id => Block { ..dense, id }) })
+  expect layouts.map(layout => layout.photo_count()) == [3564, 3564, 0]
+}
+
 test "a boundary with nothing inside it isn't called covered" {
   boundary = Boundary.through([(0, 0), (50, 50), (100, 100)])
   expect Survey.of(Plan { ..field_plan(), boundary }).covered_per_mille() == 0

@@ -111,3 +111,12 @@ test "a drag lands in the right place when the map is zoomed" {
   drag(tab, (600, 550), (700, 600))
   expect outlines(tab) == [(400, 450, 800, 750)]
 }
+
+test "Tab goes from one thing on the map to the next, and selects it" {
+  tab = open_plan(field_plan())
+  click_at(tab, 420, 450)
+  tab.press("tab")
+  tab.press("down")
+  expect tab.is_focused("Launch point") and saved_plan(tab).launch.y == 10
+  expect tab.count(css(".launch.selected")) == 1
+}
