@@ -55,3 +55,14 @@ test "a stroke that's called off leaves nothing behind, even in the next drag" {
   tab.pointer_up()
   expect saved_plan(tab).ground == field_plan().ground
 }
+
+test "a stroke is called off when the person leaves the window" {
+  tab = open_plan(field_plan())
+  tab.press("g")
+  start_drag(tab, (500, 550), (500, 550))
+  wait(2s)
+  expect text_of(tab, ".headline strong") != "100%"
+  tab.hide()
+  tab.show()
+  expect text_of(tab, ".headline strong") == "100%" and tab.is_disabled("Undo")
+}

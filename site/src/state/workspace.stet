@@ -22,7 +22,7 @@ pub table Tab | label: Str {
   flights     | "Flights"
 }
 
-// What's drawn under the gaps.
+// What the map shows of the photographs. The gaps are drawn in all three.
 pub table Layer | label: Str {
   gaps          | "Gaps"
   counts        | "Counts"
