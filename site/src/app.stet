@@ -5,6 +5,7 @@ import ./commands
 import ./map/side_view { SideView }
 import ./map/site_map { SiteMap }
 import ./map/toolbar { Toolbar }
+import ./panels/field { Refusals }
 import ./panels/side_panel { SidePanel }
 import ./state/editor
 import ./top_bar { TopBar }
@@ -23,6 +24,7 @@ view Page() {
       <SideView/>
     </main>
     <SidePanel/>
+    <Refusals/>
     <toasts.ToastList/>
     <tooltips.Tooltips/>
   </div>

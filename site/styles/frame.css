@@ -25,6 +25,30 @@
 .side-panel > .panel { flex: 1; min-height: 0; overflow-y: auto }
 .toasts { --toasts-inset: auto auto 1rem 1rem }
 
+/* These float over the page, and a new one goes on top, since moving a button makes a click miss. */
+.refusals {
+  position: fixed;
+  inset: auto 1rem 1rem;
+  z-index: 10;
+  display: flex;
+  flex-direction: column-reverse;
+  align-items: center;
+  gap: 0.4rem;
+  width: fit-content;
+  margin-inline: auto;
+}
+.refusals > * {
+  display: flex;
+  align-items: center;
+  gap: 1rem;
+  margin: 0;
+  padding: 0.5rem 1rem;
+  border-radius: var(--radius);
+  background: var(--foreground);
+  color: var(--background);
+}
+.refusals button { flex: none; padding: 0; border: none; background: none; box-shadow: none; color: inherit; text-decoration: underline }
+
 @media (max-width: 56rem) {
   .app { display: block; height: auto }
   .map-frame { flex: none; aspect-ratio: 16 / 10 }

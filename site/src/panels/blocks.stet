@@ -83,8 +83,7 @@ view BlockSettings(layout: Layout) {
   </header>
   <div class="fields">
     <Field
-      label="Height above launch"
-      unit="m"
+      setting={:flying_height}
       value={@block.height}
       on.change={change(it => it.height = value)}
     />
@@ -95,14 +94,12 @@ view BlockSettings(layout: Layout) {
       </select>
     </label>
     <Field
-      label="Forward overlap"
-      unit="%"
+      setting={:forward_overlap}
       value={@block.forward_overlap}
       on.change={change(it => it.forward_overlap = value)}
     />
     <Field
-      label="Side overlap"
-      unit="%"
+      setting={:side_overlap}
       value={@block.side_overlap}
       on.change={change(it => it.side_overlap = value)}
     />

@@ -29,32 +29,27 @@ view CameraFields() {
       </select>
     </label>
     <Field
-      label="Focal length"
-      unit="mm"
+      setting={:focal_length}
       value={@camera.focal_length}
       on.change={editor.change(plan => plan.camera.focal_length = value)}
     />
     <Field
-      label="Sensor width"
-      unit="mm"
+      setting={:sensor_width}
       value={@camera.sensor_width}
       on.change={editor.change(plan => plan.camera.sensor_width = value)}
     />
     <Field
-      label="Sensor height"
-      unit="mm"
+      setting={:sensor_height}
       value={@camera.sensor_height}
       on.change={editor.change(plan => plan.camera.sensor_height = value)}
     />
     <Field
-      label="Image width"
-      unit="px"
+      setting={:image_width}
       value={@camera.image_width}
       on.change={editor.change(plan => plan.camera.image_width = value)}
     />
     <Field
-      label="Time per photograph"
-      unit="s"
+      setting={:seconds_per_photo}
       value={@camera.seconds_per_photo}
       on.change={editor.change(plan => plan.camera.seconds_per_photo = value)}
     />
@@ -72,32 +67,27 @@ view DroneFields() {
   <h2>"Drone"</h2>
   <div class="fields">
     <Field
-      label="Speed"
-      unit="m/s"
+      setting={:speed}
       value={@drone.speed}
       on.change={editor.change(plan => plan.drone.speed = value)}
     />
     <Field
-      label="Climb and descent"
-      unit="m/s"
+      setting={:vertical_speed}
       value={@drone.vertical_speed}
       on.change={editor.change(plan => plan.drone.vertical_speed = value)}
     />
     <Field
-      label="A battery lasts"
-      unit="min"
+      setting={:battery_minutes}
       value={@drone.battery_minutes}
       on.change={editor.change(plan => plan.drone.battery_minutes = value)}
     />
     <Field
-      label="Land with"
-      unit="%"
+      setting={:reserve}
       value={@drone.reserve}
       on.change={editor.change(plan => plan.drone.reserve = value)}
     />
     <Field
-      label="Batteries"
-      unit=""
+      setting={:batteries}
       value={@drone.batteries}
       on.change={editor.change(plan => plan.drone.batteries = value)}
     />

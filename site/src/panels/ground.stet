@@ -49,8 +49,7 @@ view BrushSettings() {
     </label>
     if @brush.effect == :level {
       <Field
-        label="Height to paint"
-        unit="m"
+        setting={:level}
         value={@brush.level}
         on.change={sketching.set_brush(Brush { ..@brush, level: value })}
       />

@@ -10,17 +10,7 @@ pub view PointFields(part: Part, point: Point) {
   }
 
   <div class="fields">
-    <Field
-      label="From the west edge"
-      unit="m"
-      value={point.x}
-      on.change={move_by(value - point.x, 0)}
-    />
-    <Field
-      label="From the north edge"
-      unit="m"
-      value={point.y}
-      on.change={move_by(0, value - point.y)}
-    />
+    <Field setting={:east} value={point.x} on.change={move_by(value - point.x, 0)}/>
+    <Field setting={:south} value={point.y} on.change={move_by(0, value - point.y)}/>
   </div>
 }

@@ -1,6 +1,7 @@
 // The plan at a glance.
 import ../state/editor
 import ../words
+import ./field { Setting }
 
 pub view Summary() {
   survey = editor.survey
@@ -16,7 +17,7 @@ pub view Summary() {
       "Each spot has to be in"
       <input
         inputmode="numeric"
-        aria-label="Photographs required"
+        aria-label={Setting.required_photos.label}
         value={editor.plan.required_photos}
         on.change={editor.change(plan => plan.required_photos = value)}
       />

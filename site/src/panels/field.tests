@@ -1,0 +1,78 @@
+import test_tabs { BrowserTab, css, open_blank_tab }
+import ../helpers { enter, open_plan, saved_plan, text_of }
+import ../rules/fixtures { field_plan }
+
+with test_tabs
+
+const refusals = ".refusals span"
+
+// A field takes both ends of its range, and names that range when it refuses what's just outside.
+fn expect_range(tab: BrowserTab, label: Str, least: Int, most: Int, rest: Str) {
+  for (inside, outside) in [(least, least - 1), (most, most + 1)] {
+    enter(tab, label, "{outside}")
+    expect text_of(tab, refusals) == "{label}: Enter {least} to {most} {rest}"
+    enter(tab, label, "{inside}")
+    expect text_of(tab, refusals) == ""
+  }
+}
+
+test "the fields for the requirement, a block, the brush and a point say what they take" {
+  tab = open_plan(field_plan())
+  expect_range(tab, "Photographs required", 1, 30, "photographs. Use a whole number.")
+  tab.click("Settings of block A")
+  expect_range(tab, "Height above launch", 20, 500, "meters. Use a whole number.")
+  expect_range(tab, "Forward overlap", 0, 95, "percent. Use a whole number.")
+  expect_range(tab, "Side overlap", 0, 95, "percent. Use a whole number.")
+  tab.click("Flights")
+  expect_range(tab, "From the west edge", 0, 1600, "meters. Use a whole number.")
+  expect_range(tab, "From the north edge", 0, 1000, "meters. Use a whole number.")
+  tab.click("Ground")
+  tab.click("Set height")
+  expect_range(tab, "Height to paint", 0, 300, "meters. Use a whole number.")
+}
+
+test "the fields for the camera and the drone say what they take" {
+  tab = open_plan(field_plan())
+  tab.click("Equipment")
+  for label in ["Focal length", "Sensor width", "Sensor height"] {
+    expect_range(tab, label, 1, 100, "mm. Use up to 2 decimals.")
+  }
+
+  expect_range(tab, "Image width", 500, 20_000, "pixels. Use a whole number.")
+  expect_range(tab, "Time per photograph", 1, 30, "seconds. Use a whole number.")
+  expect_range(tab, "Speed", 1, 30, "meters a second. Use a whole number.")
+  expect_range(tab, "Climb and descent", 1, 30, "meters a second. Use a whole number.")
+  expect_range(tab, "A battery lasts", 1, 120, "minutes. Use a whole number.")
+  expect_range(tab, "Land with", 0, 80, "percent. Use a whole number.")
+  expect_range(tab, "Batteries", 1, 99, "batteries. Use a whole number.")
+}
+
+test "a refused entry that's left is put back, and its message stays until it's dismissed" {
+  tab = open_plan(field_plan())
+  tab.type("Photographs required", each("31", "2.5", "many"))
+  tab.click("Equipment")
+  expect text_of(tab, refusals)
+    == "Photographs required: Enter 1 to 30 photographs. Use a whole number."
+  expect tab.value("Photographs required") == "2" and tab.is_disabled("Undo")
+  tab.click("Dismiss")
+  expect tab.count(css(".refusals")) == 0
+}
+
+test "a message can be dismissed by the very click that leaves another refused entry" {
+  tab = open_plan(field_plan())
+  tab.click("Equipment")
+  enter(tab, "Focal length", "0")
+  tab.type("Photographs required", "31")
+  tab.click("Dismiss")
+  expect text_of(tab, refusals)
+    == "Photographs required: Enter 1 to 30 photographs. Use a whole number."
+}
+
+test "a measurement may have the decimal mark of the reader's language" {
+  tab = open_blank_tab()
+  tab.set_language("de")
+  tab.visit("/")
+  tab.click("Equipment")
+  enter(tab, "Focal length", "8,5")
+  expect saved_plan(tab).camera.focal_length == 8.5
+}
