@@ -1,9 +1,13 @@
-import test_tabs { css, open_blank_tab, open_tab }
+import test_tabs { BrowserTab, css, open_blank_tab, open_tab }
 import ./helpers { enter, open_plan, path_of, text_of }
-import ./rules/fixtures { field_plan, plateau_plan }
+import ./rules/block { Block }
+import ./rules/drone { Drone }
+import ./rules/examples
+import ./rules/fixtures { field_plan, plain_block, plain_drone, plateau_plan }
 import ./rules/geometry { Point }
 import ./rules/ground { Ground }
-import ./rules/plan { Plan }
+import ./rules/plan { Marker, Plan }
+import ./rules/rectangle { Rectangle }
 
 with test_tabs
 
@@ -53,6 +57,48 @@ test "every tab fits a phone's screen" {
   for name in ["Blocks", "Ground", "Markers", "Equipment", "Flights"] {
     tab.click(name)
     expect not tab.overflows_horizontally(css("html"))
+  }
+}
+
+// The kinds of element that hold text, and the boxes that would scroll sideways if it didn't fit.
+const text_holders = [
+  "h1", "h2", "p", "li", "dt", "dd", "td", "span", "small", "label", "input", "button", "dialog",
+  "html", ".panel", "[role=tablist]", ":has(> table)",
+]
+
+fn cut_off(tab: BrowserTab) -> List<Str> {
+  text_holders.filter(it => tab.count(css(it)) > 0 and tab.overflows_horizontally(css(it)))
+}
+
+// Its figures are long: it has over a hundred flights, which each need some sixty batteries.
+fn outsize_plan() -> Plan {
+  outline = Rectangle { west: 0, north: 0, east: 1600, south: 1000 }
+  Plan {
+    ..plateau_plan(),
+    launch: Point { x: 1600, y: 1000 },
+    drone: Drone { ..plain_drone, speed: 1, vertical_speed: 1, battery_minutes: 1 },
+    required_photos: 30,
+    blocks: [Block { ..plain_block, outline, height: 60, side_overlap: 90 }],
+    markers: [Marker { number: 40, point: Point { x: 600, y: 500 } }],
+  }
+}
+
+test "no text is cut off, on a desktop or a phone" {
+  set_time_limit(3m)
+  tab = open_plan(if each(true, false) { examples.valley() } else { outsize_plan() })
+  for (width, height) in [(1440, 900), (390, 800)] {
+    tab.resize(width, height)
+    for control in [
+      "Blocks", "Settings of block A", "Ground", "Set height", "Markers", "Equipment", "Flights",
+      "Flight 1", "Help", "Close",
+    ] {
+      tab.click(control)
+      expect (width, control, cut_off(tab)) == (width, control, [])
+    }
+
+    // A long table draws only the rows that are in view.
+    tab.scroll_by(css(".panel"), 0.0, 10_000.0)
+    expect cut_off(tab) == []
   }
 }
 

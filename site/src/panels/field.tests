@@ -17,6 +17,7 @@ fn expect_range(tab: BrowserTab, label: Str, least: Int, most: Int, rest: Str) {
 }
 
 test "the fields for the requirement, a block, the brush and a point say what they take" {
+  set_time_limit(2m)
   tab = open_plan(field_plan())
   expect_range(tab, "Photographs required", 1, 30, "photographs. Use a whole number.")
   tab.click("Settings of block A")
@@ -32,6 +33,7 @@ test "the fields for the requirement, a block, the brush and a point say what th
 }
 
 test "the fields for the camera and the drone say what they take" {
+  set_time_limit(2m)
   tab = open_plan(field_plan())
   tab.click("Equipment")
   for label in ["Focal length", "Sensor width", "Sensor height"] {

@@ -44,8 +44,8 @@ view FlightTable() {
   live rows = List.filled_by(editor.survey.flights.size, index => row_for(index))
   live columns = [
     data_table.column("name", "Flight", sortable: false, width: 100),
-    data_table.column("passes", "Passes", sortable: false, width: 100, cell_class: "wraps"),
-    data_table.column("seconds", "Time", width: 68, numeric: true),
+    data_table.column("passes", "Passes", sortable: false, width: 98, cell_class: "wraps"),
+    data_table.column("seconds", "Time", width: 76, numeric: true),
     data_table.column("battery", "Battery", width: 84, numeric: true),
   ]
   live table = data_table.table(@rows, row => "{row.index}", @columns, is_paged: false)
