@@ -1,5 +1,6 @@
 // The shape of the land. Its height is kept at a grid of spots, and is blended between them.
 import ./geometry { Point, Position, site_depth, site_width }
+import ./surface { Place, are_spots_under, is_no_higher, is_under_its_spots, place_of }
 
 pub const spot_spacing = 10
 pub const columns = site_width / spot_spacing + 1
@@ -62,6 +63,9 @@ pub Ground is StandIn {
 }
 
 pub fn Ground.height_at(self, point: Point) -> Height {
+  // It's the surface's height, rounded down to a decimeter.
+  claim result == surface.height(self, place_of(point)) / (spot_spacing * spot_spacing)
+
   column = min(point.x / spot_spacing, columns - 2)
   row = min(point.y / spot_spacing, rows - 2)
   (east, south) = (point.x - column * spot_spacing, point.y - row * spot_spacing)
@@ -96,14 +100,34 @@ pub fn Ground.highest_between(self, from: Point, to: Point) -> Height {
 
 // The height of the highest spot in the smallest box of spots that holds both points.
 pub fn Ground.highest_in_box(self, a: Point, b: Point) -> Height {
-  var highest: Height = 0
-  for row in min(a.y, b.y) / spot_spacing..=max(a.y, b.y).ceil_div(spot_spacing) {
-    for column in min(a.x, b.x) / spot_spacing..=max(a.x, b.x).ceil_div(spot_spacing) {
-      highest = max(highest, @heights[row * columns + column])
+  claim every place: Place {
+    if place.is_between(a, b) { is_no_higher(self, place, result) }
+  }
+
+  (west, east) = (min(a.x, b.x) / spot_spacing, max(a.x, b.x).ceil_div(spot_spacing))
+  (north, south) = (min(a.y, b.y) / spot_spacing, max(a.y, b.y).ceil_div(spot_spacing))
+  var summit: Spot = north * columns + west
+  for row in north..south + 1 {
+    invariant west <= summit % columns <= east and north <= summit / columns <= south
+    invariant are_spots_under(self, west, north, east, row - 1, @heights[summit])
+
+    for column in west..east + 1 {
+      invariant west <= summit % columns <= east and north <= summit / columns <= south
+      invariant are_spots_under(self, west, north, east, row - 1, @heights[summit])
+      invariant are_spots_under(self, west, row, column - 1, row, @heights[summit])
+
+      spot = row * columns + column
+      if @heights[spot] > @heights[summit] { summit = spot }
     }
   }
 
-  highest
+  prove every place: Place {
+    if place.is_between(a, b) { is_no_higher(self, place, @heights[summit]) }
+  } by {
+    is_under_its_spots(self, place, west, north, east, south, @heights[summit])
+  }
+
+  @heights[summit]
 }
 
 fn part_way(from: Point, to: Point, step: Int, steps: Int) -> Point {

@@ -1,8 +1,10 @@
 // Laying out every block of a plan, and measuring how the ground under each one treats it.
 import ./block { Block, Grid, Pass, overlap_at }
-import ./geometry { Altitude }
-import ./ground { Height }
+import ./geometry { Altitude, decimeters_per_meter }
+import ./ground { Ground, Height }
 import ./plan { Plan }
+import ./rectangle { Rectangle }
+import ./surface { Place, is_no_higher }
 
 // The page counts every photograph again at each change, and more than this would make it crawl.
 pub const max_photos = 10_000
@@ -16,8 +18,24 @@ pub data Layout {
   highest_ground: Height,
 }
 
+// The block is at its height above the launch point, and no ground in it is above `highest_ground`.
+pub spec fn is_measured(layout: Layout, plan: Plan) -> Bool {
+  layout.altitude == plan.ground.height_at(plan.launch) + layout.block.height * decimeters_per_meter
+    and is_ground_under(layout.block.outline, plan.ground, layout.highest_ground)
+}
+
+spec fn is_ground_under(outline: Rectangle, ground: Ground, altitude: Int) -> Bool {
+  every place: Place {
+    if outline.west * place.scale <= place.x <= outline.east * place.scale
+        and outline.north * place.scale <= place.y <= outline.south * place.scale {
+      is_no_higher(ground, place, altitude)
+    }
+  }
+}
+
 pub fn lay_out(plan: Plan) -> List<Layout> {
   claim result.map(layout => layout.block) == plan.blocks
+  claim every layout in result { is_measured(layout, plan) }
 
   launch_height = plan.launch_position().altitude
   var layouts = List<Layout>(), room = max_photos
@@ -38,6 +56,8 @@ pub fn lay_out(plan: Plan) -> List<Layout> {
 }
 
 fn highest_under(block: Block, plan: Plan) -> Height {
+  claim is_ground_under(block.outline, plan.ground, result)
+
   outline = block.outline
   plan.ground.highest_in_box(outline.point_at(:northwest), outline.point_at(:southeast))
 }

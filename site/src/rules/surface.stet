@@ -1,0 +1,130 @@
+// What the claims mean by the ground: not just its spots, but the whole surface between them, with
+// nothing rounded. None of this is built into the page.
+import ./geometry { Point, site_depth, site_width }
+import ./ground { Ground, columns, rows, spot_count, spot_spacing }
+
+// Anywhere at all on the site. It's `x / scale` meters east and `y / scale` meters south.
+pub spec data Place { x: Int, y: Int, scale: Int }
+  where scale >= 1 and 0 <= x <= site_width * scale and 0 <= y <= site_depth * scale
+
+pub spec fn place_of(point: Point) -> Place { Place { x: point.x, y: point.y, scale: 1 } }
+
+// Whether it's in the box that has these two opposite corners, or on its edge.
+pub spec fn Place.is_between(self, a: Point, b: Point) -> Bool {
+  min(a.x, b.x) * @scale <= @x <= max(a.x, b.x) * @scale
+    and min(a.y, b.y) * @scale <= @y <= max(a.y, b.y) * @scale
+}
+
+// The side of a cell, which is the square between four spots, in the place's own units.
+pub spec fn Place.side(self) -> Int { spot_spacing * @scale }
+
+// The ground's height at a place, multiplied by the square of `place.side()`.
+pub spec fn height(ground: Ground, place: Place) -> Int {
+  column = min(place.x / place.side(), columns - 2)
+  row = min(place.y / place.side(), rows - 2)
+  height_in_cell(ground, column, row, place)
+}
+
+// Each corner counts by the area between the place and the opposite corner.
+pub spec fn height_in_cell(ground: Ground, column: Int, row: Int, place: Place) -> Int {
+  require 0 <= column < columns - 1 and 0 <= row < rows - 1
+
+  (east, south) = (place.x - column * place.side(), place.y - row * place.side())
+  (west, north) = (place.side() - east, place.side() - south)
+  (spot_height(ground, column, row) * west + spot_height(ground, column + 1, row) * east) * north
+    + (
+      spot_height(ground, column, row + 1) * west + spot_height(ground, column + 1, row + 1) * east
+    ) * south
+}
+
+pub spec fn spot_height(ground: Ground, column: Int, row: Int) -> Int {
+  require 0 <= column < columns and 0 <= row < rows
+
+  ground.heights[row * columns + column]
+}
+
+// No spot in these columns and rows is above the altitude.
+pub spec fn are_spots_under(
+  ground: Ground,
+  west: Int,
+  north: Int,
+  east: Int,
+  south: Int,
+  altitude: Int,
+) -> Bool {
+  every spot in 0..spot_count {
+    if west <= spot % columns <= east and north <= spot / columns <= south {
+      ground.heights[spot] <= altitude
+    }
+  }
+}
+
+pub spec fn is_no_higher(ground: Ground, place: Place, altitude: Int) -> Bool {
+  opaque
+  height(ground, place) <= altitude * place.side() * place.side()
+}
+
+// The ground in a box of spots is no higher than the highest of them.
+pub proof fn is_under_its_spots(
+  ground: Ground,
+  place: Place,
+  west: Int,
+  north: Int,
+  east: Int,
+  south: Int,
+  altitude: Int,
+) {
+  require 0 <= west <= east < columns and 0 <= north <= south < rows
+  require west * place.side() <= place.x <= east * place.side()
+  require north * place.side() <= place.y <= south * place.side()
+  require are_spots_under(ground, west, north, east, south, altitude)
+
+  claim is_no_higher(ground, place, altitude)
+
+  side = place.side()
+  column = min(place.x / side, columns - 2)
+  row = min(place.y / side, rows - 2)
+  (across, down) = (place.x - column * side, place.y - row * side)
+  weighted_spots(place.x, side, columns, west, east)
+  weighted_spots(place.y, side, rows, north, south)
+  blend_is_at_most(
+    spot_height(ground, column, row),
+    spot_height(ground, column + 1, row),
+    spot_height(ground, column, row + 1),
+    spot_height(ground, column + 1, row + 1),
+    across,
+    down,
+    side,
+    altitude,
+  )
+}
+
+// A spot that has any weight in the blend is inside the box.
+proof fn weighted_spots(at: Int, side: Int, count: Int, first: Int, last: Int) {
+  require side >= 1
+    and count >= 2
+    and 0 <= first <= last < count
+    and first * side <= at <= last * side
+
+  spec cell = min(at / side, count - 2)
+  claim cell >= 0 and 0 <= at - cell * side <= side
+  claim if at - cell * side < side { first <= cell <= last }
+  claim if at - cell * side > 0 { first <= cell + 1 <= last }
+}
+
+pub proof fn blend_is_at_most(
+  a: Int,
+  b: Int,
+  c: Int,
+  d: Int,
+  east: Int,
+  south: Int,
+  side: Int,
+  most: Int,
+) {
+  require 0 <= east <= side and 0 <= south <= side
+  require if south < side { (east == side or a <= most) and (east == 0 or b <= most) }
+  require if south > 0 { (east == side or c <= most) and (east == 0 or d <= most) }
+  claim (a * (side - east) + b * east) * (side - south) + (c * (side - east) + d * east) * south
+    <= most * side * side
+}
