@@ -50,6 +50,7 @@ fn stations(from: Int, to: Int, gap: Int) -> List<Int> {
   require 0 <= from < to <= 10_000 and gap >= 1
   claim result.size >= 2 and result[0] == from and result[result.size - 1] == to
   claim every i in 1..result.size { 0 <= result[i] - result[i - 1] <= gap }
+  claim every station in result { from <= station <= to }
 
   steps = (to - from).ceil_div(gap)
   List.filled_by(steps + 1, step => from + (to - from) * step / steps)
@@ -60,8 +61,49 @@ pub data Grid { along: List<Int>, across: List<Int> } where along.size >= 2 and 
 
 pub fn Grid.photo_count(self) -> Int { @along.size * @across.size }
 
+// It runs from edge to edge of the block, and stays inside it.
+pub spec fn Grid.spans(self, block: Block) -> Bool {
+  Rectangle { west, north, east, south } = block.outline
+  match block.heading {
+    :east_west => run_between(@along, west, east) and run_between(@across, north, south)
+    :north_south => run_between(@along, north, south) and run_between(@across, west, east)
+  }
+}
+
+spec fn run_between(stations: [Int], from: Int, to: Int) -> Bool {
+  stations.first() == from
+    and stations.last() == to
+    and every station in stations { from <= station <= to }
+}
+
+// Photographs that are `gap` meters apart overlap by this percent or more, from `height` meters up.
+spec fn overlaps(camera: Camera, side: Measurement, height: Int, gap: Int, percent: Int) -> Bool {
+  gap * camera.focal_length.units * 100 <= height * side.units * (100 - percent)
+}
+
+spec fn all_overlap(
+  camera: Camera,
+  side: Measurement,
+  height: Int,
+  stations: [Int],
+  percent: Int,
+) -> Bool {
+  every i in 1..stations.size {
+    overlaps(camera, side, height, (stations[i] - stations[i - 1]).abs(), percent)
+  }
+}
+
 // It's none if the photographs would have to be less than a meter apart.
 pub fn Block.grid(self, camera: Camera) -> Grid? {
+  claim (result is not none)
+    == (overlaps(camera, camera.sensor_height, @height, 1, @forward_overlap)
+      and overlaps(camera, camera.sensor_width, @height, 1, @side_overlap))
+  claim if result is some(grid) {
+    grid.spans(self)
+      and all_overlap(camera, camera.sensor_height, @height, grid.along, @forward_overlap)
+      and all_overlap(camera, camera.sensor_width, @height, grid.across, @side_overlap)
+  }
+
   forward_gap = widest_gap(camera, camera.sensor_height, @height, @forward_overlap)
   side_gap = widest_gap(camera, camera.sensor_width, @height, @side_overlap)
   if forward_gap == 0 or side_gap == 0 { return none }
@@ -80,12 +122,37 @@ pub fn Block.grid(self, camera: Camera) -> Grid? {
 
 // The passes begin at the northwest corner, and each runs the opposite way to the one before.
 pub fn Block.passes(self, grid: Grid, launch_height: Height) -> List<Pass> {
+  claim result.size == grid.across.size
+  claim every line, pass in result { is_pass_of(pass, self, grid, line, @altitude(launch_height)) }
+
   altitude = @altitude(launch_height)
   List.filled_by(grid.across.size, line => {
     var photos = grid.along.map(along => @photo_at(along, grid.across[line], altitude))
     if line % 2 == 1 { photos.reverse() }
     Pass { block: @id, number: line + 1, photos }
   })
+}
+
+// The pass takes a photograph at each station of one of the grid's lines, all at one altitude.
+pub spec fn is_pass_of(pass: Pass, block: Block, grid: Grid, line: Int, altitude: Int) -> Bool {
+  require 0 <= line < grid.across.size
+
+  pass.block == block.id
+    and pass.number == line + 1
+    and pass.photos.size == grid.along.size
+    and every i, photo in pass.photos {
+      along = grid.along[if line % 2 == 0 { i } else { grid.along.size - 1 - i }]
+      (x, y) = if block.heading == :east_west {
+        (along, grid.across[line])
+      } else {
+        (grid.across[line], along)
+      }
+
+      photo.position.point.x == x
+        and photo.position.point.y == y
+        and photo.position.altitude == altitude
+        and photo.heading == block.heading
+    }
 }
 
 pub fn Block.photo_at(self, along: Int, across: Int, altitude: Altitude) -> Photo {

@@ -1,5 +1,5 @@
 // Laying out every block of a plan, and measuring how the ground under each one treats it.
-import ./block { Block, Grid, Pass, overlap_at }
+import ./block { Block, Grid, Pass, is_pass_of, overlap_at }
 import ./geometry { Altitude, decimeters_per_meter }
 import ./ground { Ground, Height }
 import ./plan { Plan }
@@ -33,13 +33,42 @@ spec fn is_ground_under(outline: Rectangle, ground: Ground, altitude: Int) -> Bo
   }
 }
 
+// There's a pass for each line of the block's grid.
+pub spec fn is_mown(layout: Layout) -> Bool {
+  grid = layout.grid else return layout.passes.is_empty()
+  grid.spans(layout.block)
+    and layout.passes.size == grid.across.size
+    and every line, pass in layout.passes {
+      is_pass_of(pass, layout.block, grid, line, layout.altitude)
+    }
+}
+
+spec fn photos_in(layouts: [Layout]) -> Int { layouts.sum(layout => photos_on(layout.grid)) }
+
+spec fn photos_on(grid: Grid?) -> Int {
+  if grid is some(it) { it.along.size * it.across.size } else { 0 }
+}
+
+spec fn grid_within(block: Block, plan: Plan, room: Int) -> Grid? {
+  wanted = block.grid(plan.camera)
+  if photos_on(wanted) <= room { wanted } else { none }
+}
+
 pub fn lay_out(plan: Plan) -> List<Layout> {
   claim result.map(layout => layout.block) == plan.blocks
-  claim every layout in result { is_measured(layout, plan) }
+  claim every layout in result { is_measured(layout, plan) and is_mown(layout) }
+
+  // A block is left out only if it has no grid, or would take the plan past the limit.
+  claim photos_in(result) <= max_photos
+  claim every i, layout in result {
+    layout.grid == grid_within(layout.block, plan, max_photos - photos_in(result[..i]))
+  }
 
   launch_height = plan.launch_position().altitude
   var layouts = List<Layout>(), room = max_photos
   for block in plan.blocks {
+    invariant room == max_photos - photos_in(layouts) and room >= 0
+
     var grid = block.grid(plan.camera)
     if grid is some(wanted) and wanted.photo_count() > room { grid = none }
     room -= grid?.photo_count() else 0

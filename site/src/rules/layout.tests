@@ -21,3 +21,24 @@ test "a peak that's just outside counts only if its slope reaches into the block
     expect highest_with_peak_at(x, y, wider) == 700
   }
 }
+
+// Its photographs are 5 m apart, and its passes 15 m.
+fn block_of(id: Int, photos_a_pass: Int, passes: Int) -> Block {
+  outline = Rectangle { west: 0, north: 0, east: (photos_a_pass - 1) * 5, south: (passes - 1) * 15 }
+  Block { id, outline, height: 100, forward_overlap: 95, side_overlap: 90 }
+}
+
+fn photo_counts(blocks: List<Block>) -> List<Int> {
+  lay_out(Plan { ..field_plan(), blocks }).map(layout => layout.photo_count())
+}
+
+test "a plan of exactly 10,000 photographs keeps its last block, and one of 10,001 doesn't" {
+  expect photo_counts([block_of(0, 200, 50)]) == [10_000]
+  expect photo_counts([block_of(0, 199, 50), block_of(1, 10, 5)]) == [9950, 50]
+  expect photo_counts([block_of(0, 199, 50), block_of(1, 17, 3)]) == [9950, 0]
+}
+
+test "a block that's left out takes none of the room for those after it" {
+  expect photo_counts([block_of(0, 199, 50), block_of(1, 17, 3), block_of(2, 10, 5)])
+    == [9950, 0, 50]
+}
