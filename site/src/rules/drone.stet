@@ -3,6 +3,7 @@ import ./block { Pass }
 import ./camera { Camera }
 import ./geometry { Altitude, Position, decimeters_per_meter }
 import ./ground { Ground }
+import ./surface { is_line_clear }
 
 // The drone should stay this far above the ground, which leaves room for trees.
 pub const safe_clearance = 30 * decimeters_per_meter
@@ -37,12 +38,24 @@ pub fn Drone.battery_used(self, seconds: Int) -> Int {
 
 // The altitude at which the drone goes between two places, which clears the hills on the way.
 pub fn cruise_altitude(from: Position, to: Position, ground: Ground) -> Altitude {
+  claim is_line_clear(ground, from.point, to.point, result - safe_clearance)
+  claim result >= from.altitude and result >= to.altitude
+
   over_hills = ground.highest_between(from.point, to.point) + safe_clearance
   max(over_hills, max(from.altitude, to.altitude))
 }
 
 // The seconds that it takes to climb straight up, fly level and come straight down.
 pub fn Drone.travel_time(self, from: Position, to: Position, ground: Ground) -> Int {
+  // It has time for the climb, the distance and the descent, one after another, and for turning.
+  // Rounding adds less than 2 seconds. Both sides are multiplied by both speeds.
+  spec top = cruise_altitude(from, to, ground)
+  spec climb_rate = @vertical_speed * decimeters_per_meter
+  spec needed =
+    (2 * top - from.altitude - to.altitude) * @speed + from.point.distance(to.point) * climb_rate
+  claim (result - turn_seconds) * @speed * climb_rate >= needed
+  claim (result - turn_seconds - 2) * @speed * climb_rate < needed
+
   // However the route is chosen, the drone never has to go faster than it can.
   claim result * @speed >= from.point.distance(to.point)
   claim result * @vertical_speed * decimeters_per_meter >= (from.altitude - to.altitude).abs()
@@ -52,6 +65,8 @@ pub fn Drone.travel_time(self, from: Position, to: Position, ground: Ground) -> 
   up_and_down = (cruise - from.altitude) + (cruise - to.altitude)
   vertical = up_and_down.ceil_div(@vertical_speed * decimeters_per_meter)
   level = from.point.distance(to.point).ceil_div(@speed)
+  proof mul_monotonic((vertical - 1) * climb_rate + 1, up_and_down, @speed)
+  proof mul_monotonic((level - 1) * @speed, from.point.distance(to.point), climb_rate)
   vertical + level + turn_seconds
 }
 

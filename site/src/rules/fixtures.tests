@@ -57,3 +57,15 @@ pub fn field_plan() -> Plan {
 pub fn plateau_plan() -> Plan {
   Plan { ..field_plan(), ground: Ground.shaped(point => if point.x >= 500 { 600 } else { 100 }) }
 }
+
+// The ground's height anywhere, in floats. It shares no code with the page: each spot is a tent,
+// which falls to nothing 10 m away.
+pub fn model_height(ground: Ground, x: F64, y: F64) -> F64 {
+  (west, north) = ((x / 10.0).to_int_clamped(0, 159), (y / 10.0).to_int_clamped(0, 99))
+  [(west, north), (west + 1, north), (west, north + 1), (west + 1, north + 1)].sum(
+    ((column, row)) => {
+      weight = (1.0 - (x / 10.0 - F64(column)).abs()) * (1.0 - (y / 10.0 - F64(row)).abs())
+      weight * F64(ground.heights[row * 161 + column])
+    }
+  )
+}

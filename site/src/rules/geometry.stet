@@ -25,6 +25,7 @@ pub fn Point.squared_distance(self, other: Point) -> Int {
 pub fn Point.distance(self, other: Point) -> Int {
   claim 0 <= result <= site_width + site_depth
   claim result * result >= @squared_distance(other)
+  claim result == 0 or (result - 1) * (result - 1) < @squared_distance(other)
 
   squared = @squared_distance(other)
   root = squared.isqrt()

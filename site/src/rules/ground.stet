@@ -1,6 +1,9 @@
 // The shape of the land. Its height is kept at a grid of spots, and is blended between them.
-import ./geometry { Point, Position, site_depth, site_width }
-import ./surface { Place, are_spots_under, is_no_higher, is_under_its_spots, place_of }
+import ./geometry { East, Point, Position, site_depth, site_width }
+import ./surface {
+  Place, Share, along, are_spots_under, is_line_clear, is_no_higher, is_under_its_spots, place_of,
+  stays_between,
+}
 
 pub const spot_spacing = 10
 pub const columns = site_width / spot_spacing + 1
@@ -88,14 +91,49 @@ pub fn Ground.position_of(self, spot: Spot) -> Position {
 
 // The height of the highest spot around a straight line. No ground under the line is higher.
 pub fn Ground.highest_between(self, from: Point, to: Point) -> Height {
+  claim is_line_clear(self, from, to, result)
+
   steps = max(from.distance(to).ceil_div(spot_spacing), 1)
   var highest: Height = 0
   for step in 0..steps {
-    (near, far) = (part_way(from, to, step, steps), part_way(from, to, step + 1, steps))
-    highest = max(highest, @highest_in_box(near, far))
+    invariant every share: Share {
+      if step > 0 and share.part * steps <= step * share.whole {
+        is_no_higher(self, along(from, to, share), highest)
+      }
+    }
+
+    (west, east) = stretch_of(from.x, to.x, step, steps)
+    (north, south) = stretch_of(from.y, to.y, step, steps)
+    highest =
+      max(highest, @highest_in_box(Point { x: west, y: north }, Point { x: east, y: south }))
   }
 
   highest
+}
+
+// The least and the most that a coordinate can be during one step of a line. Both are rounded
+// outward, since a line that's only a fraction of a meter onto a cliff can be far above its foot.
+fn stretch_of(from: East, to: East, step: Int, steps: Int) -> (Int, Int) {
+  require 0 <= step < steps <= 1000
+  claim min(from, to) <= result.0 <= result.1 <= max(from, to)
+  claim every share: Share {
+    if step * share.whole <= share.part * steps <= (step + 1) * share.whole {
+      result.0 * share.whole <= share.of(from, to) <= result.1 * share.whole
+    }
+  }
+
+  near = from * (steps - step) + to * step
+  far = near + to - from
+  (least, most) = (min(near, far) / steps, max(near, far).ceil_div(steps))
+  prove every share: Share {
+    if step * share.whole <= share.part * steps <= (step + 1) * share.whole {
+      least * share.whole <= share.of(from, to) <= most * share.whole
+    }
+  } by {
+    stays_between(from, to, step, steps, share, least, most)
+  }
+
+  (least, most)
 }
 
 // The height of the highest spot in the smallest box of spots that holds both points.

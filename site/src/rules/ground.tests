@@ -1,3 +1,5 @@
+import ./fixtures { model_height }
+
 // Flat land with a wall 60 m high along the spots that are 500 m east.
 fn walled() -> Ground {
   Ground.shaped(point => if point.x == 500 { 600 } else { 0 })
@@ -22,8 +24,22 @@ test "no ground under a line is higher than the highest that's found" (from: Poi
   spikes = Ground.shaped(point => if (point.x * 3 + point.y * 7) % 970 == 0 { 900 } else { 0 })
   highest = spikes.highest_between(from, to)
   for step in 0..=2000 {
-    expect spikes.height_at(part_way(from, to, step, 2000)) <= highest
+    share = F64(step) / 2000.0
+    (x, y) = (F64(from.x) + F64(to.x - from.x) * share, F64(from.y) + F64(to.y - from.y) * share)
+    expect model_height(spikes, x, y) <= F64(highest) + 1e-6
   }
+}
+
+test "a line that drifts less than a meter onto a peak's slope has to clear that peak" {
+  // As it passes the peak, the line is 0.9 m onto its slope, where the ground is 27 m high.
+  peak = Ground.shaped(point => if point == Point { x: 510, y: 900 } { 3000 } else { 0 })
+  expect peak.highest_between(Point { x: 500, y: 0 }, Point { x: 501, y: 1000 }) == 3000
+  expect peak.highest_between(Point { x: 500, y: 0 }, Point { x: 500, y: 1000 }) == 0
+}
+
+test "a peak beside a diagonal line is left out, though it's in the line's box" {
+  peak = Ground.shaped(point => if point == Point { x: 520, y: 490 } { 3000 } else { 0 })
+  expect peak.highest_between(Point { x: 0, y: 0 }, Point { x: 900, y: 900 }) == 0
 }
 
 test "high ground that a line doesn't come near is left out" {

@@ -9,6 +9,20 @@ pub spec data Place { x: Int, y: Int, scale: Int }
 
 pub spec fn place_of(point: Point) -> Place { Place { x: point.x, y: point.y, scale: 1 } }
 
+// Any fraction of the way along a line, from none of it to all of it.
+pub spec data Share { part: Int, whole: Int } where 0 <= part <= whole and whole >= 1
+
+// The value that's this share of the way from one to another, multiplied by `whole`.
+pub spec fn Share.of(self, from: Int, to: Int) -> Int {
+  claim min(from, to) * @whole <= result <= max(from, to) * @whole
+
+  from * (@whole - @part) + to * @part
+}
+
+pub spec fn along(from: Point, to: Point, share: Share) -> Place {
+  Place { x: share.of(from.x, to.x), y: share.of(from.y, to.y), scale: share.whole }
+}
+
 // Whether it's in the box that has these two opposite corners, or on its edge.
 pub spec fn Place.is_between(self, a: Point, b: Point) -> Bool {
   min(a.x, b.x) * @scale <= @x <= max(a.x, b.x) * @scale
@@ -62,6 +76,41 @@ pub spec fn are_spots_under(
 pub spec fn is_no_higher(ground: Ground, place: Place, altitude: Int) -> Bool {
   opaque
   height(ground, place) <= altitude * place.side() * place.side()
+}
+
+// No ground under the straight line between two points is above the altitude.
+pub spec fn is_line_clear(ground: Ground, from: Point, to: Point, altitude: Int) -> Bool {
+  every share: Share { is_no_higher(ground, along(from, to, share), altitude) }
+}
+
+pub proof fn is_under_what_is_higher(ground: Ground, place: Place, low: Int, high: Int) {
+  about is_no_higher(ground, place, low), is_no_higher(ground, place, high)
+  claim if low <= high and is_no_higher(ground, place, low) { is_no_higher(ground, place, high) }
+}
+
+// What holds a coordinate at both ends of a step holds it all through that step.
+pub proof fn stays_between(
+  from: Int,
+  to: Int,
+  step: Int,
+  steps: Int,
+  share: Share,
+  least: Int,
+  most: Int,
+) {
+  spec near = from * (steps - step) + to * step
+  spec far = near + to - from
+
+  require steps >= 1 and step * share.whole <= share.part * steps <= (step + 1) * share.whole
+  require least * steps <= min(near, far) and max(near, far) <= most * steps
+
+  claim least * share.whole <= share.of(from, to) <= most * share.whole
+
+  within = Share { part: share.part * steps - step * share.whole, whole: share.whole }
+  prove within.of(near, far) == share.of(from, to) * steps
+  mul_monotonic(least * steps, min(near, far), share.whole)
+  mul_monotonic(max(near, far), most * steps, share.whole)
+  prove least * share.whole * steps <= share.of(from, to) * steps <= most * share.whole * steps
 }
 
 // The ground in a box of spots is no higher than the highest of them.
