@@ -36,6 +36,19 @@ pub fn Drone.battery_used(self, seconds: Int) -> Int {
   (seconds * 100).ceil_div(@battery_minutes * 60)
 }
 
+// The drone goes straight up or down, or else flies level with room to spare all the way.
+pub spec fn is_safe_leg(from: Position, to: Position, ground: Ground) -> Bool {
+  from.point == to.point
+    or (from.altitude == to.altitude
+      and is_line_clear(ground, from.point, to.point, from.altitude - safe_clearance))
+}
+
+pub spec fn is_safe_pass(pass: Pass, ground: Ground) -> Bool {
+  every i in 1..pass.photos.size {
+    is_safe_leg(pass.photos[i - 1].position, pass.photos[i].position, ground)
+  }
+}
+
 // The altitude at which the drone goes between two places, which clears the hills on the way.
 pub fn cruise_altitude(from: Position, to: Position, ground: Ground) -> Altitude {
   claim is_line_clear(ground, from.point, to.point, result - safe_clearance)

@@ -1,10 +1,11 @@
 // Laying out every block of a plan, and measuring how the ground under each one treats it.
 import ./block { Block, Grid, Pass, is_pass_of, overlap_at }
-import ./geometry { Altitude, decimeters_per_meter }
+import ./drone { is_safe_leg, is_safe_pass, safe_clearance }
+import ./geometry { Altitude, Point, decimeters_per_meter }
 import ./ground { Ground, Height }
 import ./plan { Plan }
 import ./rectangle { Rectangle }
-import ./surface { Place, is_no_higher }
+import ./surface { Place, Share, along, is_line_clear, is_no_higher }
 
 // The page counts every photograph again at each change, and more than this would make it crawl.
 pub const max_photos = 10_000
@@ -94,14 +95,53 @@ fn highest_under(block: Block, plan: Plan) -> Height {
 // The decimeters between the drone and the highest ground in its block.
 pub fn Layout.clearance(self) -> Int { @altitude - @highest_ground }
 
+// A block that's said to have its clearance has it all the way along each of its passes.
+pub proof fn has_safe_passes(layout: Layout, plan: Plan) {
+  require is_measured(layout, plan) and is_mown(layout) and layout.clearance() >= safe_clearance
+  claim every pass in layout.passes { is_safe_pass(pass, plan.ground) } by {
+    prove every i in 1..pass.photos.size {
+      is_safe_leg(pass.photos[i - 1].position, pass.photos[i].position, plan.ground)
+    } by {
+      (from, to) = (pass.photos[i - 1].position, pass.photos[i].position)
+      is_clear_inside(
+        layout.block.outline,
+        from.point,
+        to.point,
+        plan.ground,
+        layout.highest_ground,
+        layout.altitude - safe_clearance,
+      )
+    }
+  }
+}
+
+proof fn is_clear_inside(
+  outline: Rectangle,
+  from: Point,
+  to: Point,
+  ground: Ground,
+  highest: Int,
+  altitude: Int,
+) {
+  require is_ground_under(outline, ground, highest) and highest <= altitude
+  require outline.is_near(from, 0) and outline.is_near(to, 0)
+  claim is_line_clear(ground, from, to, altitude)
+
+  prove every share: Share { is_no_higher(ground, along(from, to, share), altitude) } by {
+    prove outline.west * share.whole <= share.of(from.x, to.x) <= outline.east * share.whole
+    prove outline.north * share.whole <= share.of(from.y, to.y) <= outline.south * share.whole
+    prove is_no_higher(ground, along(from, to, share), highest)
+  }
+}
+
 pub fn Layout.photo_count(self) -> Int { @passes.sum(pass => pass.photos.size) }
 
 // The forward and side overlaps that are left over the block's highest ground, in percent.
 pub fn Layout.least_overlaps(self, plan: Plan) -> (Int, Int)? {
-  Grid { along, across } = try @grid
+  grid = try @grid
   if @clearance() <= 0 { return none }
   (
-    overlap_at(plan.camera, plan.camera.sensor_height, along, @clearance()),
-    overlap_at(plan.camera, plan.camera.sensor_width, across, @clearance()),
+    overlap_at(plan.camera, plan.camera.sensor_height, grid.along, @clearance()),
+    overlap_at(plan.camera, plan.camera.sensor_width, grid.across, @clearance()),
   )
 }

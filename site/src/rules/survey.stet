@@ -5,7 +5,7 @@ import ./coverage { appearances, count_appearances }
 import ./flights { Flight, is_round_trip, split_into_flights }
 import ./geometry { Point }
 import ./ground { Spot, point_of, spot_count, spot_spacing }
-import ./layout { Layout, lay_out }
+import ./layout { Layout, is_measured, is_mown, lay_out }
 import ./plan { Marker, Plan }
 
 pub data Sighting { marker: Marker, photo_count: Int }
@@ -42,6 +42,9 @@ pub fn Survey.of(plan: Plan) -> Survey {
   claim result.photos == flown.flat_map(pass => pass.photos)
   claim every flight in result.flights { is_round_trip(flight, plan.conditions()) }
   claim every flight in result.flights { flight.fits(plan.drone) or flight.passes.size == 1 }
+
+  // The passes are laid over their blocks, whose highest ground is known.
+  claim every layout in result.layouts { is_measured(layout, plan) and is_mown(layout) }
 
   // No block or marker is overlooked, and a marker is judged at its own ground height too.
   claim result.layouts.map(layout => layout.block) == plan.blocks

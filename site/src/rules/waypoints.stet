@@ -1,11 +1,24 @@
 // Every flight's route as a spreadsheet, measured from the launch point. It has the same climbs
 // over hills that the estimates allow for.
 import csv
-import ./drone { cruise_altitude }
+import ./drone { cruise_altitude, is_safe_leg, is_safe_pass }
 import ./flights { Conditions, Flight }
 import ./geometry { Position, decimeters_per_meter }
+import ./ground { Ground }
+import ./layout
+import ./plan { Plan }
+import ./problems { problems_of }
+import ./survey { Survey }
+import ./block { Pass }
 
-data Waypoint { action: Text, pass: Text = "", position: Position }
+table Action | label: Str {
+  take_off   | "take off"
+  fly_to     | "fly to"
+  photograph | "photograph"
+  land       | "land"
+}
+
+data Waypoint { action: Action, pass: Text = "", position: Position }
 
 pub fn as_csv(flights: [Flight], conditions: Conditions) -> Text {
   var sheet = csv.Writer.for_programs(',')
@@ -18,7 +31,7 @@ pub fn as_csv(flights: [Flight], conditions: Conditions) -> Text {
       up = F64(altitude - launch.altitude) / F64(decimeters_per_meter)
       sheet.write_row([
         "{index + 1}",
-        waypoint.action,
+        waypoint.action.label,
         waypoint.pass,
         "{east}",
         "{north}",
@@ -31,25 +44,91 @@ pub fn as_csv(flights: [Flight], conditions: Conditions) -> Text {
 }
 
 fn route(flight: Flight, conditions: Conditions) -> List<Waypoint> {
-  var position = conditions.launch
-  var waypoints: List<Waypoint> = [Waypoint { action: "take off", position }]
-  for pass in flight.passes {
-    waypoints.append(on_the_way(position, pass.start(), conditions))
-    for photo in pass.photos {
-      waypoints.push(Waypoint { action: "photograph", pass: pass.name(), position: photo.position })
-    }
+  claim result.size >= 2
+  claim result[0].action == :take_off and result[0].position == conditions.launch
+  claim result[result.size - 1].action == :land
+    and result[result.size - 1].position == conditions.launch
 
+  // It takes exactly the flight's photographs, in order.
+  claim photographed(result)
+    == flight.passes.flat_map(pass => pass.photos.map(photo => photo.position))
+
+  // Getting to the passes, between them and home again never brings it near the ground.
+  spec has_safe_passes = every pass in flight.passes { is_safe_pass(pass, conditions.ground) }
+  claim if has_safe_passes { is_safe_route(result, conditions.ground) }
+
+  var position = conditions.launch
+  var waypoints: List<Waypoint> = [Waypoint { action: :take_off, position }]
+  for done, pass in flight.passes {
+    invariant waypoints.size >= 1 and waypoints[waypoints.size - 1].position == position
+    invariant waypoints[0].action == :take_off and waypoints[0].position == conditions.launch
+    invariant photographed(waypoints)
+      == flight.passes[..done].flat_map(it => it.photos.map(photo => photo.position))
+    invariant if has_safe_passes { is_safe_route(waypoints, conditions.ground) }
+
+    waypoints.append(on_the_way(position, pass.start(), conditions))
+    waypoints.append(photographs_on(pass))
     position = pass.end()
   }
 
   waypoints.append(on_the_way(position, conditions.launch, conditions))
-  waypoints.push(Waypoint { action: "land", position: conditions.launch })
+  waypoints.push(Waypoint { action: :land, position: conditions.launch })
   waypoints
+}
+
+fn photographs_on(pass: Pass) -> List<Waypoint> {
+  claim result.size == pass.photos.size
+  claim every i, it in result {
+    it.action == :photograph and it.position == pass.photos[i].position
+  }
+
+  claim photographed(result) == pass.photos.map(photo => photo.position)
+
+  name = pass.name()
+  pass.photos.map(photo => Waypoint { action: :photograph, pass: name, position: photo.position })
 }
 
 // The top of the climb and the top of the descent, if the trip has them.
 fn on_the_way(from: Position, to: Position, conditions: Conditions) -> List<Waypoint> {
+  claim photographed(result).is_empty() and is_safe_route(result, conditions.ground)
+  claim is_safe_leg(from, result.first()?.position else to, conditions.ground)
+  claim is_safe_leg(result.last()?.position else from, to, conditions.ground)
+
   altitude = cruise_altitude(from, to, conditions.ground)
   lower_ends = [from, to].filter(end => end.altitude < altitude)
-  lower_ends.map(end => Waypoint { action: "fly to", position: Position { ..end, altitude } })
+  lower_ends.map(end => Waypoint { action: :fly_to, position: Position { ..end, altitude } })
+}
+
+spec fn photographed(waypoints: [Waypoint]) -> [Position] {
+  waypoints.filter(it => it.action == :photograph).map(it => it.position)
+}
+
+spec fn is_safe_route(waypoints: [Waypoint], ground: Ground) -> Bool {
+  every i in 1..waypoints.size {
+    is_safe_leg(waypoints[i - 1].position, waypoints[i].position, ground)
+  }
+}
+
+// The harm to rule out is a drone that flies into a hill. If the page calls a plan ready, every
+// leg of its waypoints is straight up or down, or is 30 m above all the ground that it crosses.
+pub proof fn ready_plans_clear_the_ground(plan: Plan) {
+  spec survey = Survey.of(plan)
+
+  require problems_of(plan, survey).is_empty()
+
+  claim every flight in survey.flights {
+    is_safe_route(route(flight, plan.conditions()), plan.ground)
+  }
+
+  prove every it in survey.layouts {
+    every pass in it.passes { is_safe_pass(pass, plan.ground) }
+  } by {
+    layout.has_safe_passes(it, plan)
+  }
+
+  prove every pass in survey.layouts.flat_map(it => it.passes) { is_safe_pass(pass, plan.ground) }
+  prove every pass in survey.flights.flat_map(it => it.passes) { is_safe_pass(pass, plan.ground) }
+  prove every flight in survey.flights {
+    every pass in flight.passes { is_safe_pass(pass, plan.ground) }
+  }
 }

@@ -1,0 +1,134 @@
+import ./block { Block }
+import ./drone { Drone }
+import ./fixtures { field_plan, model_height, plain_block, plain_drone }
+import ./flights { split_into_flights }
+import ./geometry { Point }
+import ./rectangle { Rectangle }
+
+fn flights_of(plan: Plan) -> List<Flight> {
+  split_into_flights(layout.lay_out(plan).flat_map(it => it.passes), plan.conditions())
+}
+
+fn lines_of(plan: Plan) -> List<Text> {
+  as_csv(flights_of(plan), plan.conditions()).lines()[1..].map(line => "{line}")
+}
+
+// It has two passes of two photographs, 100 m above the launch point.
+fn small_block(id: Int, west: Int) -> Block {
+  Block { ..plain_block, id, outline: Rectangle { west, north: 400, east: west + 50, south: 500 } }
+}
+
+test "each flight has its own number, and climbs on the way to any pass that needs it" {
+  // One peak is between block A's passes, and the other is between the blocks.
+  ground = Ground.shaped(point => match (point.x, point.y) {
+    (350, 450) => 900
+    (400, 470) => 1005
+    else => 100
+  })
+
+  plan = Plan {
+    ..field_plan(),
+    ground,
+    launch: Point { x: 300, y: 300 },
+    drone: Drone { ..plain_drone, battery_minutes: 3, reserve: 0 },
+    blocks: [small_block(0, 300), small_block(1, 600)],
+  }
+
+  // The first flight takes 177 of its 180 seconds, so the last pass needs a second one.
+  expect lines_of(plan) == [
+    "1,take off,,0,0,0.0",
+    "1,fly to,,0,0,100.0",
+    "1,photograph,A1,0,-100,100.0",
+    "1,photograph,A1,50,-100,100.0",
+    "1,fly to,,50,-100,110.0",
+    "1,fly to,,50,-200,110.0",
+    "1,photograph,A2,50,-200,100.0",
+    "1,photograph,A2,0,-200,100.0",
+    "1,fly to,,0,-200,120.5",
+    "1,fly to,,300,-100,120.5",
+    "1,photograph,B1,300,-100,100.0",
+    "1,photograph,B1,350,-100,100.0",
+    "1,fly to,,0,0,100.0",
+    "1,land,,0,0,0.0",
+    "2,take off,,0,0,0.0",
+    "2,fly to,,0,0,100.0",
+    "2,photograph,B2,350,-200,100.0",
+    "2,photograph,B2,300,-200,100.0",
+    "2,fly to,,0,0,100.0",
+    "2,land,,0,0,0.0",
+  ]
+}
+
+// A row of the spreadsheet, with its place in meters on the site and its altitude in decimeters.
+data Row { flight: Int, action: Text, pass: Text, x: F64, y: F64, altitude: F64 }
+
+fn read_row(line: Str, plan: Plan) -> Row {
+  cells = line.split(',').list()
+  [flight, east, north, up] =
+    [0, 3, 4, 5].map(at => cells[at].to_float() else panic("{line}")) else panic("there are four")
+  Row {
+    flight: flight.to_int_clamped(),
+    action: cells[1],
+    pass: cells[2],
+    x: F64(plan.launch.x) + east,
+    y: F64(plan.launch.y) - north,
+    altitude: F64(plan.ground.height_at(plan.launch)) + up * 10.0,
+  }
+}
+
+test "a drone that follows the spreadsheet clears the hills, and is home within the estimate" (
+  outline: Rectangle,
+  launch: Point,
+  drone: Drone,
+) {
+  set_time_limit(2m)
+  ground = Ground.shaped(point => if (point.x * 3 + point.y * 7) % 230 == 0 {
+    1200 + point.y
+  } else {
+    point.x / 4
+  })
+
+  blocks: List<Block> = [
+    plain_block,
+    Block {
+      id: 1,
+      outline,
+      heading: :north_south,
+      height: 150,
+      forward_overlap: 0,
+      side_overlap: 0,
+    },
+  ]
+  plan = Plan { ..field_plan(), ground, launch, drone, blocks }
+  rows = lines_of(plan).map(line => read_row(line, plan))
+  for index, flight in flights_of(plan) {
+    route = rows.filter(row => row.flight == index + 1)
+    expect route.count(row => row.action == "photograph") == flight.photo_count()
+    var seconds = 0.0
+    for i in 1..route.size {
+      (from, to) = (route[i - 1], route[i])
+      (distance, climb) =
+        ((to.x - from.x).hypot(to.y - from.y), (to.altitude - from.altitude).abs())
+      seconds += distance / F64(drone.speed) + climb / 10.0 / F64(drone.vertical_speed)
+      expect distance == 0.0 or climb == 0.0
+
+      // The passes themselves may be too low here, which the page would report.
+      is_on_pass = from.pass != "" and from.pass == to.pass
+      if distance > 0.0 and not is_on_pass { expect least_clearance(from, to, ground) >= 299.999 }
+    }
+
+    expect seconds <= F64(flight.seconds())
+  }
+}
+
+// The least room under a level leg, in decimeters.
+fn least_clearance(from: Row, to: Row, ground: Ground) -> F64 {
+  var highest = 0.0
+  for step in 0..=500 {
+    share = F64(step) / 500.0
+    (x, y) = (from.x + (to.x - from.x) * share, from.y + (to.y - from.y) * share)
+    highest = max(highest, model_height(ground, x, y))
+  }
+
+  from.altitude - highest
+}
