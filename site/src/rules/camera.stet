@@ -1,6 +1,7 @@
 // A camera that points straight down, and what its photographs take in.
 import ./geometry { Position, decimeters_per_meter }
 import ./ground { Ground }
+import ./sight { is_hidden }
 
 pub type Millimeters = Decimal(2)
 pub type Measurement = Millimeters where 1 <= it <= 100, "Enter 1 to 100 mm."
@@ -53,9 +54,10 @@ pub fn Camera.frames(self, photo: Photo, target: Position) -> Bool {
   drop > 0 and east * scale <= east_side.units * drop and south * scale <= south_side.units * drop
 }
 
-// Whether a place appears in a photograph: it's in the frame, and no hill is in the way.
+// Whether a place on the ground appears in a photograph: it's in the frame, and no hill is in the
+// way.
 pub fn Camera.shows(self, photo: Photo, target: Position, ground: Ground) -> Bool {
-  @frames(photo, target) and not ground.hides(target, photo.position)
+  @frames(photo, target) and not is_hidden(ground, target.point, photo.position)
 }
 
 // The meters of level ground that one side of the sensor takes in, from `meters_up` above it.

@@ -2,6 +2,7 @@
 import ./camera { Camera, Photo }
 import ./geometry { Point, Position }
 import ./ground { Ground, Spot, columns, point_of, rows, spot_count, spot_spacing }
+import ./sight { is_hidden, is_steep }
 
 // The rule itself: a spot is judged where it really is, at its own ground height.
 pub spec fn appearances(spot: Spot, photos: [Photo], camera: Camera, ground: Ground) -> Int {
@@ -52,7 +53,11 @@ fn add_photo(edit counts: List<Int>, photo: Photo, camera: Camera, ground: Groun
       // This is `point_of(spot)` without its divisions, which can take most of the time here.
       spot_point = Point { x: column * spot_spacing, y: row * spot_spacing }
       target = Position { point: spot_point, altitude: ground.heights[spot] }
-      if camera.shows(photo, target, ground) { counts[spot] += 1 }
+      if not camera.frames(photo, target) { continue }
+      if is_steep(ground, target, photo.position)
+          or not is_hidden(ground, spot_point, photo.position) {
+        counts[spot] += 1
+      }
     }
   }
 }

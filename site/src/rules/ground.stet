@@ -30,7 +30,7 @@ pub type Ground {
   pub readonly heights: Frozen<List<Height>>,
   pub readonly highest: Height,
   // The greatest difference in height between two spots that are side by side.
-  steepest_step: Height,
+  pub readonly steepest_step: Height,
 } where heights.size == spot_count
 
 pub fn Ground.new(take heights: List<Height>) -> Ground {
@@ -66,8 +66,12 @@ pub Ground is StandIn {
 }
 
 pub fn Ground.height_at(self, point: Point) -> Height {
-  // It's the surface's height, rounded down to a decimeter.
-  claim result == surface.height(self, place_of(point)) / (spot_spacing * spot_spacing)
+  @fine_height_at(point) / (spot_spacing * spot_spacing)
+}
+
+// The same in hundredths of a decimeter, which needs no rounding.
+pub fn Ground.fine_height_at(self, point: Point) -> Int {
+  claim result == surface.height(self, place_of(point))
 
   column = min(point.x / spot_spacing, columns - 2)
   row = min(point.y / spot_spacing, rows - 2)
@@ -75,7 +79,7 @@ pub fn Ground.height_at(self, point: Point) -> Height {
   corner = row * columns + column
   north_edge = blend(@heights[corner], @heights[corner + 1], east)
   south_edge = blend(@heights[corner + columns], @heights[corner + columns + 1], east)
-  blend(north_edge, south_edge, south) / (spot_spacing * spot_spacing)
+  blend(north_edge, south_edge, south)
 }
 
 // The value so many meters from one spot toward the next, multiplied by the spots' spacing.
@@ -166,27 +170,4 @@ pub fn Ground.highest_in_box(self, a: Point, b: Point) -> Height {
   }
 
   @heights[summit]
-}
-
-fn part_way(from: Point, to: Point, step: Int, steps: Int) -> Point {
-  from.moved((to.x - from.x) * step / steps, (to.y - from.y) * step / steps)
-}
-
-// Whether the land gets in the way of a camera's view of a place on the ground. The line of sight
-// is tried at least once for each spot that it passes.
-pub fn Ground.hides(self, target: Position, camera: Position) -> Bool {
-  rise = camera.altitude - target.altitude
-  run = (camera.point.x - target.point.x).abs() + (camera.point.y - target.point.y).abs()
-
-  // Nearly every line of sight is steeper than the steepest slope, and so can't meet the ground.
-  if rise * spot_spacing > @steepest_step * run { return false }
-
-  steps = run.ceil_div(spot_spacing)
-  for step in 1..=steps {
-    altitude = target.altitude + rise * step / steps
-    if rise > 0 and altitude >= @highest { break }
-    if @height_at(part_way(target.point, camera.point, step, steps)) > altitude { return true }
-  }
-
-  false
 }

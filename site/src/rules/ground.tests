@@ -5,8 +5,6 @@ fn walled() -> Ground {
   Ground.shaped(point => if point.x == 500 { 600 } else { 0 })
 }
 
-fn above(x: Int, y: Int, altitude: Int) -> Position { Position { point: Point { x, y }, altitude } }
-
 test "a spot is found again from its point, and has its own height there" (spot: Spot) {
   ground = Ground.shaped(point => (point.x * 7 + point.y * 13) % max_height)
   expect spot_nearest(point_of(spot)) == spot
@@ -47,37 +45,7 @@ test "high ground that a line doesn't come near is left out" {
   expect walled().highest_between(Point { x: 0, y: 0 }, Point { x: 900, y: 900 }) == 600
 }
 
-test "a wall hides the ground behind it, until the camera is high enough to see over" {
-  behind = above(520, 100, 0)
-  expect walled().hides(behind, above(480, 100, 1100))
-  expect not walled().hides(behind, above(480, 100, 1300))
-  expect not walled().hides(behind, above(560, 100, 100))
-}
-
-test "a camera that's inside a hill sees nothing" {
-  expect walled().hides(above(520, 100, 0), above(500, 100, 500))
-}
-
 test "saved heights are read back only if there's one for each spot" {
   expect Ground.from_stand_in(walled().stand_in()) == walled()
   expect Ground.from_stand_in([1, 2, 3]) is none
-}
-
-// It has no shortcuts, and tries every step of the line.
-fn is_blocked(ground: Ground, target: Position, camera: Position) -> Bool {
-  run = (camera.point.x - target.point.x).abs() + (camera.point.y - target.point.y).abs()
-  steps = run.ceil_div(10)
-  steps.any_below(before => {
-    altitude = target.altitude + (camera.altitude - target.altitude) * (before + 1) / steps
-    ground.height_at(part_way(target.point, camera.point, before + 1, steps)) > altitude
-  })
-}
-
-test "the shortcuts agree with trying the whole line of sight" (east: i8, south: i8, rise: u8) {
-  ridges = Ground.shaped(point => (point.x % 120 - 60).abs() * 12 + (point.y % 80 - 40).abs() * 5)
-  for x in 700..820 by 10 {
-    target = ridges.position_at(Point { x, y: 500 })
-    camera = above(x + Int(east), 500 + Int(south), target.altitude + Int(rise) * 10 + 10)
-    expect ridges.hides(target, camera) == is_blocked(ridges, target, camera)
-  }
 }

@@ -27,6 +27,25 @@ test "launching from the plateau lifts the block, and covers it" {
   expect Survey.of(Plan { ..plateau_plan(), launch: Point { x: 900, y: 0 } }).gaps.is_empty()
 }
 
+test "markers behind a crest aren't seen, though they're in the frame" {
+  outline = Rectangle { west: 485, north: 500, east: 505, south: 520 }
+  survey = Survey.of(Plan {
+    ..field_plan(),
+    ground: Ground.shaped(point => if point.x == 530 { 300 } else { 0 }),
+    launch: Point { x: 400, y: 500 },
+    blocks: [Block { ..plain_block, outline }],
+    markers: List.filled_by(3, i => Marker {
+      number: i + 1,
+      point: Point { x: 530 + 5 * i, y: 500 },
+    }),
+  })
+
+  // The one on the crest is in the frames of the two nearer cameras.
+  expect survey.photos.size == 4
+  expect survey.sightings.map(sighting => sighting.photo_count) == [2, 0, 0]
+  expect survey.counts[spot_nearest(Point { x: 540, y: 500 })] == 0
+}
+
 test "a block that needs too many photographs is left out, and the others are still flown" {
   outline = Rectangle { west: 0, north: 0, east: 1600, south: 1000 }
   dense = Block { id: 1, outline, height: 20 }
