@@ -1,7 +1,7 @@
 // A camera that points straight down, and what its photographs take in.
 import ./geometry { Position, decimeters_per_meter }
 import ./ground { Ground }
-import ./sight { is_hidden }
+import ./sight { is_ever_buried, is_hidden }
 
 pub type Millimeters = Decimal(2)
 pub type Measurement = Millimeters where 1 <= it <= 100, "Enter 1 to 100 mm."
@@ -54,9 +54,14 @@ pub fn Camera.frames(self, photo: Photo, target: Position) -> Bool {
   drop > 0 and east * scale <= east_side.units * drop and south * scale <= south_side.units * drop
 }
 
-// Whether a place on the ground appears in a photograph: it's in the frame, and no hill is in the
-// way.
+// A place on the ground appears in a photograph if it's in the frame, and no hill is in the way.
+pub spec fn appears_in(photo: Photo, target: Position, camera: Camera, ground: Ground) -> Bool {
+  camera.frames(photo, target) and not is_ever_buried(ground, target.point, photo.position)
+}
+
 pub fn Camera.shows(self, photo: Photo, target: Position, ground: Ground) -> Bool {
+  claim result == appears_in(photo, target, self, ground)
+
   @frames(photo, target) and not is_hidden(ground, target.point, photo.position)
 }
 

@@ -1,8 +1,8 @@
 // Counting the photographs that each spot appears in.
-import ./camera { Camera, Photo }
+import ./camera { Camera, Photo, appears_in }
 import ./geometry { Point, Position }
 import ./ground { Ground, Spot, columns, point_of, rows, spot_count, spot_spacing }
-import ./sight { is_hidden, is_steep }
+import ./sight { is_hidden, is_steep, steep_lines_are_open }
 
 // The rule itself: a spot is judged where it really is, at its own ground height.
 pub spec fn appearances(spot: Spot, photos: [Photo], camera: Camera, ground: Ground) -> Int {
@@ -10,7 +10,12 @@ pub spec fn appearances(spot: Spot, photos: [Photo], camera: Camera, ground: Gro
 }
 
 spec fn appears(spot: Spot, photo: Photo, camera: Camera, ground: Ground) -> Bool {
-  camera.shows(photo, Position { point: point_of(spot), altitude: ground.heights[spot] }, ground)
+  appears_in(
+    photo,
+    Position { point: point_of(spot), altitude: ground.heights[spot] },
+    camera,
+    ground,
+  )
 }
 
 // How many photographs each spot appears in.
@@ -54,6 +59,7 @@ fn add_photo(edit counts: List<Int>, photo: Photo, camera: Camera, ground: Groun
       spot_point = Point { x: column * spot_spacing, y: row * spot_spacing }
       target = Position { point: spot_point, altitude: ground.heights[spot] }
       if not camera.frames(photo, target) { continue }
+      proof steep_lines_are_open(ground, spot, photo.position)
       if is_steep(ground, target, photo.position)
           or not is_hidden(ground, spot_point, photo.position) {
         counts[spot] += 1

@@ -32,12 +32,26 @@ pub type Ground {
   // The greatest difference in height between two spots that are side by side.
   pub readonly steepest_step: Height,
 } where heights.size == spot_count
+  claim every spot in 0..spot_count { @heights[spot] <= @highest }
+  claim every spot in 0..spot_count { steps_within(@heights, spot, @steepest_step) }
+
+// A spot is within `step` of the height of its neighbors to the west and the north.
+pub spec fn steps_within(heights: [Height], spot: Int, step: Int) -> Bool {
+  require 0 <= spot < heights.size
+
+  (spot % columns == 0 or (heights[spot] - heights[spot - 1]).abs() <= step)
+    and (spot < columns or (heights[spot] - heights[spot - columns]).abs() <= step)
+}
 
 pub fn Ground.new(take heights: List<Height>) -> Ground {
   require heights.size == spot_count
 
   var highest: Height = 0, steepest_step: Height = 0
   for spot, height in heights {
+    invariant every done in 0..spot {
+      heights[done] <= highest and steps_within(heights, done, steepest_step)
+    }
+
     highest = max(highest, height)
     if spot % columns > 0 {
       steepest_step = max(steepest_step, (height - heights[spot - 1]).abs())

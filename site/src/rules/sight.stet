@@ -1,8 +1,26 @@
 // Whether a hill is in the way. A line of sight is followed from cell to cell, and is compared with
 // the ground all the way across each one, so there's no crest that it can step over.
 import ./geometry { East, Point, Position }
-import ./ground { Ground, Height, columns, rows, spot_spacing }
-import ./parabola { Length, Parabola }
+import ./ground { Ground, Spot, columns, point_of, rows, spot_spacing, steps_within }
+import ./parabola { Fraction, Length, Parabola }
+import ./surface { Place, Share, along, height, height_in_cell, place_of, spot_height }
+
+part sight_proof
+
+// The rule itself: somewhere between a point on the ground and a camera, the straight line that
+// joins them is under the ground.
+pub spec fn is_ever_buried(ground: Ground, target: Point, camera: Position) -> Bool {
+  opaque
+
+  any share: Share { is_buried(ground, target, camera, share) }
+}
+
+spec fn is_buried(ground: Ground, target: Point, camera: Position, share: Share) -> Bool {
+  opaque
+
+  line = share.of(height(ground, place_of(target)), camera.altitude * fineness)
+  height(ground, along(target, camera.point, share)) > line * share.whole
+}
 
 // Distance along a line is counted in ticks, which are so short that it crosses from one cell to
 // the next only at a whole tick. That keeps all the arithmetic exact.
@@ -44,6 +62,8 @@ data Sight {
 }
 
 fn Sight.of(ground: Ground, target: Point, camera: Position) -> Sight {
+  claim result.joins(ground, target, camera)
+
   (east, south) = (camera.point.x - target.x, camera.point.y - target.y)
   (east_pace, south_pace) = (max(south.abs(), 1), max(east.abs(), 1))
   base = ground.fine_height_at(target)
@@ -61,6 +81,9 @@ fn Sight.altitude_at(self, tick: Tick) -> Int { @base * @end + @rise * tick }
 
 // How far the ground in a cell is above the line, at each tick after the one where it enters.
 fn Sight.overhang(self, ground: Ground, column: Lane, row: Lane, entry: Tick) -> Parabola {
+  require row < rows - 1
+  claim @has_overhang(result, ground, column, row, entry)
+
   corner = row * columns + column
   (northwest, northeast) = (ground.heights[corner], ground.heights[corner + 1])
   (southwest, southeast) = (ground.heights[corner + columns], ground.heights[corner + columns + 1])
@@ -78,13 +101,20 @@ fn Sight.overhang(self, ground: Ground, column: Lane, row: Lane, entry: Tick) ->
 
 // Whether any ground is above the straight line from a point on the ground to a camera.
 pub fn is_hidden(ground: Ground, target: Point, camera: Position) -> Bool {
+  claim result == is_ever_buried(ground, target, camera)
+
   sight = Sight.of(ground, target, camera)
   var column = sight.east.first_lane(columns - 1), row = sight.south.first_lane(rows - 1)
   var entry: Tick = 0
   while sight.rise < 0 or sight.altitude_at(entry) < ground.highest * fineness * sight.end {
+    invariant row < rows - 1 and sight.east.is_in(column, entry) and sight.south.is_in(row, entry)
+    invariant entry == 0 or is_open_until(entry, sight, ground, target, camera)
+
     (column_exit, row_exit) = (sight.east.exit(column, sight.end), sight.south.exit(row, sight.end))
     exit = min(column_exit, row_exit)
-    if sight.overhang(ground, column, row, entry).is_ever_positive(exit - entry) { return true }
+    overhang = sight.overhang(ground, column, row, entry)
+    proof crosses_cell(sight, ground, target, camera, column, row, entry, exit, overhang)
+    if overhang.is_ever_positive(exit - entry) { return true }
     if exit == sight.end { return false }
     if exit == column_exit { column += sight.east.direction }
     if exit == row_exit { row += sight.south.direction }
@@ -92,6 +122,7 @@ pub fn is_hidden(ground: Ground, target: Point, camera: Position) -> Bool {
   }
 
   // From here on, the line is above the highest hill.
+  proof clears_every_hill(sight, ground, target, camera, entry)
   false
 }
 

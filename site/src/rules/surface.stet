@@ -177,3 +177,19 @@ pub proof fn blend_is_at_most(
   claim (a * (side - east) + b * east) * (side - south) + (c * (side - east) + d * east) * south
     <= most * side * side
 }
+
+// Cells meet at their edges, so any cell that holds a place gives its height.
+pub proof fn is_the_same_in_any_cell(ground: Ground, column: Int, row: Int, place: Place) {
+  require 0 <= column < columns - 1 and 0 <= place.x - column * place.side() <= place.side()
+  require 0 <= row < rows - 1 and 0 <= place.y - row * place.side() <= place.side()
+  claim height(ground, place) == height_in_cell(ground, column, row, place)
+
+  own_column = min(place.x / place.side(), columns - 2)
+  own_row = min(place.y / place.side(), rows - 2)
+  prove own_column == column
+    or (own_column == column + 1 and place.x == (column + 1) * place.side())
+  prove own_row == row or (own_row == row + 1 and place.y == (row + 1) * place.side())
+  prove height_in_cell(ground, own_column, own_row, place)
+    == height_in_cell(ground, column, own_row, place)
+  prove height_in_cell(ground, column, own_row, place) == height_in_cell(ground, column, row, place)
+}
