@@ -86,6 +86,7 @@ pub fn Ground.height_at(self, point: Point) -> Height {
 // The same in hundredths of a decimeter, which needs no rounding.
 pub fn Ground.fine_height_at(self, point: Point) -> Int {
   claim result == surface.height(self, place_of(point))
+  claim 0 <= result <= max_height * spot_spacing * spot_spacing
 
   column = min(point.x / spot_spacing, columns - 2)
   row = min(point.y / spot_spacing, rows - 2)
@@ -97,7 +98,12 @@ pub fn Ground.fine_height_at(self, point: Point) -> Int {
 }
 
 // The value so many meters from one spot toward the next, multiplied by the spots' spacing.
-fn blend(from: Int, to: Int, meters: Int) -> Int { from * (spot_spacing - meters) + to * meters }
+fn blend(from: Int, to: Int, meters: Int) -> Int {
+  require 0 <= meters <= spot_spacing
+  claim min(from, to) * spot_spacing <= result <= max(from, to) * spot_spacing
+
+  from * (spot_spacing - meters) + to * meters
+}
 
 pub fn Ground.position_at(self, point: Point) -> Position {
   Position { point, altitude: @height_at(point) }

@@ -63,6 +63,7 @@ data Sight {
 
 fn Sight.of(ground: Ground, target: Point, camera: Position) -> Sight {
   claim result.joins(ground, target, camera)
+  claim if result.east.direction == 0 { result.end <= 1600 }
 
   (east, south) = (camera.point.x - target.x, camera.point.y - target.y)
   (east_pace, south_pace) = (max(south.abs(), 1), max(east.abs(), 1))
@@ -81,8 +82,9 @@ fn Sight.altitude_at(self, tick: Tick) -> Int { @base * @end + @rise * tick }
 
 // How far the ground in a cell is above the line, at each tick after the one where it enters.
 fn Sight.overhang(self, ground: Ground, column: Lane, row: Lane, entry: Tick) -> Parabola {
-  require row < rows - 1
+  proved require row < rows - 1 and @east.is_in(column, entry) and @south.is_in(row, entry)
   claim @has_overhang(result, ground, column, row, entry)
+  claim never panics
 
   corner = row * columns + column
   (northwest, northeast) = (ground.heights[corner], ground.heights[corner + 1])
@@ -92,6 +94,10 @@ fn Sight.overhang(self, ground: Ground, column: Lane, row: Lane, entry: Tick) ->
   (north_edge, south_edge) =
     (northwest * west + northeast * east, southwest * west + southeast * east)
   eastward = (northeast - northwest) * north + (southeast - southwest) * south
+  proof is_bounded(northwest, northeast, west, east, 3000)
+  proof is_bounded(southwest, southeast, west, east, 3000)
+  proof is_bounded(north_edge, south_edge, north, south, 48_000_000)
+  proof is_bounded(northeast - northwest, southeast - southwest, north, south, 3000)
   Parabola {
     start: north_edge * north + south_edge * south - @altitude_at(entry),
     slope: eastward * @east.direction + (south_edge - north_edge) * @south.direction - @rise,
@@ -102,15 +108,19 @@ fn Sight.overhang(self, ground: Ground, column: Lane, row: Lane, entry: Tick) ->
 // Whether any ground is above the straight line from a point on the ground to a camera.
 pub fn is_hidden(ground: Ground, target: Point, camera: Position) -> Bool {
   claim result == is_ever_buried(ground, target, camera)
+  claim never panics
+  claim terminates
 
   sight = Sight.of(ground, target, camera)
   var column = sight.east.first_lane(columns - 1), row = sight.south.first_lane(rows - 1)
   var entry: Tick = 0
   while sight.rise < 0 or sight.altitude_at(entry) < ground.highest * fineness * sight.end {
-    invariant row < rows - 1 and sight.east.is_in(column, entry) and sight.south.is_in(row, entry)
+    invariant 0 <= column < columns - 1 and 0 <= row < rows - 1 and entry < sight.end
+    invariant sight.east.is_crossing(column, entry) and sight.south.is_crossing(row, entry)
     invariant entry == 0 or is_open_until(entry, sight, ground, target, camera)
 
-    (column_exit, row_exit) = (sight.east.exit(column, sight.end), sight.south.exit(row, sight.end))
+    column_exit = sight.east.exit(column, sight.end)
+    row_exit = sight.south.exit(row, sight.end)
     exit = min(column_exit, row_exit)
     overhang = sight.overhang(ground, column, row, entry)
     proof crosses_cell(sight, ground, target, camera, column, row, entry, exit, overhang)

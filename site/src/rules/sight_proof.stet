@@ -22,6 +22,11 @@ spec fn Axis.is_in(self, lane: Int, tick: Int) -> Bool {
   0 <= @exact_offset(lane, tick) <= spot_spacing * @pace
 }
 
+// It's in the lane, and isn't just leaving it.
+spec fn Axis.is_crossing(self, lane: Int, tick: Int) -> Bool {
+  @is_in(lane, tick) and @is_in(lane, tick + 1)
+}
+
 // A cell's corners, each weighted by the area between a place and the opposite corner.
 spec data Cell { northwest: Int, northeast: Int, southwest: Int, southeast: Int }
 
@@ -56,6 +61,18 @@ spec fn Cell.slope(
 }
 
 spec fn Cell.twist(self) -> Int { @northwest - @northeast - @southwest + @southeast }
+
+proof fn is_bounded(a: Int, b: Int, a_weight: Int, b_weight: Int, limit: Int) {
+  require a.abs() <= limit and b.abs() <= limit
+  require a_weight >= 0 and b_weight >= 0 and a_weight + b_weight <= 16_000
+  claim (a * a_weight + b * b_weight).abs() <= limit * 16_000
+
+  mul_monotonic(a, limit, a_weight)
+  mul_monotonic(-limit, a, a_weight)
+  mul_monotonic(b, limit, b_weight)
+  mul_monotonic(-limit, b, b_weight)
+  mul_monotonic(a_weight + b_weight, 16_000, limit)
+}
 
 // Along a straight line, the blend is a parabola.
 proof fn blends_to_parabola(
