@@ -29,6 +29,9 @@ pub fn Boundary.contains(self, point: Point) -> Bool {
 pub fn Boundary.spots(self) -> List<Spot> {
   claim every spot in 0..spot_count { result.has(spot) == @contains(point_of(spot)) }
 
+  // No spot is listed twice, which would make it count double in the share that's covered.
+  claim every i in 1..result.size { result[i - 1] < result[i] }
+
   var inside = List<Spot>()
   for spot in 0..spot_count {
     if @contains(point_of(spot)) { inside.push(spot) }

@@ -58,16 +58,25 @@ pub fn cruise_altitude(from: Position, to: Position, ground: Ground) -> Altitude
   max(over_hills, max(from.altitude, to.altitude))
 }
 
+// So many seconds are enough for the climb, the distance and the descent, one after another. Both
+// sides are multiplied by both speeds.
+pub spec fn Drone.has_time_for(
+  self,
+  seconds: Int,
+  from: Position,
+  to: Position,
+  ground: Ground,
+) -> Bool {
+  up_and_down = 2 * cruise_altitude(from, to, ground) - from.altitude - to.altitude
+  climb_rate = @vertical_speed * decimeters_per_meter
+  seconds * @speed * climb_rate >= up_and_down * @speed + from.point.distance(to.point) * climb_rate
+}
+
 // The seconds that it takes to climb straight up, fly level and come straight down.
 pub fn Drone.travel_time(self, from: Position, to: Position, ground: Ground) -> Int {
-  // It has time for the climb, the distance and the descent, one after another, and for turning.
-  // Rounding adds less than 2 seconds. Both sides are multiplied by both speeds.
-  spec top = cruise_altitude(from, to, ground)
-  spec climb_rate = @vertical_speed * decimeters_per_meter
-  spec needed =
-    (2 * top - from.altitude - to.altitude) * @speed + from.point.distance(to.point) * climb_rate
-  claim (result - turn_seconds) * @speed * climb_rate >= needed
-  claim (result - turn_seconds - 2) * @speed * climb_rate < needed
+  // Turning comes on top of the trip, and rounding adds less than 2 seconds.
+  claim @has_time_for(result - turn_seconds, from, to, ground)
+  claim not @has_time_for(result - turn_seconds - 2, from, to, ground)
 
   // However the route is chosen, the drone never has to go faster than it can.
   claim result * @speed >= from.point.distance(to.point)
@@ -78,8 +87,16 @@ pub fn Drone.travel_time(self, from: Position, to: Position, ground: Ground) -> 
   up_and_down = (cruise - from.altitude) + (cruise - to.altitude)
   vertical = up_and_down.ceil_div(@vertical_speed * decimeters_per_meter)
   level = from.point.distance(to.point).ceil_div(@speed)
-  proof mul_monotonic((vertical - 1) * climb_rate + 1, up_and_down, @speed)
-  proof mul_monotonic((level - 1) * @speed, from.point.distance(to.point), climb_rate)
+  proof mul_monotonic(
+    (vertical - 1) * @vertical_speed * decimeters_per_meter + 1,
+    up_and_down,
+    @speed,
+  )
+  proof mul_monotonic(
+    (level - 1) * @speed,
+    from.point.distance(to.point),
+    @vertical_speed * decimeters_per_meter,
+  )
   vertical + level + turn_seconds
 }
 

@@ -1,7 +1,7 @@
 // Splitting the passes into flights that fit the batteries.
 import ./block { Pass }
 import ./camera { Camera }
-import ./drone { Drone }
+import ./drone { Drone, turn_seconds }
 import ./geometry { Position }
 import ./ground { Ground }
 
@@ -9,6 +9,8 @@ import ./ground { Ground }
 pub data Conditions { drone: Drone, camera: Camera, ground: Ground, launch: Position }
 
 pub fn Conditions.travel_time(self, from: Position, to: Position) -> Int {
+  claim @drone.has_time_for(result - turn_seconds, from, to, @ground)
+
   @drone.travel_time(from, to, @ground)
 }
 
@@ -104,7 +106,7 @@ pub fn split_into_flights(passes: [Pass], conditions: Conditions) -> List<Flight
 }
 
 // The harm to rule out is a drone that's stranded. If a flight is said to fit, then it has time
-// to cover the distance there and the distance home, without touching the battery's reserve.
+// to get there, over the hills, and to get home, without touching the battery's reserve.
 pub proof fn is_never_stranded(flight: Flight, conditions: Conditions) {
   (drone, home) = (conditions.drone, conditions.launch.point)
 
@@ -113,6 +115,18 @@ pub proof fn is_never_stranded(flight: Flight, conditions: Conditions) {
   claim flight.outward * drone.speed >= home.distance(flight.passes[0].start().point)
   claim flight.homeward * drone.speed
     >= flight.passes[flight.passes.size - 1].end().point.distance(home)
-  claim (flight.outward + flight.homeward) * 100
+  claim drone.has_time_for(
+    flight.outward - turn_seconds,
+    conditions.launch,
+    flight.passes[0].start(),
+    conditions.ground,
+  )
+  claim drone.has_time_for(
+    flight.homeward - turn_seconds,
+    flight.passes[flight.passes.size - 1].end(),
+    conditions.launch,
+    conditions.ground,
+  )
+  claim (flight.outward + survey_time(flight.passes, conditions) + flight.homeward) * 100
     <= drone.battery_minutes * 60 * (100 - drone.reserve)
 }

@@ -36,6 +36,10 @@ fn are_distinct(numbers: [Int]) -> Bool { Set.of(numbers).size == numbers.size }
 pub fn Plan.launch_position(self) -> Position { @ground.position_at(@launch) }
 
 pub fn Plan.conditions(self) -> Conditions {
+  // The flights' claims are in terms of these, so they have to be the plan's own.
+  claim result.drone == @drone and result.camera == @camera and identical(result.ground, @ground)
+  claim result.launch.point == @launch and result.launch.altitude == @ground.height_at(@launch)
+
   Conditions { drone: @drone, camera: @camera, ground: @ground, launch: @launch_position() }
 }
 

@@ -1,6 +1,8 @@
 // What stands between a plan and flying it.
 import ./block { BlockId }
+import ./coverage { appearances }
 import ./drone { safe_clearance }
+import ./ground { Spot, point_of }
 import ./plan { MarkerNumber, Plan }
 import ./survey { Survey }
 
@@ -49,4 +51,19 @@ pub fn problems_of(plan: Plan, survey: Survey) -> List<Problem> {
   }
 
   problems
+}
+
+// The harm to rule out is a hole in the map. If the page calls a plan ready, then each spot of the
+// area is in enough of the photographs that its flights take.
+pub proof fn ready_plans_cover_the_area(plan: Plan, spot: Spot) {
+  spec survey = Survey.of(plan)
+  spec taken = survey.flights.flat_map(flight => flight.passes).flat_map(pass => pass.photos)
+
+  require problems_of(plan, survey).is_empty() and plan.boundary.contains(point_of(spot))
+
+  claim appearances(spot, taken, plan.camera, plan.ground) >= plan.required_photos
+
+  prove taken == survey.photos and survey.area.has(spot)
+  prove not survey.gaps.has(spot)
+  prove survey.counts[spot] >= plan.required_photos
 }

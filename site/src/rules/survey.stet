@@ -44,6 +44,7 @@ pub fn Survey.of(plan: Plan) -> Survey {
   claim every flight in result.flights { flight.fits(plan.drone) or flight.passes.size == 1 }
 
   // The passes are laid over their blocks, whose highest ground is known.
+  claim result.layouts == lay_out(plan)
   claim every layout in result.layouts { is_measured(layout, plan) and is_mown(layout) }
 
   // No block or marker is overlooked, and a marker is judged at its own ground height too.
@@ -84,6 +85,9 @@ pub fn photos_showing(point: Point, photos: [Photo], plan: Plan) -> List<Photo> 
 pub fn Survey.covered_per_mille(self) -> Int {
   // Rounding never hides a gap, however small.
   claim (result == 1000) == (@gaps.is_empty() and not @area.is_empty())
+  claim if not @area.is_empty() {
+    result * @area.size <= (@area.size - @gaps.size) * 1000 < (result + 1) * @area.size
+  }
 
   if @area.is_empty() { return 0 }
   (@area.size - @gaps.size) * 1000 / @area.size
