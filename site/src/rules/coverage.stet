@@ -47,6 +47,7 @@ fn add_photo(edit counts: List<Int>, photo: Photo, camera: Camera, ground: Groun
   }
 
   for row in first_row..end_row {
+    // The rows above this one are done.
     invariant is_added_before(row * columns, counts, old counts, photo, camera, ground)
 
     for column in first_column..end_column {

@@ -92,11 +92,6 @@ pub fn Drone.travel_time(self, from: Position, to: Position, ground: Ground) -> 
     up_and_down,
     @speed,
   )
-  proof mul_monotonic(
-    (level - 1) * @speed,
-    from.point.distance(to.point),
-    @vertical_speed * decimeters_per_meter,
-  )
   vertical + level + turn_seconds
 }
 

@@ -48,10 +48,6 @@ pub fn Ground.new(take heights: List<Height>) -> Ground {
 
   var highest: Height = 0, steepest_step: Height = 0
   for spot, height in heights {
-    invariant every done in 0..spot {
-      heights[done] <= highest and steps_within(heights, done, steepest_step)
-    }
-
     highest = max(highest, height)
     if spot % columns > 0 {
       steepest_step = max(steepest_step, (height - heights[spot - 1]).abs())

@@ -130,7 +130,6 @@ proof fn is_clear_inside(
   prove every share: Share { is_no_higher(ground, along(from, to, share), altitude) } by {
     prove outline.west * share.whole <= share.of(from.x, to.x) <= outline.east * share.whole
     prove outline.north * share.whole <= share.of(from.y, to.y) <= outline.south * share.whole
-    prove is_no_higher(ground, along(from, to, share), highest)
   }
 }
 

@@ -61,34 +61,24 @@ proof fn is_highest_at_an_end(curve: Parabola, length: Length, x: Fraction) {
   (done, left) = (x.over, length * x.under - x.over)
   end = start + (slope + bend * length) * length
   value = start * x.under * x.under + slope * x.over * x.under + bend * x.over * x.over
-  mul_nonnegative(-start, x.under * x.under)
   mul_nonnegative(-end, x.under * x.under)
   if bend >= 0 {
     // It sags below the straight line between its ends.
     prove value * length == (start * left + end * done) * x.under - bend * (done * left) * length
     mul_nonnegative(-start, left)
-    mul_nonnegative(-end, done)
     mul_nonnegative(-(start * left + end * done), x.under)
-    mul_nonnegative(done, left)
-    mul_nonnegative(bend, done * left)
-    mul_nonnegative(bend * (done * left), length)
-    prove value * length <= 0
   } else if slope <= 0 {
     // It falls all the way from its start.
     mul_nonnegative(-slope, done * x.under)
-    mul_nonnegative(-bend, done * done)
   } else {
     // It rises all the way to its end.
     prove value
       == end * (x.under * x.under)
         - (slope + 2 * bend * length) * (left * x.under)
         + bend * (left * left)
-    mul_nonnegative(slope + 2 * bend * length, left * x.under)
-    mul_nonnegative(-bend, left * left)
   }
 }
 
-// This completes the square.
 proof fn is_highest_at_crest(curve: Parabola, x: Fraction) {
   (start, slope, bend) = (curve.start, curve.slope, curve.bend)
   spec offset = 2 * bend * x.over + slope * x.under
@@ -100,10 +90,10 @@ proof fn is_highest_at_crest(curve: Parabola, x: Fraction) {
   claim if offset == 0 and discriminant > 0 { curve.is_positive_at(x) }
 
   value = start * x.under * x.under + slope * x.over * x.under + bend * x.over * x.over
+
+  // This completes the square.
   prove -4 * bend * value == discriminant * (x.under * x.under) - offset * offset
   prove (value > 0) == (-4 * bend * value > 0)
-  prove (discriminant > 0) == (discriminant * (x.under * x.under) > 0)
-  prove offset * offset >= 0
 }
 
 test "a crest between the ends counts only if it's above zero, and within the length" {

@@ -64,6 +64,4 @@ pub proof fn ready_plans_cover_the_area(plan: Plan, spot: Spot) {
   claim appearances(spot, taken, plan.camera, plan.ground) >= plan.required_photos
 
   prove taken == survey.photos and survey.area.has(spot)
-  prove not survey.gaps.has(spot)
-  prove survey.counts[spot] >= plan.required_photos
 }

@@ -95,7 +95,6 @@ fn Sight.overhang(self, ground: Ground, column: Lane, row: Lane, entry: Tick) ->
     (northwest * west + northeast * east, southwest * west + southeast * east)
   eastward = (northeast - northwest) * north + (southeast - southwest) * south
   proof is_bounded(northwest, northeast, west, east, 3000)
-  proof is_bounded(southwest, southeast, west, east, 3000)
   proof is_bounded(north_edge, south_edge, north, south, 48_000_000)
   proof is_bounded(northeast - northwest, southeast - southwest, north, south, 3000)
   Parabola {

@@ -27,7 +27,7 @@ spec fn Axis.is_crossing(self, lane: Int, tick: Int) -> Bool {
   @is_in(lane, tick) and @is_in(lane, tick + 1)
 }
 
-// A cell's corners, each weighted by the area between a place and the opposite corner.
+// The heights of a cell's corners.
 spec data Cell { northwest: Int, northeast: Int, southwest: Int, southeast: Int }
 
 spec fn Cell.of(ground: Ground, column: Int, row: Int) -> Cell {
@@ -41,6 +41,7 @@ spec fn Cell.of(ground: Ground, column: Int, row: Int) -> Cell {
   }
 }
 
+// Each corner is weighted by the area between a place and the opposite corner.
 spec fn Cell.blended(self, east: Int, south: Int, width: Int, depth: Int) -> Int {
   (@northwest * (width - east) + @northeast * east) * (depth - south)
     + (@southwest * (width - east) + @southeast * east) * south
@@ -62,38 +63,11 @@ spec fn Cell.slope(
 
 spec fn Cell.twist(self) -> Int { @northwest - @northeast - @southwest + @southeast }
 
+// This keeps a parabola's numbers in their ranges.
 proof fn is_bounded(a: Int, b: Int, a_weight: Int, b_weight: Int, limit: Int) {
   require a.abs() <= limit and b.abs() <= limit
   require a_weight >= 0 and b_weight >= 0 and a_weight + b_weight <= 16_000
   claim (a * a_weight + b * b_weight).abs() <= limit * 16_000
-
-  mul_monotonic(a, limit, a_weight)
-  mul_monotonic(-limit, a, a_weight)
-  mul_monotonic(b, limit, b_weight)
-  mul_monotonic(-limit, b, b_weight)
-  mul_monotonic(a_weight + b_weight, 16_000, limit)
-}
-
-// Along a straight line, the blend is a parabola.
-proof fn blends_to_parabola(
-  cell: Cell,
-  east: Int,
-  south: Int,
-  width: Int,
-  depth: Int,
-  across: Int,
-  down: Int,
-  x: Fraction,
-) {
-  claim cell.blended(
-    east * x.under + across * x.over,
-    south * x.under + down * x.over,
-    width * x.under,
-    depth * x.under,
-  )
-    == cell.blended(east, south, width, depth) * x.under * x.under
-      + cell.slope(east, south, width, depth, across, down) * x.over * x.under
-      + cell.twist() * across * down * x.over * x.over
 }
 
 // The parabola is the ground's height less the line's, from `entry` on.
@@ -162,11 +136,9 @@ proof fn crosses_cell(
     share = Share { part: entry * x.under + x.over, whole: sight.end * x.under }
     same = Fraction { over: x.over * sight.end, under: x.under * sight.end }
     is_the_same_place(overhang, x, sight.end)
-    mul_monotonic(x.over, (exit - entry) * x.under, sight.end)
     is_buried_under_overhang(
       sight, ground, target, camera, column, row, entry, exit, overhang, share, same,
     )
-    prove is_buried(ground, target, camera, share)
   }
 
   prove every share: Share {
@@ -181,17 +153,12 @@ proof fn crosses_cell(
     is_buried_under_overhang(
       sight, ground, target, camera, column, row, entry, exit, overhang, share, x,
     )
-    prove x.over <= (exit - entry) * x.under and overhang.is_positive_at(x)
   }
 }
 
 proof fn is_the_same_place(curve: Parabola, x: Fraction, factor: Int) {
   require factor >= 1 and curve.is_positive_at(x)
   claim curve.is_positive_at(Fraction { over: x.over * factor, under: x.under * factor })
-
-  value =
-    curve.start * x.under * x.under + curve.slope * x.over * x.under + curve.bend * x.over * x.over
-  mul_monotonic(1, value, factor * factor)
 }
 
 // The share and the fraction name the same place on the line.
@@ -269,24 +236,11 @@ proof fn has_the_same_sign(
 
   claim overhang.is_positive_at(x) == (cell.blended(east, south, side, side) > line * x.under)
 
-  blends_to_parabola(cell, entry_east, entry_south, width, depth, across, down, x)
-  scaled =
-    cell.blended(east * sight.east.pace, south * sight.south.pace, width * x.under, depth * x.under)
-  prove scaled == cell.blended(
-    entry_east * x.under + across * x.over,
-    entry_south * x.under + down * x.over,
-    width * x.under,
-    depth * x.under,
-  )
-  prove scaled == cell.blended(east, south, side, side) * (sight.east.pace * sight.south.pace)
-  multiply_both_sides(line * sight.end, entry_line * x.under + sight.rise * x.over, x.under)
   value = overhang.start * x.under * x.under
     + overhang.slope * x.over * x.under
     + overhang.bend * x.over * x.over
-  prove value == scaled - line * sight.end * x.under
   excess = cell.blended(east, south, side, side) - line * x.under
   prove value == excess * sight.end
-  prove (excess > 0) == (excess * sight.end > 0)
 }
 
 proof fn stays_in_lane(
@@ -309,16 +263,10 @@ proof fn stays_in_lane(
   claim offset * axis.pace == axis.exact_offset(lane, entry) * x.under + axis.direction * x.over
   claim 0 <= offset <= spot_spacing * share.whole
 
-  multiply_both_sides((to - from) * axis.pace, axis.direction * end, share.part)
   (first, last) = (axis.exact_offset(lane, entry), axis.exact_offset(lane, exit))
   prove offset * axis.pace == first * x.under + axis.direction * x.over
-  mul_nonnegative(first, x.under)
   mul_nonnegative(last, x.under)
-  mul_monotonic(first, spot_spacing * axis.pace, x.under)
-  mul_monotonic(last, spot_spacing * axis.pace, x.under)
-  prove 0 <= offset * axis.pace <= spot_spacing * share.whole * axis.pace by {
-    cases axis.direction
-  }
+  prove 0 <= offset * axis.pace <= spot_spacing * share.whole * axis.pace
 }
 
 // A line that's rising, and has got as high as the highest hill, meets no more ground.
@@ -341,12 +289,6 @@ proof fn clears_every_hill(
     surface.is_under_its_spots(ground, place, 0, 0, columns - 1, rows - 1, ground.highest)
     line = share.of(sight.base, camera.altitude * fineness)
     mul_monotonic(tick * share.whole, share.part * sight.end, sight.rise)
-    mul_monotonic(
-      ground.highest * fineness * sight.end,
-      sight.base * sight.end + sight.rise * tick,
-      share.whole,
-    )
-    prove ground.highest * fineness * share.whole * sight.end <= line * sight.end
     mul_monotonic(ground.highest * fineness * share.whole, line, share.whole)
     prove height(ground, place) <= ground.highest * place.side() * place.side()
   }
@@ -432,9 +374,6 @@ proof fn is_under_cone(ground: Ground, column: Int, row: Int, place: Place) {
     side,
     base,
   )
-  blended_run = near_x * (side - east) + far_x * east + near_y * (side - south) + far_y * south
-  prove height_in_cell(ground, west, north, place) <= (base * side + step * blended_run) * side
-  multiply_both_sides(blended_run, run, step * side)
 }
 
 // A place's distance from a line of spots is the blend of its cell's two edges' distances.
@@ -447,8 +386,6 @@ proof fn distance_is_blended(at: Int, side: Int, count: Int, line: Int) {
   claim cell >= 0 and 0 <= offset <= side
   claim (at - line * side).abs()
     == (cell - line).abs() * (side - offset) + (cell + 1 - line).abs() * offset
-
-  if cell >= line { mul_monotonic(line, cell, side) } else { mul_monotonic(cell + 1, line, side) }
 }
 
 proof fn spots_are_under_cone(ground: Ground, column: Int, row: Int, x: Int, y: Int) {
@@ -462,11 +399,9 @@ proof fn spots_are_under_cone(ground: Ground, column: Int, row: Int, x: Int, y: 
 
   if x != column {
     nearer = if x < column { x + 1 } else { x - 1 }
-    prove steps_within(ground.heights, y * columns + max(x, nearer), ground.steepest_step)
     spots_are_under_cone(ground, column, row, nearer, y)
   } else if y != row {
     nearer = if y < row { y + 1 } else { y - 1 }
-    prove steps_within(ground.heights, max(y, nearer) * columns + x, ground.steepest_step)
     spots_are_under_cone(ground, column, row, x, nearer)
   }
 }

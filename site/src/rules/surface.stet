@@ -108,9 +108,6 @@ pub proof fn stays_between(
 
   within = Share { part: share.part * steps - step * share.whole, whole: share.whole }
   prove within.of(near, far) == share.of(from, to) * steps
-  mul_monotonic(least * steps, min(near, far), share.whole)
-  mul_monotonic(max(near, far), most * steps, share.whole)
-  prove least * share.whole * steps <= share.of(from, to) * steps <= most * share.whole * steps
 }
 
 // The ground in a box of spots is no higher than the highest of them.
@@ -135,7 +132,7 @@ pub proof fn is_under_its_spots(
   row = min(place.y / side, rows - 2)
   (across, down) = (place.x - column * side, place.y - row * side)
   weighted_spots(place.x, side, columns, west, east)
-  weighted_spots(place.y, side, rows, north, south)
+  weighted_spots(place.y, side, rows, north, south)  // The same goes for the rows.
   blend_is_at_most(
     spot_height(ground, column, row),
     spot_height(ground, column + 1, row),

@@ -5,7 +5,7 @@ import ./drone { cruise_altitude, is_safe_leg, is_safe_pass }
 import ./flights { Conditions, Flight }
 import ./geometry { Position, decimeters_per_meter }
 import ./ground { Ground }
-import ./layout
+import ./layout { Layout }
 import ./plan { Plan }
 import ./problems { problems_of }
 import ./survey { Survey }
@@ -126,9 +126,18 @@ pub proof fn ready_plans_clear_the_ground(plan: Plan) {
     layout.has_safe_passes(it, plan)
   }
 
-  prove every pass in survey.layouts.flat_map(it => it.passes) { is_safe_pass(pass, plan.ground) }
-  prove every pass in survey.flights.flat_map(it => it.passes) { is_safe_pass(pass, plan.ground) }
-  prove every flight in survey.flights {
-    every pass in flight.passes { is_safe_pass(pass, plan.ground) }
+  flies_the_same_passes(survey.layouts, survey.flights, plan.ground)
+}
+
+proof fn flies_the_same_passes(layouts: [Layout], flights: [Flight], ground: Ground) {
+  require flights.flat_map(it => it.passes) == layouts.flat_map(it => it.passes)
+  require every it in layouts {
+    every pass in it.passes { is_safe_pass(pass, ground) }
   }
+
+  claim every it in flights {
+    every pass in it.passes { is_safe_pass(pass, ground) }
+  }
+
+  prove every pass in layouts.flat_map(it => it.passes) { is_safe_pass(pass, ground) }
 }
