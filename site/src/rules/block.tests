@@ -49,3 +49,8 @@ test "level with the launch point, the overlap is at least what was asked" (
 test "a long lens close to the ground has no grid" {
   expect Block { ..field, height: 20 }.grid(Camera { ..plain_camera, focal_length: 100 }) is none
 }
+
+test "where photographs aren't evenly spaced, the overlap that's given is the widest gap's" {
+  expect stations(0, 100, 40) == [0, 33, 66, 100]
+  expect overlap_at(plain_camera, 10, [0, 33, 66, 100], 1000) == 66
+}

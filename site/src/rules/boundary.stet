@@ -83,3 +83,8 @@ test "a corner can be added to the last side, and taken away down to a triangle"
   expect triangle.remove_corner(1)
   expect not triangle.remove_corner(1)
 }
+
+test "a thirty-first corner is refused" {
+  var full = Boundary { corners: List.filled_by(30, i => Point { x: i * 50, y: i * i }) }
+  expect not full.split_side(0) and full.corners.size == 30
+}

@@ -100,6 +100,10 @@ pub fn Drone.pass_time(self, pass: Pass, camera: Camera) -> Int {
   claim result * @speed >= pass.start().point.distance(pass.end().point)
   claim result >= (pass.photos.size - 1) * camera.seconds_per_photo
 
+  // It takes no longer than one of those two requires.
+  claim (result - 1) * @speed < pass.start().point.distance(pass.end().point)
+    or result == (pass.photos.size - 1) * camera.seconds_per_photo
+
   flying = pass.start().point.distance(pass.end().point).ceil_div(@speed)
   max(flying, (pass.photos.size - 1) * camera.seconds_per_photo)
 }

@@ -21,6 +21,9 @@ pub fn point_of(spot: Spot) -> Point {
 }
 
 pub fn spot_nearest(point: Point) -> Spot {
+  claim 2 * (point_of(result).x - point.x).abs() <= spot_spacing
+  claim 2 * (point_of(result).y - point.y).abs() <= spot_spacing
+
   half = spot_spacing / 2
   (point.y + half) / spot_spacing * columns + (point.x + half) / spot_spacing
 }

@@ -1,6 +1,7 @@
 import ./boundary { Boundary }
 import ./examples
 import ./fixtures { field_plan, plain_block, plateau_plan }
+import ./plan { Marker }
 import ./problems { problems_of }
 import ./rectangle { Rectangle }
 
@@ -29,4 +30,25 @@ test "the example valley has gaps, and is ready once they're closed" {
   expect not Survey.of(examples.valley()).gaps.is_empty()
   plan = mended(examples.valley())
   expect problems_of(plan, Survey.of(plan)) == []
+}
+
+test "a marker that's missed is reason enough, even just outside the block" {
+  // It's 20 m past the ends of the passes, and in line with one, so only that one's last photograph
+  // shows it.
+  marker = Marker { number: 1, point: Point { x: 720, y: 500 } }
+  plan = Plan { ..field_plan(), markers: [marker] }
+  expect Survey.of(plan).gaps.is_empty() and Survey.of(plan).sightings[0].photo_count == 1
+  expect Survey.of(mended(plan)).sightings[0].photo_count >= 2
+}
+
+test "closing one block's gaps never crowds another out of the plan" {
+  set_time_limit(2m)
+
+  // This one has 9,960 photographs, which leaves room for 40.
+  outline = Rectangle { west: 900, north: 0, east: 1148, south: 117 }
+  crowded = Block { id: 1, outline, height: 20, forward_overlap: 95, side_overlap: 90 }
+  full = Plan { ..plateau_plan(), blocks: [plain_block, crowded] }
+  expect Survey.of(full).photos.size == 36 + 9960
+  plan = with_more_overlap(full) else full
+  expect Survey.of(plan).layouts.all(layout => layout.grid is not none)
 }

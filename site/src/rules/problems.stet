@@ -27,6 +27,9 @@ pub fn problems_of(plan: Plan, survey: Survey) -> List<Problem> {
       and (every it in survey.sightings { it.photo_count >= plan.required_photos })
       and (every it in survey.layouts { it.grid is not none and it.clearance() >= safe_clearance }))
 
+  // Each problem that's listed is real, and has the right block and figure.
+  claim every problem in result { is_true(problem, plan, survey) }
+
   if survey.area.is_empty() { return [:no_area] }
   if survey.layouts.is_empty() { return [:no_blocks] }
 
@@ -51,6 +54,27 @@ pub fn problems_of(plan: Plan, survey: Survey) -> List<Problem> {
   }
 
   problems
+}
+
+spec fn is_true(problem: Problem, plan: Plan, survey: Survey) -> Bool {
+  match problem {
+    :no_area => survey.area.is_empty()
+    :no_blocks => survey.layouts.is_empty()
+    :left_out(id) => any it in survey.layouts { it.block.id == id and it.grid is none }
+    :too_low(id, clearance) => clearance < safe_clearance and any it in survey.layouts {
+      it.block.id == id and it.altitude - it.highest_ground == clearance
+    }
+    :gaps(spots) => 0 < spots and spots == survey.gaps.size
+    :markers_missed(numbers) => is_permutation(
+      numbers,
+      survey.sightings
+        .filter(it => it.photo_count < plan.required_photos)
+        .map(it => it.marker.number),
+    )
+    :flights_too_long(count) =>
+      0 < count and count == survey.flights.count(flight => not flight.fits(plan.drone))
+    :too_few_batteries(needed) => plan.drone.batteries < needed and needed == survey.flights.size
+  }
 }
 
 // The harm to rule out is a hole in the map. If the page calls a plan ready, then each spot of the
