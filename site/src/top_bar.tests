@@ -2,7 +2,8 @@ import json
 import test_tabs { BrowserTab, css }
 import ./helpers { enter, open_plan, saved_plan, text_of }
 import ./rules/block { Block }
-import ./rules/fixtures { field_plan, plain_block, plateau_plan }
+import ./rules/drone { Drone }
+import ./rules/fixtures { field_plan, plain_block, plain_drone, plateau_plan }
 import ./rules/ground { Ground }
 import ./rules/plan { Plan }
 
@@ -45,6 +46,10 @@ test "a file that isn't a sound plan is refused" {
   files = [
     ("notes.json", "hello"),
     ("twins.json", sound.replace(`"id":1`, `"id":0`)),
+    (
+      "twin-markers.json",
+      sound.replace(`"markers":[`, `"markers":[{"number":1,"point":{"x":5,"y":5}},`),
+    ),
     ("inside-out.json", sound.replace(`"west":300`, `"west":900`)),
   ]
   for (name, text) in files {
@@ -72,6 +77,24 @@ test "the waypoints are measured from the launch point, and climb over a ridge o
     "1,fly to,,0,0,130.0",
     "1,land,,0,0,0.0",
   ]
+}
+
+test "the waypoints have every flight, each under its own number" {
+  tab = open_plan(Plan { ..field_plan(), drone: Drone { ..plain_drone, battery_minutes: 7 } })
+  choose(tab, "Download the waypoints")
+  sheet = tab.downloads()[0].text()
+  expect sheet.lines().filter(line => not line.contains("photograph"))[1..] == [
+    "1,take off,,0,0,0.0",
+    "1,fly to,,0,0,100.0",
+    "1,fly to,,0,0,100.0",
+    "1,land,,0,0,0.0",
+    "2,take off,,0,0,0.0",
+    "2,fly to,,0,0,100.0",
+    "2,fly to,,0,0,100.0",
+    "2,land,,0,0,0.0",
+  ]
+  starts = ["1,photograph,A1", "1,photograph,A2", "2,photograph,A3", "2,photograph,A4"]
+  expect starts.map(start => sheet.lines().count(line => line.starts_with(start))) == [9, 9, 9, 9]
 }
 
 test "help opens and closes, and keeps the keys from the plan behind it" {

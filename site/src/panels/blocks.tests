@@ -26,6 +26,15 @@ test "a block shows what's left of its overlap on high ground, which flying high
   expect text_of(tab, ".figures dd") == "33% | 55% | 150 m"
 }
 
+test "a clearance is marked as a danger only when it's under 30 m" {
+  tab = open_plan(plateau_plan())
+  tab.click("Settings of block A")
+  enter(tab, "Height above launch", "79")
+  expect text_of(tab, ".figures .danger") == "None | None | 29 m"
+  enter(tab, "Height above launch", "80")
+  expect text_of(tab, ".figures .danger") == "None | None"
+}
+
 test "the overlaps and the direction change the passes" {
   tab = open_plan(field_plan())
   tab.click("Settings of block A")

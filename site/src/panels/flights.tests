@@ -22,6 +22,8 @@ test "each flight lists its passes, and a time that includes getting there and h
   // The first is 75 + 95 + 84 seconds, and couldn't add A3 and get home in 336. The second is 93 +
   // 95 + 102.
   expect text_of(tab, cells) == "Flight 1 | A1–2 | 4:14 | 61% | Flight 2 | A3–4 | 4:50 | 70%"
+  expect text_of(tab, ".totals span") == "36 photographs | 2 flights | 9:04 in the air"
+  expect text_of(tab, ".route text") == "1 | 2"
   tab.click("Flight 2")
   expect text_of(tab, ".figures dd") == "1:33 | 1:35 | 1:42"
   expect tab.is_visible("Flight 2 takes 18 photographs")

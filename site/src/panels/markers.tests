@@ -19,6 +19,9 @@ test "a marker that's seen just enough isn't flagged" {
   tab = open_plan(Plan { ..field_plan(), required_photos: 4 })
   tab.click("Markers")
   expect text_of(tab, cells) == "Marker 1 | 10 m | 4" and tab.count(css(".marker.short")) == 0
+  tab.click(css("td button", text: "Marker 1"))
+  expect text_of(tab, "#readout strong") == "4 photographs"
+  expect tab.count(css("#readout .danger")) == 0
 }
 
 test "a marker is moved by dragging or by typing, and not the block under it" {
@@ -28,6 +31,7 @@ test "a marker is moved by dragging or by typing, and not the block under it" {
   enter(tab, "From the west edge", "400")
   enter(tab, "From the north edge", "500")
   expect text_of(tab, cells) == "Marker 1 | 10 m | 3"
+  expect tab.attribute(css(".marker"), "transform") == "translate(400 500)"
   expect saved_plan(tab).blocks == field_plan().blocks
 }
 

@@ -35,6 +35,12 @@ test "a block that's too low over its highest ground is named first" {
   expect not text_of(tab, lines).contains("Block A")
 }
 
+test "of two blocks, the one that's too low is named, with its own clearance" {
+  low = Block { ..plain_block, id: 3, height: 75 }
+  tab = open_plan(Plan { ..plateau_plan(), blocks: [plain_block, low] })
+  expect text_of(tab, lines).starts_with("Block D clears the ground by only 25 m. Allow 30 m. |")
+}
+
 test "a gap of one spot, and markers that are missed, are reported" {
   ground = Ground.shaped(point => if point == Point { x: 420, y: 450 } { 600 } else { 100 })
   far = Marker { number: 7, point: Point { x: 1200, y: 200 } }
