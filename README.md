@@ -22,7 +22,8 @@ It opens on an example valley. Red stripes are ground that's in too few photogra
 6. Under **Flights**, check each battery and watch the flight. The **Plan** menu downloads the
    waypoints, and saves the plan as a file.
 
-Every change to the plan can be undone. **Help** lists the keys.
+Every change to the plan can be undone, and a field that refuses an entry says what it takes.
+**Help** lists the keys.
 
 ## The rules
 
@@ -37,6 +38,8 @@ The brief leaves the rest open, and the page decides it like this.
 
 - The site is 1,600 m by 1,000 m, with heights from 0 to 300 m. A spot is a point on a 10 m grid, so
   a gap that's narrower than that can fall between two spots.
+- Between spots, the ground is blended from the four around it. A line of sight that only touches it
+  isn't blocked. Whether a marker is in a frame goes by its height rounded down to a decimeter.
 - The camera points straight down. A block is flown level, north–south or east–west, at a height
   above the launch point. Its photographs are spaced for ground that's level with that point.
 - Between passes, and to and from home, the drone climbs straight up, flies level at least 30 m above
@@ -55,36 +58,69 @@ The brief leaves the rest open, and the page decides it like this.
 ## What's proved, and what's only tested
 
 `stet prove` proves these for every plan, of calls that return. The claims are in site/src/rules.
+In them, "the ground" is the whole surface between the spots, with nothing rounded.
+
+**Coverage**
 
 - Each spot's count, and each marker's, is the number of photographs that show it at its own height.
-  The gaps are exactly the area's spots whose count is too low. The photographs that are counted are
-  exactly those that the flights take. Whether a hill is in the way, which spots are inside the
-  boundary, and the height between spots are only tested.
+  The photographs that are counted are exactly those that the flights take.
+- A hill is said to be in the way exactly when some ground, anywhere along the straight line to the
+  camera, is above that line. Working that out always ends, and never panics.
+- The gaps are exactly the area's spots whose count is too low. Which spots are inside the boundary
+  is only tested, against a separate model.
 - Raising a place never brings it into a photograph's frame, and ground that's as high as every
   camera is in no photograph. That the frame's size is right for the lens is only tested, against
   a separate model.
-- The area is never called 100% covered while it has a gap.
-- The flights' passes, end to end, are exactly the blocks' passes. Laying those passes over a block
-  is only tested.
+- The share that's covered is rounded down, so it's never 100% while there's a gap.
+
+**Blocks**
+
+- A block's passes run from edge to edge of it, at its height above the launch point. Its
+  photographs overlap by at least what was asked, on ground that's level with that point. That there
+  are no more of them than that needs is only tested.
+- A block is left out only if it would take the plan past 10,000 photographs, or they'd be less than
+  a meter apart.
+- No ground in a block is above what's taken for its highest, so its clearance is never overstated.
+  That it isn't understated is only tested.
+
+**Flights**
+
+- The flights' passes, end to end, are exactly the blocks' passes.
 - A flight's estimate is the trip from the launch point, its passes and the hops between them, and
-  the trip home. Each trip allows time for its distance at the drone's speed. The exact time of a
-  trip, with its climb over hills, is only tested.
+  the trip home.
+- Each trip flies at least 30 m above all the ground that it crosses. That it goes no higher than
+  it has to is only tested.
+- A trip's time covers its climb, its distance and its descent, one after another, and the turning.
+  Rounding adds less than 2 seconds. A pass takes as long as its length or its camera needs.
 - A flight of two or more passes leaves the battery's reserve, and no flight ends while it has room
   for the next pass.
-- The list of problems is empty exactly when the conditions for "Ready" hold. Finding a block's
-  highest ground is only tested.
+- A flight's waypoints start and end at the launch point, and have exactly its photographs, in
+  order. Writing them as a spreadsheet, with the numbers of their flights and passes, is only
+  tested. So is that flying them takes no longer than the estimate.
+
+**Ready**
+
+- The list of problems is empty exactly when the conditions for "Ready" hold. Each problem in it is
+  real, and has the right block and figure. That it lists all of them is only tested.
+- In a ready plan, every spot of the area is in enough photographs. Every leg of its waypoints is
+  straight up or down, or is level and at least 30 m above the ground.
+
+The ranges of the settings are checked at run time, as they're typed and as a plan is read. Outside
+the line of sight, so are the indexes and sums that the compiler couldn't prove safe.
 
 Everything else is only tested: the drawn footprints, the brush, the search that closes gaps, files,
-waypoints, playback, and all that the page shows. The page tests run in Chromium, and compare its
-figures and drawings with answers that were worked out by hand. Nothing here has been checked
-against a real flight.
+playback, and all that the page shows. The page tests run in Chromium, and compare its figures and
+drawings with answers that were worked out by hand. They read every field's refusal, and look for
+text that's cut off at a desktop's width and a phone's, though not on the map or in a drop-down
+list. Nothing here has been checked against a real flight.
 
 ## The code
 
 In site/src, rules/ has the plan and all that's worked out from it, with no vars or views. Start at
-survey.stet. drawing/ turns those results into paths and pixels, state/ has the vars and the
-gestures, and map/ and panels/ have the views.
+survey.stet. surface.stet says what the claims mean by the ground, and sight_proof.stet has the one
+long proof. drawing/ turns the results into paths and pixels, state/ has the vars and the gestures,
+and map/ and panels/ have the views.
 
 It uses Stet's look, icons, zoomable, data_table, sortable, undo, uploads, tabs, menus, dialog,
-toasts, tooltips and shortcuts. It leaves out extra/panes, since the map has a fixed shape and zooms
-by itself, and the side panel has to go under it on a phone.
+toasts, notices, tooltips and shortcuts. It leaves out extra/panes, since the map has a fixed shape
+and zooms by itself, and the side panel has to go under it on a phone.
