@@ -35,6 +35,8 @@ pub fn problems_of(plan: Plan, survey: Survey) -> List<Problem> {
 
   var problems = List<Problem>()
   for layout in survey.layouts {
+    invariant every problem in problems { is_true(problem, plan, survey) }
+
     if layout.grid is none { problems.push(:left_out(layout.block.id)) }
     if layout.clearance() < safe_clearance {
       problems.push(:too_low(layout.block.id, layout.clearance()))
@@ -50,7 +52,9 @@ pub fn problems_of(plan: Plan, survey: Survey) -> List<Problem> {
   if not survey.gaps.is_empty() { problems.push(:gaps(survey.gaps.size)) }
   missed = survey.sightings.filter(it => it.photo_count < plan.required_photos)
   if not missed.is_empty() {
-    problems.push(:markers_missed(missed.map(it => it.marker.number).sorted()))
+    numbers = missed.map(it => it.marker.number).sorted()
+    prove is_true(:markers_missed(numbers), plan, survey)
+    problems.push(:markers_missed(numbers))
   }
 
   problems
@@ -65,12 +69,13 @@ spec fn is_true(problem: Problem, plan: Plan, survey: Survey) -> Bool {
       it.block.id == id and it.altitude - it.highest_ground == clearance
     }
     :gaps(spots) => 0 < spots and spots == survey.gaps.size
-    :markers_missed(numbers) => is_permutation(
-      numbers,
-      survey.sightings
-        .filter(it => it.photo_count < plan.required_photos)
-        .map(it => it.marker.number),
-    )
+    :markers_missed(numbers) => numbers.size > 0
+      and is_permutation(
+        numbers,
+        survey.sightings
+          .filter(it => it.photo_count < plan.required_photos)
+          .map(it => it.marker.number),
+      )
     :flights_too_long(count) =>
       0 < count and count == survey.flights.count(flight => not flight.fits(plan.drone))
     :too_few_batteries(needed) => plan.drone.batteries < needed and needed == survey.flights.size
