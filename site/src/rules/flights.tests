@@ -55,6 +55,17 @@ test "a slow camera holds the drone back" {
   expect plain_drone.pass_time(pass_at(0, 0, 100), plain_camera) == 10
 }
 
+test "a slow camera holds the drone back between passes too" {
+  conditions = Conditions {
+    ..flat_conditions(),
+    camera: Camera { ..plain_camera, seconds_per_photo: 30 },
+  }
+
+  // The hop is only 30 m, or 8 seconds, but four photographs can't be taken in less than 90.
+  flights = split_into_flights([pass_at(300, 400, 440), pass_at(330, 440, 400)], conditions)
+  expect flights.map(flight => flight.surveying) == [90]
+}
+
 test "there are no flights without passes" {
   expect split_into_flights([], flat_conditions()).is_empty()
 }
