@@ -130,3 +130,11 @@ pub proof fn is_never_stranded(flight: Flight, conditions: Conditions) {
   claim (flight.outward + survey_time(flight.passes, conditions) + flight.homeward) * 100
     <= drone.battery_minutes * 60 * (100 - drone.reserve)
 }
+
+// Nor does it run late by waiting for its camera, wherever in the flight that happens.
+pub proof fn has_time_for_every_photograph(passes: [Pass], conditions: Conditions) {
+  claim survey_time(passes, conditions)
+    >= (passes.sum(pass => pass.photos.size) - 1) * conditions.camera.seconds_per_photo
+
+  if passes.size > 0 { has_time_for_every_photograph(passes[..passes.size - 1], conditions) }
+}

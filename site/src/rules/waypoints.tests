@@ -1,6 +1,7 @@
 import ./block { Block }
+import ./camera { Camera, Interval }
 import ./drone { Drone }
-import ./fixtures { field_plan, model_height, plain_block, plain_drone }
+import ./fixtures { field_plan, model_height, plain_block, plain_camera, plain_drone }
 import ./flights { split_into_flights }
 import ./geometry { Point }
 import ./rectangle { Rectangle }
@@ -80,6 +81,7 @@ test "a drone that follows the spreadsheet clears the hills, and is home within 
   outline: Rectangle,
   launch: Point,
   drone: Drone,
+  seconds_per_photo: Interval,
 ) {
   set_time_limit(2m)
   ground = Ground.shaped(point => if (point.x * 3 + point.y * 7) % 230 == 0 {
@@ -99,18 +101,23 @@ test "a drone that follows the spreadsheet clears the hills, and is home within 
       side_overlap: 0,
     },
   ]
-  plan = Plan { ..field_plan(), ground, launch, drone, blocks }
+  camera = Camera { ..plain_camera, seconds_per_photo }
+  plan = Plan { ..field_plan(), ground, launch, camera, drone, blocks }
   rows = lines_of(plan).map(line => read_row(line, plan))
   for index, flight in flights_of(plan) {
     route = rows.filter(row => row.flight == index + 1)
     expect route.count(row => row.action == "photograph") == flight.photo_count()
-    var seconds = 0.0
+    var seconds = 0.0, camera_ready = 0.0
     for i in 1..route.size {
       (from, to) = (route[i - 1], route[i])
       (distance, climb) =
         ((to.x - from.x).hypot(to.y - from.y), (to.altitude - from.altitude).abs())
       seconds += distance / F64(drone.speed) + climb / 10.0 / F64(drone.vertical_speed)
       expect distance == 0.0 or climb == 0.0
+      if to.action == "photograph" {
+        seconds = max(seconds, camera_ready)
+        camera_ready = seconds + F64(seconds_per_photo)
+      }
 
       // The passes themselves may be too low here, which the page would report.
       is_on_pass = from.pass != "" and from.pass == to.pass
