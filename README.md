@@ -44,7 +44,7 @@ The brief leaves the rest open, and the page decides it like this.
   above the launch point. Its photographs are spaced for ground that's level with that point.
 - Between passes, and to and from home, the drone climbs straight up, flies level at least 30 m above
   the ground, and comes straight down. Each such trip takes 5 seconds more for turning. On a pass,
-  it slows down if the camera couldn't keep up.
+  or between two, it slows down if the camera couldn't keep up.
 - A battery lasts a set time, whatever the drone is doing. There's no wind.
 - Passes are flown in order, and each flight takes as many as fit. That isn't always the fewest
   flights possible.
@@ -91,7 +91,8 @@ In them, "the ground" is the whole surface between the spots, with nothing round
 - Each trip flies at least 30 m above all the ground that it crosses. That it goes no higher than
   it has to is only tested.
 - A trip's time covers its climb, its distance and its descent, one after another, and the turning.
-  Rounding adds less than 2 seconds. A pass takes as long as its length or its camera needs.
+  Rounding adds less than 2 seconds. A pass takes as long as its length or its camera needs, and
+  so does a hop. So a flight has time for every one of its photographs.
 - A flight of two or more passes leaves the battery's reserve, and no flight ends while it has room
   for the next pass.
 - A flight's waypoints start and end at the launch point, and have exactly its photographs, in

@@ -14,7 +14,20 @@ pub fn Conditions.travel_time(self, from: Position, to: Position) -> Int {
   @drone.travel_time(from, to, @ground)
 }
 
-pub fn Conditions.pass_time(self, pass: Pass) -> Int { @drone.pass_time(pass, @camera) }
+pub fn Conditions.pass_time(self, pass: Pass) -> Int {
+  claim result * @drone.speed >= pass.start().point.distance(pass.end().point)
+  claim result >= (pass.photos.size - 1) * @camera.seconds_per_photo
+
+  @drone.pass_time(pass, @camera)
+}
+
+// The time from one pass's last photograph to the next one's first, which may wait for the camera.
+pub fn Conditions.hop_time(self, from: Pass, to: Pass) -> Int {
+  claim result >= @travel_time(from.end(), to.start()) and result >= @camera.seconds_per_photo
+  claim result == @travel_time(from.end(), to.start()) or result == @camera.seconds_per_photo
+
+  max(@travel_time(from.end(), to.start()), Int(@camera.seconds_per_photo))
+}
 
 // One battery's work. Its times are in seconds, and `surveying` includes the hops between passes.
 pub data Flight { passes: List<Pass>, outward: Int, surveying: Int, homeward: Int }
@@ -31,7 +44,7 @@ spec fn survey_time(passes: [Pass], conditions: Conditions) -> Int {
   last = passes.last() else return 0
   earlier = passes[..passes.size - 1]
   previous = earlier.last() else return conditions.pass_time(last)
-  hop = conditions.travel_time(previous.end(), last.start())
+  hop = conditions.hop_time(previous, last)
   survey_time(earlier, conditions) + hop + conditions.pass_time(last)
 }
 
@@ -65,7 +78,7 @@ fn Flight.extend(edit self, pass: Pass, conditions: Conditions) -> Bool {
     identical(self, old self)
   }
 
-  hop = conditions.travel_time(@passes[@passes.size - 1].end(), pass.start())
+  hop = conditions.hop_time(@passes[@passes.size - 1], pass)
   surveying = @surveying + hop + conditions.pass_time(pass)
   homeward = conditions.travel_time(pass.end(), conditions.launch)
   if @outward + surveying + homeward > conditions.drone.usable_seconds() { return false }
@@ -136,5 +149,7 @@ pub proof fn has_time_for_every_photograph(passes: [Pass], conditions: Condition
   claim survey_time(passes, conditions)
     >= (passes.sum(pass => pass.photos.size) - 1) * conditions.camera.seconds_per_photo
 
-  if passes.size > 0 { has_time_for_every_photograph(passes[..passes.size - 1], conditions) }
+  if passes.size > 0 {
+    has_time_for_every_photograph(passes[..passes.size - 1], conditions)
+  }
 }

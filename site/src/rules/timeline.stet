@@ -9,17 +9,20 @@ data Arrival { seconds: F64, point: Point }
 pub type Timeline { arrivals: List<Arrival> }
 
 pub fn Timeline.of(flight: Flight, conditions: Conditions) -> Timeline {
-  var position = conditions.launch, seconds = 0
-  var arrivals: List<Arrival> = [Arrival { seconds: 0.0, point: position.point }]
-  for pass in flight.passes {
-    seconds += conditions.travel_time(position, pass.start())
+  var seconds = flight.outward
+  var arrivals: List<Arrival> = [Arrival { seconds: 0.0, point: conditions.launch.point }]
+  for done, pass in flight.passes {
+    if done > 0 {
+      seconds += conditions.hop_time(flight.passes[done - 1], pass)
+    }
+
     duration = conditions.pass_time(pass)
     for index, photo in pass.photos {
       offset = F64(duration * index) / F64(pass.photos.size - 1)
       arrivals.push(Arrival { seconds: F64(seconds) + offset, point: photo.position.point })
     }
 
-    (position, seconds) = (pass.end(), seconds + duration)
+    seconds += duration
   }
 
   arrivals.push(Arrival { seconds: F64(seconds + flight.homeward), point: conditions.launch.point })

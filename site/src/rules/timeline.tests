@@ -2,7 +2,8 @@ import ./examples
 import ./survey { Survey }
 
 test "every flight of the example lands at the launch point just as its estimate runs out" {
-  plan = examples.valley()
+  var plan = examples.valley()
+  plan.camera.seconds_per_photo = each(2, 30)
   for flight in Survey.of(plan).flights {
     timeline = Timeline.of(flight, plan.conditions())
     expect timeline.arrivals.last()
