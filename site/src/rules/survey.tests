@@ -46,6 +46,17 @@ test "markers behind a crest aren't seen, though they're in the frame" {
   expect survey.counts[spot_nearest(Point { x: 540, y: 500 })] == 0
 }
 
+test "a marker that's a few centimeters too high for a frame isn't in it" {
+  // The first pass's frames just reach 475 m south on the level ground, but here it's 5 cm higher.
+  survey = Survey.of(Plan {
+    ..field_plan(),
+    ground: Ground.shaped(point => if point.x >= 460 { 101 } else { 100 }),
+    markers: [Marker { number: 1, point: Point { x: 455, y: 475 } }],
+  })
+
+  expect survey.sightings[0].photo_count == 2
+}
+
 test "a block that needs too many photographs is left out, and the others are still flown" {
   outline = Rectangle { west: 0, north: 0, east: 1600, south: 1000 }
   dense = Block { id: 1, outline, height: 20 }
