@@ -1,6 +1,6 @@
 import ./block { Block }
 import ./boundary { Boundary }
-import ./fixtures { field_plan, plain_block, plateau_plan }
+import ./fixtures { field_plan, model_height, plain_block, plateau_plan }
 import ./ground { Ground, spot_nearest }
 import ./rectangle { Rectangle }
 
@@ -77,8 +77,8 @@ test "a boundary with nothing inside it isn't called covered" {
 }
 
 // This follows the ray from a place through the lens, in floats, and shares no code with the page.
-fn lands_on_sensor(photo: Photo, point: Point, height: Int) -> Bool {
-  drop = F64(photo.position.altitude - height) / 10.0
+fn lands_on_sensor(photo: Photo, point: Point, height: F64) -> Bool {
+  drop = (F64(photo.position.altitude) - height) / 10.0
   east = F64(point.x - photo.position.point.x).abs() * 10.0 / drop
   south = F64(point.y - photo.position.point.y).abs() * 10.0 / drop
   (along, across) = if photo.heading == :east_west { (east, south) } else { (south, east) }
@@ -96,8 +96,25 @@ test "counts on rolling ground agree with rays through the lens" (
   ]
   survey = Survey.of(Plan { ..field_plan(), ground, blocks })
   for spot in spots + survey.area[..200] {
-    seen =
-      survey.photos.count(photo => lands_on_sensor(photo, point_of(spot), ground.heights[spot]))
+    seen = survey.photos.count(
+      photo => lands_on_sensor(photo, point_of(spot), F64(ground.heights[spot]))
+    )
     expect survey.counts[spot] == seen
+  }
+}
+
+test "so do the counts of markers, wherever they lie between the spots" (east: u8, south: u8) {
+  // Its heights don't come out at whole decimeters between the spots.
+  ground = Ground.shaped(point => point.x * 13 / 100 + point.y * 37 / 100)
+  markers = List.filled_by(40, i => Marker {
+    number: i + 1,
+    point: Point { x: 300 + Int(east) + i, y: 400 + Int(south) + i },
+  })
+
+  survey = Survey.of(Plan { ..field_plan(), ground, markers })
+  for sighting in survey.sightings {
+    point = sighting.marker.point
+    height = model_height(ground, F64(point.x), F64(point.y))
+    expect sighting.photo_count == survey.photos.count(it => lands_on_sensor(it, point, height))
   }
 }
