@@ -39,7 +39,7 @@ The brief leaves the rest open, and the page decides it like this.
 - The site is 1,600 m by 1,000 m, with heights from 0 to 300 m. A spot is a point on a 10 m grid, so
   a gap that's narrower than that can fall between two spots.
 - Between spots, the ground is blended from the four around it. A line of sight that only touches it
-  isn't blocked. Whether a marker is in a frame goes by its height rounded down to a decimeter.
+  isn't blocked.
 - The camera points straight down. A block is flown level, north–south or east–west, at a height
   above the launch point. Its photographs are spaced for ground that's level with that point.
 - Between passes, and to and from home, the drone climbs straight up, flies level at least 30 m above

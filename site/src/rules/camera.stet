@@ -1,6 +1,6 @@
 // A camera that points straight down, and what its photographs take in.
-import ./geometry { Position, decimeters_per_meter }
-import ./ground { Ground }
+import ./geometry { Point, Position, decimeters_per_meter }
+import ./ground { Ground, fineness }
 import ./sight { is_ever_buried, is_hidden }
 
 pub type Millimeters = Decimal(2)
@@ -43,26 +43,37 @@ pub fn Camera.reach(self, side: Measurement, drop: Size) -> Int {
 
 // Whether a place falls inside a photograph's frame. The higher the place, the smaller the frame.
 pub fn Camera.frames(self, photo: Photo, target: Position) -> Bool {
-  drop = photo.position.altitude - target.altitude
+  @frames_below(photo, target.point, photo.position.altitude - target.altitude, 1)
+}
+
+// The same for a point on the ground, whose height needn't be a whole number of decimeters.
+fn Camera.frames_ground(self, photo: Photo, target: Point, ground: Ground) -> Bool {
+  drop = photo.position.altitude * fineness - ground.fine_height_at(target)
+  @frames_below(photo, target, drop, fineness)
+}
+
+// The target is `drop / parts` decimeters below the camera.
+fn Camera.frames_below(self, photo: Photo, target: Point, drop: Int, parts: Int) -> Bool {
   (east_side, south_side) = @sides(photo.heading)
-  east = (target.point.x - photo.position.point.x).abs()
-  south = (target.point.y - photo.position.point.y).abs()
+  east = (target.x - photo.position.point.x).abs()
+  south = (target.y - photo.position.point.y).abs()
 
   // By similar triangles, a place lands on the sensor at its offset × focal length ÷ drop from the
   // middle. Multiplying out keeps the comparison exact.
-  scale = 2 * decimeters_per_meter * @focal_length.units
+  scale = 2 * decimeters_per_meter * parts * @focal_length.units
   drop > 0 and east * scale <= east_side.units * drop and south * scale <= south_side.units * drop
 }
 
-// A place on the ground appears in a photograph if it's in the frame, and no hill is in the way.
-pub spec fn appears_in(photo: Photo, target: Position, camera: Camera, ground: Ground) -> Bool {
-  camera.frames(photo, target) and not is_ever_buried(ground, target.point, photo.position)
+// A point on the ground appears in a photograph if it's in the frame at its own height, with
+// nothing rounded, and no hill is in the way.
+pub spec fn appears_in(photo: Photo, target: Point, camera: Camera, ground: Ground) -> Bool {
+  camera.frames_ground(photo, target, ground) and not is_ever_buried(ground, target, photo.position)
 }
 
-pub fn Camera.shows(self, photo: Photo, target: Position, ground: Ground) -> Bool {
+pub fn Camera.shows(self, photo: Photo, target: Point, ground: Ground) -> Bool {
   claim result == appears_in(photo, target, self, ground)
 
-  @frames(photo, target) and not is_hidden(ground, target.point, photo.position)
+  @frames_ground(photo, target, ground) and not is_hidden(ground, target, photo.position)
 }
 
 // The meters of level ground that one side of the sensor takes in, from `meters_up` above it.

@@ -2,7 +2,7 @@
 import ./camera { Camera, Photo, appears_in }
 import ./geometry { Point, Position }
 import ./ground { Ground, Spot, columns, point_of, rows, spot_count, spot_spacing }
-import ./sight { is_hidden, is_steep, steep_lines_are_open }
+import ./sight { is_ever_buried, is_hidden, is_steep, steep_lines_are_open }
 
 // The rule itself: a spot is judged where it really is, at its own ground height.
 pub spec fn appearances(spot: Spot, photos: [Photo], camera: Camera, ground: Ground) -> Int {
@@ -10,12 +10,11 @@ pub spec fn appearances(spot: Spot, photos: [Photo], camera: Camera, ground: Gro
 }
 
 spec fn appears(spot: Spot, photo: Photo, camera: Camera, ground: Ground) -> Bool {
-  appears_in(
-    photo,
-    Position { point: point_of(spot), altitude: ground.heights[spot] },
-    camera,
-    ground,
-  )
+  claim result
+    == (camera.frames(photo, ground.position_of(spot))
+      and not is_ever_buried(ground, point_of(spot), photo.position))
+
+  appears_in(photo, point_of(spot), camera, ground)
 }
 
 // How many photographs each spot appears in.

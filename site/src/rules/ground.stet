@@ -11,6 +11,9 @@ pub const rows = site_depth / spot_spacing + 1
 pub const spot_count = columns * rows
 pub const max_height = 3000
 
+// At any whole meter, the ground's height is exact in parts of a decimeter that are this fine.
+pub const fineness = spot_spacing * spot_spacing
+
 pub type Height = Int where 0 <= it <= max_height
 
 // Spots are numbered row by row, from the northwest corner.
@@ -78,14 +81,17 @@ pub Ground is StandIn {
   }
 }
 
+// It's rounded down to a decimeter.
 pub fn Ground.height_at(self, point: Point) -> Height {
-  @fine_height_at(point) / (spot_spacing * spot_spacing)
+  claim result * fineness <= surface.height(self, place_of(point)) < (result + 1) * fineness
+
+  @fine_height_at(point) / fineness
 }
 
 // The same in hundredths of a decimeter, which needs no rounding.
 pub fn Ground.fine_height_at(self, point: Point) -> Int {
   claim result == surface.height(self, place_of(point))
-  claim 0 <= result <= max_height * spot_spacing * spot_spacing
+  claim 0 <= result <= max_height * fineness
 
   column = min(point.x / spot_spacing, columns - 2)
   row = min(point.y / spot_spacing, rows - 2)

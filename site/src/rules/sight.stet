@@ -1,7 +1,7 @@
 // Whether a hill is in the way. A line of sight is followed from cell to cell, and is compared with
 // the ground all the way across each one, so there's no crest that it can step over.
 import ./geometry { East, Point, Position }
-import ./ground { Ground, Spot, columns, point_of, rows, spot_spacing, steps_within }
+import ./ground { Ground, Spot, columns, fineness, point_of, rows, spot_spacing, steps_within }
 import ./parabola { Fraction, Length, Parabola }
 import ./surface { Place, Share, along, height, height_in_cell, place_of, spot_height }
 
@@ -50,9 +50,7 @@ fn Axis.exit(self, lane: Lane, end: Tick) -> Tick {
   if @direction < 0 { min(@offset(lane, 0), end) } else { end }
 }
 
-// Its altitudes are in hundredths of a decimeter, in which the ground's height is exact.
-const fineness = spot_spacing * spot_spacing
-
+// Its altitudes are in hundredths of a decimeter.
 data Sight {
   east: Axis,
   south: Axis,

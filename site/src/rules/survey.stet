@@ -1,6 +1,6 @@
 // What would come of flying a plan. All that the page reports comes from here.
 import ./block { Pass }
-import ./camera { Photo }
+import ./camera { Photo, appears_in }
 import ./coverage { appearances, count_appearances }
 import ./flights { Flight, is_round_trip, split_into_flights }
 import ./geometry { Point }
@@ -52,7 +52,7 @@ pub fn Survey.of(plan: Plan) -> Survey {
   claim result.sightings.map(sighting => sighting.marker) == plan.markers
   claim every sighting in result.sightings {
     sighting.photo_count == result.photos.count(
-      photo => plan.camera.shows(photo, plan.ground.position_at(sighting.marker.point), plan.ground)
+      photo => appears_in(photo, sighting.marker.point, plan.camera, plan.ground)
     )
   }
 
@@ -77,8 +77,9 @@ pub fn Survey.of(plan: Plan) -> Survey {
 
 // The photographs in which a point on the ground appears.
 pub fn photos_showing(point: Point, photos: [Photo], plan: Plan) -> List<Photo> {
-  target = plan.ground.position_at(point)
-  photos.filter(photo => plan.camera.shows(photo, target, plan.ground))
+  claim result.size == photos.count(photo => appears_in(photo, point, plan.camera, plan.ground))
+
+  photos.filter(photo => plan.camera.shows(photo, point, plan.ground))
 }
 
 // The share of the area that's covered, in tenths of a percent.
