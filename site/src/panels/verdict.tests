@@ -60,6 +60,17 @@ test "an empty area isn't ready" {
   expect text_of(tab, lines) == "The area has nothing in it. Drag its corners apart."
 }
 
+test "an empty area doesn't hide a danger to the drone" {
+  tab = open_plan(Plan {
+    ..plateau_plan(),
+    boundary: Boundary.through([(0, 0), (50, 0), (90, 0)]),
+    blocks: [Block { ..plain_block, height: 50 }],
+  })
+
+  expect text_of(tab, lines).starts_with("Block A would fly into the ground.")
+  expect text_of(tab, lines).ends_with("The area has nothing in it. Drag its corners apart.")
+}
+
 test "one press closes the gaps on a plateau, and Undo opens them again" {
   tab = open_plan(plateau_plan())
   tab.click(close_button)
