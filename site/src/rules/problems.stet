@@ -30,6 +30,14 @@ pub fn problems_of(plan: Plan, survey: Survey) -> List<Problem> {
   // Each problem that's listed is real, and has the right block and figure.
   claim every problem in result { is_true(problem, plan, survey) }
 
+  // No danger to the drone goes unsaid, whatever else is wrong.
+  claim every it in survey.layouts {
+    it.clearance() >= safe_clearance or result.has(:too_low(it.block.id, it.clearance()))
+  }
+
+  claim (every flight in survey.flights { flight.fits(plan.drone) })
+    or (any problem in result { problem is :flights_too_long(_) })
+
   if survey.area.is_empty() { return [:no_area] }
   if survey.layouts.is_empty() { return [:no_blocks] }
 
