@@ -102,7 +102,9 @@ In them, "the ground" is the whole surface between the spots, with nothing round
 **Ready**
 
 - The list of problems is empty exactly when the conditions for "Ready" hold. Each problem in it is
-  real, and has the right block and figure. That it lists all of them is only tested.
+  real, and has the right block and figure. A block that's too low, or a flight that's too long, is
+  always listed. That the others are is only tested, and what's missed isn't listed until there's an
+  area and a block.
 - In a ready plan, every spot of the area is in enough photographs. Every leg of its waypoints is
   straight up or down, or is level and at least 30 m above the ground.
 

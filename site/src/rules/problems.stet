@@ -38,8 +38,16 @@ pub fn problems_of(plan: Plan, survey: Survey) -> List<Problem> {
   claim (every flight in survey.flights { flight.fits(plan.drone) })
     or (any problem in result { problem is :flights_too_long(_) })
 
-  if survey.area.is_empty() { return [:no_area] }
-  if survey.layouts.is_empty() { return [:no_blocks] }
+  block_problems(plan, survey) + flight_problems(plan, survey) + coverage_problems(plan, survey)
+}
+
+fn block_problems(plan: Plan, survey: Survey) -> List<Problem> {
+  claim result.is_empty()
+    == (every it in survey.layouts { it.grid is not none and it.clearance() >= safe_clearance })
+  claim every problem in result { is_true(problem, plan, survey) }
+  claim every it in survey.layouts {
+    it.clearance() >= safe_clearance or result.has(:too_low(it.block.id, it.clearance()))
+  }
 
   var problems = List<Problem>()
   for layout in survey.layouts {
@@ -51,12 +59,38 @@ pub fn problems_of(plan: Plan, survey: Survey) -> List<Problem> {
     }
   }
 
+  problems
+}
+
+fn flight_problems(plan: Plan, survey: Survey) -> List<Problem> {
+  spec all_fit = every flight in survey.flights { flight.fits(plan.drone) }
+  claim result.is_empty() == (all_fit and survey.flights.size <= plan.drone.batteries)
+  claim every problem in result { is_true(problem, plan, survey) }
+  claim all_fit or (any problem in result { problem is :flights_too_long(_) })
+
+  var problems = List<Problem>()
   too_long = survey.flights.count(flight => not flight.fits(plan.drone))
   if too_long > 0 { problems.push(:flights_too_long(too_long)) }
   if survey.flights.size > plan.drone.batteries {
     problems.push(:too_few_batteries(survey.flights.size))
   }
 
+  problems
+}
+
+// Without an area or a block, it's no use to list what's missed.
+fn coverage_problems(plan: Plan, survey: Survey) -> List<Problem> {
+  claim result.is_empty()
+    == (not survey.area.is_empty()
+      and not survey.layouts.is_empty()
+      and survey.gaps.is_empty()
+      and (every it in survey.sightings { it.photo_count >= plan.required_photos }))
+  claim every problem in result { is_true(problem, plan, survey) }
+
+  if survey.area.is_empty() { return [:no_area] }
+  if survey.layouts.is_empty() { return [:no_blocks] }
+
+  var problems = List<Problem>()
   if not survey.gaps.is_empty() { problems.push(:gaps(survey.gaps.size)) }
   missed = survey.sightings.filter(it => it.photo_count < plan.required_photos)
   if not missed.is_empty() {
