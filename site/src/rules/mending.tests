@@ -52,3 +52,14 @@ test "closing one block's gaps never crowds another out of the plan" {
   plan = with_more_overlap(full) else full
   expect Survey.of(plan).layouts.all(layout => layout.grid is not none)
 }
+
+test "nor does it trade a block that's flown for one that was left out" {
+  set_time_limit(2m)
+  outline = Rectangle { west: 900, north: 0, east: 1148, south: 117 }
+  crowded = Block { id: 1, outline, height: 20, forward_overlap: 95, side_overlap: 90 }
+  waiting = Block { ..plain_block, id: 2 }
+  full = Plan { ..plateau_plan(), blocks: [plain_block, crowded, waiting] }
+  expect Survey.of(full).layouts.map(layout => layout.photo_count()) == [36, 9960, 0]
+  plan = with_more_overlap(full) else full
+  expect Survey.of(plan).layouts[1].photo_count() == 9960
+}
