@@ -2,7 +2,7 @@
 import ./block { Block }
 import ./geometry { Point }
 import ./ground { point_of }
-import ./layout { Layout }
+import ./layout { Layout, lay_out }
 import ./plan { Plan }
 import ./survey { Survey }
 
@@ -16,6 +16,13 @@ const margin = 30
 // The first plan that misses as little as more overlap can make it, or none if that doesn't help.
 // Heights are left alone, since the law may limit them.
 pub fn with_more_overlap(plan: Plan) -> Plan? {
+  // Every block that was flown still is.
+  claim if result is some(mended) {
+    every i, before in lay_out(plan) {
+      before.grid is none or lay_out(mended).get(i)?.grid is not none
+    }
+  }
+
   var trial = copy plan, survey = Survey.of(plan), best: Plan? = none
   var fewest = missed_points(plan, survey).size
   while raise_overlaps(edit trial, survey) {
