@@ -79,7 +79,7 @@ In them, "the ground" is the whole surface between the spots, with nothing round
   photographs overlap by at least what was asked, on ground that's level with that point. That there
   are no more of them than that needs is only tested.
 - A block is left out only if it would take the plan past 10,000 photographs, or they'd be less than
-  a meter apart.
+  a meter apart. The button that closes gaps never leaves out a block that was being flown.
 - No ground in a block is above what's taken for its highest, so its clearance is never overstated.
   That it isn't understated is only tested.
 
@@ -111,7 +111,7 @@ In them, "the ground" is the whole surface between the spots, with nothing round
 The ranges of the settings are checked at run time, as they're typed and as a plan is read. Outside
 the line of sight, so are the indexes and sums that the compiler couldn't prove safe.
 
-Everything else is only tested: the drawn footprints, the brush, the search that closes gaps, files,
+Everything else is only tested: the drawn footprints, the brush, how well the button closes gaps, files,
 playback, and all that the page shows. The page tests run in Chromium, and compare its figures and
 drawings with answers that were worked out by hand. They read every field's refusal, and look for
 text that's cut off at a desktop's width and a phone's, though not on the map or in a drop-down

@@ -17,18 +17,16 @@ const margin = 30
 // Heights are left alone, since the law may limit them.
 pub fn with_more_overlap(plan: Plan) -> Plan? {
   // Every block that was flown still is.
-  claim if result is some(mended) {
-    every i, before in lay_out(plan) {
-      before.grid is none or lay_out(mended).get(i)?.grid is not none
-    }
-  }
+  claim if result is some(mended) { is_none_dropped(lay_out(plan), lay_out(mended)) }
 
   var trial = copy plan, survey = Survey.of(plan), best: Plan? = none
   var fewest = missed_points(plan, survey).size
+  first_layouts = copy survey.layouts
   while raise_overlaps(edit trial, survey) {
-    flown = flown_count(survey)
+    invariant if best is some(mended) { is_none_dropped(lay_out(plan), lay_out(mended)) }
+
     survey = Survey.of(trial)
-    if flown_count(survey) < flown { break }
+    if not is_none_dropped(first_layouts, survey.layouts) { break }
     missed = missed_points(trial, survey).size
     if missed < fewest { (best, fewest) = (copy trial, missed) }
   }
@@ -36,7 +34,15 @@ pub fn with_more_overlap(plan: Plan) -> Plan? {
   best
 }
 
-fn flown_count(survey: Survey) -> Int { survey.layouts.count(layout => layout.grid is not none) }
+fn is_none_dropped(before: [Layout], after: [Layout]) -> Bool {
+  claim result == every i, it in before { it.grid is none or after.get(i)?.grid is not none }
+
+  for i, layout in before {
+    if layout.grid is not none and after.get(i)?.grid is none { return false }
+  }
+
+  true
+}
 
 // The spots and the markers that are in too few photographs.
 fn missed_points(plan: Plan, survey: Survey) -> List<Point> {
