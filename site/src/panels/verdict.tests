@@ -86,3 +86,14 @@ test "where overlap can't close a gap, the page says so and changes nothing" {
   wait(1s)
   expect text_of(tab, ".toast").starts_with("More overlap won't help.") and tab.is_disabled("Undo")
 }
+
+test "where the button finds nothing, it doesn't say that no overlap could help" {
+  marker = Marker { number: 1, point: Point { x: 735, y: 500 } }
+  tab = open_plan(Plan { ..field_plan(), markers: [marker] })
+  tab.click(close_button)
+  wait(1s)
+  expect text_of(tab, ".toast").starts_with("No better overlap was found.")
+  tab.click("Settings of block A")
+  enter(tab, "Side overlap", "70")
+  expect text_of(tab, lines).starts_with("Ready.")
+}
