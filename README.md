@@ -50,6 +50,8 @@ The brief leaves the rest open, and the page decides it like this.
   flights possible.
 - A plan is "Ready" when the area is covered, each marker is seen enough, each block is flown and
   clears its ground by 30 m, each flight fits, and there's a battery for each.
+- The button that closes gaps raises the overlap of blocks that have one within 30 m, up to 92%. It
+  can miss an answer that you could find by hand, and its answer may need more batteries.
 - A plan holds 12 blocks, 40 markers and 10,000 photographs. A block that would go past that many
   photographs isn't flown, and the page says so. Near that limit, or with a very high overlap over
   cliffs, a change can take seconds.

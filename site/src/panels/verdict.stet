@@ -39,7 +39,7 @@ action close_gaps() {
   await sleep(30ms)
   before = editor.survey.photos.size
   mended = with_more_overlap(editor.plan) else return toasts.show(
-    "More overlap won't help. Stretch a block over the gaps, or fly it higher.",
+    "No better overlap was found. Stretch a block over the gaps, or fly it higher.",
     kind: :warning,
   )
 

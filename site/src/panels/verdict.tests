@@ -84,7 +84,8 @@ test "where overlap can't close a gap, the page says so and changes nothing" {
   tab = open_plan(Plan { ..field_plan(), boundary: Boundary.through([(0, 0), (90, 0), (90, 90)]) })
   tab.click(close_button)
   wait(1s)
-  expect text_of(tab, ".toast").starts_with("More overlap won't help.") and tab.is_disabled("Undo")
+  expect text_of(tab, ".toast").starts_with("No better overlap was found.")
+    and tab.is_disabled("Undo")
 }
 
 test "where the button finds nothing, it doesn't say that no overlap could help" {
