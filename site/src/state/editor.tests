@@ -1,6 +1,6 @@
 import json
-import test_tabs { open_tab }
-import ../helpers { enter, open_plan, saved_plan, text_of }
+import test_tabs { BrowserTab, open_tab, wait }
+import ../helpers { click_at, drag, enter, open_plan, saved_plan, text_of }
 import ../rules/fixtures { field_plan, plateau_plan }
 
 with test_tabs
@@ -29,6 +29,59 @@ test "a tab that was frozen doesn't erase what another saved meanwhile" {
   tab.store(:local, "plan", json.encode(plateau_plan()), is_heard: false)
   enter(tab, "Photographs required", "3")
   expect saved_plan(tab).ground.highest == 600
+}
+
+type Way =
+  | typing
+  | dragging
+  | sketching
+  | nudging
+  | removing
+  | undoing
+  | redoing
+  | mending
+  | restarting
+
+fn change_by(tab: BrowserTab, way: Way) {
+  match way {
+    :typing => enter(tab, "Photographs required", "3")
+    :dragging => drag(tab, (500, 550), (600, 550))
+    :sketching => {
+      tab.press("g")
+      click_at(tab, 900, 500)
+    }
+    :nudging => tab.press_in("Marker 1", "right")
+    :removing => tab.press_in("Marker 1", "delete")
+    :undoing => tab.click("Undo")
+    :redoing => tab.click("Redo")
+    :mending => {
+      tab.click("Raise the overlap to close the gaps")
+      wait(1s)
+    }
+    :restarting => {
+      tab.click("Plan")
+      tab.click("Start from flat ground")
+    }
+  }
+}
+
+test "no kind of change is saved over a plan that its tab hasn't shown" {
+  set_time_limit(3m)
+  tab = open_plan(plateau_plan())
+  for way in Way.all {
+    // There's a step to undo, and one to redo.
+    tab.press("v")
+    enter(tab, "Photographs required", "4")
+    enter(tab, "Photographs required", "5")
+    tab.click("Undo")
+
+    theirs = Plan { ..plateau_plan(), required_photos: 10 + Int(way) }
+    tab.store(:local, "plan", json.encode(theirs), is_heard: false)
+    change_by(tab, way)
+    expect (way, saved_plan(tab) == theirs) == (way, true)
+    expect tab.value("Photographs required") == "{theirs.required_photos}"
+    expect tab.is_disabled("Undo") and tab.is_disabled("Redo")
+  }
 }
 
 test "the plan can still be changed when the browser has no room to save it" {
