@@ -43,7 +43,7 @@ action close_gaps() {
     kind: :warning,
   )
 
-  editor.replace_plan(mended)
+  if not editor.replace_plan(mended) { return }
   added = editor.survey.photos.size - before
   toasts.show("The overlap is higher where it was short. That adds {words.photographs(added)}.")
 }

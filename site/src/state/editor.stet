@@ -2,6 +2,7 @@
 // can be undone.
 import storage
 import extra/undo
+import widgets/toasts
 import ../rules/examples
 import ../rules/plan { Plan }
 import ../rules/survey { Survey }
@@ -27,30 +28,53 @@ fn accept_outside_change() {
   @draft = none
 }
 
+// A tab that's frozen, or in the back/forward cache, doesn't hear what the others save.
+task catch_up_on_waking {
+  loop {
+    await Window.wait_for(["focus", "pageshow"])
+    @saved.read_again()
+  }
+}
+
+// Returns false, and shows the newer plan, if another tab has saved one that this one hasn't shown.
+fn save(plan: Plan) -> ignorable Bool {
+  shown = copy @saved.value
+  @saved.read_again()
+  if @saved.value != shown {
+    accept_outside_change()
+    toasts.show("Another tab has changed the plan, so that wasn't done. Try again.", kind: :warning)
+    return false
+  }
+
+  @saved.set(plan)
+  true
+}
+
 pub fn change(make_change: fn(edit Plan)) {
   var next = copy @saved.value
   make_change(edit next)
   replace_plan(next)
 }
 
-pub fn replace_plan(next: Plan) {
+// Returns false if another tab got there first.
+pub fn replace_plan(next: Plan) -> ignorable Bool {
   @draft = none
-  if next == @saved.value { return }
+  if next == @saved.value { return true }
   @history.record(@saved.value)
-  @saved.set(next)
+  save(next)
 }
 
 // In the middle of a drag, it takes back just that drag.
 pub fn step_back() {
   if @has_draft { return drop_draft() }
   var restored = copy @saved.value
-  if @history.undo(edit restored) { @saved.set(restored) }
+  if @history.undo(edit restored) { save(restored) }
 }
 
 pub fn step_forward() {
   @draft = none
   var restored = copy @saved.value
-  if @history.redo(edit restored) { @saved.set(restored) }
+  if @history.redo(edit restored) { save(restored) }
 }
 
 // Shows the saved plan with a change, in place of any earlier draft.

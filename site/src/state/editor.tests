@@ -1,5 +1,5 @@
 import json
-import test_tabs { BrowserTab, open_tab, wait }
+import test_tabs { BrowserTab, css, open_tab, wait }
 import ../helpers { click_at, drag, enter, open_plan, saved_plan, text_of }
 import ../rules/fixtures { field_plan, plateau_plan }
 
@@ -29,6 +29,15 @@ test "a tab that was frozen doesn't erase what another saved meanwhile" {
   tab.store(:local, "plan", json.encode(plateau_plan()), is_heard: false)
   enter(tab, "Photographs required", "3")
   expect saved_plan(tab).ground.highest == 600
+  expect tab.is_visible("Another tab has changed the plan, so that wasn't done. Try again.")
+}
+
+test "a tab catches up when the person comes back to it" {
+  tab = open_plan(field_plan())
+  tab.hide()
+  tab.store(:local, "plan", json.encode(plateau_plan()), is_heard: false)
+  tab.show()
+  expect text_of(tab, ".headline strong") == "50%"
 }
 
 type Way =
@@ -89,4 +98,10 @@ test "the plan can still be changed when the browser has no room to save it" {
   tab.set_storage_full(true)
   enter(tab, "Photographs required", "7")
   expect text_of(tab, ".headline strong") == "0%"
+
+  // Looking for another tab's work doesn't bring back the plan that was last saved.
+  tab.hide()
+  tab.show()
+  tab.press_in("Marker 1", "delete")
+  expect tab.value("Photographs required") == "7" and tab.count(css(".marker")) == 0
 }

@@ -13,7 +13,7 @@ const largest_file = 2_000_000
 
 pub fn start_from(plan: Plan, name: Str) {
   if plan == editor.plan { return toasts.show("That plan is open already.") }
-  editor.replace_plan(plan)
+  if not editor.replace_plan(plan) { return }
   workspace.select(none)
   toasts.show("Opened {name}. Undo brings back the plan before it.")
 }
