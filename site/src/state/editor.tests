@@ -16,6 +16,12 @@ test "a change can be undone and redone, and outlasts a reload" {
   expect tab.value("Photographs required") == "7"
 }
 
+test "the plan is kept in the area that outlasts a crash of the browser" {
+  tab = open_tab("/")
+  enter(tab, "Photographs required", "7")
+  expect json.try_decode<Plan>(tab.stored(:unsent, "plan") else "")?.required_photos == 7
+}
+
 test "two tabs share the plan, and neither can undo the other's work" {
   (first, second) = (open_plan(field_plan()), open_tab("/"))
   enter(first, "Photographs required", "3")
@@ -98,6 +104,7 @@ test "the plan can still be changed when the browser has no room to save it" {
   tab.set_storage_full(true)
   enter(tab, "Photographs required", "7")
   expect text_of(tab, ".headline strong") == "0%"
+  expect tab.is_visible("Your changes couldn't be saved on this device.")
 
   // Looking for another tab's work doesn't bring back the plan that was last saved.
   tab.hide()
