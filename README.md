@@ -4,7 +4,8 @@ A page for planning a drone survey of hilly ground. A drone flies level, so over
 photograph takes in less, and the overlap that a map needs can run out. The page shows where that
 happens, and splits the work into flights that fit your batteries.
 
-It has no server, and keeps the plan in the browser. It's written in Stet, whose pages are
+It has no server, and keeps one plan in the browser, which its tabs share and a crash doesn't lose.
+It's written in Stet, whose pages are
 experimental, and it has been tried only in Chromium.
 
     stet run --watch    # serves it at http://127.0.0.1:8080

@@ -1,4 +1,4 @@
-import test_tabs { BrowserTab, css, open_blank_tab, open_tab }
+import test_tabs { BrowserTab, css, open_tab }
 import ./helpers { enter, open_plan, path_of, text_of }
 import ./rules/block { Block }
 import ./rules/drone { Drone }
@@ -45,10 +45,12 @@ test "the bar is filled as far as the area is covered" {
 }
 
 test "a saved plan that can't be read is reported" {
-  tab = open_blank_tab()
-  tab.store(:local, "plan", `{"ground": [1, 2]}`)
-  tab.visit("/")
+  tab = open_tab("/")
+  tab.store(if each(true, false) { :unsent } else { :local }, "plan", `{"ground": [1, 2]}`)
+  tab.reload()
   expect tab.is_visible("The saved plan couldn't be read, so this is the example.")
+  enter(tab, "Photographs required", "7")
+  expect tab.count(css(".alert")) == 0
 }
 
 test "every tab fits a phone's screen" {

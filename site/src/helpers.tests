@@ -3,6 +3,7 @@ import json
 import test_tabs { BrowserTab, css, open_blank_tab }
 import ./rules/plan { Plan }
 
+// Before its first visit, a tab can only be given a plan where earlier versions kept theirs.
 pub fn open_plan(plan: Plan) -> BrowserTab {
   tab = open_blank_tab()
   tab.store(:local, "plan", json.encode(plan))
@@ -39,5 +40,6 @@ pub fn drag(tab: BrowserTab, from: (Int, Int), to: (Int, Int)) {
 pub fn click_at(tab: BrowserTab, x: Int, y: Int) { drag(tab, (x, y), (x, y)) }
 
 pub fn saved_plan(tab: BrowserTab) -> Plan {
-  json.try_decode<Plan>(tab.stored(:local, "plan") else "") else panic("no plan is saved")
+  text = tab.stored(:unsent, "plan") else tab.stored(:local, "plan")
+  json.try_decode<Plan>(text else "") else panic("no plan is saved")
 }

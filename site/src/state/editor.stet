@@ -12,13 +12,21 @@ var history = undo.History<Plan>.new(max_steps: 200)
 // The plan as a drag would leave it. It's shown, but isn't saved until the drag ends.
 var draft: Plan? = none
 
-live saved = storage.slot("plan", examples.valley(), on.outside_change: accept_outside_change())
+// Earlier versions kept the plan in the ordinary area, from which a crash can take a minute's work.
+// What they left there is used until the first change.
+live earlier = storage.slot("plan", examples.valley())
+
+live saved =
+  storage.slot("plan", @earlier.value, area: :unsent, on.outside_change: accept_outside_change())
 
 pub live plan = @draft else @saved.value
 pub live has_draft = @draft is not none
 pub live ground = @plan.ground
 pub live survey = Survey.of(@plan)
-pub live is_saved_plan_unreadable = @saved.is_unreadable
+
+pub live is_saved_plan_unreadable =
+  @saved.is_unreadable or (@saved.found is none and @earlier.is_unreadable)
+
 pub live can_undo = @history.can_undo()
 pub live can_redo = @history.can_redo()
 

@@ -1,5 +1,5 @@
 import json
-import test_tabs { BrowserTab, css, open_tab, wait }
+import test_tabs { BrowserTab, css, open_blank_tab, open_tab, wait }
 import ../helpers { click_at, drag, enter, open_plan, saved_plan, text_of }
 import ../rules/fixtures { field_plan, plateau_plan }
 
@@ -22,6 +22,17 @@ test "the plan is kept in the area that outlasts a crash of the browser" {
   expect json.try_decode<Plan>(tab.stored(:unsent, "plan") else "")?.required_photos == 7
 }
 
+test "a plan that an earlier version saved is opened, until there's a newer one" {
+  tab = open_blank_tab()
+  tab.store(:local, "plan", json.encode(plateau_plan()))
+  tab.visit("/")
+  expect text_of(tab, ".headline strong") == "50%"
+  enter(tab, "Photographs required", "7")
+  tab.reload()
+  expect tab.value("Photographs required") == "7"
+  expect saved_plan(tab) == Plan { ..plateau_plan(), required_photos: 7 }
+}
+
 test "two tabs share the plan, and neither can undo the other's work" {
   (first, second) = (open_plan(field_plan()), open_tab("/"))
   enter(first, "Photographs required", "3")
@@ -32,7 +43,7 @@ test "two tabs share the plan, and neither can undo the other's work" {
 
 test "a tab that was frozen doesn't erase what another saved meanwhile" {
   tab = open_plan(field_plan())
-  tab.store(:local, "plan", json.encode(plateau_plan()), is_heard: false)
+  tab.store(:unsent, "plan", json.encode(plateau_plan()), is_heard: false)
   enter(tab, "Photographs required", "3")
   expect saved_plan(tab).ground.highest == 600
   expect tab.is_visible("Another tab has changed the plan, so that wasn't done. Try again.")
@@ -41,7 +52,7 @@ test "a tab that was frozen doesn't erase what another saved meanwhile" {
 test "a tab catches up when the person comes back to it" {
   tab = open_plan(field_plan())
   tab.hide()
-  tab.store(:local, "plan", json.encode(plateau_plan()), is_heard: false)
+  tab.store(:unsent, "plan", json.encode(plateau_plan()), is_heard: false)
   tab.show()
   expect text_of(tab, ".headline strong") == "50%"
 }
@@ -91,7 +102,7 @@ test "no kind of change is saved over a plan that its tab hasn't shown" {
     tab.click("Undo")
 
     theirs = Plan { ..plateau_plan(), required_photos: 10 + Int(way) }
-    tab.store(:local, "plan", json.encode(theirs), is_heard: false)
+    tab.store(:unsent, "plan", json.encode(theirs), is_heard: false)
     change_by(tab, way)
     expect (way, saved_plan(tab) == theirs) == (way, true)
     expect tab.value("Photographs required") == "{theirs.required_photos}"
