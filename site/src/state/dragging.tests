@@ -120,3 +120,13 @@ test "Tab goes from one thing on the map to the next, and selects it" {
   expect tab.is_focused("Launch point") and saved_plan(tab).launch.y == 10
   expect tab.count(css(".launch.selected")) == 1
 }
+
+test "an entry that's still in its field is kept when a finger moves a block" {
+  tab = open_plan(field_plan())
+  tab.click("Equipment")
+  tab.type("A battery lasts", "5")
+  tab.finger_down(css("#map"), 500.0, 550.0)
+  tab.finger_move(css("#map"), 600.0, 550.0)
+  tab.finger_up()
+  expect saved_plan(tab).drone.battery_minutes == 5 and outlines(tab) == [(400, 400, 800, 700)]
+}
