@@ -4,8 +4,8 @@ import test_tabs { BrowserTab, css, open_blank_tab }
 import ./rules/plan { Plan }
 
 // Before its first visit, a tab can only be given a plan where earlier versions kept theirs.
-pub fn open_plan(plan: Plan) -> BrowserTab {
-  tab = open_blank_tab()
+pub fn open_plan(plan: Plan, browser: Str = "tab") -> BrowserTab {
+  tab = open_blank_tab(browser: browser)
   tab.store(:local, "plan", json.encode(plan))
   tab.visit("/")
   tab

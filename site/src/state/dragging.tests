@@ -130,3 +130,42 @@ test "an entry that's still in its field is kept when a finger moves a block" {
   tab.finger_up()
   expect saved_plan(tab).drone.battery_minutes == 5 and outlines(tab) == [(400, 400, 800, 700)]
 }
+
+// Types without pressing Enter, and then drags on the map with a mouse or a finger.
+fn type_then_drag(tool: Str, from: (Int, Int), is_finger: Bool) -> Plan {
+  tab = open_plan(field_plan(), browser: "{tool} {from.0} {is_finger}")
+  tab.click("Ground")
+  tab.click("Set height")
+  tab.click(tool)
+  tab.type("Height to paint", "70")
+  if tool != "Ground tool" {
+    tab.click("Equipment")
+    tab.type("A battery lasts", "5")
+  }
+
+  if is_finger {
+    tab.finger_down(css("#map"), F64(from.0), F64(from.1))
+    if tool != "Ground tool" { tab.finger_move(css("#map"), 900.0, 800.0) }
+    tab.finger_up()
+  } else {
+    drag(tab, from, if tool != "Ground tool" { (900, 800) } else { from })
+  }
+
+  plan = saved_plan(tab)
+  tab.close()
+  plan
+}
+
+test "after typing, a finger leaves the same plan as a mouse, whatever it does on the map" {
+  set_time_limit(3m)
+  (tool, from) = each(
+    ("Move tool", (420, 450)),
+    ("Move tool", (700, 700)),
+    ("Block tool", (1000, 500)),
+    ("Marker tool", (1000, 500)),
+    ("Ground tool", (1000, 500)),
+  )
+
+  is_same = type_then_drag(tool, from, true) == type_then_drag(tool, from, false)
+  expect is_same
+}
