@@ -25,6 +25,7 @@ pub view SiteMap() {
           id="map"
           viewBox="0 0 {site_width} {site_depth}"
           data-tool={workspace.tool}
+          on.pointerenter={dragging.arrive(event)}
           on.pointerdown={dragging.press(event)}
           on.pointermove={dragging.move(event)}
           on.pointerup={dragging.release(event)}

@@ -1,5 +1,6 @@
 // What the pointer does on the map. A drag changes a draft of the plan, which is kept when the
 // pointer is let go, and dropped if anything interrupts it.
+import browser
 import widgets/toasts
 import ../rules/block { BlockId, max_blocks }
 import ../rules/edits { Part }
@@ -80,6 +81,12 @@ fn handle_for(aimed: Handle?) -> Handle? {
       :new_block(id)
     }
   }
+}
+
+// A mouse's press enters what was typed in a field, but a finger's or a pen's doesn't. It's done as
+// they arrive, since the press itself may take the field away before its change is heard.
+pub fn arrive(event: PointerEvent) {
+  if event.touch or event.pen { document.query_selector("input:focus")?.blur() }
 }
 
 // A finger leaves as soon as it's lifted, but what it touched is still of interest.
