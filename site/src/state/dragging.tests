@@ -105,6 +105,19 @@ test "the keyboard moves a block and removes it" {
   expect outlines(tab).is_empty()
 }
 
+test "an arrow key that's held is one step to undo, as a drag is" {
+  tab = open_plan(field_plan())
+  tab.press_in("Block A", "down")
+  tab.key_down("right")
+  for _ in 0..5 { tab.key_repeat("right") }
+  tab.key_up("right")
+  expect outlines(tab) == [(360, 410, 760, 710)]
+  tab.click("Undo")
+  expect outlines(tab) == [(300, 410, 700, 710)]
+  tab.click("Redo")
+  expect outlines(tab) == [(360, 410, 760, 710)]
+}
+
 test "a drag lands in the right place when the map is zoomed" {
   tab = open_plan(field_plan())
   tab.click("Zoom in")
