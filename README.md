@@ -23,8 +23,8 @@ It opens on an example valley. Red stripes are ground that's in too few photogra
 6. Under **Flights**, check each battery and watch the flight. The **Plan** menu downloads the
    waypoints, and saves the plan as a file.
 
-Every change to the plan can be undone, and a field that refuses an entry says what it takes.
-**Help** lists the keys.
+The last 200 changes can be undone, until the page is reloaded or another tab changes the plan. A
+field that refuses an entry says what it takes. **Help** lists the keys.
 
 ## The rules
 

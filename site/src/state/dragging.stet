@@ -170,5 +170,5 @@ pub fn nudge(event: KeyEvent, part: Part) {
 
   event.prevent_default()
   event.stop_propagation()
-  editor.change(plan => edits.move(edit plan, part, east, south))
+  editor.change(plan => edits.move(edit plan, part, east, south), is_repeat: event.repeat)
 }

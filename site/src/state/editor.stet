@@ -58,17 +58,18 @@ fn save(plan: Plan) -> ignorable Bool {
   true
 }
 
-pub fn change(make_change: fn(edit Plan)) {
+// The repeats of a held key are undone together with its first press.
+pub fn change(make_change: fn(edit Plan), is_repeat: Bool = false) {
   var next = copy @saved.value
   make_change(edit next)
-  replace_plan(next)
+  replace_plan(next, is_repeat: is_repeat)
 }
 
 // Returns false if another tab got there first.
-pub fn replace_plan(next: Plan) -> ignorable Bool {
+pub fn replace_plan(next: Plan, is_repeat: Bool = false) -> ignorable Bool {
   @draft = none
   if next == @saved.value { return true }
-  @history.record(@saved.value)
+  if not (is_repeat and @history.can_undo()) { @history.record(@saved.value) }
   save(next)
 }
 
