@@ -1,12 +1,13 @@
 // The list of blocks, and the settings of the one that's selected.
 import icons { Icon }
 import extra/sortable { Sortable }
-import ../rules/block { Block, letter }
+import ../rules/block { Block, letter, max_blocks }
 import ../rules/camera { Heading }
 import ../rules/drone { safe_clearance }
 import ../rules/edits
-import ../rules/geometry { decimeters_per_meter }
+import ../rules/geometry { Point, decimeters_per_meter }
 import ../rules/layout { Layout }
+import ../rules/rectangle { Grip }
 import ../state/editor
 import ../state/workspace
 import ../words
@@ -20,9 +21,6 @@ pub view Blocks() {
     <p class="note">
       "Choose the Block tool and drag over the map, or start with one block round the whole area."
     </p>
-    <button class="primary" on.click={workspace.add_block_round_area()}>
-      "Add a block round the area"
-    </button>
   } else {
     <Sortable
       items={@layouts}
@@ -48,6 +46,13 @@ pub view Blocks() {
       </p>
     }
   }
+  <button
+    class.primary={@layouts.is_empty()}
+    disabled={@layouts.size == max_blocks}
+    on.click={workspace.add_block_round_area()}
+  >
+    "Add a block round the area"
+  </button>
 }
 
 view BlockRow(layout: Layout) {
@@ -74,6 +79,8 @@ view BlockSettings(layout: Layout) {
     id = @block.id
     editor.change(plan => edits.change_block(edit plan, id, make_change))
   }
+
+  fn stretch(grip: Grip, to: Point) { change(it => it.outline = it.outline.stretched(grip, to)) }
 
   <header class="row">
     <h2>"Block {letter(@block.id)}"</h2>
@@ -105,6 +112,29 @@ view BlockSettings(layout: Layout) {
     />
   </div>
   <WorstCase layout={layout}/>
+  <p class="note">"Its edges are measured from the map's top left corner."</p>
+  <div class="fields">
+    <Field
+      setting={:west_edge}
+      value={@block.outline.west}
+      on.change={stretch(:west, Point { x: value, y: 0 })}
+    />
+    <Field
+      setting={:east_edge}
+      value={@block.outline.east}
+      on.change={stretch(:east, Point { x: value, y: 0 })}
+    />
+    <Field
+      setting={:north_edge}
+      value={@block.outline.north}
+      on.change={stretch(:north, Point { x: 0, y: value })}
+    />
+    <Field
+      setting={:south_edge}
+      value={@block.outline.south}
+      on.change={stretch(:south, Point { x: 0, y: value })}
+    />
+  </div>
 }
 
 view WorstCase(layout: Layout) {

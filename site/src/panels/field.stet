@@ -13,6 +13,10 @@ pub table Setting   | label: Str             | unit: Str | advice: Text {
   flying_height     | "Height above launch"  | "m"       | advice_for<FlyingHeight>()
   forward_overlap   | "Forward overlap"      | "%"       | advice_for<Overlap>()
   side_overlap      | "Side overlap"         | "%"       | advice_for<Overlap>()
+  west_edge         | "West edge"            | "m"       | advice_for<East>()
+  east_edge         | "East edge"            | "m"       | advice_for<East>()
+  north_edge        | "North edge"           | "m"       | advice_for<South>()
+  south_edge        | "South edge"           | "m"       | advice_for<South>()
   level             | "Height to paint"      | "m"       | advice_for<Level>()
   east              | "From the west edge"   | "m"       | advice_for<East>()
   south             | "From the north edge"  | "m"       | advice_for<South>()

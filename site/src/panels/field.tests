@@ -24,6 +24,10 @@ test "the fields for the requirement, a block, the brush and a point say what th
   expect_range(tab, "Height above launch", 20, 500, "meters. Use a whole number.")
   expect_range(tab, "Forward overlap", 0, 95, "percent. Use a whole number.")
   expect_range(tab, "Side overlap", 0, 95, "percent. Use a whole number.")
+  for (edge, most) in [("West", 1600), ("East", 1600), ("North", 1000), ("South", 1000)] {
+    expect_range(tab, "{edge} edge", 0, most, "meters. Use a whole number.")
+  }
+
   tab.click("Flights")
   expect_range(tab, "From the west edge", 0, 1600, "meters. Use a whole number.")
   expect_range(tab, "From the north edge", 0, 1000, "meters. Use a whole number.")

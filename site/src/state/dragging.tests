@@ -93,6 +93,7 @@ test "a thirteenth block is refused" {
   tab.click("Block tool")
   drag(tab, (800, 200), (1000, 600))
   expect tab.is_visible("A plan can have up to 12 blocks.") and outlines(tab).size == 12
+  expect tab.is_disabled("Add a block round the area")
 }
 
 test "the keyboard moves a block and removes it" {
