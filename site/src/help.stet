@@ -31,7 +31,8 @@ pub view Help(on.close) {
     </p>
     <h3>"Keys"</h3>
     <p>
-      "With the Move tool, Tab goes through what's on the map, and the arrows move it by 10 m, or by 1 m with Shift."
+      "With the Move tool, Tab goes through what's on the map, and the arrows move it by 10 m, or by 1 m with Shift. "
+      "Enter on a corner of the area adds another after it."
     </p>
     <shortcuts.Sheet commands={commands.listed}/>
   </dialog.Dialog>

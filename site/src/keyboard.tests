@@ -1,8 +1,10 @@
 // Whatever a mouse can do, done with keys alone. Controls are reached by Tab, as a person would.
 import test_tabs { BrowserTab, css }
 import ./helpers { enter, open_plan, path_of, saved_plan, text_of }
+import ./rules/boundary { Boundary }
 import ./rules/fixtures { field_plan }
 import ./rules/geometry { Point }
+import ./rules/plan { Plan }
 import ./rules/rectangle { Rectangle }
 
 with test_tabs
@@ -54,6 +56,13 @@ test "a corner can be added to the area" {
   tab.press("enter")
   tab.press("left")
   expect path_of(tab, ".boundary") == "M300 400L700 400L700 700L300 700L290 550Z"
+}
+
+test "a thirty-first corner is refused" {
+  corners = List.filled_by(30, i => Point { x: i * 50, y: i * i })
+  tab = open_plan(Plan { ..field_plan(), boundary: Boundary { corners } })
+  tab.press_in("Corner 30 of the area", "enter")
+  expect tab.is_visible("The area can have up to 30 corners.") and tab.is_disabled("Undo")
 }
 
 test "the ground can be sketched, and any spot can be looked into" {

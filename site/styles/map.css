@@ -47,7 +47,7 @@
 .block .photos { stroke: var(--ink); stroke-opacity: 0.75; stroke-width: calc(3 * var(--hair)) }
 .block .pin rect { fill: var(--ink) }
 .block .pin text { fill: white }
-.block.selected > rect { fill: #ffffff1f; stroke-opacity: 1; stroke-width: calc(2 * var(--hair)) }
+.block:is(.selected, :focus-visible) > rect { fill: #ffffff1f; stroke-opacity: 1; stroke-width: calc(2 * var(--hair)) }
 
 .marker rect { fill: white; stroke: #111; stroke-width: 2px }
 .marker path { fill: #111 }
@@ -55,7 +55,7 @@
 .marker.short :is(path, text) { fill: #b00d25 }
 .marker.short rect { stroke: #b00d25 }
 .halo { fill: none }
-.selected .halo { fill: #ffffffb0; stroke: var(--ink); stroke-width: 3px }
+.movable:is(.selected, :focus-visible) .halo { fill: #ffffffb0; stroke: var(--ink); stroke-width: 3px }
 
 .corner .dot { fill: #3d3422; stroke: white; stroke-width: 3px }
 .new-corner { fill: white; stroke: #3d3422; stroke-width: 2.5px; cursor: copy }

@@ -2,6 +2,7 @@
 import ../rules/boundary { most_corners }
 import ../state/dragging
 import ../state/editor
+import ../state/keys
 import ../state/workspace
 import ./movable { Movable }
 
@@ -24,8 +25,10 @@ pub view Corners() {
     <Movable
       part={:corner(index)}
       label="Corner {index + 1} of the area"
+      id="corner-{index}"
       class="corner"
       transform="translate({corner.x} {corner.y})"
+      on.keydown.enter={if not event.repeat { keys.add_corner_after(index) }}
     >
       <g class="pin">
         <circle class="reach" r="18"/><circle class="halo" r="15"/><circle class="dot" r="7"/>

@@ -1,5 +1,6 @@
 import ../rules/edits { Part }
 import ../state/dragging
+import ../state/keys
 import ../state/workspace
 
 // Something on the map that can be selected, dragged, and moved with the arrow keys.
@@ -12,7 +13,7 @@ pub view Movable(part: Part, label: Str, children: view(), ...g) {
     aria-label={label}
     on.focus={workspace.select(part)}
     on.pointerdown={dragging.aim(:part(part))}
-    on.keydown={dragging.nudge(event, part)}
+    on.keydown={keys.nudge(event, part)}
     ...
   >
     children()

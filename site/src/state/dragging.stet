@@ -156,19 +156,3 @@ task cancel_on_leaving {
     cancel()
   }
 }
-
-// The arrow keys move what has the focus by 10 m, or by 1 m with Shift.
-pub fn nudge(event: KeyEvent, part: Part) {
-  step = if event.shift { 1 } else { 10 }
-  (east, south) = match event.key {
-    "ArrowLeft" => (-step, 0)
-    "ArrowRight" => (step, 0)
-    "ArrowUp" => (0, -step)
-    "ArrowDown" => (0, step)
-    else => return
-  }
-
-  event.prevent_default()
-  event.stop_propagation()
-  editor.change(plan => edits.move(edit plan, part, east, south), is_repeat: event.repeat)
-}
