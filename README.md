@@ -24,7 +24,8 @@ It opens on an example valley. Red stripes are ground that's in too few photogra
    waypoints, and saves the plan as a file.
 
 The last 200 changes can be undone, until the page is reloaded or another tab changes the plan. A
-field that refuses an entry says what it takes. **Help** lists the keys.
+field that refuses an entry says what it takes. All of it can be done by keyboard, and **Help**
+lists the keys.
 
 ## The rules
 

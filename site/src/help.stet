@@ -34,6 +34,9 @@ pub view Help(on.close) {
       "With the Move tool, Tab goes through what's on the map, and the arrows move it by 10 m, or by 1 m with Shift. "
       "Enter on a corner of the area adds another after it."
     </p>
+    <p>
+      "With the Ground tool, Tab to the map. The arrows move the brush, the side view follows it, and Enter or Space paints."
+    </p>
     <shortcuts.Sheet commands={commands.listed}/>
   </dialog.Dialog>
 }

@@ -68,7 +68,7 @@ test "a thirty-first corner is refused" {
 test "the ground can be sketched, and any spot can be looked into" {
   tab = open_plan(field_plan())
   tab.press("g")
-  tab_to(tab, css("#map"))
+  tab_to(tab, css(".sheet"))
 
   // The brush starts in the middle of the site. From 740 m, only the block's edge is in view.
   for _ in 0..6 { tab.press("left") }
@@ -84,12 +84,23 @@ test "the ground can be sketched, and any spot can be looked into" {
   tab_to(tab, "Lower")
   expect text_of(tab, "#readout").starts_with("The least seen spot")
   tab.press("enter")
-  tab_to(tab, css("#map"), key: "shift+tab")
+  tab_to(tab, css(".sheet"), key: "shift+tab")
   tab.press("space")
   expect saved_plan(tab).ground.height_at(Point { x: 740, y: 500 }) == 100 + 40
   tab.press("ctrl+z")
   tab.press("ctrl+z")
   expect saved_plan(tab) == field_plan()
+}
+
+test "the map itself takes the keys only while the Ground tool is in hand" {
+  tab = open_plan(field_plan())
+  tab.press("g")
+  tab_to(tab, css(".sheet"))
+  tab.press("v")
+  tab.press("enter")
+  expect tab.is_disabled("Undo")
+  tab.press_in("Block A", "shift+tab")
+  expect not tab.is_focused(css(".sheet"))
 }
 
 test "what the arrows move is shown as selected, even after Delete" {

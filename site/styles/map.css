@@ -10,6 +10,7 @@
 }
 .sheet canvas { position: absolute; inset: 0; width: 100%; height: 100% }
 .sheet svg { position: relative; display: block; width: 100%; stroke-linejoin: round; stroke-linecap: round }
+.sheet:focus-visible > svg { outline: 2px solid var(--ink); outline-offset: -3px }
 .sheet path { pointer-events: none }
 .sheet text { font-size: 21px; font-weight: 700; text-anchor: middle; dominant-baseline: central }
 

@@ -2,6 +2,7 @@
 import extra/zoomable { Zoom, Zoomable }
 import ../rules/geometry { site_depth, site_width }
 import ../state/dragging
+import ../state/keys
 import ../state/workspace
 import ./block_layer
 import ./brush_ring { BrushRing }
@@ -19,7 +20,17 @@ pub view SiteMap() {
 
   <div class="map-frame">
     <Zoomable label="Map" zoom={edit @zoom} fills={true} wheel_zooms={true} most={6.0}>
-      <div class="sheet" style.--zoom={@zoom.scale}>
+      // Chromium would let the <svg> take the focus with any tool, if these handlers were on it.
+      <div
+        class="sheet"
+        style.--zoom={@zoom.scale}
+        role="group"
+        aria-label="The site"
+        tabindex={if workspace.tool == :ground { some("0") } else { none }}
+        on.focus={keys.show_brush()}
+        on.blur={dragging.point_to(none)}
+        on.keydown={keys.steer_brush(event)}
+      >
         <terrain.Relief/>
         <svg
           id="map"

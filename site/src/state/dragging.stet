@@ -23,13 +23,15 @@ pub type Handle =
 
 data Drag { handle: Handle, press: PointerEvent, has_moved: Bool = false }
 
-// Where the pointer is, while it's over the map.
+// Where the pointer is, while it's over the map, or where the keys have put it.
 pub var pointer: Point? = none
 var drag: Drag? = none
 var aimed_at: Handle? = none
 
 // A shape calls this when it's pressed, just before that press bubbles up to the map.
 pub fn aim(handle: Handle) { @aimed_at = handle }
+
+pub fn point_to(point: Point?) { @pointer = point }
 
 fn point_under(event: PointerEvent) -> Point {
   x = (event.x * F64(site_width) / event.width).round().to_int_clamped(0, site_width)

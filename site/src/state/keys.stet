@@ -2,8 +2,14 @@
 import widgets/toasts
 import ../rules/boundary { most_corners }
 import ../rules/edits { Part }
+import ../rules/geometry { Point, site_depth, site_width }
+import ./dragging
 import ./editor
+import ./sketching
 import ./workspace
+
+// Where the keys left the brush. It waits there while the person changes a setting.
+var brush_place = Point { x: site_width / 2, y: site_depth / 2 }
 
 // An arrow key goes 10 m, or 1 m with Shift. The step is east and south.
 fn step_of(event: KeyEvent) -> (Int, Int)? {
@@ -39,4 +45,22 @@ pub fn add_corner_after(index: Int) {
 
   editor.change(plan => _ = plan.boundary.split_side(index))
   Window.focus("corner-{index + 1}")
+}
+
+// With the Ground tool, the map itself takes the focus, and the keys stand in for the pointer.
+pub fn show_brush() { dragging.point_to(dragging.pointer else @brush_place) }
+
+pub fn steer_brush(event: KeyEvent) {
+  if not event.target_is_self or workspace.tool != :ground or editor.has_draft { return }
+  (brush, point) = (sketching.brush, dragging.pointer else @brush_place)
+  if event.key == "Enter" or event.key == " " {
+    @brush_place = point
+    editor.change(plan => plan.ground = brush.dab(plan.ground, point), is_repeat: event.repeat)
+  } else {
+    (east, south) = step_of(event) else return
+    @brush_place = point.moved(east, south)
+  }
+
+  keep_for_map(event)
+  dragging.point_to(@brush_place)
 }
