@@ -104,6 +104,33 @@ test "no text is cut off, on a desktop or a phone" {
   }
 }
 
+test "a marker's number can be read at any edge of the map" {
+  set_time_limit(2m)
+  places = [(0, 0), (800, 0), (1600, 0), (800, 60), (0, 500), (1600, 1000), (800, 1000)]
+  markers = List.filled_by(places.size, i => Marker {
+    number: 40 - i,
+    point: Point { x: places[i].0, y: places[i].1 },
+  })
+
+  tab = open_plan(Plan { ..field_plan(), markers })
+  for (width, height) in [(1440, 900), (390, 800)] {
+    tab.resize(width, height)
+    map = tab.bounding_box(css("#map"))
+    for number in tab.bounding_boxes(css(".marker text")) {
+      expect map.x <= number.x and number.x + number.width <= map.x + map.width
+      expect map.y <= number.y and number.y + number.height <= map.y + map.height
+    }
+  }
+}
+
+test "a phone's legend takes one line, since it hides the map behind it" {
+  tab = open_tab("/")
+  expect tab.is_visible("The same, on level ground")
+  tab.resize(390, 800)
+  expect not tab.is_visible("The same, on level ground")
+  expect tab.bounding_box(css(".legend")).height < 25.0
+}
+
 test "the fields stay where they are when the verdict changes" {
   tab = open_plan(field_plan())
   tab.click("Settings of block A")
