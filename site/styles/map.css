@@ -141,5 +141,6 @@
 /* A small map has no room to spare. */
 @container (max-width: 36rem) {
   .legend { top: 0.2rem; left: 0.2rem; padding: 0.1rem 0.4rem; font-size: 0.75em }
+  .legend .wide-only { display: none }
   .tool-hint { left: 0.2rem; bottom: 0.2rem; translate: none; max-width: 62%; font-size: 0.75em }
 }

@@ -1,4 +1,5 @@
 // The markers, drawn as the checkered targets that are laid on the ground.
+import ../rules/geometry { Point, site_width }
 import ../state/editor
 import ./movable { Movable }
 
@@ -17,8 +18,16 @@ pub view Markers() {
         <circle class="halo" r="22"/>
         <rect x="-11" y="-11" width="22" height="22"/>
         <path d="M-11 -11H0V11H11V0H-11Z"/>
-        <text y="-26">"{number}"</text>
+        <text x={number_x(point)} y={number_y(point)}>"{number}"</text>
       </g>
     </Movable>
   }
+}
+
+// A number goes above its marker, unless the map's edge would cut it off there.
+fn number_y(point: Point) -> Int { if point.y < 80 { 28 } else { -26 } }
+
+fn number_x(point: Point) -> Int {
+  if point.x < 30 { return 18 }
+  if point.x > site_width - 30 { -18 } else { 0 }
 }
