@@ -45,6 +45,15 @@ test "a pass that's too far for a battery is still listed, and is marked" {
   expect text_of(tab, "tbody .danger") == "84% | 89%"
 }
 
+test "a flight is marked by its own drone's limit, however long that is" {
+  // At 1 m/s, the last two passes each need over the 32 minutes that it may fly.
+  var plan = field_plan()
+  plan.drone.speed = 1
+  tab = open_flights(plan, 40)
+  expect text_of(tab, "tbody td:nth-child(3)") == "29:17 | 31:35 | 34:03 | 36:42"
+  expect text_of(tab, "tbody .danger") == "86% | 92%"
+}
+
 test "moving the launch point changes the trips, and the height of the blocks" {
   tab = open_flights(plateau_plan(), 10)
   enter(tab, "From the west edge", "100")
