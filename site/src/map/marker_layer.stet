@@ -25,7 +25,9 @@ pub view Markers() {
 }
 
 // A number goes above its marker, unless the map's edge would cut it off there.
-fn number_y(point: Point) -> Int { if point.y < 80 { 28 } else { -26 } }
+fn number_y(point: Point) -> Int {
+  if point.y < 80 { 28 } else { -26 }
+}
 
 fn number_x(point: Point) -> Int {
   if point.x < 30 { return 18 }

@@ -94,8 +94,8 @@ fn on_the_way(from: Position, to: Position, conditions: Conditions) -> List<Wayp
   claim is_safe_leg(from, result.first()?.position else to, conditions.ground)
   claim is_safe_leg(result.last()?.position else from, to, conditions.ground)
 
-  // Any leg that's straight up or down is called safe, so this keeps one from going into the ground,
-  // or higher than the estimate allows for.
+  // Any leg that's straight up or down is called safe, so this keeps one from going into the
+  // ground, or higher than the estimate allows for.
   claim every it in result {
     it.position.altitude == cruise_altitude(from, to, conditions.ground)
       and (it.position.point == from.point or it.position.point == to.point)
