@@ -5,11 +5,32 @@ photograph takes in less, and the overlap that a map needs can run out. The page
 happens, and splits the work into flights that fit your batteries.
 
 It has no server, and keeps one plan in the browser, which its tabs share and a crash doesn't lose.
-It's written in Stet, whose pages are
-experimental, and it has been tried only in Chromium.
+It's written in Stet, whose pages are experimental, and it has been tried only in Chromium.
 
     stet run --watch    # serves it at http://127.0.0.1:8080
     stet release        # writes the site to site/dist
+
+## Open questions for the owner
+
+The brief doesn't settle these. The first is the one to decide before anyone relies on "Ready".
+
+1. **Should a strip between two rows of spots keep a plan from being ready?** Today it doesn't. Fly
+   the 1-inch camera 100 m above the launch point, over ground that's 40 m above it, with passes
+   100 m apart. If they run midway between rows of spots, the plan is ready at 5 photographs, and
+   yet a strip 10 m wide between each two passes is in none. The only sign is "None" for the block's
+   side overlap. Judging each whole 10 m square would catch it, and would ask for more photographs.
+2. **Should the drone keep its distance sideways?** The 30 m is only straight down. A ready plan can
+   have a pass at 100 m that's under 4 m from the face of a cliff.
+3. **Should there be a ceiling?** A trip climbs as high as its hills need, which can be 320 m above
+   the launch point for a block at 100 m. Only the waypoints show that.
+4. **Should the waypoints of a plan that isn't ready be refused?** They download with a passing
+   warning, even for a block that would hit the ground, and the file doesn't say so.
+5. **Should Open and "Start from…" ask first?** They replace the one plan, in every tab. After a
+   reload, only a saved file can bring it back.
+6. **Should there be a limit on work, as there is on photographs?** Beside a 300 m cliff, the button
+   that closes gaps has frozen the page for a minute and a half. A 2.5 mm lens launched from that
+   cliff has made a plan that takes over 30 s to open, at every visit. A limit would refuse such
+   plans.
 
 ## Using it
 
@@ -39,24 +60,25 @@ lists the keys.
 The brief leaves the rest open, and the page decides it like this.
 
 - The site is 1,600 m by 1,000 m, with heights from 0 to 300 m. A spot is a point on a 10 m grid, so
-  a gap that's narrower than that can fall between two spots.
+  a gap of up to 10 m can fall between two spots. Those on the area's east or south side are outside
+  it.
 - Between spots, the ground is blended from the four around it. A line of sight that only touches it
   isn't blocked.
 - The camera points straight down. A block is flown level, north–south or east–west, at a height
   above the launch point. Its photographs are spaced for ground that's level with that point.
-- Between passes, and to and from home, the drone climbs straight up, flies level at least 30 m above
-  the ground, and comes straight down. Each such trip takes 5 seconds more for turning. On a pass,
-  or between two, it slows down if the camera couldn't keep up.
+- Between passes, and to and from home, the drone climbs straight up, flies level at least 30 m
+  above the ground, and comes straight down. Each such trip takes 5 seconds more for turning. On a
+  pass, or between two, it slows down if the camera couldn't keep up.
 - A battery lasts a set time, whatever the drone is doing. There's no wind.
 - Passes are flown in order, and each flight takes as many as fit. That isn't always the fewest
-  flights possible.
+  flights possible, so try the blocks in another order if you're a battery short.
 - A plan is "Ready" when the area is covered, each marker is seen enough, each block is flown and
   clears its ground by 30 m, each flight fits, and there's a battery for each.
 - The button that closes gaps raises the overlap of blocks that have one within 30 m, up to 92%. It
   can miss an answer that you could find by hand, and its answer may need more batteries.
 - A plan holds 12 blocks, 40 markers and 10,000 photographs. A block that would go past that many
   photographs isn't flown, and the page says so. Near that limit, or with a very high overlap over
-  cliffs, a change can take seconds.
+  cliffs, a change can take seconds, or much longer (question 6).
 - Waypoints are in meters from the launch point, and aren't in any drone's own format.
 
 ## What's proved, and what's only tested
@@ -85,15 +107,15 @@ In them, "the ground" is the whole surface between the spots, with nothing round
 - A block is left out only if it would take the plan past 10,000 photographs, or they'd be less than
   a meter apart. The button that closes gaps never leaves out a block that was being flown.
 - No ground in a block is above what's taken for its highest, so its clearance is never overstated.
-  That it isn't understated is only tested.
+  It can be understated, since spots up to 10 m outside the block count too.
 
 **Flights**
 
 - The flights' passes, end to end, are exactly the blocks' passes.
 - A flight's estimate is the trip from the launch point, its passes and the hops between them, and
   the trip home.
-- Each trip flies at least 30 m above all the ground that it crosses. That it goes no higher than
-  it has to is only tested.
+- Each trip flies at least 30 m above all the ground that it crosses. It can go higher than it has
+  to, since it also clears the spots on each side of its line.
 - A trip's time covers its climb, its distance and its descent, one after another, and the turning.
   Rounding adds less than 2 seconds. A pass takes as long as its length or its camera needs, and
   so does a hop. So a flight has time for every one of its photographs.
@@ -115,18 +137,19 @@ In them, "the ground" is the whole surface between the spots, with nothing round
 The ranges of the settings are checked at run time, as they're typed and as a plan is read. Outside
 the line of sight, so are the indexes and sums that the compiler couldn't prove safe.
 
-Everything else is only tested: the drawn footprints, the brush, how well the button closes gaps, files,
-playback, and all that the page shows. The page tests run in Chromium, and compare its figures and
-drawings with answers that were worked out by hand. They read every field's refusal, and look for
-text that's cut off at a desktop's width and a phone's, though not on the map or in a drop-down
-list. Nothing here has been checked against a real flight.
+Everything else is only tested: the drawn footprints, the brush, how well the button closes gaps,
+files, playback, and all that the page shows. The page tests run in Chromium, and compare its
+figures and drawings with answers that were worked out by hand. They read every field's refusal, and
+look for text that's cut off at a desktop's width and a phone's, though not in a drop-down list, and
+on the map only in markers' numbers. That a crash doesn't lose the plan was tried by hand. Nothing
+here has been checked against a real flight.
 
 ## The code
 
 In site/src, rules/ has the plan and all that's worked out from it, with no vars or views. Start at
 survey.stet. surface.stet says what the claims mean by the ground, and sight_proof.stet has the one
-long proof. drawing/ turns the results into paths and pixels, state/ has the vars and the gestures,
-and map/ and panels/ have the views.
+long proof. drawing/ turns the results into paths and pixels, state/ has the vars, the gestures and
+the keys, and map/ and panels/ have the views.
 
 It uses Stet's look, icons, zoomable, data_table, sortable, undo, uploads, tabs, menus, dialog,
 toasts, notices, tooltips and shortcuts. It leaves out extra/panes, since the map has a fixed shape
