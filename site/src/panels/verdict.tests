@@ -2,7 +2,7 @@ import test_tabs { wait }
 import ../helpers { enter, open_plan, saved_plan, text_of }
 import ../rules/block { Block }
 import ../rules/boundary { Boundary }
-import ../rules/fixtures { field_plan, plain_block, plateau_plan }
+import ../rules/fixtures { field_plan, plain_block, plateau_plan, strips_plan }
 import ../rules/geometry { Point }
 import ../rules/ground { Ground }
 import ../rules/plan { Marker, Plan }
@@ -96,5 +96,14 @@ test "where the button finds nothing, it doesn't say that no overlap could help"
   expect text_of(tab, ".toast").starts_with("No better overlap was found.")
   tab.click("Settings of block A")
   enter(tab, "Side overlap", "70")
+  expect text_of(tab, lines).starts_with("Ready.")
+}
+
+test "strips that are in no photograph keep a plan from being ready, until the button closes them" {
+  tab = open_plan(strips_plan())
+  expect text_of(tab, ".headline") == "89.6% of 5.8 ha covered"
+  expect not text_of(tab, lines).starts_with("Ready.")
+  tab.click(close_button)
+  wait(1s)
   expect text_of(tab, lines).starts_with("Ready.")
 }

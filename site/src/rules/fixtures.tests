@@ -3,6 +3,7 @@ import ./block { Block }
 import ./boundary { Boundary }
 import ./camera { Camera }
 import ./drone { Drone }
+import ./examples
 import ./geometry { Point, Position }
 import ./ground { Ground }
 import ./plan { Marker, Plan }
@@ -57,6 +58,27 @@ pub fn field_plan() -> Plan {
 pub fn plateau_plan() -> Plan {
   Plan { ..field_plan(), ground: Ground.shaped(point => if point.x >= 500 { 600 } else { 100 }) }
 }
+
+// It has the example's camera and drone, needs 5 photographs, and has one block and no markers.
+fn plan_of(ground: Ground, launch: Point, area: Rectangle, block: Block) -> Plan {
+  Rectangle { west, north, east, south } = area
+  boundary = Boundary.through([(west, north), (east, north), (east, south), (west, south)])
+  Plan { ..examples.blank(), ground, launch, boundary, blocks: [block] }
+}
+
+// The block is only 60 m above the area, so the frames of each pass are 90 m wide.
+pub fn terrace_plan(north: Int, south: Int, side_overlap: Int) -> Plan {
+  outline = Rectangle { west: 300, north, east: 700, south }
+  plan_of(
+    Ground.shaped(point => if point.x <= 100 { 0 } else { 400 }),
+    Point { x: 50, y: 450 },
+    Rectangle { west: 400, north: 310, east: 600, south: 600 },
+    Block { id: 0, outline, height: 100, forward_overlap: 90, side_overlap },
+  )
+}
+
+// Its passes are 100 m apart. Their frames reach every spot, but miss the strips between some rows.
+pub fn strips_plan() -> Plan { terrace_plan(305, 605, 33) }
 
 // The ground's height anywhere, in floats. It shares no code with the page: each spot is a tent,
 // which falls to nothing 10 m away.
