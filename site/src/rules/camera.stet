@@ -2,6 +2,7 @@
 import ./geometry { Point, Position, decimeters_per_meter }
 import ./ground { Ground, fineness }
 import ./sight { is_ever_buried, is_hidden }
+import ./surface { Place }
 
 pub type Millimeters = Decimal(2)
 pub type Measurement = Millimeters where 1 <= it <= 100, "Enter 1 to 100 mm."
@@ -61,6 +62,16 @@ fn Camera.frames_below(self, photo: Photo, target: Point, drop: Int, parts: Int)
   // By similar triangles, a place lands on the sensor at its offset × focal length ÷ drop from the
   // middle. Multiplying out keeps the comparison exact.
   scale = 2 * decimeters_per_meter * parts * @focal_length.units
+  drop > 0 and east * scale <= east_side.units * drop and south * scale <= south_side.units * drop
+}
+
+// Whether the ground at any place at all is inside a photograph's frame, at its own height.
+pub spec fn Camera.frames_place(self, photo: Photo, place: Place, ground: Ground) -> Bool {
+  (east_side, south_side) = @sides(photo.heading)
+  east = (place.x - photo.position.point.x * place.scale).abs()
+  south = (place.y - photo.position.point.y * place.scale).abs()
+  drop = photo.position.altitude * place.side() * place.side() - surface.height(ground, place)
+  scale = 2 * decimeters_per_meter * fineness * place.scale * @focal_length.units
   drop > 0 and east * scale <= east_side.units * drop and south * scale <= south_side.units * drop
 }
 

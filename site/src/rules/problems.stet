@@ -4,6 +4,7 @@ import ./coverage { appearances }
 import ./drone { safe_clearance }
 import ./ground { Spot, point_of }
 import ./plan { MarkerNumber, Plan }
+import ./surface { Place }
 import ./survey { Survey }
 
 pub type Problem =
@@ -133,6 +134,19 @@ pub proof fn ready_plans_cover_the_area(plan: Plan, spot: Spot) {
   require problems_of(plan, survey).is_empty() and plan.boundary.contains(point_of(spot))
 
   claim appearances(spot, taken, plan.camera, plan.ground) >= plan.required_photos
+
+  prove taken == survey.photos and survey.area.has(spot)
+}
+
+// Nor is there a hole between the spots. All of each one's square is in some photograph's frame.
+pub proof fn ready_plans_leave_no_holes(plan: Plan, spot: Spot, place: Place) {
+  spec survey = Survey.of(plan)
+  spec taken = survey.flights.flat_map(flight => flight.passes).flat_map(pass => pass.photos)
+
+  require problems_of(plan, survey).is_empty() and plan.boundary.contains(point_of(spot))
+  require place.is_in_square(spot)
+
+  claim any photo in taken { plan.camera.frames_place(photo, place, plan.ground) }
 
   prove taken == survey.photos and survey.area.has(spot)
 }

@@ -1,7 +1,7 @@
 // What the claims mean by the ground: not just its spots, but the whole surface between them, with
 // nothing rounded. None of this is built into the page.
 import ./geometry { Point, site_depth, site_width }
-import ./ground { Ground, columns, rows, spot_count, spot_spacing }
+import ./ground { Ground, Spot, columns, point_of, rows, spot_count, spot_spacing }
 
 // Anywhere at all on the site. It's `x / scale` meters east and `y / scale` meters south.
 pub spec data Place { x: Int, y: Int, scale: Int }
@@ -31,6 +31,12 @@ pub spec fn Place.is_between(self, a: Point, b: Point) -> Bool {
 
 // The side of a cell, which is the square between four spots, in the place's own units.
 pub spec fn Place.side(self) -> Int { spot_spacing * @scale }
+
+// Whether it's in the square that has the spot at its northwest corner, or on that square's edge.
+pub spec fn Place.is_in_square(self, spot: Spot) -> Bool {
+  corner = point_of(spot)
+  0 <= @x - corner.x * @scale <= @side() and 0 <= @y - corner.y * @scale <= @side()
+}
 
 // The ground's height at a place, multiplied by the square of `place.side()`.
 pub spec fn height(ground: Ground, place: Place) -> Int {
