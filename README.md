@@ -10,36 +10,15 @@ It's written in Stet, whose pages are experimental, and it has been tried only i
     stet run --watch    # serves it at http://127.0.0.1:8080
     stet release        # writes the site to site/dist
 
-## Open questions for the owner
-
-The brief doesn't settle these. The first is the one to decide before anyone relies on "Ready".
-
-1. **Should a strip between two rows of spots keep a plan from being ready?** Today it doesn't. Fly
-   the 1-inch camera 100 m above the launch point, over ground that's 40 m above it, with passes
-   100 m apart. If they run midway between rows of spots, the plan is ready at 5 photographs, and
-   yet a strip 10 m wide between each two passes is in none. The only sign is "None" for the block's
-   side overlap. Judging each whole 10 m square would catch it, and would ask for more photographs.
-2. **Should the drone keep its distance sideways?** The 30 m is only straight down. A ready plan can
-   have a pass at 100 m that's under 4 m from the face of a cliff.
-3. **Should there be a ceiling?** A trip climbs as high as its hills need, which can be 320 m above
-   the launch point for a block at 100 m. Only the waypoints show that.
-4. **Should the waypoints of a plan that isn't ready be refused?** They download with a passing
-   warning, even for a block that would hit the ground, and the file doesn't say so.
-5. **Should Open and "Start from…" ask first?** They replace the one plan, in every tab. After a
-   reload, only a saved file can bring it back.
-6. **Should there be a limit on work, as there is on photographs?** Beside a 300 m cliff, the button
-   that closes gaps has frozen the page for a minute and a half. A 2.5 mm lens launched from that
-   cliff has made a plan that takes over 30 s to open, at every visit. A limit would refuse such
-   plans.
-
 ## Using it
 
-It opens on an example valley. Red stripes are ground that's in too few photographs.
+It opens on an example valley. Red stripes are ground that isn't covered.
 
 1. Enter your camera and your batteries under **Equipment**.
 2. Sketch the heights with the **Ground** tool, and drag the dashed line's corners round your area.
 3. Draw **blocks** over it, lay **markers**, and drag the **H** to where you'll launch.
-4. Point at any spot to see how many photographs it's in, and a view of it from the side.
+4. Point at any spot to see how many photographs it's in, and a view of it from the side. If it has
+   its number and is a gap all the same, the page says why.
 5. Close the gaps by hand, or let the button raise the overlap for you.
 6. Under **Flights**, check each battery and watch the flight. The **Plan** menu downloads the
    waypoints, and saves the plan as a file.
@@ -53,15 +32,18 @@ lists the keys.
 - **A spot counts as covered only when it appears in the required number of photographs at its own
   ground height.** To appear, it has to be inside the frame, with no hill in the way. Markers need
   the same number.
+- **One photograph also has to hold the spot's whole square.** That's the 10 m square with the spot
+  at its northwest corner, and all four corners have to appear in that same photograph. So in a
+  ready plan, every point of every square of the area is inside some frame, at its own ground
+  height. This isn't asked of markers.
 - **Every pass belongs to exactly one flight.** A pass that's too much for a battery by itself still
   gets a flight, which is marked as too long.
 - **Each flight's battery estimate includes getting there and coming home.**
 
 The brief leaves the rest open, and the page decides it like this.
 
-- The site is 1,600 m by 1,000 m, with heights from 0 to 300 m. A spot is a point on a 10 m grid, so
-  a gap of up to 10 m can fall between two spots. Those on the area's east or south side are outside
-  it.
+- The site is 1,600 m by 1,000 m, with heights from 0 to 300 m. A spot is a point on a 10 m grid.
+  Those on the area's east or south side are outside it.
 - Between spots, the ground is blended from the four around it. A line of sight that only touches it
   isn't blocked.
 - The camera points straight down. A block is flown level, north–south or east–west, at a height
@@ -77,9 +59,21 @@ The brief leaves the rest open, and the page decides it like this.
 - The button that closes gaps raises the overlap of blocks that have one within 30 m, up to 92%. It
   can miss an answer that you could find by hand, and its answer may need more batteries.
 - A plan holds 12 blocks, 40 markers and 10,000 photographs. A block that would go past that many
-  photographs isn't flown, and the page says so. Near that limit, or with a very high overlap over
-  cliffs, a change can take seconds, or much longer (question 6).
+  photographs isn't flown, and the page says so.
 - Waypoints are in meters from the launch point, and aren't in any drone's own format.
+
+## Limits
+
+- Ground between spots can be in fewer photographs than the spots are, or be hidden by a hill.
+- Only the squares of the area's spots are judged, so a sliver along the boundary can be left
+  unjudged.
+- There's no ceiling. A trip climbs as high as its hills need, which can be 330 m above the launch
+  point for a block at 100 m. Only the waypoints show that.
+- Open and "Start from…" don't ask first. They replace the one plan, in every tab, and after a
+  reload only a saved file can bring it back.
+- There's no limit on work. Near 10,000 photographs, a change can take seconds. Beside a 300 m
+  cliff, the button that closes gaps has frozen the page for a minute and a half, and a plan with a
+  2.5 mm lens has taken over 30 s to open, at every visit.
 
 ## What's proved, and what's only tested
 
@@ -92,8 +86,9 @@ In them, "the ground" is the whole surface between the spots, with nothing round
   The photographs that are counted are exactly those that the flights take.
 - A hill is said to be in the way exactly when some ground, anywhere along the straight line to the
   camera, is above that line. Working that out always ends, and never panics.
-- The gaps are exactly the area's spots whose count is too low. Which spots are inside the boundary
-  is only tested, against a separate model.
+- The gaps are exactly the area's spots whose count is too low, or whose square has no one
+  photograph that shows all four corners. Which spots are inside the boundary is only tested,
+  against a separate model.
 - Raising a place never brings it into a photograph's frame, and ground that's as high as every
   camera is in no photograph. That the frame's size is right for the lens is only tested, against
   a separate model.
@@ -131,8 +126,10 @@ In them, "the ground" is the whole surface between the spots, with nothing round
   real, and has the right block and figure. A block that's too low, or a flight that's too long, is
   always listed. That the others are is only tested, and what's missed isn't listed until there's an
   area and a block.
-- In a ready plan, every spot of the area is in enough photographs. Every leg of its waypoints is
-  straight up or down, or is level and at least 30 m above the ground.
+- In a ready plan, every spot of the area is in enough photographs, and every point of its square is
+  inside the frame of one that's taken, at its own ground height.
+- Every leg of a ready plan's waypoints is straight up or down, or is level and at least 30 m above
+  the ground.
 
 The ranges of the settings are checked at run time, as they're typed and as a plan is read. Outside
 the line of sight, so are the indexes and sums that the compiler couldn't prove safe.
@@ -147,9 +144,9 @@ here has been checked against a real flight.
 ## The code
 
 In site/src, rules/ has the plan and all that's worked out from it, with no vars or views. Start at
-survey.stet. surface.stet says what the claims mean by the ground, and sight_proof.stet has the one
-long proof. drawing/ turns the results into paths and pixels, state/ has the vars, the gestures and
-the keys, and map/ and panels/ have the views.
+survey.stet. surface.stet says what the claims mean by the ground, and sight_proof.stet and
+square_proof.stet have the long proofs. drawing/ turns the results into paths and pixels, state/ has
+the vars, the gestures and the keys, and map/ and panels/ have the views.
 
 It uses Stet's look, icons, zoomable, data_table, sortable, undo, uploads, tabs, menus, dialog,
 toasts, notices, tooltips and shortcuts. It leaves out extra/panes, since the map has a fixed shape

@@ -15,6 +15,8 @@ test "the first visit shows a valley, with its river, its contours and some gaps
   tab = open_tab("/")
   expect path_of(tab, ".water") != "" and path_of(tab, ".gaps") != ""
   expect tab.count(css(".contour")) >= 10
+  expect text_of(tab, ".headline") == "85.8% of 55.5 ha covered"
+  expect text_of(tab, ".totals span").starts_with("351 photographs | 3 flights |")
 }
 
 test "a covered field shows its totals and its passes, and no gaps" {
@@ -30,18 +32,20 @@ test "a covered field shows its totals and its passes, and no gaps" {
   expect path_of(tab, ".gaps") == ""
 }
 
-test "one raised spot is drawn as a gap, and keeps the total from 100%" {
+test "the four squares round one raised spot are drawn as a gap, which keeps the total from 100%" {
   ground = Ground.shaped(point => if point == Point { x: 420, y: 450 } { 600 } else { 100 })
   tab = open_plan(Plan { ..field_plan(), ground })
-  expect path_of(tab, ".gaps") == "M420.0 445.0L415.0 450.0L420.0 455.0L425.0 450.0Z"
-  expect text_of(tab, ".headline") == "99.9% of 12.0 ha covered"
+  expect path_of(tab, ".gaps")
+    == "M410.0 435.0L405.0 440.0L405.0 450.0L410.0 455.0L420.0 455.0L425.0 450.0L425.0 440.0L420.0 435.0Z"
+  expect text_of(tab, ".headline") == "99.6% of 12.0 ha covered"
 }
 
 test "the bar is filled as far as the area is covered" {
+  // The gaps are the plateau's 600 spots, and 12 whose squares reach up onto it.
   tab = open_plan(plateau_plan())
-  expect text_of(tab, ".headline strong") == "50%"
+  expect text_of(tab, ".headline strong") == "49%"
   (whole, filled) = (tab.bounding_box(css(".meter")), tab.bounding_box(css(".meter div")))
-  expect filled.width.is_near(whole.width / 2.0, 1.0)
+  expect filled.width.is_near(whole.width * 0.49, 1.0)
 }
 
 test "a saved plan that can't be read is reported" {

@@ -12,7 +12,8 @@ pub view Help(on.close) {
     <p>
       "To stitch photographs into a map, every spot has to appear in several of them. A drone flies level, "
       "so over a hill it's closer to the ground, and each photograph takes in less. Where too little overlap "
-      "is left, the map here turns red."
+      "is left, the map here turns red. So does a spot if no one photograph holds the whole 10 m square to its "
+      "southeast, since there could be a hole between the spots."
     </p>
     <ol>
       <li><b>"Enter your camera and batteries"</b>" under Equipment."</li>

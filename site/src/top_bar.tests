@@ -3,7 +3,8 @@ import test_tabs { BrowserTab, css }
 import ./helpers { enter, open_plan, saved_plan, text_of }
 import ./rules/block { Block }
 import ./rules/drone { Drone }
-import ./rules/fixtures { field_plan, plain_block, plain_drone, plateau_plan }
+import ./rules/examples
+import ./rules/fixtures { field_plan, plain_block, plain_drone, plateau_plan, strips_plan }
 import ./rules/ground { Ground }
 import ./rules/plan { Plan }
 
@@ -115,4 +116,11 @@ test "waypoints for a plan that isn't ready come with a warning" {
   enter(tab, "Photographs required", "9")
   choose(tab, "Download the waypoints")
   expect tab.is_visible(warning)
+}
+
+test "gaps of either kind don't stop the waypoints" {
+  tab = open_plan(if each(true, false) { strips_plan() } else { examples.valley() })
+  choose(tab, "Download the waypoints")
+  expect tab.downloads().size == 1
+  expect tab.is_visible("These waypoints are for a plan that isn't ready to fly.")
 }

@@ -1,8 +1,19 @@
-.side-view { border-top: 1px solid var(--border); background: var(--background) }
+.side-view { position: relative; border-top: 1px solid var(--border); background: var(--background) }
 .side-view header { display: flex; align-items: center; justify-content: space-between; gap: 1rem; padding: 0.35rem 0.75rem }
 .side-view p { margin: 0 }
 .side-view label { display: flex; flex: none; align-items: center; gap: 0.5rem; font-weight: normal }
 .side-view select { width: auto; min-height: 0; padding-block: 0.15rem }
+
+/* It floats over the drawing, since another line in the header would move the map under the pointer. */
+.side-view .reason {
+  position: absolute;
+  bottom: 0.2rem;
+  left: 0.35rem;
+  margin-right: 0.35rem;
+  padding: 0 0.4rem;
+  border-radius: var(--radius);
+  background: color-mix(in srgb, var(--background) 88%, transparent);
+}
 
 /* The drawing is stretched to fit, so its lines are measured on the screen. */
 .side-view svg { display: block; width: 100%; height: clamp(5.5rem, 15.5dvh, 12rem) }

@@ -7,7 +7,8 @@ with test_tabs
 test "counts are shaded in multiples of the required number" {
   tab = open_plan(field_plan())
   tab.click("Counts")
-  expect text_of(tab, ".legend li") == "In fewer than 2 photographs | 2+ | 4+ | 6+ | 8+"
+  expect text_of(tab, ".legend li")
+    == "Not covered: in fewer than 2 photographs, or not whole in any | 2+ | 4+ | 6+ | 8+"
 
   // A spot that's between two passes and in line with a photograph is in six, and none is in more.
   expect path_of(tab, ".counts .band-3").contains("350.0 428.3")

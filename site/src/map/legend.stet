@@ -8,7 +8,15 @@ pub view Legend() {
   required = editor.plan.required_photos
 
   <ul class="legend" aria-label="Legend">
-    <li><i class="swatch gap"></i>"In fewer than {required.with_noun("photograph")}"</li>
+    <li>
+      <i class="swatch gap"></i>
+      <span>
+        "Not covered"
+        <span class="wide-only">
+          ": in fewer than {required.with_noun("photograph")}, or not whole in any"
+        </span>
+      </span>
+    </li>
     match workspace.layer {
       :gaps => if workspace.tab != :flights {
         <li><i class="swatch nearest"></i>"The nearest photograph"</li>

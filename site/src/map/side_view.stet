@@ -1,5 +1,6 @@
 // The land and the cameras from the side, which shows why the overlap shrinks on a hill.
 import ../drawing/slice { Slice }
+import ../rules/ground { spot_spacing }
 import ../state/editor
 import ../state/probe
 import ../words
@@ -13,6 +14,11 @@ pub view SideView() {
           {words.photographs(probe.photos.size)}
         </strong>
         "."
+        if probe.has_split_square {
+          <span class="reason">
+            " It's still a gap, as no one photograph holds the whole {spot_spacing} m square to its southeast."
+          </span>
+        }
       </p>
       <label>
         <span class="muted">"Side view"</span>

@@ -1,6 +1,8 @@
 import test_tabs { css }
 import ../helpers { click_at, open_plan, path_of, point_at, text_of }
-import ../rules/fixtures { plateau_plan }
+import ../rules/fixtures { plateau_plan, strips_plan }
+import ../rules/geometry { Point }
+import ../rules/plan { Marker, Plan }
 
 with test_tabs
 
@@ -41,4 +43,34 @@ test "the side view cuts through the pointer, either way" {
   expect not path_of(tab, ".profile").contains("-100")
   expect tab.count(css(".cone")) == 4 and path_of(tab, ".cone.sees") == "M500 -1100L418 0H582Z"
   expect path_of(tab, ".cameras") == [400, 500, 600, 700].map(y => "M{y} -1100h0.01").join("")
+}
+
+test "a gap that has its number of photographs says why it's a gap, and a marker there isn't one" {
+  marker = Marker { number: 1, point: Point { x: 500, y: 350 } }
+  tab = open_plan(Plan { ..strips_plan(), markers: [marker] })
+  point_at(tab, 500, 350)
+  expect text_of(tab, "#readout")
+    == "This spot, at a height of 40 m, is in 7 photographs. It's still a gap, as no one photograph holds the whole 10 m square to its southeast."
+  expect tab.count(css("#readout .danger")) == 1
+
+  // The first is covered, and the second is outside the area.
+  for (x, y) in [(500, 360), (380, 350)] {
+    point_at(tab, x, y)
+    expect text_of(tab, "#readout") == "This spot, at a height of 40 m, is in 7 photographs."
+    expect tab.count(css("#readout .danger")) == 0
+  }
+
+  click_at(tab, 500, 350)
+  tab.hover("Equipment")
+  expect text_of(tab, "#readout") == "Marker 1, at a height of 40 m, is in 7 photographs."
+  expect tab.count(css("#readout .danger")) == 0
+}
+
+test "saying why doesn't move the map under the pointer" {
+  tab = open_plan(strips_plan())
+  tab.resize(1100, 700)
+  point_at(tab, 500, 360)
+  before = tab.bounding_box(css("#map"))
+  point_at(tab, 500, 350)
+  expect tab.count(css(".reason")) == 1 and tab.bounding_box(css("#map")) == before
 }

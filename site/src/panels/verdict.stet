@@ -3,6 +3,7 @@ import icons { Icon }
 import widgets/toasts
 import ../rules/block { letter }
 import ../rules/drone { safe_clearance }
+import ../rules/ground { spot_spacing }
 import ../rules/layout { max_photos }
 import ../rules/mending { with_more_overlap }
 import ../rules/problems { Problem, problems_of }
@@ -22,7 +23,9 @@ pub view Verdict() {
         <span>"Ready. Every spot and marker is seen enough, and every flight fits a battery."</span>
       </li>
     }
-    if @found.any(problem => problem is :gaps(_) | :markers_missed(_)) {
+    if @found.any(
+      problem => problem is :too_few_photos(_) | :split_squares(_) | :markers_missed(_)
+    ) {
       <li>
         <button class="primary small" disabled={close_gaps.running} on.click={close_gaps()}>
           <Icon name={icons.wand_sparkles}/>"Raise the overlap to close the gaps"
@@ -56,7 +59,9 @@ fn describe(problem: Problem) -> Text {
     :too_low(id, clearance) if clearance <= 0 =>
       "Block {letter(id)} would fly into the ground. Fly it higher."
     :too_low(id, clearance) => "Block {letter(id)} clears the ground by only {words.meters(clearance)}. Allow {words.meters(safe_clearance)}."
-    :gaps(spots) => "{words.area(spots)} is in too few photographs."
+    :too_few_photos(spots) => "{words.area(spots)} is in too few photographs."
+    :split_squares(spots) =>
+      "{words.area(spots)} is in {spot_spacing} m squares that no one photograph holds whole."
     :markers_missed([number]) => "Marker {number} is in too few photographs."
     :markers_missed(numbers) =>
       "Markers {words.listed(numbers.map(it => "{it}"))} are in too few photographs."

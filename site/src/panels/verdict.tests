@@ -1,5 +1,5 @@
 import test_tabs { wait }
-import ../helpers { enter, open_plan, saved_plan, text_of }
+import ../helpers { enter, open_plan, path_of, saved_plan, text_of }
 import ../rules/block { Block }
 import ../rules/boundary { Boundary }
 import ../rules/fixtures { field_plan, plain_block, plateau_plan, strips_plan }
@@ -41,12 +41,12 @@ test "of two blocks, the one that's too low is named, with its own clearance" {
   expect text_of(tab, lines).starts_with("Block D clears the ground by only 25 m. Allow 30 m. |")
 }
 
-test "a gap of one spot, and markers that are missed, are reported" {
+test "a spot that's missed, the three other squares that it's a corner of, and markers are reported" {
   ground = Ground.shaped(point => if point == Point { x: 420, y: 450 } { 600 } else { 100 })
   far = Marker { number: 7, point: Point { x: 1200, y: 200 } }
   tab = open_plan(Plan { ..field_plan(), ground, markers: [far] + field_plan().markers })
   expect text_of(tab, lines)
-    == "100 m² is in too few photographs. | Markers 1 and 7 are in too few photographs."
+    == "100 m² is in too few photographs. | 300 m² is in 10 m squares that no one photograph holds whole. | Markers 1 and 7 are in too few photographs."
 }
 
 test "a block that isn't flown keeps a covered plan from being ready" {
@@ -102,7 +102,8 @@ test "where the button finds nothing, it doesn't say that no overlap could help"
 test "strips that are in no photograph keep a plan from being ready, until the button closes them" {
   tab = open_plan(strips_plan())
   expect text_of(tab, ".headline") == "89.6% of 5.8 ha covered"
-  expect not text_of(tab, lines).starts_with("Ready.")
+  expect text_of(tab, lines) == "6,000 m² is in 10 m squares that no one photograph holds whole."
+  expect path_of(tab, ".gaps").split('M').list().size == 1 + 3
   tab.click(close_button)
   wait(1s)
   expect text_of(tab, lines).starts_with("Ready.")

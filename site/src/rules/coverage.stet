@@ -1,8 +1,10 @@
-// Counting the photographs that each spot appears in.
+// Counting the photographs that each spot appears in, and finding the squares that are held whole.
 import ./camera { Camera, Photo, appears_in }
 import ./geometry { Point, Position }
 import ./ground { Ground, Spot, columns, point_of, rows, spot_count, spot_spacing }
 import ./sight { is_ever_buried, is_hidden, is_steep, steep_lines_are_open }
+import ./square_proof { frames_between_corners }
+import ./surface { Place }
 
 // The rule itself: a spot is judged where it really is, at its own ground height.
 pub spec fn appearances(spot: Spot, photos: [Photo], camera: Camera, ground: Ground) -> Int {
@@ -17,22 +19,60 @@ spec fn appears(spot: Spot, photo: Photo, camera: Camera, ground: Ground) -> Boo
   appears_in(photo, point_of(spot), camera, ground)
 }
 
-// How many photographs each spot appears in.
-pub fn count_appearances(photos: [Photo], camera: Camera, ground: Ground) -> List<Int> {
-  claim result.size == spot_count
-  claim every spot in 0..spot_count { result[spot] == appearances(spot, photos, camera, ground) }
-
-  var counts = List.filled(spot_count, 0)
-  for photo in photos { add_photo(edit counts, photo, camera, ground) }
-  counts
+// A spot's square has the spot at its northwest corner. One photograph has to show all its corners.
+pub spec fn is_held_whole(spot: Spot, photos: [Photo], camera: Camera, ground: Ground) -> Bool {
+  any photo in photos { holds_square(spot, photo, camera, ground) }
 }
 
-// Only the spots that the photograph would reach on the lowest possible ground need to be tried.
-fn add_photo(edit counts: List<Int>, photo: Photo, camera: Camera, ground: Ground) {
-  require counts.size == spot_count
-  claim counts.size == spot_count
-  claim is_added_before(spot_count, counts, old counts, photo, camera, ground)
+spec fn holds_square(spot: Spot, photo: Photo, camera: Camera, ground: Ground) -> Bool {
+  spot % columns < columns - 1
+    and spot + columns + 1 < spot_count
+    and appears(spot, photo, camera, ground)
+    and appears(spot + 1, photo, camera, ground)
+    and appears(spot + columns, photo, camera, ground)
+    and appears(spot + columns + 1, photo, camera, ground)
+}
 
+// For each spot, how many photographs it appears in, and whether any of them holds its square.
+pub data Coverage { counts: List<Int>, is_whole: List<Bool> }
+
+pub fn Coverage.of(photos: [Photo], camera: Camera, ground: Ground) -> Coverage {
+  claim result.counts.size == spot_count and result.is_whole.size == spot_count
+  claim every spot in 0..spot_count {
+    result.counts[spot] == appearances(spot, photos, camera, ground)
+  }
+
+  claim every spot in 0..spot_count {
+    result.is_whole[spot] == is_held_whole(spot, photos, camera, ground)
+  }
+
+  var counts = List.filled(spot_count, 0), is_whole = List.filled(spot_count, false)
+  var latest = List.filled(spot_count, -1)
+  for number, photo in photos {
+    add_photo(edit counts, edit is_whole, edit latest, number, photo, camera, ground)
+  }
+
+  Coverage { counts, is_whole }
+}
+
+// `latest` has the number of the last photograph to show each spot, so that the four squares which
+// share a corner needn't each follow its line of sight.
+fn add_photo(
+  edit counts: List<Int>,
+  edit is_whole: List<Bool>,
+  edit latest: List<Int>,
+  number: Int,
+  photo: Photo,
+  camera: Camera,
+  ground: Ground,
+) {
+  require counts.size == spot_count and is_whole.size == spot_count and latest.size == spot_count
+  proved require every spot in 0..spot_count { latest[spot] < number }
+  claim is_added_before(spot_count, counts, old counts, photo, camera, ground)
+  claim is_held_before(spot_count, is_whole, old is_whole, photo, camera, ground)
+  claim is_noted_before(spot_count, latest, number, photo, camera, ground)
+
+  // Only the spots that the photograph would reach on the lowest possible ground need to be tried.
   (east_side, south_side) = camera.sides(photo.heading)
   Position { point, altitude } = photo.position
   (first_column, end_column) = spots_within(point.x, camera.reach(east_side, altitude), columns)
@@ -48,10 +88,21 @@ fn add_photo(edit counts: List<Int>, photo: Photo, camera: Camera, ground: Groun
   for row in first_row..end_row {
     // The rows above this one are done.
     invariant is_added_before(row * columns, counts, old counts, photo, camera, ground)
+    invariant is_held_before(row * columns, is_whole, old is_whole, photo, camera, ground)
+    invariant is_noted_before(row * columns, latest, number, photo, camera, ground)
 
     for column in first_column..end_column {
       // Spots are visited in the order of their numbers, so all the earlier ones are done.
       invariant is_added_before(row * columns + column, counts, old counts, photo, camera, ground)
+      invariant is_held_before(
+        row * columns + column,
+        is_whole,
+        old is_whole,
+        photo,
+        camera,
+        ground,
+      )
+      invariant is_noted_before(row * columns + column, latest, number, photo, camera, ground)
 
       spot = row * columns + column
 
@@ -63,6 +114,15 @@ fn add_photo(edit counts: List<Int>, photo: Photo, camera: Camera, ground: Groun
       if is_steep(ground, target, photo.position)
           or not is_hidden(ground, spot_point, photo.position) {
         counts[spot] += 1
+        latest[spot] = number
+
+        // This spot is the last corner to be visited of the square to its northwest.
+        square = spot - columns - 1
+        if row > 0 and column > 0 and not is_whole[square] {
+          is_whole[square] = latest[square] == number
+            and latest[square + 1] == number
+            and latest[square + columns] == number
+        }
       }
     }
   }
@@ -80,6 +140,39 @@ spec fn is_added_before(
   now.size == spot_count and before.size == spot_count and every spot in 0..spot_count {
     now[spot]
       == before[spot] + if spot < end and appears(spot, photo, camera, ground) { 1 } else { 0 }
+  }
+}
+
+// The same for each square that it holds, and whose corners are all before `end`.
+spec fn is_held_before(
+  end: Int,
+  now: [Bool],
+  before: [Bool],
+  photo: Photo,
+  camera: Camera,
+  ground: Ground,
+) -> Bool {
+  now.size == spot_count and before.size == spot_count and every spot in 0..spot_count {
+    now[spot]
+      == (before[spot] or (spot + columns + 1 < end and holds_square(spot, photo, camera, ground)))
+  }
+}
+
+// Each spot before `end` that it shows has its number, and the others have earlier ones.
+spec fn is_noted_before(
+  end: Int,
+  latest: [Int],
+  number: Int,
+  photo: Photo,
+  camera: Camera,
+  ground: Ground,
+) -> Bool {
+  latest.size == spot_count and every spot in 0..spot_count {
+    if spot < end and appears(spot, photo, camera, ground) {
+      latest[spot] == number
+    } else {
+      latest[spot] < number
+    }
   }
 }
 
@@ -107,4 +200,24 @@ pub proof fn summits_are_not_seen_from_below(
 ) {
   require every photo in photos { photo.position.altitude <= ground.heights[spot] }
   claim appearances(spot, photos, camera, ground) == 0
+}
+
+// There's no hole in a square that's held whole.
+pub proof fn whole_squares_have_no_holes(
+  spot: Spot,
+  place: Place,
+  photos: [Photo],
+  camera: Camera,
+  ground: Ground,
+) {
+  require is_held_whole(spot, photos, camera, ground) and place.is_in_square(spot)
+  claim any photo in photos { camera.frames_place(photo, place, ground) }
+
+  prove every photo in photos {
+    if holds_square(spot, photo, camera, ground) { camera.frames_place(photo, place, ground) }
+  } by {
+    if holds_square(spot, photo, camera, ground) {
+      frames_between_corners(camera, photo, ground, spot, place)
+    }
+  }
 }

@@ -44,7 +44,7 @@ fn is_none_dropped(before: [Layout], after: [Layout]) -> Bool {
   true
 }
 
-// The spots and the markers that are in too few photographs.
+// The spots that aren't covered, and the markers that are in too few photographs.
 fn missed_points(plan: Plan, survey: Survey) -> List<Point> {
   markers = survey.sightings.filter(it => it.photo_count < plan.required_photos)
   survey.gaps.map(point_of) + markers.map(it => it.marker.point)

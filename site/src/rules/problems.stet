@@ -1,6 +1,6 @@
 // What stands between a plan and flying it.
 import ./block { BlockId }
-import ./coverage { appearances }
+import ./coverage { appearances, whole_squares_have_no_holes }
 import ./drone { safe_clearance }
 import ./ground { Spot, point_of }
 import ./plan { MarkerNumber, Plan }
@@ -12,7 +12,8 @@ pub type Problem =
   | no_blocks
   | left_out(BlockId)
   | too_low(BlockId, clearance: Int)
-  | gaps(spots: Int)
+  | too_few_photos(spots: Int)
+  | split_squares(spots: Int)
   | markers_missed(List<MarkerNumber>)
   | flights_too_long(count: Int)
   | too_few_batteries(needed: Int)
@@ -92,7 +93,9 @@ fn coverage_problems(plan: Plan, survey: Survey) -> List<Problem> {
   if survey.layouts.is_empty() { return [:no_blocks] }
 
   var problems = List<Problem>()
-  if not survey.gaps.is_empty() { problems.push(:gaps(survey.gaps.size)) }
+  split = survey.split_squares(plan).size
+  if survey.gaps.size > split { problems.push(:too_few_photos(survey.gaps.size - split)) }
+  if split > 0 { problems.push(:split_squares(split)) }
   missed = survey.sightings.filter(it => it.photo_count < plan.required_photos)
   if not missed.is_empty() {
     numbers = missed.map(it => it.marker.number).sorted()
@@ -111,7 +114,10 @@ spec fn is_true(problem: Problem, plan: Plan, survey: Survey) -> Bool {
     :too_low(id, clearance) => clearance < safe_clearance and any it in survey.layouts {
       it.block.id == id and it.altitude - it.highest_ground == clearance
     }
-    :gaps(spots) => 0 < spots and spots == survey.gaps.size
+    :too_few_photos(spots) =>
+      0 < spots and spots == survey.gaps.count(it => survey.counts[it] < plan.required_photos)
+    :split_squares(spots) =>
+      0 < spots and spots == survey.gaps.count(it => survey.counts[it] >= plan.required_photos)
     :markers_missed(numbers) => numbers.size > 0
       and is_permutation(
         numbers,
@@ -149,4 +155,5 @@ pub proof fn ready_plans_leave_no_holes(plan: Plan, spot: Spot, place: Place) {
   claim any photo in taken { plan.camera.frames_place(photo, place, plan.ground) }
 
   prove taken == survey.photos and survey.area.has(spot)
+  whole_squares_have_no_holes(spot, place, taken, plan.camera, plan.ground)
 }

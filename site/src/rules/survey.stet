@@ -1,7 +1,7 @@
 // What would come of flying a plan. All that the page reports comes from here.
 import ./block { Pass }
 import ./camera { Photo, appears_in }
-import ./coverage { appearances, count_appearances }
+import ./coverage { Coverage, appearances, is_held_whole }
 import ./flights { Flight, is_round_trip, split_into_flights }
 import ./geometry { Point }
 import ./ground { Spot, point_of, spot_count, spot_spacing }
@@ -17,14 +17,16 @@ pub data Survey {
   sightings: List<Sighting>,
   // How many photographs each spot of the site appears in.
   counts: List<Int>,
+  // Whether any one photograph holds each spot's whole square.
+  is_whole: List<Bool>,
   // The spots inside the boundary, and those of them that aren't covered.
   area: List<Spot>,
   gaps: List<Spot>,
-} where counts.size == spot_count and gaps.size <= area.size
+} where counts.size == spot_count and is_whole.size == spot_count and gaps.size <= area.size
 
 pub fn Survey.of(plan: Plan) -> Survey {
   // A spot counts as covered when it appears in the required number of photographs at its own
-  // ground height, and only then.
+  // ground height, and one of them holds its whole square, and only then.
   claim every spot in 0..spot_count {
     result.counts[spot] == appearances(spot, result.photos, plan.camera, plan.ground)
   }
@@ -33,7 +35,13 @@ pub fn Survey.of(plan: Plan) -> Survey {
     result.area.has(spot) == plan.boundary.contains(point_of(spot))
   }
 
-  claim result.gaps == result.area.filter(spot => result.counts[spot] < plan.required_photos)
+  claim every spot in 0..spot_count {
+    result.is_whole[spot] == is_held_whole(spot, result.photos, plan.camera, plan.ground)
+  }
+
+  claim result.gaps == result.area.filter(
+    spot => result.counts[spot] < plan.required_photos or not result.is_whole[spot]
+  )
 
   // Every pass belongs to exactly one flight, and the photographs that are counted are the ones
   // that those flights take.
@@ -59,7 +67,7 @@ pub fn Survey.of(plan: Plan) -> Survey {
   layouts = lay_out(plan)
   passes = layouts.flat_map(layout => layout.passes)
   photos = passes.flat_map(pass => pass.photos)
-  counts = count_appearances(photos, plan.camera, plan.ground)
+  Coverage { counts, is_whole } = Coverage.of(photos, plan.camera, plan.ground)
   area = plan.boundary.spots()
   Survey {
     flights: split_into_flights(passes, plan.conditions()),
@@ -67,10 +75,11 @@ pub fn Survey.of(plan: Plan) -> Survey {
       marker,
       photo_count: photos_showing(marker.point, photos, plan).size,
     }),
-    gaps: area.filter(spot => counts[spot] < plan.required_photos),
+    gaps: area.filter(spot => counts[spot] < plan.required_photos or not is_whole[spot]),
     layouts,
     photos,
     counts,
+    is_whole,
     area,
   }
 }
@@ -80,6 +89,11 @@ pub fn photos_showing(point: Point, photos: [Photo], plan: Plan) -> List<Photo> 
   claim result.size == photos.count(photo => appears_in(photo, point, plan.camera, plan.ground))
 
   photos.filter(photo => plan.camera.shows(photo, point, plan.ground))
+}
+
+// The gaps that have their number of photographs, and lack only one that holds their whole square.
+pub fn Survey.split_squares(self, plan: Plan) -> List<Spot> {
+  @gaps.filter(spot => @counts[spot] >= plan.required_photos)
 }
 
 // The share of the area that's covered, in tenths of a percent.

@@ -1,7 +1,8 @@
-import ./block { Block }
+import ./block { Block, Overlap }
 import ./boundary { Boundary }
-import ./fixtures { field_plan, model_height, plain_block, plateau_plan }
+import ./fixtures { field_plan, model_height, plain_block, plateau_plan, strips_plan, terrace_plan }
 import ./ground { Ground, spot_nearest }
+import ./problems { problems_of }
 import ./rectangle { Rectangle }
 
 test "a flat field is covered, in one flight" {
@@ -25,6 +26,25 @@ test "the same block leaves a plateau uncovered" {
 
 test "launching from the plateau lifts the block, and covers it" {
   expect Survey.of(Plan { ..plateau_plan(), launch: Point { x: 900, y: 0 } }).gaps.is_empty()
+}
+
+fn gap_rows(survey: Survey) -> List<Int> {
+  rows = survey.gaps.map(spot => Int(point_of(spot).y))
+  expect rows.all(row => rows.count(it => it == row) == 20)
+  rows.chunks(20).map(row => row[0])
+}
+
+test "a strip that's in no photograph makes gaps of the spots just north of it" {
+  survey = Survey.of(strips_plan())
+  expect gap_rows(survey) == [350, 450, 550] and survey.covered_per_mille() == 896
+  expect survey.counts[spot_nearest(Point { x: 500, y: 350 })] == 7
+}
+
+test "frames that only meet leave no gaps if that's on a row of spots, and do if it's between rows" {
+  on_rows = terrace_plan(305, 575, 40)
+  expect problems_of(on_rows, Survey.of(on_rows)) == []
+  between = Survey.of(terrace_plan(300, 570, 40))
+  expect gap_rows(between) == [340, 430, 520] and between.covered_per_mille() == 896
 }
 
 test "markers behind a crest aren't seen, though they're in the frame" {
@@ -101,6 +121,18 @@ test "counts on rolling ground agree with rays through the lens" (
     )
     expect survey.counts[spot] == seen
   }
+}
+
+test "so do the gaps, whatever the overlaps" (forward_overlap: Overlap, side_overlap: Overlap) {
+  ground = Ground.shaped(point => (point.x % 400 - 200).abs() * 2 + (point.y % 300 - 150).abs())
+  blocks: List<Block> = [Block { ..plain_block, forward_overlap, side_overlap }]
+  survey = Survey.of(Plan { ..field_plan(), ground, blocks, required_photos: 1 })
+  expect survey.gaps == survey.area.filter(spot => {
+    corners = [(0, 0), (10, 0), (0, 10), (10, 10)].map(it => point_of(spot).moved(it.0, it.1))
+    not survey.photos.any(
+      photo => corners.all(it => lands_on_sensor(photo, it, F64(ground.heights[spot_nearest(it)])))
+    )
+  })
 }
 
 test "so do the counts of markers, wherever they lie between the spots" (east: u8, south: u8) {

@@ -26,7 +26,7 @@ test "a plan that an earlier version saved is opened, until there's a newer one"
   tab = open_blank_tab()
   tab.store(:local, "plan", json.encode(plateau_plan()))
   tab.visit("/")
-  expect text_of(tab, ".headline strong") == "50%"
+  expect text_of(tab, ".headline strong") == "49%"
   enter(tab, "Photographs required", "7")
   tab.reload()
   expect tab.value("Photographs required") == "7"
@@ -54,7 +54,7 @@ test "a tab catches up when the person comes back to it" {
   tab.hide()
   tab.store(:unsent, "plan", json.encode(plateau_plan()), is_heard: false)
   tab.show()
-  expect text_of(tab, ".headline strong") == "50%"
+  expect text_of(tab, ".headline strong") == "49%"
 }
 
 type Way =
