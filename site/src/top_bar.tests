@@ -4,7 +4,9 @@ import ./helpers { enter, open_plan, saved_plan, text_of }
 import ./rules/block { Block }
 import ./rules/drone { Drone }
 import ./rules/examples
-import ./rules/fixtures { field_plan, plain_block, plain_drone, plateau_plan, strips_plan }
+import ./rules/fixtures {
+  field_plan, peak_plan, plain_block, plain_drone, plateau_plan, strips_plan,
+}
 import ./rules/ground { Ground }
 import ./rules/plan { Plan }
 
@@ -78,6 +80,15 @@ test "the waypoints are measured from the launch point, and climb over a ridge o
     "1,fly to,,0,0,130.0",
     "1,land,,0,0,0.0",
   ]
+}
+
+test "a trip climbs for a peak that's 20 m to its side, and not for one that's 60 m away" {
+  (peak_south, height, time) = each((480, "180.0", "7:14"), (440, "100.0", "6:21"))
+  tab = open_plan(peak_plan(peak_south))
+  expect text_of(tab, ".totals span").ends_with("1 flight | {time} in the air")
+  expect text_of(tab, ".verdict span").starts_with("Ready.")
+  choose(tab, "Download the waypoints")
+  expect tab.downloads()[0].text().lines()[2] == "1,fly to,,0,0,{height}"
 }
 
 test "the waypoints have every flight, each under its own number" {

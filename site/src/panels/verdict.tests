@@ -2,7 +2,7 @@ import test_tabs { wait }
 import ../helpers { enter, open_plan, path_of, saved_plan, text_of }
 import ../rules/block { Block }
 import ../rules/boundary { Boundary }
-import ../rules/fixtures { field_plan, plain_block, plateau_plan, strips_plan }
+import ../rules/fixtures { cliff_plan, field_plan, plain_block, plateau_plan, strips_plan }
 import ../rules/geometry { Point }
 import ../rules/ground { Ground }
 import ../rules/plan { Marker, Plan }
@@ -107,4 +107,10 @@ test "strips that are in no photograph keep a plan from being ready, until the b
   tab.click(close_button)
   wait(1s)
   expect text_of(tab, lines).starts_with("Ready.")
+}
+
+test "a block that's flown beside a cliff isn't ready" {
+  tab = open_plan(cliff_plan(each(700, 690)))
+  expect text_of(tab, ".headline strong") == "100%"
+  expect text_of(tab, lines).starts_with("Block A")
 }

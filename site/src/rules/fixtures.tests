@@ -80,6 +80,28 @@ pub fn terrace_plan(north: Int, south: Int, side_overlap: Int) -> Plan {
 // Its passes are 100 m apart. Their frames reach every spot, but miss the strips between some rows.
 pub fn strips_plan() -> Plan { terrace_plan(305, 605, 33) }
 
+// The last pass runs along the block's east edge, and a cliff rises 300 m from 700 m east.
+pub fn cliff_plan(east: Int) -> Plan {
+  outline = Rectangle { west: 400, north: 300, east, south: 600 }
+  plan_of(
+    Ground.shaped(point => if point.x <= 700 { 0 } else { 3000 }),
+    Point { x: 300, y: 450 },
+    Rectangle { west: 450, north: 350, east: 650, south: 550 },
+    Block { id: 0, outline, heading: :north_south, height: 100 },
+  )
+}
+
+// The trip out runs along 500 m south, and passes a peak that's 150 m high.
+pub fn peak_plan(peak_south: Int) -> Plan {
+  outline = Rectangle { west: 500, north: 500, east: 700, south: 700 }
+  plan_of(
+    Ground.shaped(point => if point == Point { x: 300, y: peak_south } { 1500 } else { 0 }),
+    Point { x: 100, y: 500 },
+    Rectangle { west: 550, north: 550, east: 650, south: 650 },
+    Block { id: 0, outline, height: 100 },
+  )
+}
+
 // The ground's height anywhere, in floats. It shares no code with the page: each spot is a tent,
 // which falls to nothing 10 m away.
 pub fn model_height(ground: Ground, x: F64, y: F64) -> F64 {
