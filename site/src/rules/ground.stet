@@ -14,6 +14,10 @@ pub const max_height = 3000
 // At any whole meter, the ground's height is exact in parts of a decimeter that are this fine.
 pub const fineness = spot_spacing * spot_spacing
 
+// A sketch is rough, and so is a drone's sense of its position. So the ground that it has to clear
+// includes all that's this many meters to the side.
+pub const side_clearance = 20
+
 pub type Height = Int where 0 <= it <= max_height
 
 // Spots are numbered row by row, from the northwest corner.

@@ -1,7 +1,7 @@
 // What the claims mean by the ground: not just its spots, but the whole surface between them, with
 // nothing rounded. None of this is built into the page.
 import ./geometry { Point, site_depth, site_width }
-import ./ground { Ground, Spot, columns, point_of, rows, spot_count, spot_spacing }
+import ./ground { Ground, Spot, columns, point_of, rows, side_clearance, spot_count, spot_spacing }
 
 // Anywhere at all on the site. It's `x / scale` meters east and `y / scale` meters south.
 pub spec data Place { x: Int, y: Int, scale: Int }
@@ -27,6 +27,13 @@ pub spec fn along(from: Point, to: Point, share: Share) -> Place {
 pub spec fn Place.is_between(self, a: Point, b: Point) -> Bool {
   min(a.x, b.x) * @scale <= @x <= max(a.x, b.x) * @scale
     and min(a.y, b.y) * @scale <= @y <= max(a.y, b.y) * @scale
+}
+
+// Whether it's so many meters from the other place, or less, in a straight line on the map.
+pub spec fn Place.is_within(self, meters: Int, other: Place) -> Bool {
+  (east, south) = (@x * other.scale - other.x * @scale, @y * other.scale - other.y * @scale)
+  reach = meters * @scale * other.scale
+  east * east + south * south <= reach * reach
 }
 
 // The side of a cell, which is the square between four spots, in the place's own units.
@@ -84,9 +91,18 @@ pub spec fn is_no_higher(ground: Ground, place: Place, altitude: Int) -> Bool {
   height(ground, place) <= altitude * place.side() * place.side()
 }
 
-// No ground under the straight line between two points is above the altitude.
+// No ground within `side_clearance` of a place is above the altitude.
+pub spec fn is_clear_around(ground: Ground, place: Place, altitude: Int) -> Bool {
+  opaque
+
+  every other: Place {
+    if other.is_within(side_clearance, place) { is_no_higher(ground, other, altitude) }
+  }
+}
+
+// The same goes for every place on the straight line between two points.
 pub spec fn is_line_clear(ground: Ground, from: Point, to: Point, altitude: Int) -> Bool {
-  every share: Share { is_no_higher(ground, along(from, to, share), altitude) }
+  every share: Share { is_clear_around(ground, along(from, to, share), altitude) }
 }
 
 pub proof fn is_under_what_is_higher(ground: Ground, place: Place, low: Int, high: Int) {

@@ -117,7 +117,7 @@ spec fn is_safe_route(waypoints: [Waypoint], ground: Ground) -> Bool {
 }
 
 // The harm to rule out is a drone that flies into a hill. If the page calls a plan ready, every
-// leg of its waypoints is straight up or down, or is 30 m above all the ground that it crosses.
+// leg of its waypoints is straight up or down, or is 30 m above all ground within 20 m of it.
 pub proof fn ready_plans_clear_the_ground(plan: Plan) {
   spec survey = Survey.of(plan)
 
