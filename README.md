@@ -36,6 +36,9 @@ lists the keys.
   at its northwest corner, and all four corners have to appear in that same photograph. So in a
   ready plan, every point of every square of the area is inside some frame, at its own ground
   height. This isn't asked of markers.
+- **The drone keeps 30 m above all ground within 20 m sideways.** A block's clearance is measured
+  from the highest ground in it or that near it, and the level part of each trip climbs to match.
+  Going straight up and down at the launch point is the pilot's choice, and raises no problem.
 - **Every pass belongs to exactly one flight.** A pass that's too much for a battery by itself still
   gets a flight, which is marked as too long.
 - **Each flight's battery estimate includes getting there and coming home.**
@@ -48,14 +51,19 @@ The brief leaves the rest open, and the page decides it like this.
   isn't blocked.
 - The camera points straight down. A block is flown level, north–south or east–west, at a height
   above the launch point. Its photographs are spaced for ground that's level with that point.
-- Between passes, and to and from home, the drone climbs straight up, flies level at least 30 m
-  above the ground, and comes straight down. Each such trip takes 5 seconds more for turning. On a
-  pass, or between two, it slows down if the camera couldn't keep up.
+- Between passes, and to and from home, the drone climbs straight up, flies level, and comes
+  straight down. Each such trip takes 5 seconds more for turning. On a pass, or between two, it
+  slows down if the camera couldn't keep up.
+- The 20 m errs on the safe side, since it's rounded outward to spots. A block looks up to 29 m past
+  each edge, which is 41 m at a corner. A trip looks up to 29 m each side of a line that runs along
+  the grid, and further beside a slanting one or past its ends, but never more than 50 m.
+- The overlaps that are shown for a block come from its own highest ground, and not from what's
+  beside it.
 - A battery lasts a set time, whatever the drone is doing. There's no wind.
 - Passes are flown in order, and each flight takes as many as fit. That isn't always the fewest
   flights possible, so try the blocks in another order if you're a battery short.
 - A plan is "Ready" when the area is covered, each marker is seen enough, each block is flown and
-  clears its ground by 30 m, each flight fits, and there's a battery for each.
+  has its 30 m of clearance, each flight fits, and there's a battery for each.
 - The button that closes gaps raises the overlap of blocks that have one within 30 m, up to 92%. It
   can miss an answer that you could find by hand, and its answer may need more batteries.
 - A plan holds 12 blocks, 40 markers and 10,000 photographs. A block that would go past that many
@@ -101,16 +109,18 @@ In them, "the ground" is the whole surface between the spots, with nothing round
   are no more of them than that needs is only tested.
 - A block is left out only if it would take the plan past 10,000 photographs, or they'd be less than
   a meter apart. The button that closes gaps never leaves out a block that was being flown.
-- No ground in a block is above what's taken for its highest, so its clearance is never overstated.
-  It can be understated, since spots up to 10 m outside the block count too.
+- A block's clearance is never overstated, for any ground in it or within 20 m. It's measured from a
+  real spot, at most 29 m past each edge.
+- No ground in a block is above what's taken for its own highest. Spots under 10 m outside it can
+  count too. The overlaps that are worked out from that are only tested.
 
 **Flights**
 
 - The flights' passes, end to end, are exactly the blocks' passes.
 - A flight's estimate is the trip from the launch point, its passes and the hops between them, and
   the trip home.
-- Each trip flies at least 30 m above all the ground that it crosses. It can go higher than it has
-  to, since it also clears the spots on each side of its line.
+- Each trip flies at least 30 m above all ground within 20 m of its line. It climbs above its higher
+  end only as far as some ground within 50 m of that line needs.
 - A trip's time covers its climb, its distance and its descent, one after another, and the turning.
   Rounding adds less than 2 seconds. A pass takes as long as its length or its camera needs, and
   so does a hop. So a flight has time for every one of its photographs.
@@ -129,7 +139,7 @@ In them, "the ground" is the whole surface between the spots, with nothing round
 - In a ready plan, every spot of the area is in enough photographs, and every point of its square is
   inside the frame of one that's taken, at its own ground height.
 - Every leg of a ready plan's waypoints is straight up or down, or is level and at least 30 m above
-  the ground.
+  all ground within 20 m of it.
 
 The ranges of the settings are checked at run time, as they're typed and as a plan is read. Outside
 the line of sight, so are the indexes and sums that the compiler couldn't prove safe.
@@ -144,9 +154,9 @@ here has been checked against a real flight.
 ## The code
 
 In site/src, rules/ has the plan and all that's worked out from it, with no vars or views. Start at
-survey.stet. surface.stet says what the claims mean by the ground, and sight_proof.stet and
-square_proof.stet have the long proofs. drawing/ turns the results into paths and pixels, state/ has
-the vars, the gestures and the keys, and map/ and panels/ have the views.
+survey.stet. surface.stet says what the claims mean by the ground, and the files that end in
+_proof.stet have the long proofs. drawing/ turns the results into paths and pixels, state/ has the
+vars, the gestures and the keys, and map/ and panels/ have the views.
 
 It uses Stet's look, icons, zoomable, data_table, sortable, undo, uploads, tabs, menus, dialog,
 toasts, notices, tooltips and shortcuts. It leaves out extra/panes, since the map has a fixed shape

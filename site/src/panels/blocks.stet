@@ -144,7 +144,7 @@ view WorstCase(layout: Layout) {
 
   <p class="note">
     "Those overlaps are for ground that's level with the launch point, where a pixel is {detail.to_fixed(1)} cm wide. "
-    "Over this block's highest ground, they become:"
+    "Here they are over this block's highest ground, with its clearance of the ground in or beside it:"
   </p>
   <dl class="figures">
     <div><dt>"Forward"</dt><dd class.danger={forward <= 0}>{words.overlap(forward)}</dd></div>

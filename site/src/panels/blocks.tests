@@ -1,6 +1,6 @@
 import test_tabs { css }
 import ../helpers { enter, open_plan, path_of, saved_plan, text_of }
-import ../rules/fixtures { field_plan, plain_block, plateau_plan }
+import ../rules/fixtures { cliff_plan, field_plan, plain_block, plateau_plan }
 import ../rules/plan { Plan }
 
 with test_tabs
@@ -33,6 +33,16 @@ test "a clearance is marked as a danger only when it's under 30 m" {
   expect text_of(tab, ".figures .danger") == "None | None | 29 m"
   enter(tab, "Height above launch", "80")
   expect text_of(tab, ".figures .danger") == "None | None"
+}
+
+test "a cliff beside a block changes its clearance, and not its overlaps" {
+  tab = open_plan(cliff_plan(640))
+  tab.click("Settings of block A")
+  expect text_of(tab, ".figures dd") == "70% | 60% | 100 m"
+  expect text_of(tab, ".verdict span").starts_with("Ready.")
+  enter(tab, "East edge", "700")
+  expect text_of(tab, ".figures dd") == "70% | 60% | -200 m"
+  expect text_of(tab, ".figures .danger") == "-200 m"
 }
 
 test "the overlaps and the direction change the passes" {

@@ -1,7 +1,7 @@
 import test_tabs { BrowserTab, css, wait }
 import ../helpers { drag, enter, open_plan, path_of, text_of }
 import ../rules/block { Block }
-import ../rules/fixtures { field_plan, plain_block, plateau_plan }
+import ../rules/fixtures { field_plan, peak_plan, plain_block, plateau_plan }
 import ../rules/plan { Plan }
 
 with test_tabs
@@ -79,6 +79,18 @@ test "a flight can be stepped through, with its photographs and its battery" {
   expect text_of(tab, "#clock") == "1:36, 84% left" and tab.count(css(".shot")) == 5
   expect tab.attribute(css(".drone"), "transform") == "translate(510.0 400.0)"
   expect path_of(tab, ".shot.latest").starts_with("M450 325L")
+}
+
+test "the playback waits for the climb past a peak that's beside the way" {
+  tab = open_flights(peak_plan(480), 22)
+  tab.click("Flight 1")
+
+  // It goes 180 m up and 80 m down in 87 seconds, and 400 m along in 50.
+  expect text_of(tab, ".figures dd").starts_with("2:22 |")
+  tab.type("Time into the flight", "141")
+  expect tab.count(css(".shot")) == 0
+  tab.type("Time into the flight", "142")
+  expect tab.count(css(".shot")) == 1
 }
 
 test "a flight plays until it lands, and is rewound when the plan changes" {

@@ -10,6 +10,10 @@ import ../rules/plan { Marker, Plan }
 with test_tabs
 
 const lines = ".verdict span"
+
+const crash_warning =
+  "Block A is no higher than the ground in or beside it, and could crash. Fly it higher."
+
 const close_button = "Raise the overlap to close the gaps"
 
 test "a plan is ready until its batteries fall short" {
@@ -28,9 +32,10 @@ test "a block that's too low over its highest ground is named first" {
   tab = open_plan(plateau_plan())
   tab.click("Settings of block A")
   enter(tab, "Height above launch", "79")
-  expect text_of(tab, lines).starts_with("Block A clears the ground by only 29 m. Allow 30 m.")
+  expect text_of(tab, lines)
+    .starts_with("Block A clears the ground in or beside it by only 29 m. Allow 30 m.")
   enter(tab, "Height above launch", "50")
-  expect text_of(tab, lines).starts_with("Block A would fly into the ground.")
+  expect text_of(tab, lines).starts_with(crash_warning)
   enter(tab, "Height above launch", "80")
   expect not text_of(tab, lines).contains("Block A")
 }
@@ -38,7 +43,8 @@ test "a block that's too low over its highest ground is named first" {
 test "of two blocks, the one that's too low is named, with its own clearance" {
   low = Block { ..plain_block, id: 3, height: 75 }
   tab = open_plan(Plan { ..plateau_plan(), blocks: [plain_block, low] })
-  expect text_of(tab, lines).starts_with("Block D clears the ground by only 25 m. Allow 30 m. |")
+  expect text_of(tab, lines)
+    .starts_with("Block D clears the ground in or beside it by only 25 m. Allow 30 m. |")
 }
 
 test "a spot that's missed, the three other squares that it's a corner of, and markers are reported" {
@@ -67,7 +73,7 @@ test "an empty area doesn't hide a danger to the drone" {
     blocks: [Block { ..plain_block, height: 50 }],
   })
 
-  expect text_of(tab, lines).starts_with("Block A would fly into the ground.")
+  expect text_of(tab, lines).starts_with(crash_warning)
   expect text_of(tab, lines).ends_with("The area has nothing in it. Drag its corners apart.")
 }
 
@@ -112,5 +118,5 @@ test "strips that are in no photograph keep a plan from being ready, until the b
 test "a block that's flown beside a cliff isn't ready" {
   tab = open_plan(cliff_plan(each(700, 690)))
   expect text_of(tab, ".headline strong") == "100%"
-  expect text_of(tab, lines).starts_with("Block A")
+  expect text_of(tab, lines) == crash_warning
 }

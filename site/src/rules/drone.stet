@@ -3,7 +3,7 @@ import ./block { Pass }
 import ./camera { Camera }
 import ./geometry { Altitude, Position, decimeters_per_meter }
 import ./ground { Ground }
-import ./surface { is_line_clear }
+import ./surface { is_found_near, is_line_clear }
 
 // The drone should stay this far above the ground, which leaves room for trees.
 pub const safe_clearance = 30 * decimeters_per_meter
@@ -49,10 +49,15 @@ pub spec fn is_safe_pass(pass: Pass, ground: Ground) -> Bool {
   }
 }
 
-// The altitude at which the drone goes between two places, which clears the hills on the way.
+// The altitude at which the drone goes between two places, which clears the hills on and beside
+// the way.
 pub fn cruise_altitude(from: Position, to: Position, ground: Ground) -> Altitude {
   claim is_line_clear(ground, from.point, to.point, result - safe_clearance)
   claim result >= from.altitude and result >= to.altitude
+
+  // It never climbs for ground that's more than 50 m away.
+  claim result == max(safe_clearance, max(from.altitude, to.altitude))
+    or is_found_near(ground, from.point, to.point, result - safe_clearance)
 
   over_hills = ground.highest_between(from.point, to.point) + safe_clearance
   max(over_hills, max(from.altitude, to.altitude))

@@ -9,7 +9,7 @@ test "a trip is flown 30 m above the hills on its way, or at its higher end if t
   expect [0, 70, 71, 300].map(meters => Int(cruise_altitude(low, high, ridge(meters))))
     == [1000, 1000, 1010, 3300]
   expect cruise_altitude(high, low, ridge(0)) == 1000
-  expect cruise_altitude(low, place(90, 0, 20), ridge(300)) == 300
+  expect cruise_altitude(low, place(70, 0, 20), ridge(300)) == 300
 }
 
 test "a trip's time is its climb and descent, then its distance, each rounded up, and 5 s more" {

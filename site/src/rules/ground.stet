@@ -1,8 +1,9 @@
 // The shape of the land. Its height is kept at a grid of spots, and is blended between them.
 import ./geometry { East, Point, Position, site_depth, site_width }
+import ./margin_proof { is_beside_step, is_found_near_step, stays_beside_box }
 import ./surface {
-  Place, Share, along, are_spots_under, is_line_clear, is_no_higher, is_under_its_spots, place_of,
-  stays_between,
+  Place, Share, along, are_spots_under, is_clear_around, is_found_in, is_found_near, is_line_clear,
+  is_no_higher, is_under_its_spots, place_of, stays_between,
 }
 
 pub const spot_spacing = 10
@@ -122,23 +123,27 @@ pub fn Ground.position_of(self, spot: Spot) -> Position {
   Position { point: point_of(spot), altitude: @heights[spot] }
 }
 
-// The height of the highest spot around a straight line. No ground under the line is higher.
+// The height of the highest spot around a straight line. No ground within 20 m of it is higher.
 pub fn Ground.highest_between(self, from: Point, to: Point) -> Height {
   claim is_line_clear(self, from, to, result)
+  claim result == 0 or is_found_near(self, from, to, result)
 
   steps = max(from.distance(to).ceil_div(spot_spacing), 1)
   var highest: Height = 0
   for step in 0..steps {
+    invariant highest == 0 or is_found_near(self, from, to, highest)
     invariant every share: Share {
       if step > 0 and share.part * steps <= step * share.whole {
-        is_no_higher(self, along(from, to, share), highest)
+        is_clear_around(self, along(from, to, share), highest)
       }
     }
 
     (west, east) = stretch_of(from.x, to.x, step, steps)
     (north, south) = stretch_of(from.y, to.y, step, steps)
-    highest =
-      max(highest, @highest_in_box(Point { x: west, y: north }, Point { x: east, y: south }))
+    (northwest, southeast) = (Point { x: west, y: north }, Point { x: east, y: south })
+    nearby = @highest_around(northwest, southeast)
+    proof is_found_near_step(self, from, to, step, steps, northwest, southeast, nearby)
+    highest = max(highest, nearby)
   }
 
   highest
@@ -149,6 +154,7 @@ pub fn Ground.highest_between(self, from: Point, to: Point) -> Height {
 fn stretch_of(from: East, to: East, step: Int, steps: Int) -> (Int, Int) {
   require 0 <= step < steps <= 1000
   claim min(from, to) <= result.0 <= result.1 <= max(from, to)
+  claim is_beside_step(result.0, result.1, from, to, step, steps)
   claim every share: Share {
     if step * share.whole <= share.part * steps <= (step + 1) * share.whole {
       result.0 * share.whole <= share.of(from, to) <= result.1 * share.whole
@@ -169,11 +175,39 @@ fn stretch_of(from: East, to: East, step: Int, steps: Int) -> (Int, Int) {
   (least, most)
 }
 
+// The height of the highest spot in or beside the box that has these two opposite corners.
+pub fn Ground.highest_around(self, a: Point, b: Point) -> Height {
+  claim every place: Place {
+    if place.is_between(a, b) { is_clear_around(self, place, result) }
+  }
+
+  claim is_found_in(self, a, b, side_clearance + spot_spacing, result)
+
+  northwest = Point.nearest(min(a.x, b.x) - side_clearance, min(a.y, b.y) - side_clearance)
+  southeast = Point.nearest(max(a.x, b.x) + side_clearance, max(a.y, b.y) + side_clearance)
+  highest = @highest_in_box(northwest, southeast)
+  prove every place: Place {
+    if place.is_between(a, b) { is_clear_around(self, place, highest) }
+  } by {
+    prove every other: Place {
+      if place.is_between(a, b) and other.is_within(side_clearance, place) {
+        other.is_between(northwest, southeast)
+      }
+    } by {
+      stays_beside_box(place, other, a, b)
+    }
+  }
+
+  highest
+}
+
 // The height of the highest spot in the smallest box of spots that holds both points.
 pub fn Ground.highest_in_box(self, a: Point, b: Point) -> Height {
   claim every place: Place {
     if place.is_between(a, b) { is_no_higher(self, place, result) }
   }
+
+  claim is_found_in(self, a, b, spot_spacing, result)
 
   (west, east) = (min(a.x, b.x) / spot_spacing, max(a.x, b.x).ceil_div(spot_spacing))
   (north, south) = (min(a.y, b.y) / spot_spacing, max(a.y, b.y).ceil_div(spot_spacing))

@@ -2,10 +2,10 @@
 import ./block { Block, Grid, Pass, is_pass_of, overlap_at }
 import ./drone { is_safe_leg, is_safe_pass, safe_clearance }
 import ./geometry { Altitude, Point, decimeters_per_meter }
-import ./ground { Ground, Height }
+import ./ground { Ground, Height, Spot, point_of }
 import ./plan { Plan }
 import ./rectangle { Rectangle }
-import ./surface { Place, Share, along, is_line_clear, is_no_higher }
+import ./surface { Place, Share, along, is_clear_around, is_line_clear, is_no_higher }
 
 // The page counts every photograph again at each change, and more than this would make it crawl.
 pub const max_photos = 10_000
@@ -17,21 +17,40 @@ pub data Layout {
   passes: List<Pass>,
   altitude: Altitude,
   highest_ground: Height,
+  // This takes in the ground beside the block too.
+  highest_nearby: Height,
 }
 
 // The block is at its height above the launch point, and no ground in it is above `highest_ground`.
+// Nor is any within 20 m of it above `highest_nearby`, which is a real spot's height from close by.
 pub spec fn is_measured(layout: Layout, plan: Plan) -> Bool {
   layout.altitude == plan.ground.height_at(plan.launch) + layout.block.height * decimeters_per_meter
     and is_ground_under(layout.block.outline, plan.ground, layout.highest_ground)
+    and is_clear_all_round(layout.block.outline, plan.ground, layout.highest_nearby)
+    and is_found_beside(layout.block.outline, plan.ground, layout.highest_nearby)
 }
 
 spec fn is_ground_under(outline: Rectangle, ground: Ground, altitude: Int) -> Bool {
   every place: Place {
-    if outline.west * place.scale <= place.x <= outline.east * place.scale
-        and outline.north * place.scale <= place.y <= outline.south * place.scale {
-      is_no_higher(ground, place, altitude)
-    }
+    if is_inside(place, outline) { is_no_higher(ground, place, altitude) }
   }
+}
+
+spec fn is_clear_all_round(outline: Rectangle, ground: Ground, altitude: Int) -> Bool {
+  every place: Place {
+    if is_inside(place, outline) { is_clear_around(ground, place, altitude) }
+  }
+}
+
+spec fn is_found_beside(outline: Rectangle, ground: Ground, altitude: Int) -> Bool {
+  any spot: Spot {
+    ground.heights[spot] == altitude and outline.is_near(point_of(spot), 29)
+  }
+}
+
+spec fn is_inside(place: Place, outline: Rectangle) -> Bool {
+  outline.west * place.scale <= place.x <= outline.east * place.scale
+    and outline.north * place.scale <= place.y <= outline.south * place.scale
 }
 
 // There's a pass for each line of the block's grid.
@@ -79,6 +98,7 @@ pub fn lay_out(plan: Plan) -> List<Layout> {
       grid,
       altitude: block.altitude(launch_height),
       highest_ground: highest_under(block, plan),
+      highest_nearby: highest_near(block, plan),
     })
   }
 
@@ -92,8 +112,16 @@ fn highest_under(block: Block, plan: Plan) -> Height {
   plan.ground.highest_in_box(outline.point_at(:northwest), outline.point_at(:southeast))
 }
 
-// The decimeters between the drone and the highest ground in its block.
-pub fn Layout.clearance(self) -> Int { @altitude - @highest_ground }
+fn highest_near(block: Block, plan: Plan) -> Height {
+  claim is_clear_all_round(block.outline, plan.ground, result)
+  claim is_found_beside(block.outline, plan.ground, result)
+
+  outline = block.outline
+  plan.ground.highest_around(outline.point_at(:northwest), outline.point_at(:southeast))
+}
+
+// The decimeters between the drone and the highest ground in its block or beside it.
+pub fn Layout.clearance(self) -> Int { @altitude - @highest_nearby }
 
 // A block that's said to have its clearance has it all the way along each of its passes.
 pub proof fn has_safe_passes(layout: Layout, plan: Plan) {
@@ -108,7 +136,7 @@ pub proof fn has_safe_passes(layout: Layout, plan: Plan) {
         from.point,
         to.point,
         plan.ground,
-        layout.highest_ground,
+        layout.highest_nearby,
         layout.altitude - safe_clearance,
       )
     }
@@ -123,11 +151,11 @@ proof fn is_clear_inside(
   highest: Int,
   altitude: Int,
 ) {
-  require is_ground_under(outline, ground, highest) and highest <= altitude
+  require is_clear_all_round(outline, ground, highest) and highest <= altitude
   require outline.is_near(from, 0) and outline.is_near(to, 0)
   claim is_line_clear(ground, from, to, altitude)
 
-  prove every share: Share { is_no_higher(ground, along(from, to, share), altitude) } by {
+  prove every share: Share { is_clear_around(ground, along(from, to, share), altitude) } by {
     prove outline.west * share.whole <= share.of(from.x, to.x) <= outline.east * share.whole
     prove outline.north * share.whole <= share.of(from.y, to.y) <= outline.south * share.whole
   }
@@ -135,12 +163,13 @@ proof fn is_clear_inside(
 
 pub fn Layout.photo_count(self) -> Int { @passes.sum(pass => pass.photos.size) }
 
-// The forward and side overlaps that are left over the block's highest ground, in percent.
+// The forward and side overlaps that are left over the block's own highest ground, in percent.
 pub fn Layout.least_overlaps(self, plan: Plan) -> (Int, Int)? {
   grid = try @grid
-  if @clearance() <= 0 { return none }
+  drop = @altitude - @highest_ground
+  if drop <= 0 { return none }
   (
-    overlap_at(plan.camera, plan.camera.sensor_height, grid.along, @clearance()),
-    overlap_at(plan.camera, plan.camera.sensor_width, grid.across, @clearance()),
+    overlap_at(plan.camera, plan.camera.sensor_height, grid.along, drop),
+    overlap_at(plan.camera, plan.camera.sensor_width, grid.across, drop),
   )
 }

@@ -1,13 +1,13 @@
 import ./fixtures { field_plan, plain_block }
 import ./geometry { Point }
 
-fn highest_with_peak_at(x: Int, y: Int, outline: Rectangle) -> Int {
+fn with_peak_at(x: Int, y: Int, outline: Rectangle) -> Layout {
   ground = Ground.shaped(point => if point == Point { x, y } { 700 } else { 100 })
-  lay_out(Plan {
-    ..field_plan(),
-    ground,
-    blocks: [Block { ..plain_block, outline }],
-  })[0].highest_ground
+  lay_out(Plan { ..field_plan(), ground, blocks: [Block { ..plain_block, outline }] })[0]
+}
+
+fn highest_with_peak_at(x: Int, y: Int, outline: Rectangle) -> Int {
+  with_peak_at(x, y, outline).highest_ground
 }
 
 test "a peak counts as a block's highest ground anywhere in it, up to its edges and corners" {
@@ -19,6 +19,14 @@ test "a peak that's just outside counts only if its slope reaches into the block
   for (x, y) in [(290, 500), (710, 500), (500, 390), (500, 710)] {
     expect highest_with_peak_at(x, y, plain_block.outline) == 100
     expect highest_with_peak_at(x, y, wider) == 700
+  }
+}
+
+test "a peak takes from the clearance if its slope comes within 20 m of any side" {
+  wider = Rectangle { west: 299, north: 399, east: 701, south: 701 }
+  for (x, y) in [(270, 500), (730, 500), (500, 370), (500, 730)] {
+    expect with_peak_at(x, y, plain_block.outline).clearance() == 1000
+    expect with_peak_at(x, y, wider).clearance() == 400
   }
 }
 

@@ -112,7 +112,7 @@ spec fn is_true(problem: Problem, plan: Plan, survey: Survey) -> Bool {
     :no_blocks => survey.layouts.is_empty()
     :left_out(id) => any it in survey.layouts { it.block.id == id and it.grid is none }
     :too_low(id, clearance) => clearance < safe_clearance and any it in survey.layouts {
-      it.block.id == id and it.altitude - it.highest_ground == clearance
+      it.block.id == id and it.altitude - it.highest_nearby == clearance
     }
     :too_few_photos(spots) =>
       0 < spots and spots == survey.gaps.count(it => survey.counts[it] < plan.required_photos)

@@ -105,6 +105,24 @@ pub spec fn is_line_clear(ground: Ground, from: Point, to: Point, altitude: Int)
   every share: Share { is_clear_around(ground, along(from, to, share), altitude) }
 }
 
+// Some spot has this height, and is less than `margin` outside the box that has these two corners.
+pub spec fn is_found_in(ground: Ground, a: Point, b: Point, margin: Int, altitude: Int) -> Bool {
+  any spot: Spot {
+    ground.heights[spot] == altitude
+      and min(a.x, b.x) - margin < point_of(spot).x < max(a.x, b.x) + margin
+      and min(a.y, b.y) - margin < point_of(spot).y < max(a.y, b.y) + margin
+  }
+}
+
+// Some spot has this height, and is within 50 m of the straight line between two points.
+pub spec fn is_found_near(ground: Ground, from: Point, to: Point, altitude: Int) -> Bool {
+  any spot: Spot {
+    ground.heights[spot] == altitude and any share: Share {
+      place_of(point_of(spot)).is_within(50, along(from, to, share))
+    }
+  }
+}
+
 pub proof fn is_under_what_is_higher(ground: Ground, place: Place, low: Int, high: Int) {
   about is_no_higher(ground, place, low), is_no_higher(ground, place, high)
   claim if low <= high and is_no_higher(ground, place, low) { is_no_higher(ground, place, high) }

@@ -128,13 +128,17 @@ test "a drone that follows the spreadsheet clears the hills, and is home within 
   }
 }
 
-// The least room under a level leg, in decimeters.
+// The least room under a level leg, or 20 m to any side of it, in decimeters.
 fn least_clearance(from: Row, to: Row, ground: Ground) -> F64 {
   var highest = 0.0
   for step in 0..=500 {
     share = F64(step) / 500.0
     (x, y) = (from.x + (to.x - from.x) * share, from.y + (to.y - from.y) * share)
-    highest = max(highest, model_height(ground, x, y))
+
+    // It tries a different direction at each step.
+    (east, south) = (20.0 * F64(step).cos(), 20.0 * F64(step).sin())
+    beside = model_height(ground, (x + east).clamp(0.0, 1600.0), (y + south).clamp(0.0, 1000.0))
+    highest = max(highest, max(model_height(ground, x, y), beside))
   }
 
   from.altitude - highest
