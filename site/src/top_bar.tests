@@ -5,7 +5,7 @@ import ./rules/block { Block }
 import ./rules/drone { Drone }
 import ./rules/examples
 import ./rules/fixtures {
-  field_plan, peak_plan, plain_block, plain_drone, plateau_plan, strips_plan,
+  cliff_plan, field_plan, peak_plan, plain_block, plain_drone, plateau_plan, strips_plan,
 }
 import ./rules/ground { Ground }
 import ./rules/plan { Plan }
@@ -134,4 +134,22 @@ test "gaps of either kind don't stop the waypoints" {
   choose(tab, "Download the waypoints")
   expect tab.downloads().size == 1
   expect tab.is_visible("These waypoints are for a plan that isn't ready to fly.")
+}
+
+test "no waypoints download for a block that's too low, though the plan can be saved" {
+  tab = open_plan(cliff_plan(720))
+  choose(tab, "Download the waypoints")
+  expect tab.downloads().size == 0
+  expect tab.is_visible("No waypoints were downloaded. Block A has too little clearance.")
+  choose(tab, "Save as a file")
+  expect json.try_decode<Plan>(tab.downloads()[0].text()) == cliff_plan(720)
+}
+
+test "nor do they for flights that are too long for a battery" {
+  var plan = peak_plan(440)
+  plan.drone.battery_minutes = 3
+  tab = open_plan(plan)
+  choose(tab, "Download the waypoints")
+  expect tab.downloads().size == 0
+  expect tab.is_visible("No waypoints were downloaded. Flights 1–5 are too long for a battery.")
 }
