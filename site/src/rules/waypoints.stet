@@ -1,7 +1,7 @@
 // Every flight's route as a spreadsheet, measured from the launch point. It has the same climbs
 // over hills that the estimates allow for.
 import csv
-import ./drone { cruise_altitude, is_safe_leg, is_safe_pass }
+import ./drone { cruise_altitude, is_safe_leg, is_safe_pass, safe_clearance }
 import ./flights { Conditions, Flight }
 import ./geometry { Position, decimeters_per_meter }
 import ./ground { Ground }
@@ -20,7 +20,17 @@ table Action | label: Str {
 
 data Waypoint { action: Action, pass: Text = "", position: Position }
 
-pub fn as_csv(flights: [Flight], conditions: Conditions) -> Text {
+// This is the only way for other files to get waypoints. There are none for a plan that could
+// crash.
+pub fn as_csv(plan: Plan, survey: Survey) -> Text? {
+  claim (result is not none)
+    == ((every it in survey.layouts { it.clearance() >= safe_clearance })
+      and (every it in survey.flights { it.fits(plan.drone) }))
+
+  sheet_of(survey.flights, plan.conditions())
+}
+
+fn sheet_of(flights: [Flight], conditions: Conditions) -> Text {
   var sheet = csv.Writer.for_programs(',')
   sheet.write_row(["flight", "action", "pass", "east_m", "north_m", "above_launch_m"])
   launch = conditions.launch
@@ -122,6 +132,31 @@ pub proof fn ready_plans_clear_the_ground(plan: Plan) {
   spec survey = Survey.of(plan)
 
   require problems_of(plan, survey).is_empty()
+
+  claim every flight in survey.flights {
+    is_safe_route(route(flight, plan.conditions()), plan.ground)
+  }
+
+  clear_blocks_have_safe_routes(plan)
+}
+
+// The same goes for any waypoints that download, ready or not. Nor does a battery run out on them.
+pub proof fn downloads_are_safe(plan: Plan) {
+  spec survey = Survey.of(plan)
+
+  require as_csv(plan, survey) is not none
+
+  claim every flight in survey.flights {
+    is_safe_route(route(flight, plan.conditions()), plan.ground) and flight.fits(plan.drone)
+  }
+
+  clear_blocks_have_safe_routes(plan)
+}
+
+proof fn clear_blocks_have_safe_routes(plan: Plan) {
+  spec survey = Survey.of(plan)
+
+  require every it in survey.layouts { it.clearance() >= safe_clearance }
 
   claim every flight in survey.flights {
     is_safe_route(route(flight, plan.conditions()), plan.ground)

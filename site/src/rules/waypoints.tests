@@ -11,7 +11,7 @@ fn flights_of(plan: Plan) -> List<Flight> {
 }
 
 fn lines_of(plan: Plan) -> List<Text> {
-  as_csv(flights_of(plan), plan.conditions()).lines()[1..].map(line => "{line}")
+  sheet_of(flights_of(plan), plan.conditions()).lines()[1..].map(line => "{line}")
 }
 
 // It has two passes of two photographs, 100 m above the launch point.

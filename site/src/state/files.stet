@@ -34,7 +34,7 @@ pub fn download_plan() {
 }
 
 pub fn download_waypoints() {
-  sheet = waypoints.as_csv(editor.survey.flights, editor.plan.conditions())
+  sheet = waypoints.as_csv(editor.plan, editor.survey) else return
   Files.download(File([sheet], "waypoints.csv"))
   if not problems_of(editor.plan, editor.survey).is_empty() {
     toasts.show("These waypoints are for a plan that isn't ready to fly.", kind: :warning)
