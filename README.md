@@ -39,6 +39,9 @@ lists the keys.
 - **The drone keeps 30 m above all ground within 20 m sideways.** A block's clearance is measured
   from the highest ground in it or that near it, and the level part of each trip climbs to match.
   Going straight up and down at the launch point is the pilot's choice, and raises no problem.
+- **No waypoints download while a block has too little clearance, or a flight is too long for a
+  battery.** The page names those blocks or flights. With only other problems, they download with a
+  warning. The plan itself can always be saved.
 - **Every pass belongs to exactly one flight.** A pass that's too much for a battery by itself still
   gets a flight, which is marked as too long.
 - **Each flight's battery estimate includes getting there and coming home.**
@@ -140,6 +143,9 @@ In them, "the ground" is the whole surface between the spots, with nothing round
   inside the frame of one that's taken, at its own ground height.
 - Every leg of a ready plan's waypoints is straight up or down, or is level and at least 30 m above
   all ground within 20 m of it.
+- Waypoints are refused exactly when a block is too low or a flight is too long. Any that aren't
+  refused keep that same distance from the ground, and each of their flights fits its battery. Which
+  blocks and flights a refusal names is only tested.
 
 The ranges of the settings are checked at run time, as they're typed and as a plan is read. Outside
 the line of sight, so are the indexes and sums that the compiler couldn't prove safe.

@@ -7,6 +7,7 @@ import ./rules/examples
 import ./rules/fixtures {
   cliff_plan, field_plan, peak_plan, plain_block, plain_drone, plateau_plan, strips_plan,
 }
+import ./rules/geometry { Point }
 import ./rules/ground { Ground }
 import ./rules/plan { Plan }
 
@@ -152,4 +153,36 @@ test "nor do they for flights that are too long for a battery" {
   choose(tab, "Download the waypoints")
   expect tab.downloads().size == 0
   expect tab.is_visible("No waypoints were downloaded. Flights 1–5 are too long for a battery.")
+}
+
+test "the refusal names just the blocks and the flights that are at fault" {
+  heights = [100, 79, 80, 50]
+  plan = Plan {
+    ..plateau_plan(),
+    drone: Drone { ..plain_drone, battery_minutes: 30 },
+    blocks: List.filled_by(4, id => Block { ..plain_block, id, height: heights[id] }),
+  }
+
+  tab = open_plan(plan)
+  choose(tab, "Download the waypoints")
+  expect tab.is_visible("No waypoints were downloaded. Blocks B and D have too little clearance.")
+}
+
+test "it gives both reasons if there are two" {
+  // The flights take 4:14, 4:11 and 4:26, and this drone may fly for 4:15.
+  drone = Drone { ..plain_drone, battery_minutes: 5, reserve: 15 }
+  ground = Ground.shaped(point => if point == Point { x: 500, y: 720 } { 801 } else { 100 })
+  tab = open_plan(Plan { ..field_plan(), drone, ground })
+  choose(tab, "Download the waypoints")
+  expect tab.is_visible(
+    "No waypoints were downloaded. Block A has too little clearance. Flight 3 is too long for a battery."
+  )
+}
+
+test "having too few batteries doesn't stop the waypoints" {
+  drone = Drone { ..plain_drone, battery_minutes: 7, batteries: 1 }
+  tab = open_plan(Plan { ..field_plan(), drone })
+  choose(tab, "Download the waypoints")
+  expect tab.downloads().size == 1
+  expect tab.is_visible("These waypoints are for a plan that isn't ready to fly.")
 }

@@ -40,8 +40,21 @@ pub fn pass_range(passes: [Pass]) -> Text {
   ranges.join(", ")
 }
 
+// Numbers that follow one another are named by the first and the last, since there can be hundreds.
+pub fn number_ranges(numbers: [Int]) -> Text {
+  var ranges = List<Text>(), first = 0
+  for index, number in numbers {
+    if numbers.get(index + 1) == number + 1 { continue }
+    ranges.push(if first == index { "{number}" } else { "{numbers[first]}–{number}" })
+    first = index + 1
+  }
+
+  listed(ranges)
+}
+
 expect meters(299) == "29 m" and meters(-1) == "-1 m"
 expect minutes(605) == "10:05"
 expect percent(1000) == "100%" and percent(999) == "99.9%"
 expect area(99) == "9,900 m²" and area(1234) == "12.3 ha"
 expect listed(["2", "5", "7"]) == "2, 5 and 7" and listed(["2"]) == "2"
+expect number_ranges([1, 3, 4, 5, 9, 10]) == "1, 3–5 and 9–10"

@@ -9,7 +9,7 @@ import ./layout { Layout }
 import ./plan { Plan }
 import ./problems { problems_of }
 import ./survey { Survey }
-import ./block { Pass }
+import ./block { BlockId, Pass }
 
 table Action | label: Str {
   take_off   | "take off"
@@ -27,7 +27,25 @@ pub fn as_csv(plan: Plan, survey: Survey) -> Text? {
     == ((every it in survey.layouts { it.clearance() >= safe_clearance })
       and (every it in survey.flights { it.fits(plan.drone) }))
 
+  if not low_blocks(survey).is_empty() or not long_flights(plan, survey).is_empty() { return none }
   sheet_of(survey.flights, plan.conditions())
+}
+
+// The blocks that have too little clearance.
+pub fn low_blocks(survey: Survey) -> List<BlockId> {
+  survey.layouts.filter(it => it.clearance() < safe_clearance).map(it => it.block.id)
+}
+
+// The numbers of the flights that are too long for a battery, counting from 1.
+pub fn long_flights(plan: Plan, survey: Survey) -> List<Int> {
+  claim result.is_empty() == (every it in survey.flights { it.fits(plan.drone) })
+
+  var numbers = List<Int>()
+  for index, flight in survey.flights {
+    if not flight.fits(plan.drone) { numbers.push(index + 1) }
+  }
+
+  numbers
 }
 
 fn sheet_of(flights: [Flight], conditions: Conditions) -> Text {

@@ -2,9 +2,11 @@
 import browser
 import json
 import widgets/toasts
+import ../rules/block { letter }
 import ../rules/plan { Plan }
 import ../rules/problems { problems_of }
 import ../rules/waypoints
+import ../words
 import ./editor
 import ./workspace
 
@@ -34,9 +36,29 @@ pub fn download_plan() {
 }
 
 pub fn download_waypoints() {
-  sheet = waypoints.as_csv(editor.plan, editor.survey) else return
+  sheet = waypoints.as_csv(editor.plan, editor.survey)
+    else return toasts.show(why_no_waypoints(), kind: :error, duration: 10s)
+
   Files.download(File([sheet], "waypoints.csv"))
   if not problems_of(editor.plan, editor.survey).is_empty() {
     toasts.show("These waypoints are for a plan that isn't ready to fly.", kind: :warning)
   }
+}
+
+fn why_no_waypoints() -> Text {
+  blocks = waypoints.low_blocks(editor.survey).map(id => letter(id))
+  flights = waypoints.long_flights(editor.plan, editor.survey)
+  low = match blocks {
+    [] => ""
+    [block] => " Block {block} has too little clearance."
+    else => " Blocks {words.listed(blocks)} have too little clearance."
+  }
+
+  long = match flights {
+    [] => ""
+    [flight] => " Flight {flight} is too long for a battery."
+    else => " Flights {words.number_ranges(flights)} are too long for a battery."
+  }
+
+  "No waypoints were downloaded.{low}{long}"
 }
