@@ -30,9 +30,6 @@ proof fn stays_beside(at: Int, scale: Int, other: Int, other_scale: Int, least: 
   require scale >= 1 and other_scale >= 1 and least * scale <= at <= most * scale
   require (other * scale - at * other_scale).abs() <= side_clearance * other_scale * scale
   claim (least - side_clearance) * other_scale <= other <= (most + side_clearance) * other_scale
-
-  mul_monotonic(least * scale, at, other_scale)
-  mul_monotonic(at, most * scale, other_scale)
 }
 
 // Each end of the stretch is less than a meter beyond where a coordinate gets to during the step.
@@ -79,6 +76,7 @@ pub proof fn is_found_near_step(
     point = point_of(spot)
     if northwest.x - 30 < point.x < southeast.x + 30
         and northwest.y - 30 < point.y < southeast.y + 30 {
+      // The argument is the same for each coordinate.
       is_near_middle(point.x, northwest.x, southeast.x, from.x, to.x, step, steps)
       is_near_middle(point.y, northwest.y, southeast.y, from.y, to.y, step, steps)
       is_within_50(place_of(point), along(from, to, middle))
@@ -92,9 +90,6 @@ proof fn is_near_middle(at: Int, least: Int, most: Int, from: Int, to: Int, step
 
   spec middle = Share { part: 2 * step + 1, whole: 2 * steps }
   claim (at * middle.whole - middle.of(from, to)).abs() <= 35 * middle.whole
-
-  mul_monotonic(least - 29, at, steps)
-  mul_monotonic(at, most + 29, steps)
 }
 
 proof fn is_within_50(a: Place, b: Place) {

@@ -156,9 +156,4 @@ proof fn blends_stay_within(
   require scale >= 0 and a_weight >= 0 and b_weight >= 0
   require a.abs() * scale <= a_limit and b.abs() * scale <= b_limit
   claim (a * a_weight + b * b_weight).abs() * scale <= a_limit * a_weight + b_limit * b_weight
-
-  mul_monotonic(a * scale, a_limit, a_weight)
-  mul_monotonic(-a * scale, a_limit, a_weight)
-  mul_monotonic(b * scale, b_limit, b_weight)
-  mul_monotonic(-b * scale, b_limit, b_weight)
 }
