@@ -1,8 +1,9 @@
 # Aerial Photo Overlap Planner
 
-A page for planning a drone survey of hilly ground. A drone flies level, so over a hill each
+A page for planning a drone survey of hilly ground. If a drone flies level, then over a hill each
 photograph takes in less, and the overlap that a map needs can run out. The page shows where that
-happens, and splits the work into flights that fit your batteries.
+happens, lets a block follow the ground instead, and splits the work into flights that fit your
+batteries and stay under your ceiling.
 
 It has no server, and keeps one plan in the browser, which its tabs share and a crash doesn't lose.
 It's written in Stet, whose pages are experimental, and it has been tried only in Chromium.
@@ -19,9 +20,9 @@ It opens on an example valley. Red stripes are ground that isn't covered.
 3. Draw **blocks** over it, lay **markers**, and drag the **H** to where you'll launch.
 4. Point at any spot to see how many photographs it's in, and a view of it from the side. If it has
    its number and is a gap all the same, the page says why.
-5. Close the gaps by hand, or let the button raise the overlap for you.
-6. Under **Flights**, check each battery and watch the flight. The **Plan** menu downloads the
-   waypoints, and saves the plan as a file.
+5. Close the gaps by hand, have a block **follow the ground**, or let the button raise the overlap.
+6. Under **Flights**, set any **ceiling**, check each battery and watch the flight. The **Plan**
+   menu downloads the waypoints, and saves the plan as a file.
 
 The last 200 changes can be undone, until the page is reloaded or another tab changes the plan. A
 field that refuses an entry says what it takes. All of it can be done by keyboard, and **Help**
@@ -36,15 +37,25 @@ lists the keys.
   at its northwest corner, and all four corners have to appear in that same photograph. So in a
   ready plan, every point of every square of the area is inside some frame, at its own ground
   height. This isn't asked of markers.
-- **The drone keeps 30 m above all ground within 20 m sideways.** A block's clearance is measured
-  from the highest ground in it or that near it, and the level part of each trip climbs to match.
-  Going straight up and down at the launch point is the pilot's choice, and raises no problem.
-- **No waypoints download while a block has too little clearance, or a flight is too long for a
-  battery.** The page names those blocks or flights. With only other problems, they download with a
-  warning. The plan itself can always be saved.
+- **A block is level, or follows the ground.** New blocks are level, at a height above the launch
+  point. A following block's photographs are at the same places on the map, and each is at the
+  block's height above the ground straight under it, with that ground rounded down to a tenth of a
+  meter. The drone flies a straight line from each to the next.
+- **The drone keeps 30 m above all ground within 20 m sideways,** on level and sloping legs alike.
+  A level block's clearance is measured from the highest ground in it or that near it. A following
+  block's is the least along its passes, between photographs too. Trips climb to match. Going
+  straight up and down at the launch point is the pilot's choice, and raises no problem.
+- **Downloaded waypoints never go above the ceiling,** if the plan has one. It's 50 to 500 m above
+  the ground straight below the drone, and exactly at it is allowed. Each flight, and each block
+  that's flown, shows its greatest height above the ground, rounded up to a meter. A trip dips to
+  stay under the ceiling, but a block is only reported, and is never lowered for you.
+- **No waypoints download while a block has too little clearance, a block or a flight is over the
+  ceiling, or a flight is too long for a battery.** The page names those blocks or flights. With
+  only other problems, they download with a warning. The plan itself can always be saved.
 - **Every pass belongs to exactly one flight.** A pass that's too much for a battery by itself still
   gets a flight, which is marked as too long.
-- **Each flight's battery estimate includes getting there and coming home.**
+- **Each flight's battery estimate includes getting there and coming home,** and all its climbing
+  and descending.
 
 The brief leaves the rest open, and the page decides it like this.
 
@@ -52,21 +63,36 @@ The brief leaves the rest open, and the page decides it like this.
   Those on the area's east or south side are outside it.
 - Between spots, the ground is blended from the four around it. A line of sight that only touches it
   isn't blocked.
-- The camera points straight down. A block is flown level, north–south or east–west, at a height
-  above the launch point. Its photographs are spaced for ground that's level with that point.
+- The camera points straight down. A block is flown north–south or east–west. Its photographs are
+  spaced for flat ground that's the block's height below them.
+- On a following pass, each leg takes the longest of its distance on the map, its rise or fall, and
+  the camera's time per photograph. Their sum is rounded up once, to a second.
 - Between passes, and to and from home, the drone climbs straight up, flies level, and comes
   straight down. Each such trip takes 5 seconds more for turning. On a pass, or between two, it
   slows down if the camera couldn't keep up.
-- The 20 m errs on the safe side, since it's rounded outward to spots. A block looks up to 29 m past
-  each edge, which is 41 m at a corner. A trip looks up to 29 m each side of a line that runs along
-  the grid, and further beside a slanting one or past its ends, but never more than 50 m.
-- The overlaps that are shown for a block come from its own highest ground, and not from what's
-  beside it.
+- **A trip that would go over the ceiling dips.** Its line is cut into steps of about 10 m, whose
+  ends are rounded to the nearest meter. Each step is flown at the level trip's altitude, or at the
+  ceiling above the step's lowest ground if that's less. The drone slopes down to a lower step and
+  up from it, and goes straight down or up for any part that a slope would take within 30 m of the
+  ground. Steps at one altitude are joined into longer legs, where those keep both rules too. The
+  trip is timed like a following pass, without the camera, plus the 5 seconds.
+- If some step has no altitude that keeps both rules, or an end of the trip is over the ceiling,
+  the trip is flown level and its flight is over the ceiling. No step fails unless two spots near
+  it, within 100 m of each other, differ by more than the ceiling less 30 m.
+- The 20 m errs on the safe side, since it's rounded outward to spots. A level block looks up to
+  29 m past each edge, which is 41 m at a corner. A trip or a following pass looks up to 29 m each
+  side of a line that runs along the grid, and further beside a slanting one or past its ends, but
+  never more than 50 m.
+- A block's greatest height is exact, until it's rounded. So is a trip's, if it runs along the grid.
+  A slanting trip's is measured from the lowest spots round its line, and so errs on the safe side.
+- The overlaps that are shown for a level block come from its own highest ground, and not from
+  what's beside it. A following block shows none.
 - A battery lasts a set time, whatever the drone is doing. There's no wind.
 - Passes are flown in order, and each flight takes as many as fit. That isn't always the fewest
   flights possible, so try the blocks in another order if you're a battery short.
 - A plan is "Ready" when the area is covered, each marker is seen enough, each block is flown and
-  has its 30 m of clearance, each flight fits, and there's a battery for each.
+  has its 30 m of clearance, nothing is over the ceiling, each flight fits, and there's a battery
+  for each.
 - The button that closes gaps raises the overlap of blocks that have one within 30 m, up to 92%. It
   can miss an answer that you could find by hand, and its answer may need more batteries.
 - A plan holds 12 blocks, 40 markers and 10,000 photographs. A block that would go past that many
@@ -78,8 +104,10 @@ The brief leaves the rest open, and the page decides it like this.
 - Ground between spots can be in fewer photographs than the spots are, or be hidden by a hill.
 - Only the squares of the area's spots are judged, so a sliver along the boundary can be left
   unjudged.
-- There's no ceiling. A trip climbs as high as its hills need, which can be 330 m above the launch
-  point for a block at 100 m. Only the waypoints show that.
+- Starting plans, and those saved by earlier versions, have no ceiling. Until you set one, a trip
+  climbs as high as its hills need.
+- A trip never goes round anything. Beside a cliff that's taller than the ceiling less 30 m, it may
+  have no route, and then the launch point or the block has to move.
 - Open and "Start from…" don't ask first. They replace the one plan, in every tab, and after a
   reload only a saved file can bring it back.
 - There's no limit on work. Near 10,000 photographs, a change can take seconds. Beside a 300 m
