@@ -1,6 +1,7 @@
 // The land and the cameras from the side, which shows why the overlap shrinks on a hill.
 import ../drawing/slice { Slice }
 import ../rules/ground { spot_spacing }
+import ../rules/layout { Layout }
 import ../state/editor
 import ../state/probe
 import ../words
@@ -38,7 +39,7 @@ pub view SideView() {
 
 view Drawing(cut: Slice) {
   live highest =
-    max(editor.ground.highest, editor.survey.layouts.map(it => it.altitude).max() else 1000)
+    max(editor.ground.highest, editor.survey.layouts.map(it => top_of(it)).max() else 1000)
   live top = @highest * 11 / 10 + 20
   live cameras = editor.survey.layouts.flat_map(layout => cut.nearest_row(layout))
 
@@ -63,4 +64,12 @@ view Drawing(cut: Slice) {
     <path class="plumb-line" d="M{x} {-@top}V{-probe.position.altitude}"/>
     <path class="probe-dot" d="M{x} {-probe.position.altitude}h0.01"/>
   </svg>
+}
+
+// None of a block's cameras is higher than this.
+fn top_of(layout: Layout) -> Int {
+  launch_height = editor.plan.launch_position().altitude
+  layout.block.altitude(
+    if layout.block.follows_ground { layout.highest_ground } else { launch_height }
+  )
 }

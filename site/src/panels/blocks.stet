@@ -151,7 +151,7 @@ view WorstCase(layout: Layout) {
     <div><dt>"Side"</dt><dd class.danger={side <= 0}>{words.overlap(side)}</dd></div>
     <div>
       <dt>"Clearance"</dt>
-      <dd class.danger={layout.clearance() < safe_clearance}>{words.meters(layout.clearance())}</dd>
+      <dd class.danger={layout.clearance < safe_clearance}>{words.meters(layout.clearance)}</dd>
     </div>
   </dl>
 }

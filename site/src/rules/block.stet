@@ -1,10 +1,11 @@
 // A flight block, and the passes that mow it.
 //
-// As in most drones' apps, a block is flown level, at a height above the launch point, and its
-// photographs are spaced as though all the ground were as low as that point. Hills break that.
+// As in most drones' apps, a block's photographs are spaced as though the ground were flat. Hills
+// break that for a level block, whose height is above the launch point. One that follows the ground
+// takes each photograph at its height above what's straight below.
 import ./camera { Camera, Heading, Measurement, Photo }
 import ./geometry { Altitude, Point, Position, decimeters_per_meter }
-import ./ground { Height }
+import ./ground { Ground, Height }
 import ./rectangle { Rectangle }
 
 pub const max_blocks = 12
@@ -21,6 +22,7 @@ pub data Block {
   height: FlyingHeight = 120,
   forward_overlap: Overlap = 70,
   side_overlap: Overlap = 60,
+  follows_ground: Bool = false,
 }
 
 pub fn letter(id: BlockId) -> Text { "{Char(u8('A' + id))}" }
@@ -31,13 +33,13 @@ pub data Pass { block: BlockId, number: Int, photos: List<Photo> } where photos.
 pub fn Pass.start(self) -> Position { @photos[0].position }
 pub fn Pass.end(self) -> Position { @photos[@photos.size - 1].position }
 pub fn Pass.name(self) -> Text { "{letter(@block)}{@number}" }
+pub fn Pass.path(self) -> List<Position> { @photos.map(photo => photo.position) }
 
-pub fn Block.altitude(self, launch_height: Height) -> Altitude {
-  launch_height + @height * decimeters_per_meter
-}
+// Its height is measured from ground that's at `base`.
+pub fn Block.altitude(self, base: Height) -> Altitude { base + @height * decimeters_per_meter }
 
 // The most meters between two photographs at which they still overlap as much as was asked, on
-// ground that's level with the launch point.
+// flat ground that's `height` below them.
 fn widest_gap(camera: Camera, side: Measurement, height: FlyingHeight, overlap: Overlap) -> Int {
   claim result >= 0
   claim result * camera.focal_length.units * 100 <= height * side.units * (100 - overlap)
@@ -121,20 +123,26 @@ pub fn Block.grid(self, camera: Camera) -> Grid? {
 }
 
 // The passes begin at the northwest corner, and each runs the opposite way to the one before.
-pub fn Block.passes(self, grid: Grid, launch_height: Height) -> List<Pass> {
+pub fn Block.passes(self, grid: Grid, launch_height: Height, ground: Ground) -> List<Pass> {
   claim result.size == grid.across.size
-  claim every line, pass in result { is_pass_of(pass, self, grid, line, @altitude(launch_height)) }
+  claim every line, pass in result { is_pass_of(pass, self, grid, line, launch_height, ground) }
 
-  altitude = @altitude(launch_height)
   List.filled_by(grid.across.size, line => {
-    var photos = grid.along.map(along => @photo_at(along, grid.across[line], altitude))
+    var photos = grid.along.map(along => @photo_at(along, grid.across[line], launch_height, ground))
     if line % 2 == 1 { photos.reverse() }
     Pass { block: @id, number: line + 1, photos }
   })
 }
 
-// The pass takes a photograph at each station of one of the grid's lines, all at one altitude.
-pub spec fn is_pass_of(pass: Pass, block: Block, grid: Grid, line: Int, altitude: Int) -> Bool {
+// The pass takes a photograph at each station of one of the grid's lines, at the block's height.
+pub spec fn is_pass_of(
+  pass: Pass,
+  block: Block,
+  grid: Grid,
+  line: Int,
+  launch_height: Int,
+  ground: Ground,
+) -> Bool {
   require 0 <= line < grid.across.size
 
   pass.block == block.id
@@ -148,19 +156,26 @@ pub spec fn is_pass_of(pass: Pass, block: Block, grid: Grid, line: Int, altitude
         (grid.across[line], along)
       }
 
+      base = if block.follows_ground {
+        ground.height_at(photo.position.point)
+      } else {
+        launch_height
+      }
+
       photo.position.point.x == x
         and photo.position.point.y == y
-        and photo.position.altitude == altitude
+        and photo.position.altitude == base + block.height * decimeters_per_meter
         and photo.heading == block.heading
     }
 }
 
-pub fn Block.photo_at(self, along: Int, across: Int, altitude: Altitude) -> Photo {
+fn Block.photo_at(self, along: Int, across: Int, launch_height: Height, ground: Ground) -> Photo {
   point = match @heading {
     :east_west => Point { x: along, y: across }
     :north_south => Point { x: across, y: along }
   }
 
+  altitude = @altitude(if @follows_ground { ground.height_at(point) } else { launch_height })
   Photo { position: Position { point, altitude }, heading: @heading }
 }
 

@@ -21,7 +21,7 @@ test "where the spacing doesn't come out even, they're closer and not farther" {
 }
 
 test "passes go back and forth, at the block's height above the launch point" {
-  passes = field.passes(grid_of(field), 300)
+  passes = field.passes(grid_of(field), 300, Ground.flat(0))
   expect passes.map(pass => pass.name()) == ["B1", "B2", "B3"]
   expect passes.map(pass => (pass.start(), pass.end())) == [
     (place(100, 200, 130), place(200, 200, 130)),
@@ -53,4 +53,14 @@ test "a long lens close to the ground has no grid" {
 test "where photographs aren't evenly spaced, the overlap that's given is the widest gap's" {
   expect stations(0, 100, 40) == [0, 33, 66, 100]
   expect overlap_at(plain_camera, 10, [0, 33, 66, 100], 1000) == 66
+}
+
+test "a following block's photographs are in the same places, at its height above their ground" {
+  // The ground rises 3 cm in each meter, so it's rounded down at 125 m and 175 m.
+  slope = Ground.shaped(point => point.x * 3 / 10)
+  following = Block { ..field, follows_ground: true }
+  path = following.passes(grid_of(following), 300, slope)[1].path()
+  expect path.map(it => it.point)
+    == field.passes(grid_of(field), 300, slope)[1].path().map(it => it.point)
+  expect path.map(it => Int(it.altitude)) == [1060, 1052, 1045, 1037, 1030]
 }

@@ -3,7 +3,7 @@ import ./block { Pass }
 import ./camera { Camera }
 import ./geometry { Altitude, Position, decimeters_per_meter }
 import ./ground { Ground }
-import ./surface { is_found_near, is_line_clear }
+import ./surface { is_found_near, is_leg_clear, is_line_clear }
 
 // The drone should stay this far above the ground, which leaves room for trees.
 pub const safe_clearance = 30 * decimeters_per_meter
@@ -36,11 +36,9 @@ pub fn Drone.battery_used(self, seconds: Int) -> Int {
   (seconds * 100).ceil_div(@battery_minutes * 60)
 }
 
-// The drone goes straight up or down, or else flies level with room to spare all the way.
+// The drone goes straight up or down, or else has room to spare all the way.
 pub spec fn is_safe_leg(from: Position, to: Position, ground: Ground) -> Bool {
-  from.point == to.point
-    or (from.altitude == to.altitude
-      and is_line_clear(ground, from.point, to.point, from.altitude - safe_clearance))
+  from.point == to.point or is_leg_clear(ground, from, to, safe_clearance)
 }
 
 pub spec fn is_safe_pass(pass: Pass, ground: Ground) -> Bool {

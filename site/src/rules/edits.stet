@@ -56,11 +56,12 @@ pub fn free_block_id(plan: Plan) -> BlockId? {
   none
 }
 
-// A new block has the last one's settings. Its passes run the long way, which takes fewer turns.
+// A new block is level, with the last one's other settings. Its passes run the long way, which
+// takes fewer turns.
 pub fn add_block(edit plan: Plan, id: BlockId, outline: Rectangle) {
   heading: Heading = if outline.width() >= outline.depth() { :east_west } else { :north_south }
   model = plan.blocks.last() else Block { id, outline }
-  plan.blocks.push(Block { ..model, id, outline, heading })
+  plan.blocks.push(Block { ..model, id, outline, heading, follows_ground: false })
 }
 
 // The lowest number that no marker has, if there's one left.

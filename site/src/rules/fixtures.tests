@@ -102,6 +102,32 @@ pub fn peak_plan(peak_south: Int) -> Plan {
   )
 }
 
+// Its block follows the ground at 100 m, and takes 45 photographs in 3 passes.
+pub fn following_plan(ground: Ground) -> Plan {
+  outline = Rectangle { west: 300, north: 400, east: 720, south: 520 }
+  plan_of(
+    ground,
+    Point { x: 100, y: 400 },
+    Rectangle { west: 350, north: 420, east: 670, south: 500 },
+    Block { id: 0, outline, height: 100, follows_ground: true },
+  )
+}
+
+// The ground rises 100 m between 400 and 600 m east.
+pub fn ramp_plan() -> Plan {
+  following_plan(Ground.shaped(point => ((point.x - 400) * 5).clamp(0, 1000)))
+}
+
+// The wall and the ditch are at 520 m east, which is between two photographs of each pass.
+pub fn wall_plan() -> Plan {
+  following_plan(Ground.shaped(point => if point.x == 520 { 800 } else { 0 }))
+}
+
+pub fn following_valley(height: Int) -> Plan {
+  plan = examples.valley()
+  Plan { ..plan, blocks: plan.blocks.map(block => Block { ..block, height, follows_ground: true }) }
+}
+
 // The ground's height anywhere, in floats. It shares no code with the page: each spot is a tent,
 // which falls to nothing 10 m away.
 pub fn model_height(ground: Ground, x: F64, y: F64) -> F64 {

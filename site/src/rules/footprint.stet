@@ -49,16 +49,18 @@ fn is_in_air(photo: Photo, camera: Camera, ray: (Int, Int), drop: Size, ground: 
   photo.position.altitude - drop > ground.height_at(ray_point(photo, camera, ray, drop))
 }
 
-// Photographs that are just far enough apart not to overlap on ground that's level with the launch
-// point. Their footprints can be told apart, where all of them together would be a blur.
+// Photographs that are just far enough apart not to overlap on flat ground, at the block's height.
+// Their footprints can be told apart, where all of them together would be a blur.
 pub fn tiling_photos(layout: Layout, camera: Camera) -> List<Photo> {
   grid = layout.grid else return []
   photo_stride = stride_for(grid.along, camera.span(camera.sensor_height, layout.block.height))
   pass_stride = stride_for(grid.across, camera.span(camera.sensor_width, layout.block.height))
   var tiles = List<Photo>()
   for line in 0..grid.across.size by pass_stride {
-    for station in 0..grid.along.size by photo_stride {
-      tiles.push(layout.block.photo_at(grid.along[station], grid.across[line], layout.altitude))
+    photos = layout.passes[line].photos
+    for station in 0..photos.size by photo_stride {
+      // Every second pass runs backward.
+      tiles.push(photos[if line % 2 == 0 { station } else { photos.size - 1 - station }])
     }
   }
 

@@ -1,4 +1,4 @@
-import ./fixtures { field_plan, place, plain_camera }
+import ./fixtures { field_plan, ramp_plan, place, plain_camera }
 import ./layout { lay_out }
 
 const eastward = Photo { position: place(500, 500, 100), heading: :east_west }
@@ -30,4 +30,10 @@ test "tiles are every second photograph where they overlap by half" {
   expect tiles.map(it => Int(it.position.point.x))
     == [300, 400, 500, 600, 700, 300, 400, 500, 600, 700]
   expect tiles[5].position == place(300, 600, 110)
+}
+
+test "a following block's tiles are at their true heights" {
+  tiles = tiling_photos(lay_out(ramp_plan())[0], ramp_plan().camera)
+  expect tiles.map(it => it.position)
+    == [place(300, 400, 100), place(420, 400, 110), place(540, 400, 170), place(660, 400, 200)]
 }

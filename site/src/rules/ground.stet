@@ -1,5 +1,5 @@
 // The shape of the land. Its height is kept at a grid of spots, and is blended between them.
-import ./geometry { East, Point, Position, site_depth, site_width }
+import ./geometry { Point, Position, site_depth, site_width }
 import ./margin_proof { is_beside_step, is_found_near_step, stays_beside_box }
 import ./surface {
   Place, Share, along, are_spots_under, is_clear_around, is_found_in, is_found_near, is_line_clear,
@@ -20,6 +20,9 @@ pub const fineness = spot_spacing * spot_spacing
 pub const side_clearance = 20
 
 pub type Height = Int where 0 <= it <= max_height
+
+// It's meters east or south, or an altitude.
+pub type Coordinate = Int where 0 <= it <= 10_000
 
 // Spots are numbered row by row, from the northwest corner.
 pub type Spot = Int where 0 <= it < spot_count
@@ -128,7 +131,7 @@ pub fn Ground.highest_between(self, from: Point, to: Point) -> Height {
   claim is_line_clear(self, from, to, result)
   claim result == 0 or is_found_near(self, from, to, result)
 
-  steps = max(from.distance(to).ceil_div(spot_spacing), 1)
+  steps = steps_between(from, to)
   var highest: Height = 0
   for step in 0..steps {
     invariant highest == 0 or is_found_near(self, from, to, highest)
@@ -138,9 +141,7 @@ pub fn Ground.highest_between(self, from: Point, to: Point) -> Height {
       }
     }
 
-    (west, east) = stretch_of(from.x, to.x, step, steps)
-    (north, south) = stretch_of(from.y, to.y, step, steps)
-    (northwest, southeast) = (Point { x: west, y: north }, Point { x: east, y: south })
+    (northwest, southeast) = box_of(from, to, step, steps)
     nearby = @highest_around(northwest, southeast)
     proof is_found_near_step(self, from, to, step, steps, northwest, southeast, nearby)
     highest = max(highest, nearby)
@@ -149,9 +150,23 @@ pub fn Ground.highest_between(self, from: Point, to: Point) -> Height {
   highest
 }
 
+// A line is searched in steps that are no longer than the spots' spacing.
+pub fn steps_between(from: Point, to: Point) -> Int {
+  max(from.distance(to).ceil_div(spot_spacing), 1)
+}
+
+// The northwest and southeast corners of the box that holds one step of a line.
+pub fn box_of(from: Point, to: Point, step: Int, steps: Int) -> (Point, Point) {
+  require 0 <= step < steps <= 1000
+
+  (west, east) = stretch_of(from.x, to.x, step, steps)
+  (north, south) = stretch_of(from.y, to.y, step, steps)
+  (Point { x: west, y: north }, Point { x: east, y: south })
+}
+
 // The least and the most that a coordinate can be during one step of a line. Both are rounded
 // outward, since a line that's only a fraction of a meter onto a cliff can be far above its foot.
-fn stretch_of(from: East, to: East, step: Int, steps: Int) -> (Int, Int) {
+pub fn stretch_of(from: Coordinate, to: Coordinate, step: Int, steps: Int) -> (Int, Int) {
   require 0 <= step < steps <= 1000
   claim min(from, to) <= result.0 <= result.1 <= max(from, to)
   claim is_beside_step(result.0, result.1, from, to, step, steps)

@@ -1,11 +1,12 @@
 // Laying out every block of a plan, and measuring how the ground under each one treats it.
 import ./block { Block, Grid, Pass, is_pass_of, overlap_at }
 import ./drone { is_safe_leg, is_safe_pass, safe_clearance }
-import ./geometry { Altitude, Point, decimeters_per_meter }
+import ./geometry { Point, decimeters_per_meter }
 import ./ground { Ground, Height, Spot, point_of }
+import ./legs { leg_clearance }
 import ./plan { Plan }
 import ./rectangle { Rectangle }
-import ./surface { Place, Share, along, is_clear_around, is_line_clear, is_no_higher }
+import ./surface { Place, Share, along, is_clear_around, is_leg_clear, is_line_clear, is_no_higher }
 
 // The page counts every photograph again at each change, and more than this would make it crawl.
 pub const max_photos = 10_000
@@ -15,19 +16,33 @@ pub data Layout {
   block: Block,
   grid: Grid?,
   passes: List<Pass>,
-  altitude: Altitude,
   highest_ground: Height,
-  // This takes in the ground beside the block too.
-  highest_nearby: Height,
+  // The least decimeters between the drone and the ground under it or beside it.
+  clearance: Int,
 }
 
-// The block is at its height above the launch point, and no ground in it is above `highest_ground`.
-// Nor is any within 20 m of it above `highest_nearby`, which is a real spot's height from close by.
+// No ground in the block is above `highest_ground`, and its clearance isn't overstated.
 pub spec fn is_measured(layout: Layout, plan: Plan) -> Bool {
-  layout.altitude == plan.ground.height_at(plan.launch) + layout.block.height * decimeters_per_meter
-    and is_ground_under(layout.block.outline, plan.ground, layout.highest_ground)
-    and is_clear_all_round(layout.block.outline, plan.ground, layout.highest_nearby)
-    and is_found_beside(layout.block.outline, plan.ground, layout.highest_nearby)
+  is_ground_under(layout.block.outline, plan.ground, layout.highest_ground)
+    and has_clearance(layout.block, layout.passes, plan, layout.clearance)
+}
+
+// A following block has it all along its passes. A level one has it above all ground in it or
+// within 20 m, and it's measured from a real spot's height from close by.
+spec fn has_clearance(block: Block, passes: [Pass], plan: Plan, clearance: Int) -> Bool {
+  if block.follows_ground {
+    return every pass in passes { is_pass_clear(pass, plan.ground, clearance) }
+  }
+
+  highest = plan.ground.height_at(plan.launch) + block.height * decimeters_per_meter - clearance
+  is_clear_all_round(block.outline, plan.ground, highest)
+    and is_found_beside(block.outline, plan.ground, highest)
+}
+
+spec fn is_pass_clear(pass: Pass, ground: Ground, clearance: Int) -> Bool {
+  every i in 1..pass.photos.size {
+    is_leg_clear(ground, pass.photos[i - 1].position, pass.photos[i].position, clearance)
+  }
 }
 
 spec fn is_ground_under(outline: Rectangle, ground: Ground, altitude: Int) -> Bool {
@@ -54,12 +69,12 @@ spec fn is_inside(place: Place, outline: Rectangle) -> Bool {
 }
 
 // There's a pass for each line of the block's grid.
-pub spec fn is_mown(layout: Layout) -> Bool {
+pub spec fn is_mown(layout: Layout, plan: Plan) -> Bool {
   grid = layout.grid else return layout.passes.is_empty()
   grid.spans(layout.block)
     and layout.passes.size == grid.across.size
     and every line, pass in layout.passes {
-      is_pass_of(pass, layout.block, grid, line, layout.altitude)
+      is_pass_of(pass, layout.block, grid, line, plan.ground.height_at(plan.launch), plan.ground)
     }
 }
 
@@ -76,7 +91,7 @@ spec fn grid_within(block: Block, plan: Plan, room: Int) -> Grid? {
 
 pub fn lay_out(plan: Plan) -> List<Layout> {
   claim result.map(layout => layout.block) == plan.blocks
-  claim every layout in result { is_measured(layout, plan) and is_mown(layout) }
+  claim every layout in result { is_measured(layout, plan) and is_mown(layout, plan) }
 
   // A block is left out only if it has no grid, or would take the plan past the limit.
   claim photos_in(result) <= max_photos
@@ -92,13 +107,13 @@ pub fn lay_out(plan: Plan) -> List<Layout> {
     var grid = block.grid(plan.camera)
     if grid is some(wanted) and wanted.photo_count() > room { grid = none }
     room -= grid?.photo_count() else 0
+    passes = grid.map(it => block.passes(it, launch_height, plan.ground)) else []
     layouts.push(Layout {
       block,
-      passes: grid.map(it => block.passes(it, launch_height)) else [],
       grid,
-      altitude: block.altitude(launch_height),
       highest_ground: highest_under(block, plan),
-      highest_nearby: highest_near(block, plan),
+      clearance: clearance_of(block, passes, plan),
+      passes,
     })
   }
 
@@ -120,12 +135,28 @@ fn highest_near(block: Block, plan: Plan) -> Height {
   plan.ground.highest_around(outline.point_at(:northwest), outline.point_at(:southeast))
 }
 
-// The decimeters between the drone and the highest ground in its block or beside it.
-pub fn Layout.clearance(self) -> Int { @altitude - @highest_nearby }
+fn clearance_of(block: Block, passes: [Pass], plan: Plan) -> Int {
+  claim has_clearance(block, passes, plan, result)
+
+  if not block.follows_ground {
+    return block.altitude(plan.launch_position().altitude) - highest_near(block, plan)
+  }
+
+  // No photograph is higher above the ground than this.
+  var least = block.height * decimeters_per_meter
+  for pass in passes {
+    for i in 1..pass.photos.size {
+      least =
+        min(least, leg_clearance(pass.photos[i - 1].position, pass.photos[i].position, plan.ground))
+    }
+  }
+
+  least
+}
 
 // A block that's said to have its clearance has it all the way along each of its passes.
 pub proof fn has_safe_passes(layout: Layout, plan: Plan) {
-  require is_measured(layout, plan) and is_mown(layout) and layout.clearance() >= safe_clearance
+  require is_measured(layout, plan) and is_mown(layout, plan) and layout.clearance >= safe_clearance
   claim every pass in layout.passes { is_safe_pass(pass, plan.ground) } by {
     prove every i in 1..pass.photos.size {
       is_safe_leg(pass.photos[i - 1].position, pass.photos[i].position, plan.ground)
@@ -136,8 +167,8 @@ pub proof fn has_safe_passes(layout: Layout, plan: Plan) {
         from.point,
         to.point,
         plan.ground,
-        layout.highest_nearby,
-        layout.altitude - safe_clearance,
+        from.altitude - layout.clearance,
+        from.altitude - safe_clearance,
       )
     }
   }
@@ -163,10 +194,11 @@ proof fn is_clear_inside(
 
 pub fn Layout.photo_count(self) -> Int { @passes.sum(pass => pass.photos.size) }
 
-// The forward and side overlaps that are left over the block's own highest ground, in percent.
+// The forward and side overlaps that are left over a level block's own highest ground, in percent.
 pub fn Layout.least_overlaps(self, plan: Plan) -> (Int, Int)? {
+  if @block.follows_ground { return none }
   grid = try @grid
-  drop = @altitude - @highest_ground
+  drop = @block.altitude(plan.launch_position().altitude) - @highest_ground
   if drop <= 0 { return none }
   (
     overlap_at(plan.camera, plan.camera.sensor_height, grid.along, drop),

@@ -25,8 +25,8 @@ test "a peak that's just outside counts only if its slope reaches into the block
 test "a peak takes from the clearance if its slope comes within 20 m of any side" {
   wider = Rectangle { west: 299, north: 399, east: 701, south: 701 }
   for (x, y) in [(270, 500), (730, 500), (500, 370), (500, 730)] {
-    expect with_peak_at(x, y, plain_block.outline).clearance() == 1000
-    expect with_peak_at(x, y, wider).clearance() == 400
+    expect with_peak_at(x, y, plain_block.outline).clearance == 1000
+    expect with_peak_at(x, y, wider).clearance == 400
   }
 }
 

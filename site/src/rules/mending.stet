@@ -66,7 +66,14 @@ fn raise_overlaps(edit plan: Plan, survey: Survey) -> Bool {
 // Forward overlap costs only photographs, while side overlap costs passes. So forward stays ahead.
 fn one_step_denser(layout: Layout, plan: Plan) -> Block {
   block = layout.block
-  (forward, side) = layout.least_overlaps(plan) else return block
+
+  // A block that follows the ground has about the overlaps that it asks for, hill or no hill.
+  (forward, side) = if block.follows_ground and layout.grid is not none {
+    (Int(block.forward_overlap), Int(block.side_overlap))
+  } else {
+    layout.least_overlaps(plan) else return block
+  }
+
   can_go_forward = block.forward_overlap + step <= most_overlap
   can_go_sideways = block.side_overlap + step <= most_overlap
   if can_go_forward and (forward < side + 25 or not can_go_sideways) {

@@ -1,6 +1,6 @@
 import ./boundary { Boundary }
 import ./examples
-import ./fixtures { field_plan, plain_block, plateau_plan }
+import ./fixtures { field_plan, ramp_plan, plain_block, plateau_plan }
 import ./plan { Marker }
 import ./problems { problems_of }
 import ./rectangle { Rectangle }
@@ -12,6 +12,14 @@ test "more overlap covers a plateau, and nothing else about the plan changes" {
   expect Survey.of(plan).gaps.is_empty()
   expect Plan { ..plan, blocks: [plain_block] } == plateau_plan()
   expect Block { ..plan.blocks[0], forward_overlap: 50, side_overlap: 33 } == plain_block
+}
+
+test "a following block is mended by its overlap alone, even if it's no higher than a hill in it" {
+  plan = Plan { ..ramp_plan(), required_photos: 12 }
+  expect not Survey.of(plan).gaps.is_empty()
+  denser = mended(plan)
+  expect Survey.of(denser).gaps.is_empty() and Plan { ..denser, blocks: plan.blocks } == plan
+  expect Block { ..denser.blocks[0], forward_overlap: 70, side_overlap: 60 } == plan.blocks[0]
 }
 
 test "a block that has no gaps is left alone" {

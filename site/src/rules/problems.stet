@@ -27,14 +27,14 @@ pub fn problems_of(plan: Plan, survey: Survey) -> List<Problem> {
       and survey.flights.size <= plan.drone.batteries
       and (every flight in survey.flights { flight.fits(plan.drone) })
       and (every it in survey.sightings { it.photo_count >= plan.required_photos })
-      and (every it in survey.layouts { it.grid is not none and it.clearance() >= safe_clearance }))
+      and (every it in survey.layouts { it.grid is not none and it.clearance >= safe_clearance }))
 
   // Each problem that's listed is real, and has the right block and figure.
   claim every problem in result { is_true(problem, plan, survey) }
 
   // No danger to the drone goes unsaid, whatever else is wrong.
   claim every it in survey.layouts {
-    it.clearance() >= safe_clearance or result.has(:too_low(it.block.id, it.clearance()))
+    it.clearance >= safe_clearance or result.has(:too_low(it.block.id, it.clearance))
   }
 
   claim (every flight in survey.flights { flight.fits(plan.drone) })
@@ -45,10 +45,10 @@ pub fn problems_of(plan: Plan, survey: Survey) -> List<Problem> {
 
 fn block_problems(plan: Plan, survey: Survey) -> List<Problem> {
   claim result.is_empty()
-    == (every it in survey.layouts { it.grid is not none and it.clearance() >= safe_clearance })
+    == (every it in survey.layouts { it.grid is not none and it.clearance >= safe_clearance })
   claim every problem in result { is_true(problem, plan, survey) }
   claim every it in survey.layouts {
-    it.clearance() >= safe_clearance or result.has(:too_low(it.block.id, it.clearance()))
+    it.clearance >= safe_clearance or result.has(:too_low(it.block.id, it.clearance))
   }
 
   var problems = List<Problem>()
@@ -56,8 +56,8 @@ fn block_problems(plan: Plan, survey: Survey) -> List<Problem> {
     invariant every problem in problems { is_true(problem, plan, survey) }
 
     if layout.grid is none { problems.push(:left_out(layout.block.id)) }
-    if layout.clearance() < safe_clearance {
-      problems.push(:too_low(layout.block.id, layout.clearance()))
+    if layout.clearance < safe_clearance {
+      problems.push(:too_low(layout.block.id, layout.clearance))
     }
   }
 
@@ -111,9 +111,8 @@ spec fn is_true(problem: Problem, plan: Plan, survey: Survey) -> Bool {
     :no_area => survey.area.is_empty()
     :no_blocks => survey.layouts.is_empty()
     :left_out(id) => any it in survey.layouts { it.block.id == id and it.grid is none }
-    :too_low(id, clearance) => clearance < safe_clearance and any it in survey.layouts {
-      it.block.id == id and it.altitude - it.highest_nearby == clearance
-    }
+    :too_low(id, clearance) => clearance < safe_clearance
+      and any it in survey.layouts { it.block.id == id and it.clearance == clearance }
     :too_few_photos(spots) =>
       0 < spots and spots == survey.gaps.count(it => survey.counts[it] < plan.required_photos)
     :split_squares(spots) =>

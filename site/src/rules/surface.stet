@@ -1,6 +1,6 @@
 // What the claims mean by the ground: not just its spots, but the whole surface between them, with
 // nothing rounded. None of this is built into the page.
-import ./geometry { Point, site_depth, site_width }
+import ./geometry { Point, Position, site_depth, site_width }
 import ./ground { Ground, Spot, columns, point_of, rows, side_clearance, spot_count, spot_spacing }
 
 // Anywhere at all on the site. It's `x / scale` meters east and `y / scale` meters south.
@@ -103,6 +103,15 @@ pub spec fn is_clear_around(ground: Ground, place: Place, altitude: Int) -> Bool
 // The same goes for every place on the straight line between two points.
 pub spec fn is_line_clear(ground: Ground, from: Point, to: Point, altitude: Int) -> Bool {
   every share: Share { is_clear_around(ground, along(from, to, share), altitude) }
+}
+
+// A straight leg, level or sloping, is everywhere so many decimeters above all ground within
+// `side_clearance` of it. Its own altitude is rounded down, which only asks more.
+pub spec fn is_leg_clear(ground: Ground, from: Position, to: Position, clearance: Int) -> Bool {
+  every share: Share {
+    altitude = share.of(from.altitude, to.altitude) / share.whole
+    is_clear_around(ground, along(from.point, to.point, share), altitude - clearance)
+  }
 }
 
 // Some spot has this height, and is less than `margin` outside the box that has these two corners.

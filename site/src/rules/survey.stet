@@ -53,7 +53,7 @@ pub fn Survey.of(plan: Plan) -> Survey {
 
   // The passes are laid over their blocks, whose highest ground is known.
   claim result.layouts == lay_out(plan)
-  claim every layout in result.layouts { is_measured(layout, plan) and is_mown(layout) }
+  claim every layout in result.layouts { is_measured(layout, plan) and is_mown(layout, plan) }
 
   // No block or marker is overlooked, and a marker is judged at its own ground height too.
   claim result.layouts.map(layout => layout.block) == plan.blocks

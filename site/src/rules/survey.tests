@@ -1,6 +1,9 @@
 import ./block { Block, Overlap }
 import ./boundary { Boundary }
-import ./fixtures { field_plan, model_height, plain_block, plateau_plan, strips_plan, terrace_plan }
+import ./fixtures {
+  field_plan, following_valley, ramp_plan, wall_plan, model_height, plain_block, plateau_plan,
+  strips_plan, terrace_plan,
+}
 import ./ground { Ground, spot_nearest }
 import ./problems { problems_of }
 import ./rectangle { Rectangle }
@@ -20,12 +23,38 @@ test "the same block leaves a plateau uncovered" {
   expect survey.gaps.filter(spot => point_of(spot).x >= 500).size == 20 * 30
   expect survey.counts[spot_nearest(Point { x: 610, y: 500 })] == 1
   expect survey.counts[spot_nearest(Point { x: 610, y: 550 })] == 0
-  expect survey.layouts[0].clearance() == 500
+  expect survey.layouts[0].clearance == 500
   expect survey.layouts[0].least_overlaps(plateau_plan()) == (0, -34)
 }
 
 test "launching from the plateau lifts the block, and covers it" {
   expect Survey.of(Plan { ..plateau_plan(), launch: Point { x: 900, y: 0 } }).gaps.is_empty()
+}
+
+test "a ramp that a level block misses, and is too low for, is covered by following it" {
+  var plan = ramp_plan()
+  survey = Survey.of(plan)
+  expect survey.photos.size == 45 and survey.covered_per_mille() == 1000
+  expect problems_of(plan, survey) == []
+
+  // It's truly 90 m, but the search looks a little more than 20 m up the slope.
+  expect survey.layouts[0].clearance == 850 and survey.layouts[0].least_overlaps(plan) is none
+
+  plan.blocks[0].follows_ground = false
+  level = Survey.of(plan)
+  expect level.covered_per_mille() == 359 and problems_of(plan, level).has(:too_low(0, 0))
+}
+
+test "a wall between two photographs makes a following block too low" {
+  survey = Survey.of(wall_plan())
+  expect survey.photos.all(photo => photo.position.altitude == 1000)
+  expect problems_of(wall_plan(), survey).has(:too_low(0, 200))
+}
+
+test "following the ground covers the example valley, with no more photographs" {
+  survey = Survey.of(following_valley(120))
+  expect survey.photos.size == 351 and problems_of(following_valley(120), survey) == []
+  expect survey.sightings.map(it => it.photo_count) == [6, 9, 8, 13, 9, 8]
 }
 
 fn gap_rows(survey: Survey) -> List<Int> {

@@ -24,7 +24,7 @@ data Waypoint { action: Action, pass: Text = "", position: Position }
 // crash.
 pub fn as_csv(plan: Plan, survey: Survey) -> Text? {
   claim (result is not none)
-    == ((every it in survey.layouts { it.clearance() >= safe_clearance })
+    == ((every it in survey.layouts { it.clearance >= safe_clearance })
       and (every it in survey.flights { it.fits(plan.drone) }))
 
   if not low_blocks(survey).is_empty() or not long_flights(plan, survey).is_empty() { return none }
@@ -33,7 +33,7 @@ pub fn as_csv(plan: Plan, survey: Survey) -> Text? {
 
 // The blocks that have too little clearance.
 pub fn low_blocks(survey: Survey) -> List<BlockId> {
-  survey.layouts.filter(it => it.clearance() < safe_clearance).map(it => it.block.id)
+  survey.layouts.filter(it => it.clearance < safe_clearance).map(it => it.block.id)
 }
 
 // The numbers of the flights that are too long for a battery, counting from 1.
@@ -174,7 +174,7 @@ pub proof fn downloads_are_safe(plan: Plan) {
 proof fn clear_blocks_have_safe_routes(plan: Plan) {
   spec survey = Survey.of(plan)
 
-  require every it in survey.layouts { it.clearance() >= safe_clearance }
+  require every it in survey.layouts { it.clearance >= safe_clearance }
 
   claim every flight in survey.flights {
     is_safe_route(route(flight, plan.conditions()), plan.ground)

@@ -1,0 +1,50 @@
+import ./fixtures { model_height, place }
+import ./geometry { Point }
+import ./ground { Spot, point_of }
+
+// The place that's a share of the way along a leg, with its altitude in decimeters.
+fn place_on(from: Position, to: Position, share: F64) -> (F64, F64, F64) {
+  (
+    F64(from.point.x) + F64(to.point.x - from.point.x) * share,
+    F64(from.point.y) + F64(to.point.y - from.point.y) * share,
+    F64(from.altitude) + F64(to.altitude - from.altitude) * share,
+  )
+}
+
+fn rough_ground() -> Ground {
+  Ground.shaped(point => (point.x * point.x / 10 + point.y * 7) % 230 * 3 + point.x)
+}
+
+test "a sloping leg is measured from a peak where it passes it, and not at its ends" {
+  peak = Ground.shaped(point => if point == Point { x: 500, y: 520 } { 1500 } else { 0 })
+
+  // The first step that takes in the peak begins at 470 m east, where the leg is at 194 m.
+  expect leg_clearance(place(400, 500, 180), place(600, 500, 220), peak) == 440
+  expect leg_clearance(place(600, 500, 220), place(400, 500, 180), peak) == 440
+  expect leg_clearance(place(400, 490, 180), place(600, 490, 220), peak) == 1800
+}
+
+test "a pass's leg clears all that's 20 m away, and isn't held to what's over 50 m" (
+  from: Position,
+  to: Position,
+) {
+  set_time_limit(2m)
+  ground = rough_ground()
+  end = Position { ..to, point: Point { ..to.point, y: from.point.y } }
+  var within_20 = 1e9, within_50 = 1e9
+  for step in 0..=1000 {
+    (x, y, altitude) = place_on(from, end, F64(step) / 1000.0)
+    (east, south) = (20.0 * F64(step).cos(), 20.0 * F64(step).sin())
+    beside = model_height(ground, (x + east).clamp(0.0, 1600.0), (y + south).clamp(0.0, 1000.0))
+    within_20 = min(within_20, altitude - max(beside, model_height(ground, x, y)))
+    for near in 0..121 {
+      column = (x.to_int_clamped() / 10 + near % 11 - 5).clamp(0, 160)
+      row = (y.to_int_clamped() / 10 + near / 11 - 5).clamp(0, 100)
+      if (F64(column * 10) - x).hypot(F64(row * 10) - y) <= 50.0 {
+        within_50 = min(within_50, altitude - F64(ground.heights[row * 161 + column]))
+      }
+    }
+  }
+
+  expect within_50.floor() <= F64(leg_clearance(from, end, ground)) <= within_20 + 1e-6
+}
