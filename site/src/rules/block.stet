@@ -28,7 +28,9 @@ pub data Block {
 pub fn letter(id: BlockId) -> Text { "{Char(u8('A' + id))}" }
 
 // One straight run across a block. Its photographs are in the order that they're taken.
-pub data Pass { block: BlockId, number: Int, photos: List<Photo> } where photos.size >= 2
+pub data Pass { block: BlockId, number: Int, photos: List<Photo>, follows_ground: Bool = false }
+  where photos.size >= 2
+    and (follows_ground or photos.all(it => it.position.altitude == photos[0].position.altitude))
 
 pub fn Pass.start(self) -> Position { @photos[0].position }
 pub fn Pass.end(self) -> Position { @photos[@photos.size - 1].position }
@@ -130,7 +132,7 @@ pub fn Block.passes(self, grid: Grid, launch_height: Height, ground: Ground) -> 
   List.filled_by(grid.across.size, line => {
     var photos = grid.along.map(along => @photo_at(along, grid.across[line], launch_height, ground))
     if line % 2 == 1 { photos.reverse() }
-    Pass { block: @id, number: line + 1, photos }
+    Pass { block: @id, number: line + 1, photos, follows_ground: @follows_ground }
   })
 }
 
@@ -147,6 +149,7 @@ pub spec fn is_pass_of(
 
   pass.block == block.id
     and pass.number == line + 1
+    and pass.follows_ground == block.follows_ground
     and pass.photos.size == grid.along.size
     and every i, photo in pass.photos {
       along = grid.along[if line % 2 == 0 { i } else { grid.along.size - 1 - i }]

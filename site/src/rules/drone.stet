@@ -1,7 +1,7 @@
 // The drone, and how long it takes to get about.
 import ./block { Pass }
 import ./camera { Camera }
-import ./geometry { Altitude, Position, decimeters_per_meter }
+import ./geometry { Altitude, Position, decimeters_per_meter, millimeters_per_meter }
 import ./ground { Ground }
 import ./surface { is_found_near, is_leg_clear, is_line_clear }
 
@@ -98,15 +98,38 @@ pub fn Drone.travel_time(self, from: Position, to: Position, ground: Ground) -> 
   vertical + level + turn_seconds
 }
 
+// Sloping legs are timed in ticks, which are so short that adding them up needs no rounding.
+pub fn Drone.ticks_per_second(self) -> Int { @speed * @vertical_speed * millimeters_per_meter }
+
+// A sloping leg takes the longest of its distance on the map, its rise or fall, and `least_seconds`.
+pub fn Drone.leg_ticks(self, from: Position, to: Position, least_seconds: Int) -> Int {
+  require 0 <= least_seconds <= 30
+
+  rise = (to.altitude - from.altitude).abs() * (millimeters_per_meter / decimeters_per_meter)
+  flying = max(from.point.fine_distance(to.point) * @vertical_speed, rise * @speed)
+  max(flying, least_seconds * @ticks_per_second())
+}
+
+// The seconds for a path of sloping legs, rounded up just once.
+pub fn Drone.sloping_time(self, path: [Position], least_seconds: Int) -> Int {
+  require 0 <= least_seconds <= 30
+
+  var ticks = 0
+  for i in 1..path.size { ticks += @leg_ticks(path[i - 1], path[i], least_seconds) }
+  ticks.ceil_div(@ticks_per_second())
+}
+
 // The drone slows down on a pass if the camera couldn't otherwise keep up.
 pub fn Drone.pass_time(self, pass: Pass, camera: Camera) -> Int {
   claim result * @speed >= pass.start().point.distance(pass.end().point)
   claim result >= (pass.photos.size - 1) * camera.seconds_per_photo
 
-  // It takes no longer than one of those two requires.
-  claim (result - 1) * @speed < pass.start().point.distance(pass.end().point)
+  // A level pass takes no longer than one of those two requires.
+  claim pass.follows_ground
+    or (result - 1) * @speed < pass.start().point.distance(pass.end().point)
     or result == (pass.photos.size - 1) * camera.seconds_per_photo
 
+  if pass.follows_ground { return @sloping_time(pass.path(), camera.seconds_per_photo) }
   flying = pass.start().point.distance(pass.end().point).ceil_div(@speed)
   max(flying, (pass.photos.size - 1) * camera.seconds_per_photo)
 }

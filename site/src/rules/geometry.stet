@@ -4,6 +4,7 @@
 pub const site_width = 1600
 pub const site_depth = 1000
 pub const decimeters_per_meter = 10
+pub const millimeters_per_meter = 1000
 
 pub type East = Int where 0 <= it <= site_width, "Enter 0 to 1600 meters."
 pub type South = Int where 0 <= it <= site_depth, "Enter 0 to 1000 meters."
@@ -27,7 +28,21 @@ pub fn Point.distance(self, other: Point) -> Int {
   claim result * result >= @squared_distance(other)
   claim result == 0 or (result - 1) * (result - 1) < @squared_distance(other)
 
-  squared = @squared_distance(other)
+  root_rounded_up(@squared_distance(other))
+}
+
+// The same in millimeters, for legs that are so many and short that whole meters would add up.
+pub fn Point.fine_distance(self, other: Point) -> Int {
+  spec squared = @squared_distance(other) * millimeters_per_meter * millimeters_per_meter
+  claim 0 <= result <= (site_width + site_depth) * millimeters_per_meter
+  claim result * result >= squared and (result == 0 or (result - 1) * (result - 1) < squared)
+
+  root_rounded_up(@squared_distance(other) * millimeters_per_meter * millimeters_per_meter)
+}
+
+fn root_rounded_up(squared: Int) -> Int {
+  require squared >= 0
+
   root = squared.isqrt()
   if root * root == squared { root } else { root + 1 }
 }
@@ -43,6 +58,8 @@ test "a distance is exact where it can be, and is otherwise rounded up" {
   expect corner.distance(Point { x: 40, y: 60 }) == 50
   expect corner.distance(Point { x: 11, y: 21 }) == 2
   expect corner.distance(corner) == 0
+  expect corner.fine_distance(Point { x: 40, y: 60 }) == 50_000
+  expect corner.fine_distance(Point { x: 11, y: 21 }) == 1415
 }
 
 expect Point { x: 1590, y: 5 }.moved(20, -20) == Point { x: 1600, y: 0 }

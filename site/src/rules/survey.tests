@@ -45,6 +45,15 @@ test "a ramp that a level block misses, and is too low for, is covered by follow
   expect level.covered_per_mille() == 359 and problems_of(plan, level).has(:too_low(0, 0))
 }
 
+test "a following pass is slowed by its slope, and by its camera where it's flat" {
+  (seconds_per_photo, pass_seconds, flight_seconds) = each((2, 60, 7 * 60 + 1), (4, 62, 7 * 60 + 7))
+  var plan = ramp_plan()
+  plan.camera.seconds_per_photo = seconds_per_photo
+  flights = Survey.of(plan).flights
+  expect plan.conditions().pass_time(flights[0].passes[0]) == pass_seconds
+  expect flights.map(flight => flight.seconds()) == [flight_seconds]
+}
+
 test "a wall between two photographs makes a following block too low" {
   survey = Survey.of(wall_plan())
   expect survey.photos.all(photo => photo.position.altitude == 1000)
@@ -55,6 +64,7 @@ test "following the ground covers the example valley, with no more photographs" 
   survey = Survey.of(following_valley(120))
   expect survey.photos.size == 351 and problems_of(following_valley(120), survey) == []
   expect survey.sightings.map(it => it.photo_count) == [6, 9, 8, 13, 9, 8]
+  expect survey.flights.map(it => it.seconds()) == [16 * 60 + 6, 16 * 60 + 16, 8 * 60 + 44]
 }
 
 fn gap_rows(survey: Survey) -> List<Int> {

@@ -1,6 +1,6 @@
 // Where the drone is at each moment of a flight, for playing it back.
 import ./flights { Conditions, Flight }
-import ./geometry { Point }
+import ./geometry { Point, Position }
 
 // The drone is at `point` so many seconds after taking off.
 data Arrival { seconds: F64, point: Point }
@@ -17,16 +17,27 @@ pub fn Timeline.of(flight: Flight, conditions: Conditions) -> Timeline {
     }
 
     duration = conditions.pass_time(pass)
-    for index, photo in pass.photos {
-      offset = F64(duration * index) / F64(pass.photos.size - 1)
-      arrivals.push(Arrival { seconds: F64(seconds) + offset, point: photo.position.point })
-    }
+    arrivals.append(arrivals_on(pass.path(), seconds, duration, (from, to) => if pass.follows_ground {
+      conditions.drone.leg_ticks(from, to, conditions.camera.seconds_per_photo)
+    } else {
+      1
+    }))
 
     seconds += duration
   }
 
   arrivals.push(Arrival { seconds: F64(seconds + flight.homeward), point: conditions.launch.point })
   Timeline { arrivals }
+}
+
+// A path is begun at `start` seconds, and its duration is shared among its legs by their weights.
+fn arrivals_on(path: [Position], start: Int, duration: Int, weight: fn(Position, Position) -> Int) -> List<Arrival> {
+  var totals: List<Int> = [0]
+  for i in 1..path.size { totals.push(totals[i - 1] + weight(path[i - 1], path[i])) }
+  List.filled_by(path.size, i => Arrival {
+    seconds: F64(start) + F64(duration) * F64(totals[i]) / F64(totals[path.size - 1]),
+    point: path[i].point,
+  })
 }
 
 pub fn Timeline.photos_taken(self, seconds: F64) -> Int {
