@@ -10,10 +10,14 @@ pub view Help(on.close) {
       <button class="end" on.click={on.close()}>"Close"</button>
     </header>
     <p>
-      "To stitch photographs into a map, every spot has to appear in several of them. A drone flies level, "
-      "so over a hill it's closer to the ground, and each photograph takes in less. Where too little overlap "
+      "To stitch photographs into a map, every spot has to appear in several of them. If a drone flies level, "
+      "then over a hill it's closer to the ground, and each photograph takes in less. Where too little overlap "
       "is left, the map here turns red. So does a spot if no one photograph holds the whole 10 m square to its "
       "southeast, since there could be a hole between the spots."
+    </p>
+    <p>
+      "A block can follow the ground instead. Each of its photographs is then taken at the block's height above the ground "
+      "straight below, and the drone flies straight from one to the next."
     </p>
     <ol>
       <li><b>"Enter your camera and batteries"</b>" under Equipment."</li>
@@ -23,7 +27,7 @@ pub view Help(on.close) {
       <li><b>"Draw blocks"</b>" over it, lay your markers, and put the H where you'll launch."</li>
       <li>
         <b>"Close the gaps."</b>
-        " Raise a block's overlap, fly it higher, or give a hill a block of its own."
+        " Have a block follow the ground, raise its overlap, fly it higher, or give a hill a block of its own."
       </li>
       <li><b>"Check the flights,"</b>" and download their waypoints from the Plan menu."</li>
     </ol>

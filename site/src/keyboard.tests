@@ -50,6 +50,18 @@ test "a block can be resized" {
   expect tab.value("West edge") == "880"
 }
 
+test "a block can be made to follow the ground" {
+  tab = open_plan(field_plan())
+  open_blocks(tab)
+  tab_to(tab, "Settings of block A")
+  tab.press("enter")
+  tab_to(tab, "Follow the ground")
+  tab.press("space")
+  expect saved_plan(tab).blocks[0].follows_ground and tab.is_focused("Follow the ground")
+  tab.press("ctrl+z")
+  expect saved_plan(tab) == field_plan()
+}
+
 test "a corner can be added to the area" {
   tab = open_plan(field_plan())
   tab_to(tab, "Corner 4 of the area")

@@ -5,7 +5,8 @@ import ./rules/block { Block }
 import ./rules/drone { Drone }
 import ./rules/examples
 import ./rules/fixtures {
-  cliff_plan, field_plan, peak_plan, plain_block, plain_drone, plateau_plan, strips_plan,
+  cliff_plan, field_plan, peak_plan, plain_block, plain_drone, plateau_plan, ramp_plan, strips_plan,
+  wall_plan,
 }
 import ./rules/geometry { Point }
 import ./rules/ground { Ground }
@@ -81,6 +82,25 @@ test "the waypoints are measured from the launch point, and climb over a ridge o
     "1,fly to,,0,0,130.0",
     "1,land,,0,0,0.0",
   ]
+}
+
+test "a following pass's waypoints rise with the ground" {
+  tab = open_plan(ramp_plan())
+  choose(tab, "Download the waypoints")
+  heights = [100, 100, 100, 100, 110, 125, 140, 155, 170, 185, 200, 200, 200, 200, 200]
+  expect tab.downloads()[0]
+      .text()
+      .lines()
+      .filter(line => line.contains(",A1,"))
+      .map(line => "{line}")
+    == List.filled_by(15, i => "1,photograph,A1,{200 + 30 * i},0,{heights[i]}.0")
+}
+
+test "none download for a following block that's too low between its photographs" {
+  tab = open_plan(wall_plan())
+  choose(tab, "Download the waypoints")
+  expect tab.downloads().size == 0
+  expect tab.is_visible("No waypoints were downloaded. Block A has too little clearance.")
 }
 
 test "a trip climbs for a peak that's 20 m to its side, and not for one that's 60 m away" {

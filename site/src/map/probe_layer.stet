@@ -23,14 +23,16 @@ pub view Probe() {
   </g>
 }
 
-// The dashed outline is what it would take in if the ground were level with the launch point.
+// The dashed outline is what it would take in if the ground were level, at the block's height below it.
 view NearestFootprint() {
   live nearest =
     editor.survey.photos.min_by(photo => photo.position.point.squared_distance(probe.probe.point))
 
   photo = @nearest else return
   plan = editor.plan
-  level = Position { ..plan.launch_position(), point: probe.probe.point }
+  is_following = editor.survey.layouts.any(it => it.block.follows_ground and it.passes.any(pass => pass.photos.has(photo)))
+  base = if is_following { photo.position.point } else { plan.launch }
+  level = Position { ..plan.ground.position_at(base), point: probe.probe.point }
   drop = photo.position.altitude - level.altitude
 
   if plan.camera.frames(photo, level) {

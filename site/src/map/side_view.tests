@@ -1,6 +1,6 @@
 import test_tabs { css }
 import ../helpers { click_at, open_plan, path_of, point_at, text_of }
-import ../rules/fixtures { plateau_plan, strips_plan }
+import ../rules/fixtures { plateau_plan, ramp_plan, strips_plan }
 import ../rules/geometry { Point }
 import ../rules/plan { Marker, Plan }
 
@@ -43,6 +43,21 @@ test "the side view cuts through the pointer, either way" {
   expect not path_of(tab, ".profile").contains("-100")
   expect tab.count(css(".cone")) == 4 and path_of(tab, ".cone.sees") == "M500 -1100L418 0H582Z"
   expect path_of(tab, ".cameras") == [400, 500, 600, 700].map(y => "M{y} -1100h0.01").join("")
+}
+
+test "a following block's cameras and footprints are drawn at their true heights" {
+  // The launch point is as high as the cameras at the foot of the ramp.
+  tab = open_plan(Plan { ..ramp_plan(), launch: Point { x: 900, y: 400 } })
+  point_at(tab, 330, 400)
+  expect path_of(tab, ".cameras").contains("M390 -1000h0.01M420 -1100h0.01M450 -1250h0.01")
+  expect tab.attribute(css(".side-view svg"), "viewBox") == "0 -2220 1600 2442"
+  expect path_of(tab, ".level-footprint") == "M280 325L380 325L380 475L280 475Z"
+
+  // From 155 m, it reaches 66 m down the slope and 40 m up it.
+  point_at(tab, 510, 400)
+  expect path_of(tab, ".level-footprint") == "M460 325L560 325L560 475L460 475Z"
+  expect path_of(tab, ".probe .footprint").starts_with("M444 301L")
+  expect path_of(tab, ".probe .footprint").contains("L550 400L")
 }
 
 test "a gap that has its number of photographs says why it's a gap, and a marker there isn't one" {

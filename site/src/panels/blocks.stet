@@ -41,8 +41,8 @@ pub view Blocks() {
     } else {
       <p class="note">"Choose a block to change how it's flown. They're flown in this order."</p>
       <p class="note">
-        "A block is flown level, so a hill brings the ground closer and each photograph takes in less. "
-        "Point at the map to see it happen, or drag a block and watch the gaps change."
+        "Under a level block, a hill brings the ground closer and each photograph takes in less. "
+        "Point at the map to see it happen, or have the block follow the ground and watch the gaps change."
       </p>
     }
   }
@@ -88,9 +88,17 @@ view BlockSettings(layout: Layout) {
       <Icon name={icons.trash_2}/>"Remove block"
     </button>
   </header>
+  <label>
+    <input
+      type="checkbox"
+      checked={@block.follows_ground}
+      on.change={change(it => it.follows_ground = checked)}
+    />
+    "Follow the ground"
+  </label>
   <div class="fields">
     <Field
-      setting={:flying_height}
+      setting={if @block.follows_ground { :following_height } else { :flying_height }}
       value={@block.height}
       on.change={change(it => it.height = value)}
     />
@@ -111,7 +119,7 @@ view BlockSettings(layout: Layout) {
       on.change={change(it => it.side_overlap = value)}
     />
   </div>
-  <WorstCase layout={layout}/>
+  if @block.follows_ground { <Following layout={layout}/> } else { <WorstCase layout={layout}/> }
   <p class="note">"Its edges are measured from the map's top left corner."</p>
   <div class="fields">
     <Field
@@ -149,9 +157,25 @@ view WorstCase(layout: Layout) {
   <dl class="figures">
     <div><dt>"Forward"</dt><dd class.danger={forward <= 0}>{words.overlap(forward)}</dd></div>
     <div><dt>"Side"</dt><dd class.danger={side <= 0}>{words.overlap(side)}</dd></div>
-    <div>
-      <dt>"Clearance"</dt>
-      <dd class.danger={layout.clearance < safe_clearance}>{words.meters(layout.clearance)}</dd>
-    </div>
+    <Clearance layout={layout}/>
   </dl>
+}
+
+view Following(layout: Layout) {
+  if layout.grid is none { return }
+
+  detail = editor.plan.camera.centimeters_per_pixel(layout.block.height * decimeters_per_meter)
+
+  <p class="note">
+    "Each photograph is taken at that height above the ground straight under it, where a pixel is {detail.to_fixed(1)} cm wide. "
+    "The drone flies straight from one to the next, with this clearance of the ground under or beside it:"
+  </p>
+  <dl class="figures"><Clearance layout={layout}/></dl>
+}
+
+view Clearance(layout: Layout) {
+  <div>
+    <dt>"Clearance"</dt>
+    <dd class.danger={layout.clearance < safe_clearance}>{words.meters(layout.clearance)}</dd>
+  </div>
 }

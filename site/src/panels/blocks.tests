@@ -1,6 +1,6 @@
 import test_tabs { css }
 import ../helpers { enter, open_plan, path_of, saved_plan, text_of }
-import ../rules/fixtures { cliff_plan, field_plan, plain_block, plateau_plan }
+import ../rules/fixtures { cliff_plan, field_plan, plain_block, plateau_plan, ramp_plan, wall_plan }
 import ../rules/plan { Plan }
 
 with test_tabs
@@ -43,6 +43,34 @@ test "a cliff beside a block changes its clearance, and not its overlaps" {
   enter(tab, "East edge", "700")
   expect text_of(tab, ".figures dd") == "70% | 60% | -200 m"
   expect text_of(tab, ".figures .danger") == "-200 m"
+}
+
+test "a following block is measured from the ground, and shows no overlaps for its highest" {
+  tab = open_plan(ramp_plan())
+  tab.click("Settings of block A")
+  expect tab.is_checked("Follow the ground") and tab.value("Height above ground") == "100"
+  expect text_of(tab, ".figures dt, .figures dd") == "Clearance | 85 m"
+  expect text_of(tab, ".totals span") == "45 photographs | 1 flight | 7:01 in the air"
+  expect text_of(tab, ".verdict span").starts_with("Ready.")
+
+  tab.click("Follow the ground")
+  expect text_of(tab, ".headline strong") == "35.9%" and tab.value("Height above launch") == "100"
+  tab.click("Undo")
+  expect saved_plan(tab) == ramp_plan() and tab.is_checked("Follow the ground")
+}
+
+test "a following block is too low over a wall that's between its photographs" {
+  tab = open_plan(wall_plan())
+  tab.click("Settings of block A")
+  expect text_of(tab, ".figures .danger") == "20 m"
+  expect text_of(tab, ".verdict span")
+    .starts_with("Block A clears the ground in or beside it by only 20 m.")
+}
+
+test "a new block is level, even after one that follows the ground" {
+  tab = open_plan(ramp_plan())
+  tab.click("Add a block round the area")
+  expect saved_plan(tab).blocks.map(block => block.follows_ground) == [true, false]
 }
 
 test "the overlaps and the direction change the passes" {

@@ -11,6 +11,7 @@ import ../rules/plan { RequiredPhotos }
 pub table Setting   | label: Str             | unit: Str | advice: Text {
   required_photos   | "Photographs required" | ""        | advice_for<RequiredPhotos>()
   flying_height     | "Height above launch"  | "m"       | advice_for<FlyingHeight>()
+  following_height  | "Height above ground"  | "m"       | advice_for<FlyingHeight>()
   forward_overlap   | "Forward overlap"      | "%"       | advice_for<Overlap>()
   side_overlap      | "Side overlap"         | "%"       | advice_for<Overlap>()
   west_edge         | "West edge"            | "m"       | advice_for<East>()

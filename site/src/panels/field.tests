@@ -22,6 +22,9 @@ test "the fields for the requirement, a block, the brush and a point say what th
   expect_range(tab, "Photographs required", 1, 30, "photographs. Use a whole number.")
   tab.click("Settings of block A")
   expect_range(tab, "Height above launch", 20, 500, "meters. Use a whole number.")
+  tab.click("Follow the ground")
+  expect_range(tab, "Height above ground", 20, 500, "meters. Use a whole number.")
+  tab.click("Follow the ground")
   expect_range(tab, "Forward overlap", 0, 95, "percent. Use a whole number.")
   expect_range(tab, "Side overlap", 0, 95, "percent. Use a whole number.")
   for (edge, most) in [("West", 1600), ("East", 1600), ("North", 1000), ("South", 1000)] {

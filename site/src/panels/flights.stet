@@ -24,7 +24,7 @@ pub view Flights() {
   <PointFields part={:launch} point={editor.plan.launch}/>
   <p class="note" id="launch-note">
     "Here the ground is at {words.meters(editor.plan.launch_position().altitude)}. "
-    "Every flight starts and ends at this H on the map, and blocks' heights are measured from it."
+    "Every flight starts and ends at this H on the map, and level blocks' heights are measured from it."
   </p>
 }
 
