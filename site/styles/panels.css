@@ -33,9 +33,11 @@
 
 .side-panel [role=tablist] { padding-inline: 1rem }
 
-.block-row { display: flex; flex: 1; align-items: center; gap: 0.6rem; padding: 0.3rem 0.4rem; border-radius: var(--radius) }
+.block-row { display: flex; flex: 1; flex-wrap: wrap; align-items: center; gap: 0 0.6rem; padding: 0.3rem 0.4rem; border-radius: var(--radius) }
 .block-row[aria-pressed=true] { background: var(--accent) }
 .block-row small { margin-left: auto }
+.block-row .greatest-height { flex-basis: 100%; text-align: right }
+.greatest-height { font-size: 0.88em }
 .letter {
   display: grid;
   place-items: center;

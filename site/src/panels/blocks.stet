@@ -69,6 +69,9 @@ view BlockRow(layout: Layout) {
     <small class="muted">
       "{layout.passes.size.with_noun("pass", "passes")}, {words.photographs(layout.photo_count())}"
     </small>
+    if layout.greatest_height is some(meters) {
+      <div class="greatest-height muted">"Up to {meters} m above the ground"</div>
+    }
   </button>
 }
 

@@ -67,6 +67,15 @@ test "a following block is too low over a wall that's between its photographs" {
     .starts_with("Block A clears the ground in or beside it by only 20 m.")
 }
 
+test "each block that's flown shows its greatest height above the ground" {
+  following = ramp_plan().blocks[0]
+  level = Block { ..following, id: 1, height: 90, follows_ground: false }
+  dense = Block { ..following, id: 2, height: 20, forward_overlap: 95, side_overlap: 95 }
+  tab = open_plan(Plan { ..ramp_plan(), blocks: [following, dense, level] })
+  expect text_of(tab, ".greatest-height")
+    == "Up to 104 m above the ground | Up to 90 m above the ground"
+}
+
 test "a new block is level, even after one that follows the ground" {
   tab = open_plan(ramp_plan())
   tab.click("Add a block round the area")

@@ -9,8 +9,17 @@ import ../state/workspace
 import ../words
 import ./point_fields { PointFields }
 
-// `battery` is the percent that's used.
-data Row { index: Int, name: Text, passes: Text, seconds: Int, battery: Int, fits: Bool }
+// `battery` is the percent that's used, and `height` is the greatest above the ground, in meters.
+data Row {
+  index: Int,
+  name: Text,
+  passes: Text,
+  seconds: Int,
+  battery: Int,
+  fits: Bool,
+  height: Int,
+}
+
 Row is fields.Fields
 
 pub view Flights() {
@@ -18,7 +27,9 @@ pub view Flights() {
   if workspace.flight is some(index) {
     <FlightDetails index={index} flight={editor.survey.flights[index]}/>
   } else if not editor.survey.flights.is_empty() {
-    <p class="note">"Choose a flight to see where its time goes, and to watch it."</p>
+    <p class="note">
+      "Under each flight is its greatest height above the ground. Choose one to see where its time goes, and to watch it."
+    </p>
   }
   <h2>"Launch point"</h2>
   <PointFields part={:launch} point={editor.plan.launch}/>
@@ -37,6 +48,7 @@ fn row_for(index: Int) -> Row {
     seconds: flight.seconds(),
     battery: drone.battery_used(flight.seconds()),
     fits: flight.fits(drone),
+    height: editor.survey.flight_heights[index],
   }
 }
 
@@ -58,13 +70,16 @@ view FlightTable() {
   >
     view cell(row, field) {
       match field {
-        "name" => <button
-          class="link flight-name flight-{row.index % 6}"
-          aria-pressed={workspace.flight == row.index}
-          on.click={workspace.toggle_flight(row.index)}
-        >
-          {row.name}
-        </button>
+        "name" => {
+          <button
+            class="link flight-name flight-{row.index % 6}"
+            aria-pressed={workspace.flight == row.index}
+            on.click={workspace.toggle_flight(row.index)}
+          >
+            {row.name}
+          </button>
+          <div class="greatest-height muted">"Up to {row.height} m"</div>
+        }
         "passes" => "{row.passes}"
         "seconds" => "{words.minutes(row.seconds)}"
         else => <span class="badge" class.danger={not row.fits}>"{row.battery}%"</span>
@@ -80,6 +95,9 @@ view FlightDetails(index: Int, flight: Flight) {
     <div><dt>"Surveying"</dt><dd>{words.minutes(flight.surveying)}</dd></div>
     <div><dt>"Coming home"</dt><dd>{words.minutes(flight.homeward)}</dd></div>
   </dl>
+  <p class="note">
+    "It gets up to {editor.survey.flight_heights[index]} m above the ground, trips included."
+  </p>
   <Player duration={flight.seconds()}/>
 }
 

@@ -1,7 +1,7 @@
 import test_tabs { BrowserTab, css, wait }
 import ../helpers { drag, enter, open_plan, path_of, text_of }
 import ../rules/block { Block }
-import ../rules/fixtures { field_plan, peak_plan, plain_block, plateau_plan }
+import ../rules/fixtures { field_plan, peak_plan, plain_block, plateau_plan, ramp_plan }
 import ../rules/plan { Plan }
 
 with test_tabs
@@ -21,7 +21,8 @@ test "each flight lists its passes, and a time that includes getting there and h
 
   // The first is 75 + 95 + 84 seconds, and couldn't add A3 and get home in 336. The second is 93 +
   // 95 + 102.
-  expect text_of(tab, cells) == "Flight 1 | A1–2 | 4:14 | 61% | Flight 2 | A3–4 | 4:50 | 70%"
+  expect text_of(tab, cells)
+    == "Flight 1 Up to 100 m | A1–2 | 4:14 | 61% | Flight 2 Up to 100 m | A3–4 | 4:50 | 70%"
   expect text_of(tab, ".totals span") == "36 photographs | 2 flights | 9:04 in the air"
   expect text_of(tab, ".route text") == "1 | 2"
   tab.click("Flight 2")
@@ -29,6 +30,14 @@ test "each flight lists its passes, and a time that includes getting there and h
   expect tab.is_visible("Flight 2 takes 18 photographs")
   expect path_of(tab, ".route:not(.dimmed) .work") == "M300 600L700 600L700 700L300 700"
   expect path_of(tab, ".route:not(.dimmed) .transit") == "M300 700L0 0L300 600"
+}
+
+test "each flight shows its own greatest height above the ground, trips included" {
+  // The first comes home from the foot of the ramp, and the second from its top.
+  tab = open_flights(ramp_plan(), 8)
+  expect text_of(tab, ".greatest-height") == "Up to 104 m | Up to 200 m"
+  tab.click("Flight 2")
+  expect tab.is_visible("It gets up to 200 m above the ground, trips included.")
 }
 
 test "one flight can go on from one block to the next" {

@@ -123,6 +123,16 @@ pub fn wall_plan() -> Plan {
   following_plan(Ground.shaped(point => if point.x == 520 { 800 } else { 0 }))
 }
 
+pub fn ditch_plan() -> Plan {
+  following_plan(Ground.shaped(point => if point.x == 520 { 0 } else { 400 }))
+}
+
+// Both trips cross a gorge that's 100 m deep.
+pub fn gorge_plan() -> Plan {
+  ground = Ground.shaped(point => if 900 <= point.x <= 1100 { 0 } else { 1000 })
+  Plan { ..following_plan(ground), launch: Point { x: 1400, y: 400 } }
+}
+
 pub fn following_valley(height: Int) -> Plan {
   plan = examples.valley()
   Plan { ..plan, blocks: plan.blocks.map(block => Block { ..block, height, follows_ground: true }) }

@@ -3,7 +3,7 @@ import ./geometry { Point, Position, site_depth, site_width }
 import ./margin_proof { is_beside_step, is_found_near_step, stays_beside_box }
 import ./surface {
   Place, Share, along, are_spots_under, is_clear_around, is_found_in, is_found_near, is_line_clear,
-  is_no_higher, is_under_its_spots, place_of, stays_between,
+  is_no_higher, is_no_lower, is_under_its_spots, place_of, stays_between,
 }
 
 pub const spot_spacing = 10
@@ -248,4 +248,40 @@ pub fn Ground.highest_in_box(self, a: Point, b: Point) -> Height {
   }
 
   @heights[summit]
+}
+
+// The height of the lowest spot around a straight line. No ground straight under it is lower.
+pub fn Ground.lowest_between(self, from: Point, to: Point) -> Height {
+  claim every share: Share { is_no_lower(self, along(from, to, share), result) }
+  claim result == max_height or is_found_near(self, from, to, result)
+
+  steps = steps_between(from, to)
+  var lowest: Height = max_height
+  for step in 0..steps {
+    (northwest, southeast) = box_of(from, to, step, steps)
+    lowest = min(lowest, @lowest_in_box(northwest, southeast))
+  }
+
+  lowest
+}
+
+// The height of the lowest spot in the smallest box of spots that holds both points.
+fn Ground.lowest_in_box(self, a: Point, b: Point) -> Height {
+  claim every place: Place {
+    if place.is_between(a, b) { is_no_lower(self, place, result) }
+  }
+
+  claim is_found_in(self, a, b, spot_spacing, result)
+
+  (west, east) = (min(a.x, b.x) / spot_spacing, max(a.x, b.x).ceil_div(spot_spacing))
+  (north, south) = (min(a.y, b.y) / spot_spacing, max(a.y, b.y).ceil_div(spot_spacing))
+  var bottom: Spot = north * columns + west
+  for row in north..south + 1 {
+    for column in west..east + 1 {
+      spot = row * columns + column
+      if @heights[spot] < @heights[bottom] { bottom = spot }
+    }
+  }
+
+  @heights[bottom]
 }

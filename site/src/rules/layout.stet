@@ -3,7 +3,7 @@ import ./block { Block, Grid, Pass, is_pass_of, overlap_at }
 import ./drone { is_safe_leg, is_safe_pass, safe_clearance }
 import ./geometry { Point, decimeters_per_meter }
 import ./ground { Ground, Height, Spot, point_of }
-import ./legs { leg_clearance }
+import ./legs { leg_clearance, path_height }
 import ./plan { Plan }
 import ./rectangle { Rectangle }
 import ./surface { Place, Share, along, is_clear_around, is_leg_clear, is_line_clear, is_no_higher }
@@ -19,6 +19,8 @@ pub data Layout {
   highest_ground: Height,
   // The least decimeters between the drone and the ground under it or beside it.
   clearance: Int,
+  // The most meters between the drone and the ground straight below it, if the block is flown.
+  greatest_height: Int?,
 }
 
 // No ground in the block is above `highest_ground`, and its clearance isn't overstated.
@@ -113,6 +115,7 @@ pub fn lay_out(plan: Plan) -> List<Layout> {
       grid,
       highest_ground: highest_under(block, plan),
       clearance: clearance_of(block, passes, plan),
+      greatest_height: passes.map(pass => path_height(pass.path(), plan.ground)).max(),
       passes,
     })
   }

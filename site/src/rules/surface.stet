@@ -1,6 +1,6 @@
 // What the claims mean by the ground: not just its spots, but the whole surface between them, with
 // nothing rounded. None of this is built into the page.
-import ./geometry { Point, Position, site_depth, site_width }
+import ./geometry { Point, Position, decimeters_per_meter, site_depth, site_width }
 import ./ground { Ground, Spot, columns, point_of, rows, side_clearance, spot_count, spot_spacing }
 
 // Anywhere at all on the site. It's `x / scale` meters east and `y / scale` meters south.
@@ -112,6 +112,28 @@ pub spec fn is_leg_clear(ground: Ground, from: Position, to: Position, clearance
     altitude = share.of(from.altitude, to.altitude) / share.whole
     is_clear_around(ground, along(from.point, to.point, share), altitude - clearance)
   }
+}
+
+pub spec fn is_no_lower(ground: Ground, place: Place, altitude: Int) -> Bool {
+  opaque
+  height(ground, place) >= altitude * place.side() * place.side()
+}
+
+// At this share of the way along a leg, it's at most so many meters above the ground straight below.
+pub spec fn is_under_at(ground: Ground, from: Position, to: Position, share: Share, meters: Int) -> Bool {
+  opaque
+
+  lowered = share.of(from.altitude, to.altitude) - meters * decimeters_per_meter * share.whole
+  lowered * spot_spacing * spot_spacing * share.whole <= height(ground, along(from.point, to.point, share))
+}
+
+// The same goes for all of the leg, even one that's straight up or down.
+pub spec fn is_leg_under(ground: Ground, from: Position, to: Position, meters: Int) -> Bool {
+  every share: Share { is_under_at(ground, from, to, share, meters) }
+}
+
+pub spec fn is_path_under(ground: Ground, path: [Position], meters: Int) -> Bool {
+  every i in 1..path.size { is_leg_under(ground, path[i - 1], path[i], meters) }
 }
 
 // Some spot has this height, and is less than `margin` outside the box that has these two corners.

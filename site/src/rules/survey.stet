@@ -7,6 +7,7 @@ import ./geometry { Point }
 import ./ground { Spot, point_of, spot_count, spot_spacing }
 import ./layout { Layout, is_measured, is_mown, lay_out }
 import ./plan { Marker, Plan }
+import ./waypoints { flight_height }
 
 pub data Sighting { marker: Marker, photo_count: Int }
 
@@ -14,6 +15,8 @@ pub data Survey {
   layouts: List<Layout>,
   photos: List<Photo>,
   flights: List<Flight>,
+  // Each flight's greatest height above the ground, in meters.
+  flight_heights: List<Int>,
   sightings: List<Sighting>,
   // How many photographs each spot of the site appears in.
   counts: List<Int>,
@@ -22,7 +25,7 @@ pub data Survey {
   // The spots inside the boundary, and those of them that aren't covered.
   area: List<Spot>,
   gaps: List<Spot>,
-} where counts.size == spot_count and is_whole.size == spot_count and gaps.size <= area.size
+} where counts.size == spot_count and is_whole.size == spot_count and gaps.size <= area.size and flight_heights.size == flights.size
 
 pub fn Survey.of(plan: Plan) -> Survey {
   // A spot counts as covered when it appears in the required number of photographs at its own
@@ -69,14 +72,17 @@ pub fn Survey.of(plan: Plan) -> Survey {
   photos = passes.flat_map(pass => pass.photos)
   Coverage { counts, is_whole } = Coverage.of(photos, plan.camera, plan.ground)
   area = plan.boundary.spots()
+  conditions = plan.conditions()
+  flights = split_into_flights(passes, conditions)
   Survey {
-    flights: split_into_flights(passes, plan.conditions()),
+    flight_heights: flights.map(flight => flight_height(flight, conditions)),
     sightings: plan.markers.map(marker => Sighting {
       marker,
       photo_count: photos_showing(marker.point, photos, plan).size,
     }),
     gaps: area.filter(spot => counts[spot] < plan.required_photos or not is_whole[spot]),
     layouts,
+    flights,
     photos,
     counts,
     is_whole,

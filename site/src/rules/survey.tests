@@ -1,7 +1,8 @@
 import ./block { Block, Overlap }
 import ./boundary { Boundary }
+import ./examples
 import ./fixtures {
-  field_plan, following_valley, ramp_plan, wall_plan, model_height, plain_block, plateau_plan,
+  ditch_plan, gorge_plan, field_plan, following_valley, ramp_plan, wall_plan, model_height, plain_block, plateau_plan,
   strips_plan, terrace_plan,
 }
 import ./ground { Ground, spot_nearest }
@@ -65,6 +66,30 @@ test "following the ground covers the example valley, with no more photographs" 
   expect survey.photos.size == 351 and problems_of(following_valley(120), survey) == []
   expect survey.sightings.map(it => it.photo_count) == [6, 9, 8, 13, 9, 8]
   expect survey.flights.map(it => it.seconds()) == [16 * 60 + 6, 16 * 60 + 16, 8 * 60 + 44]
+}
+
+fn greatest_heights(plan: Plan) -> (List<Int?>, List<Int>) {
+  survey = Survey.of(plan)
+  (survey.layouts.map(layout => layout.greatest_height), survey.flight_heights)
+}
+
+test "a block's greatest height can be between photographs, and a flight's on a trip" {
+  expect greatest_heights(ramp_plan()) == ([104], [200])
+  expect greatest_heights(ditch_plan()) == ([140], [140])
+  expect greatest_heights(gorge_plan()) == ([100], [200])
+  expect greatest_heights(following_valley(120)).0 == [122, 123]
+}
+
+test "the example's level blocks are 135 m above its river, and its other figures are as they were" {
+  survey = Survey.of(examples.valley())
+  expect survey.layouts.map(layout => layout.greatest_height) == [135, 135]
+  expect survey.covered_per_mille() == 858
+  expect survey.flights.map(it => it.seconds()) == [15 * 60 + 39, 15 * 60 + 40, 8 * 60 + 28]
+}
+
+test "a block that isn't flown has no greatest height" {
+  dense = Block { ..plain_block, height: 20, forward_overlap: 95, side_overlap: 95, follows_ground: each(true, false) }
+  expect greatest_heights(Plan { ..field_plan(), blocks: [dense] }) == ([none], [])
 }
 
 fn gap_rows(survey: Survey) -> List<Int> {

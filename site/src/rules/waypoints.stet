@@ -6,6 +6,7 @@ import ./flights { Conditions, Flight }
 import ./geometry { Position, decimeters_per_meter }
 import ./ground { Ground }
 import ./layout { Layout }
+import ./legs { path_height }
 import ./plan { Plan }
 import ./problems { problems_of }
 import ./survey { Survey }
@@ -46,6 +47,11 @@ pub fn long_flights(plan: Plan, survey: Survey) -> List<Int> {
   }
 
   numbers
+}
+
+// The most meters that a flight's waypoints take it above the ground straight below, rounded up.
+pub fn flight_height(flight: Flight, conditions: Conditions) -> Int {
+  path_height(route(flight, conditions).map(it => it.position), conditions.ground)
 }
 
 fn sheet_of(flights: [Flight], conditions: Conditions) -> Text {
