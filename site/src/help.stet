@@ -29,10 +29,14 @@ pub view Help(on.close) {
         <b>"Close the gaps."</b>
         " Have a block follow the ground, raise its overlap, fly it higher, or give a hill a block of its own."
       </li>
-      <li><b>"Check the flights,"</b>" and download their waypoints from the Plan menu."</li>
+      <li><b>"Check the flights,"</b>" set any ceiling there, and download their waypoints from the Plan menu."</li>
     </ol>
+    <p>
+      "A ceiling is measured from the ground straight below the drone. No waypoints download while a block or a flight "
+      "is over it, and a block is never lowered for you."
+    </p>
     <p class="muted">
-      "The plan is only as good as your sketch, and it knows nothing of wind, wires or airspace rules."
+      "The plan is only as good as your sketch, and it knows nothing of wind, wires or any airspace rule but your ceiling."
     </p>
     <h3>"Keys"</h3>
     <p>

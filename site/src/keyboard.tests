@@ -62,6 +62,13 @@ test "a block can be made to follow the ground" {
   expect saved_plan(tab) == field_plan()
 }
 
+test "a ceiling can be set" {
+  tab = open_plan(field_plan())
+  tab_to(tab, "Ceiling")
+  enter(tab, "Ceiling", "120")
+  expect saved_plan(tab).ceiling == 120
+}
+
 test "a corner can be added to the area" {
   tab = open_plan(field_plan())
   tab_to(tab, "Corner 4 of the area")

@@ -5,8 +5,8 @@ import ./rules/block { Block }
 import ./rules/drone { Drone }
 import ./rules/examples
 import ./rules/fixtures {
-  cliff_plan, field_plan, peak_plan, plain_block, plain_drone, plateau_plan, ramp_plan, strips_plan,
-  wall_plan,
+  cliff_plan, field_plan, gorge_plan, peak_plan, plain_block, plain_drone, plateau_plan, ramp_plan,
+  strips_plan, wall_plan,
 }
 import ./rules/geometry { Point }
 import ./rules/ground { Ground }
@@ -35,6 +35,40 @@ test "a plan that's saved as a file opens again, after starting over" {
   expect tab.is_visible("That plan is open already.")
 }
 
+test "a ceiling and a following block are the same after a reload, and after saving and opening" {
+  tab = open_plan(field_plan())
+  tab.click("Settings of block A")
+  tab.click("Follow the ground")
+  tab.click("Flights")
+  enter(tab, "Ceiling", "110")
+  tab.reload()
+  plan = Plan {
+    ..field_plan(),
+    ceiling: 110,
+    blocks: [Block { ..plain_block, follows_ground: true }],
+  }
+
+  choose(tab, "Save as a file")
+  expect json.try_decode<Plan>(tab.downloads()[0].text()) == plan
+  choose(tab, each("Start from flat ground", "Start from the example valley"))
+  expect saved_plan(tab).ceiling is none and saved_plan(tab).blocks.all(it => not it.follows_ground)
+  open_file(tab, "mine.json", tab.downloads()[0].body)
+  expect saved_plan(tab) == plan
+}
+
+test "a plan from before blocks could follow the ground opens level, with no ceiling" {
+  heights = List.filled(161 * 101, "100").join(",")
+  rest = `"boundary":{"corners":[{"x":300,"y":400},{"x":700,"y":400},{"x":700,"y":700},{"x":300,"y":700}]},"launch":{"x":0,"y":0},`
+    + `"camera":{"sensor_width":15.00,"sensor_height":10.00,"focal_length":10.00,"image_width":5000,"seconds_per_photo":2},`
+    + `"drone":{"speed":10,"vertical_speed":5,"battery_minutes":10,"reserve":20,"batteries":4},"required_photos":2,`
+    + `"blocks":[{"id":0,"outline":{"west":300,"north":400,"east":700,"south":700},"heading":"east_west","height":100,"forward_overlap":50,"side_overlap":33}],`
+    + `"markers":[{"number":1,"point":{"x":420,"y":450}}]}`
+  tab = open_plan(ramp_plan())
+  open_file(tab, "old.json", "\{\"ground\":[{heights}],{rest}")
+  expect saved_plan(tab) == field_plan()
+  expect text_of(tab, ".totals span") == "36 photographs | 1 flight | 6:22 in the air"
+}
+
 test "starting over can be undone" {
   tab = open_plan(field_plan())
   choose(tab, "Start from the example valley")
@@ -55,6 +89,7 @@ test "a file that isn't a sound plan is refused" {
       "twin-markers.json",
       sound.replace(`"markers":[`, `"markers":[{"number":1,"point":{"x":5,"y":5}},`),
     ),
+    ("low-ceiling.json", sound.replace(`"markers":[`, `"ceiling":49,"markers":[`)),
     ("inside-out.json", sound.replace(`"west":300`, `"west":900`)),
   ]
   for (name, text) in files {
@@ -197,6 +232,27 @@ test "it gives both reasons if there are two" {
   expect tab.is_visible(
     "No waypoints were downloaded. Block A has too little clearance. Flight 3 is too long for a battery."
   )
+}
+
+test "no waypoints download for a block that's over the ceiling" {
+  tab = open_plan(Plan { ..ramp_plan(), ceiling: 103 })
+  choose(tab, "Download the waypoints")
+  expect tab.downloads().size == 0
+  expect text_of(tab, ".toast").starts_with(
+    "No waypoints were downloaded. Block A goes over the ceiling, up to 104 m above the ground. Flight 1 goes"
+  )
+}
+
+test "nor do they for a flight with no way under it, though the plan can be saved" {
+  plan = Plan { ..gorge_plan(), ceiling: 120 }
+  reason = "Flight 1 goes over the ceiling, up to 200 m above the ground."
+  tab = open_plan(plan)
+  expect text_of(tab, ".verdict span") == reason
+  expect text_of(tab, ".totals span").ends_with("1 flight | 8:08 in the air")
+  choose(tab, "Download the waypoints")
+  expect tab.downloads().size == 0 and tab.is_visible("No waypoints were downloaded. {reason}")
+  choose(tab, "Save as a file")
+  expect json.try_decode<Plan>(tab.downloads()[0].text()) == plan
 }
 
 test "having too few batteries doesn't stop the waypoints" {

@@ -1,5 +1,5 @@
 // How measurements are written on the page.
-import ./rules/block { Pass }
+import ./rules/block { BlockId, Pass, letter }
 import ./rules/geometry { decimeters_per_meter }
 import ./rules/survey { square_meters }
 
@@ -50,6 +50,18 @@ pub fn number_ranges(numbers: [Int]) -> Text {
   }
 
   listed(ranges)
+}
+
+pub fn block_too_high(id: BlockId, meters: Int) -> Text { over_ceiling("Block {letter(id)} goes", meters) }
+
+// The highest of them goes up to `meters`.
+pub fn flights_too_high(numbers: [Int], meters: Int) -> Text {
+  names = number_ranges(numbers)
+  over_ceiling(if numbers.size == 1 { "Flight {names} goes" } else { "Flights {names} go" }, meters)
+}
+
+fn over_ceiling(subject: Str, meters: Int) -> Text {
+  "{subject} over the ceiling, up to {meters} m above the ground."
 }
 
 expect meters(299) == "29 m" and meters(-1) == "-1 m"

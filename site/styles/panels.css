@@ -29,6 +29,7 @@
 .panel h2 { margin: 0; font-size: 1rem }
 .panel .note { margin: 0; color: var(--muted-foreground); font-size: 0.92em }
 .fields { display: grid; grid-template-columns: repeat(2, minmax(0, 1fr)); gap: 0.6rem 0.75rem }
+.fields .note { align-self: end }
 .fields :is(input, select) { width: 100%; min-width: 0 }
 
 .side-panel [role=tablist] { padding-inline: 1rem }
@@ -38,6 +39,7 @@
 .block-row small { margin-left: auto }
 .block-row .greatest-height { flex-basis: 100%; text-align: right }
 .greatest-height { font-size: 0.88em }
+.greatest-height:not(.danger) { color: var(--muted-foreground) }
 .letter {
   display: grid;
   place-items: center;

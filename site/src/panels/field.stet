@@ -4,7 +4,7 @@ import notices { Notice, Notices }
 import ../rules/block { FlyingHeight, Overlap }
 import ../rules/brush { Level }
 import ../rules/camera { Interval, Measurement, Pixels }
-import ../rules/drone { BatteryCount, Minutes, Reserve, Speed }
+import ../rules/drone { BatteryCount, Ceiling, Minutes, Reserve, Speed }
 import ../rules/geometry { East, South }
 import ../rules/plan { RequiredPhotos }
 
@@ -31,6 +31,7 @@ pub table Setting   | label: Str             | unit: Str | advice: Text {
   battery_minutes   | "A battery lasts"      | "min"     | advice_for<Minutes>()
   reserve           | "Land with"            | "%"       | advice_for<Reserve>()
   batteries         | "Batteries"            | ""        | advice_for<BatteryCount>()
+  ceiling           | "Ceiling"              | "m"       | "{advice_for<Ceiling>()} Leave it empty for none."
 }
 
 // No setting can be negative, so trying -1 brings out the message in its type's `where`.

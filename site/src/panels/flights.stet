@@ -7,6 +7,7 @@ import ../state/editor
 import ../state/playback
 import ../state/workspace
 import ../words
+import ./field { Field }
 import ./point_fields { PointFields }
 
 // `battery` is the percent that's used, and `height` is the greatest above the ground, in meters.
@@ -23,6 +24,18 @@ data Row {
 Row is fields.Fields
 
 pub view Flights() {
+  // It comes first, so that it doesn't move when it changes the number of flights.
+  <div class="fields">
+    <Field
+      setting={:ceiling}
+      placeholder="None"
+      value={editor.plan.ceiling}
+      on.change={editor.change(plan => plan.ceiling = value)}
+    />
+    <p class="note">
+      "It's the most that the drone may be above the ground. Leave it empty for none."
+    </p>
+  </div>
   <FlightTable/>
   if workspace.flight is some(index) {
     <FlightDetails index={index} flight={editor.survey.flights[index]}/>
@@ -78,7 +91,9 @@ view FlightTable() {
           >
             {row.name}
           </button>
-          <div class="greatest-height muted">"Up to {row.height} m"</div>
+          <div class="greatest-height" class.danger={editor.plan.forbids(row.height)}>
+            "Up to {row.height} m"
+          </div>
         }
         "passes" => "{row.passes}"
         "seconds" => "{words.minutes(row.seconds)}"

@@ -1,5 +1,5 @@
 import test_tabs { BrowserTab, css, wait }
-import ../helpers { drag, enter, open_plan, path_of, text_of }
+import ../helpers { drag, enter, open_plan, path_of, saved_plan, text_of }
 import ../rules/block { Block }
 import ../rules/fixtures { field_plan, peak_plan, plain_block, plateau_plan, ramp_plan }
 import ../rules/plan { Plan }
@@ -38,6 +38,25 @@ test "each flight shows its own greatest height above the ground, trips included
   expect text_of(tab, ".greatest-height") == "Up to 104 m | Up to 200 m"
   tab.click("Flight 2")
   expect tab.is_visible("It gets up to 200 m above the ground, trips included.")
+}
+
+test "a ceiling is set, undone and taken off, and an entry that's refused leaves it alone" {
+  tab = open_flights(field_plan(), 10)
+  expect tab.value("Ceiling") == ""
+  enter(tab, "Ceiling", "99")
+  expect saved_plan(tab).ceiling == 99 and text_of(tab, ".greatest-height.danger") == "Up to 100 m"
+  for entry in ["49", "501", "99.5", "high"] {
+    enter(tab, "Ceiling", entry)
+    tab.focus("Photographs required")
+    expect saved_plan(tab).ceiling == 99 and tab.value("Ceiling") == "99"
+  }
+
+  enter(tab, "Ceiling", "")
+  expect saved_plan(tab) == field_plan() and tab.count(css(".greatest-height.danger")) == 0
+  tab.click("Undo")
+  expect saved_plan(tab).ceiling == 99 and tab.value("Ceiling") == "99"
+  tab.click("Undo")
+  expect saved_plan(tab) == field_plan() and tab.value("Ceiling") == ""
 }
 
 test "one flight can go on from one block to the next" {

@@ -58,6 +58,8 @@ fn describe(problem: Problem) -> Text {
     :left_out(id) => "Block {letter(id)} isn't flown, as it needs too many photographs. A plan can have {max_photos.with_commas()}, at least a meter apart."
     :too_low(id, clearance) if clearance <= 0 => "Block {letter(id)} is no higher than the ground in or beside it, and could crash. Fly it higher."
     :too_low(id, clearance) => "Block {letter(id)} clears the ground in or beside it by only {words.meters(clearance)}. Allow {words.meters(safe_clearance)}."
+    :too_high(id, meters) => words.block_too_high(id, meters)
+    :flights_too_high(numbers, meters) => words.flights_too_high(numbers, meters)
     :too_few_photos(spots) => "{words.area(spots)} is in too few photographs."
     :split_squares(spots) =>
       "{words.area(spots)} is in {spot_spacing} m squares that no one photograph holds whole."

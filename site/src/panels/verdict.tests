@@ -2,7 +2,10 @@ import test_tabs { wait }
 import ../helpers { enter, open_plan, path_of, saved_plan, text_of }
 import ../rules/block { Block }
 import ../rules/boundary { Boundary }
-import ../rules/fixtures { cliff_plan, field_plan, plain_block, plateau_plan, strips_plan }
+import ../rules/examples
+import ../rules/fixtures {
+  cliff_plan, ditch_plan, field_plan, plain_block, plateau_plan, strips_plan,
+}
 import ../rules/geometry { Point }
 import ../rules/ground { Ground }
 import ../rules/plan { Marker, Plan }
@@ -53,6 +56,27 @@ test "a spot that's missed, the three other squares that it's a corner of, and m
   tab = open_plan(Plan { ..field_plan(), ground, markers: [far] + field_plan().markers })
   expect text_of(tab, lines)
     == "100 m² is in too few photographs. | 300 m² is in 10 m squares that no one photograph holds whole. | Markers 1 and 7 are in too few photographs."
+}
+
+test "a block may be exactly at the ceiling over a ditch, but not a meter above it" {
+  tab = open_plan(Plan { ..ditch_plan(), ceiling: 139 })
+  expect text_of(tab, lines)
+    == "Block A goes over the ceiling, up to 140 m above the ground. | Flight 1 goes over the ceiling, up to 140 m above the ground."
+  expect text_of(tab, ".greatest-height.danger") == "Up to 140 m above the ground"
+  tab.click("Flights")
+  enter(tab, "Ceiling", "140")
+  expect text_of(tab, lines).starts_with("Ready.")
+  expect text_of(tab, ".totals span").ends_with("1 flight | 6:07 in the air")
+  expect saved_plan(tab).blocks == ditch_plan().blocks
+}
+
+test "both of the example's level blocks are over a ceiling of 120 m" {
+  tab = open_plan(Plan { ..examples.valley(), ceiling: 120 })
+  expect text_of(tab, lines).split_text(" | ").list()[..3] == [
+    "Block A goes over the ceiling, up to 135 m above the ground.",
+    "Block B goes over the ceiling, up to 135 m above the ground.",
+    "Flights 1–3 go over the ceiling, up to 135 m above the ground.",
+  ]
 }
 
 test "a block that isn't flown keeps a covered plan from being ready" {

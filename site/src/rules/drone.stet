@@ -16,6 +16,9 @@ pub type Minutes = Int where 1 <= it <= 120, "Enter 1 to 120 minutes."
 pub type Reserve = Int where 0 <= it <= 80, "Enter 0 to 80 percent."
 pub type BatteryCount = Int where 1 <= it <= 99, "Enter 1 to 99 batteries."
 
+// The most meters that the drone may be above the ground straight below it.
+pub type Ceiling = Int where 50 <= it <= 500, "Enter 50 to 500 meters."
+
 pub data Drone {
   speed: Speed,
   vertical_speed: Speed,

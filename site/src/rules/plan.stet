@@ -3,7 +3,7 @@ import json { Json }
 import ./block { Block }
 import ./boundary { Boundary }
 import ./camera { Camera }
-import ./drone { Drone }
+import ./drone { Ceiling, Drone }
 import ./flights { Conditions }
 import ./geometry { Point, Position }
 import ./ground { Ground }
@@ -25,6 +25,7 @@ pub data Plan {
   // They're flown in this order.
   blocks: List<Block>,
   markers: List<Marker>,
+  ceiling: Ceiling? = none,
 }
   where are_distinct(blocks.map(it => Int(it.id)))
     and are_distinct(markers.map(it => Int(it.number)))
@@ -34,6 +35,11 @@ pub Plan is Json
 fn are_distinct(numbers: [Int]) -> Bool { Set.of(numbers).size == numbers.size }
 
 pub fn Plan.launch_position(self) -> Position { @ground.position_at(@launch) }
+
+// Whether a height above the ground is over the ceiling. Exactly at it is allowed.
+pub fn Plan.forbids(self, meters: Int?) -> Bool {
+  @ceiling is some(ceiling) and meters is some(height) and height > ceiling
+}
 
 pub fn Plan.conditions(self) -> Conditions {
   // The flights' claims are in terms of these, so they have to be the plan's own.

@@ -12,6 +12,8 @@ pub type Problem =
   | no_blocks
   | left_out(BlockId)
   | too_low(BlockId, clearance: Int)
+  | too_high(BlockId, meters: Int)
+  | flights_too_high(numbers: List<Int>, meters: Int)
   | too_few_photos(spots: Int)
   | split_squares(spots: Int)
   | markers_missed(List<MarkerNumber>)
@@ -24,6 +26,7 @@ pub fn problems_of(plan: Plan, survey: Survey) -> List<Problem> {
     == (not survey.area.is_empty()
       and not survey.layouts.is_empty()
       and survey.gaps.is_empty()
+      and survey.is_under_ceiling(plan)
       and survey.flights.size <= plan.drone.batteries
       and (every flight in survey.flights { flight.fits(plan.drone) })
       and (every it in survey.sightings { it.photo_count >= plan.required_photos })
@@ -40,7 +43,7 @@ pub fn problems_of(plan: Plan, survey: Survey) -> List<Problem> {
   claim (every flight in survey.flights { flight.fits(plan.drone) })
     or (any problem in result { problem is :flights_too_long(_) })
 
-  block_problems(plan, survey) + flight_problems(plan, survey) + coverage_problems(plan, survey)
+  block_problems(plan, survey) + ceiling_problems(plan, survey) + flight_problems(plan, survey) + coverage_problems(plan, survey)
 }
 
 fn block_problems(plan: Plan, survey: Survey) -> List<Problem> {
@@ -59,6 +62,24 @@ fn block_problems(plan: Plan, survey: Survey) -> List<Problem> {
     if layout.clearance < safe_clearance {
       problems.push(:too_low(layout.block.id, layout.clearance))
     }
+  }
+
+  problems
+}
+
+pub fn ceiling_problems(plan: Plan, survey: Survey) -> List<Problem> {
+  claim result.is_empty() == survey.is_under_ceiling(plan)
+  claim every problem in result { is_true(problem, plan, survey) }
+
+  var problems = List<Problem>()
+  for layout in survey.layouts {
+    if layout.greatest_height is some(meters) and plan.forbids(meters) {
+      problems.push(:too_high(layout.block.id, meters))
+    }
+  }
+
+  if survey.flight_heights.max() is some(meters) and plan.forbids(meters) {
+    problems.push(:flights_too_high(survey.high_flights(plan), meters))
   }
 
   problems
@@ -113,6 +134,12 @@ spec fn is_true(problem: Problem, plan: Plan, survey: Survey) -> Bool {
     :left_out(id) => any it in survey.layouts { it.block.id == id and it.grid is none }
     :too_low(id, clearance) => clearance < safe_clearance
       and any it in survey.layouts { it.block.id == id and it.clearance == clearance }
+    :too_high(id, meters) => plan.forbids(meters) and any it in survey.layouts {
+      it.block.id == id and it.greatest_height == meters
+    }
+    :flights_too_high(numbers, meters) => plan.forbids(meters)
+      and survey.flight_heights.max() == meters
+      and numbers == survey.high_flights(plan)
     :too_few_photos(spots) =>
       0 < spots and spots == survey.gaps.count(it => survey.counts[it] < plan.required_photos)
     :split_squares(spots) =>

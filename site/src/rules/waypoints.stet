@@ -8,7 +8,7 @@ import ./ground { Ground }
 import ./layout { Layout }
 import ./legs { path_height }
 import ./plan { Plan }
-import ./problems { problems_of }
+import ./problems { ceiling_problems, problems_of }
 import ./survey { Survey }
 import ./block { BlockId, Pass }
 
@@ -22,13 +22,15 @@ table Action | label: Str {
 data Waypoint { action: Action, pass: Text = "", position: Position }
 
 // This is the only way for other files to get waypoints. There are none for a plan that could
-// crash.
+// crash, or that goes over its ceiling.
 pub fn as_csv(plan: Plan, survey: Survey) -> Text? {
   claim (result is not none)
     == ((every it in survey.layouts { it.clearance >= safe_clearance })
-      and (every it in survey.flights { it.fits(plan.drone) }))
+      and (every it in survey.flights { it.fits(plan.drone) })
+      and survey.is_under_ceiling(plan))
 
   if not low_blocks(survey).is_empty() or not long_flights(plan, survey).is_empty() { return none }
+  if not ceiling_problems(plan, survey).is_empty() { return none }
   sheet_of(survey.flights, plan.conditions())
 }
 

@@ -4,7 +4,7 @@ import json
 import widgets/toasts
 import ../rules/block { letter }
 import ../rules/plan { Plan }
-import ../rules/problems { problems_of }
+import ../rules/problems { ceiling_problems, problems_of }
 import ../rules/waypoints
 import ../words
 import ./editor
@@ -60,5 +60,11 @@ fn why_no_waypoints() -> Text {
     else => " Flights {words.number_ranges(flights)} are too long for a battery."
   }
 
-  "No waypoints were downloaded.{low}{long}"
+  high = ceiling_problems(editor.plan, editor.survey).map(problem => match problem {
+    :too_high(id, meters) => " {words.block_too_high(id, meters)}"
+    :flights_too_high(numbers, meters) => " {words.flights_too_high(numbers, meters)}"
+    else => panic("it isn't about the ceiling")
+  })
+
+  "No waypoints were downloaded.{low}{high.join("")}{long}"
 }
