@@ -44,6 +44,10 @@ pub spec fn is_safe_leg(from: Position, to: Position, ground: Ground) -> Bool {
   from.point == to.point or is_leg_clear(ground, from, to, safe_clearance)
 }
 
+pub spec fn is_safe_path(path: [Position], ground: Ground) -> Bool {
+  every i in 1..path.size { is_safe_leg(path[i - 1], path[i], ground) }
+}
+
 pub spec fn is_safe_pass(pass: Pass, ground: Ground) -> Bool {
   every i in 1..pass.photos.size {
     is_safe_leg(pass.photos[i - 1].position, pass.photos[i].position, ground)

@@ -149,3 +149,25 @@ pub fn model_height(ground: Ground, x: F64, y: F64) -> F64 {
     }
   )
 }
+
+// The place that's a share of the way along a leg, with its altitude in decimeters.
+pub fn place_on(from: Position, to: Position, share: F64) -> (F64, F64, F64) {
+  (
+    F64(from.point.x) + F64(to.point.x - from.point.x) * share,
+    F64(from.point.y) + F64(to.point.y - from.point.y) * share,
+    F64(from.altitude) + F64(to.altitude - from.altitude) * share,
+  )
+}
+
+// Flies a leg in floats, twice a meter, and looks 20 m to a different side each time.
+pub fn expect_safe_leg(from: Position, to: Position, ceiling: Int, ground: Ground) {
+  steps = 2 * from.point.distance(to.point) + 1
+  for step in 0..=steps {
+    (x, y, altitude) = place_on(from, to, F64(step) / F64(steps))
+    below = model_height(ground, x, y)
+    expect -1.0 < altitude - below <= F64(ceiling * 10) + 1e-6
+    (east, south) = (20.0 * F64(step).cos(), 20.0 * F64(step).sin())
+    beside = model_height(ground, (x + east).clamp(0.0, 1600.0), (y + south).clamp(0.0, 1000.0))
+    expect from.point == to.point or altitude - max(below, beside) >= 299.999
+  }
+}

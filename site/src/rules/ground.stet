@@ -266,7 +266,7 @@ pub fn Ground.lowest_between(self, from: Point, to: Point) -> Height {
 }
 
 // The height of the lowest spot in the smallest box of spots that holds both points.
-fn Ground.lowest_in_box(self, a: Point, b: Point) -> Height {
+pub fn Ground.lowest_in_box(self, a: Point, b: Point) -> Height {
   claim every place: Place {
     if place.is_between(a, b) { is_no_lower(self, place, result) }
   }

@@ -24,7 +24,10 @@ pub fn path_height(path: [Position], ground: Ground) -> Int {
   claim is_path_under(ground, path, result)
 
   var greatest = leg_height(path[0], path[1], ground)
-  for i in 2..path.size { greatest = max(greatest, leg_height(path[i - 1], path[i], ground)) }
+  for i in 2..path.size {
+    greatest = max(greatest, leg_height(path[i - 1], path[i], ground))
+  }
+
   greatest
 }
 
@@ -33,7 +36,10 @@ pub fn path_height(path: [Position], ground: Ground) -> Int {
 pub fn leg_height(from: Position, to: Position, ground: Ground) -> Int {
   claim is_leg_under(ground, from, to, result)
 
-  if from.point.x == to.point.x or from.point.y == to.point.y { return height_along_grid(from, to, ground) }
+  if from.point.x == to.point.x or from.point.y == to.point.y {
+    return height_along_grid(from, to, ground)
+  }
+
   lowest = ground.lowest_between(from.point, to.point)
   (max(from.altitude, to.altitude) - lowest).ceil_div(decimeters_per_meter)
 }
@@ -45,8 +51,16 @@ fn height_along_grid(from: Position, to: Position, ground: Ground) -> Int {
   claim is_leg_under(ground, from, to, result)
 
   is_east_west = from.point.y == to.point.y
-  (start, end) = if is_east_west { (Int(from.point.x), Int(to.point.x)) } else { (Int(from.point.y), Int(to.point.y)) }
-  var greatest = max(meters_above(ground, from.point, from.altitude, 1), meters_above(ground, to.point, to.altitude, 1))
+  (start, end) = if is_east_west {
+    (Int(from.point.x), Int(to.point.x))
+  } else {
+    (Int(from.point.y), Int(to.point.y))
+  }
+
+  var greatest = max(
+    meters_above(ground, from.point, from.altitude, 1),
+    meters_above(ground, to.point, to.altitude, 1),
+  )
   for line in min(start, end) / spot_spacing + 1..max(start, end).ceil_div(spot_spacing) {
     at = line * spot_spacing
     point = if is_east_west { Point { ..from.point, x: at } } else { Point { ..from.point, y: at } }

@@ -1,15 +1,6 @@
-import ./fixtures { model_height, place }
+import ./fixtures { model_height, place, place_on }
 import ./geometry { Point }
 import ./ground { Spot, point_of }
-
-// The place that's a share of the way along a leg, with its altitude in decimeters.
-fn place_on(from: Position, to: Position, share: F64) -> (F64, F64, F64) {
-  (
-    F64(from.point.x) + F64(to.point.x - from.point.x) * share,
-    F64(from.point.y) + F64(to.point.y - from.point.y) * share,
-    F64(from.altitude) + F64(to.altitude - from.altitude) * share,
-  )
-}
 
 fn rough_ground() -> Ground {
   Ground.shaped(point => (point.x * point.x / 10 + point.y * 7) % 230 * 3 + point.x)
@@ -60,8 +51,17 @@ fn model_greatest_height(from: Position, to: Position, ground: Ground, steps: In
   greatest
 }
 
-test "a leg along the grid has exactly its greatest height, rounded up" (from: Position, to: Position, is_east_west: Bool) {
-  point = if is_east_west { Point { ..to.point, y: from.point.y } } else { Point { ..to.point, x: from.point.x } }
+test "a leg along the grid has exactly its greatest height, rounded up" (
+  from: Position,
+  to: Position,
+  is_east_west: Bool,
+) {
+  point = if is_east_west {
+    Point { ..to.point, y: from.point.y }
+  } else {
+    Point { ..to.point, x: from.point.x }
+  }
+
   (end, ground) = (Position { ..to, point }, rough_ground())
   exact = model_greatest_height(from, end, ground, max(from.point.distance(point), 1))
   expect F64(leg_height(from, end, ground)) == (exact - 1e-9).ceil()
