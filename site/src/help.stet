@@ -32,8 +32,8 @@ pub view Help(on.close) {
       <li><b>"Check the flights,"</b>" set any ceiling there, and download their waypoints from the Plan menu."</li>
     </ol>
     <p>
-      "A ceiling is measured from the ground straight below the drone. No waypoints download while a block or a flight "
-      "is over it, and a block is never lowered for you."
+      "A ceiling is measured from the ground straight below the drone. Trips to, from and between the passes "
+      "dip to stay under it, but a block is never lowered for you. No waypoints download while a block or a flight is over it."
     </p>
     <p class="muted">
       "The plan is only as good as your sketch, and it knows nothing of wind, wires or any airspace rule but your ceiling."

@@ -255,6 +255,24 @@ test "nor do they for a flight with no way under it, though the plan can be save
   expect json.try_decode<Plan>(tab.downloads()[0].text()) == plan
 }
 
+test "the waypoints dip into a gorge that's deeper than the ceiling allows for" {
+  tab = open_plan(Plan { ..gorge_plan(), ceiling: 140 })
+  expect text_of(tab, ".verdict span").starts_with("Ready.")
+  choose(tab, "Download the waypoints")
+  expect tab.downloads()[0].text().lines()[2..8] == [
+    "1,fly to,,0,0,100.0",
+    "1,fly to,,-280,0,100.0",
+    "1,fly to,,-290,0,40.0",
+    "1,fly to,,-510,0,40.0",
+    "1,fly to,,-520,0,100.0",
+    "1,photograph,A1,-1100,0,100.0",
+  ]
+  tab.click("Flights")
+  tab.click("Flight 1")
+  expect text_of(tab, ".greatest-height") == "Up to 140 m"
+  expect text_of(tab, ".figures dd").starts_with("3:34 |")
+}
+
 test "having too few batteries doesn't stop the waypoints" {
   drone = Drone { ..plain_drone, battery_minutes: 7, batteries: 1 }
   tab = open_plan(Plan { ..field_plan(), drone })

@@ -1,17 +1,34 @@
 // Splitting the passes into flights that fit the batteries.
 import ./block { Pass }
 import ./camera { Camera }
-import ./drone { Drone, turn_seconds }
+import ./drone { Ceiling, Drone, is_safe_path, turn_seconds }
 import ./geometry { Position }
 import ./ground { Ground }
+import ./legs { path_height }
+import ./trips { dipping_path, joins, level_path }
 
 // Everything that a flight's time depends on, apart from its passes.
-pub data Conditions { drone: Drone, camera: Camera, ground: Ground, launch: Position }
+pub data Conditions { drone: Drone, camera: Camera, ground: Ground, launch: Position, ceiling: Ceiling? = none }
+
+// The path of a trip that dips. It's none for one that's flown level, because that's under the
+// ceiling or because no other way is.
+pub fn Conditions.dip(self, from: Position, to: Position) -> List<Position>? {
+  ceiling = try @ceiling
+  if path_height(level_path(from, to, @ground), @ground) <= ceiling { return none }
+  dipping_path(from, to, ceiling, @ground)
+}
+
+pub fn Conditions.trip(self, from: Position, to: Position) -> List<Position> {
+  claim joins(result, from, to) and is_safe_path(result, @ground)
+
+  @dip(from, to) else level_path(from, to, @ground)
+}
 
 pub fn Conditions.travel_time(self, from: Position, to: Position) -> Int {
-  claim @drone.has_time_for(result - turn_seconds, from, to, @ground)
+  claim if @dip(from, to) is none { @drone.has_time_for(result - turn_seconds, from, to, @ground) }
 
-  @drone.travel_time(from, to, @ground)
+  path = @dip(from, to) else return @drone.travel_time(from, to, @ground)
+  @drone.sloping_time(path, 0) + turn_seconds
 }
 
 pub fn Conditions.pass_time(self, pass: Pass) -> Int {

@@ -45,8 +45,9 @@ pub fn Plan.conditions(self) -> Conditions {
   // The flights' claims are in terms of these, so they have to be the plan's own.
   claim result.drone == @drone and result.camera == @camera and identical(result.ground, @ground)
   claim result.launch.point == @launch and result.launch.altitude == @ground.height_at(@launch)
+  claim result.ceiling == @ceiling
 
-  Conditions { drone: @drone, camera: @camera, ground: @ground, launch: @launch_position() }
+  Conditions { drone: @drone, camera: @camera, ground: @ground, launch: @launch_position(), ceiling: @ceiling }
 }
 
 pub fn Plan.block(self, id: Int) -> Block? { @blocks.first_where(block => block.id == id) }

@@ -9,10 +9,11 @@ test "any settings that the fields accept can be saved, laid out and flown" (
   camera: Camera,
   drone: Drone,
   launch: Point,
+  ceiling: Ceiling?,
 ) {
   set_time_limit(3m)
   ground = Ground.shaped(point => point.x / 4 + point.y / 8)
-  plan = Plan { ..field_plan(), ground, blocks: [block], camera, drone, launch }
+  plan = Plan { ..field_plan(), ground, blocks: [block], camera, drone, launch, ceiling }
   expect json.try_decode<Plan>(json.encode(plan)) == plan
 
   layout = lay_out(plan)[0]

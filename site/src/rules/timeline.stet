@@ -5,29 +5,38 @@ import ./geometry { Point, Position }
 // The drone is at `point` so many seconds after taking off.
 data Arrival { seconds: F64, point: Point }
 
-// It has the launch, then each photograph, and then the landing.
-pub type Timeline { arrivals: List<Arrival> }
+// It has the launch, then each photograph and each corner of a dip, and then the landing. `shots` is
+// when the photographs are taken.
+pub type Timeline { arrivals: List<Arrival>, shots: List<F64> }
 
 pub fn Timeline.of(flight: Flight, conditions: Conditions) -> Timeline {
-  var seconds = flight.outward
-  var arrivals: List<Arrival> = [Arrival { seconds: 0.0, point: conditions.launch.point }]
+  var seconds = 0, position = conditions.launch, shots = List<F64>()
+  var arrivals: List<Arrival> = [Arrival { seconds: 0.0, point: position.point }]
   for done, pass in flight.passes {
-    if done > 0 {
-      seconds += conditions.hop_time(flight.passes[done - 1], pass)
-    }
+    trip = if done == 0 { flight.outward } else { conditions.hop_time(flight.passes[done - 1], pass) }
+    arrivals.append(corners_of_dip(position, pass.start(), seconds, trip, conditions))
+    seconds += trip
 
     duration = conditions.pass_time(pass)
-    arrivals.append(arrivals_on(pass.path(), seconds, duration, (from, to) => if pass.follows_ground {
+    photos = arrivals_on(pass.path(), seconds, duration, (from, to) => if pass.follows_ground {
       conditions.drone.leg_ticks(from, to, conditions.camera.seconds_per_photo)
     } else {
       1
-    }))
+    })
 
-    seconds += duration
+    shots.append(photos.map(it => it.seconds))
+    arrivals.append(photos)
+    (seconds, position) = (seconds + duration, pass.end())
   }
 
+  arrivals.append(corners_of_dip(position, conditions.launch, seconds, flight.homeward, conditions))
   arrivals.push(Arrival { seconds: F64(seconds + flight.homeward), point: conditions.launch.point })
-  Timeline { arrivals }
+  Timeline { arrivals, shots }
+}
+
+fn corners_of_dip(from: Position, to: Position, start: Int, duration: Int, conditions: Conditions) -> List<Arrival> {
+  path = conditions.dip(from, to) else return []
+  arrivals_on(path, start, duration, (a, b) => conditions.drone.leg_ticks(a, b, 0))[1..path.size - 1]
 }
 
 // A path is begun at `start` seconds, and its duration is shared among its legs by their weights.
@@ -41,13 +50,13 @@ fn arrivals_on(path: [Position], start: Int, duration: Int, weight: fn(Position,
 }
 
 pub fn Timeline.photos_taken(self, seconds: F64) -> Int {
-  @arrivals[1..@arrivals.size - 1].partition_point(arrival => arrival.seconds <= seconds)
+  @shots.partition_point(shot => shot <= seconds)
 }
 
-// Time that's spent climbing is spread over the whole of that trip.
+// On a level trip, time that's spent climbing is spread over the whole of it.
 pub fn Timeline.place_at(self, seconds: F64) -> (F64, F64) {
-  taken = @photos_taken(seconds)
-  (from, to) = (@arrivals[taken], @arrivals[taken + 1])
+  passed = @arrivals[1..@arrivals.size - 1].partition_point(arrival => arrival.seconds <= seconds)
+  (from, to) = (@arrivals[passed], @arrivals[passed + 1])
   share = min((seconds - from.seconds) / (to.seconds - from.seconds), 1.0)
   (
     F64(from.point.x) + F64(to.point.x - from.point.x) * share,

@@ -1,7 +1,7 @@
 // Every flight's route as a spreadsheet, measured from the launch point. It has the same climbs
-// over hills that the estimates allow for.
+// over hills, and dips under the ceiling, that the estimates allow for.
 import csv
-import ./drone { cruise_altitude, is_safe_leg, is_safe_pass, safe_clearance }
+import ./drone { is_safe_leg, is_safe_pass, safe_clearance }
 import ./flights { Conditions, Flight }
 import ./geometry { Position, decimeters_per_meter }
 import ./ground { Ground }
@@ -124,22 +124,14 @@ fn photographs_on(pass: Pass) -> List<Waypoint> {
   pass.photos.map(photo => Waypoint { action: :photograph, pass: name, position: photo.position })
 }
 
-// The top of the climb and the top of the descent, if the trip has them.
+// The corners of a trip's path, between its two ends.
 fn on_the_way(from: Position, to: Position, conditions: Conditions) -> List<Waypoint> {
   claim photographed(result).is_empty() and is_safe_route(result, conditions.ground)
   claim is_safe_leg(from, result.first()?.position else to, conditions.ground)
   claim is_safe_leg(result.last()?.position else from, to, conditions.ground)
 
-  // Any leg that's straight up or down is called safe, so this keeps one from going into the
-  // ground, or higher than the estimate allows for.
-  claim every it in result {
-    it.position.altitude == cruise_altitude(from, to, conditions.ground)
-      and (it.position.point == from.point or it.position.point == to.point)
-  }
-
-  altitude = cruise_altitude(from, to, conditions.ground)
-  lower_ends = [from, to].filter(end => end.altitude < altitude)
-  lower_ends.map(end => Waypoint { action: :fly_to, position: Position { ..end, altitude } })
+  path = conditions.trip(from, to)
+  path[1..path.size - 1].map(position => Waypoint { action: :fly_to, position })
 }
 
 spec fn photographed(waypoints: [Waypoint]) -> [Position] {

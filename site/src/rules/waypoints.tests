@@ -1,8 +1,9 @@
 import ./block { Block }
 import ./camera { Camera, Interval }
-import ./drone { Drone }
-import ./fixtures { field_plan, model_height, plain_block, plain_camera, plain_drone }
+import ./drone { Ceiling, Drone }
+import ./fixtures { expect_safe_leg, field_plan, following_valley, gorge_plan, ramp_plan, model_height, plain_block, plain_camera, plain_drone }
 import ./flights { split_into_flights }
+import ./examples
 import ./geometry { Point }
 import ./rectangle { Rectangle }
 
@@ -142,4 +143,84 @@ fn least_clearance(from: Row, to: Row, ground: Ground) -> F64 {
   }
 
   from.altitude - highest
+}
+
+// Flies the downloaded spreadsheet, and checks the ceiling, the 30 m and each flight's estimate.
+fn expect_safe_sheet(sheet: Str, plan: Plan, survey: Survey) {
+  rows = sheet.lines()[1..].map(line => read_row(line, plan))
+  for index, flight in survey.flights {
+    route = rows.filter(row => row.flight == index + 1)
+    expect not plan.forbids(survey.flight_heights[index])
+    var seconds = 0.0, camera_ready = 0.0
+    for i in 1..route.size {
+      (from, to) = (route[i - 1], route[i])
+      expect_safe_leg(position_of(from), position_of(to), survey.flight_heights[index], plan.ground)
+      seconds += max(
+        (to.x - from.x).hypot(to.y - from.y) / F64(plan.drone.speed),
+        (to.altitude - from.altitude).abs() / 10.0 / F64(plan.drone.vertical_speed),
+      )
+
+      if to.action == "photograph" {
+        seconds = max(seconds, camera_ready)
+        camera_ready = seconds + F64(plan.camera.seconds_per_photo)
+      }
+    }
+
+    expect seconds <= F64(flight.seconds())
+  }
+}
+
+fn position_of(row: Row) -> Position {
+  point = Point { x: row.x.to_int_clamped(), y: row.y.to_int_clamped() }
+  Position { point, altitude: row.altitude.round().to_int_clamped() }
+}
+
+fn expect_ready(plan: Plan) -> ignorable Survey {
+  survey = Survey.of(plan)
+  expect problems_of(plan, survey) == []
+  expect_safe_sheet(as_csv(plan, survey) else panic("it's ready"), plan, survey)
+  survey
+}
+
+test "on the ramp, only the trip home has to dip under a ceiling of 104 m" {
+  (plain, dipping) = (expect_ready(ramp_plan()), expect_ready(Plan { ..ramp_plan(), ceiling: 104 }))
+  expect dipping.flight_heights == [104]
+  expect dipping.flights[0].outward == plain.flights[0].outward
+  expect dipping.flights[0].surveying == plain.flights[0].surveying
+  expect lines_of(Plan { ..ramp_plan(), ceiling: 104 })[..47] == lines_of(ramp_plan())[..47]
+}
+
+test "trips over a gorge stay level under a ceiling of 200 m, and dip under one of 140 m" {
+  level = expect_ready(Plan { ..gorge_plan(), ceiling: each(none, 200) })
+  expect level.flights.map(it => it.seconds()) == [8 * 60 + 8] and level.flight_heights == [200]
+  expect lines_of(Plan { ..gorge_plan(), ceiling: 200 }) == lines_of(gorge_plan())
+
+  plan = Plan { ..gorge_plan(), ceiling: 140 }
+  expect expect_ready(plan).flight_heights == [140]
+  expect lines_of(plan).count(line => line.ends_with(",40.0")) == 2 + 2
+}
+
+test "a trip with no way under the ceiling is flown as it would be with none" {
+  expect lines_of(Plan { ..gorge_plan(), ceiling: 120 }) == lines_of(gorge_plan())
+}
+
+test "the example valley can be followed at 110 m, under a ceiling of 120 m" {
+  expect expect_ready(Plan { ..following_valley(110), ceiling: 120 }).photos.size == 396
+}
+
+test "over any part of the valley, waypoints download under a ceiling that the block keeps" (
+  outline: Rectangle,
+  launch: Point,
+  drone: Drone,
+  seconds_per_photo: Interval,
+  follows_ground: Bool,
+) {
+  set_time_limit(3m)
+  block = Block { id: 0, outline, height: 160, forward_overlap: 50, side_overlap: 0, follows_ground }
+  var plan = Plan { ..examples.valley(), launch, drone, blocks: [block] }
+  (plan.drone.battery_minutes, plan.camera.seconds_per_photo) = (120, seconds_per_photo)
+  plan.ceiling = Ceiling.of(layout.lay_out(plan)[0].greatest_height else 0)
+  survey = Survey.of(plan)
+  is_safe = low_blocks(survey).is_empty() and long_flights(plan, survey).is_empty()
+  if is_safe { expect_safe_sheet(as_csv(plan, survey) else panic("it's safe"), plan, survey) }
 }
