@@ -29,7 +29,10 @@ pub view Help(on.close) {
         <b>"Close the gaps."</b>
         " Have a block follow the ground, raise its overlap, fly it higher, or give a hill a block of its own."
       </li>
-      <li><b>"Check the flights,"</b>" set any ceiling there, and download their waypoints from the Plan menu."</li>
+      <li>
+        <b>"Check the flights,"</b>
+        " set any ceiling there, and download their waypoints from the Plan menu."
+      </li>
     </ol>
     <p>
       "A ceiling is measured from the ground straight below the drone. Trips to, from and between the passes "

@@ -52,7 +52,9 @@ pub fn number_ranges(numbers: [Int]) -> Text {
   listed(ranges)
 }
 
-pub fn block_too_high(id: BlockId, meters: Int) -> Text { over_ceiling("Block {letter(id)} goes", meters) }
+pub fn block_too_high(id: BlockId, meters: Int) -> Text {
+  over_ceiling("Block {letter(id)} goes", meters)
+}
 
 // The highest of them goes up to `meters`.
 pub fn flights_too_high(numbers: [Int], meters: Int) -> Text {

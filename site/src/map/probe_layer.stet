@@ -23,14 +23,17 @@ pub view Probe() {
   </g>
 }
 
-// The dashed outline is what it would take in if the ground were level, at the block's height below it.
+// The dashed outline is what it would take in if the ground were level, at the block's height below
+// it.
 view NearestFootprint() {
   live nearest =
     editor.survey.photos.min_by(photo => photo.position.point.squared_distance(probe.probe.point))
 
   photo = @nearest else return
   plan = editor.plan
-  is_following = editor.survey.layouts.any(it => it.block.follows_ground and it.passes.any(pass => pass.photos.has(photo)))
+  is_following = editor.survey.layouts.any(
+    it => it.block.follows_ground and it.passes.any(pass => pass.photos.has(photo))
+  )
   base = if is_following { photo.position.point } else { plan.launch }
   level = Position { ..plan.ground.position_at(base), point: probe.probe.point }
   drop = photo.position.altitude - level.altitude

@@ -70,7 +70,9 @@ view BlockRow(layout: Layout) {
       "{layout.passes.size.with_noun("pass", "passes")}, {words.photographs(layout.photo_count())}"
     </small>
     if layout.greatest_height is some(meters) {
-      <div class="greatest-height" class.danger={editor.plan.forbids(meters)}>"Up to {meters} m above the ground"</div>
+      <div class="greatest-height" class.danger={editor.plan.forbids(meters)}>
+        "Up to {meters} m above the ground"
+      </div>
     }
   </button>
 }

@@ -108,7 +108,8 @@ pub fn Drone.travel_time(self, from: Position, to: Position, ground: Ground) -> 
 // Sloping legs are timed in ticks, which are so short that adding them up needs no rounding.
 pub fn Drone.ticks_per_second(self) -> Int { @speed * @vertical_speed * millimeters_per_meter }
 
-// A sloping leg takes the longest of its distance on the map, its rise or fall, and `least_seconds`.
+// A sloping leg takes the longest of its distance on the map, its rise or fall, and
+// `least_seconds`.
 pub fn Drone.leg_ticks(self, from: Position, to: Position, least_seconds: Int) -> Int {
   require 0 <= least_seconds <= 30
 

@@ -8,7 +8,13 @@ import ./legs { path_height }
 import ./trips { dipping_path, joins, level_path }
 
 // Everything that a flight's time depends on, apart from its passes.
-pub data Conditions { drone: Drone, camera: Camera, ground: Ground, launch: Position, ceiling: Ceiling? = none }
+pub data Conditions {
+  drone: Drone,
+  camera: Camera,
+  ground: Ground,
+  launch: Position,
+  ceiling: Ceiling? = none,
+}
 
 // The path of a trip that dips. It's none for one that's flown level, because that's under the
 // ceiling or because no other way is.
@@ -25,7 +31,9 @@ pub fn Conditions.trip(self, from: Position, to: Position) -> List<Position> {
 }
 
 pub fn Conditions.travel_time(self, from: Position, to: Position) -> Int {
-  claim if @dip(from, to) is none { @drone.has_time_for(result - turn_seconds, from, to, @ground) }
+  claim if @dip(from, to) is none {
+    @drone.has_time_for(result - turn_seconds, from, to, @ground)
+  }
 
   path = @dip(from, to) else return @drone.travel_time(from, to, @ground)
   @drone.sloping_time(path, 0) + turn_seconds

@@ -2,8 +2,9 @@
 import ./geometry { Point, Position, site_depth, site_width }
 import ./margin_proof { is_beside_step, is_found_near_step, stays_beside_box }
 import ./surface {
-  Place, Share, along, are_spots_under, is_clear_around, is_found_in, is_found_near, is_line_clear,
-  is_no_higher, is_no_lower, is_under_its_spots, place_of, stays_between,
+  Place, Share, along, are_spots_over, are_spots_under, is_over_its_spots, is_clear_around,
+  is_found_in, is_found_near, is_in_box, is_line_clear, is_no_higher, is_no_lower,
+  is_under_its_spots, place_of, stays_between,
 }
 
 pub const spot_spacing = 10
@@ -130,11 +131,13 @@ pub fn Ground.position_of(self, spot: Spot) -> Position {
 pub fn Ground.highest_between(self, from: Point, to: Point) -> Height {
   claim is_line_clear(self, from, to, result)
   claim result == 0 or is_found_near(self, from, to, result)
+  claim every step in 0..steps_between(from, to) { @highest_at_step(from, to, step) <= result }
 
   steps = steps_between(from, to)
   var highest: Height = 0
   for step in 0..steps {
     invariant highest == 0 or is_found_near(self, from, to, highest)
+    invariant every done in 0..step { @highest_at_step(from, to, done) <= highest }
     invariant every share: Share {
       if step > 0 and share.part * steps <= step * share.whole {
         is_clear_around(self, along(from, to, share), highest)
@@ -148,6 +151,13 @@ pub fn Ground.highest_between(self, from: Point, to: Point) -> Height {
   }
 
   highest
+}
+
+pub spec fn Ground.highest_at_step(self, from: Point, to: Point, step: Int) -> Int {
+  require 0 <= step < steps_between(from, to)
+
+  (northwest, southeast) = box_of(from, to, step, steps_between(from, to))
+  @highest_around(northwest, southeast)
 }
 
 // A line is searched in steps that are no longer than the spots' spacing.
@@ -254,12 +264,23 @@ pub fn Ground.highest_in_box(self, a: Point, b: Point) -> Height {
 pub fn Ground.lowest_between(self, from: Point, to: Point) -> Height {
   claim every share: Share { is_no_lower(self, along(from, to, share), result) }
   claim result == max_height or is_found_near(self, from, to, result)
+  claim result == max_height or is_found_in(self, from, to, spot_spacing, result)
 
   steps = steps_between(from, to)
   var lowest: Height = max_height
   for step in 0..steps {
+    invariant lowest == max_height or is_found_near(self, from, to, lowest)
+    invariant lowest == max_height or is_found_in(self, from, to, spot_spacing, lowest)
+    invariant every share: Share {
+      if step > 0 and share.part * steps <= step * share.whole {
+        is_no_lower(self, along(from, to, share), lowest)
+      }
+    }
+
     (northwest, southeast) = box_of(from, to, step, steps)
-    lowest = min(lowest, @lowest_in_box(northwest, southeast))
+    nearby = @lowest_in_box(northwest, southeast)
+    proof is_found_near_step(self, from, to, step, steps, northwest, southeast, nearby)
+    lowest = min(lowest, nearby)
   }
 
   lowest
@@ -272,15 +293,31 @@ pub fn Ground.lowest_in_box(self, a: Point, b: Point) -> Height {
   }
 
   claim is_found_in(self, a, b, spot_spacing, result)
+  claim every spot: Spot {
+    if is_in_box(spot, a, b, spot_spacing) { @heights[spot] >= result }
+  }
 
   (west, east) = (min(a.x, b.x) / spot_spacing, max(a.x, b.x).ceil_div(spot_spacing))
   (north, south) = (min(a.y, b.y) / spot_spacing, max(a.y, b.y).ceil_div(spot_spacing))
   var bottom: Spot = north * columns + west
   for row in north..south + 1 {
+    invariant west <= bottom % columns <= east and north <= bottom / columns <= south
+    invariant are_spots_over(self, west, north, east, row - 1, @heights[bottom])
+
     for column in west..east + 1 {
+      invariant west <= bottom % columns <= east and north <= bottom / columns <= south
+      invariant are_spots_over(self, west, north, east, row - 1, @heights[bottom])
+      invariant are_spots_over(self, west, row, column - 1, row, @heights[bottom])
+
       spot = row * columns + column
       if @heights[spot] < @heights[bottom] { bottom = spot }
     }
+  }
+
+  prove every place: Place {
+    if place.is_between(a, b) { is_no_lower(self, place, @heights[bottom]) }
+  } by {
+    is_over_its_spots(self, place, west, north, east, south, @heights[bottom])
   }
 
   @heights[bottom]

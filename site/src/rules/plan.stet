@@ -47,7 +47,13 @@ pub fn Plan.conditions(self) -> Conditions {
   claim result.launch.point == @launch and result.launch.altitude == @ground.height_at(@launch)
   claim result.ceiling == @ceiling
 
-  Conditions { drone: @drone, camera: @camera, ground: @ground, launch: @launch_position(), ceiling: @ceiling }
+  Conditions {
+    drone: @drone,
+    camera: @camera,
+    ground: @ground,
+    launch: @launch_position(),
+    ceiling: @ceiling,
+  }
 }
 
 pub fn Plan.block(self, id: Int) -> Block? { @blocks.first_where(block => block.id == id) }

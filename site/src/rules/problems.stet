@@ -43,7 +43,10 @@ pub fn problems_of(plan: Plan, survey: Survey) -> List<Problem> {
   claim (every flight in survey.flights { flight.fits(plan.drone) })
     or (any problem in result { problem is :flights_too_long(_) })
 
-  block_problems(plan, survey) + ceiling_problems(plan, survey) + flight_problems(plan, survey) + coverage_problems(plan, survey)
+  block_problems(plan, survey)
+    + ceiling_problems(plan, survey)
+    + flight_problems(plan, survey)
+    + coverage_problems(plan, survey)
 }
 
 fn block_problems(plan: Plan, survey: Survey) -> List<Problem> {
@@ -134,9 +137,8 @@ spec fn is_true(problem: Problem, plan: Plan, survey: Survey) -> Bool {
     :left_out(id) => any it in survey.layouts { it.block.id == id and it.grid is none }
     :too_low(id, clearance) => clearance < safe_clearance
       and any it in survey.layouts { it.block.id == id and it.clearance == clearance }
-    :too_high(id, meters) => plan.forbids(meters) and any it in survey.layouts {
-      it.block.id == id and it.greatest_height == meters
-    }
+    :too_high(id, meters) => plan.forbids(meters)
+      and any it in survey.layouts { it.block.id == id and it.greatest_height == meters }
     :flights_too_high(numbers, meters) => plan.forbids(meters)
       and survey.flight_heights.max() == meters
       and numbers == survey.high_flights(plan)

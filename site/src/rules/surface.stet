@@ -86,6 +86,22 @@ pub spec fn are_spots_under(
   }
 }
 
+// Nor is any below this one.
+pub spec fn are_spots_over(
+  ground: Ground,
+  west: Int,
+  north: Int,
+  east: Int,
+  south: Int,
+  altitude: Int,
+) -> Bool {
+  every spot in 0..spot_count {
+    if west <= spot % columns <= east and north <= spot / columns <= south {
+      ground.heights[spot] >= altitude
+    }
+  }
+}
+
 pub spec fn is_no_higher(ground: Ground, place: Place, altitude: Int) -> Bool {
   opaque
   height(ground, place) <= altitude * place.side() * place.side()
@@ -108,6 +124,8 @@ pub spec fn is_line_clear(ground: Ground, from: Point, to: Point, altitude: Int)
 // A straight leg, level or sloping, is everywhere so many decimeters above all ground within
 // `side_clearance` of it. Its own altitude is rounded down, which only asks more.
 pub spec fn is_leg_clear(ground: Ground, from: Position, to: Position, clearance: Int) -> Bool {
+  opaque
+
   every share: Share {
     altitude = share.of(from.altitude, to.altitude) / share.whole
     is_clear_around(ground, along(from.point, to.point, share), altitude - clearance)
@@ -119,16 +137,26 @@ pub spec fn is_no_lower(ground: Ground, place: Place, altitude: Int) -> Bool {
   height(ground, place) >= altitude * place.side() * place.side()
 }
 
-// At this share of the way along a leg, it's at most so many meters above the ground straight below.
-pub spec fn is_under_at(ground: Ground, from: Position, to: Position, share: Share, meters: Int) -> Bool {
+// At this share of the way along a leg, it's at most so many meters above the ground straight
+// below.
+pub spec fn is_under_at(
+  ground: Ground,
+  from: Position,
+  to: Position,
+  share: Share,
+  meters: Int,
+) -> Bool {
   opaque
 
   lowered = share.of(from.altitude, to.altitude) - meters * decimeters_per_meter * share.whole
-  lowered * spot_spacing * spot_spacing * share.whole <= height(ground, along(from.point, to.point, share))
+  lowered * spot_spacing * spot_spacing * share.whole
+    <= height(ground, along(from.point, to.point, share))
 }
 
 // The same goes for all of the leg, even one that's straight up or down.
 pub spec fn is_leg_under(ground: Ground, from: Position, to: Position, meters: Int) -> Bool {
+  opaque
+
   every share: Share { is_under_at(ground, from, to, share, meters) }
 }
 
@@ -136,13 +164,30 @@ pub spec fn is_path_under(ground: Ground, path: [Position], meters: Int) -> Bool
   every i in 1..path.size { is_leg_under(ground, path[i - 1], path[i], meters) }
 }
 
+// Two spots differ by more than `limit`, and both are within 50 m of one place on the line. So
+// they're within 100 m of each other.
+pub spec fn is_rough(ground: Ground, from: Point, to: Point, limit: Int) -> Bool {
+  any share: Share {
+    any high: Spot {
+      any low: Spot {
+        ground.heights[high] - ground.heights[low] > limit
+          and place_of(point_of(high)).is_within(50, along(from, to, share))
+          and place_of(point_of(low)).is_within(50, along(from, to, share))
+      }
+    }
+  }
+}
+
 // Some spot has this height, and is less than `margin` outside the box that has these two corners.
 pub spec fn is_found_in(ground: Ground, a: Point, b: Point, margin: Int, altitude: Int) -> Bool {
   any spot: Spot {
-    ground.heights[spot] == altitude
-      and min(a.x, b.x) - margin < point_of(spot).x < max(a.x, b.x) + margin
-      and min(a.y, b.y) - margin < point_of(spot).y < max(a.y, b.y) + margin
+    ground.heights[spot] == altitude and is_in_box(spot, a, b, margin)
   }
+}
+
+pub spec fn is_in_box(spot: Spot, a: Point, b: Point, margin: Int) -> Bool {
+  min(a.x, b.x) - margin < point_of(spot).x < max(a.x, b.x) + margin
+    and min(a.y, b.y) - margin < point_of(spot).y < max(a.y, b.y) + margin
 }
 
 // Some spot has this height, and is within 50 m of the straight line between two points.
@@ -157,6 +202,55 @@ pub spec fn is_found_near(ground: Ground, from: Point, to: Point, altitude: Int)
 pub proof fn is_under_what_is_higher(ground: Ground, place: Place, low: Int, high: Int) {
   about is_no_higher(ground, place, low), is_no_higher(ground, place, high)
   claim if low <= high and is_no_higher(ground, place, low) { is_no_higher(ground, place, high) }
+}
+
+pub proof fn is_over_what_is_lower(ground: Ground, place: Place, low: Int, high: Int) {
+  about is_no_lower(ground, place, low), is_no_lower(ground, place, high)
+  claim if low <= high and is_no_lower(ground, place, high) { is_no_lower(ground, place, low) }
+}
+
+pub proof fn is_clear_of_what_is_higher(ground: Ground, place: Place, low: Int, high: Int) {
+  about is_clear_around(ground, place, low), is_clear_around(ground, place, high)
+  claim if low <= high and is_clear_around(ground, place, low) {
+    is_clear_around(ground, place, high)
+  }
+}
+
+pub proof fn is_clear_by_less(ground: Ground, from: Position, to: Position, less: Int, more: Int) {
+  about is_leg_clear(ground, from, to, less), is_leg_clear(ground, from, to, more)
+  claim if less <= more and is_leg_clear(ground, from, to, more) {
+    is_leg_clear(ground, from, to, less)
+  }
+}
+
+pub proof fn is_under_more(ground: Ground, from: Position, to: Position, less: Int, more: Int) {
+  about is_leg_under(ground, from, to, less), is_leg_under(ground, from, to, more)
+  claim if less <= more and is_leg_under(ground, from, to, less) {
+    is_leg_under(ground, from, to, more)
+  }
+
+  prove every share: Share {
+    if less <= more and is_under_at(ground, from, to, share, less) {
+      is_under_at(ground, from, to, share, more)
+    }
+  }
+}
+
+// A leg is as clear as its lower end would be, if it were flown level.
+pub proof fn clears_what_its_ends_do(
+  ground: Ground,
+  from: Position,
+  to: Position,
+  highest: Int,
+  clearance: Int,
+) {
+  require is_line_clear(ground, from.point, to.point, highest)
+  require highest + clearance <= min(from.altitude, to.altitude)
+  claim is_leg_clear(ground, from, to, clearance)
+
+  prove every share: Share {
+    share.of(from.altitude, to.altitude) / share.whole >= highest + clearance
+  }
 }
 
 // What holds a coordinate at both ends of a step holds it all through that step.
@@ -213,6 +307,41 @@ pub proof fn is_under_its_spots(
     down,
     side,
     altitude,
+  )
+}
+
+// Nor is it lower than the lowest.
+pub proof fn is_over_its_spots(
+  ground: Ground,
+  place: Place,
+  west: Int,
+  north: Int,
+  east: Int,
+  south: Int,
+  altitude: Int,
+) {
+  require 0 <= west <= east < columns and 0 <= north <= south < rows
+  require west * place.side() <= place.x <= east * place.side()
+  require north * place.side() <= place.y <= south * place.side()
+  require are_spots_over(ground, west, north, east, south, altitude)
+
+  claim is_no_lower(ground, place, altitude)
+
+  side = place.side()
+  column = min(place.x / side, columns - 2)
+  row = min(place.y / side, rows - 2)
+  (across, down) = (place.x - column * side, place.y - row * side)
+  weighted_spots(place.x, side, columns, west, east)
+  weighted_spots(place.y, side, rows, north, south)  // The same goes for the rows.
+  blend_is_at_most(
+    -spot_height(ground, column, row),
+    -spot_height(ground, column + 1, row),
+    -spot_height(ground, column, row + 1),
+    -spot_height(ground, column + 1, row + 1),
+    across,
+    down,
+    side,
+    -altitude,
   )
 }
 

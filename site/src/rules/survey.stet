@@ -25,7 +25,11 @@ pub data Survey {
   // The spots inside the boundary, and those of them that aren't covered.
   area: List<Spot>,
   gaps: List<Spot>,
-} where counts.size == spot_count and is_whole.size == spot_count and gaps.size <= area.size and flight_heights.size == flights.size
+}
+  where counts.size == spot_count
+    and is_whole.size == spot_count
+    and gaps.size <= area.size
+    and flight_heights.size == flights.size
 
 pub fn Survey.of(plan: Plan) -> Survey {
   // A spot counts as covered when it appears in the required number of photographs at its own
@@ -105,8 +109,13 @@ pub fn Survey.split_squares(self, plan: Plan) -> List<Spot> {
 // The numbers of the flights that are over the ceiling, counting from 1.
 pub fn Survey.high_flights(self, plan: Plan) -> List<Int> {
   claim result.is_empty() == (every it in @flight_heights { not plan.forbids(it) })
-  claim every number in result { 1 <= number <= @flight_heights.size and plan.forbids(@flight_heights[number - 1]) }
-  claim every index, it in @flight_heights { if plan.forbids(it) { result.has(index + 1) } }
+  claim every number in result {
+    1 <= number <= @flight_heights.size and plan.forbids(@flight_heights[number - 1])
+  }
+
+  claim every index, it in @flight_heights {
+    if plan.forbids(it) { result.has(index + 1) }
+  }
 
   var numbers = List<Int>()
   for index, height in @flight_heights {

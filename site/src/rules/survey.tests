@@ -2,8 +2,8 @@ import ./block { Block, Overlap }
 import ./boundary { Boundary }
 import ./examples
 import ./fixtures {
-  ditch_plan, gorge_plan, field_plan, following_valley, ramp_plan, wall_plan, model_height, plain_block, plateau_plan,
-  strips_plan, terrace_plan,
+  ditch_plan, gorge_plan, field_plan, following_valley, ramp_plan, wall_plan, model_height,
+  plain_block, plateau_plan, strips_plan, terrace_plan,
 }
 import ./ground { Ground, spot_nearest }
 import ./problems { problems_of }
@@ -88,7 +88,14 @@ test "the example's level blocks are 135 m above its river, and its other figure
 }
 
 test "a block that isn't flown has no greatest height" {
-  dense = Block { ..plain_block, height: 20, forward_overlap: 95, side_overlap: 95, follows_ground: each(true, false) }
+  dense = Block {
+    ..plain_block,
+    height: 20,
+    forward_overlap: 95,
+    side_overlap: 95,
+    follows_ground: each(true, false),
+  }
+
   expect greatest_heights(Plan { ..field_plan(), blocks: [dense] }) == ([none], [])
 }
 

@@ -5,15 +5,20 @@ import ./geometry { Point, Position }
 // The drone is at `point` so many seconds after taking off.
 data Arrival { seconds: F64, point: Point }
 
-// It has the launch, then each photograph and each corner of a dip, and then the landing. `shots` is
-// when the photographs are taken.
+// It has the launch, then each photograph and each corner of a dip, and then the landing. `shots`
+// is when the photographs are taken.
 pub type Timeline { arrivals: List<Arrival>, shots: List<F64> }
 
 pub fn Timeline.of(flight: Flight, conditions: Conditions) -> Timeline {
   var seconds = 0, position = conditions.launch, shots = List<F64>()
   var arrivals: List<Arrival> = [Arrival { seconds: 0.0, point: position.point }]
   for done, pass in flight.passes {
-    trip = if done == 0 { flight.outward } else { conditions.hop_time(flight.passes[done - 1], pass) }
+    trip = if done == 0 {
+      flight.outward
+    } else {
+      conditions.hop_time(flight.passes[done - 1], pass)
+    }
+
     arrivals.append(corners_of_dip(position, pass.start(), seconds, trip, conditions))
     seconds += trip
 
@@ -34,13 +39,25 @@ pub fn Timeline.of(flight: Flight, conditions: Conditions) -> Timeline {
   Timeline { arrivals, shots }
 }
 
-fn corners_of_dip(from: Position, to: Position, start: Int, duration: Int, conditions: Conditions) -> List<Arrival> {
+fn corners_of_dip(
+  from: Position,
+  to: Position,
+  start: Int,
+  duration: Int,
+  conditions: Conditions,
+) -> List<Arrival> {
   path = conditions.dip(from, to) else return []
-  arrivals_on(path, start, duration, (a, b) => conditions.drone.leg_ticks(a, b, 0))[1..path.size - 1]
+  arrivals_on(path, start, duration, (a, b) => conditions.drone.leg_ticks(a, b, 0))[1
+    ..path.size - 1]
 }
 
 // A path is begun at `start` seconds, and its duration is shared among its legs by their weights.
-fn arrivals_on(path: [Position], start: Int, duration: Int, weight: fn(Position, Position) -> Int) -> List<Arrival> {
+fn arrivals_on(
+  path: [Position],
+  start: Int,
+  duration: Int,
+  weight: fn(Position, Position) -> Int,
+) -> List<Arrival> {
   var totals: List<Int> = [0]
   for i in 1..path.size { totals.push(totals[i - 1] + weight(path[i - 1], path[i])) }
   List.filled_by(path.size, i => Arrival {

@@ -33,6 +33,7 @@ test "a dipping trip is played back with its climb, and slowly down and up the g
 
   // It takes 33⅓ s to climb, 35 s to the gorge, 20 s down, 27.5 s across, 20 s up and 72.5 s more.
   expect flight.outward == 209 + 5
-  expect [30.0, 80.0, 130.0].map(it => timeline.place_at(it).0.to_int_clamped()) == [1400, 1115, 884]
+  expect [30.0, 80.0, 130.0].map(it => timeline.place_at(it).0.to_int_clamped())
+    == [1400, 1115, 884]
   expect timeline.photos_taken(213.9) == 0 and timeline.photos_taken(214.0) == 1
 }

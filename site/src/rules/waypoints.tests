@@ -1,7 +1,10 @@
 import ./block { Block }
 import ./camera { Camera, Interval }
 import ./drone { Ceiling, Drone }
-import ./fixtures { expect_safe_leg, field_plan, following_valley, gorge_plan, ramp_plan, model_height, plain_block, plain_camera, plain_drone }
+import ./fixtures {
+  expect_safe_leg, field_plan, following_valley, gorge_plan, ramp_plan, model_height, plain_block,
+  plain_camera, plain_drone,
+}
 import ./flights { split_into_flights }
 import ./examples
 import ./geometry { Point }
@@ -216,11 +219,21 @@ test "over any part of the valley, waypoints download under a ceiling that the b
   follows_ground: Bool,
 ) {
   set_time_limit(3m)
-  block = Block { id: 0, outline, height: 160, forward_overlap: 50, side_overlap: 0, follows_ground }
+  block = Block {
+    id: 0,
+    outline,
+    height: 160,
+    forward_overlap: 50,
+    side_overlap: 0,
+    follows_ground,
+  }
+
   var plan = Plan { ..examples.valley(), launch, drone, blocks: [block] }
   (plan.drone.battery_minutes, plan.camera.seconds_per_photo) = (120, seconds_per_photo)
   plan.ceiling = Ceiling.of(layout.lay_out(plan)[0].greatest_height else 0)
   survey = Survey.of(plan)
   is_safe = low_blocks(survey).is_empty() and long_flights(plan, survey).is_empty()
-  if is_safe { expect_safe_sheet(as_csv(plan, survey) else panic("it's safe"), plan, survey) }
+  if is_safe {
+    expect_safe_sheet(as_csv(plan, survey) else panic("it's safe"), plan, survey)
+  }
 }
