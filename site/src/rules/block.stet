@@ -4,7 +4,7 @@
 // break that for a level block, whose height is above the launch point. One that follows the ground
 // takes each photograph at its height above what's straight below.
 import ./camera { Camera, Heading, Measurement, Photo }
-import ./geometry { Altitude, Point, Position, decimeters_per_meter }
+import ./geometry { Altitude, Point, Position, decimeters_per_meter, site_width }
 import ./ground { Ground, Height }
 import ./rectangle { Rectangle }
 
@@ -27,9 +27,10 @@ pub data Block {
 
 pub fn letter(id: BlockId) -> Text { "{Char(u8('A' + id))}" }
 
-// One straight run across a block. Its photographs are in the order that they're taken.
+// One straight run across a block. Its photographs are in the order that they're taken, and at
+// least a meter apart.
 pub data Pass { block: BlockId, number: Int, photos: List<Photo>, follows_ground: Bool = false }
-  where photos.size >= 2
+  where 2 <= photos.size <= site_width + 1
     and (follows_ground or photos.all(it => it.position.altitude == photos[0].position.altitude))
 
 pub fn Pass.start(self) -> Position { @photos[0].position }

@@ -1,7 +1,10 @@
 // The drone, and how long it takes to get about.
 import ./block { Pass }
 import ./camera { Camera }
-import ./geometry { Altitude, Position, decimeters_per_meter, millimeters_per_meter }
+import ./geometry {
+  Altitude, Position, decimeters_per_meter, has_no_shortcut, is_no_shorter, millimeters_per_meter,
+  reaches,
+}
 import ./ground { Ground }
 import ./surface { is_found_near, is_leg_clear, is_line_clear }
 
@@ -68,6 +71,19 @@ pub fn cruise_altitude(from: Position, to: Position, ground: Ground) -> Altitude
   max(over_hills, max(from.altitude, to.altitude))
 }
 
+// The decimeters that a path goes up and down, all added together.
+pub spec fn climbing(path: [Position]) -> Int {
+  claim result >= 0
+
+  if path.size < 2 { return 0 }
+  climbing(path[..path.size - 1])
+    + (path[path.size - 1].altitude - path[path.size - 2].altitude).abs()
+}
+
+pub spec fn Drone.has_time_to_climb(self, seconds: Int, path: [Position]) -> Bool {
+  seconds * @vertical_speed * decimeters_per_meter >= climbing(path)
+}
+
 // So many seconds are enough for the climb, the distance and the descent, one after another. Both
 // sides are multiplied by both speeds.
 pub spec fn Drone.has_time_for(
@@ -112,6 +128,8 @@ pub fn Drone.ticks_per_second(self) -> Int { @speed * @vertical_speed * millimet
 // `least_seconds`.
 pub fn Drone.leg_ticks(self, from: Position, to: Position, least_seconds: Int) -> Int {
   require 0 <= least_seconds <= 30
+  claim 0 <= result <= 100_000_000
+  claim never panics
 
   rise = (to.altitude - from.altitude).abs() * (millimeters_per_meter / decimeters_per_meter)
   flying = max(from.point.fine_distance(to.point) * @vertical_speed, rise * @speed)
@@ -120,17 +138,41 @@ pub fn Drone.leg_ticks(self, from: Position, to: Position, least_seconds: Int) -
 
 // The seconds for a path of sloping legs, rounded up just once.
 pub fn Drone.sloping_time(self, path: [Position], least_seconds: Int) -> Int {
-  require 0 <= least_seconds <= 30
+  require 0 <= least_seconds <= 30 and 1 <= path.size <= 10_000
+
+  // However the path goes, the drone never has to go faster than it can.
+  claim @has_time_to_climb(result, path)
+  claim result * @speed >= path[0].point.distance(path[path.size - 1].point)
+  claim result >= (path.size - 1) * least_seconds
+  claim 0 <= result <= 1_000_000_000
+  claim never panics
 
   var ticks = 0
-  for i in 1..path.size { ticks += @leg_ticks(path[i - 1], path[i], least_seconds) }
-  ticks.ceil_div(@ticks_per_second())
+  spec var millimeters = 0
+  for i in 1..path.size {
+    invariant 0 <= ticks <= (i - 1) * 100_000_000
+    invariant ticks >= climbing(path[..i]) * (millimeters_per_meter / decimeters_per_meter) * @speed
+    invariant ticks >= (i - 1) * least_seconds * @ticks_per_second()
+    invariant ticks >= millimeters * @vertical_speed
+      and reaches(millimeters, path[0].point, path[i - 1].point)
+
+    spec leg = path[i - 1].point.fine_distance(path[i].point)
+    proof has_no_shortcut(path[0].point, path[i - 1].point, path[i].point, millimeters, leg)
+    spec millimeters += leg
+    ticks += @leg_ticks(path[i - 1], path[i], least_seconds)
+  }
+
+  seconds = ticks.ceil_div(@ticks_per_second())
+  prove seconds * @speed * millimeters_per_meter >= millimeters
+  proof is_no_shorter(path[0].point, path[path.size - 1].point, millimeters, seconds * @speed)
+  seconds
 }
 
 // The drone slows down on a pass if the camera couldn't otherwise keep up.
 pub fn Drone.pass_time(self, pass: Pass, camera: Camera) -> Int {
   claim result * @speed >= pass.start().point.distance(pass.end().point)
   claim result >= (pass.photos.size - 1) * camera.seconds_per_photo
+  claim @has_time_to_climb(result, pass.path())
 
   // A level pass takes no longer than one of those two requires.
   claim pass.follows_ground
@@ -138,6 +180,27 @@ pub fn Drone.pass_time(self, pass: Pass, camera: Camera) -> Int {
     or result == (pass.photos.size - 1) * camera.seconds_per_photo
 
   if pass.follows_ground { return @sloping_time(pass.path(), camera.seconds_per_photo) }
+  proof level_paths_never_climb(pass.path())
   flying = pass.start().point.distance(pass.end().point).ceil_div(@speed)
   max(flying, (pass.photos.size - 1) * camera.seconds_per_photo)
+}
+
+proof fn level_paths_never_climb(path: [Position]) {
+  require every it in path { it.altitude == path[0].altitude }
+  claim climbing(path) == 0
+
+  if path.size >= 2 { level_paths_never_climb(path[..path.size - 1]) }
+}
+
+// The second path goes on from where the first one ends.
+pub proof fn climbing_adds_up(first: [Position], second: [Position]) {
+  require first.size >= 1 and second.size >= 1 and first[first.size - 1] == second[0]
+  claim climbing(first + second[1..]) == climbing(first) + climbing(second)
+
+  if second.size >= 2 {
+    shorter = second[..second.size - 1]
+    climbing_adds_up(first, shorter)
+    whole = first + second[1..]
+    prove whole[..whole.size - 1] == first + shorter[1..]
+  }
 }

@@ -1,10 +1,11 @@
 // Splitting the passes into flights that fit the batteries.
 import ./block { Pass }
 import ./camera { Camera }
-import ./drone { Ceiling, Drone, is_safe_path, turn_seconds }
-import ./geometry { Position }
+import ./drone { Ceiling, Drone, is_safe_path, safe_clearance, turn_seconds }
+import ./geometry { Position, decimeters_per_meter }
 import ./ground { Ground }
-import ./legs { path_height }
+import ./legs { leg_height, path_height }
+import ./surface { is_rough }
 import ./trips { dipping_path, joins, level_path }
 
 // Everything that a flight's time depends on, apart from its passes.
@@ -19,6 +20,9 @@ pub data Conditions {
 // The path of a trip that dips. It's none for one that's flown level, because that's under the
 // ceiling or because no other way is.
 pub fn Conditions.dip(self, from: Position, to: Position) -> List<Position>? {
+  claim never panics
+  claim terminates
+
   ceiling = try @ceiling
   if path_height(level_path(from, to, @ground), @ground) <= ceiling { return none }
   dipping_path(from, to, ceiling, @ground)
@@ -26,6 +30,20 @@ pub fn Conditions.dip(self, from: Position, to: Position) -> List<Position>? {
 
 pub fn Conditions.trip(self, from: Position, to: Position) -> List<Position> {
   claim joins(result, from, to) and is_safe_path(result, @ground)
+
+  // It's flown level, unless that's over the ceiling and a dip isn't.
+  spec level = level_path(from, to, @ground)
+  claim result == level
+    or (@ceiling is some(ceiling)
+      and path_height(result, @ground) <= ceiling < path_height(level, @ground))
+
+  // It's under the ceiling whenever its ends are, unless the ground on the way is too rough.
+  claim if @ceiling is some(ceiling) {
+    path_height(result, @ground) <= ceiling
+      or leg_height(from, from, @ground) > ceiling
+      or leg_height(to, to, @ground) > ceiling
+      or is_rough(@ground, from.point, to.point, ceiling * decimeters_per_meter - safe_clearance)
+  }
 
   @dip(from, to) else level_path(from, to, @ground)
 }
@@ -35,6 +53,10 @@ pub fn Conditions.travel_time(self, from: Position, to: Position) -> Int {
     @drone.has_time_for(result - turn_seconds, from, to, @ground)
   }
 
+  // Dipping or level, it has time for the distance, and for all its climbing and descending.
+  claim (result - turn_seconds) * @drone.speed >= from.point.distance(to.point)
+  claim @drone.has_time_to_climb(result - turn_seconds, @trip(from, to))
+
   path = @dip(from, to) else return @drone.travel_time(from, to, @ground)
   @drone.sloping_time(path, 0) + turn_seconds
 }
@@ -42,6 +64,7 @@ pub fn Conditions.travel_time(self, from: Position, to: Position) -> Int {
 pub fn Conditions.pass_time(self, pass: Pass) -> Int {
   claim result * @drone.speed >= pass.start().point.distance(pass.end().point)
   claim result >= (pass.photos.size - 1) * @camera.seconds_per_photo
+  claim @drone.has_time_to_climb(result, pass.path())
 
   @drone.pass_time(pass, @camera)
 }
@@ -63,7 +86,7 @@ pub fn Flight.fits(self, drone: Drone) -> Bool { @seconds() <= drone.usable_seco
 pub fn Flight.photo_count(self) -> Int { @passes.sum(pass => pass.photos.size) }
 
 // The time from the start of the first pass to the end of the last.
-spec fn survey_time(passes: [Pass], conditions: Conditions) -> Int {
+pub spec fn survey_time(passes: [Pass], conditions: Conditions) -> Int {
   claim result >= 0
 
   last = passes.last() else return 0
@@ -153,20 +176,28 @@ pub proof fn is_never_stranded(flight: Flight, conditions: Conditions) {
   claim flight.outward * drone.speed >= home.distance(flight.passes[0].start().point)
   claim flight.homeward * drone.speed
     >= flight.passes[flight.passes.size - 1].end().point.distance(home)
-  claim drone.has_time_for(
-    flight.outward - turn_seconds,
-    conditions.launch,
-    flight.passes[0].start(),
-    conditions.ground,
-  )
-  claim drone.has_time_for(
-    flight.homeward - turn_seconds,
+  claim has_time_for_trip(flight.outward, conditions.launch, flight.passes[0].start(), conditions)
+  claim has_time_for_trip(
+    flight.homeward,
     flight.passes[flight.passes.size - 1].end(),
     conditions.launch,
-    conditions.ground,
+    conditions,
   )
   claim (flight.outward + survey_time(flight.passes, conditions) + flight.homeward) * 100
     <= drone.battery_minutes * 60 * (100 - drone.reserve)
+}
+
+// A level trip climbs and covers its distance one after another, and a dipping one does both at
+// once.
+spec fn has_time_for_trip(
+  seconds: Int,
+  from: Position,
+  to: Position,
+  conditions: Conditions,
+) -> Bool {
+  path = conditions.dip(from, to)
+    else return conditions.drone.has_time_for(seconds - turn_seconds, from, to, conditions.ground)
+  conditions.drone.has_time_to_climb(seconds - turn_seconds, path)
 }
 
 // Nor does it run late by waiting for its camera, wherever in the flight that happens.

@@ -47,6 +47,54 @@ fn root_rounded_up(squared: Int) -> Int {
   if root * root == squared { root } else { root + 1 }
 }
 
+// So many millimeters are enough to get from one point to the other.
+pub spec fn reaches(millimeters: Int, from: Point, to: Point) -> Bool {
+  millimeters >= 0
+    and millimeters * millimeters
+      >= from.squared_distance(to) * millimeters_per_meter * millimeters_per_meter
+}
+
+// Going by way of a third point is no shorter than going straight.
+pub proof fn has_no_shortcut(from: Point, by_way: Point, to: Point, first: Int, second: Int) {
+  require reaches(first, from, by_way) and reaches(second, by_way, to)
+  claim reaches(first + second, from, to)
+
+  scale = millimeters_per_meter
+  sides_add_up(
+    (by_way.x - from.x) * scale,
+    (by_way.y - from.y) * scale,
+    first,
+    (to.x - by_way.x) * scale,
+    (to.y - by_way.y) * scale,
+    second,
+  )
+}
+
+proof fn sides_add_up(a: Int, b: Int, first: Int, c: Int, d: Int, second: Int) {
+  require first >= 0 and a * a + b * b <= first * first
+  require second >= 0 and c * c + d * d <= second * second
+  claim (a + c) * (a + c) + (b + d) * (b + d) <= (first + second) * (first + second)
+
+  (dot, cross) = (a * c + b * d, a * d - b * c)
+  prove dot * dot + cross * cross == (a * a + b * b) * (c * c + d * d)
+  mul_monotonic(a * a + b * b, first * first, c * c + d * d)
+  mul_monotonic(c * c + d * d, second * second, first * first)
+  prove cross * cross >= 0
+  roots_keep_order(dot, first * second)
+}
+
+pub proof fn is_no_shorter(from: Point, to: Point, millimeters: Int, meters: Int) {
+  require reaches(millimeters, from, to) and meters * millimeters_per_meter >= millimeters
+  claim meters >= from.distance(to)
+
+  prove meters * meters >= from.squared_distance(to)
+}
+
+proof fn roots_keep_order(less: Int, more: Int) {
+  require more >= 0 and less * less <= more * more
+  claim less <= more
+}
+
 // Altitudes are measured from the same zero as the ground's heights.
 pub type Altitude = Int where 0 <= it <= 10_000
 

@@ -3,10 +3,12 @@ import ./block { Block, Grid, Pass, is_pass_of, overlap_at }
 import ./drone { is_safe_leg, is_safe_pass, safe_clearance }
 import ./geometry { Point, decimeters_per_meter }
 import ./ground { Ground, Height, Spot, point_of }
-import ./legs { leg_clearance, path_height }
+import ./legs { leg_clearance, path_height, runs_along_grid }
 import ./plan { Plan }
 import ./rectangle { Rectangle }
-import ./surface { Place, Share, along, is_clear_around, is_leg_clear, is_line_clear, is_no_higher }
+import ./surface {
+  Place, Share, along, is_clear_around, is_leg_clear, is_line_clear, is_no_higher, is_path_under,
+}
 
 // The page counts every photograph again at each change, and more than this would make it crawl.
 pub const max_photos = 10_000
@@ -27,6 +29,14 @@ pub data Layout {
 pub spec fn is_measured(layout: Layout, plan: Plan) -> Bool {
   is_ground_under(layout.block.outline, plan.ground, layout.highest_ground)
     and has_clearance(layout.block, layout.passes, plan, layout.clearance)
+    and is_greatest_height(layout.greatest_height, layout.passes, plan.ground)
+}
+
+// No pass is ever higher than this above the ground. And one of them gets within a meter of it.
+spec fn is_greatest_height(height: Int?, passes: [Pass], ground: Ground) -> Bool {
+  meters = height else return passes.is_empty()
+  (every pass in passes { is_path_under(ground, pass.path(), meters) })
+    and any pass in passes { not is_path_under(ground, pass.path(), meters - 1) }
 }
 
 // A following block has it all along its passes. A level one has it above all ground in it or
@@ -115,7 +125,7 @@ pub fn lay_out(plan: Plan) -> List<Layout> {
       grid,
       highest_ground: highest_under(block, plan),
       clearance: clearance_of(block, passes, plan),
-      greatest_height: passes.map(pass => path_height(pass.path(), plan.ground)).max(),
+      greatest_height: greatest_height_of(passes, plan.ground),
       passes,
     })
   }
@@ -147,11 +157,33 @@ fn clearance_of(block: Block, passes: [Pass], plan: Plan) -> Int {
 
   // No photograph is higher above the ground than this.
   var least = block.height * decimeters_per_meter
-  for pass in passes {
-    for i in 1..pass.photos.size {
-      least =
-        min(least, leg_clearance(pass.photos[i - 1].position, pass.photos[i].position, plan.ground))
+  for done, pass in passes {
+    invariant every it in passes[..done] { is_pass_clear(it, plan.ground, least) }
+
+    least = min(least, pass_clearance(pass, plan.ground))
+  }
+
+  least
+}
+
+fn greatest_height_of(passes: [Pass], ground: Ground) -> Int? {
+  proved require every pass in passes { runs_along_grid(pass.path()) }
+  claim is_greatest_height(result, passes, ground)
+
+  passes.map(pass => path_height(pass.path(), ground)).max()
+}
+
+fn pass_clearance(pass: Pass, ground: Ground) -> Int {
+  claim is_pass_clear(pass, ground, result)
+
+  photos = pass.photos
+  var least = leg_clearance(photos[0].position, photos[1].position, ground)
+  for i in 2..photos.size {
+    invariant every done in 1..i {
+      is_leg_clear(ground, photos[done - 1].position, photos[done].position, least)
     }
+
+    least = min(least, leg_clearance(photos[i - 1].position, photos[i].position, ground))
   }
 
   least

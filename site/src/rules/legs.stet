@@ -43,6 +43,7 @@ pub fn leg_clearance(from: Position, to: Position, ground: Ground) -> Int {
 pub fn path_height(path: [Position], ground: Ground) -> Int {
   require path.size >= 2
   claim is_path_under(ground, path, result)
+  claim if runs_along_grid(path) { not is_path_under(ground, path, result - 1) }
   claim any i in 1..path.size { leg_height(path[i - 1], path[i], ground) == result }
 
   var greatest = leg_height(path[0], path[1], ground)
@@ -58,6 +59,10 @@ pub fn path_height(path: [Position], ground: Ground) -> Int {
 
 pub fn is_along_grid(from: Point, to: Point) -> Bool { from.x == to.x or from.y == to.y }
 
+pub spec fn runs_along_grid(path: [Position]) -> Bool {
+  every i in 1..path.size { is_along_grid(path[i - 1].point, path[i].point) }
+}
+
 // The same for one leg. It errs on the safe side for one that slants across the grid, which has to
 // be level or short for that to be by little.
 pub fn leg_height(from: Position, to: Position, ground: Ground) -> Int {
@@ -67,6 +72,13 @@ pub fn leg_height(from: Position, to: Position, ground: Ground) -> Int {
   } else {
     (result - 1) * decimeters_per_meter
       < max(from.altitude, to.altitude) - ground.lowest_between(from.point, to.point)
+  }
+
+  claim if from.point == to.point {
+    result
+      == (
+        max(from.altitude, to.altitude) * fineness - height(ground, place_of(from.point))
+      ).ceil_div(fineness * decimeters_per_meter)
   }
 
   claim never panics

@@ -1,7 +1,7 @@
 // The search for high ground beside a line looks far enough, and not too far.
 import ./geometry { Point }
 import ./ground { Ground, Spot, point_of, side_clearance, spot_spacing }
-import ./surface { Place, Share, along, is_found_in, is_found_near, place_of }
+import ./surface { Place, Share, along, is_found_in, is_found_near, is_in_box, place_of }
 
 // What's within 20 m of a place in a box is in the box that's 20 m wider on each side.
 pub proof fn stays_beside_box(place: Place, other: Place, a: Point, b: Point) {
@@ -63,9 +63,15 @@ pub proof fn is_found_near_step(
   require is_beside_step(northwest.x, southeast.x, from.x, to.x, step, steps)
   require is_beside_step(northwest.y, southeast.y, from.y, to.y, step, steps)
   require is_found_in(ground, northwest, southeast, side_clearance + spot_spacing, altitude)
-  claim is_found_near(ground, from, to, altitude)
 
-  middle = Share { part: 2 * step + 1, whole: 2 * steps }
+  spec middle = Share { part: 2 * step + 1, whole: 2 * steps }
+  claim is_found_near(ground, from, to, altitude)
+  claim every spot: Spot {
+    if is_in_box(spot, northwest, southeast, side_clearance + spot_spacing) {
+      place_of(point_of(spot)).is_within(50, along(from, to, middle))
+    }
+  }
+
   prove every spot: Spot {
     point = point_of(spot)
     if northwest.x - 30 < point.x < southeast.x + 30

@@ -40,6 +40,7 @@ pub fn problems_of(plan: Plan, survey: Survey) -> List<Problem> {
     it.clearance >= safe_clearance or result.has(:too_low(it.block.id, it.clearance))
   }
 
+  claim every problem in ceiling_problems(plan, survey) { result.has(problem) }
   claim (every flight in survey.flights { flight.fits(plan.drone) })
     or (any problem in result { problem is :flights_too_long(_) })
 
@@ -73,6 +74,16 @@ fn block_problems(plan: Plan, survey: Survey) -> List<Problem> {
 pub fn ceiling_problems(plan: Plan, survey: Survey) -> List<Problem> {
   claim result.is_empty() == survey.is_under_ceiling(plan)
   claim every problem in result { is_true(problem, plan, survey) }
+
+  // Each block and flight that's over the ceiling is named.
+  claim every it in survey.layouts {
+    if it.greatest_height is some(meters) and plan.forbids(meters) {
+      result.has(:too_high(it.block.id, meters))
+    }
+  }
+
+  claim survey.high_flights(plan).is_empty()
+    or any problem in result { problem is :flights_too_high(_, _) }
 
   var problems = List<Problem>()
   for layout in survey.layouts {

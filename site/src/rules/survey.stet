@@ -58,6 +58,9 @@ pub fn Survey.of(plan: Plan) -> Survey {
   claim every flight in result.flights { is_round_trip(flight, plan.conditions()) }
   claim every flight in result.flights { flight.fits(plan.drone) or flight.passes.size == 1 }
 
+  claim result.flight_heights
+    == result.flights.map(flight => flight_height(flight, plan.conditions()))
+
   // The passes are laid over their blocks, whose highest ground is known.
   claim result.layouts == lay_out(plan)
   claim every layout in result.layouts { is_measured(layout, plan) and is_mown(layout, plan) }

@@ -1,14 +1,15 @@
 // Every flight's route as a spreadsheet, measured from the launch point. It has the same climbs
 // over hills, and dips under the ceiling, that the estimates allow for.
 import csv
-import ./drone { is_safe_leg, is_safe_pass, safe_clearance }
-import ./flights { Conditions, Flight }
+import ./drone { climbing, climbing_adds_up, is_safe_leg, is_safe_pass, safe_clearance }
+import ./flights { Conditions, Flight, is_round_trip, survey_time }
 import ./geometry { Position, decimeters_per_meter }
 import ./ground { Ground }
 import ./layout { Layout }
 import ./legs { path_height }
 import ./plan { Plan }
 import ./problems { ceiling_problems, problems_of }
+import ./surface { is_path_under }
 import ./survey { Survey }
 import ./block { BlockId, Pass }
 
@@ -53,6 +54,8 @@ pub fn long_flights(plan: Plan, survey: Survey) -> List<Int> {
 
 // The most meters that a flight's waypoints take it above the ground straight below, rounded up.
 pub fn flight_height(flight: Flight, conditions: Conditions) -> Int {
+  claim is_path_under(conditions.ground, path_of(route(flight, conditions)), result)
+
   path_height(route(flight, conditions).map(it => it.position), conditions.ground)
 }
 
@@ -93,6 +96,12 @@ fn route(flight: Flight, conditions: Conditions) -> List<Waypoint> {
   spec has_safe_passes = every pass in flight.passes { is_safe_pass(pass, conditions.ground) }
   claim if has_safe_passes { is_safe_route(result, conditions.ground) }
 
+  // The estimate has time for all of its climbing and descending.
+  spec is_estimated = is_round_trip(flight, conditions)
+  claim if is_estimated {
+    conditions.drone.has_time_to_climb(flight.seconds(), path_of(result))
+  }
+
   var position = conditions.launch
   var waypoints: List<Waypoint> = [Waypoint { action: :take_off, position }]
   for done, pass in flight.passes {
@@ -101,15 +110,70 @@ fn route(flight: Flight, conditions: Conditions) -> List<Waypoint> {
     invariant photographed(waypoints)
       == flight.passes[..done].flat_map(it => it.photos.map(photo => photo.position))
     invariant if has_safe_passes { is_safe_route(waypoints, conditions.ground) }
+    invariant position == if done == 0 { conditions.launch } else { flight.passes[done - 1].end() }
+    invariant if is_estimated {
+      conditions.drone.has_time_to_climb(time_until(done, flight, conditions), path_of(waypoints))
+    }
 
+    spec before = path_of(waypoints)
     waypoints.append(on_the_way(position, pass.start(), conditions))
     waypoints.append(photographs_on(pass))
+    proof has_time_for_one_more(flight, done, conditions, position, before, path_of(waypoints))
     position = pass.end()
   }
 
+  spec before = path_of(waypoints)
+  spec way_home = conditions.trip(position, conditions.launch)
   waypoints.append(on_the_way(position, conditions.launch, conditions))
   waypoints.push(Waypoint { action: :land, position: conditions.launch })
+  prove path_of(waypoints) == before + way_home[1..]
+  proof climbing_adds_up(before, way_home)
+  prove flight.passes[..flight.passes.size] == flight.passes
   waypoints
+}
+
+// The estimate as far as the end of so many passes.
+spec fn time_until(done: Int, flight: Flight, conditions: Conditions) -> Int {
+  require 0 <= done <= flight.passes.size
+
+  if done == 0 {
+    0
+  } else {
+    flight.outward + survey_time(flight.passes[..done], conditions)
+  }
+}
+
+proof fn has_time_for_one_more(
+  flight: Flight,
+  done: Int,
+  conditions: Conditions,
+  from: Position,
+  before: [Position],
+  after: [Position],
+) {
+  require 0 <= done < flight.passes.size and before.size >= 1 and before[before.size - 1] == from
+  require from == if done == 0 { conditions.launch } else { flight.passes[done - 1].end() }
+
+  spec pass = flight.passes[done]
+  spec trip = conditions.trip(from, pass.start())
+
+  require after == before + trip[1..trip.size - 1] + pass.path()
+
+  claim if is_round_trip(flight, conditions)
+      and conditions.drone.has_time_to_climb(time_until(done, flight, conditions), before) {
+    conditions.drone.has_time_to_climb(time_until(done + 1, flight, conditions), after)
+  }
+
+  climbing_adds_up(before, trip)
+  climbing_adds_up(before + trip[1..], pass.path())
+  prove after == before + trip[1..] + pass.path()[1..]
+  prove flight.passes[..done + 1][..done] == flight.passes[..done]
+  prove if is_round_trip(flight, conditions) {
+    time_until(done + 1, flight, conditions)
+      >= time_until(done, flight, conditions)
+        + conditions.travel_time(from, pass.start())
+        + conditions.pass_time(pass)
+  }
 }
 
 fn photographs_on(pass: Pass) -> List<Waypoint> {
@@ -119,6 +183,7 @@ fn photographs_on(pass: Pass) -> List<Waypoint> {
   }
 
   claim photographed(result) == pass.photos.map(photo => photo.position)
+  claim path_of(result) == pass.path()
 
   name = pass.name()
   pass.photos.map(photo => Waypoint { action: :photograph, pass: name, position: photo.position })
@@ -130,9 +195,14 @@ fn on_the_way(from: Position, to: Position, conditions: Conditions) -> List<Wayp
   claim is_safe_leg(from, result.first()?.position else to, conditions.ground)
   claim is_safe_leg(result.last()?.position else from, to, conditions.ground)
 
+  spec trip = conditions.trip(from, to)
+  claim path_of(result) == trip[1..trip.size - 1]
+
   path = conditions.trip(from, to)
   path[1..path.size - 1].map(position => Waypoint { action: :fly_to, position })
 }
+
+spec fn path_of(waypoints: [Waypoint]) -> [Position] { waypoints.map(it => it.position) }
 
 spec fn photographed(waypoints: [Waypoint]) -> [Position] {
   waypoints.filter(it => it.action == :photograph).map(it => it.position)
@@ -169,6 +239,30 @@ pub proof fn downloads_are_safe(plan: Plan) {
   }
 
   clear_blocks_have_safe_routes(plan)
+}
+
+// Nor do they take the drone above the ceiling, anywhere along any leg.
+pub proof fn downloads_stay_under_the_ceiling(plan: Plan) {
+  spec survey = Survey.of(plan)
+
+  require as_csv(plan, survey) is not none
+
+  claim if plan.ceiling is some(ceiling) {
+    every flight in survey.flights {
+      is_path_under(plan.ground, path_of(route(flight, plan.conditions())), ceiling)
+    }
+  }
+}
+
+// In any plan, each flight's estimate covers all the climbing and descending of its waypoints.
+pub proof fn estimates_cover_the_climbing(plan: Plan) {
+  claim if Survey.of(plan) returns survey {
+    every flight in survey.flights {
+      if route(flight, plan.conditions()) returns waypoints {
+        plan.drone.has_time_to_climb(flight.seconds(), path_of(waypoints))
+      }
+    }
+  }
 }
 
 proof fn clear_blocks_have_safe_routes(plan: Plan) {
