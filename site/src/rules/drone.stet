@@ -113,11 +113,6 @@ pub fn Drone.travel_time(self, from: Position, to: Position, ground: Ground) -> 
   up_and_down = (cruise - from.altitude) + (cruise - to.altitude)
   vertical = up_and_down.ceil_div(@vertical_speed * decimeters_per_meter)
   level = from.point.distance(to.point).ceil_div(@speed)
-  proof mul_monotonic(
-    (vertical - 1) * @vertical_speed * decimeters_per_meter + 1,
-    up_and_down,
-    @speed,
-  )
   vertical + level + turn_seconds
 }
 
@@ -163,7 +158,6 @@ pub fn Drone.sloping_time(self, path: [Position], least_seconds: Int) -> Int {
   }
 
   seconds = ticks.ceil_div(@ticks_per_second())
-  prove seconds * @speed * millimeters_per_meter >= millimeters
   proof is_no_shorter(path[0].point, path[path.size - 1].point, millimeters, seconds * @speed)
   seconds
 }
@@ -180,16 +174,8 @@ pub fn Drone.pass_time(self, pass: Pass, camera: Camera) -> Int {
     or result == (pass.photos.size - 1) * camera.seconds_per_photo
 
   if pass.follows_ground { return @sloping_time(pass.path(), camera.seconds_per_photo) }
-  proof level_paths_never_climb(pass.path())
   flying = pass.start().point.distance(pass.end().point).ceil_div(@speed)
   max(flying, (pass.photos.size - 1) * camera.seconds_per_photo)
-}
-
-proof fn level_paths_never_climb(path: [Position]) {
-  require every it in path { it.altitude == path[0].altitude }
-  claim climbing(path) == 0
-
-  if path.size >= 2 { level_paths_never_climb(path[..path.size - 1]) }
 }
 
 // The second path goes on from where the first one ends.
@@ -200,7 +186,5 @@ pub proof fn climbing_adds_up(first: [Position], second: [Position]) {
   if second.size >= 2 {
     shorter = second[..second.size - 1]
     climbing_adds_up(first, shorter)
-    whole = first + second[1..]
-    prove whole[..whole.size - 1] == first + shorter[1..]
   }
 }

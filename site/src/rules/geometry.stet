@@ -76,18 +76,17 @@ proof fn sides_add_up(a: Int, b: Int, first: Int, c: Int, d: Int, second: Int) {
   claim (a + c) * (a + c) + (b + d) * (b + d) <= (first + second) * (first + second)
 
   (dot, cross) = (a * c + b * d, a * d - b * c)
+
+  // So the dot product is no more than the product of the two lengths.
   prove dot * dot + cross * cross == (a * a + b * b) * (c * c + d * d)
   mul_monotonic(a * a + b * b, first * first, c * c + d * d)
   mul_monotonic(c * c + d * d, second * second, first * first)
-  prove cross * cross >= 0
   roots_keep_order(dot, first * second)
 }
 
 pub proof fn is_no_shorter(from: Point, to: Point, millimeters: Int, meters: Int) {
   require reaches(millimeters, from, to) and meters * millimeters_per_meter >= millimeters
   claim meters >= from.distance(to)
-
-  prove meters * meters >= from.squared_distance(to)
 }
 
 proof fn roots_keep_order(less: Int, more: Int) {

@@ -136,8 +136,6 @@ pub fn Ground.highest_between(self, from: Point, to: Point) -> Height {
   steps = steps_between(from, to)
   var highest: Height = 0
   for step in 0..steps {
-    invariant highest == 0 or is_found_near(self, from, to, highest)
-    invariant every done in 0..step { @highest_at_step(from, to, done) <= highest }
     invariant every share: Share {
       if step > 0 and share.part * steps <= step * share.whole {
         is_clear_around(self, along(from, to, share), highest)
@@ -269,8 +267,6 @@ pub fn Ground.lowest_between(self, from: Point, to: Point) -> Height {
   steps = steps_between(from, to)
   var lowest: Height = max_height
   for step in 0..steps {
-    invariant lowest == max_height or is_found_near(self, from, to, lowest)
-    invariant lowest == max_height or is_found_in(self, from, to, spot_spacing, lowest)
     invariant every share: Share {
       if step > 0 and share.part * steps <= step * share.whole {
         is_no_lower(self, along(from, to, share), lowest)

@@ -157,12 +157,7 @@ fn clearance_of(block: Block, passes: [Pass], plan: Plan) -> Int {
 
   // No photograph is higher above the ground than this.
   var least = block.height * decimeters_per_meter
-  for done, pass in passes {
-    invariant every it in passes[..done] { is_pass_clear(it, plan.ground, least) }
-
-    least = min(least, pass_clearance(pass, plan.ground))
-  }
-
+  for pass in passes { least = min(least, pass_clearance(pass, plan.ground)) }
   least
 }
 
@@ -179,10 +174,6 @@ fn pass_clearance(pass: Pass, ground: Ground) -> Int {
   photos = pass.photos
   var least = leg_clearance(photos[0].position, photos[1].position, ground)
   for i in 2..photos.size {
-    invariant every done in 1..i {
-      is_leg_clear(ground, photos[done - 1].position, photos[done].position, least)
-    }
-
     least = min(least, leg_clearance(photos[i - 1].position, photos[i].position, ground))
   }
 

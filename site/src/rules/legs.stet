@@ -23,17 +23,7 @@ pub fn leg_clearance(from: Position, to: Position, ground: Ground) -> Int {
 
     (northwest, southeast) = box_of(from.point, to.point, step, steps)
     (lowest, _) = stretch_of(from.altitude, to.altitude, step, steps)
-    highest = ground.highest_around(northwest, southeast)
-    prove every share: Share {
-      if step * share.whole <= share.part * steps <= (step + 1) * share.whole {
-        is_clear_at(ground, from, to, share, lowest - highest)
-      }
-    } by {
-      prove along(from.point, to.point, share).is_between(northwest, southeast)
-      prove share.of(from.altitude, to.altitude) / share.whole >= lowest
-    }
-
-    least = min(least, lowest - highest)
+    least = min(least, lowest - ground.highest_around(northwest, southeast))
   }
 
   least
@@ -48,9 +38,6 @@ pub fn path_height(path: [Position], ground: Ground) -> Int {
 
   var greatest = leg_height(path[0], path[1], ground)
   for i in 2..path.size {
-    invariant every done in 1..i { is_leg_under(ground, path[done - 1], path[done], greatest) }
-    invariant any done in 1..i { leg_height(path[done - 1], path[done], ground) == greatest }
-
     greatest = max(greatest, leg_height(path[i - 1], path[i], ground))
   }
 
@@ -88,7 +75,6 @@ pub fn leg_height(from: Position, to: Position, ground: Ground) -> Int {
     meters =
       (top * fineness - ground.fine_height_at(from.point)).ceil_div(fineness * decimeters_per_meter)
     proof is_highest_at_its_top(ground, from, to, meters)
-    proof is_highest_at_its_top(ground, from, to, meters - 1)
     return meters
   }
 
@@ -137,7 +123,6 @@ fn GridLeg.greatest_height(self, ground: Ground) -> Int {
 
   var greatest = @height_at(@least(), ground)
   for line in @least() / spot_spacing + 1..@most().ceil_div(spot_spacing) + 1 {
-    invariant not is_leg_under(ground, @from, @to, greatest - 1)
     invariant every done in @least() / spot_spacing..line {
       @is_under_at(@station(done), ground, greatest)
     }

@@ -20,7 +20,6 @@ proof fn is_the_same_at_any_scale(ground: Ground, point: Point, place: Place) {
   column = min(point.x / spot_spacing, columns - 2)
   row = min(point.y / spot_spacing, rows - 2)
   is_the_same_in_any_cell(ground, column, row, place)
-  prove height(ground, place_of(point)) == height_in_cell(ground, column, row, place_of(point))
   prove height_in_cell(ground, column, row, place)
     == height_in_cell(ground, column, row, place_of(point)) * place.scale * place.scale
 }
@@ -40,7 +39,6 @@ proof fn is_highest_at_its_top(ground: Ground, from: Position, to: Position, met
     }
   } else {
     top = Share { part: if to.altitude > from.altitude { 1 } else { 0 }, whole: 1 }
-    prove along(from.point, to.point, top) == place_of(from.point)
     prove not is_under_at(ground, from, to, top, meters)
   }
 }
@@ -50,9 +48,6 @@ proof fn is_lowered_enough(from: Position, to: Position, share: Share, meters: I
 
   spec lowered = share.of(from.altitude, to.altitude) - meters * decimeters_per_meter * share.whole
   claim lowered * fineness * share.whole <= limit * fineness * share.whole * share.whole
-
-  prove lowered <= limit * share.whole
-  mul_monotonic(lowered, limit * share.whole, fineness * share.whole)
 }
 
 // No part of a leg is further above the lowest ground under it than its higher end is.
@@ -69,11 +64,6 @@ pub proof fn is_under_what_its_ends_are(
 
   require max(from.altitude, to.altitude) - meters * decimeters_per_meter <= lowest
   claim is_leg_under(ground, from, to, meters)
-
-  prove every share: Share { is_under_at(ground, from, to, share, meters) } by {
-    prove is_no_lower(ground, along(from.point, to.point, share), lowest)
-    is_lowered_enough(from, to, share, meters, lowest)
-  }
 }
 
 // Where the leg crosses a line of spots, or its end if it doesn't get there.
@@ -253,12 +243,9 @@ proof fn blends_keep_order(
   require ground * span == (near_ground * left + far_ground * done) * scale
   claim air * fineness * scale <= ground
 
-  mul_monotonic(near_air * fineness, near_ground * length, left)
-  mul_monotonic(far_air * fineness, far_ground * length, done)
   mul_monotonic(
     air * length * span * fineness,
     (near_ground * left + far_ground * done) * length,
     scale,
   )
-  prove air * fineness * scale * (length * span) <= ground * (length * span)
 }

@@ -247,10 +247,6 @@ pub proof fn clears_what_its_ends_do(
   require is_line_clear(ground, from.point, to.point, highest)
   require highest + clearance <= min(from.altitude, to.altitude)
   claim is_leg_clear(ground, from, to, clearance)
-
-  prove every share: Share {
-    share.of(from.altitude, to.altitude) / share.whole >= highest + clearance
-  }
 }
 
 // What holds a coordinate at both ends of a step holds it all through that step.

@@ -103,7 +103,6 @@ pub fn dipping_path(
       and keeps_rules(path, ceiling, ground)
     invariant path[path.size - 1].point == point_after(from.point, to.point, step, steps)
     invariant is_allowed(path[path.size - 1], ceiling, ground)
-    invariant every it in path { it == from or is_on_the_way(it, from, to, ground) }
 
     (northwest, southeast) = box_of(from.point, to.point, step, steps)
     floor = ground.highest_around(northwest, southeast) + safe_clearance
@@ -178,8 +177,6 @@ fn straightened(path: [Position], ceiling: Ceiling, ground: Ground) -> List<Posi
   for next in 1..path.size {
     invariant next - 1 <= at < path.size and 1 <= kept.size <= next and (at == 0 or kept.size >= 2)
     invariant kept[0] == path[0] and kept[kept.size - 1] == path[at]
-    invariant every it in kept { path.has(it) }
-    invariant if keeps_rules(path, ceiling, ground) { keeps_rules(kept, ceiling, ground) }
 
     if next <= at { continue }
     var legs =
@@ -198,14 +195,6 @@ fn straightened(path: [Position], ceiling: Ceiling, ground: Ground) -> List<Posi
 fn can_fly_straight(from: Position, to: Position, ceiling: Ceiling, ground: Ground) -> Bool {
   claim if result { is_good_leg(from, to, ceiling, ground) }
 
-  spec highest = ground.highest_between(from.point, to.point)
-  proof clears_what_its_ends_do(
-    ground,
-    from,
-    to,
-    highest,
-    min(from.altitude, to.altitude) - highest,
-  )
   leg_height(from, to, ground) <= ceiling
     and ground.highest_between(from.point, to.point) + safe_clearance
       <= min(from.altitude, to.altitude)

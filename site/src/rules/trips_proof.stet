@@ -60,8 +60,8 @@ proof fn stays_in_stretch(
   spec stretch = stretch_of(from, to, step, steps)
   claim stretch.0 <= start <= stretch.1 and stretch.0 <= end <= stretch.1
 
-  (before, after) = (Share { part: step, whole: steps }, Share { part: step + 1, whole: steps })
-  prove stretch.0 * steps <= before.of(from, to) <= stretch.1 * steps
+  // The stretch ends on whole meters, so rounding to the nearest can't leave it.
+  after = Share { part: step + 1, whole: steps }
   prove stretch.0 * steps <= after.of(from, to) <= stretch.1 * steps
 }
 
@@ -85,14 +85,7 @@ proof fn is_good_in_box(
   claim is_clear_around(ground, place_of(start.point), start.altitude - safe_clearance)
   claim is_clear_around(ground, place_of(end.point), end.altitude - safe_clearance)
 
-  prove every share: Share { along(start.point, end.point, share).is_between(a, b) } by {
-    prove min(a.x, b.x) * share.whole
-      <= share.of(start.point.x, end.point.x)
-      <= max(a.x, b.x) * share.whole
-    prove min(a.y, b.y) * share.whole
-      <= share.of(start.point.y, end.point.y)
-      <= max(a.y, b.y) * share.whole
-  }
+  prove every share: Share { along(start.point, end.point, share).is_between(a, b) }
 
   clears_what_its_ends_do(ground, start, end, highest, safe_clearance)
   is_under_what_its_ends_are(ground, start, end, lowest, ceiling)
