@@ -66,7 +66,8 @@ The brief leaves the rest open, and the page decides it like this.
 - The camera points straight down. A block is flown north–south or east–west. Its photographs are
   spaced for flat ground that's the block's height below them.
 - On a following pass, each leg takes the longest of its distance on the map, its rise or fall, and
-  the camera's time per photograph. Their sum is rounded up once, to a second.
+  the camera's time per photograph. Their sum is rounded up once, to a second. A leg's length is
+  taken to the next millimeter.
 - Between passes, and to and from home, the drone climbs straight up, flies level, and comes
   straight down. Each such trip takes 5 seconds more for turning. On a pass, or between two, it
   slows down if the camera couldn't keep up.
@@ -94,7 +95,8 @@ The brief leaves the rest open, and the page decides it like this.
   has its 30 m of clearance, nothing is over the ceiling, each flight fits, and there's a battery
   for each.
 - The button that closes gaps raises the overlap of blocks that have one within 30 m, up to 92%. It
-  can miss an answer that you could find by hand, and its answer may need more batteries.
+  can miss an answer that you could find by hand, and its answer may need more batteries. It moves
+  the photographs, so a following block's clearance and greatest height can change.
 - A plan holds 12 blocks, 40 markers and 10,000 photographs. A block that would go past that many
   photographs isn't flown, and the page says so.
 - Waypoints are in meters from the launch point, and aren't in any drone's own format.
@@ -108,6 +110,8 @@ The brief leaves the rest open, and the page decides it like this.
   climbs as high as its hills need.
 - A trip never goes round anything. Beside a cliff that's taller than the ceiling less 30 m, it may
   have no route, and then the launch point or the block has to move.
+- Waypoints' heights are from the ground at the launch point, rounded down to a tenth of a meter. On
+  a slope, a drone that measures from where it stands can be up to that much higher than planned.
 - Open and "Start from…" don't ask first. They replace the one plan, in every tab, and after a
   reload only a saved file can bring it back.
 - There's no limit on work. Near 10,000 photographs, a change can take seconds. Beside a 300 m
@@ -135,13 +139,18 @@ In them, "the ground" is the whole surface between the spots, with nothing round
 
 **Blocks**
 
-- A block's passes run from edge to edge of it, at its height above the launch point. Its
-  photographs overlap by at least what was asked, on ground that's level with that point. That there
-  are no more of them than that needs is only tested.
+- A block's passes run from edge to edge of it. Each photograph is at the block's height above the
+  launch point, or above the ground under it if the block follows the ground. They overlap by at
+  least what was asked, on flat ground that's that far below. That there are no more of them than
+  that needs is only tested.
 - A block is left out only if it would take the plan past 10,000 photographs, or they'd be less than
   a meter apart. The button that closes gaps never leaves out a block that was being flown.
-- A block's clearance is never overstated, for any ground in it or within 20 m. It's measured from a
-  real spot, at most 29 m past each edge.
+- A level block's clearance is never overstated, for any ground in it or within 20 m. It's measured
+  from a real spot, at most 29 m past each edge.
+- Nor is a following block's, for any ground within 20 m of any part of a pass. That it isn't
+  lowered for ground that's more than 50 m away is only tested.
+- A block's greatest height is the most that its passes get above the ground, between photographs
+  too, rounded up to a meter.
 - No ground in a block is above what's taken for its own highest. Spots under 10 m outside it can
   count too. The overlaps that are worked out from that are only tested.
 
@@ -150,11 +159,22 @@ In them, "the ground" is the whole surface between the spots, with nothing round
 - The flights' passes, end to end, are exactly the blocks' passes.
 - A flight's estimate is the trip from the launch point, its passes and the hops between them, and
   the trip home.
-- Each trip flies at least 30 m above all ground within 20 m of its line. It climbs above its higher
-  end only as far as some ground within 50 m of that line needs.
-- A trip's time covers its climb, its distance and its descent, one after another, and the turning.
-  Rounding adds less than 2 seconds. A pass takes as long as its length or its camera needs, and
-  so does a hop. So a flight has time for every one of its photographs.
+- Except straight up or down, each trip flies at least 30 m above all ground within 20 m of it. It
+  climbs above its higher end only as far as some ground within 50 m of its line needs.
+- A trip is flown level unless that's measured as over the ceiling, and its dip as under it. A dip's
+  corners are on the trip's line, to the nearest meter, and are no higher than the level trip. Just
+  where it dips is only tested.
+- A trip whose ends are under the ceiling stays under it, unless two spots within 50 m of one place
+  on its line differ by more than the ceiling less 30 m.
+- A flight's greatest height is never understated. For a slanting leg, it's measured from a spot
+  within 50 m of that leg, and for any other it's exact until it's rounded.
+- A level trip's time covers its climb, its distance and its descent, one after another, and the
+  turning. Rounding adds less than 2 seconds. A level pass takes as long as its length or its camera
+  needs, and so does a hop.
+- A following pass or a dipping trip has time for the distance between its ends, and for all its
+  climbing and descending. That its time is exactly the sum of its legs' is only tested.
+- Each flight's estimate covers all the climbing and descending in its waypoints, from take-off to
+  landing. It has time for every one of its photographs too.
 - A flight of two or more passes leaves the battery's reserve, and no flight ends while it has room
   for the next pass.
 - A flight's waypoints start and end at the launch point, and have exactly its photographs, in
@@ -164,19 +184,21 @@ In them, "the ground" is the whole surface between the spots, with nothing round
 **Ready**
 
 - The list of problems is empty exactly when the conditions for "Ready" hold. Each problem in it is
-  real, and has the right block and figure. A block that's too low, or a flight that's too long, is
-  always listed. That the others are is only tested, and what's missed isn't listed until there's an
-  area and a block.
+  real, and has the right block and figure. A block that's too low, a flight that's too long, and
+  any of either that's over the ceiling, is always listed. That the others are is only tested, and
+  what's missed isn't listed until there's an area and a block.
 - In a ready plan, every spot of the area is in enough photographs, and every point of its square is
   inside the frame of one that's taken, at its own ground height.
-- Every leg of a ready plan's waypoints is straight up or down, or is level and at least 30 m above
-  all ground within 20 m of it.
-- Waypoints are refused exactly when a block is too low or a flight is too long. Any that aren't
-  refused keep that same distance from the ground, and each of their flights fits its battery. Which
-  blocks and flights a refusal names is only tested.
+- Every leg of a ready plan's waypoints is straight up or down, or is at least 30 m above all ground
+  within 20 m of it, whether it's level or sloping.
+- Waypoints are refused exactly when a block is too low, a flight is too long, or either is over the
+  ceiling. Any that aren't refused keep that same distance from the ground, are never above the
+  ceiling anywhere along any leg, and have flights that fit their batteries. Which blocks and
+  flights a refusal names is only tested.
 
 The ranges of the settings are checked at run time, as they're typed and as a plan is read. Outside
-the line of sight, so are the indexes and sums that the compiler couldn't prove safe.
+the line of sight and the search for a dip, so are the indexes and sums that the compiler couldn't
+prove safe.
 
 Everything else is only tested: the drawn footprints, the brush, how well the button closes gaps,
 files, playback, and all that the page shows. The page tests run in Chromium, and compare its
@@ -188,9 +210,10 @@ here has been checked against a real flight.
 ## The code
 
 In site/src, rules/ has the plan and all that's worked out from it, with no vars or views. Start at
-survey.stet. surface.stet says what the claims mean by the ground, and the files that end in
-_proof.stet have the long proofs. drawing/ turns the results into paths and pixels, state/ has the
-vars, the gestures and the keys, and map/ and panels/ have the views.
+survey.stet. legs.stet measures a leg against the ground, and trips.stet finds the dips.
+surface.stet says what the claims mean by the ground, and the files that end in _proof.stet have the
+long proofs. drawing/ turns the results into paths and pixels, state/ has the vars, the gestures and
+the keys, and map/ and panels/ have the views.
 
 It uses Stet's look, icons, zoomable, data_table, sortable, undo, uploads, tabs, menus, dialog,
 toasts, notices, tooltips and shortcuts. It leaves out extra/panes, since the map has a fixed shape

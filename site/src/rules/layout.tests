@@ -50,3 +50,11 @@ test "a block that's left out takes none of the room for those after it" {
   expect photo_counts([block_of(0, 199, 50), block_of(1, 17, 3), block_of(2, 10, 5)])
     == [9950, 0, 50]
 }
+
+test "a following pass can have a photograph at every meter across the site" {
+  outline = Rectangle { west: 0, north: 0, east: 1600, south: 20 }
+  block = Block { id: 0, outline, height: 30, forward_overlap: 95, follows_ground: true }
+  plan = Plan { ..field_plan(), blocks: [block] }
+  pass = lay_out(plan)[0].passes[0]
+  expect pass.photos.size == 1601 and plan.conditions().pass_time(pass) == 3200
+}

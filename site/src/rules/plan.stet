@@ -38,6 +38,12 @@ pub fn Plan.launch_position(self) -> Position { @ground.position_at(@launch) }
 
 // Whether a height above the ground is over the ceiling. Exactly at it is allowed.
 pub fn Plan.forbids(self, meters: Int?) -> Bool {
+  claim if meters is some(height) {
+    result == (height > (@ceiling else height))
+  } else {
+    not result
+  }
+
   @ceiling is some(ceiling) and meters is some(height) and height > ceiling
 }
 

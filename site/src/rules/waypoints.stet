@@ -6,7 +6,7 @@ import ./flights { Conditions, Flight, is_round_trip, survey_time }
 import ./geometry { Position, decimeters_per_meter }
 import ./ground { Ground }
 import ./layout { Layout }
-import ./legs { path_height }
+import ./legs { leg_height, path_height }
 import ./plan { Plan }
 import ./problems { ceiling_problems, problems_of }
 import ./surface { is_path_under }
@@ -54,7 +54,11 @@ pub fn long_flights(plan: Plan, survey: Survey) -> List<Int> {
 
 // The most meters that a flight's waypoints take it above the ground straight below, rounded up.
 pub fn flight_height(flight: Flight, conditions: Conditions) -> Int {
-  claim is_path_under(conditions.ground, path_of(route(flight, conditions)), result)
+  spec path = path_of(route(flight, conditions))
+  claim is_path_under(conditions.ground, path, result)
+  claim any i in 1..path.size {
+    leg_height(path[i - 1], path[i], conditions.ground) == result
+  }
 
   path_height(route(flight, conditions).map(it => it.position), conditions.ground)
 }
