@@ -11,6 +11,14 @@ It's written in Stet, whose pages are experimental, and it has been tried only i
     stet run --watch    # serves it at http://127.0.0.1:8080
     stet release        # writes the site to site/dist
 
+## An open question
+
+What should happen when the return height is too low for a hill on the way home, or is over the
+ceiling? The ticket for it doesn't say. For now the 30 m and the ceiling come first, so that flight
+climbs or dips as any trip does. The page names it and doesn't call the plan ready, since another
+team would look for the drone in the wrong place, but the waypoints still download, with the usual
+warning. They could be refused instead.
+
 ## Using it
 
 It opens on an example valley. Red stripes are ground that isn't covered.
@@ -21,8 +29,8 @@ It opens on an example valley. Red stripes are ground that isn't covered.
 4. Point at any spot to see how many photographs it's in, and a view of it from the side. If it has
    its number and is a gap all the same, the page says why.
 5. Close the gaps by hand, have a block **follow the ground**, or let the button raise the overlap.
-6. Under **Flights**, set any **ceiling**, check each battery and watch the flight. The **Plan**
-   menu downloads the waypoints, and saves the plan as a file.
+6. Under **Flights**, set any **ceiling** or **return height**, check each battery and watch the
+   flight. The **Plan** menu downloads the waypoints, and saves the plan as a file.
 
 The last 200 changes can be undone, until the page is reloaded or another tab changes the plan. A
 field that refuses an entry says what it takes. All of it can be done by keyboard, and **Help**
@@ -49,13 +57,19 @@ lists the keys.
   the ground straight below the drone, and exactly at it is allowed. Each flight, and each block
   that's flown, shows its greatest height above the ground, rounded up to a meter. A trip dips to
   stay under the ceiling, but a block is only reported, and is never lowered for you.
+- **Each flight comes home at the return height,** if the plan has one. It's 30 to 500 m above the
+  launch point. From its last photograph the drone goes straight up or down to that height, flies
+  level to the launch point, and comes straight down. No other trip changes.
+- **The 30 m and the ceiling outrank the return height.** If it's too low for the ground on the way,
+  that trip home is flown at the least height that keeps the 30 m. If it's over the ceiling, the
+  trip dips. Either way the page names the flight, and the plan isn't ready.
 - **No waypoints download while a block has too little clearance, a block or a flight is over the
   ceiling, or a flight is too long for a battery.** The page names those blocks or flights. With
   only other problems, they download with a warning. The plan itself can always be saved.
 - **Every pass belongs to exactly one flight.** A pass that's too much for a battery by itself still
   gets a flight, which is marked as too long.
 - **Each flight's battery estimate includes getting there and coming home,** and all its climbing
-  and descending.
+  and descending. It has the same trip home that its waypoints have.
 
 The brief leaves the rest open, and the page decides it like this.
 
@@ -92,8 +106,8 @@ The brief leaves the rest open, and the page decides it like this.
 - Passes are flown in order, and each flight takes as many as fit. That isn't always the fewest
   flights possible, so try the blocks in another order if you're a battery short.
 - A plan is "Ready" when the area is covered, each marker is seen enough, each block is flown and
-  has its 30 m of clearance, nothing is over the ceiling, each flight fits, and there's a battery
-  for each.
+  has its 30 m of clearance, nothing is over the ceiling, each flight keeps to any return height,
+  each flight fits, and there's a battery for each.
 - The button that closes gaps raises the overlap of blocks that have one within 30 m, up to 92%. It
   can miss an answer that you could find by hand, and its answer may need more batteries. It moves
   the photographs, so a following block's clearance and greatest height can change.
@@ -106,8 +120,10 @@ The brief leaves the rest open, and the page decides it like this.
 - Ground between spots can be in fewer photographs than the spots are, or be hidden by a hill.
 - Only the squares of the area's spots are judged, so a sliver along the boundary can be left
   unjudged.
-- Starting plans, and those saved by earlier versions, have no ceiling. Until you set one, a trip
-  climbs as high as its hills need.
+- Starting plans, and those saved by earlier versions, have no ceiling and no return height. Until
+  you set a ceiling, a trip climbs as high as its hills need.
+- The return height is measured from this plan's launch point, so teams that launch from different
+  heights have to allow for that. The page knows nothing of other drones.
 - A trip never goes round anything. Beside a cliff that's taller than the ceiling less 30 m, it may
   have no route, and then the launch point or the block has to move.
 - Waypoints' heights are from the ground at the launch point, rounded down to a tenth of a meter. On
