@@ -22,6 +22,9 @@ pub type BatteryCount = Int where 1 <= it <= 99, "Enter 1 to 99 batteries."
 // The most meters that the drone may be above the ground straight below it.
 pub type Ceiling = Int where 50 <= it <= 500, "Enter 50 to 500 meters."
 
+// The meters above the launch point at which the drone comes home.
+pub type ReturnHeight = Int where 30 <= it <= 500, "Enter 30 to 500 meters."
+
 pub data Drone {
   speed: Speed,
   vertical_speed: Speed,
@@ -58,17 +61,30 @@ pub spec fn is_safe_pass(pass: Pass, ground: Ground) -> Bool {
 }
 
 // The altitude at which the drone goes between two places, which clears the hills on and beside
-// the way.
-pub fn cruise_altitude(from: Position, to: Position, ground: Ground) -> Altitude {
-  claim is_line_clear(ground, from.point, to.point, result - safe_clearance)
-  claim result >= from.altitude and result >= to.altitude
+// the way. Unless they need more, it's the one that's `asked` for, or else the higher end's.
+pub fn cruise_altitude(
+  from: Position,
+  to: Position,
+  ground: Ground,
+  asked: Altitude? = none,
+) -> Altitude {
+  spec least = asked else max(from.altitude, to.altitude)
+  claim result >= least
+  claim if asked is not none and from.point == to.point {
+    result == least
+  } else {
+    is_line_clear(ground, from.point, to.point, result - safe_clearance)
+  }
 
   // It never climbs for ground that's more than 50 m away.
-  claim result == max(safe_clearance, max(from.altitude, to.altitude))
+  claim result == least
+    or (result == safe_clearance and least < safe_clearance)
     or is_found_near(ground, from.point, to.point, result - safe_clearance)
 
+  // A trip that's only straight up and down has no hills to clear.
+  if asked is some(altitude) and from.point == to.point { return altitude }
   over_hills = ground.highest_between(from.point, to.point) + safe_clearance
-  max(over_hills, max(from.altitude, to.altitude))
+  max(over_hills, asked else max(from.altitude, to.altitude))
 }
 
 // The decimeters that a path goes up and down, all added together.
@@ -92,25 +108,33 @@ pub spec fn Drone.has_time_for(
   from: Position,
   to: Position,
   ground: Ground,
+  asked: Altitude?,
 ) -> Bool {
-  up_and_down = 2 * cruise_altitude(from, to, ground) - from.altitude - to.altitude
+  cruise = cruise_altitude(from, to, ground, asked)
+  up_and_down = (cruise - from.altitude).abs() + (cruise - to.altitude).abs()
   climb_rate = @vertical_speed * decimeters_per_meter
   seconds * @speed * climb_rate >= up_and_down * @speed + from.point.distance(to.point) * climb_rate
 }
 
-// The seconds that it takes to climb straight up, fly level and come straight down.
-pub fn Drone.travel_time(self, from: Position, to: Position, ground: Ground) -> Int {
+// The seconds that it takes to go straight up or down, fly level and come straight down.
+pub fn Drone.travel_time(
+  self,
+  from: Position,
+  to: Position,
+  ground: Ground,
+  asked: Altitude? = none,
+) -> Int {
   // Turning comes on top of the trip, and rounding adds less than 2 seconds.
-  claim @has_time_for(result - turn_seconds, from, to, ground)
-  claim not @has_time_for(result - turn_seconds - 2, from, to, ground)
+  claim @has_time_for(result - turn_seconds, from, to, ground, asked)
+  claim not @has_time_for(result - turn_seconds - 2, from, to, ground, asked)
 
   // However the route is chosen, the drone never has to go faster than it can.
   claim result * @speed >= from.point.distance(to.point)
   claim result * @vertical_speed * decimeters_per_meter >= (from.altitude - to.altitude).abs()
   claim 0 < result <= 10_000
 
-  cruise = cruise_altitude(from, to, ground)
-  up_and_down = (cruise - from.altitude) + (cruise - to.altitude)
+  cruise = cruise_altitude(from, to, ground, asked)
+  up_and_down = (cruise - from.altitude).abs() + (cruise - to.altitude).abs()
   vertical = up_and_down.ceil_div(@vertical_speed * decimeters_per_meter)
   level = from.point.distance(to.point).ceil_div(@speed)
   vertical + level + turn_seconds

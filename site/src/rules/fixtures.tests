@@ -113,6 +113,13 @@ pub fn following_plan(ground: Ground) -> Plan {
   )
 }
 
+// The same block is flown level, over ground that's all at 40 m.
+pub fn meadow_plan() -> Plan {
+  var plan = following_plan(Ground.flat(400))
+  plan.blocks[0].follows_ground = false
+  plan
+}
+
 // The ground rises 100 m between 400 and 600 m east.
 pub fn ramp_plan() -> Plan {
   following_plan(Ground.shaped(point => ((point.x - 400) * 5).clamp(0, 1000)))

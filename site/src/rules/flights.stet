@@ -2,7 +2,7 @@
 import ./block { Pass }
 import ./camera { Camera }
 import ./drone { Ceiling, Drone, is_safe_path, safe_clearance, turn_seconds }
-import ./geometry { Position, decimeters_per_meter }
+import ./geometry { Altitude, Position, decimeters_per_meter }
 import ./ground { Ground }
 import ./legs { leg_height, path_height }
 import ./surface { is_rough }
@@ -15,6 +15,12 @@ pub data Conditions {
   ground: Ground,
   launch: Position,
   ceiling: Ceiling? = none,
+  return_altitude: Altitude? = none,
+}
+
+// Photographs are taken in the air, so only the trip home ends on the ground at the launch point.
+fn Conditions.asked_altitude(self, to: Position) -> Altitude? {
+  if to == @launch { @return_altitude } else { none }
 }
 
 // The path of a trip that dips. It's none for one that's flown level, because that's under the
@@ -24,15 +30,16 @@ pub fn Conditions.dip(self, from: Position, to: Position) -> List<Position>? {
   claim terminates
 
   ceiling = try @ceiling
-  if path_height(level_path(from, to, @ground), @ground) <= ceiling { return none }
-  dipping_path(from, to, ceiling, @ground)
+  asked = @asked_altitude(to)
+  if path_height(level_path(from, to, @ground, asked), @ground) <= ceiling { return none }
+  dipping_path(from, to, ceiling, @ground, asked)
 }
 
 pub fn Conditions.trip(self, from: Position, to: Position) -> List<Position> {
   claim joins(result, from, to) and is_safe_path(result, @ground)
 
   // It's flown level, unless that's over the ceiling and a dip isn't.
-  spec level = level_path(from, to, @ground)
+  spec level = level_path(from, to, @ground, @asked_altitude(to))
   claim result == level
     or (@ceiling is some(ceiling)
       and path_height(result, @ground) <= ceiling < path_height(level, @ground))
@@ -45,19 +52,19 @@ pub fn Conditions.trip(self, from: Position, to: Position) -> List<Position> {
       or is_rough(@ground, from.point, to.point, ceiling * decimeters_per_meter - safe_clearance)
   }
 
-  @dip(from, to) else level_path(from, to, @ground)
+  @dip(from, to) else level_path(from, to, @ground, @asked_altitude(to))
 }
 
 pub fn Conditions.travel_time(self, from: Position, to: Position) -> Int {
   claim if @dip(from, to) is none {
-    @drone.has_time_for(result - turn_seconds, from, to, @ground)
+    @drone.has_time_for(result - turn_seconds, from, to, @ground, @asked_altitude(to))
   }
 
   // Dipping or level, it has time for the distance, and for all its climbing and descending.
   claim (result - turn_seconds) * @drone.speed >= from.point.distance(to.point)
   claim @drone.has_time_to_climb(result - turn_seconds, @trip(from, to))
 
-  path = @dip(from, to) else return @drone.travel_time(from, to, @ground)
+  path = @dip(from, to) else return @drone.travel_time(from, to, @ground, @asked_altitude(to))
   @drone.sloping_time(path, 0) + turn_seconds
 }
 
@@ -195,8 +202,13 @@ spec fn has_time_for_trip(
   to: Position,
   conditions: Conditions,
 ) -> Bool {
-  path = conditions.dip(from, to)
-    else return conditions.drone.has_time_for(seconds - turn_seconds, from, to, conditions.ground)
+  path = conditions.dip(from, to) else return conditions.drone.has_time_for(
+    seconds - turn_seconds,
+    from,
+    to,
+    conditions.ground,
+    conditions.asked_altitude(to),
+  )
   conditions.drone.has_time_to_climb(seconds - turn_seconds, path)
 }
 

@@ -3,9 +3,9 @@ import json { Json }
 import ./block { Block }
 import ./boundary { Boundary }
 import ./camera { Camera }
-import ./drone { Ceiling, Drone }
+import ./drone { Ceiling, Drone, ReturnHeight }
 import ./flights { Conditions }
-import ./geometry { Point, Position }
+import ./geometry { Point, Position, decimeters_per_meter }
 import ./ground { Ground }
 
 pub const max_markers = 40
@@ -26,6 +26,7 @@ pub data Plan {
   blocks: List<Block>,
   markers: List<Marker>,
   ceiling: Ceiling? = none,
+  return_height: ReturnHeight? = none,
 }
   where are_distinct(blocks.map(it => Int(it.id)))
     and are_distinct(markers.map(it => Int(it.number)))
@@ -52,13 +53,20 @@ pub fn Plan.conditions(self) -> Conditions {
   claim result.drone == @drone and result.camera == @camera and identical(result.ground, @ground)
   claim result.launch.point == @launch and result.launch.altitude == @ground.height_at(@launch)
   claim result.ceiling == @ceiling
+  claim if @return_height is some(meters) {
+    result.return_altitude == result.launch.altitude + meters * decimeters_per_meter
+  } else {
+    result.return_altitude is none
+  }
 
+  launch = @launch_position()
   Conditions {
     drone: @drone,
     camera: @camera,
     ground: @ground,
-    launch: @launch_position(),
+    launch,
     ceiling: @ceiling,
+    return_altitude: @return_height.map(meters => launch.altitude + meters * decimeters_per_meter),
   }
 }
 

@@ -10,10 +10,21 @@ test "any settings that the fields accept can be saved, laid out and flown" (
   drone: Drone,
   launch: Point,
   ceiling: Ceiling?,
+  return_height: ReturnHeight?,
 ) {
   set_time_limit(3m)
   ground = Ground.shaped(point => point.x / 4 + point.y / 8)
-  plan = Plan { ..field_plan(), ground, blocks: [block], camera, drone, launch, ceiling }
+  plan = Plan {
+    ..field_plan(),
+    ground,
+    blocks: [block],
+    camera,
+    drone,
+    launch,
+    ceiling,
+    return_height,
+  }
+
   expect json.try_decode<Plan>(json.encode(plan)) == plan
 
   layout = lay_out(plan)[0]

@@ -6,6 +6,7 @@ test "every flight of the example lands at the launch point just as its estimate
   var plan = if each(true, false) { examples.valley() } else { following_valley(120) }
   plan.camera.seconds_per_photo = each(2, 30)
   plan.ceiling = each(none, 125)
+  plan.return_height = each(none, 150)
   for flight in Survey.of(plan).flights {
     timeline = Timeline.of(flight, plan.conditions())
     expect timeline.arrivals.last()

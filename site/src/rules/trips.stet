@@ -1,7 +1,7 @@
 // The path of a trip, which is from the launch point to a pass, between two passes, or home. Each
-// path has both of the trip's ends.
+// path has both of the trip's ends. `asked` is any altitude that the plan sets for the trip.
 import ./drone { Ceiling, climbing, cruise_altitude, is_safe_leg, is_safe_path, safe_clearance }
-import ./geometry { Point, Position, decimeters_per_meter }
+import ./geometry { Altitude, Point, Position, decimeters_per_meter }
 import ./ground { Coordinate, Ground, stretch_of, box_of, fineness, steps_between }
 import ./legs { is_along_grid, is_under_what_its_ends_are, leg_height }
 import ./margin_proof { is_found_near_step }
@@ -26,8 +26,14 @@ pub spec fn is_good_leg(from: Position, to: Position, ceiling: Int, ground: Grou
 
 // It's on the trip's line to the nearest meter, clear of the ground, and no higher than level
 // flight.
-spec fn is_on_the_way(corner: Position, from: Position, to: Position, ground: Ground) -> Bool {
-  corner.altitude <= cruise_altitude(from, to, ground)
+spec fn is_on_the_way(
+  corner: Position,
+  from: Position,
+  to: Position,
+  ground: Ground,
+  asked: Altitude?,
+) -> Bool {
+  corner.altitude <= cruise_altitude(from, to, ground, asked)
     and is_clear_around(ground, place_of(corner.point), corner.altitude - safe_clearance)
     and is_on_line(corner.point, from.point, to.point)
 }
@@ -41,25 +47,33 @@ spec fn is_on_line(point: Point, from: Point, to: Point) -> Bool {
   }
 }
 
-// The drone climbs straight up, flies level and comes straight down.
-pub fn level_path(from: Position, to: Position, ground: Ground) -> List<Position> {
+// The drone goes straight up or down, flies level and comes straight down.
+pub fn level_path(
+  from: Position,
+  to: Position,
+  ground: Ground,
+  asked: Altitude?,
+) -> List<Position> {
+  spec cruise = cruise_altitude(from, to, ground, asked)
   claim joins(result, from, to) and is_safe_path(result, ground)
-  claim climbing(result) == 2 * cruise_altitude(from, to, ground) - from.altitude - to.altitude
+  claim climbing(result) == (cruise - from.altitude).abs() + (cruise - to.altitude).abs()
   claim never panics
 
   // Any leg that's straight up or down is called safe, so this keeps one from going into the
   // ground, or higher than the estimate allows for.
   claim every i in 1..result.size - 1 {
-    result[i].altitude == cruise_altitude(from, to, ground)
-      and (result[i].point == from.point or result[i].point == to.point)
+    result[i].altitude == cruise and (result[i].point == from.point or result[i].point == to.point)
   }
 
-  altitude = cruise_altitude(from, to, ground)
+  altitude = cruise_altitude(from, to, ground, asked)
   var path: List<Position> = [from]
-  if from.altitude < altitude { path.push(Position { ..from, altitude }) }
-  if to.altitude < altitude { path.push(Position { ..to, altitude }) }
+  if from.altitude != altitude { path.push(Position { ..from, altitude }) }
+  if to.altitude != altitude { path.push(Position { ..to, altitude }) }
   path.push(to)
-  prove climbing(path) == 2 * altitude - from.altitude - to.altitude by { unfold climbing(path) 4 }
+  prove climbing(path) == (altitude - from.altitude).abs() + (altitude - to.altitude).abs() by {
+    unfold climbing(path) 4
+  }
+
   path
 }
 
@@ -70,13 +84,14 @@ pub fn dipping_path(
   to: Position,
   ceiling: Ceiling,
   ground: Ground,
+  asked: Altitude? = none,
 ) -> List<Position>? {
   claim if result is some(path) {
     joins(path, from, to)
       and path.size <= 1000
       and keeps_rules(path, ceiling, ground)
       and every it in path {
-        it == from or it == to or is_on_the_way(it, from, to, ground)
+        it == from or it == to or is_on_the_way(it, from, to, ground, asked)
       }
   } else {
     leg_height(from, from, ground) > ceiling
@@ -92,7 +107,7 @@ pub fn dipping_path(
   }
 
   if from.point == to.point { return [from, to] }
-  cruise = cruise_altitude(from, to, ground)
+  cruise = cruise_altitude(from, to, ground, asked)
   steps = steps_between(from.point, to.point)
   tops =
     List.filled_by(steps, step => min(cruise, roof_of(from.point, to.point, step, ceiling, ground)))

@@ -1,9 +1,9 @@
 import ./block { Block }
 import ./camera { Camera, Interval }
-import ./drone { Ceiling, Drone }
+import ./drone { Ceiling, Drone, ReturnHeight }
 import ./fixtures {
-  expect_safe_leg, field_plan, following_valley, gorge_plan, ramp_plan, model_height, plain_block,
-  plain_camera, plain_drone,
+  expect_safe_leg, field_plan, following_valley, gorge_plan, meadow_plan, ramp_plan, model_height,
+  plain_block, plain_camera, plain_drone,
 }
 import ./flights { split_into_flights }
 import ./examples
@@ -86,6 +86,7 @@ test "a drone that follows the spreadsheet clears the hills, and is home within 
   launch: Point,
   drone: Drone,
   seconds_per_photo: Interval,
+  return_height: ReturnHeight?,
 ) {
   set_time_limit(2m)
   ground = Ground.shaped(point => if (point.x * 3 + point.y * 7) % 230 == 0 {
@@ -106,7 +107,7 @@ test "a drone that follows the spreadsheet clears the hills, and is home within 
     },
   ]
   camera = Camera { ..plain_camera, seconds_per_photo }
-  plan = Plan { ..field_plan(), ground, launch, camera, drone, blocks }
+  plan = Plan { ..field_plan(), ground, launch, camera, drone, blocks, return_height }
   rows = lines_of(plan).map(line => read_row(line, plan))
   for index, flight in flights_of(plan) {
     route = rows.filter(row => row.flight == index + 1)
@@ -217,6 +218,7 @@ test "over any part of the valley, waypoints download under a ceiling that the b
   drone: Drone,
   seconds_per_photo: Interval,
   follows_ground: Bool,
+  return_height: ReturnHeight?,
 ) {
   set_time_limit(3m)
   block = Block {
@@ -228,7 +230,7 @@ test "over any part of the valley, waypoints download under a ceiling that the b
     follows_ground,
   }
 
-  var plan = Plan { ..examples.valley(), launch, drone, blocks: [block] }
+  var plan = Plan { ..examples.valley(), launch, drone, blocks: [block], return_height }
   (plan.drone.battery_minutes, plan.camera.seconds_per_photo) = (120, seconds_per_photo)
   plan.ceiling = Ceiling.of(layout.lay_out(plan)[0].greatest_height else 0)
   survey = Survey.of(plan)
@@ -236,4 +238,101 @@ test "over any part of the valley, waypoints download under a ceiling that the b
   if is_safe {
     expect_safe_sheet(as_csv(plan, survey) else panic("it's safe"), plan, survey)
   }
+}
+
+// Each flight's whole time, its time to come home and its greatest height.
+fn figures_of(survey: Survey) -> List<(Int, Int, Int)> {
+  List.filled_by(
+    survey.flights.size,
+    i => (survey.flights[i].seconds(), survey.flights[i].homeward, survey.flight_heights[i]),
+  )
+}
+
+// What follows the 45 photographs of the fixtures' block, and the 2 rows before them.
+fn way_home(plan: Plan) -> List<Text> { lines_of(plan)[47..] }
+
+test "a return height that's the same as today's changes nothing" {
+  plan = Plan { ..meadow_plan(), return_height: each(none, 100) }
+  expect figures_of(expect_ready(plan)) == [(6 * 60 + 7, 60 + 58, 100)]
+  expect lines_of(plan) == lines_of(meadow_plan())
+  expect way_home(plan) == ["1,fly to,,0,0,100.0", "1,land,,0,0,0.0"]
+}
+
+test "a flight goes straight up or down to the return height, and comes home level" {
+  (meters, figures) = each(
+    (150, (6 * 60 + 40, 2 * 60 + 31, 150)),
+    (60, (6 * 60 + 7, 60 + 58, 100)),
+    (30, (6 * 60 + 7, 60 + 58, 100)),
+  )
+  plan = Plan { ..meadow_plan(), return_height: ReturnHeight(meters) }
+  expect figures_of(expect_ready(plan)) == [figures]
+  expect way_home(plan)
+    == ["1,fly to,,620,-120,{meters}.0", "1,fly to,,0,0,{meters}.0", "1,land,,0,0,0.0"]
+  expect lines_of(plan)[..47] == lines_of(meadow_plan())[..47]
+}
+
+test "a meter more of return height can take another battery" {
+  var plan = Plan { ..meadow_plan(), return_height: 158 }
+  plan.drone.battery_minutes = 9
+  expect expect_ready(plan).flights.map(it => it.seconds()) == [6 * 60 + 45]
+  plan.return_height = 159
+  expect expect_ready(plan).flights.map(it => (it.passes.size, it.seconds()))
+    == [(2, 4 * 60 + 48), (1, 4 * 60 + 39)]
+}
+
+test "the return height is above the launch point, even after a block that follows the ground" {
+  plan = Plan { ..ramp_plan(), return_height: 220 }
+  expect figures_of(expect_ready(plan)) == [(7 * 60 + 14, 2 * 60 + 44, 220)]
+}
+
+test "a return height changes only the ends of the example valley's flights" {
+  plan = Plan { ..examples.valley(), return_height: 150 }
+  survey = Survey.of(plan)
+  expect survey.covered_per_mille() == 858 and survey.photos.size == 351
+  expect figures_of(survey)
+    == [(15 * 60 + 59, 60 + 25, 151), (16 * 60, 2 * 60 + 22, 165), (8 * 60 + 48, 2 * 60 + 44, 151)]
+  expect survey.flights.map(it => (it.outward, it.surveying))
+    == Survey.of(examples.valley()).flights.map(it => (it.outward, it.surveying))
+  expect_safe_sheet(as_csv(plan, survey) else panic("it's safe"), plan, survey)
+}
+
+// Its waypoints download, and keep the 30 m, the ceiling and their estimates.
+fn expect_safe(plan: Plan) -> Survey {
+  survey = Survey.of(plan)
+  expect_safe_sheet(as_csv(plan, survey) else panic("it's safe"), plan, survey)
+  survey
+}
+
+test "a return height that's too low for the ground gives way to the 30 m" {
+  // The ramp's top is 100 m above the launch point, and the last photograph is 100 m above that.
+  plan = Plan { ..ramp_plan(), return_height: each(30, 129, 130) }
+  expect way_home(plan) == ["1,fly to,,620,-120,130.0", "1,fly to,,0,0,130.0", "1,land,,0,0,0.0"]
+  expect expect_safe(plan).flights.map(it => it.homeward) == [67 + 79 + 5]
+}
+
+test "a return height that's over the ceiling gives way to it" {
+  plan = Plan { ..meadow_plan(), ceiling: 120, return_height: each(120, 121, 500) }
+  expect way_home(plan) == ["1,fly to,,620,-120,120.0", "1,fly to,,0,0,120.0", "1,land,,0,0,0.0"]
+  expect expect_safe(plan).flight_heights == [120]
+}
+
+test "one trip home can be raised for a hill and dip under the ceiling" {
+  plan = Plan { ..ramp_plan(), ceiling: 104, return_height: 110 }
+  expect way_home(plan)[0] == "1,fly to,,620,-120,130.0"
+  expect way_home(plan).has("1,fly to,,0,0,104.0") and expect_safe(plan).flight_heights == [104]
+}
+
+test "no waypoints download if the return height leaves no way under the ceiling" {
+  // Only the trip home crosses the pit, which is 100 m deep.
+  ground = Ground.shaped(point => if point == Point { x: 250, y: 430 } { 0 } else { 1000 })
+  plan = Plan { ..meadow_plan(), ground, ceiling: 120, return_height: 60 }
+  survey = Survey.of(plan)
+  expect survey.flight_heights == [160] and as_csv(plan, survey) is none
+}
+
+test "a flight that ends straight above the launch point isn't raised for the ground beside it" {
+  ground = Ground.shaped(point => if point.x == 730 { 500 } else { 0 })
+  plan = Plan { ..meadow_plan(), ground, launch: Point { x: 720, y: 520 }, return_height: 30 }
+  expect expect_safe(plan).flights.map(it => it.homeward) == [34 + 5]
+  expect lines_of(plan).reversed()[1] == "1,fly to,,0,0,30.0"
 }
