@@ -31,12 +31,17 @@ pub view Help(on.close) {
       </li>
       <li>
         <b>"Check the flights,"</b>
-        " set any ceiling there, and download their waypoints from the Plan menu."
+        " set any ceiling or return height there, and download their waypoints from the Plan menu."
       </li>
     </ol>
     <p>
       "A ceiling is measured from the ground straight below the drone. Trips to, from and between the passes "
       "dip to stay under it, but a block is never lowered for you. No waypoints download while a block or a flight is over it."
+    </p>
+    <p>
+      "A return height is measured from the launch point. After its last photograph, each flight goes straight up or "
+      "down to it, flies home level and comes straight down. A flight still climbs to keep 30 m above the ground, and "
+      "dips to stay under the ceiling."
     </p>
     <p class="muted">
       "The plan is only as good as your sketch, and it knows nothing of wind, wires or any airspace rule but your ceiling."

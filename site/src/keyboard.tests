@@ -69,6 +69,13 @@ test "a ceiling can be set" {
   expect saved_plan(tab).ceiling == 120
 }
 
+test "a return height can be set" {
+  tab = open_plan(field_plan())
+  tab_to(tab, "Return height")
+  enter(tab, "Return height", "150")
+  expect saved_plan(tab).return_height == 150
+}
+
 test "a corner can be added to the area" {
   tab = open_plan(field_plan())
   tab_to(tab, "Corner 4 of the area")

@@ -56,7 +56,21 @@ test "a ceiling and a following block are the same after a reload, and after sav
   expect saved_plan(tab) == plan
 }
 
-test "a plan from before blocks could follow the ground opens level, with no ceiling" {
+test "a return height is the same after a reload, and after saving and opening" {
+  tab = open_plan(field_plan())
+  tab.click("Flights")
+  enter(tab, "Return height", "150")
+  tab.reload()
+  tab.click("Flights")
+  expect tab.value("Return height") == "150"
+  choose(tab, "Save as a file")
+  choose(tab, each("Start from flat ground", "Start from the example valley"))
+  expect saved_plan(tab).return_height is none and tab.value("Return height") == ""
+  open_file(tab, "mine.json", tab.downloads()[0].body)
+  expect saved_plan(tab) == Plan { ..field_plan(), return_height: 150 }
+}
+
+test "a plan from before blocks could follow the ground opens level, with no ceiling or return height" {
   heights = List.filled(161 * 101, "100").join(",")
   rest = `"boundary":{"corners":[{"x":300,"y":400},{"x":700,"y":400},{"x":700,"y":700},{"x":300,"y":700}]},"launch":{"x":0,"y":0},`
     + `"camera":{"sensor_width":15.00,"sensor_height":10.00,"focal_length":10.00,"image_width":5000,"seconds_per_photo":2},`
@@ -90,6 +104,7 @@ test "a file that isn't a sound plan is refused" {
       sound.replace(`"markers":[`, `"markers":[{"number":1,"point":{"x":5,"y":5}},`),
     ),
     ("low-ceiling.json", sound.replace(`"markers":[`, `"ceiling":49,"markers":[`)),
+    ("low-return.json", sound.replace(`"markers":[`, `"return_height":29,"markers":[`)),
     ("inside-out.json", sound.replace(`"west":300`, `"west":900`)),
   ]
   for (name, text) in files {

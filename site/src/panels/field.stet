@@ -4,7 +4,7 @@ import notices { Notice, Notices }
 import ../rules/block { FlyingHeight, Overlap }
 import ../rules/brush { Level }
 import ../rules/camera { Interval, Measurement, Pixels }
-import ../rules/drone { BatteryCount, Ceiling, Minutes, Reserve, Speed }
+import ../rules/drone { BatteryCount, Ceiling, Minutes, Reserve, ReturnHeight, Speed }
 import ../rules/geometry { East, South }
 import ../rules/plan { RequiredPhotos }
 
@@ -32,6 +32,7 @@ pub table Setting   | label: Str             | unit: Str | advice: Text {
   reserve           | "Land with"            | "%"       | advice_for<Reserve>()
   batteries         | "Batteries"            | ""        | advice_for<BatteryCount>()
   ceiling           | "Ceiling"              | "m"       | "{advice_for<Ceiling>()} Leave it empty for none."
+  return_height     | "Return height"        | "m"       | "{advice_for<ReturnHeight>()} Leave it empty for none."
 }
 
 // No setting can be negative, so trying -1 brings out the message in its type's `where`.

@@ -35,6 +35,13 @@ test "the fields for the requirement, a block, the brush and a point say what th
   expect_range(tab, "From the west edge", 0, 1600, "meters. Use a whole number.")
   expect_range(tab, "From the north edge", 0, 1000, "meters. Use a whole number.")
   expect_range(tab, "Ceiling", 50, 500, "meters. Use a whole number. Leave it empty for none.")
+  expect_range(
+    tab,
+    "Return height",
+    30,
+    500,
+    "meters. Use a whole number. Leave it empty for none.",
+  )
   tab.click("Ground")
   tab.click("Set height")
   expect_range(tab, "Height to paint", 0, 300, "meters. Use a whole number.")

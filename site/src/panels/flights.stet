@@ -24,7 +24,7 @@ data Row {
 Row is fields.Fields
 
 pub view Flights() {
-  // It comes first, so that it doesn't move when it changes the number of flights.
+  // They come first, so that they don't move when they change the number of flights.
   <div class="fields">
     <Field
       setting={:ceiling}
@@ -34,6 +34,15 @@ pub view Flights() {
     />
     <p class="note">
       "It's the most that the drone may be above the ground. Leave it empty for none."
+    </p>
+    <Field
+      setting={:return_height}
+      placeholder="None"
+      value={editor.plan.return_height}
+      on.change={editor.change(plan => plan.return_height = value)}
+    />
+    <p class="note">
+      "Flights come home this far above the launch point. Leave it empty for none."
     </p>
   </div>
   <FlightTable/>

@@ -1,7 +1,9 @@
 import test_tabs { BrowserTab, css, wait }
 import ../helpers { drag, enter, open_plan, path_of, saved_plan, text_of }
 import ../rules/block { Block }
-import ../rules/fixtures { field_plan, peak_plan, plain_block, plateau_plan, ramp_plan }
+import ../rules/fixtures {
+  field_plan, meadow_plan, peak_plan, plain_block, plateau_plan, ramp_plan,
+}
 import ../rules/plan { Plan }
 
 with test_tabs
@@ -57,6 +59,42 @@ test "a ceiling is set, undone and taken off, and an entry that's refused leaves
   expect saved_plan(tab).ceiling == 99 and tab.value("Ceiling") == "99"
   tab.click("Undo")
   expect saved_plan(tab) == field_plan() and tab.value("Ceiling") == ""
+}
+
+test "a return height is set, undone and taken off, and an entry that's refused leaves it alone" {
+  tab = open_flights(meadow_plan(), 22)
+  expect tab.value("Return height") == ""
+  expect tab.is_visible(
+    "Flights come home this far above the launch point. Leave it empty for none."
+  )
+  enter(tab, "Return height", "150")
+  for entry in ["29", "501", "99.5", "high"] {
+    enter(tab, "Return height", entry)
+    tab.focus("Photographs required")
+    expect saved_plan(tab).return_height == 150 and tab.value("Return height") == "150"
+  }
+
+  enter(tab, "Return height", "")
+  expect saved_plan(tab) == meadow_plan()
+  tab.click("Undo")
+  expect saved_plan(tab).return_height == 150 and tab.value("Return height") == "150"
+  tab.click("Undo")
+  expect saved_plan(tab) == meadow_plan() and tab.value("Return height") == ""
+}
+
+test "a flight's figures and its playback have the trip home at the return height" {
+  tab = open_flights(meadow_plan(), 22)
+  tab.click("Flight 1")
+  expect text_of(tab, ".figures dd") == "1:04 | 3:05 | 1:58"
+  enter(tab, "Return height", "150")
+  expect text_of(tab, cells) == "Flight 1 Up to 150 m | A1–3 | 6:40 | 31%"
+  expect text_of(tab, ".figures dd") == "1:04 | 3:05 | 2:31"
+
+  // With no return height it would have landed by now. It has 33 of its 151 seconds to go.
+  tab.type("Time into the flight", "367")
+  expect tab.attribute(css(".drone"), "transform") == "translate(235.5 426.2)"
+  tab.type("Time into the flight", "400")
+  expect tab.attribute(css(".drone"), "transform") == "translate(100.0 400.0)"
 }
 
 test "one flight can go on from one block to the next" {
