@@ -41,7 +41,7 @@ pub view Help(on.close) {
     <p>
       "A return height is measured from the launch point. After its last photograph, each flight goes straight up or "
       "down to it, flies home level and comes straight down. A flight still climbs to keep 30 m above the ground, and "
-      "dips to stay under the ceiling."
+      "dips to stay under the ceiling. The page then names that flight, and the plan isn't ready."
     </p>
     <p class="muted">
       "The plan is only as good as your sketch, and it knows nothing of wind, wires or any airspace rule but your ceiling."

@@ -288,6 +288,14 @@ test "the waypoints dip into a gorge that's deeper than the ceiling allows for" 
   expect text_of(tab, ".figures dd").starts_with("3:34 |")
 }
 
+test "waypoints that can't keep to the return height clear the ground, and come with a warning" {
+  tab = open_plan(Plan { ..ramp_plan(), return_height: 60 })
+  choose(tab, "Download the waypoints")
+  expect tab.downloads()[0].text().lines()[48..]
+    == ["1,fly to,,620,-120,130.0", "1,fly to,,0,0,130.0", "1,land,,0,0,0.0"]
+  expect tab.is_visible("These waypoints are for a plan that isn't ready to fly.")
+}
+
 test "having too few batteries doesn't stop the waypoints" {
   drone = Drone { ..plain_drone, battery_minutes: 7, batteries: 1 }
   tab = open_plan(Plan { ..field_plan(), drone })

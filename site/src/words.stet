@@ -58,8 +58,11 @@ pub fn block_too_high(id: BlockId, meters: Int) -> Text {
 
 // The highest of them goes up to `meters`.
 pub fn flights_too_high(numbers: [Int], meters: Int) -> Text {
-  names = number_ranges(numbers)
-  over_ceiling(if numbers.size == 1 { "Flight {names} goes" } else { "Flights {names} go" }, meters)
+  over_ceiling("{flights(numbers)} {if numbers.size == 1 { "goes" } else { "go" }}", meters)
+}
+
+pub fn flights(numbers: [Int]) -> Text {
+  "{if numbers.size == 1 { "Flight" } else { "Flights" }} {number_ranges(numbers)}"
 }
 
 fn over_ceiling(subject: Str, meters: Int) -> Text {

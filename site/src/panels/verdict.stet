@@ -60,6 +60,8 @@ fn describe(problem: Problem) -> Text {
     :too_low(id, clearance) => "Block {letter(id)} clears the ground in or beside it by only {words.meters(clearance)}. Allow {words.meters(safe_clearance)}."
     :too_high(id, meters) => words.block_too_high(id, meters)
     :flights_too_high(numbers, meters) => words.flights_too_high(numbers, meters)
+    :raised_returns(numbers, meters) => "{words.flights(numbers)} will come home above the return height to clear the ground, at up to {meters} m above the launch point."
+    :dipping_returns(numbers) => "{words.flights(numbers)} won't keep to the return height, and will dip to stay under the ceiling."
     :too_few_photos(spots) => "{words.area(spots)} is in too few photographs."
     :split_squares(spots) =>
       "{words.area(spots)} is in {spot_spacing} m squares that no one photograph holds whole."

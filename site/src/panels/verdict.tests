@@ -4,7 +4,8 @@ import ../rules/block { Block }
 import ../rules/boundary { Boundary }
 import ../rules/examples
 import ../rules/fixtures {
-  cliff_plan, ditch_plan, field_plan, plain_block, plateau_plan, strips_plan,
+  cliff_plan, ditch_plan, field_plan, meadow_plan, plain_block, plateau_plan, ramp_plan,
+  strips_plan,
 }
 import ../rules/geometry { Point }
 import ../rules/ground { Ground }
@@ -29,6 +30,35 @@ test "a plan is ready until its batteries fall short" {
   enter(tab, "A battery lasts", "7")
   enter(tab, "Batteries", "1")
   expect text_of(tab, lines) == "The flights need 2 batteries, and you have 1."
+}
+
+test "a flight that can't keep to the return height is named, with the reason" {
+  raised = "Flight 1 will come home above the return height to clear the ground, at up to 130 m above the launch point."
+  dipping = "Flight 1 won't keep to the return height, and will dip to stay under the ceiling."
+  tab = open_plan(Plan { ..ramp_plan(), return_height: 129 })
+  tab.click("Flights")
+  expect text_of(tab, lines) == raised
+  enter(tab, "Ceiling", "129")
+  expect text_of(tab, lines) == "{raised} | {dipping}"
+  enter(tab, "Return height", "130")
+  expect text_of(tab, lines) == dipping
+  enter(tab, "Ceiling", "130")
+  expect text_of(tab, lines).starts_with("Ready.")
+}
+
+test "only the flights that are raised are named, with the greatest height, rounded up" {
+  // Each pass is a flight. The trips home from the second and the third each pass their own peak.
+  ground = Ground.shaped(point => match (point.x, point.y) {
+    (240, 460) => 505
+    (660, 520) => 300
+    else => 0
+  })
+
+  var plan = Plan { ..meadow_plan(), ground, return_height: 50 }
+  plan.drone.battery_minutes = 1
+  expect text_of(open_plan(plan), lines).contains(
+    "Flights 2–3 will come home above the return height to clear the ground, at up to 81 m above"
+  )
 }
 
 test "a block that's too low over its highest ground is named first" {

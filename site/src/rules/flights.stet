@@ -1,7 +1,7 @@
 // Splitting the passes into flights that fit the batteries.
 import ./block { Pass }
 import ./camera { Camera }
-import ./drone { Ceiling, Drone, is_safe_path, safe_clearance, turn_seconds }
+import ./drone { Ceiling, Drone, cruise_altitude, is_safe_path, safe_clearance, turn_seconds }
 import ./geometry { Altitude, Position, decimeters_per_meter }
 import ./ground { Ground }
 import ./legs { leg_height, path_height }
@@ -91,6 +91,26 @@ pub data Flight { passes: List<Pass>, outward: Int, surveying: Int, homeward: In
 pub fn Flight.seconds(self) -> Int { @outward + @surveying + @homeward }
 pub fn Flight.fits(self, drone: Drone) -> Bool { @seconds() <= drone.usable_seconds() }
 pub fn Flight.photo_count(self) -> Int { @passes.sum(pass => pass.photos.size) }
+
+pub fn Flight.end(self) -> Position { @passes[@passes.size - 1].end() }
+
+// The meters above the launch point, rounded up, that a flight comes home at if the return height
+// is too low for the ground on its way.
+pub fn Flight.raised_return(self, conditions: Conditions) -> Int? {
+  asked = try conditions.return_altitude
+  cruise = cruise_altitude(@end(), conditions.launch, conditions.ground, asked)
+  if cruise == asked { return none }
+  (cruise - conditions.launch.altitude).ceil_div(decimeters_per_meter)
+}
+
+// Whether there's a return height, and the ceiling keeps the flight from coming home level.
+pub fn Flight.has_dipping_return(self, conditions: Conditions) -> Bool {
+  conditions.return_altitude is not none and conditions.dip(@end(), conditions.launch) is not none
+}
+
+pub spec fn Flight.keeps_return_height(self, conditions: Conditions) -> Bool {
+  @raised_return(conditions) is none and not @has_dipping_return(conditions)
+}
 
 // The time from the start of the first pass to the end of the last.
 pub spec fn survey_time(passes: [Pass], conditions: Conditions) -> Int {

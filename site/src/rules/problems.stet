@@ -14,6 +14,8 @@ pub type Problem =
   | too_low(BlockId, clearance: Int)
   | too_high(BlockId, meters: Int)
   | flights_too_high(numbers: List<Int>, meters: Int)
+  | raised_returns(numbers: List<Int>, meters: Int)
+  | dipping_returns(numbers: List<Int>)
   | too_few_photos(spots: Int)
   | split_squares(spots: Int)
   | markers_missed(List<MarkerNumber>)
@@ -27,6 +29,7 @@ pub fn problems_of(plan: Plan, survey: Survey) -> List<Problem> {
       and not survey.layouts.is_empty()
       and survey.gaps.is_empty()
       and survey.is_under_ceiling(plan)
+      and (every flight in survey.flights { flight.keeps_return_height(plan.conditions()) })
       and survey.flights.size <= plan.drone.batteries
       and (every flight in survey.flights { flight.fits(plan.drone) })
       and (every it in survey.sightings { it.photo_count >= plan.required_photos })
@@ -47,6 +50,7 @@ pub fn problems_of(plan: Plan, survey: Survey) -> List<Problem> {
   block_problems(plan, survey)
     + ceiling_problems(plan, survey)
     + flight_problems(plan, survey)
+    + return_problems(plan, survey)
     + coverage_problems(plan, survey)
 }
 
@@ -115,6 +119,37 @@ fn flight_problems(plan: Plan, survey: Survey) -> List<Problem> {
   problems
 }
 
+// These flights are safe by themselves, but aren't where another team would look for them.
+fn return_problems(plan: Plan, survey: Survey) -> List<Problem> {
+  claim result.is_empty()
+    == (every flight in survey.flights { flight.keeps_return_height(plan.conditions()) })
+  claim every problem in result { is_true(problem, plan, survey) }
+
+  conditions = plan.conditions()
+  var problems = List<Problem>()
+  raised = survey.flights.map(flight => flight.raised_return(conditions))
+  if raised.filter_map(it => it).max() is some(meters) {
+    problems.push(:raised_returns(numbers_of(raised.map(it => it is not none)), meters))
+  }
+
+  dipping = numbers_of(survey.flights.map(flight => flight.has_dipping_return(conditions)))
+  if not dipping.is_empty() { problems.push(:dipping_returns(dipping)) }
+  problems
+}
+
+// Which of them are true, counting from 1.
+fn numbers_of(answers: [Bool]) -> List<Int> {
+  claim every number in result { 1 <= number <= answers.size and answers[number - 1] }
+  claim every index, it in answers { if it { result.has(index + 1) } }
+
+  var numbers = List<Int>()
+  for index, it in answers {
+    if it { numbers.push(index + 1) }
+  }
+
+  numbers
+}
+
 // Without an area or a block, it's no use to list what's missed.
 fn coverage_problems(plan: Plan, survey: Survey) -> List<Problem> {
   claim result.is_empty()
@@ -153,6 +188,11 @@ spec fn is_true(problem: Problem, plan: Plan, survey: Survey) -> Bool {
     :flights_too_high(numbers, meters) => plan.forbids(meters)
       and survey.flight_heights.max() == meters
       and numbers == survey.high_flights(plan)
+    :raised_returns(numbers, meters) =>
+      numbers == numbers_of(survey.flights.map(it => it.raised_return(plan.conditions()) is not none))
+        and survey.flights.filter_map(it => it.raised_return(plan.conditions())).max() == meters
+    :dipping_returns(numbers) => numbers.size > 0
+      and numbers == numbers_of(survey.flights.map(it => it.has_dipping_return(plan.conditions())))
     :too_few_photos(spots) =>
       0 < spots and spots == survey.gaps.count(it => survey.counts[it] < plan.required_photos)
     :split_squares(spots) =>

@@ -333,6 +333,7 @@ test "no waypoints download if the return height leaves no way under the ceiling
 test "a flight that ends straight above the launch point isn't raised for the ground beside it" {
   ground = Ground.shaped(point => if point.x == 730 { 500 } else { 0 })
   plan = Plan { ..meadow_plan(), ground, launch: Point { x: 720, y: 520 }, return_height: 30 }
-  expect expect_safe(plan).flights.map(it => it.homeward) == [34 + 5]
+  survey = expect_safe(plan)
+  expect survey.flights.map(it => it.homeward) == [34 + 5] and problems_of(plan, survey) == []
   expect lines_of(plan).reversed()[1] == "1,fly to,,0,0,30.0"
 }
