@@ -1,11 +1,13 @@
 // Splitting the passes into flights that fit the batteries.
 import ./block { Pass }
 import ./camera { Camera }
-import ./drone { Ceiling, Drone, cruise_altitude, is_safe_path, safe_clearance, turn_seconds }
+import ./drone {
+  Ceiling, Drone, climbing, cruise_altitude, is_safe_path, safe_clearance, turn_seconds,
+}
 import ./geometry { Altitude, Position, decimeters_per_meter }
 import ./ground { Ground }
 import ./legs { leg_height, path_height }
-import ./surface { is_rough }
+import ./surface { is_found_near, is_rough }
 import ./trips { dipping_path, joins, level_path }
 
 // Everything that a flight's time depends on, apart from its passes.
@@ -64,6 +66,16 @@ pub fn Conditions.travel_time(self, from: Position, to: Position) -> Int {
   claim (result - turn_seconds) * @drone.speed >= from.point.distance(to.point)
   claim @drone.has_time_to_climb(result - turn_seconds, @trip(from, to))
 
+  // It's worked out from the very path that's flown.
+  spec flown = @trip(from, to)
+  claim result - turn_seconds
+    == if @dip(from, to) is none {
+      climbing(flown).ceil_div(@drone.vertical_speed * decimeters_per_meter)
+        + from.point.distance(to.point).ceil_div(@drone.speed)
+    } else {
+      @drone.sloping_time(flown, 0)
+    }
+
   path = @dip(from, to) else return @drone.travel_time(from, to, @ground, @asked_altitude(to))
   @drone.sloping_time(path, 0) + turn_seconds
 }
@@ -97,6 +109,15 @@ pub fn Flight.end(self) -> Position { @passes[@passes.size - 1].end() }
 // The meters above the launch point, rounded up, that a flight comes home at if the return height
 // is too low for the ground on its way.
 pub fn Flight.raised_return(self, conditions: Conditions) -> Int? {
+  // That's only ever for a real spot, within 50 m of its line.
+  claim if result is not none {
+    conditions.return_altitude is some(altitude)
+      and (altitude < safe_clearance or any height: Int {
+        height + safe_clearance > altitude
+          and is_found_near(conditions.ground, @end().point, conditions.launch.point, height)
+      })
+  }
+
   asked = try conditions.return_altitude
   cruise = cruise_altitude(@end(), conditions.launch, conditions.ground, asked)
   if cruise == asked { return none }
@@ -232,7 +253,17 @@ spec fn has_time_for_trip(
   conditions.drone.has_time_to_climb(seconds - turn_seconds, path)
 }
 
-// Nor does it run late by waiting for its camera, wherever in the flight that happens.
+// A trip that doesn't end at the launch point is the same with a return height as with none.
+pub proof fn changes_only_the_trip_home(from: Position, to: Position, conditions: Conditions) {
+  spec without = Conditions { ..conditions, return_altitude: none }
+
+  require to != conditions.launch
+
+  claim conditions.trip(from, to) == without.trip(from, to)
+  claim conditions.travel_time(from, to) == without.travel_time(from, to)
+}
+
+// A flight never runs late by waiting for its camera, wherever in the flight that happens.
 pub proof fn has_time_for_every_photograph(passes: [Pass], conditions: Conditions) {
   claim survey_time(passes, conditions)
     >= (passes.sum(pass => pass.photos.size) - 1) * conditions.camera.seconds_per_photo

@@ -129,6 +129,14 @@ fn return_problems(plan: Plan, survey: Survey) -> List<Problem> {
   var problems = List<Problem>()
   raised = survey.flights.map(flight => flight.raised_return(conditions))
   if raised.filter_map(it => it).max() is some(meters) {
+    prove raised == survey.flights.map(it => it.raised_return(plan.conditions()))
+    prove raised.has(meters)
+    prove every it in raised { (it else meters) <= meters }
+    prove is_true(
+      :raised_returns(numbers_of(raised.map(it => it is not none)), meters),
+      plan,
+      survey,
+    )
     problems.push(:raised_returns(numbers_of(raised.map(it => it is not none)), meters))
   }
 
@@ -139,8 +147,11 @@ fn return_problems(plan: Plan, survey: Survey) -> List<Problem> {
 
 // Which of them are true, counting from 1.
 fn numbers_of(answers: [Bool]) -> List<Int> {
+  claim result.is_empty() == (every it in answers { not it })
   claim every number in result { 1 <= number <= answers.size and answers[number - 1] }
-  claim every index, it in answers { if it { result.has(index + 1) } }
+  claim every index, it in answers {
+    if it { result.has(index + 1) }
+  }
 
   var numbers = List<Int>()
   for index, it in answers {
@@ -188,9 +199,12 @@ spec fn is_true(problem: Problem, plan: Plan, survey: Survey) -> Bool {
     :flights_too_high(numbers, meters) => plan.forbids(meters)
       and survey.flight_heights.max() == meters
       and numbers == survey.high_flights(plan)
-    :raised_returns(numbers, meters) =>
-      numbers == numbers_of(survey.flights.map(it => it.raised_return(plan.conditions()) is not none))
-        and survey.flights.filter_map(it => it.raised_return(plan.conditions())).max() == meters
+    :raised_returns(numbers, meters) => {
+      raised = survey.flights.map(it => it.raised_return(plan.conditions()))
+      numbers == numbers_of(raised.map(it => it is not none))
+        and raised.has(meters)
+        and every it in raised { (it else meters) <= meters }
+    }
     :dipping_returns(numbers) => numbers.size > 0
       and numbers == numbers_of(survey.flights.map(it => it.has_dipping_return(plan.conditions())))
     :too_few_photos(spots) =>

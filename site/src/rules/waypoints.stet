@@ -106,6 +106,10 @@ fn route(flight: Flight, conditions: Conditions) -> List<Waypoint> {
     conditions.drone.has_time_to_climb(flight.seconds(), path_of(result))
   }
 
+  // It ends with the trip home that the estimate has.
+  spec way_home = conditions.trip(flight.end(), conditions.launch)
+  claim result.size >= way_home.size and path_of(result)[result.size - way_home.size..] == way_home
+
   var position = conditions.launch
   var waypoints: List<Waypoint> = [Waypoint { action: :take_off, position }]
   for done, pass in flight.passes {
@@ -127,7 +131,6 @@ fn route(flight: Flight, conditions: Conditions) -> List<Waypoint> {
   }
 
   spec before = path_of(waypoints)
-  spec way_home = conditions.trip(position, conditions.launch)
   waypoints.append(on_the_way(position, conditions.launch, conditions))
   waypoints.push(Waypoint { action: :land, position: conditions.launch })
   prove path_of(waypoints) == before + way_home[1..]
@@ -255,6 +258,30 @@ pub proof fn downloads_stay_under_the_ceiling(plan: Plan) {
     every flight in survey.flights {
       is_path_under(plan.ground, path_of(route(flight, plan.conditions())), ceiling)
     }
+  }
+}
+
+// Nor is a drone ever where the other team doesn't expect it. In a ready plan, each trip home goes
+// straight up or down to the return height, stays there until it's over the launch point, and
+// lands.
+pub proof fn ready_plans_come_home_at_the_return_height(plan: Plan, flight: Flight) {
+  spec survey = Survey.of(plan)
+
+  require problems_of(plan, survey).is_empty() and survey.flights.has(flight)
+
+  claim if plan.return_height is some(meters) {
+    (last, launch) = (flight.end(), plan.launch_position())
+    altitude = launch.altitude + meters * decimeters_per_meter
+    (start, end) = (Position { ..last, altitude }, Position { ..launch, altitude })
+    plan.conditions().trip(last, launch)
+      == if last == start { [last, end, launch] } else { [last, start, end, launch] }
+  }
+}
+
+// No pass starts on the ground at the launch point, so no other trip is taken for the trip home.
+pub proof fn passes_start_in_the_air(plan: Plan) {
+  claim every it in layout.lay_out(plan) {
+    every pass in it.passes { pass.start() != plan.launch_position() }
   }
 }
 
