@@ -83,8 +83,9 @@ The brief leaves the rest open, and the page decides it like this.
   the camera's time per photograph. Their sum is rounded up once, to a second. A leg's length is
   taken to the next millimeter.
 - Between passes, and to and from home, the drone climbs straight up, flies level, and comes
-  straight down. Each such trip takes 5 seconds more for turning. On a pass, or between two, it
-  slows down if the camera couldn't keep up.
+  straight down. With a return height, the trip home may start by going down. Each such trip takes
+  its climbing and descending, then its distance, each rounded up to a second, and 5 seconds more
+  for turning. On a pass, or between two, it slows down if the camera couldn't keep up.
 - **A trip that would go over the ceiling dips.** Its line is cut into steps of about 10 m, whose
   ends are rounded to the nearest meter. Each step is flown at the level trip's altitude, or at the
   ceiling above the step's lowest ground if that's less. The drone slopes down to a lower step and
@@ -174,9 +175,12 @@ In them, "the ground" is the whole surface between the spots, with nothing round
 
 - The flights' passes, end to end, are exactly the blocks' passes.
 - A flight's estimate is the trip from the launch point, its passes and the hops between them, and
-  the trip home.
-- Except straight up or down, each trip flies at least 30 m above all ground within 20 m of it. It
-  climbs above its higher end only as far as some ground within 50 m of its line needs.
+  the trip home. Its waypoints end with that same trip home, and the time is worked out from it.
+- Except straight up or down, each trip flies at least 30 m above all ground within 20 m of it,
+  whatever the return height. It flies above its higher end, or above the return height if it's
+  coming home at one, only as far as some ground within 50 m of its line needs.
+- A return height changes no trip to a pass or between two. That a plan with none has the figures
+  and waypoints that it had before there were return heights is only tested.
 - A trip is flown level unless that's measured as over the ceiling, and its dip as under it. A dip's
   corners are on the trip's line, to the nearest meter, and are no higher than the level trip. Just
   where it dips is only tested.
@@ -207,6 +211,8 @@ In them, "the ground" is the whole surface between the spots, with nothing round
   inside the frame of one that's taken, at its own ground height.
 - Every leg of a ready plan's waypoints is straight up or down, or is at least 30 m above all ground
   within 20 m of it, whether it's level or sloping.
+- In a ready plan with a return height, every trip home goes straight up or down to exactly that
+  height, stays at it until it's over the launch point, and comes straight down.
 - Waypoints are refused exactly when a block is too low, a flight is too long, or either is over the
   ceiling. Any that aren't refused keep that same distance from the ground, are never above the
   ceiling anywhere along any leg, and have flights that fit their batteries. Which blocks and
