@@ -137,15 +137,23 @@ The brief leaves the rest open, and the page decides it like this.
 
 ## What's proved, and what's only tested
 
-`stet prove` proves these for every plan, of calls that return. The claims are in site/src/rules.
-In them, "the ground" is the whole surface between the spots, with nothing rounded.
+`stet prove` proves these for every plan, provided that the calculation finishes without an error.
+Here "the ground" is the whole surface between the spots, with nothing rounded. The claims are in
+site/src/rules.
+
+Two gaps apply throughout:
+
+- **What's proved of the waypoints is proved of the route, before it's written to a file.** Writing
+  the file is only tested. That includes measuring its places and heights from the launch point.
+- **"Fits a battery" means that the estimate does.** That flying the waypoints takes no longer than
+  the estimate is only tested. The parts of that which are proved are under Times.
 
 **Coverage**
 
 - Each spot's count, and each marker's, is the number of photographs that show it at its own height.
   The photographs that are counted are exactly those that the flights take.
-- A hill is said to be in the way exactly when some ground, anywhere along the straight line to the
-  camera, is above that line. Working that out always ends, and never panics.
+- A hill is said to be in the way exactly when some ground is above the straight line to the camera.
+  Working that out always finishes without an error.
 - The gaps are exactly the area's spots whose count is too low, or whose square has no one
   photograph that shows all four corners. Which spots are inside the boundary is only tested,
   against a separate model.
@@ -157,70 +165,83 @@ In them, "the ground" is the whole surface between the spots, with nothing round
 **Blocks**
 
 - A block's passes run from edge to edge of it. Each photograph is at the block's height above the
-  launch point, or above the ground under it if the block follows the ground. They overlap by at
-  least what was asked, on flat ground that's that far below. That there are no more of them than
-  that needs is only tested.
+  launch point, or above the ground under it if the block follows the ground.
+- The photographs overlap by at least what was asked, on flat ground that's the block's height below
+  them. That there are no more of them than that needs is only tested.
 - A block is left out only if it would take the plan past 10,000 photographs, or they'd be less than
-  a meter apart. The button that closes gaps never leaves out a block that was being flown.
+  a meter apart. The button that closes gaps checks each answer, and stops before it would leave out
+  a block that was being flown.
 - A level block's clearance is never overstated, for any ground in it or within 20 m. It's measured
   from a real spot, at most 29 m past each edge.
-- Nor is a following block's, for any ground within 20 m of any part of a pass. That it isn't
-  lowered for ground that's more than 50 m away is only tested.
+- A following block's clearance is never overstated, for any ground within 20 m of a pass. That it
+  isn't lowered for ground that's more than 50 m away is only tested.
 - A block's greatest height is the most that its passes get above the ground, between photographs
   too, rounded up to a meter.
-- No ground in a block is above what's taken for its own highest. Spots under 10 m outside it can
-  count too. The overlaps that are worked out from that are only tested.
+- The overlaps that are shown for a level block are only tested. The ground that they're worked out
+  for is proved to be at least as high as any in the block.
 
 **Flights**
 
-- The flights' passes, end to end, are exactly the blocks' passes.
-- A flight's estimate is the trip from the launch point, its passes and the hops between them, and
-  the trip home. Its waypoints end with that same trip home, and the time is worked out from it.
+- Every pass is in exactly one flight, and they stay in order.
+- A flight of two or more passes leaves the battery's reserve.
+- No flight ends while it could fly the next pass and come home. It can end where the next two would
+  have fitted, so "as many as fit" isn't proved, and REVIEWS.md has plans where it's false.
+- A flight's waypoints start and end at the launch point, and have exactly its photographs, in
+  order. They end with the same trip home that its estimate is worked out from.
+- A flight's greatest height is never understated. It's exact until it's rounded, except on a leg
+  that slants across the grid, where it's measured from a spot within 50 m.
+
+**Trips, to and from the launch point and between passes**
+
 - Except straight up or down, each trip flies at least 30 m above all ground within 20 m of it,
-  whatever the return height. It flies above its higher end, or above the return height if it's
-  coming home at one, only as far as some ground within 50 m of its line needs.
-- A return height changes no trip to a pass or between two. That a plan with none has the figures
-  and waypoints that it had before there were return heights is only tested.
-- A trip is flown level unless that's measured as over the ceiling, and its dip as under it. A dip's
-  corners are on the trip's line, to the nearest meter, and are no higher than the level trip. Just
-  where it dips is only tested.
-- A trip whose ends are under the ceiling stays under it, unless two spots within 50 m of one place
-  on its line differ by more than the ceiling less 30 m.
-- A flight's greatest height is never understated. For a slanting leg, it's measured from a spot
-  within 50 m of that leg, and for any other it's exact until it's rounded.
+  whatever the return height.
+- A level trip is flown at the height of its higher end, or at the return height if it's coming home
+  at one. It goes higher only as far as some ground within 50 m of its line needs.
+- A return height changes only the trips home. That a plan with none has the figures and waypoints
+  that it had before there were return heights is only tested.
+- A trip dips only if it's measured as over the ceiling when it's level, and as under it with the
+  dip. Just where it dips is only tested, and so is that a dip on the way home goes no higher than
+  the level trip would.
+- A trip whose ends are under the ceiling stays under it, unless the ground is too rough. That means
+  two spots, within 50 m of one place on its line, that differ by more than the ceiling less 30 m.
+
+**Times**
+
+- A flight's estimate is the trip from the launch point, its passes, the trips between them, and the
+  trip home. It has time for all the climbing and descending in its waypoints, and for every one of
+  its photographs.
 - A level trip's time covers its climb, its distance and its descent, one after another, and the
-  turning. Rounding adds less than 2 seconds. A level pass takes as long as its length or its camera
-  needs, and so does a hop.
+  turning. Rounding adds less than 2 seconds.
+- A level pass takes as long as its length or its camera needs. A trip between passes waits for the
+  camera too.
 - A following pass or a dipping trip has time for the distance between its ends, and for all its
   climbing and descending. That its time is exactly the sum of its legs' is only tested.
-- Each flight's estimate covers all the climbing and descending in its waypoints, from take-off to
-  landing. It has time for every one of its photographs too.
-- A flight of two or more passes leaves the battery's reserve, and no flight ends while it has room
-  for the next pass.
-- A flight's waypoints start and end at the launch point, and have exactly its photographs, in
-  order. Writing them as a spreadsheet, with the numbers of their flights and passes, is only
-  tested. So is that flying them takes no longer than the estimate.
 
 **Ready**
 
-- The list of problems is empty exactly when the conditions for "Ready" hold. Each problem in it is
-  real, and has the right block and figure. A block that's too low, a flight that's too long, and
-  any of either that's over the ceiling, is always listed. That the others are is only tested, and
-  what's missed isn't listed until there's an area and a block.
+- A plan is "Ready" only when all the conditions for that hold. Otherwise a problem is listed.
+- Each problem that's listed is real, and has the right block and figure, but for two things that
+  are only tested. One is that a flight that's named as dipping on its way home really does. The
+  other is the height that's given for a raised trip home, which is tested only from a launch point
+  at 0 m.
+- A block that's too low, a flight that's too long, and anything over the ceiling are always listed.
+  That each other problem gets its own line is only tested. Gaps and missed markers aren't listed
+  until there's an area and a block.
 - In a ready plan, every spot of the area is in enough photographs, and every point of its square is
   inside the frame of one that's taken, at its own ground height.
-- Every leg of a ready plan's waypoints is straight up or down, or is at least 30 m above all ground
-  within 20 m of it, whether it's level or sloping.
 - In a ready plan with a return height, every trip home goes straight up or down to exactly that
   height, stays at it until it's over the launch point, and comes straight down.
-- Waypoints are refused exactly when a block is too low, a flight is too long, or either is over the
-  ceiling. Any that aren't refused keep that same distance from the ground, are never above the
-  ceiling anywhere along any leg, and have flights that fit their batteries. Which blocks and
-  flights a refusal names is only tested.
 
-The ranges of the settings are checked at run time, as they're typed and as a plan is read. Outside
-the line of sight and the search for a dip, so are the indexes and sums that the compiler couldn't
-prove safe.
+**Downloads**
+
+- Waypoints are refused exactly when a block is too low, a flight is too long, or either is over the
+  ceiling. Which blocks and flights a refusal names is only tested.
+- In waypoints that download, ready or not, every leg is straight up or down, or is at least 30 m
+  above all ground within 20 m of it. No part of any leg is above the ceiling, and each flight fits
+  its battery.
+
+The ranges of the settings are checked as they're typed, and as a plan is read. Any index or sum
+that the compiler couldn't prove safe is checked as the page runs.
 
 Everything else is only tested: the drawn footprints, the brush, how well the button closes gaps,
 files, playback, and all that the page shows. The page tests run in Chromium, and compare its
