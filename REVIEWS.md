@@ -66,3 +66,63 @@ These look deliberate, or README.md names them, but each could hurt a user.
 5. **A block's edge can be given another number than was typed, with no message.** In the example,
    move block A east by typing a west edge of 1000, and then an east edge of 1400. It runs from 860
    to 1400. The field does show the 860.
+
+## 2027-01-09, a second review, of 5856cb0
+
+I found two bugs, both on touch screens. I found no wrong figure. The code hasn't changed since the
+review above, so its bug is still open.
+
+### What I tried
+
+All of it was on the built page, in Chromium. The touch screens were emulated, and not real devices.
+
+- Pinching, swiping and flicking on a tablet and a phone, and windows from 320 to 1,400 pixels wide.
+- 60 random hilly plans, many with crossed boundaries, or with blocks, markers and the launch point
+  on the site's edge. A separate model checked the drawn gaps and counts at 24,000 spots, 720
+  markers' counts, 114 blocks' overlaps or clearances, and the corners of about 4,000 footprints in
+  playback. All agreed.
+- The button that closes gaps, on 13 plans. It never took over 2 s.
+- Builds of two earlier versions: their saved plans and files, and a tab of each that's left open
+  beside today's. Blocked storage, and going Back after another tab's change. None of these harmed
+  the saved plan.
+- Entries such as `1,400` and `4,500`, and decimals in four other languages. Dragging off the map,
+  zooming in the middle of a drag, held keys, reordering blocks by keyboard, and playing back 3,911
+  photographs.
+
+### Bug 1: a pinch can move a block, and saves it there
+
+Take the example on a tablet of 820 × 1,180 pixels, with both blocks following the ground, so that
+it's 100% covered and ready. Keep the Move tool, which the page opens with. Put one finger on open
+ground at (700, 850), and then a second on block A at (700, 650). Spread them by 50 pixels each.
+
+- The right answer is that the plan doesn't change, whether or not the map zooms. The same pinch
+  zooms if both fingers are on open ground. It does nothing if the finger on the block lands first.
+- The map doesn't zoom, and block A moves 98 m north, so that its north edge goes from 220 to 122.
+  The plan is then 95.1% covered and isn't ready. Nothing says that a block was moved. Undo takes it
+  back, but otherwise it's still there after a reload.
+
+### Bug 2: on a phone that's held sideways, the page gets stuck on the map
+
+Open the example at 844 × 390 pixels. The map is 528 pixels tall and fills the width, and the
+figures, the verdict and all the settings are below it. Flick up from the toolbar to get to them.
+
+- The right answer is that a finger can always scroll on to the settings, or back to the toolbar.
+- Slow swipes stop short, once the toolbar has gone. A hard flick gets past the map. A moderate one
+  (600 or 800 pixels a second) stops 133 or 193 pixels down, where only the map is on the screen.
+- With only the map on the screen, no swipe scrolls either way, even at the edges, and a reload
+  comes back to the same place. A swipe that starts on a block moves it instead: one moved block A
+  260 m south, and that was saved, with Undo out of reach. Turning the phone upright frees the page.
+
+### For the owner to decide
+
+These look deliberate, or README.md names them, but each could hurt a user.
+
+1. **The button that closes gaps will pay any price for a partial answer.** In the example, fly both
+   blocks at 80 m, which is too low, and press it. The plan goes from 708 photographs in 4 flights
+   to 9,948 in 28. It's 96.2% covered, and its blocks are still too low. README.md says only that
+   the answer "may need more batteries".
+2. **Backspace or Delete removes a block whose settings aren't showing, with no message.** Choose
+   block A, open Equipment, and press Backspace outside a field. Delete does it behind the open Plan
+   menu too. Undo brings the block back.
+3. **On a zoomed map, the keys can move something that's out of sight.** Zoom in once on the example,
+   and Tab to marker 6. The map doesn't pan to it, and an arrow key moves it unseen.
