@@ -11,14 +11,6 @@ It's written in Stet, whose pages are experimental, and it has been tried only i
     stet run --watch    # serves it at http://127.0.0.1:8080
     stet release        # writes the site to site/dist
 
-## An open question
-
-What should happen when the return height is too low for a hill on the way home, or is over the
-ceiling? The ticket for it doesn't say. For now the 30 m and the ceiling come first, so that flight
-climbs or dips as any trip does. The page names it and doesn't call the plan ready, since another
-team would look for the drone in the wrong place, but the waypoints still download, with the usual
-warning. They could be refused instead.
-
 ## Using it
 
 It opens on an example valley. Red stripes are ground that isn't covered.
@@ -62,7 +54,8 @@ lists the keys.
   level to the launch point, and comes straight down. No other trip changes.
 - **The 30 m and the ceiling outrank the return height.** If it's too low for the ground on the way,
   that trip home is flown at the least height that keeps the 30 m. If it's over the ceiling, the
-  trip dips. Either way the page names the flight, and the plan isn't ready.
+  trip dips. Either way the page names the flight and the plan isn't ready, but its waypoints
+  download, with a warning.
 - **No waypoints download while a block has too little clearance, a block or a flight is over the
   ceiling, or a flight is too long for a battery.** The page names those blocks or flights. With
   only other problems, they download with a warning. The plan itself can always be saved.

@@ -5,8 +5,8 @@ import ./rules/block { Block }
 import ./rules/drone { Drone }
 import ./rules/examples
 import ./rules/fixtures {
-  cliff_plan, field_plan, gorge_plan, peak_plan, plain_block, plain_drone, plateau_plan, ramp_plan,
-  strips_plan, wall_plan,
+  cliff_plan, field_plan, gorge_plan, meadow_plan, peak_plan, plain_block, plain_drone,
+  plateau_plan, ramp_plan, strips_plan, wall_plan,
 }
 import ./rules/geometry { Point }
 import ./rules/ground { Ground }
@@ -293,6 +293,16 @@ test "waypoints that can't keep to the return height clear the ground, and come 
   choose(tab, "Download the waypoints")
   expect tab.downloads()[0].text().lines()[48..]
     == ["1,fly to,,620,-120,130.0", "1,fly to,,0,0,130.0", "1,land,,0,0,0.0"]
+  expect tab.is_visible("These waypoints are for a plan that isn't ready to fly.")
+}
+
+test "a ridge that raises the trip home keeps a plan from being ready, but not its waypoints" {
+  ground = Ground.shaped(point => if point.x == 200 { 1000 } else { 400 })
+  tab = open_plan(Plan { ..meadow_plan(), ground, return_height: 60 })
+  expect text_of(tab, ".verdict span")
+    == "Flight 1 will come home above the return height to clear the ground, at up to 90 m above the launch point."
+  choose(tab, "Download the waypoints")
+  expect tab.downloads().size == 1
   expect tab.is_visible("These waypoints are for a plan that isn't ready to fly.")
 }
 
