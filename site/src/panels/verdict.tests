@@ -1,10 +1,10 @@
 import test_tabs { wait }
-import ../helpers { enter, open_plan, path_of, saved_plan, text_of }
+import ../helpers { drag, enter, open_plan, path_of, saved_plan, text_of }
 import ../rules/block { Block }
 import ../rules/boundary { Boundary }
 import ../rules/examples
 import ../rules/fixtures {
-  cliff_plan, ditch_plan, field_plan, meadow_plan, plain_block, plateau_plan, ramp_plan,
+  cliff_plan, ditch_plan, field_plan, levee_plan, meadow_plan, plain_block, plateau_plan, ramp_plan,
   strips_plan,
 }
 import ../rules/geometry { Point }
@@ -167,6 +167,34 @@ test "strips that are in no photograph keep a plan from being ready, until the b
   tab.click(close_button)
   wait(1s)
   expect text_of(tab, lines).starts_with("Ready.")
+}
+
+test "a narrow arm of the area keeps a plan from being ready, until a block is flown over it" {
+  tab = open_plan(levee_plan())
+  expect text_of(tab, ".headline") == "77.8% of 3.4 ha covered"
+  expect text_of(tab, lines) == "7,500 m² is in too few photographs."
+
+  // The stripes reach halfway to the next spots, round those from 750 to 1,490 m east.
+  stripes = path_of(tab, ".gaps")
+  expect stripes.starts_with("M750.0 445.0L745.0 450.0L") and stripes.contains("L1495.0 450.0L")
+  expect stripes.split('M').list().size == 1 + 1
+
+  tab.click("Block tool")
+  drag(tab, (700, 400), (1550, 520))
+  expect text_of(tab, ".headline") == "100% of 3.4 ha covered"
+  expect text_of(tab, lines).starts_with("Ready.")
+  expect text_of(tab, ".totals span") == "135 photographs | 1 flight | 13:58 in the air"
+}
+
+test "an area that's only a narrow strip is judged, and a sliver beside a wide one adds nothing" {
+  ((west, north, east, south), headline) = each(
+    ((400, 451, 600, 459), "100% of 2,000 m² covered"),
+    ((349, 419, 670, 500), "100% of 2.6 ha covered"),
+  )
+
+  boundary = Boundary.through([(west, north), (east, north), (east, south), (west, south)])
+  tab = open_plan(Plan { ..meadow_plan(), boundary })
+  expect text_of(tab, ".headline") == headline and text_of(tab, lines).starts_with("Ready.")
 }
 
 test "a block that's flown beside a cliff isn't ready" {
