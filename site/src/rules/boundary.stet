@@ -1,6 +1,7 @@
 // The edge of the area that has to be mapped.
 import ./geometry { Point }
 import ./ground { Spot, point_of, spot_count }
+import ./surface { Place, place_of }
 
 pub const least_corners = 3
 pub const most_corners = 30
@@ -12,11 +13,32 @@ fn Boundary.after(self, index: Int) -> Point {
   @corners[if index + 1 < @corners.size { index + 1 } else { 0 }]
 }
 
-// A point is inside if a line due east from it crosses the edge an odd number of times. So a west
+// A place is inside if a line due east from it crosses the edge an odd number of times. So a west
 // or north side belongs to the area, and an east or south side doesn't.
+pub spec fn Boundary.encloses(self, place: Place) -> Bool { @crosses_oddly(place, @corners.size) }
+
+// This counts only the first so many sides.
+spec fn Boundary.crosses_oddly(self, place: Place, sides: Int) -> Bool {
+  require 0 <= sides <= @corners.size
+
+  if sides == 0 { return false }
+  @crosses_oddly(place, sides - 1) != is_due_east(@corners[sides - 1], @after(sides - 1), place)
+}
+
+// Whether some of the line between two points is due east of the place.
+spec fn is_due_east(from: Point, to: Point, place: Place) -> Bool {
+  (east, south) = (place.x - from.x * place.scale, place.y - from.y * place.scale)
+  (from.y * place.scale > place.y) != (to.y * place.scale > place.y)
+    and ((to.x - from.x) * south - east * (to.y - from.y)) * (to.y - from.y) > 0
+}
+
 pub fn Boundary.contains(self, point: Point) -> Bool {
+  claim result == @encloses(place_of(point))
+
   var is_inside = false
   for index, from in @corners {
+    invariant is_inside == @crosses_oddly(place_of(point), index)
+
     to = @after(index)
     if (from.y > point.y) == (to.y > point.y) { continue }
     side = (to.x - from.x) * (point.y - from.y) - (point.x - from.x) * (to.y - from.y)

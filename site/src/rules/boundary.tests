@@ -28,3 +28,53 @@ test "every tooth of a comb with thirty corners is part of the area" {
     expect comb.contains(Point { x: i * 50, y: 300 }) == (i % 2 == 1)
   }
 }
+
+// The spots of the squares that have some of a side strictly inside. It stays in one square from
+// each grid line that it meets to the next, so this looks just after each, in exact fractions.
+fn squares_on(from: Point, to: Point) -> List<Int> {
+  (east, south) = (to.x - from.x, to.y - from.y)
+  whole = 2 * max(east.abs(), 1) * max(south.abs(), 1)
+  var meetings: List<Int> = [0]
+  for line in 0..=1600 by 10 {
+    if east != 0 { meetings.push((line - from.x) * whole / east) }
+    if south != 0 { meetings.push((line - from.y) * whole / south) }
+  }
+
+  meetings.filter(part => 0 <= part < whole).filter_map(part => {
+    (x, y) = (from.x * whole + east * (part + 1), from.y * whole + south * (part + 1))
+    side = 10 * whole
+    if x % side == 0 or y % side == 0 { none } else { y / side * 161 + x / side }
+  })
+}
+
+fn model_area(boundary: Boundary) -> List<Int> {
+  spots = List.filled_by(spot_count, spot => spot)
+  inside = Set.of(spots.filter(spot => boundary.contains(point_of(spot))))
+  var on_edge = Set<Int>()
+  for index, from in boundary.corners {
+    to = boundary.corners[(index + 1) % boundary.corners.size]
+    for spot in squares_on(from, to) { on_edge.add(spot) }
+  }
+
+  // A step off the site's west side comes to the last column, whose spots are never inside.
+  steps = [-162, -161, -160, -1, 1, 160, 161, 162]
+  spots.filter(
+    spot => inside.has(spot) or (on_edge.has(spot) and not steps.any(it => inside.has(spot + it)))
+  )
+}
+
+test "the area has the spots inside, and the squares on its edge that touch none of theirs" (
+  boundary: Boundary,
+) {
+  expect boundary.spots().map(Int) == model_area(boundary)
+}
+
+type Step = Int where 0 <= it <= 12
+type Steps = List<(Step, Step)> where 3 <= it.size <= 6
+
+// Its sides often run along the grid, or through spots.
+test "so does a small one, at either end of the site" (steps: Steps, is_southeast: Bool) {
+  (west, north) = if is_southeast { (1540, 940) } else { (0, 0) }
+  boundary = Boundary.through(steps.map(((x, y)) => (west + 5 * x, north + 5 * y)))
+  expect boundary.spots().map(Int) == model_area(boundary)
+}

@@ -123,7 +123,8 @@ pub fn meadow_plan() -> Plan {
 // The meadow's area has an arm that's 8 m wide and 830 m long, and lies between two rows of spots.
 pub fn levee_plan() -> Plan {
   boundary = Boundary.through([
-    (350, 420), (670, 420), (670, 451), (1500, 451), (1500, 459), (670, 459), (670, 500), (350, 500),
+    (350, 420), (670, 420), (670, 451), (1500, 451), (1500, 459), (670, 459), (670, 500),
+    (350, 500),
   ])
 
   Plan { ..meadow_plan(), boundary }

@@ -1,6 +1,6 @@
 // What stands between a plan and flying it.
 import ./block { BlockId }
-import ./coverage { appearances, whole_squares_have_no_holes }
+import ./coverage { appearances, is_held_whole, whole_squares_have_no_holes }
 import ./drone { safe_clearance }
 import ./ground { Spot, point_of }
 import ./plan { MarkerNumber, Plan }
@@ -249,4 +249,19 @@ pub proof fn ready_plans_leave_no_holes(plan: Plan, spot: Spot, place: Place) {
 
   prove taken == survey.photos and survey.area.has(spot)
   whole_squares_have_no_holes(spot, place, taken, plan.camera, plan.ground)
+}
+
+// Nor is any part of the area overlooked, however narrow it is. Every place inside the boundary is
+// in a covered square, or in one that touches a covered square.
+pub proof fn ready_plans_overlook_nothing(plan: Plan, place: Place) {
+  spec survey = Survey.of(plan)
+  spec taken = survey.flights.flat_map(flight => flight.passes).flat_map(pass => pass.photos)
+
+  require problems_of(plan, survey).is_empty() and plan.boundary.encloses(place)
+
+  claim any spot in survey.area {
+    place.is_by_square(spot)
+      and appearances(spot, taken, plan.camera, plan.ground) >= plan.required_photos
+      and is_held_whole(spot, taken, plan.camera, plan.ground)
+  }
 }

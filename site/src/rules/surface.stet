@@ -45,6 +45,13 @@ pub spec fn Place.is_in_square(self, spot: Spot) -> Bool {
   0 <= @x - corner.x * @scale <= @side() and 0 <= @y - corner.y * @scale <= @side()
 }
 
+// Whether it's in that square, or in one of the eight that touch it.
+pub spec fn Place.is_by_square(self, spot: Spot) -> Bool {
+  corner = point_of(spot)
+  -@side() <= @x - corner.x * @scale <= 2 * @side()
+    and -@side() <= @y - corner.y * @scale <= 2 * @side()
+}
+
 // The ground's height at a place, multiplied by the square of `place.side()`.
 pub spec fn height(ground: Ground, place: Place) -> Int {
   column = min(place.x / place.side(), columns - 2)
