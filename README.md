@@ -37,6 +37,11 @@ lists the keys.
   at its northwest corner, and all four corners have to appear in that same photograph. So in a
   ready plan, every point of every square of the area is inside some frame, at its own ground
   height. This isn't asked of markers.
+- **A narrow part of the area is judged too.** A square belongs to the area if its spot is inside
+  the dashed line. So does one that has some of that line strictly inside it, unless it touches, by
+  a side or a corner, a square whose spot is inside. Each is judged, counted and striped by its own
+  spot. So in a ready plan, every part of the area is in a covered square, or in one that touches a
+  covered square.
 - **A block is level, or follows the ground.** New blocks are level, at a height above the launch
   point. A following block's photographs are at the same places on the map, and each is at the
   block's height above the ground straight under it, with that ground rounded down to a tenth of a
@@ -67,7 +72,7 @@ lists the keys.
 The brief leaves the rest open, and the page decides it like this.
 
 - The site is 1,600 m by 1,000 m, with heights from 0 to 300 m. A spot is a point on a 10 m grid.
-  Those on the area's east or south side are outside it.
+  Those on the dashed line's east or south side aren't inside it.
 - Between spots, the ground is blended from the four around it. A line of sight that only touches it
   isn't blocked.
 - The camera points straight down. A block is flown north–south or east–west. Its photographs are
@@ -112,8 +117,10 @@ The brief leaves the rest open, and the page decides it like this.
 ## Limits
 
 - Ground between spots can be in fewer photographs than the spots are, or be hidden by a hill.
-- Only the squares of the area's spots are judged, so a sliver along the boundary can be left
-  unjudged.
+- A fringe of the area, up to one 10 m square deep, isn't judged where it touches a square whose
+  spot is inside the dashed line. So a ready plan can miss ground that's up to 10 m from a covered
+  square, or just over 14 m at a corner. Draw the line 10 m wide of anything that you can't do
+  without.
 - Starting plans, and those saved by earlier versions, have no ceiling and no return height. Until
   you set a ceiling, a trip climbs as high as its hills need.
 - The return height is measured from this plan's launch point, so teams that launch from different
@@ -148,8 +155,11 @@ Two gaps apply throughout:
 - A hill is said to be in the way exactly when some ground is above the straight line to the camera.
   Working that out always finishes without an error.
 - The gaps are exactly the area's spots whose count is too low, or whose square has no one
-  photograph that shows all four corners. Which spots are inside the boundary is only tested,
-  against a separate model.
+  photograph that shows all four corners.
+- Every place inside the dashed line is in one of the area's squares, or in a square that touches
+  one. "Inside" means that a line due east from it crosses the dashed line an odd number of times.
+  That the area has exactly the narrow parts' squares that the rule gives is only tested, against a
+  separate model.
 - Raising a place never brings it into a photograph's frame, and ground that's as high as every
   camera is in no photograph. That the frame's size is right for the lens is only tested, against
   a separate model.
@@ -222,6 +232,8 @@ Two gaps apply throughout:
   until there's an area and a block.
 - In a ready plan, every spot of the area is in enough photographs, and every point of its square is
   inside the frame of one that's taken, at its own ground height.
+- In a ready plan, every place inside the dashed line is in a covered square, or in one that touches
+  a covered square.
 - In a ready plan with a return height, every trip home goes straight up or down to exactly that
   height, stays at it until it's over the launch point, and comes straight down.
 

@@ -1,7 +1,9 @@
 // The edge of the area that has to be mapped.
-import ./geometry { Point }
-import ./ground { Spot, point_of, spot_count }
+import ./geometry { Point, site_depth, site_width }
+import ./ground { Spot, columns, point_of, spot_count, spot_spacing }
 import ./surface { Place, place_of }
+
+part boundary_proof
 
 pub const least_corners = 3
 pub const most_corners = 30
@@ -48,18 +50,96 @@ pub fn Boundary.contains(self, point: Point) -> Bool {
   is_inside
 }
 
+// Whether a spot's square belongs to the area. A part that's too narrow to have spots of its own
+// gets the squares that its edge goes through.
+pub spec fn Boundary.has_square(self, spot: Spot) -> Bool {
+  corner = point_of(spot)
+  @contains(corner) or (@cuts_square(corner) and not @has_spot_beside(corner))
+}
+
+// Whether some of the edge is strictly inside the square that has this northwest corner.
+spec fn Boundary.cuts_square(self, corner: Point) -> Bool {
+  any index, from in @corners { cuts(from, @after(index), corner) }
+}
+
+// Marks the squares that a side cuts. Only those in the box round it need to be tried.
+fn mark_cut_squares(edit is_cut: List<Bool>, from: Point, to: Point) {
+  require is_cut.size == spot_count
+  claim is_marked_before(spot_count, is_cut, old is_cut, from, to)
+
+  (west, east) = (min(from.x, to.x) / spot_spacing, max(from.x, to.x) / spot_spacing)
+  (north, south) = (min(from.y, to.y) / spot_spacing, max(from.y, to.y) / spot_spacing)
+  for row in north..south + 1 {
+    invariant is_marked_before(row * columns, is_cut, old is_cut, from, to)
+
+    for column in west..east + 1 {
+      invariant is_marked_before(row * columns + column, is_cut, old is_cut, from, to)
+
+      spot = row * columns + column
+      if cuts(from, to, point_of(spot)) { is_cut[spot] = true }
+    }
+  }
+}
+
+spec fn is_marked_before(end: Int, now: [Bool], before: [Bool], from: Point, to: Point) -> Bool {
+  now.size == spot_count and before.size == spot_count and every spot in 0..spot_count {
+    now[spot] == (before[spot] or (spot < end and cuts(from, to, point_of(spot))))
+  }
+}
+
+// A line misses a square only if it's all past one of the square's sides, or if the square is all
+// on one side of it.
+fn cuts(from: Point, to: Point, corner: Point) -> Bool {
+  if max(from.x, to.x) <= corner.x or min(from.x, to.x) >= corner.x + spot_spacing { return false }
+  if max(from.y, to.y) <= corner.y or min(from.y, to.y) >= corner.y + spot_spacing { return false }
+  (east, south, half) = (to.x - from.x, to.y - from.y, spot_spacing / 2)
+  middle_to_line = east * (corner.y + half - from.y) - south * (corner.x + half - from.x)
+  from == to or middle_to_line.abs() < half * (east.abs() + south.abs())
+}
+
+// Whether the spot of this square, or of one that touches it, is inside.
+fn Boundary.has_spot_beside(self, corner: Point) -> Bool {
+  steps = [-spot_spacing, 0, spot_spacing]
+  steps.any(south => steps.any(east => @contains(corner.moved(east, south))))
+}
+
 pub fn Boundary.spots(self) -> List<Spot> {
-  claim every spot in 0..spot_count { result.has(spot) == @contains(point_of(spot)) }
+  claim every spot in 0..spot_count { result.has(spot) == @has_square(spot) }
 
   // No spot is listed twice, which would make it count double in the share that's covered.
   claim every i in 1..result.size { result[i - 1] < result[i] }
 
-  var inside = List<Spot>()
-  for spot in 0..spot_count {
-    if @contains(point_of(spot)) { inside.push(spot) }
+  var is_cut = List.filled(spot_count, false)
+  for index, from in @corners {
+    invariant is_cut.size == spot_count and every spot in 0..spot_count {
+      is_cut[spot] == any side in 0..index { cuts(@corners[side], @after(side), point_of(spot)) }
+    }
+
+    mark_cut_squares(edit is_cut, from, @after(index))
   }
 
-  inside
+  var area = List<Spot>()
+  for spot in 0..spot_count {
+    corner = point_of(spot)
+    if @contains(corner) or (is_cut[spot] and not @has_spot_beside(corner)) { area.push(spot) }
+  }
+
+  area
+}
+
+// Every place inside the boundary is in one of the area's squares, or in a square that touches one.
+pub proof fn leaves_nothing_out(boundary: Boundary, place: Place) {
+  require boundary.encloses(place)
+  claim any spot in 0..spot_count { boundary.has_square(spot) and place.is_by_square(spot) }
+
+  is_on_the_site(boundary, place, boundary.corners.size)
+  spot = place.y / place.side() * columns + place.x / place.side()
+  prove is_in_cell(place, point_of(spot))
+  if not boundary.cuts_square(point_of(spot)) {
+    goes_with_its_spot(boundary, place, point_of(spot), boundary.corners.size)
+  }
+
+  if not boundary.has_square(spot) { finds_spot_beside(boundary, place, spot) }
 }
 
 pub fn Boundary.middle_of_side(self, index: Int) -> Point {

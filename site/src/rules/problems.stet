@@ -1,5 +1,6 @@
 // What stands between a plan and flying it.
 import ./block { BlockId }
+import ./boundary { leaves_nothing_out }
 import ./coverage { appearances, is_held_whole, whole_squares_have_no_holes }
 import ./drone { safe_clearance }
 import ./ground { Spot, point_of }
@@ -230,7 +231,7 @@ pub proof fn ready_plans_cover_the_area(plan: Plan, spot: Spot) {
   spec survey = Survey.of(plan)
   spec taken = survey.flights.flat_map(flight => flight.passes).flat_map(pass => pass.photos)
 
-  require problems_of(plan, survey).is_empty() and plan.boundary.contains(point_of(spot))
+  require problems_of(plan, survey).is_empty() and plan.boundary.has_square(spot)
 
   claim appearances(spot, taken, plan.camera, plan.ground) >= plan.required_photos
 
@@ -242,7 +243,7 @@ pub proof fn ready_plans_leave_no_holes(plan: Plan, spot: Spot, place: Place) {
   spec survey = Survey.of(plan)
   spec taken = survey.flights.flat_map(flight => flight.passes).flat_map(pass => pass.photos)
 
-  require problems_of(plan, survey).is_empty() and plan.boundary.contains(point_of(spot))
+  require problems_of(plan, survey).is_empty() and plan.boundary.has_square(spot)
   require place.is_in_square(spot)
 
   claim any photo in taken { plan.camera.frames_place(photo, place, plan.ground) }
@@ -264,4 +265,7 @@ pub proof fn ready_plans_overlook_nothing(plan: Plan, place: Place) {
       and appearances(spot, taken, plan.camera, plan.ground) >= plan.required_photos
       and is_held_whole(spot, taken, plan.camera, plan.ground)
   }
+
+  prove taken == survey.photos
+  leaves_nothing_out(plan.boundary, place)
 }

@@ -22,7 +22,7 @@ pub data Survey {
   counts: List<Int>,
   // Whether any one photograph holds each spot's whole square.
   is_whole: List<Bool>,
-  // The spots inside the boundary, and those of them that aren't covered.
+  // The spots of the area's squares, and those of them that aren't covered.
   area: List<Spot>,
   gaps: List<Spot>,
 }
@@ -38,9 +38,7 @@ pub fn Survey.of(plan: Plan) -> Survey {
     result.counts[spot] == appearances(spot, result.photos, plan.camera, plan.ground)
   }
 
-  claim every spot in 0..spot_count {
-    result.area.has(spot) == plan.boundary.contains(point_of(spot))
-  }
+  claim every spot in 0..spot_count { result.area.has(spot) == plan.boundary.has_square(spot) }
 
   claim every spot in 0..spot_count {
     result.is_whole[spot] == is_held_whole(spot, result.photos, plan.camera, plan.ground)
