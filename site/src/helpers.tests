@@ -3,9 +3,19 @@ import json
 import test_tabs { BrowserTab, css, open_blank_tab }
 import ./rules/plan { Plan }
 
-// Before its first visit, a tab can only be given a plan where earlier versions kept theirs.
 pub fn open_plan(plan: Plan, browser: Str = "tab") -> BrowserTab {
-  tab = open_blank_tab(browser: browser)
+  visit_with(open_blank_tab(browser: browser), plan)
+}
+
+pub fn open_on_touch_screen(plan: Plan, width: Int, height: Int) -> BrowserTab {
+  tab = open_blank_tab()
+  tab.add_touch_screen()
+  tab.resize(width, height)
+  visit_with(tab, plan)
+}
+
+// Before its first visit, a tab can only be given a plan where earlier versions kept theirs.
+fn visit_with(tab: BrowserTab, plan: Plan) -> BrowserTab {
   tab.store(:local, "plan", json.encode(plan))
   tab.visit("/")
   tab
