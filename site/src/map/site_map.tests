@@ -1,6 +1,8 @@
+import random
 import test_tabs { BrowserTab, css }
-import ../helpers { open_on_touch_screen, saved_plan, text_of }
+import ../helpers { enter, open_on_touch_screen, saved_plan, text_of }
 import ../rules/fixtures { following_valley }
+import ../state/workspace { Tool }
 
 with test_tabs
 
@@ -58,6 +60,12 @@ test "a pinch zooms and changes nothing, whatever the fingers land on" {
   // It grows as much as the space between the fingers did.
   apart = F64((first.1 - second.1).abs()) * 820.0 / 1600.0
   expect scale(tab).is_near((apart + 100.0) / apart, 0.02)
+
+  // What was between them still is.
+  (x, y) = pixels((first.0, (first.1 + second.1) / 2), 0.0)
+  (frame, map) = (tab.bounding_box(css(".map-frame")), tab.bounding_box(css("#map")))
+  expect (map.x + x * scale(tab)).is_near(frame.x + x, 3.0)
+  expect (map.y + y * scale(tab)).is_near(frame.y + y, 3.0)
 }
 
 test "a finger that's lifted and put back on a block is still part of the pinch" {
@@ -69,5 +77,113 @@ test "a finger that's lifted and put back on a block is still part of the pinch"
   slide(tab, 2, in_block, -50.0)
   tab.finger_up(finger: 2)
   tab.finger_up(finger: 1)
+  expect_unchanged(tab)
+}
+
+test "a finger that lands on a block while another scrolls the page doesn't move it" {
+  tab = open_on_tablet()
+  top = tab.bounding_box(css("#map")).y
+  tab.finger_down(css(".side-view"), 250.0, 80.0)
+  tab.finger_move(css(".side-view"), 250.0, 20.0)
+  expect tab.bounding_box(css("#map")).y < top
+  land(tab, 2, in_block)
+  slide(tab, 2, in_block, -50.0)
+  tab.finger_up(finger: 2)
+  tab.finger_up(finger: 1)
+  expect_unchanged(tab)
+}
+
+test "a second finger on the map also calls off a drag in the list of blocks" {
+  has_second_finger = each(false, true)
+  tab = open_on_touch_screen(following_valley(120), 820, 1400)
+  tab.finger_down("Move block A", 10.0, 10.0)
+  tab.finger_move(css(".block-list"), 25.0, 120.0)
+  if has_second_finger {
+    land(tab, 2, open_ground)
+    tab.finger_up(finger: 2)
+  }
+
+  tab.finger_up()
+  expect text_of(tab, ".letter") == if has_second_finger { "A | B" } else { "B | A" }
+}
+
+// The grip is block A's, once that's selected. The last is on the side view, just under the map.
+table Landing | x: Int | y: Int {
+  ground      | 700    | 850
+  block       | 300    | 550
+  marker      | 420    | 640
+  launch      | 730    | 560
+  corner      | 470    | 240
+  grip        | 880    | 740
+  off_the_map | 500    | 1150
+}
+
+fn land_on(tab: BrowserTab, finger: Int, landing: Landing) {
+  if landing == :off_the_map {
+    tab.finger_down(css(".side-view"), 250.0, 80.0, finger: finger)
+  } else {
+    land(tab, finger, (landing.x, landing.y))
+  }
+}
+
+// A finger that's up lands, and one that's down slides or is lifted. The last one stays down.
+fn act_at_random(tab: BrowserTab, edit down: Set<Int>, edit rng: random.Rng) {
+  (finger, at) = (1 + rng.below(3), Landing.all[rng.below(Landing.all.size)])
+  match rng.below(8) {
+    0 => tab.press("ctrl+z")
+    1 => tab.press("delete")
+    2 => drag_with_mouse(tab)
+    _ if not down.has(finger) => {
+      land_on(tab, finger, at)
+      down.add(finger)
+    }
+    3 | 4 if down.size > 1 => {
+      tab.finger_up(finger: finger)
+      _ = down.swap_remove(finger)
+    }
+    else => slide(tab, finger, (at.x + 60, at.y), -30.0)
+  }
+}
+
+fn drag_with_mouse(tab: BrowserTab) {
+  tab.point_at(css(".map-frame"), 300.0, 250.0)
+  tab.pointer_down()
+  tab.point_at(css(".map-frame"), 350.0, 300.0)
+  tab.pointer_up()
+}
+
+test "from when a second finger lands until all are lifted, nothing changes the plan" {
+  set_time_limit(4m)
+  (tool, has_first_moved) = (each(Tool.all), each(false, true))
+  var rng = random.new(2 * Int(tool) + if has_first_moved { 1 } else { 0 })
+  tab = open_on_tablet()
+  enter(tab, "Photographs required", "4")
+  (plan, figures) = (saved_plan(tab), text_of(tab, ".summary p"))
+  for first in Landing.all {
+    tab.tap("Blocks")
+    tab.tap("Settings of block A")
+    tab.tap("{tool.label} tool")
+    if tab.is_enabled("Show all") { tab.tap("Show all") }
+
+    land_on(tab, 1, first)
+    if has_first_moved and first != :off_the_map { slide(tab, 1, (first.x + 90, first.y), -40.0) }
+
+    // At least one of the two is on the map.
+    choices = Landing.all.filter(it => it != :off_the_map or first != :off_the_map)
+    second = choices[rng.below(choices.size)]
+    land_on(tab, 2, second)
+    slide(tab, 2, (second.x + 60, second.y), -30.0)
+    var down = Set.of([1, 2])
+    for _ in 0..4 {
+      expect (first, second, text_of(tab, ".summary p")) == (first, second, figures)
+      act_at_random(tab, edit down, edit rng)
+    }
+
+    for finger in down { tab.finger_up(finger: finger) }
+    expect (first, second, saved_plan(tab) == plan) == (first, second, true)
+  }
+
+  // The entry is still the only step to undo, and the page takes changes again.
+  tab.tap("Undo")
   expect_unchanged(tab)
 }
