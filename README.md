@@ -28,6 +28,10 @@ The last 200 changes can be undone, until the page is reloaded or another tab ch
 field that refuses an entry says what it takes. All of it can be done by keyboard, and **Help**
 lists the keys.
 
+On a touch screen, one finger works as the mouse does, and two zoom the map, with any tool and
+whatever they land on. From when the second lands until all are lifted, nothing changes the plan,
+and whatever the first was doing is called off. That's so even if one of them is beside the map.
+
 ## The rules
 
 - **A spot counts as covered only when it appears in the required number of photographs at its own
@@ -263,6 +267,6 @@ surface.stet says what the claims mean by the ground, and the files that end in 
 long proofs. drawing/ turns the results into paths and pixels, state/ has the vars, the gestures and
 the keys, and map/ and panels/ have the views.
 
-It uses Stet's look, icons, zoomable, data_table, sortable, undo, uploads, tabs, menus, dialog,
-toasts, notices, tooltips and shortcuts. It leaves out extra/panes, since the map has a fixed shape
-and zooms by itself, and the side panel has to go under it on a phone.
+It uses Stet's look, icons, zoomable, gestures, data_table, sortable, undo, uploads, tabs, menus,
+dialog, toasts, notices, tooltips and shortcuts. It leaves out extra/panes, since the map has a
+fixed shape and zooms by itself, and the side panel has to go under it on a phone.

@@ -1,8 +1,10 @@
 // The map, with its layers from the ground up.
+import browser
 import extra/zoomable { Zoom, Zoomable }
 import ../rules/geometry { site_depth, site_width }
 import ../state/dragging
 import ../state/keys
+import ../state/pinching
 import ../state/workspace
 import ./block_layer
 import ./brush_ring { BrushRing }
@@ -18,8 +20,21 @@ import ./terrain
 pub view SiteMap() {
   var zoom = Zoom.new()
 
-  <div class="map-frame">
-    <Zoomable label="Map" zoom={edit @zoom} fills={true} wheel_zooms={true} most={6.0}>
+  fn watch_fingers() {
+    document.on_pointerdown(it => pinching.land(it), capture: true)
+    document.on_pointermove(it => pinching.move(it, edit @zoom), capture: true)
+    document.on_pointerup(it => pinching.lift(it), capture: true)
+    document.on_pointercancel(it => pinching.lift(it), capture: true)
+  }
+
+  <div class="map-frame" on.mount={watch_fingers()}>
+    <Zoomable
+      label="Map"
+      zoom={edit @zoom}
+      fills={true}
+      wheel_zooms={true}
+      most={pinching.most_zoom}
+    >
       // Chromium would let the <svg> take the focus with any tool, if these handlers were on it.
       <div
         class="sheet"

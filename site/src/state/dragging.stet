@@ -28,6 +28,8 @@ pub var pointer: Point? = none
 var drag: Drag? = none
 var aimed_at: Handle? = none
 
+pub live is_under_way = @drag is not none
+
 // A shape calls this when it's pressed, just before that press bubbles up to the map.
 pub fn aim(handle: Handle) { @aimed_at = handle }
 
@@ -43,9 +45,9 @@ fn point_under(event: PointerEvent) -> Point {
 pub fn press(event: PointerEvent) {
   aimed = @aimed_at.take()
   @pointer = point_under(event)
-  if event.button != 0 { return }
+  if event.button != 0 or editor.is_held { return }
 
-  // A second finger calls off what the first was doing.
+  // A mouse, a pen or a finger calls off what another of them was doing.
   if @drag is some(earlier) and earlier.press.id != event.id {
     cancel()
     return event.stop_propagation()
@@ -88,7 +90,9 @@ fn handle_for(aimed: Handle?) -> Handle? {
 // A mouse's press enters what was typed in a field, but a finger's or a pen's doesn't. It's done as
 // they arrive, since the press itself may take the field away before its change is heard.
 pub fn arrive(event: PointerEvent) {
-  if event.touch or event.pen { document.query_selector("input:focus")?.blur() }
+  if (event.touch or event.pen) and not editor.is_held {
+    document.query_selector("input:focus")?.blur()
+  }
 }
 
 // A finger leaves as soon as it's lifted, but what it touched is still of interest.

@@ -12,6 +12,9 @@ var history = undo.History<Plan>.new(max_steps: 200)
 // The plan as a drag would leave it. It's shown, but isn't saved until the drag ends.
 var draft: Plan? = none
 
+// While it's held, nothing changes the plan.
+pub var is_held = false
+
 // Earlier versions kept the plan in the ordinary area, from which a crash can take a minute's work.
 // What they left there is used until the first change.
 live earlier = storage.slot("plan", examples.valley())
@@ -58,6 +61,8 @@ fn save(plan: Plan) -> ignorable Bool {
   true
 }
 
+pub fn hold(is_held: Bool) { @is_held = is_held }
+
 // The repeats of a held key are undone together with its first press.
 pub fn change(make_change: fn(edit Plan), is_repeat: Bool = false) {
   var next = copy @saved.value
@@ -65,9 +70,10 @@ pub fn change(make_change: fn(edit Plan), is_repeat: Bool = false) {
   replace_plan(next, is_repeat: is_repeat)
 }
 
-// Returns false if another tab got there first.
+// Returns false if the plan is held, or if another tab got there first.
 pub fn replace_plan(next: Plan, is_repeat: Bool = false) -> ignorable Bool {
   @draft = none
+  if @is_held { return false }
   if next == @saved.value { return true }
   if not (is_repeat and @history.can_undo()) { @history.record(@saved.value) }
   save(next)
@@ -77,13 +83,13 @@ pub fn replace_plan(next: Plan, is_repeat: Bool = false) -> ignorable Bool {
 pub fn step_back() {
   if @has_draft { return drop_draft() }
   var restored = copy @saved.value
-  if @history.undo(edit restored) { save(restored) }
+  if not @is_held and @history.undo(edit restored) { save(restored) }
 }
 
 pub fn step_forward() {
   @draft = none
   var restored = copy @saved.value
-  if @history.redo(edit restored) { save(restored) }
+  if not @is_held and @history.redo(edit restored) { save(restored) }
 }
 
 // Shows the saved plan with a change, in place of any earlier draft.
