@@ -20,15 +20,20 @@ fn Screen.shows(self, target: Str) -> Bool {
   box.y >= 0.0 and box.y + box.height <= @height + 1.0
 }
 
-// The middle of a place that's 44 pixels each way, and is clear of all that keeps a swipe for
-// itself.
-fn Screen.free_place(self) -> (F64, F64)? {
-  keepers = @tab.bounding_boxes(css(".map-frame, .verdict, .sortable-handle"))
+// All that keeps a swipe for itself. Beside the map, the panel scrolls before the page does.
+fn Screen.keepers(self) -> List<BoundingBox> {
+  @tab.bounding_boxes(css(".map-frame, .verdict, .sortable-handle"))
+    + @tab.bounding_boxes(css(".panel")).filter(panel => panel.x > 0.0)
+}
+
+// The middle of a place that's 44 pixels each way and is clear of them, once the page has been
+// scrolled so much farther.
+fn Screen.free_place(self, keepers: [BoundingBox], farther: F64) -> (F64, F64)? {
   xs = [0.0] + keepers.map(it => it.x + it.width)
-  ys = [@height / 2.0 - 22.0, 0.0] + keepers.map(it => it.y + it.height)
+  ys = [@height / 2.0 - 22.0, 0.0] + keepers.map(it => it.y + it.height - farther)
   for y in ys.filter(it => 0.0 <= it <= @height - 44.0) {
     for x in xs.filter(it => 0.0 <= it <= @width - 44.0) {
-      place = BoundingBox { x, y, width: 44.0, height: 44.0 }
+      place = BoundingBox { x, y: y + farther, width: 44.0, height: 44.0 }
       if not keepers.any(it => it.overlaps(place)) { return (x + 22.0, y + 22.0) }
     }
   }
@@ -39,7 +44,7 @@ fn Screen.free_place(self) -> (F64, F64)? {
 // Swipes to see what's farther down the page, or farther up it, and expects that the page moves.
 fn Screen.swipe(self, is_down: Bool) {
   before = @scrolled()
-  place = @free_place()
+  place = @free_place(@keepers(), 0.0)
   expect (@width, @height, before, place is not none) == (@width, @height, before, true)
   (x, y) = place else return
   @tab.finger_down(css("html"), x, y + before)
@@ -51,13 +56,34 @@ fn Screen.swipe(self, is_down: Bool) {
 
 test "on a phone that's held sideways, swipes get past the map to the verdict, and back to Undo" {
   set_time_limit(2m)
-  (width, height) = each((844, 390), (667, 375), (568, 320))
+  (width, height) = each((844, 390), (667, 375), (568, 320), (932, 320))
   (tool, is_zoomed) = each(("Move", false), ("Ground", false), ("Move", true))
   screen = Screen.open(width, height, tool, is_zoomed)
   while not screen.shows(css(".verdict")) { screen.swipe(true) }
   while not screen.shows("Undo") { screen.swipe(false) }
   is_same = saved_plan(screen.tab) == examples.valley()
   expect is_same and screen.tab.is_disabled("Undo")
+}
+
+test "in any window, wherever the page is scrolled to, there's a place for a swipe" {
+  set_time_limit(3m)
+  (tool, is_zoomed) = each(("Move", false), ("Ground", true))
+  tab = Screen.open(320, 320, tool, is_zoomed).tab
+
+  // The panel goes beside the map after 896 pixels, and the page then all fits from 608.
+  for width in [320, 400, 480, 568, 740, 896, 897, 932, 1400] {
+    for height in [320, 360, 430, 520, 607, 700] {
+      tab.resize(width, height)
+      screen = Screen { tab, width: F64(width), height: F64(height) }
+      (page, keepers) = (tab.bounding_box(css("html")), screen.keepers())
+      hidden = (page.height - screen.height).to_int_clamped()
+      if hidden <= 0 { continue }
+      stuck_at = List
+        .filled_by(hidden + 1, top => top)
+        .first_where(top => screen.free_place(keepers, F64(top) + page.y) is none)
+      expect (width, height, stuck_at) == (width, height, none)
+    }
+  }
 }
 
 test "one finger can still drag a block there" {
