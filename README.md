@@ -31,6 +31,8 @@ lists the keys.
 On a touch screen, one finger works as the mouse does, and two zoom the map, with any tool and
 whatever they land on. From when the second lands until all are lifted, nothing changes the plan,
 and whatever the first was doing is called off. That's so even if one of them is beside the map.
+A swipe beside, above or below the map scrolls the page. The map is at least 96 pixels shorter than
+the window, so one of 320 by 320 or more always has a place for that, 44 pixels across.
 
 ## The rules
 
@@ -133,6 +135,8 @@ The brief leaves the rest open, and the page decides it like this.
   have no route, and then the launch point or the block has to move.
 - Waypoints' heights are from the ground at the launch point, rounded down to a tenth of a meter. On
   a slope, a drone that measures from where it stands can be up to that much higher than planned.
+- A pinch with both fingers off the map is the browser's, and may enlarge the whole page. Enlarged
+  far enough, the map can still fill the screen.
 - Open and "Start from…" don't ask first. They replace the one plan, in every tab, and after a
   reload only a saved file can bring it back.
 - There's no limit on work. Near 10,000 photographs, a change can take seconds. Beside a 300 m

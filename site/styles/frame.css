@@ -19,7 +19,16 @@
 
 .stage { display: flex; flex-direction: column; min-width: 0; background: var(--muted) }
 .toolbar { display: flex; flex-wrap: wrap; justify-content: space-between; gap: 0.4rem; padding: 0.4rem 0.75rem }
-.map-frame { position: relative; flex: 1; min-height: 0; container-type: size }
+/* The map keeps a swipe for itself, so it never fills the window. What's left may be split between
+   its top and its bottom, and one half still has the 44 pixels that a finger needs. */
+.map-frame {
+  --tallest: calc(100svh - 96px);
+  position: relative;
+  flex: 1;
+  min-height: 0;
+  max-height: var(--tallest);
+  container-type: size;
+}
 .side-panel { display: flex; flex-direction: column; border-left: 1px solid var(--border) }
 .side-panel > * { flex: none }
 .side-panel > .panel { flex: 1; min-height: 0; overflow-y: auto }
@@ -51,7 +60,7 @@
 
 @media (max-width: 56rem) {
   .app { display: block; height: auto }
-  .map-frame { flex: none; aspect-ratio: 16 / 10 }
+  .map-frame { flex: none; align-self: center; width: min(100%, 1.6 * var(--tallest)); aspect-ratio: 16 / 10 }
   .side-panel { border-left: none }
   .side-panel > .panel { flex: none }
   .summary, .verdict { order: -1 }
