@@ -4,11 +4,14 @@ import ../rules/block { Block }
 import ../rules/fixtures {
   field_plan, meadow_plan, peak_plan, plain_block, plateau_plan, ramp_plan,
 }
+import ../rules/geometry { Point }
+import ../rules/ground { Ground }
 import ../rules/plan { Plan }
 
 with test_tabs
 
 const cells = "tbody td"
+const passes_and_times = "tbody td:nth-child(2), tbody td:nth-child(3)"
 
 fn open_flights(plan: Plan, battery_minutes: Int) -> BrowserTab {
   var changed = copy plan
@@ -16,6 +19,12 @@ fn open_flights(plan: Plan, battery_minutes: Int) -> BrowserTab {
   tab = open_plan(changed)
   tab.click("Flights")
   tab
+}
+
+fn land_with(tab: BrowserTab, percent: Int) {
+  tab.click("Equipment")
+  enter(tab, "Land with", "{percent}")
+  tab.click("Flights")
 }
 
 test "each flight lists its passes, and a time that includes getting there and home" {
@@ -109,6 +118,37 @@ test "a pass that's too far for a battery is still listed, and is marked" {
   tab = open_flights(field_plan(), 5)
   expect text_of(tab, "tbody td:nth-child(2)") == "A1 | A2 | A3 | A4"
   expect text_of(tab, "tbody .danger") == "84% | 89%"
+}
+
+test "a flight takes three passes that fit, though it couldn't get home after two" {
+  // The second pass ends on the far side of a peak from the launch point.
+  ground = Ground.shaped(point => if point == Point { x: 780, y: 460 } { 3000 } else { 400 })
+  tab = open_flights(Plan { ..meadow_plan(), ground, launch: Point { x: 1500, y: 460 } }, 12)
+  land_with(tab, 28)
+  expect text_of(tab, passes_and_times) == "A1–3 | 8:32"
+  expect text_of(tab, ".verdict span").starts_with("Ready.")
+  tab.click("Plan")
+  tab.click("Download the waypoints")
+  expect tab.downloads().size == 1
+
+  land_with(tab, 29)
+  expect text_of(tab, passes_and_times) == "A1 | 6:20 | A2 | 10:31 | A3 | 6:20"
+  tab.click("Plan")
+  tab.click("Download the waypoints")
+  expect tab.downloads().size == 1
+  expect tab.is_visible("No waypoints were downloaded. Flight 2 is too long for a battery.")
+}
+
+test "it does so on a slope too, where a return height makes one end slow to come home from" {
+  var plan = Plan { ..ramp_plan(), launch: Point { x: 1200, y: 460 }, return_height: 120 }
+  plan.drone.batteries = 1
+  tab = open_flights(plan, 10)
+  land_with(tab, 22)
+  expect text_of(tab, passes_and_times) == "A1–3 | 7:37"
+  expect text_of(tab, ".verdict span").starts_with("Ready.")
+  land_with(tab, 24)
+  expect text_of(tab, passes_and_times) == "A1 | 5:11 | A2–3 | 5:45"
+  expect text_of(tab, ".verdict span") == "The flights need 2 batteries, and you have 1."
 }
 
 test "a flight is marked by its own drone's limit, however long that is" {
