@@ -152,6 +152,25 @@ pub spec fn is_round_trip(flight: Flight, conditions: Conditions) -> Bool {
     and flight.homeward == conditions.travel_time(last.end(), conditions.launch)
 }
 
+// These passes could be one flight, with its trips, and leave the battery's reserve.
+spec fn would_fit(run: [Pass], conditions: Conditions) -> Bool {
+  require run.size >= 1
+
+  outward = conditions.travel_time(conditions.launch, run[0].start())
+  homeward = conditions.travel_time(run[run.size - 1].end(), conditions.launch)
+  outward + survey_time(run, conditions) + homeward <= conditions.drone.usable_seconds()
+}
+
+// No flight ends where a longer run of the next passes would have fitted its battery.
+pub spec fn are_longest(flights: [Flight], passes: [Pass], conditions: Conditions) -> Bool {
+  every index, flight in flights {
+    first = flights[..index].sum(earlier => earlier.passes.size)
+    every end in first + flight.passes.size + 1..=passes.size {
+      not would_fit(passes[first..end], conditions)
+    }
+  }
+}
+
 fn Flight.of(pass: Pass, conditions: Conditions) -> Flight {
   claim result.passes == [pass] and is_round_trip(result, conditions)
 
@@ -196,9 +215,7 @@ pub fn split_into_flights(passes: [Pass], conditions: Conditions) -> List<Flight
   claim result.flat_map(flight => flight.passes) == passes
   claim every flight in result { is_round_trip(flight, conditions) }
   claim every flight in result { flight.fits(conditions.drone) or flight.passes.size == 1 }
-
-  // No battery is changed while it still has room for the next pass.
-  claim every i in 1..result.size { not has_room(result[i - 1], result[i].passes[0], conditions) }
+  claim are_longest(result, passes, conditions)
 
   var flights = List<Flight>()
   var current = Flight.of(passes.first() else return flights, conditions)

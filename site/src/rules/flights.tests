@@ -1,4 +1,5 @@
 import ./camera { Photo }
+import ./drone { Reserve }
 import ./fixtures { place, plain_camera, plain_drone }
 
 fn flat_conditions() -> Conditions {
@@ -68,4 +69,46 @@ test "a slow camera holds the drone back between passes too" {
 
 test "there are no flights without passes" {
   expect split_into_flights([], flat_conditions()).is_empty()
+}
+
+// This times every run afresh, and tries the longest first.
+fn model_runs(passes: [Pass], conditions: Conditions) -> List<(Int, Int)> {
+  var runs = List<(Int, Int)>(), first = 0
+  while first < passes.size {
+    for end in reverse first + 1..passes.size + 1 {
+      var seconds = conditions.travel_time(conditions.launch, passes[first].start())
+        + conditions.travel_time(passes[end - 1].end(), conditions.launch)
+      for at in first..end { seconds += conditions.pass_time(passes[at]) }
+      for at in first + 1..end { seconds += conditions.hop_time(passes[at - 1], passes[at]) }
+      if seconds <= conditions.drone.usable_seconds() or end == first + 1 {
+        runs.push((end - first, seconds))
+        first = end
+        break
+      }
+    }
+  }
+
+  runs
+}
+
+// Each pass is short, and has a tall peak on its way home or doesn't.
+type Peaks = List<Bool> where it.size <= 8
+type Allowance = Int where 2 <= it <= 12
+
+test "each flight takes the longest run that fits, whichever passes are slow to come home from" (
+  peaks: Peaks,
+  battery_minutes: Allowance,
+  reserve: Reserve,
+) {
+  // A peak is halfway between the launch point and the end of its pass.
+  ground = Ground.shaped(point => {
+    has_peak = point.x == 400 and point.y % 60 == 0 and peaks.get(point.y / 60) == true
+    if has_peak { 3000 } else { 0 }
+  })
+
+  passes = List.filled_by(peaks.size, i => pass_at(800, 120 * i + 100, 120 * i))
+  drone = Drone { ..plain_drone, speed: 20, vertical_speed: 2, battery_minutes, reserve }
+  conditions = Conditions { ..flat_conditions(), ground, drone }
+  flights = split_into_flights(passes, conditions)
+  expect flights.map(it => (Int(it.passes.size), it.seconds())) == model_runs(passes, conditions)
 }

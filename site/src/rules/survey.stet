@@ -2,7 +2,7 @@
 import ./block { Pass }
 import ./camera { Photo, appears_in }
 import ./coverage { Coverage, appearances, is_held_whole }
-import ./flights { Flight, is_round_trip, split_into_flights }
+import ./flights { Flight, are_longest, is_round_trip, split_into_flights }
 import ./geometry { Point }
 import ./ground { Spot, point_of, spot_count, spot_spacing }
 import ./layout { Layout, is_measured, is_mown, lay_out }
@@ -55,6 +55,7 @@ pub fn Survey.of(plan: Plan) -> Survey {
   claim result.photos == flown.flat_map(pass => pass.photos)
   claim every flight in result.flights { is_round_trip(flight, plan.conditions()) }
   claim every flight in result.flights { flight.fits(plan.drone) or flight.passes.size == 1 }
+  claim are_longest(result.flights, flown, plan.conditions())
 
   claim result.flight_heights
     == result.flights.map(flight => flight_height(flight, plan.conditions()))
