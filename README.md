@@ -70,8 +70,9 @@ the window, so one of 320 by 320 or more always has a place for that, 44 pixels 
 - **No waypoints download while a block has too little clearance, a block or a flight is over the
   ceiling, or a flight is too long for a battery.** The page names those blocks or flights. With
   only other problems, they download with a warning. The plan itself can always be saved.
-- **Every pass belongs to exactly one flight.** A pass that's too much for a battery by itself still
-  gets a flight, which is marked as too long.
+- **Every pass belongs to exactly one flight.** Each flight, in order, takes the longest run of the
+  next passes that fits a battery, trips included, even if a shorter run wouldn't fit. If no run
+  fits, the next pass gets a flight alone, which is marked as too long.
 - **Each flight's battery estimate includes getting there and coming home,** and all its climbing
   and descending. It has the same trip home that its waypoints have.
 
@@ -108,8 +109,8 @@ The brief leaves the rest open, and the page decides it like this.
 - The overlaps that are shown for a level block come from its own highest ground, and not from
   what's beside it. A following block shows none.
 - A battery lasts a set time, whatever the drone is doing. There's no wind.
-- Passes are flown in order, and each flight takes as many as fit. That isn't always the fewest
-  flights possible, so try the blocks in another order if you're a battery short.
+- Passes are flown in order. Taking the longest run each time isn't always the fewest flights
+  possible, so try the blocks in another order if you're a battery short.
 - A plan is "Ready" when the area is covered, each marker is seen enough, each block is flown and
   has its 30 m of clearance, nothing is over the ceiling, each flight keeps to any return height,
   each flight fits, and there's a battery for each.
@@ -195,8 +196,8 @@ Two gaps apply throughout:
 
 - Every pass is in exactly one flight, and they stay in order.
 - A flight of two or more passes leaves the battery's reserve.
-- No flight ends while it could fly the next pass and come home. It can end where the next two would
-  have fitted, so "as many as fit" isn't proved, and REVIEWS.md has plans where it's false.
+- No flight ends where a longer run of the next passes would have fitted its battery. So a flight is
+  too long only if no run that starts with its pass fits.
 - A flight's waypoints start and end at the launch point, and have exactly its photographs, in
   order. They end with the same trip home that its estimate is worked out from.
 - A flight's greatest height is never understated. It's exact until it's rounded, except on a leg

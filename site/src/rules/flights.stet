@@ -171,45 +171,76 @@ pub spec fn are_longest(flights: [Flight], passes: [Pass], conditions: Condition
   }
 }
 
-fn Flight.of(pass: Pass, conditions: Conditions) -> Flight {
-  claim result.passes == [pass] and is_round_trip(result, conditions)
+// The seconds that a pass takes, with the hop to it from the one before, and the trip home after
+// it. They're worked out once, since several flights may weigh the same pass.
+data Timing { hop: Int, flying: Int, homeward: Int }
 
-  Flight {
-    passes: [pass],
-    outward: conditions.travel_time(conditions.launch, pass.start()),
-    surveying: conditions.pass_time(pass),
-    homeward: conditions.travel_time(pass.end(), conditions.launch),
+fn Timing.of(passes: [Pass], at: Int, conditions: Conditions) -> Timing {
+  require 0 <= at < passes.size
+
+  Timing {
+    hop: if at == 0 { 0 } else { conditions.hop_time(passes[at - 1], passes[at]) },
+    flying: conditions.pass_time(passes[at]),
+    homeward: conditions.travel_time(passes[at].end(), conditions.launch),
   }
 }
 
-// Adds the pass if the drone could fly it too and still get home, and returns whether it did.
-fn Flight.extend(edit self, pass: Pass, conditions: Conditions) -> Bool {
-  proved require is_round_trip(self, conditions)
-  claim is_round_trip(self, conditions)
-  claim result == has_room(old self, pass, conditions)
-  claim if result {
-    @passes == old @passes + [pass] and @fits(conditions.drone)
-  } else {
-    identical(self, old self)
+spec fn are_timed(passes: [Pass], timings: [Timing], conditions: Conditions) -> Bool {
+  timings.size == passes.size and every at, timing in timings {
+    (at == 0 or timing.hop == conditions.hop_time(passes[at - 1], passes[at]))
+      and timing.flying == conditions.pass_time(passes[at])
+      and timing.homeward == conditions.travel_time(passes[at].end(), conditions.launch)
+  }
+}
+
+// The longest run from `first` on that fits, or else that one pass. A run that doesn't fit can be
+// part of one that does, since the way home from a later pass may be quicker.
+fn longest_flight(passes: [Pass], timings: [Timing], first: Int, conditions: Conditions) -> Flight {
+  proved require 0 <= first < passes.size and are_timed(passes, timings, conditions)
+  spec last = first + result.passes.size
+  claim last <= passes.size and result.passes == passes[first..last]
+  claim is_round_trip(result, conditions)
+  claim result.fits(conditions.drone) or result.passes.size == 1
+  claim every end in last + 1..=passes.size { not would_fit(passes[first..end], conditions) }
+
+  outward = conditions.travel_time(conditions.launch, passes[first].start())
+  allowed = conditions.drone.usable_seconds() - outward
+  var last_taken = first, surveying = timings[first].flying, so_far = surveying
+  for next in first + 1..passes.size {
+    invariant first <= last_taken < next
+    invariant so_far == survey_time(passes[first..next], conditions)
+    invariant surveying == survey_time(passes[first..last_taken + 1], conditions)
+    invariant last_taken == first or surveying + timings[last_taken].homeward <= allowed
+    invariant every end in last_taken + 2..=next { not would_fit(passes[first..end], conditions) }
+
+    so_far += timings[next].hop + timings[next].flying
+    prove so_far == survey_time(passes[first..next + 1], conditions)
+    if so_far > allowed {
+      prove every end in next + 1..=passes.size {
+        not would_fit(passes[first..end], conditions)
+      } by {
+        takes_no_less(passes[first..end], next + 1 - first, conditions)
+      }
+
+      break
+    }
+
+    if so_far + timings[next].homeward <= allowed { (last_taken, surveying) = (next, so_far) }
   }
 
-  hop = conditions.hop_time(@passes[@passes.size - 1], pass)
-  surveying = @surveying + hop + conditions.pass_time(pass)
-  homeward = conditions.travel_time(pass.end(), conditions.launch)
-  if @outward + surveying + homeward > conditions.drone.usable_seconds() { return false }
-  @passes.push(pass)
-  (@surveying, @homeward) = (surveying, homeward)
-  true
+  homeward = timings[last_taken].homeward
+  Flight { passes: passes[first..last_taken + 1], outward, surveying, homeward }
 }
 
-spec fn has_room(flight: Flight, pass: Pass, conditions: Conditions) -> Bool {
-  home = conditions.travel_time(pass.end(), conditions.launch)
-  flight.outward + survey_time(flight.passes + [pass], conditions) + home
-    <= conditions.drone.usable_seconds()
+proof fn takes_no_less(passes: [Pass], count: Int, conditions: Conditions) {
+  require 0 <= count <= passes.size
+  claim survey_time(passes, conditions) >= survey_time(passes[..count], conditions)
+
+  if count < passes.size { takes_no_less(passes[..passes.size - 1], count, conditions) }
 }
 
-// A pass that's too much for a battery even by itself still gets a flight, which doesn't fit. That
-// way it's reported, and not lost.
+// A pass that starts no run that fits still gets a flight, which is too long. That way it's
+// reported, and not lost.
 pub fn split_into_flights(passes: [Pass], conditions: Conditions) -> List<Flight> {
   // Every pass belongs to exactly one flight, and they stay in order.
   claim result.flat_map(flight => flight.passes) == passes
@@ -217,17 +248,18 @@ pub fn split_into_flights(passes: [Pass], conditions: Conditions) -> List<Flight
   claim every flight in result { flight.fits(conditions.drone) or flight.passes.size == 1 }
   claim are_longest(result, passes, conditions)
 
-  var flights = List<Flight>()
-  var current = Flight.of(passes.first() else return flights, conditions)
-  for next in 1..passes.size {
-    invariant flights.flat_map(flight => flight.passes) + current.passes == passes[..next]
+  timings = List.filled_by(passes.size, at => Timing.of(passes, at, conditions))
+  var flights = List<Flight>(), first = 0
+  while first < passes.size {
+    invariant 0 <= first <= passes.size and first == flights.sum(flight => flight.passes.size)
+    invariant flights.flat_map(flight => flight.passes) == passes[..first]
+    invariant are_longest(flights, passes, conditions)
 
-    if current.extend(passes[next], conditions) { continue }
-    flights.push(current)
-    current = Flight.of(passes[next], conditions)
+    flight = longest_flight(passes, timings, first, conditions)
+    first += flight.passes.size
+    flights.push(flight)
   }
 
-  flights.push(current)
   flights
 }
 
