@@ -1,5 +1,6 @@
 import test_tabs { css }
 import ../helpers { enter, open_plan, path_of, saved_plan, text_of }
+import ../rules/examples
 import ../rules/fixtures { cliff_plan, field_plan, plain_block, plateau_plan, ramp_plan, wall_plan }
 import ../rules/plan { Plan }
 
@@ -100,6 +101,37 @@ test "an entry that's left in a field goes to its own block, and not to the next
   tab.click("Settings of block B")
   expect saved_plan(tab).blocks.map(block => Int(block.height)) == [150, 200]
   expect tab.value("Height above launch") == "200"
+}
+
+test "an edge that's typed too near the opposite one, or past it, is refused with its limit" {
+  tab = open_plan(examples.valley())
+  tab.click("Settings of block A")
+  for (label, entry, range, was) in [
+    ("West edge", "1000", "0 to 860", "130"),
+    ("West edge", "861", "0 to 860", "130"),
+    ("East edge", "149", "150 to 1600", "880"),
+    ("North edge", "721", "0 to 720", "220"),
+    ("South edge", "239", "240 to 1000", "740"),
+  ] {
+    enter(tab, label, entry)
+    expect text_of(tab, ".refusals span").starts_with("{label}: Enter {range} meters.")
+    is_same = saved_plan(tab) == examples.valley()
+    expect is_same and tab.value(label) == was and tab.is_disabled("Undo")
+  }
+
+  enter(tab, "West edge", "860")
+  expect saved_plan(tab).blocks[0].outline.west == 860 and tab.count(css(".refusals")) == 0
+}
+
+test "an edge that's left in its field is refused with its own block's limit" {
+  tab = open_plan(examples.valley())
+  tab.click("Settings of block A")
+  tab.type("West edge", "1000")
+  tab.click("Settings of block B")
+  expect text_of(tab, ".refusals span").starts_with("West edge: Enter 0 to 860 meters.")
+  expect tab.value("West edge") == "940" and tab.is_disabled("Undo")
+  tab.click("Dismiss")
+  expect tab.count(css(".refusals")) == 0
 }
 
 test "Backspace in a field doesn't remove the block" {
