@@ -1,6 +1,9 @@
+import random
 import test_tabs { BrowserTab, css, open_blank_tab }
 import ../helpers { enter, open_plan, saved_plan, text_of }
 import ../rules/fixtures { field_plan }
+import ../rules/plan { Plan }
+import ../rules/rectangle { Rectangle }
 
 with test_tabs
 
@@ -62,6 +65,51 @@ test "the fields for the camera and the drone say what they take" {
   expect_range(tab, "A battery lasts", 1, 120, "minutes. Use a whole number.")
   expect_range(tab, "Land with", 0, 80, "percent. Use a whole number.")
   expect_range(tab, "Batteries", 1, 99, "batteries. Use a whole number.")
+}
+
+// These are all the numbers that say where something is. The block's come first, in pairs.
+const place_labels = [
+  "West edge",
+  "East edge",
+  "North edge",
+  "South edge",
+  "From the west edge",
+  "From the north edge",
+]
+
+fn places(plan: Plan) -> List<Int> {
+  Rectangle { west, east, north, south } = plan.blocks[0].outline
+  [west, east, north, south, plan.launch.x, plan.launch.y]
+}
+
+test "a typed place is taken exactly, or else it changes nothing and its limits are given" {
+  set_time_limit(3m)
+  var rng = random.new(each(1, 2)), expected = places(field_plan())
+  tab = open_plan(field_plan())
+  tab.click("Settings of block A")
+  for field, label in place_labels {
+    if field == 4 { tab.click("Flights") }
+    for _ in 0..8 {
+      (least, most) = match field {
+        0 | 2 => (0, expected[field + 1] - 20)
+        1 => (expected[0] + 20, 1600)
+        3 => (expected[2] + 20, 1000)
+        4 => (0, 1600)
+        else => (0, 1000)
+      }
+
+      entry =
+        [least - 1, least, most, most + 1, rng.below(1000), rng.below(4000) - 1000][rng.below(6)]
+      enter(tab, label, "{entry}")
+      is_taken = least <= entry <= most
+      if is_taken { expected[field] = entry }
+      expect (label, entry, places(saved_plan(tab))) == (label, entry, expected)
+      expect tab.has_text(css("body"), "{label}: Enter {least} to {most} meters.") != is_taken
+
+      // This takes back an entry that's still in its field.
+      enter(tab, label, "{expected[field]}")
+    }
+  }
 }
 
 test "a refused entry that's left is put back, and its message stays until it's dismissed" {
