@@ -82,6 +82,8 @@ The brief leaves the rest open, and the page decides it like this.
   Those on the dashed line's east or south side aren't inside it.
 - Between spots, the ground is blended from the four around it. A line of sight that only touches it
   isn't blocked.
+- A block is at least 20 m each way. A typed edge that's nearer than that to the opposite one, or
+  past it, is refused with its limit. A grip that's dragged stops short.
 - The camera points straight down. A block is flown north–south or east–west. Its photographs are
   spaced for flat ground that's the block's height below them.
 - On a following pass, each leg takes the longest of its distance on the map, its rise or fall, and
@@ -189,6 +191,8 @@ Two gaps apply throughout:
   isn't lowered for ground that's more than 50 m away is only tested.
 - A block's greatest height is the most that its passes get above the ground, between photographs
   too, rounded up to a meter.
+- Setting an edge puts it at exactly that number and moves no other. It's refused only if the block
+  would be under 20 m or off the site. The field that asks for it, and its message, are only tested.
 - The overlaps that are shown for a level block are only tested. The ground that they're worked out
   for is proved to be at least as high as any in the block.
 
@@ -261,7 +265,8 @@ Everything else is only tested: the drawn footprints, the brush, how well the bu
 files, playback, and all that the page shows. The page tests run in Chromium, and compare its
 figures and drawings with answers that were worked out by hand. They read every field's refusal, and
 look for text that's cut off at a desktop's width and a phone's, though not in a drop-down list, and
-on the map only in markers' numbers. That a crash doesn't lose the plan was tried by hand. Nothing
+on the map only in markers' numbers. Pinching and scrolling are tested on emulated touch screens, and
+haven't been tried on a real one. That a crash doesn't lose the plan was tried by hand. Nothing
 here has been checked against a real flight.
 
 ## The code

@@ -35,17 +35,8 @@
 .toasts { --toasts-inset: auto auto 1rem 1rem }
 
 /* These float over the page, and a new one goes on top, since moving a button makes a click miss. */
-.refusals {
-  position: fixed;
-  inset: auto 1rem 1rem;
-  z-index: 10;
-  display: flex;
-  flex-direction: column-reverse;
-  align-items: center;
-  gap: 0.4rem;
-  width: fit-content;
-  margin-inline: auto;
-}
+.refusal-area { position: fixed; inset: auto 1rem 1rem; z-index: 10; width: fit-content; margin-inline: auto }
+.refusal-area, .refusals { display: flex; flex-direction: column-reverse; align-items: center; gap: 0.4rem }
 .refusals > * {
   display: flex;
   align-items: center;

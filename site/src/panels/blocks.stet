@@ -5,13 +5,13 @@ import ../rules/block { Block, letter, max_blocks }
 import ../rules/camera { Heading }
 import ../rules/drone { safe_clearance }
 import ../rules/edits
-import ../rules/geometry { Point, decimeters_per_meter }
+import ../rules/geometry { decimeters_per_meter }
 import ../rules/layout { Layout }
-import ../rules/rectangle { Grip }
+import ../rules/rectangle { Edge }
 import ../state/editor
 import ../state/workspace
 import ../words
-import ./field { Field }
+import ./field { EdgeField, Field }
 
 pub view Blocks() {
   live layouts = editor.survey.layouts
@@ -85,8 +85,6 @@ view BlockSettings(layout: Layout) {
     editor.change(plan => edits.change_block(edit plan, id, make_change))
   }
 
-  fn stretch(grip: Grip, to: Point) { change(it => it.outline = it.outline.stretched(grip, to)) }
-
   <header class="row">
     <h2>"Block {letter(@block.id)}"</h2>
     <button class="ghost small end" on.click={workspace.remove_selected()}>
@@ -127,26 +125,9 @@ view BlockSettings(layout: Layout) {
   if @block.follows_ground { <Following layout={layout}/> } else { <WorstCase layout={layout}/> }
   <p class="note">"Its edges are measured from the map's top left corner."</p>
   <div class="fields">
-    <Field
-      setting={:west_edge}
-      value={@block.outline.west}
-      on.change={stretch(:west, Point { x: value, y: 0 })}
-    />
-    <Field
-      setting={:east_edge}
-      value={@block.outline.east}
-      on.change={stretch(:east, Point { x: value, y: 0 })}
-    />
-    <Field
-      setting={:north_edge}
-      value={@block.outline.north}
-      on.change={stretch(:north, Point { x: 0, y: value })}
-    />
-    <Field
-      setting={:south_edge}
-      value={@block.outline.south}
-      on.change={stretch(:south, Point { x: 0, y: value })}
-    />
+    for edge in Edge.all {
+      <EdgeField edge={edge} outline={@block.outline} on.change={change(it => it.outline = value)}/>
+    }
   </div>
 }
 

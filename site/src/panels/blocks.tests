@@ -117,8 +117,10 @@ test "an edge that's typed too near the opposite one, or past it, is refused wit
     expect text_of(tab, ".refusals span").starts_with("{label}: Enter {range} meters.")
     is_same = saved_plan(tab) == examples.valley()
     expect is_same and tab.value(label) == was and tab.is_disabled("Undo")
+    tab.click("Dismiss")
   }
 
+  enter(tab, "West edge", "861")
   enter(tab, "West edge", "860")
   expect saved_plan(tab).blocks[0].outline.west == 860 and tab.count(css(".refusals")) == 0
 }
@@ -130,6 +132,10 @@ test "an edge that's left in its field is refused with its own block's limit" {
   tab.click("Settings of block B")
   expect text_of(tab, ".refusals span").starts_with("West edge: Enter 0 to 860 meters.")
   expect tab.value("West edge") == "940" and tab.is_disabled("Undo")
+
+  // Like any other, its message outlasts an entry in the next field.
+  enter(tab, "East edge", "1400")
+  expect text_of(tab, ".refusals span").starts_with("West edge: Enter 0 to 860 meters.")
   tab.click("Dismiss")
   expect tab.count(css(".refusals")) == 0
 }

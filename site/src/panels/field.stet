@@ -7,6 +7,9 @@ import ../rules/camera { Interval, Measurement, Pixels }
 import ../rules/drone { BatteryCount, Ceiling, Minutes, Reserve, ReturnHeight, Speed }
 import ../rules/geometry { East, South }
 import ../rules/plan { RequiredPhotos }
+import ../rules/rectangle { Edge, Rectangle, least_side }
+
+const keep_apart = "Stay {least_side} m short of the opposite edge."
 
 pub table Setting   | label: Str             | unit: Str | advice: Text {
   required_photos   | "Photographs required" | ""        | advice_for<RequiredPhotos>()
@@ -14,10 +17,10 @@ pub table Setting   | label: Str             | unit: Str | advice: Text {
   following_height  | "Height above ground"  | "m"       | advice_for<FlyingHeight>()
   forward_overlap   | "Forward overlap"      | "%"       | advice_for<Overlap>()
   side_overlap      | "Side overlap"         | "%"       | advice_for<Overlap>()
-  west_edge         | "West edge"            | "m"       | advice_for<East>()
-  east_edge         | "East edge"            | "m"       | advice_for<East>()
-  north_edge        | "North edge"           | "m"       | advice_for<South>()
-  south_edge        | "South edge"           | "m"       | advice_for<South>()
+  west_edge         | "West edge"            | "m"       | "{advice_for<East>()} {keep_apart}"
+  east_edge         | "East edge"            | "m"       | "{advice_for<East>()} {keep_apart}"
+  north_edge        | "North edge"           | "m"       | "{advice_for<South>()} {keep_apart}"
+  south_edge        | "South edge"           | "m"       | "{advice_for<South>()} {keep_apart}"
   level             | "Height to paint"      | "m"       | advice_for<Level>()
   east              | "From the west edge"   | "m"       | advice_for<East>()
   south             | "From the north edge"  | "m"       | advice_for<South>()
@@ -56,14 +59,57 @@ pub view Field(setting: Setting, ...input) {
   </label>
 }
 
+table edge_setting(edge: Edge) -> Setting {
+  :west  => :west_edge
+  :east  => :east_edge
+  :north => :north_edge
+  :south => :south_edge
+}
+
+// An edge's limits depend on its block, so no type can refuse for it. Like Stet's own messages,
+// each of these stays until it's dismissed, or its field takes an entry.
+var edge_refusals = Map<Edge, Text>()
+
+fn forget_refusal(edge: Edge) { @edge_refusals.retain((it, _) => it != edge) }
+
+// Its value is a plain Int, so that a number that's off the site is given the block's limits too.
+pub view EdgeField(edge: Edge, outline: Rectangle, on.change: Rectangle) {
+  fn enter(meters: Int) {
+    forget_refusal(edge)
+    if outline.with_edge(edge, meters) is some(changed) { return on.change(changed) }
+    (least, most) = outline.limits_of(edge)
+    @edge_refusals[edge] = "Enter {least} to {most} meters. Use a whole number. {keep_apart}"
+  }
+
+  <Field
+    setting={edge_setting(edge)}
+    value={outline.place_of(edge)}
+    on.keydown.enter={forget_refusal(edge)}
+    on.change={enter(value)}
+  />
+}
+
 // Outside a form, Stet says of a refused entry only that it isn't valid, after its field's label.
-// This draws Stet's notices, with the field's advice in place of that.
+// This draws Stet's notices, with the field's advice in place of that, and the edges' above them.
 pub view Refusals() {
-  <Notices class="refusals">
-    view show(notice) {
-      <span>{reworded(notice)}</span> <notices.Buttons notice={notice}/>
+  <div class="refusal-area">
+    <Notices class="refusals">
+      view show(notice) {
+        <span>{reworded(notice)}</span> <notices.Buttons notice={notice}/>
+      }
+    </Notices>
+    for edge, advice in @edge_refusals key edge {
+      <div class="refusals">
+        <p role="alert">
+          <span>"{edge_setting(edge).label}: {advice}"</span>
+          // If the press left a field, a new notice could move this button from under it.
+          <button on.mousedown={event.prevent_default()} on.click={forget_refusal(edge)}>
+            "Dismiss"
+          </button>
+        </p>
+      </div>
     }
-  </Notices>
+  </div>
 }
 
 fn reworded(notice: Notice) -> Text {

@@ -30,9 +30,16 @@ test "the fields for the requirement, a block, the brush and a point say what th
   tab.click("Follow the ground")
   expect_range(tab, "Forward overlap", 0, 95, "percent. Use a whole number.")
   expect_range(tab, "Side overlap", 0, 95, "percent. Use a whole number.")
-  for (edge, most) in [("West", 1600), ("East", 1600), ("North", 1000), ("South", 1000)] {
-    expect_range(tab, "{edge} edge", 0, most, "meters. Use a whole number.")
-  }
+
+  // The block's east and south edges start at 700, and each edge is left at its most.
+  edge_advice = "meters. Use a whole number. Stay 20 m short of the opposite edge."
+  expect_range(tab, "West edge", 0, 680, edge_advice)
+  expect_range(tab, "East edge", 700, 1600, edge_advice)
+  expect_range(tab, "North edge", 0, 680, edge_advice)
+  expect_range(tab, "South edge", 700, 1000, edge_advice)
+  enter(tab, "South edge", "800.5")
+  expect text_of(tab, refusals) == "South edge: Enter 0 to 1000 {edge_advice}"
+  enter(tab, "South edge", "800")
 
   tab.click("Flights")
   expect_range(tab, "From the west edge", 0, 1600, "meters. Use a whole number.")
@@ -131,6 +138,17 @@ test "a message can be dismissed by the very click that leaves another refused e
   tab.click("Dismiss")
   expect text_of(tab, refusals)
     == "Photographs required: Enter 1 to 30 photographs. Use a whole number."
+}
+
+test "so can an edge's, and so can another by the click that leaves a refused edge" {
+  (first, second) = each(("West edge", "Side overlap"), ("Side overlap", "West edge"))
+  tab = open_plan(field_plan())
+  tab.click("Settings of block A")
+  enter(tab, first, "900")
+  tab.type(second, "900")
+  tab.click("Dismiss")
+  tab.focus("Photographs required")
+  expect tab.count(css(refusals)) == 1 and text_of(tab, refusals).starts_with("{second}: Enter 0")
 }
 
 test "a measurement may have the decimal mark of the reader's language" {

@@ -1,4 +1,4 @@
-// The outline of a flight block, and the ways to drag one. It always stays on the site.
+// The outline of a flight block, and the ways to change one. It always stays on the site.
 import ./geometry { East, Point, South, site_depth, site_width }
 
 pub const least_side = 20
@@ -62,6 +62,48 @@ pub fn Rectangle.stretched(self, grip: Grip, to: Point) -> Rectangle {
     north: if grip.down < 0 { min(to.y, @south - least_side) } else { @north },
     east: if grip.across > 0 { max(to.x, @west + least_side) } else { @east },
     south: if grip.down > 0 { max(to.y, @north + least_side) } else { @south },
+  }
+}
+
+pub type Edge = west | east | north | south
+
+pub fn Rectangle.place_of(self, edge: Edge) -> Int {
+  match edge {
+    :west => @west
+    :east => @east
+    :north => @north
+    :south => @south
+  }
+}
+
+// The least and the most that an edge can be, while the others stay where they are.
+pub fn Rectangle.limits_of(self, edge: Edge) -> (Int, Int) {
+  match edge {
+    :west => (0, @east - least_side)
+    :east => (@west + least_side, site_width)
+    :north => (0, @south - least_side)
+    :south => (@north + least_side, site_depth)
+  }
+}
+
+// Unlike a grip, an edge that's typed goes exactly there or nowhere.
+pub fn Rectangle.with_edge(self, edge: Edge, meters: Int) -> Rectangle? {
+  claim if result is some(changed) {
+    every it: Edge { changed.place_of(it) == if it == edge { meters } else { @place_of(it) } }
+  }
+
+  // It's refused only if there's no such rectangle.
+  claim result is not none or every other: Rectangle {
+    any it: Edge { other.place_of(it) != if it == edge { meters } else { @place_of(it) } }
+  }
+
+  (least, most) = @limits_of(edge)
+  if meters < least or meters > most { return none }
+  match edge {
+    :west => Rectangle { ..self, west: meters }
+    :east => Rectangle { ..self, east: meters }
+    :north => Rectangle { ..self, north: meters }
+    :south => Rectangle { ..self, south: meters }
   }
 }
 
