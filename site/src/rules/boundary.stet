@@ -1,5 +1,5 @@
 // The edge of the area that has to be mapped.
-import ./geometry { Point, site_depth, site_width }
+import ./geometry { Point }
 import ./ground { Spot, columns, point_of, spot_count, spot_spacing }
 import ./surface { Place, place_of }
 
@@ -39,8 +39,6 @@ pub fn Boundary.contains(self, point: Point) -> Bool {
 
   var is_inside = false
   for index, from in @corners {
-    invariant is_inside == @crosses_oddly(place_of(point), index)
-
     to = @after(index)
     if (from.y > point.y) == (to.y > point.y) { continue }
     side = (to.x - from.x) * (point.y - from.y) - (point.x - from.x) * (to.y - from.y)
@@ -73,8 +71,6 @@ fn mark_cut_squares(edit is_cut: List<Bool>, from: Point, to: Point) {
     invariant is_marked_before(row * columns, is_cut, old is_cut, from, to)
 
     for column in west..east + 1 {
-      invariant is_marked_before(row * columns + column, is_cut, old is_cut, from, to)
-
       spot = row * columns + column
       if cuts(from, to, point_of(spot)) { is_cut[spot] = true }
     }
@@ -132,7 +128,6 @@ pub proof fn leaves_nothing_out(boundary: Boundary, place: Place) {
   require boundary.encloses(place)
   claim any spot in 0..spot_count { boundary.has_square(spot) and place.is_by_square(spot) }
 
-  is_on_the_site(boundary, place, boundary.corners.size)
   spot = place.y / place.side() * columns + place.x / place.side()
   prove is_in_cell(place, point_of(spot))
   if not boundary.cuts_square(point_of(spot)) {

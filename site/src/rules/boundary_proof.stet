@@ -37,6 +37,8 @@ proof fn side_goes_round(from: Point, to: Point, place: Place, corner: Point) {
 
   compares_rows(from, place, corner)
   compares_rows(to, place, corner)
+
+  // The line goes by the place on the same side as it goes by the corner.
   keeps_to_one_side(from, to, place, corner)
   keeps_to_one_side(from, to, place_of(corner), corner)
   ends_on_that_side(from, to, corner)
@@ -81,7 +83,6 @@ proof fn keeps_to_one_side(from: Point, to: Point, place: Place, corner: Point) 
   } else {
     half = spot_spacing / 2
     (x, y) = (place.x - (corner.x + half) * scale, place.y - (corner.y + half) * scale)
-    prove turn == offset(from, to, corner) * scale + dx * y - dy * x
     stays_off_line(offset(from, to, corner), dx, dy, x, y, scale)
   }
 }
@@ -102,8 +103,6 @@ proof fn crosses_between_ends(dx: Int, dy: Int, east: Int, south: Int, scale: In
   claim if east >= 0 and east >= dx * scale {
     if dy > 0 { turn <= 0 } else { turn >= 0 }
   }
-
-  prove turn == dx * (south - dy * scale) - (east - dx * scale) * dy
 }
 
 // A place that's `x` and `y` from a square's middle is on the same side of the line as that is.
@@ -114,11 +113,6 @@ proof fn stays_off_line(middle: Int, dx: Int, dy: Int, x: Int, y: Int, scale: In
   require -half * scale <= x < half * scale and y.abs() <= half * scale
 
   claim ((turn > 0 and dy > 0) or (turn < 0 and dy < 0)) == ((middle > 0) == (dy > 0))
-
-  mul_monotonic(half * (dx.abs() + dy.abs()), middle.abs(), scale)
-  mul_monotonic(y.abs(), half * scale, dx.abs())
-  mul_monotonic(x + 1, half * scale, dy.abs())
-  mul_monotonic(-half * scale, x, dy.abs())
 }
 
 proof fn ends_on_that_side(from: Point, to: Point, corner: Point) {
@@ -130,46 +124,6 @@ proof fn ends_on_that_side(from: Point, to: Point, corner: Point) {
   claim if corner.y < to.y < corner.y + spot_spacing {
     (to.x > corner.x) == goes_east_of(from, to, corner)
   }
-
-  (dx, dy, half) = (to.x - from.x, to.y - from.y, spot_spacing / 2)
-  middle = offset(from, to, corner)
-  is_off_square(middle, dx, dy, from.x - corner.x - half, from.y - corner.y - half)
-  is_off_square(middle, dx, dy, to.x - corner.x - half, to.y - corner.y - half)
-}
-
-proof fn is_off_square(middle: Int, dx: Int, dy: Int, x: Int, y: Int) {
-  spec half = spot_spacing / 2
-
-  require middle + dx * y - dy * x == 0
-
-  claim if y.abs() < half
-      and (dx != 0 or dy != 0)
-      and middle.abs() >= half * (dx.abs() + dy.abs()) {
-    dy != 0 and (x > -half) == ((middle > 0) == (dy > 0))
-  }
-}
-
-// Nothing on the site's east or south side is inside.
-proof fn is_on_the_site(boundary: Boundary, place: Place, sides: Int) {
-  require 0 <= sides <= boundary.corners.size and boundary.crosses_oddly(place, sides)
-  claim place.x < site_width * place.scale and place.y < site_depth * place.scale
-
-  (from, to) = (boundary.corners[sides - 1], boundary.after(sides - 1))
-  if is_due_east(from, to, place) {
-    is_west_of_an_end(from, to, place)
-  } else {
-    is_on_the_site(boundary, place, sides - 1)
-  }
-}
-
-proof fn is_west_of_an_end(from: Point, to: Point, place: Place) {
-  require is_due_east(from, to, place)
-  claim place.x < site_width * place.scale and place.y < site_depth * place.scale
-
-  (dx, dy, scale) = (to.x - from.x, to.y - from.y, place.scale)
-  (east, south) = (place.x - from.x * scale, place.y - from.y * scale)
-  has_sign(dx * south - east * dy, dy)
-  crosses_between_ends(dx, dy, east, south, scale)
 }
 
 proof fn finds_spot_beside(boundary: Boundary, place: Place, spot: Spot) {

@@ -89,12 +89,16 @@ pub fn Rectangle.limits_of(self, edge: Edge) -> (Int, Int) {
 // Unlike a grip, an edge that's typed goes exactly there or nowhere.
 pub fn Rectangle.with_edge(self, edge: Edge, meters: Int) -> Rectangle? {
   claim if result is some(changed) {
-    every it: Edge { changed.place_of(it) == if it == edge { meters } else { @place_of(it) } }
+    every it: Edge {
+      changed.place_of(it) == if it == edge { meters } else { @place_of(it) }
+    }
   }
 
   // It's refused only if there's no such rectangle.
   claim result is not none or every other: Rectangle {
-    any it: Edge { other.place_of(it) != if it == edge { meters } else { @place_of(it) } }
+    any it: Edge {
+      other.place_of(it) != if it == edge { meters } else { @place_of(it) }
+    }
   }
 
   (least, most) = @limits_of(edge)
