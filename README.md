@@ -128,8 +128,7 @@ The brief leaves the rest open, and the page decides it like this.
 - Ground between spots can be in fewer photographs than the spots are, or be hidden by a hill.
 - A fringe of the area, up to one 10 m square deep, isn't judged where it touches a square whose
   spot is inside the dashed line. So a ready plan can miss ground that's up to 10 m from a covered
-  square, or just over 14 m at a corner. Draw the line 10 m wide of anything that you can't do
-  without.
+  square, or just over 14 m at a corner. Draw the line 15 m outside anything that has to be judged.
 - Starting plans, and those saved by earlier versions, have no ceiling and no return height. Until
   you set a ceiling, a trip climbs as high as its hills need.
 - The return height is measured from this plan's launch point, so teams that launch from different
