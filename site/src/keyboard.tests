@@ -45,9 +45,10 @@ test "a block can be resized" {
   expect saved_plan(tab).blocks[0].outline
     == Rectangle { west: 250, north: 100, east: 900, south: 750 }
 
-  // As with a grip, an edge stops short of the opposite one.
+  // Unlike a grip, an edge doesn't stop short of the opposite one. It's refused.
   enter(tab, "West edge", "1000")
-  expect tab.value("West edge") == "880"
+  expect tab.value("West edge") == "250" and tab.is_focused("West edge")
+  expect text_of(tab, ".refusals span").starts_with("West edge: Enter 0 to 880 meters.")
 }
 
 test "a block can be made to follow the ground" {
