@@ -264,8 +264,8 @@ Everything else is only tested: the drawn footprints, the brush, how well the bu
 files, playback, and all that the page shows. The page tests run in Chromium, and compare its
 figures and drawings with answers that were worked out by hand. They read every field's refusal, and
 look for text that's cut off at a desktop's width and a phone's, though not in a drop-down list, and
-on the map only in markers' numbers. Pinching and scrolling are tested on emulated touch screens, and
-haven't been tried on a real one. That a crash doesn't lose the plan was tried by hand. Nothing
+on the map only in markers' numbers. Pinching and scrolling are tested on emulated touch screens,
+and haven't been tried on a real one. That a crash doesn't lose the plan was tried by hand. Nothing
 here has been checked against a real flight.
 
 ## The code
