@@ -33,6 +33,13 @@ pub fn enter(tab: BrowserTab, label: Str, text: Str) {
   tab.press("enter")
 }
 
+pub fn choose_from_plan_menu(tab: BrowserTab, item: Str) {
+  tab.click("Plan")
+  tab.click(item)
+}
+
+pub fn ask_for_waypoints(tab: BrowserTab) { choose_from_plan_menu(tab, "Download the waypoints") }
+
 // These places are in meters on the site.
 pub fn point_at(tab: BrowserTab, x: Int, y: Int) { tab.point_at(css("#map"), F64(x), F64(y)) }
 

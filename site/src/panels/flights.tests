@@ -1,5 +1,5 @@
 import test_tabs { BrowserTab, css, wait }
-import ../helpers { drag, enter, open_plan, path_of, saved_plan, text_of }
+import ../helpers { ask_for_waypoints, drag, enter, open_plan, path_of, saved_plan, text_of }
 import ../rules/block { Block }
 import ../rules/fixtures {
   field_plan, meadow_plan, peak_plan, plain_block, plateau_plan, ramp_plan,
@@ -127,14 +127,12 @@ test "a flight takes three passes that fit, though it couldn't get home after tw
   land_with(tab, 28)
   expect text_of(tab, passes_and_times) == "A1–3 | 8:32"
   expect text_of(tab, ".verdict span").starts_with("Ready.")
-  tab.click("Plan")
-  tab.click("Download the waypoints")
+  ask_for_waypoints(tab)
   expect tab.downloads().size == 1
 
   land_with(tab, 29)
   expect text_of(tab, passes_and_times) == "A1 | 6:20 | A2 | 10:31 | A3 | 6:20"
-  tab.click("Plan")
-  tab.click("Download the waypoints")
+  ask_for_waypoints(tab)
   expect tab.downloads().size == 1
   expect tab.is_visible("No waypoints were downloaded. Flight 2 is too long for a battery.")
 }

@@ -1,6 +1,6 @@
 import json
 import test_tabs { BrowserTab, css, open_blank_tab, open_tab, wait }
-import ../helpers { click_at, drag, enter, open_plan, saved_plan, text_of }
+import ../helpers { choose_from_plan_menu, click_at, drag, enter, open_plan, saved_plan, text_of }
 import ../rules/fixtures { field_plan, plateau_plan }
 
 with test_tabs
@@ -84,10 +84,7 @@ fn change_by(tab: BrowserTab, way: Way) {
       tab.click("Raise the overlap to close the gaps")
       wait(1s)
     }
-    :restarting => {
-      tab.click("Plan")
-      tab.click("Start from flat ground")
-    }
+    :restarting => choose_from_plan_menu(tab, "Start from flat ground")
   }
 }
 
