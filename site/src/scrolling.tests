@@ -61,8 +61,7 @@ test "on a phone that's held sideways, swipes get past the map to the verdict, a
   screen = Screen.open(width, height, tool, is_zoomed)
   while not screen.shows(css(".verdict")) { screen.swipe(true) }
   while not screen.shows("Undo") { screen.swipe(false) }
-  is_same = saved_plan(screen.tab) == examples.valley()
-  expect is_same and screen.tab.is_disabled("Undo")
+  expect saved_plan(screen.tab) == examples.valley() and screen.tab.is_disabled("Undo")
 }
 
 test "in any window, wherever the page is scrolled to, there's a place for a swipe" {

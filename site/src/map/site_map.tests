@@ -27,8 +27,7 @@ fn slide(tab: BrowserTab, finger: Int, place: (Int, Int), below: F64) {
 fn scale(tab: BrowserTab) -> F64 { tab.bounding_box(css("#map")).width / 820.0 }
 
 fn expect_unchanged(tab: BrowserTab) {
-  is_same = saved_plan(tab) == following_valley(120)
-  expect is_same and tab.is_disabled("Undo")
+  expect saved_plan(tab) == following_valley(120) and tab.is_disabled("Undo")
   expect text_of(tab, ".verdict span").starts_with("Ready.")
   expect text_of(tab, ".totals span") == "351 photographs | 3 flights | 41:06 in the air"
 }

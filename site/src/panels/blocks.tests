@@ -115,8 +115,8 @@ test "an edge that's typed too near the opposite one, or past it, is refused wit
   ] {
     enter(tab, label, entry)
     expect text_of(tab, ".refusals span").starts_with("{label}: Enter {range} meters.")
-    is_same = saved_plan(tab) == examples.valley()
-    expect is_same and tab.value(label) == was and tab.is_disabled("Undo")
+    expect saved_plan(tab) == examples.valley()
+    expect tab.value(label) == was and tab.is_disabled("Undo")
     tab.click("Dismiss")
   }
 

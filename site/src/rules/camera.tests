@@ -1,6 +1,4 @@
-import ./fixtures { place, plain_camera }
-
-const eastward = Photo { position: place(500, 500, 100), heading: :east_west }
+import ./fixtures { eastward, place, plain_camera }
 
 test "a frame takes in its edges and nothing past them" {
   expect plain_camera.frames(eastward, place(550, 575, 0))

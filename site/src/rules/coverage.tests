@@ -1,7 +1,5 @@
-import ./fixtures { place, plain_camera }
+import ./fixtures { eastward, place, plain_camera }
 import ./ground { spot_nearest }
-
-const eastward = Photo { position: place(500, 500, 100), heading: :east_west }
 
 fn count_at(counts: [Int], x: Int, y: Int) -> Int { counts[spot_nearest(Point { x, y })] }
 

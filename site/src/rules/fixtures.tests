@@ -1,7 +1,7 @@
 // Round numbers for tests, so that their answers can be worked out by hand.
 import ./block { Block }
 import ./boundary { Boundary }
-import ./camera { Camera }
+import ./camera { Camera, Photo }
 import ./drone { Drone }
 import ./examples
 import ./geometry { Point, Position }
@@ -20,6 +20,13 @@ pub const plain_camera = Camera {
 
 pub fn place(x: Int, y: Int, meters_up: Int) -> Position {
   Position { point: Point { x, y }, altitude: meters_up * 10 }
+}
+
+pub const eastward = Photo { position: place(500, 500, 100), heading: :east_west }
+
+// Flat land with a wall 60 m high along the spots that are 500 m east.
+pub fn walled() -> Ground {
+  Ground.shaped(point => if point.x == 500 { 600 } else { 0 })
 }
 
 // It may fly for eight minutes.

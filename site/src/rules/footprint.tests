@@ -1,7 +1,5 @@
-import ./fixtures { field_plan, ramp_plan, place, plain_camera }
+import ./fixtures { eastward, field_plan, ramp_plan, place, plain_camera }
 import ./layout { lay_out }
-
-const eastward = Photo { position: place(500, 500, 100), heading: :east_west }
 
 fn corners(outline: [Point]) -> List<(Int, Int)> {
   [0, 6, 12, 18].map(index => (Int(outline[index].x), Int(outline[index].y)))

@@ -1,9 +1,4 @@
-import ./fixtures { model_height }
-
-// Flat land with a wall 60 m high along the spots that are 500 m east.
-fn walled() -> Ground {
-  Ground.shaped(point => if point.x == 500 { 600 } else { 0 })
-}
+import ./fixtures { model_height, walled }
 
 test "a spot is found again from its point, and has its own height there" (spot: Spot) {
   ground = Ground.shaped(point => (point.x * 7 + point.y * 13) % max_height)

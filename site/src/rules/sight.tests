@@ -1,9 +1,4 @@
-import ./fixtures { model_height, place }
-
-// Flat land with a wall 60 m high along the spots that are 500 m east.
-fn walled() -> Ground {
-  Ground.shaped(point => if point.x == 500 { 600 } else { 0 })
-}
+import ./fixtures { model_height, place, walled }
 
 const behind_wall = Point { x: 520, y: 100 }
 

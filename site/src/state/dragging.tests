@@ -180,6 +180,5 @@ test "after typing, a finger leaves the same plan as a mouse, whatever it does o
     ("Ground tool", (1000, 500)),
   )
 
-  is_same = type_then_drag(tool, from, true) == type_then_drag(tool, from, false)
-  expect is_same
+  expect type_then_drag(tool, from, true) == type_then_drag(tool, from, false)
 }
