@@ -146,14 +146,14 @@ test "no waypoints download for a block that's too low, though the plan can be s
   expect json.try_decode<Plan>(tab.downloads()[0].text()) == cliff_plan(720)
 }
 
-test "none download for a following block that's too low between its photographs" {
+test "no waypoints download for a following block that's too low between its photographs" {
   tab = open_plan(wall_plan())
   ask_for_waypoints(tab)
   expect tab.downloads().size == 0
   expect tab.is_visible("No waypoints were downloaded. Block A has too little clearance.")
 }
 
-test "nor do they for flights that are too long for a battery" {
+test "no waypoints download for flights that are too long for a battery" {
   var plan = peak_plan(440)
   plan.drone.battery_minutes = 3
   tab = open_plan(plan)
@@ -171,7 +171,7 @@ test "no waypoints download for a block that's over the ceiling" {
   )
 }
 
-test "nor do they for a flight with no way under it, though the plan can be saved" {
+test "no waypoints download for a flight with no way under the ceiling, though the plan can be saved" {
   plan = Plan { ..gorge_plan(), ceiling: 120 }
   reason = "Flight 1 goes over the ceiling, up to 200 m above the ground."
   tab = open_plan(plan)
@@ -183,7 +183,7 @@ test "nor do they for a flight with no way under it, though the plan can be save
   expect json.try_decode<Plan>(tab.downloads()[0].text()) == plan
 }
 
-test "the refusal names just the blocks and the flights that are at fault" {
+test "a refusal of the waypoints names just the blocks that are too low" {
   heights = [100, 79, 80, 50]
   plan = Plan {
     ..plateau_plan(),
@@ -196,7 +196,7 @@ test "the refusal names just the blocks and the flights that are at fault" {
   expect tab.is_visible("No waypoints were downloaded. Blocks B and D have too little clearance.")
 }
 
-test "it gives both reasons if there are two" {
+test "a refusal of the waypoints names both a low block and a long flight" {
   // The flights take 4:14, 4:11 and 4:26, and this drone may fly for 4:15.
   drone = Drone { ..plain_drone, battery_minutes: 5, reserve: 15 }
   ground = Ground.shaped(point => if point == Point { x: 500, y: 720 } { 801 } else { 100 })

@@ -85,7 +85,7 @@ test "in any window, wherever the page is scrolled to, there's a place for a swi
   }
 }
 
-test "one finger can still drag a block there" {
+test "on a phone that's held sideways, one finger drags a block" {
   (width, height) = each((844, 390), (667, 375), (568, 320))
   tab = open_on_touch_screen(examples.valley(), width, height)
   tab.finger_down(css("#map"), 300.0, 500.0)

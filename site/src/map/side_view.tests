@@ -81,7 +81,7 @@ test "a gap that has its number of photographs says why it's a gap, and a marker
   expect tab.count(css("#readout .danger")) == 0
 }
 
-test "saying why doesn't move the map under the pointer" {
+test "saying why a spot is a gap doesn't move the map under the pointer" {
   tab = open_plan(strips_plan())
   tab.resize(1100, 700)
   point_at(tab, 500, 360)

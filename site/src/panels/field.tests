@@ -140,7 +140,7 @@ test "a message can be dismissed by the very click that leaves another refused e
     == "Photographs required: Enter 1 to 30 photographs. Use a whole number."
 }
 
-test "so can an edge's, and so can another by the click that leaves a refused edge" {
+test "one click dismisses a message and leaves a refused entry, whichever of them is an edge's" {
   (first, second) = each(("West edge", "Side overlap"), ("Side overlap", "West edge"))
   tab = open_plan(field_plan())
   tab.click("Settings of block A")

@@ -137,7 +137,7 @@ test "a flight takes three passes that fit, though it couldn't get home after tw
   expect tab.is_visible("No waypoints were downloaded. Flight 2 is too long for a battery.")
 }
 
-test "it does so on a slope too, where a return height makes one end slow to come home from" {
+test "a flight takes three passes that fit, on a slope whose one end is slow to come home from" {
   var plan = Plan { ..ramp_plan(), launch: Point { x: 1200, y: 460 }, return_height: 120 }
   plan.drone.batteries = 1
   tab = open_flights(plan, 10)

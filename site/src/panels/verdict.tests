@@ -148,7 +148,7 @@ test "where overlap can't close a gap, the page says so and changes nothing" {
     and tab.is_disabled("Undo")
 }
 
-test "where the button finds nothing, it doesn't say that no overlap could help" {
+test "where the button that closes gaps finds nothing, it doesn't say that no overlap could help" {
   marker = Marker { number: 1, point: Point { x: 735, y: 500 } }
   tab = open_plan(Plan { ..field_plan(), markers: [marker] })
   tab.click(close_button)

@@ -15,7 +15,7 @@ test "photographs are spaced by the overlap, from edge to edge" {
   expect grid_of(field) == Grid { along: [100, 125, 150, 175, 200], across: [200, 260, 320] }
 }
 
-test "where the spacing doesn't come out even, they're closer and not farther" {
+test "where the spacing doesn't come out even, photographs are closer and not farther" {
   turned = Block { ..field, heading: :north_south }
   expect grid_of(turned) == Grid { along: [200, 224, 248, 272, 296, 320], across: [100, 150, 200] }
 }

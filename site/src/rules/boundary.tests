@@ -73,7 +73,10 @@ type Step = Int where 0 <= it <= 12
 type Steps = List<(Step, Step)> where 3 <= it.size <= 6
 
 // Its sides often run along the grid, or through spots.
-test "so does a small one, at either end of the site" (steps: Steps, is_southeast: Bool) {
+test "a small area has just the model's squares, at either end of the site" (
+  steps: Steps,
+  is_southeast: Bool,
+) {
   (west, north) = if is_southeast { (1540, 940) } else { (0, 0) }
   boundary = Boundary.through(steps.map(((x, y)) => (west + 5 * x, north + 5 * y)))
   expect boundary.spots().map(Int) == model_area(boundary)

@@ -8,7 +8,7 @@ test "one photograph of flat ground holds 11 by 15 spots" {
   expect counts.sum() == 11 * 15
 }
 
-test "on a plateau halfway up, it holds only 5 by 7" {
+test "one photograph of a plateau that's halfway up holds only 5 by 7 spots" {
   counts = Coverage.of([eastward], plain_camera, Ground.flat(500)).counts
   expect counts.sum() == 5 * 7
 }

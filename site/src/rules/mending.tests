@@ -61,7 +61,7 @@ test "closing one block's gaps never crowds another out of the plan" {
   expect Survey.of(plan).layouts.all(layout => layout.grid is not none)
 }
 
-test "nor does it trade a block that's flown for one that was left out" {
+test "closing gaps never trades a block that's flown for one that was left out" {
   set_time_limit(2m)
   outline = Rectangle { west: 900, north: 0, east: 1148, south: 117 }
   crowded = Block { id: 1, outline, height: 20, forward_overlap: 95, side_overlap: 90 }

@@ -19,7 +19,7 @@ test "a flat field is covered, in one flight" {
   expect survey.sightings.map(sighting => sighting.photo_count) == [4]
 }
 
-test "the same block leaves a plateau uncovered" {
+test "a block that covers a flat field leaves a plateau uncovered" {
   survey = Survey.of(plateau_plan())
   expect survey.gaps.filter(spot => point_of(spot).x >= 500).size == 20 * 30
   expect survey.counts[spot_nearest(Point { x: 610, y: 500 })] == 1
@@ -80,7 +80,7 @@ test "a block's greatest height can be between photographs, and a flight's on a 
   expect greatest_heights(following_valley(120)).0 == [122, 123]
 }
 
-test "the example's level blocks are 135 m above its river, and its other figures are as they were" {
+test "the example is 85.8% covered in three flights, with its level blocks 135 m above its river" {
   survey = Survey.of(examples.valley())
   expect survey.layouts.map(layout => layout.greatest_height) == [135, 135]
   expect survey.covered_per_mille() == 858
@@ -194,7 +194,10 @@ test "counts on rolling ground agree with rays through the lens" (
   }
 }
 
-test "so do the gaps, whatever the overlaps" (forward_overlap: Overlap, side_overlap: Overlap) {
+test "gaps agree with rays through the lens, whatever the overlaps" (
+  forward_overlap: Overlap,
+  side_overlap: Overlap,
+) {
   ground = Ground.shaped(point => (point.x % 400 - 200).abs() * 2 + (point.y % 300 - 150).abs())
   blocks: List<Block> = [Block { ..plain_block, forward_overlap, side_overlap }]
   survey = Survey.of(Plan { ..field_plan(), ground, blocks, required_photos: 1 })
@@ -206,7 +209,10 @@ test "so do the gaps, whatever the overlaps" (forward_overlap: Overlap, side_ove
   })
 }
 
-test "so do the counts of markers, wherever they lie between the spots" (east: u8, south: u8) {
+test "markers' counts agree with rays through the lens, wherever they lie between the spots" (
+  east: u8,
+  south: u8,
+) {
   // Its heights don't come out at whole decimeters between the spots.
   ground = Ground.shaped(point => point.x * 13 / 100 + point.y * 37 / 100)
   markers = List.filled_by(40, i => Marker {

@@ -50,7 +50,7 @@ fn roughest_ground(ceiling: Ceiling, seed: u8, is_ramp: Bool) -> Ground {
   Ground.shaped(point => if (point.x * point.y / 100 + Int(seed)) % 7 < 3 { room } else { 0 })
 }
 
-test "on the roughest ground that it has to, a trip finds a way that keeps every rule" (
+test "a trip finds a way that keeps every rule, on the roughest ground that's sure to have one" (
   start: Point,
   end: Point,
   ceiling: Ceiling,

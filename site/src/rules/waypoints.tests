@@ -251,7 +251,7 @@ fn figures_of(survey: Survey) -> List<(Int, Int, Int)> {
 // What follows the 45 photographs of the fixtures' block, and the 2 rows before them.
 fn way_home(plan: Plan) -> List<Text> { lines_of(plan)[47..] }
 
-test "a return height that's the same as today's changes nothing" {
+test "a return height that's the same as the last photograph's changes nothing" {
   plan = Plan { ..meadow_plan(), return_height: each(none, 100) }
   expect figures_of(expect_ready(plan)) == [(6 * 60 + 7, 60 + 58, 100)]
   expect lines_of(plan) == lines_of(meadow_plan())

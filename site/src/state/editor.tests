@@ -22,7 +22,7 @@ test "the plan is kept in the area that outlasts a crash of the browser" {
   expect json.try_decode<Plan>(tab.stored(:unsent, "plan") else "")?.required_photos == 7
 }
 
-test "a plan that an earlier version saved is opened, until there's a newer one" {
+test "a plan that's saved in local storage is opened, until there's a newer one" {
   tab = open_blank_tab()
   tab.store(:local, "plan", json.encode(plateau_plan()))
   tab.visit("/")

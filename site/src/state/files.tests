@@ -57,7 +57,7 @@ test "a return height is the same after a reload, and after saving and opening" 
   expect saved_plan(tab) == Plan { ..field_plan(), return_height: 150 }
 }
 
-test "a plan from before blocks could follow the ground opens level, with no ceiling or return height" {
+test "a file that leaves out the optional settings opens level, with no ceiling or return height" {
   heights = List.filled(161 * 101, "100").join(",")
   rest = `"boundary":{"corners":[{"x":300,"y":400},{"x":700,"y":400},{"x":700,"y":700},{"x":300,"y":700}]},"launch":{"x":0,"y":0},`
     + `"camera":{"sensor_width":15.00,"sensor_height":10.00,"focal_length":10.00,"image_width":5000,"seconds_per_photo":2},`
