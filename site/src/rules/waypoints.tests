@@ -2,13 +2,14 @@ import ./block { Block }
 import ./camera { Camera, Interval }
 import ./drone { Ceiling, Drone, ReturnHeight }
 import ./fixtures {
-  expect_safe_leg, field_plan, following_valley, gorge_plan, meadow_plan, ramp_plan, model_height,
-  plain_block, plain_camera, plain_drone,
+  field_plan, following_valley, gorge_plan, meadow_plan, ramp_plan, plain_block, plain_camera,
+  plain_drone,
 }
 import ./flights { split_into_flights }
 import ./examples
 import ./geometry { Point }
 import ./rectangle { Rectangle }
+import ./sheet_model { expect_safe_sheet }
 
 fn flights_of(plan: Plan) -> List<Flight> {
   split_into_flights(layout.lay_out(plan).flat_map(it => it.passes), plan.conditions())
@@ -16,6 +17,19 @@ fn flights_of(plan: Plan) -> List<Flight> {
 
 fn lines_of(plan: Plan) -> List<Text> {
   sheet_of(flights_of(plan), plan.conditions()).lines()[1..].map(line => "{line}")
+}
+
+// Its waypoints download, and keep the 30 m, the ceiling and their estimates.
+fn expect_safe(plan: Plan) -> Survey {
+  survey = Survey.of(plan)
+  expect_safe_sheet(as_csv(plan, survey) else panic("it's safe"), plan, survey.flights)
+  survey
+}
+
+fn expect_ready(plan: Plan) -> Survey {
+  survey = expect_safe(plan)
+  expect problems_of(plan, survey) == []
+  survey
 }
 
 // It has two passes of two photographs, 100 m above the launch point.
@@ -64,23 +78,6 @@ test "each flight has its own number, and climbs on the way to any pass that nee
   ]
 }
 
-// A row of the spreadsheet, with its place in meters on the site and its altitude in decimeters.
-data Row { flight: Int, action: Text, pass: Text, x: F64, y: F64, altitude: F64 }
-
-fn read_row(line: Str, plan: Plan) -> Row {
-  cells = line.split(',').list()
-  [flight, east, north, up] =
-    [0, 3, 4, 5].map(at => cells[at].to_float() else panic("{line}")) else panic("there are four")
-  Row {
-    flight: flight.to_int_clamped(),
-    action: cells[1],
-    pass: cells[2],
-    x: F64(plan.launch.x) + east,
-    y: F64(plan.launch.y) - north,
-    altitude: F64(plan.ground.height_at(plan.launch)) + up * 10.0,
-  }
-}
-
 test "a drone that follows the spreadsheet clears the hills, and is home within the estimate" (
   outline: Rectangle,
   launch: Point,
@@ -108,82 +105,8 @@ test "a drone that follows the spreadsheet clears the hills, and is home within 
   ]
   camera = Camera { ..plain_camera, seconds_per_photo }
   plan = Plan { ..field_plan(), ground, launch, camera, drone, blocks, return_height }
-  rows = lines_of(plan).map(line => read_row(line, plan))
-  for index, flight in flights_of(plan) {
-    route = rows.filter(row => row.flight == index + 1)
-    expect route.count(row => row.action == "photograph") == flight.photo_count()
-    var seconds = 0.0, camera_ready = 0.0
-    for i in 1..route.size {
-      (from, to) = (route[i - 1], route[i])
-      (distance, climb) =
-        ((to.x - from.x).hypot(to.y - from.y), (to.altitude - from.altitude).abs())
-      seconds += distance / F64(drone.speed) + climb / 10.0 / F64(drone.vertical_speed)
-      expect distance == 0.0 or climb == 0.0
-      if to.action == "photograph" {
-        seconds = max(seconds, camera_ready)
-        camera_ready = seconds + F64(seconds_per_photo)
-      }
-
-      // The passes themselves may be too low here, which the page would report.
-      is_on_pass = from.pass != "" and from.pass == to.pass
-      if distance > 0.0 and not is_on_pass { expect least_clearance(from, to, ground) >= 299.999 }
-    }
-
-    expect seconds <= F64(flight.seconds())
-  }
-}
-
-// The least room under a level leg, or 20 m to any side of it, in decimeters.
-fn least_clearance(from: Row, to: Row, ground: Ground) -> F64 {
-  var highest = 0.0
-  for step in 0..=500 {
-    share = F64(step) / 500.0
-    (x, y) = (from.x + (to.x - from.x) * share, from.y + (to.y - from.y) * share)
-
-    // It tries a different direction at each step.
-    (east, south) = (20.0 * F64(step).cos(), 20.0 * F64(step).sin())
-    beside = model_height(ground, (x + east).clamp(0.0, 1600.0), (y + south).clamp(0.0, 1000.0))
-    highest = max(highest, max(model_height(ground, x, y), beside))
-  }
-
-  from.altitude - highest
-}
-
-// Flies the downloaded spreadsheet, and checks the ceiling, the 30 m and each flight's estimate.
-fn expect_safe_sheet(sheet: Str, plan: Plan, survey: Survey) {
-  rows = sheet.lines()[1..].map(line => read_row(line, plan))
-  for index, flight in survey.flights {
-    route = rows.filter(row => row.flight == index + 1)
-    expect not plan.forbids(survey.flight_heights[index])
-    var seconds = 0.0, camera_ready = 0.0
-    for i in 1..route.size {
-      (from, to) = (route[i - 1], route[i])
-      expect_safe_leg(position_of(from), position_of(to), survey.flight_heights[index], plan.ground)
-      seconds += max(
-        (to.x - from.x).hypot(to.y - from.y) / F64(plan.drone.speed),
-        (to.altitude - from.altitude).abs() / 10.0 / F64(plan.drone.vertical_speed),
-      )
-
-      if to.action == "photograph" {
-        seconds = max(seconds, camera_ready)
-        camera_ready = seconds + F64(plan.camera.seconds_per_photo)
-      }
-    }
-
-    expect seconds <= F64(flight.seconds())
-  }
-}
-
-fn position_of(row: Row) -> Position {
-  point = Point { x: row.x.to_int_clamped(), y: row.y.to_int_clamped() }
-  Position { point, altitude: row.altitude.round().to_int_clamped() }
-}
-
-fn expect_ready(plan: Plan) -> ignorable Survey {
-  survey = Survey.of(plan)
-  expect problems_of(plan, survey) == []
-  expect_safe_sheet(as_csv(plan, survey) else panic("it's ready"), plan, survey)
-  survey
+  flights = flights_of(plan)
+  expect_safe_sheet(sheet_of(flights, plan.conditions()), plan, flights, may_be_low: true)
 }
 
 test "on the ramp, only the trip home has to dip under a ceiling of 104 m" {
@@ -236,7 +159,7 @@ test "over any part of the valley, waypoints download under a ceiling that the b
   survey = Survey.of(plan)
   is_safe = low_blocks(survey).is_empty() and long_flights(plan, survey).is_empty()
   if is_safe {
-    expect_safe_sheet(as_csv(plan, survey) else panic("it's safe"), plan, survey)
+    expect_safe_sheet(as_csv(plan, survey) else panic("it's safe"), plan, survey.flights)
   }
 }
 
@@ -287,20 +210,12 @@ test "the return height is above the launch point, even after a block that follo
 
 test "a return height changes only the ends of the example valley's flights" {
   plan = Plan { ..examples.valley(), return_height: 150 }
-  survey = Survey.of(plan)
+  survey = expect_safe(plan)
   expect survey.covered_per_mille() == 858 and survey.photos.size == 351
   expect figures_of(survey)
     == [(15 * 60 + 59, 60 + 25, 151), (16 * 60, 2 * 60 + 22, 165), (8 * 60 + 48, 2 * 60 + 44, 151)]
   expect survey.flights.map(it => (it.outward, it.surveying))
     == Survey.of(examples.valley()).flights.map(it => (it.outward, it.surveying))
-  expect_safe_sheet(as_csv(plan, survey) else panic("it's safe"), plan, survey)
-}
-
-// Its waypoints download, and keep the 30 m, the ceiling and their estimates.
-fn expect_safe(plan: Plan) -> Survey {
-  survey = Survey.of(plan)
-  expect_safe_sheet(as_csv(plan, survey) else panic("it's safe"), plan, survey)
-  survey
 }
 
 test "a return height that's too low for the ground gives way to the 30 m" {
@@ -333,7 +248,6 @@ test "no waypoints download if the return height leaves no way under the ceiling
 test "a flight that ends straight above the launch point isn't raised for the ground beside it" {
   ground = Ground.shaped(point => if point.x == 730 { 500 } else { 0 })
   plan = Plan { ..meadow_plan(), ground, launch: Point { x: 720, y: 520 }, return_height: 30 }
-  survey = expect_safe(plan)
-  expect survey.flights.map(it => it.homeward) == [34 + 5] and problems_of(plan, survey) == []
+  expect expect_ready(plan).flights.map(it => it.homeward) == [34 + 5]
   expect lines_of(plan).reversed()[1] == "1,fly to,,0,0,30.0"
 }
