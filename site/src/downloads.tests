@@ -12,6 +12,7 @@ import ./rules/fixtures {
 import ./rules/geometry { Point }
 import ./rules/ground { Ground }
 import ./rules/plan { Plan }
+import ./rules/rectangle { Rectangle }
 
 with test_tabs
 
@@ -95,6 +96,30 @@ test "the waypoints dip into a gorge that's deeper than the ceiling allows for" 
   expect text_of(tab, ".figures dd").starts_with("3:34 |")
 }
 
+test "the trip between two blocks dips into a gorge too" {
+  first = meadow_plan().blocks[0]
+  outline = Rectangle { west: 1200, north: 400, east: 1410, south: 520 }
+  blocks: List<Block> = [first, Block { ..first, id: 1, outline }]
+  tab = open_plan(Plan { ..meadow_plan(), ground: gorge_plan().ground, blocks })
+  tab.click("Flights")
+  for (ceiling, time, height) in [("", "10:27", 200), ("140", "11:42", 140)] {
+    enter(tab, "Ceiling", ceiling)
+    expect text_of(tab, ".verdict span").starts_with("Ready.")
+    expect text_of(tab, ".totals span") == "69 photographs | 1 flight | {time} in the air"
+    expect text_of(tab, ".greatest-height") == "Up to {height} m"
+  }
+
+  ask_for_waypoints(tab)
+  expect tab.downloads()[0].text().lines()[47..53] == [
+    "1,photograph,A3,620,-120,100.0",
+    "1,fly to,,774,-82,100.0",
+    "1,fly to,,783,-79,40.0",
+    "1,fly to,,1014,-22,40.0",
+    "1,fly to,,1023,-19,100.0",
+    "1,photograph,B1,1100,0,100.0",
+  ]
+}
+
 test "waypoints for a plan that isn't ready come with a warning" {
   tab = open_plan(field_plan())
   ask_for_waypoints(tab)
@@ -135,6 +160,24 @@ test "a ridge that raises the trip home keeps a plan from being ready, but not i
   ask_for_waypoints(tab)
   expect tab.downloads().size == 1
   expect tab.is_visible(warning)
+}
+
+test "a raised trip home is measured from the launch point, to a tenth of a meter in the file" {
+  ground = Ground.shaped(point => match (point.x, point.y) {
+    (0..=100, _) => 404
+    (690, 520) => 800
+    else => 400
+  })
+
+  tab = open_plan(Plan { ..meadow_plan(), ground, return_height: 50 })
+  expect text_of(tab, ".totals span").ends_with("1 flight | 6:07 in the air")
+  expect text_of(tab, ".verdict span").starts_with(
+    "Flight 1 will come home above the return height to clear the ground, at up to 70 m above the launch point."
+  )
+  ask_for_waypoints(tab)
+  expect tab.is_visible(warning)
+  expect tab.downloads()[0].text().lines()[48..]
+    == ["1,fly to,,620,-120,69.6", "1,fly to,,0,0,69.6", "1,land,,0,0,0.0"]
 }
 
 test "no waypoints download for a block that's too low, though the plan can be saved" {
@@ -204,5 +247,22 @@ test "a refusal of the waypoints names both a low block and a long flight" {
   ask_for_waypoints(tab)
   expect tab.is_visible(
     "No waypoints were downloaded. Block A has too little clearance. Flight 3 is too long for a battery."
+  )
+}
+
+test "a refusal of the waypoints gives the clearance, then the ceiling, and then the batteries" {
+  ground = Ground.shaped(point => if point == Point { x: 510, y: 460 } { 1200 } else { 400 })
+  var plan = Plan { ..meadow_plan(), ground, ceiling: 99 }
+  plan.drone.battery_minutes = 5
+  tab = open_plan(plan)
+  tab.click("Flights")
+  expect text_of(tab, "tbody td:nth-child(3)") == "3:54 | 4:02 | 4:06"
+  ask_for_waypoints(tab)
+  expect tab.downloads().size == 0
+  expect tab.is_visible(
+    "No waypoints were downloaded. Block A has too little clearance. "
+      + "Block A goes over the ceiling, up to 100 m above the ground. "
+      + "Flights 1–3 go over the ceiling, up to 110 m above the ground. "
+      + "Flights 1–3 are too long for a battery."
   )
 }

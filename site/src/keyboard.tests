@@ -1,7 +1,8 @@
 // Whatever a mouse can do, done with keys alone. Controls are reached by Tab, as a person would.
 import test_tabs { BrowserTab, css }
-import ./helpers { enter, open_plan, path_of, saved_plan, text_of }
+import ./helpers { click_at, enter, open_plan, path_of, saved_plan, text_of }
 import ./rules/boundary { Boundary }
+import ./rules/examples
 import ./rules/fixtures { field_plan }
 import ./rules/geometry { Point }
 import ./rules/plan { Plan }
@@ -136,4 +137,21 @@ test "what the arrows move is shown as selected, even after Delete" {
   tab.press("delete")
   tab.press("right")
   expect tab.count(css(".selected:focus")) == 1
+}
+
+test "the shortcuts remove a marker, undo and redo that, and change the tool" {
+  both = "Markers 3 and 5 are in too few photographs."
+  one = "Marker 5 is in too few photographs."
+  tab = open_plan(examples.valley())
+  click_at(tab, 610, 330)
+  expect text_of(tab, ".verdict span").ends_with(both)
+  for (key, verdict) in [("backspace", one), ("ctrl+z", both), ("ctrl+shift+z", one)] {
+    tab.press(key)
+    expect text_of(tab, ".verdict span").ends_with(verdict)
+  }
+
+  for (key, tool) in [("b", "Block tool"), ("escape", "Move tool")] {
+    tab.press(key)
+    expect tab.attribute(tool, "aria-pressed") == "true"
+  }
 }

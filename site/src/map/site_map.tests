@@ -1,6 +1,7 @@
 import random
 import test_tabs { BrowserTab, css }
 import ../helpers { enter, open_on_touch_screen, saved_plan, text_of }
+import ../rules/examples
 import ../rules/fixtures { following_valley }
 import ../state/workspace { Tool }
 
@@ -65,6 +66,30 @@ test "a pinch zooms and changes nothing, whatever the fingers land on" {
   (frame, map) = (tab.bounding_box(css(".map-frame")), tab.bounding_box(css("#map")))
   expect (map.x + x * scale(tab)).is_near(frame.x + x, 3.0)
   expect (map.y + y * scale(tab)).is_near(frame.y + y, 3.0)
+}
+
+test "a pinch zooms to 6 times and no further, from a block or from open ground" {
+  (x, y) = pixels(each((400, 450), (700, 900)), 0.0)
+  tab = open_on_touch_screen(examples.valley(), 820, 1180)
+  tab.finger_down(css(".map-frame"), x - 20.0, y, finger: 1)
+  tab.finger_down(css(".map-frame"), x + 20.0, y, finger: 2)
+  tab.finger_move(css(".map-frame"), x - 200.0, y, finger: 1)
+  tab.finger_move(css(".map-frame"), x + 200.0, y, finger: 2)
+  tab.finger_up(finger: 1)
+  tab.finger_up(finger: 2)
+  expect scale(tab).is_near(6.0, 0.001) and tab.is_disabled("Undo")
+}
+
+test "a finger beside the map helps to zoom it only if the first finger had begun a drag" {
+  (first, zooms) = each((in_block, true), (open_ground, false))
+  tab = open_on_tablet()
+  land(tab, 1, first)
+  land_on(tab, 2, :off_the_map)
+  slide(tab, 1, first, -100.0)
+  tab.finger_up(finger: 2)
+  tab.finger_up(finger: 1)
+  expect (scale(tab) > 1.01) == zooms
+  expect_unchanged(tab)
 }
 
 test "a finger that's lifted and put back on a block is still part of the pinch" {

@@ -1,6 +1,7 @@
 import random
 import test_tabs { BrowserTab, css, open_blank_tab }
 import ../helpers { enter, open_plan, saved_plan, text_of }
+import ../rules/examples
 import ../rules/fixtures { field_plan }
 import ../rules/plan { Plan }
 import ../rules/rectangle { Rectangle }
@@ -128,6 +129,26 @@ test "a refused entry that's left is put back, and its message stays until it's 
   expect tab.value("Photographs required") == "2" and tab.is_disabled("Undo")
   tab.click("Dismiss")
   expect tab.count(css(".refusals")) == 0
+}
+
+test "several messages show together, and an entry that's taken ends only its own" {
+  keep_apart = "Use a whole number. Stay 20 m short of the opposite edge."
+  overlap = "Side overlap: Enter 0 to 95 percent. Use a whole number."
+  west = "West edge: Enter 0 to 860 meters. {keep_apart}"
+  north = "North edge: Enter 0 to 720 meters. {keep_apart}"
+  tab = open_plan(examples.valley())
+  tab.click("Settings of block A")
+  enter(tab, "West edge", "861")
+  enter(tab, "North edge", "721")
+  enter(tab, "Side overlap", "96")
+  expect text_of(tab, refusals) == "{overlap} | {west} | {north}"
+  enter(tab, "North edge", "720")
+  expect text_of(tab, refusals) == "{overlap} | {west}"
+  expect saved_plan(tab).blocks[0].outline.north == 720
+  tab.click("Undo")
+  expect ["West edge", "North edge", "Side overlap"].map(it => tab.value(it))
+    == ["130", "220", "60"]
+  expect tab.is_disabled("Undo")
 }
 
 test "a message can be dismissed by the very click that leaves another refused entry" {

@@ -1,6 +1,7 @@
 import test_tabs { BrowserTab, css, wait }
 import ../helpers { ask_for_waypoints, drag, enter, open_plan, path_of, saved_plan, text_of }
 import ../rules/block { Block }
+import ../rules/examples
 import ../rules/fixtures {
   field_plan, meadow_plan, peak_plan, plain_block, plateau_plan, ramp_plan,
 }
@@ -41,6 +42,17 @@ test "each flight lists its passes, and a time that includes getting there and h
   expect tab.is_visible("Flight 2 takes 18 photographs")
   expect path_of(tab, ".route:not(.dimmed) .work") == "M300 600L700 600L700 700L300 700"
   expect path_of(tab, ".route:not(.dimmed) .transit") == "M300 700L0 0L300 600"
+}
+
+test "flights can be sorted by their time, and a row still opens its own flight" {
+  tab = open_flights(examples.valley(), 22)
+  tab.click("Time")
+  expect text_of(tab, "td button") == "Flight 3 | Flight 1 | Flight 2"
+  expect text_of(tab, "tbody td:not(:first-child)")
+    == "B7–9 | 8:28 | 39% | A1–7 | 15:39 | 72% | A8–9, B1–6 | 15:40 | 72%"
+  tab.click("Flight 3")
+  expect tab.is_visible("Flight 3 takes 51 photographs")
+  expect text_of(tab, ".figures dd") == "2:09 | 3:55 | 2:24"
 }
 
 test "each flight shows its own greatest height above the ground, trips included" {

@@ -186,6 +186,17 @@ test "a narrow arm of the area keeps a plan from being ready, until a block is f
   expect text_of(tab, ".totals span") == "135 photographs | 1 flight | 13:58 in the air"
 }
 
+test "a thin arm that slants to the site's edge is judged" {
+  boundary = Boundary.through([
+    (350, 420), (670, 420), (670, 500), (512, 500), (1012, 1000), (1008, 1000), (508, 500),
+    (350, 500),
+  ])
+
+  tab = open_plan(Plan { ..meadow_plan(), boundary })
+  expect text_of(tab, ".headline") == "84.9% of 3.1 ha covered"
+  expect text_of(tab, lines).starts_with("4,600 m² is in too few photographs.")
+}
+
 test "an area that's only a narrow strip is judged, and a sliver beside a wide one adds nothing" {
   ((west, north, east, south), headline) = each(
     ((400, 451, 600, 459), "100% of 2,000 m² covered"),
