@@ -1,14 +1,15 @@
 // Splitting the passes into flights that fit the batteries.
 import ./block { Pass }
 import ./camera { Camera }
+import ./dips { dipping_path }
 import ./drone {
   Ceiling, Drone, climbing, cruise_altitude, is_safe_path, safe_clearance, turn_seconds,
 }
-import ./geometry { Altitude, Position, decimeters_per_meter }
+import ./geometry { Altitude, Position, decimeters_per_meter, joins }
 import ./ground { Ground }
 import ./legs { leg_height, path_height }
 import ./surface { is_found_near, is_rough }
-import ./trips { dipping_path, joins, level_path }
+import ./trips { level_path }
 
 // Everything that a flight's time depends on, apart from its passes.
 pub data Conditions {

@@ -100,6 +100,10 @@ pub type Altitude = Int where 0 <= it <= 10_000
 // A place in the air, or on the ground.
 pub data Position { point: Point, altitude: Altitude }
 
+pub spec fn joins(path: [Position], from: Position, to: Position) -> Bool {
+  path.size >= 2 and path[0] == from and path[path.size - 1] == to
+}
+
 test "a distance is exact where it can be, and is otherwise rounded up" {
   corner = Point { x: 10, y: 20 }
   expect corner.distance(Point { x: 40, y: 60 }) == 50

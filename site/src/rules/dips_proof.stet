@@ -1,5 +1,5 @@
 // Why each step of a dipping trip keeps both rules, and fails only on rough ground.
-part of trips
+part of dips
 
 // The position is at or under the ceiling.
 spec fn is_allowed(position: Position, ceiling: Int, ground: Ground) -> Bool {
