@@ -1,5 +1,5 @@
 // Finding a way under the ceiling, for a trip that would be over it if it were flown level.
-import ./drone { Ceiling, cruise_altitude, is_safe_leg, safe_clearance }
+import ./drone { Ceiling, is_safe_leg, safe_clearance }
 import ./geometry { Altitude, Point, Position, decimeters_per_meter, joins }
 import ./ground { Coordinate, Ground, stretch_of, box_of, fineness, steps_between }
 import ./legs { is_along_grid, is_under_what_its_ends_are, leg_height }
@@ -25,10 +25,10 @@ spec fn is_on_the_way(
   corner: Position,
   from: Position,
   to: Position,
+  cruise: Altitude,
   ground: Ground,
-  asked: Altitude?,
 ) -> Bool {
-  corner.altitude <= cruise_altitude(from, to, ground, asked)
+  corner.altitude <= cruise
     and is_clear_around(ground, place_of(corner.point), corner.altitude - safe_clearance)
     and is_on_line(corner.point, from.point, to.point)
 }
@@ -42,21 +42,24 @@ spec fn is_on_line(point: Point, from: Point, to: Point) -> Bool {
   }
 }
 
-// Each step of the line is flown at the level trip's altitude, or as high as the ceiling lets it.
+// Each step of the line is flown at the `cruise` altitude, or as high as the ceiling lets it.
 // It's none if an end is over the ceiling, or some step has no room between that and the ground.
 pub fn dipping_path(
   from: Position,
   to: Position,
+  cruise: Altitude,
   ceiling: Ceiling,
   ground: Ground,
-  asked: Altitude? = none,
 ) -> List<Position>? {
+  proved require from.point == to.point
+    or cruise >= ground.highest_between(from.point, to.point) + safe_clearance
+
   claim if result is some(path) {
     joins(path, from, to)
       and path.size <= 1000
       and keeps_rules(path, ceiling, ground)
       and every it in path {
-        it == from or it == to or is_on_the_way(it, from, to, ground, asked)
+        it == from or it == to or is_on_the_way(it, from, to, cruise, ground)
       }
   } else {
     leg_height(from, from, ground) > ceiling
@@ -72,7 +75,6 @@ pub fn dipping_path(
   }
 
   if from.point == to.point { return [from, to] }
-  cruise = cruise_altitude(from, to, ground, asked)
   steps = steps_between(from.point, to.point)
   tops =
     List.filled_by(steps, step => min(cruise, roof_of(from.point, to.point, step, ceiling, ground)))

@@ -2,11 +2,10 @@
 import ./block { Pass }
 import ./camera { Camera }
 import ./geometry {
-  Altitude, Position, decimeters_per_meter, has_no_shortcut, is_no_shorter, millimeters_per_meter,
-  reaches,
+  Position, decimeters_per_meter, has_no_shortcut, is_no_shorter, millimeters_per_meter, reaches,
 }
 import ./ground { Ground }
-import ./surface { is_found_near, is_leg_clear, is_line_clear }
+import ./surface { is_leg_clear }
 
 // The drone should stay this far above the ground, which leaves room for trees.
 pub const safe_clearance = 30 * decimeters_per_meter
@@ -60,33 +59,6 @@ pub spec fn is_safe_pass(pass: Pass, ground: Ground) -> Bool {
   }
 }
 
-// The altitude at which the drone goes between two places, which clears the hills on and beside
-// the way. Unless they need more, it's the one that's `asked` for, or else the higher end's.
-pub fn cruise_altitude(
-  from: Position,
-  to: Position,
-  ground: Ground,
-  asked: Altitude? = none,
-) -> Altitude {
-  spec least = asked else max(from.altitude, to.altitude)
-  claim result >= least
-  claim if asked is not none and from.point == to.point {
-    result == least
-  } else {
-    is_line_clear(ground, from.point, to.point, result - safe_clearance)
-  }
-
-  // It never climbs for ground that's more than 50 m away.
-  claim result == least
-    or (result == safe_clearance and least < safe_clearance)
-    or is_found_near(ground, from.point, to.point, result - safe_clearance)
-
-  // A trip that's only straight up and down has no hills to clear.
-  if asked is some(altitude) and from.point == to.point { return altitude }
-  over_hills = ground.highest_between(from.point, to.point) + safe_clearance
-  max(over_hills, asked else max(from.altitude, to.altitude))
-}
-
 // The decimeters that a path goes up and down, all added together.
 pub spec fn climbing(path: [Position]) -> Int {
   claim result >= 0
@@ -100,44 +72,43 @@ pub spec fn Drone.has_time_to_climb(self, seconds: Int, path: [Position]) -> Boo
   seconds * @vertical_speed * decimeters_per_meter >= climbing(path)
 }
 
-// So many seconds are enough for the climb, the distance and the descent, one after another. Both
-// sides are multiplied by both speeds.
-pub spec fn Drone.has_time_for(
-  self,
-  seconds: Int,
-  from: Position,
-  to: Position,
-  ground: Ground,
-  asked: Altitude?,
-) -> Bool {
-  cruise = cruise_altitude(from, to, ground, asked)
-  up_and_down = (cruise - from.altitude).abs() + (cruise - to.altitude).abs()
+// So many seconds are enough for a level trip's climb, its distance and its descent, one after
+// another. Both sides are multiplied by both speeds.
+pub spec fn Drone.has_time_for(self, seconds: Int, path: [Position]) -> Bool {
+  require path.size >= 1
+
+  distance = path[0].point.distance(path[path.size - 1].point)
   climb_rate = @vertical_speed * decimeters_per_meter
-  seconds * @speed * climb_rate >= up_and_down * @speed + from.point.distance(to.point) * climb_rate
+  seconds * @speed * climb_rate >= climbing(path) * @speed + distance * climb_rate
 }
 
-// The seconds that it takes to go straight up or down, fly level and come straight down.
-pub fn Drone.travel_time(
-  self,
-  from: Position,
-  to: Position,
-  ground: Ground,
-  asked: Altitude? = none,
-) -> Int {
-  // Turning comes on top of the trip, and rounding adds less than 2 seconds.
-  claim @has_time_for(result - turn_seconds, from, to, ground, asked)
-  claim not @has_time_for(result - turn_seconds - 2, from, to, ground, asked)
+// The seconds for a path that goes straight up or down, flies level and comes straight down.
+pub fn Drone.level_time(self, path: [Position]) -> Int {
+  require 2 <= path.size <= 4
 
-  // However the route is chosen, the drone never has to go faster than it can.
-  claim result * @speed >= from.point.distance(to.point)
-  claim result * @vertical_speed * decimeters_per_meter >= (from.altitude - to.altitude).abs()
-  claim 0 < result <= 10_000
+  // The climbing and the distance are each rounded up, which adds less than 2 seconds.
+  claim result
+    == climbing(path).ceil_div(@vertical_speed * decimeters_per_meter)
+      + path[0].point.distance(path[path.size - 1].point).ceil_div(@speed)
+  claim @has_time_for(result, path) and not @has_time_for(result - 2, path)
 
-  cruise = cruise_altitude(from, to, ground, asked)
-  up_and_down = (cruise - from.altitude).abs() + (cruise - to.altitude).abs()
-  vertical = up_and_down.ceil_div(@vertical_speed * decimeters_per_meter)
-  level = from.point.distance(to.point).ceil_div(@speed)
-  vertical + level + turn_seconds
+  // However the path goes, the drone never has to go faster than it can.
+  claim result * @speed >= path[0].point.distance(path[path.size - 1].point)
+  claim @has_time_to_climb(result, path)
+  claim result * @vertical_speed * decimeters_per_meter
+    >= (path[0].altitude - path[path.size - 1].altitude).abs()
+  claim 0 <= result <= 10_000 - turn_seconds
+
+  var up_and_down = 0
+  for i in 1..path.size {
+    invariant up_and_down == climbing(path[..i])
+    invariant (path[0].altitude - path[i - 1].altitude).abs() <= up_and_down <= (i - 1) * 10_000
+
+    up_and_down += (path[i].altitude - path[i - 1].altitude).abs()
+  }
+
+  distance = path[0].point.distance(path[path.size - 1].point)
+  up_and_down.ceil_div(@vertical_speed * decimeters_per_meter) + distance.ceil_div(@speed)
 }
 
 // Sloping legs are timed in ticks, which are so short that adding them up needs no rounding.

@@ -184,7 +184,13 @@ pub fn place_on(from: Position, to: Position, share: F64) -> (F64, F64, F64) {
 }
 
 // Flies a leg in floats, at least twice a meter, and looks 20 m to a different side each time.
-pub fn expect_safe_leg(from: Position, to: Position, ceiling: Int, ground: Ground, least_steps: Int = 1) {
+pub fn expect_safe_leg(
+  from: Position,
+  to: Position,
+  ceiling: Int,
+  ground: Ground,
+  least_steps: Int = 1,
+) {
   steps = max(2 * from.point.distance(to.point) + 1, least_steps)
   for step in 0..=steps {
     (x, y, altitude) = place_on(from, to, F64(step) / F64(steps))

@@ -1,6 +1,7 @@
-import ./camera { Photo }
+import ./camera { Camera, Photo }
 import ./drone { Reserve }
 import ./fixtures { place, plain_camera, plain_drone }
+import ./ground { Ground }
 
 fn flat_conditions() -> Conditions {
   Conditions {
@@ -76,10 +77,13 @@ fn model_runs(passes: [Pass], conditions: Conditions) -> List<(Int, Int)> {
   var runs = List<(Int, Int)>(), first = 0
   while first < passes.size {
     for end in reverse first + 1..passes.size + 1 {
-      var seconds = conditions.travel_time(conditions.launch, passes[first].start())
-        + conditions.travel_time(passes[end - 1].end(), conditions.launch)
+      var seconds = Trip.between(conditions.launch, passes[first].start(), conditions).seconds
+        + Trip.home(passes[end - 1].end(), conditions).seconds
       for at in first..end { seconds += conditions.pass_time(passes[at]) }
-      for at in first + 1..end { seconds += conditions.hop_time(passes[at - 1], passes[at]) }
+      for at in first + 1..end {
+        seconds += Trip.hop(passes[at - 1], passes[at], conditions).seconds
+      }
+
       if seconds <= conditions.drone.usable_seconds() or end == first + 1 {
         runs.push((end - first, seconds))
         first = end

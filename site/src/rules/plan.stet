@@ -3,8 +3,8 @@ import json { Json }
 import ./block { Block }
 import ./boundary { Boundary }
 import ./camera { Camera }
+import ./conditions { Conditions }
 import ./drone { Ceiling, Drone, ReturnHeight }
-import ./flights { Conditions }
 import ./geometry { Point, Position, decimeters_per_meter }
 import ./ground { Ground }
 

@@ -7,6 +7,7 @@ import ./ground { Spot, point_of }
 import ./plan { MarkerNumber, Plan }
 import ./surface { Place }
 import ./survey { Survey }
+import ./trips { Homecoming }
 
 pub type Problem =
   | no_area
@@ -30,7 +31,7 @@ pub fn problems_of(plan: Plan, survey: Survey) -> List<Problem> {
       and not survey.layouts.is_empty()
       and survey.gaps.is_empty()
       and survey.is_under_ceiling(plan)
-      and (every flight in survey.flights { flight.keeps_return_height(plan.conditions()) })
+      and (every it in homecomings(plan, survey) { it == Homecoming {} })
       and survey.flights.size <= plan.drone.batteries
       and (every flight in survey.flights { flight.fits(plan.drone) })
       and (every it in survey.sightings { it.photo_count >= plan.required_photos })
@@ -122,15 +123,14 @@ fn flight_problems(plan: Plan, survey: Survey) -> List<Problem> {
 
 // These flights are safe by themselves, but aren't where another team would look for them.
 fn return_problems(plan: Plan, survey: Survey) -> List<Problem> {
-  claim result.is_empty()
-    == (every flight in survey.flights { flight.keeps_return_height(plan.conditions()) })
+  claim result.is_empty() == (every it in homecomings(plan, survey) { it == Homecoming {} })
   claim every problem in result { is_true(problem, plan, survey) }
 
-  conditions = plan.conditions()
+  returns = homecomings(plan, survey)
   var problems = List<Problem>()
-  raised = survey.flights.map(flight => flight.raised_return(conditions))
+  raised = returns.map(it => it.raised_to)
   if raised.filter_map(it => it).max() is some(meters) {
-    prove raised == survey.flights.map(it => it.raised_return(plan.conditions()))
+    prove raised == homecomings(plan, survey).map(it => it.raised_to)
     prove raised.has(meters)
     prove every it in raised { (it else meters) <= meters }
     prove is_true(
@@ -141,9 +141,14 @@ fn return_problems(plan: Plan, survey: Survey) -> List<Problem> {
     problems.push(:raised_returns(numbers_of(raised.map(it => it is not none)), meters))
   }
 
-  dipping = numbers_of(survey.flights.map(flight => flight.has_dipping_return(conditions)))
+  dipping = numbers_of(returns.map(it => it.dips))
   if not dipping.is_empty() { problems.push(:dipping_returns(dipping)) }
   problems
+}
+
+fn homecomings(plan: Plan, survey: Survey) -> List<Homecoming> {
+  conditions = plan.conditions()
+  survey.flights.map(flight => Homecoming.of(flight.end(), conditions))
 }
 
 // Which of them are true, counting from 1.
@@ -201,13 +206,13 @@ spec fn is_true(problem: Problem, plan: Plan, survey: Survey) -> Bool {
       and survey.flight_heights.max() == meters
       and numbers == survey.high_flights(plan)
     :raised_returns(numbers, meters) => {
-      raised = survey.flights.map(it => it.raised_return(plan.conditions()))
+      raised = homecomings(plan, survey).map(it => it.raised_to)
       numbers == numbers_of(raised.map(it => it is not none))
         and raised.has(meters)
         and every it in raised { (it else meters) <= meters }
     }
-    :dipping_returns(numbers) => numbers.size > 0
-      and numbers == numbers_of(survey.flights.map(it => it.has_dipping_return(plan.conditions())))
+    :dipping_returns(numbers) =>
+      numbers.size > 0 and numbers == numbers_of(homecomings(plan, survey).map(it => it.dips))
     :too_few_photos(spots) =>
       0 < spots and spots == survey.gaps.count(it => survey.counts[it] < plan.required_photos)
     :split_squares(spots) =>

@@ -41,7 +41,12 @@ pub fn expect_safe_sheet(sheet: Str, plan: Plan, flights: [Flight], may_be_low: 
 
       // Only a following pass slopes, or a trip that dips under a ceiling.
       is_on_pass = route[i].pass != "" and route[i].pass == route[i - 1].pass
-      may_slope = if is_on_pass { is_following(route[i].pass, plan) } else { plan.ceiling is not none }
+      may_slope = if is_on_pass {
+        is_following(route[i].pass, plan)
+      } else {
+        plan.ceiling is not none
+      }
+
       expect distance == 0.0 or climb == 0.0 or may_slope
 
       if distance > 0.0 and not is_on_pass {

@@ -1,6 +1,9 @@
 // Where the drone is at each moment of a flight, for playing it back.
-import ./flights { Conditions, Flight }
+import ./conditions { Conditions }
+import ./drone { Drone }
+import ./flights { Flight }
 import ./geometry { Point, Position }
+import ./trips { Trip }
 
 // The drone is at `point` so many seconds after taking off.
 data Arrival { seconds: F64, point: Point }
@@ -10,17 +13,12 @@ data Arrival { seconds: F64, point: Point }
 pub type Timeline { arrivals: List<Arrival>, shots: List<F64> }
 
 pub fn Timeline.of(flight: Flight, conditions: Conditions) -> Timeline {
-  var seconds = 0, position = conditions.launch, shots = List<F64>()
-  var arrivals: List<Arrival> = [Arrival { seconds: 0.0, point: position.point }]
-  for done, pass in flight.passes {
-    trip = if done == 0 {
-      flight.outward
-    } else {
-      conditions.hop_time(flight.passes[done - 1], pass)
-    }
-
-    arrivals.append(corners_of_dip(position, pass.start(), seconds, trip, conditions))
-    seconds += trip
+  var seconds = 0, shots = List<F64>()
+  var arrivals: List<Arrival> = [Arrival { seconds: 0.0, point: conditions.launch.point }]
+  for index, pass in flight.passes {
+    trip = flight.trip_to(index, conditions)
+    arrivals.append(corners_of_dip(trip, seconds, conditions.drone))
+    seconds += trip.seconds
 
     duration = conditions.pass_time(pass)
     photos = arrivals_on(pass.path(), seconds, duration, (from, to) => if pass.follows_ground {
@@ -31,24 +29,18 @@ pub fn Timeline.of(flight: Flight, conditions: Conditions) -> Timeline {
 
     shots.append(photos.map(it => it.seconds))
     arrivals.append(photos)
-    (seconds, position) = (seconds + duration, pass.end())
+    seconds += duration
   }
 
-  arrivals.append(corners_of_dip(position, conditions.launch, seconds, flight.homeward, conditions))
+  arrivals.append(corners_of_dip(flight.trip_home(conditions), seconds, conditions.drone))
   arrivals.push(Arrival { seconds: F64(seconds + flight.homeward), point: conditions.launch.point })
   Timeline { arrivals, shots }
 }
 
-fn corners_of_dip(
-  from: Position,
-  to: Position,
-  start: Int,
-  duration: Int,
-  conditions: Conditions,
-) -> List<Arrival> {
-  path = conditions.dip(from, to) else return []
-  arrivals_on(path, start, duration, (a, b) => conditions.drone.leg_ticks(a, b, 0))[1
-    ..path.size - 1]
+fn corners_of_dip(trip: Trip, start: Int, drone: Drone) -> List<Arrival> {
+  if trip.course != :dipping { return [] }
+  arrivals = arrivals_on(trip.path, start, trip.seconds, (from, to) => drone.leg_ticks(from, to, 0))
+  arrivals[1..arrivals.size - 1]
 }
 
 // A path is begun at `start` seconds, and its duration is shared among its legs by their weights.

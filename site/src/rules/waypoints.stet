@@ -1,8 +1,9 @@
 // Every flight's route as a spreadsheet, measured from the launch point. It has the same climbs
 // over hills, and dips under the ceiling, that the estimates allow for.
 import csv
+import ./conditions { Conditions }
 import ./drone { climbing, climbing_adds_up, is_safe_leg, is_safe_pass, safe_clearance }
-import ./flights { Conditions, Flight, is_round_trip, survey_time }
+import ./flights { Flight, is_round_trip, survey_time }
 import ./geometry { Position, decimeters_per_meter }
 import ./ground { Ground }
 import ./layout { Layout }
@@ -11,6 +12,7 @@ import ./plan { Plan }
 import ./problems { ceiling_problems, problems_of }
 import ./surface { is_path_under }
 import ./survey { Survey }
+import ./trips { Homecoming, Trip }
 import ./block { BlockId, Pass }
 
 table Action | label: Str {
@@ -107,11 +109,11 @@ fn route(flight: Flight, conditions: Conditions) -> List<Waypoint> {
   }
 
   // It ends with the trip home that the estimate has.
-  spec way_home = conditions.trip(flight.end(), conditions.launch)
+  spec way_home = flight.trip_home(conditions).path
   claim result.size >= way_home.size and path_of(result)[result.size - way_home.size..] == way_home
 
-  var position = conditions.launch
-  var waypoints: List<Waypoint> = [Waypoint { action: :take_off, position }]
+  spec var position = conditions.launch
+  var waypoints: List<Waypoint> = [Waypoint { action: :take_off, position: conditions.launch }]
   for done, pass in flight.passes {
     invariant waypoints.size >= 1 and waypoints[waypoints.size - 1].position == position
     invariant waypoints[0].action == :take_off and waypoints[0].position == conditions.launch
@@ -124,14 +126,14 @@ fn route(flight: Flight, conditions: Conditions) -> List<Waypoint> {
     }
 
     spec before = path_of(waypoints)
-    waypoints.append(on_the_way(position, pass.start(), conditions))
+    waypoints.append(corners_of(flight.trip_to(done, conditions)))
     waypoints.append(photographs_on(pass))
     proof has_time_for_one_more(flight, done, conditions, position, before, path_of(waypoints))
-    position = pass.end()
+    spec position = pass.end()
   }
 
   spec before = path_of(waypoints)
-  waypoints.append(on_the_way(position, conditions.launch, conditions))
+  waypoints.append(corners_of(flight.trip_home(conditions)))
   waypoints.push(Waypoint { action: :land, position: conditions.launch })
   prove path_of(waypoints) == before + way_home[1..]
   proof climbing_adds_up(before, way_home)
@@ -162,7 +164,7 @@ proof fn has_time_for_one_more(
   require from == if done == 0 { conditions.launch } else { flight.passes[done - 1].end() }
 
   spec pass = flight.passes[done]
-  spec trip = conditions.trip(from, pass.start())
+  spec trip = flight.trip_to(done, conditions).path
 
   require after == before + trip[1..trip.size - 1] + pass.path()
 
@@ -178,7 +180,7 @@ proof fn has_time_for_one_more(
   prove if is_round_trip(flight, conditions) {
     time_until(done + 1, flight, conditions)
       >= time_until(done, flight, conditions)
-        + conditions.travel_time(from, pass.start())
+        + flight.trip_to(done, conditions).seconds
         + conditions.pass_time(pass)
   }
 }
@@ -197,16 +199,11 @@ fn photographs_on(pass: Pass) -> List<Waypoint> {
 }
 
 // The corners of a trip's path, between its two ends.
-fn on_the_way(from: Position, to: Position, conditions: Conditions) -> List<Waypoint> {
-  claim photographed(result).is_empty() and is_safe_route(result, conditions.ground)
-  claim is_safe_leg(from, result.first()?.position else to, conditions.ground)
-  claim is_safe_leg(result.last()?.position else from, to, conditions.ground)
+fn corners_of(trip: Trip) -> List<Waypoint> {
+  require trip.path.size >= 2
+  claim photographed(result).is_empty() and path_of(result) == trip.path[1..trip.path.size - 1]
 
-  spec trip = conditions.trip(from, to)
-  claim path_of(result) == trip[1..trip.size - 1]
-
-  path = conditions.trip(from, to)
-  path[1..path.size - 1].map(position => Waypoint { action: :fly_to, position })
+  trip.path[1..trip.path.size - 1].map(position => Waypoint { action: :fly_to, position })
 }
 
 spec fn path_of(waypoints: [Waypoint]) -> [Position] { waypoints.map(it => it.position) }
@@ -273,12 +270,14 @@ pub proof fn ready_plans_come_home_at_the_return_height(plan: Plan, flight: Flig
     (last, launch) = (flight.end(), plan.launch_position())
     altitude = launch.altitude + meters * decimeters_per_meter
     (start, end) = (Position { ..last, altitude }, Position { ..launch, altitude })
-    plan.conditions().trip(last, launch)
+    flight.trip_home(plan.conditions()).path
       == if last == start { [last, end, launch] } else { [last, start, end, launch] }
   }
+
+  prove Homecoming.of(flight.end(), plan.conditions()) == Homecoming {}
 }
 
-// No pass starts on the ground at the launch point, so no other trip is taken for the trip home.
+// No pass starts on the ground at the launch point.
 pub proof fn passes_start_in_the_air(plan: Plan) {
   claim every it in layout.lay_out(plan) {
     every pass in it.passes { pass.start() != plan.launch_position() }
