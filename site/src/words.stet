@@ -1,5 +1,5 @@
 // How measurements are written on the page.
-import ./rules/block { BlockId, Pass, letter }
+import ./rules/block { Pass }
 import ./rules/geometry { decimeters_per_meter }
 import ./rules/survey { square_meters }
 
@@ -50,23 +50,6 @@ pub fn number_ranges(numbers: [Int]) -> Text {
   }
 
   listed(ranges)
-}
-
-pub fn block_too_high(id: BlockId, meters: Int) -> Text {
-  over_ceiling("Block {letter(id)} goes", meters)
-}
-
-// The highest of them goes up to `meters`.
-pub fn flights_too_high(numbers: [Int], meters: Int) -> Text {
-  over_ceiling("{flights(numbers)} {if numbers.size == 1 { "goes" } else { "go" }}", meters)
-}
-
-pub fn flights(numbers: [Int]) -> Text {
-  "{if numbers.size == 1 { "Flight" } else { "Flights" }} {number_ranges(numbers)}"
-}
-
-fn over_ceiling(subject: Str, meters: Int) -> Text {
-  "{subject} over the ceiling, up to {meters} m above the ground."
 }
 
 expect meters(299) == "29 m" and meters(-1) == "-1 m"

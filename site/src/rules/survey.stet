@@ -108,25 +108,6 @@ pub fn Survey.split_squares(self, plan: Plan) -> List<Spot> {
   @gaps.filter(spot => @counts[spot] >= plan.required_photos)
 }
 
-// The numbers of the flights that are over the ceiling, counting from 1.
-pub fn Survey.high_flights(self, plan: Plan) -> List<Int> {
-  claim result.is_empty() == (every it in @flight_heights { not plan.forbids(it) })
-  claim every number in result {
-    1 <= number <= @flight_heights.size and plan.forbids(@flight_heights[number - 1])
-  }
-
-  claim every index, it in @flight_heights {
-    if plan.forbids(it) { result.has(index + 1) }
-  }
-
-  var numbers = List<Int>()
-  for index, height in @flight_heights {
-    if plan.forbids(height) { numbers.push(index + 1) }
-  }
-
-  numbers
-}
-
 pub spec fn Survey.is_under_ceiling(self, plan: Plan) -> Bool {
   (every it in @layouts { not plan.forbids(it.greatest_height) })
     and (every it in @flight_heights { not plan.forbids(it) })

@@ -43,7 +43,7 @@ test "a ramp that a level block misses, and is too low for, is covered by follow
 
   plan.blocks[0].follows_ground = false
   level = Survey.of(plan)
-  expect level.covered_per_mille() == 359 and problems_of(plan, level).has(:too_low(0, 0))
+  expect level.covered_per_mille() == 359 and problems_of(plan, level).has(:danger(:too_low(0, 0)))
 }
 
 test "a following pass is slowed by its slope, and by its camera where it's flat" {
@@ -58,7 +58,7 @@ test "a following pass is slowed by its slope, and by its camera where it's flat
 test "a wall between two photographs makes a following block too low" {
   survey = Survey.of(wall_plan())
   expect survey.photos.all(photo => photo.position.altitude == 1000)
-  expect problems_of(wall_plan(), survey).has(:too_low(0, 200))
+  expect problems_of(wall_plan(), survey).has(:danger(:too_low(0, 200)))
 }
 
 test "following the ground covers the example valley, with no more photographs" {

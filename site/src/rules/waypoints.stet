@@ -9,11 +9,11 @@ import ./ground { Ground }
 import ./layout { Layout }
 import ./legs { leg_height, path_height }
 import ./plan { Plan }
-import ./problems { ceiling_problems, problems_of }
+import ./problems { dangers_of, problems_of }
 import ./surface { is_path_under }
 import ./survey { Survey }
 import ./trips { Homecoming, Trip }
-import ./block { BlockId, Pass }
+import ./block { Pass }
 
 table Action | label: Str {
   take_off   | "take off"
@@ -32,26 +32,8 @@ pub fn as_csv(plan: Plan, survey: Survey) -> Text? {
       and (every it in survey.flights { it.fits(plan.drone) })
       and survey.is_under_ceiling(plan))
 
-  if not low_blocks(survey).is_empty() or not long_flights(plan, survey).is_empty() { return none }
-  if not ceiling_problems(plan, survey).is_empty() { return none }
+  if not dangers_of(plan, survey).is_empty() { return none }
   sheet_of(survey.flights, plan.conditions())
-}
-
-// The blocks that have too little clearance.
-pub fn low_blocks(survey: Survey) -> List<BlockId> {
-  survey.layouts.filter(it => it.clearance < safe_clearance).map(it => it.block.id)
-}
-
-// The numbers of the flights that are too long for a battery, counting from 1.
-pub fn long_flights(plan: Plan, survey: Survey) -> List<Int> {
-  claim result.is_empty() == (every it in survey.flights { it.fits(plan.drone) })
-
-  var numbers = List<Int>()
-  for index, flight in survey.flights {
-    if not flight.fits(plan.drone) { numbers.push(index + 1) }
-  }
-
-  numbers
 }
 
 // The most meters that a flight's waypoints take it above the ground straight below, rounded up.

@@ -157,7 +157,7 @@ test "over any part of the valley, waypoints download under a ceiling that the b
   (plan.drone.battery_minutes, plan.camera.seconds_per_photo) = (120, seconds_per_photo)
   plan.ceiling = Ceiling.of(layout.lay_out(plan)[0].greatest_height else 0)
   survey = Survey.of(plan)
-  is_safe = low_blocks(survey).is_empty() and long_flights(plan, survey).is_empty()
+  is_safe = survey.layouts[0].clearance >= 300 and survey.flights.all(it => it.fits(plan.drone))
   if is_safe {
     expect_safe_sheet(as_csv(plan, survey) else panic("it's safe"), plan, survey.flights)
   }

@@ -2,11 +2,10 @@
 import browser
 import json
 import widgets/toasts
-import ../rules/block { letter }
 import ../rules/plan { Plan }
-import ../rules/problems { ceiling_problems, problems_of }
+import ../rules/problems { dangers_of, problems_of }
 import ../rules/waypoints
-import ../words
+import ../sentences
 import ./editor
 import ./workspace
 
@@ -36,35 +35,13 @@ pub fn download_plan() {
 }
 
 pub fn download_waypoints() {
-  sheet = waypoints.as_csv(editor.plan, editor.survey)
-    else return toasts.show(why_no_waypoints(), kind: :error, duration: 10s)
+  sheet = waypoints.as_csv(editor.plan, editor.survey) else {
+    why = sentences.why_no_waypoints(dangers_of(editor.plan, editor.survey))
+    return toasts.show(why, kind: :error, duration: 10s)
+  }
 
   Files.download(File([sheet], "waypoints.csv"))
   if not problems_of(editor.plan, editor.survey).is_empty() {
     toasts.show("These waypoints are for a plan that isn't ready to fly.", kind: :warning)
   }
-}
-
-fn why_no_waypoints() -> Text {
-  blocks = waypoints.low_blocks(editor.survey).map(id => letter(id))
-  flights = waypoints.long_flights(editor.plan, editor.survey)
-  low = match blocks {
-    [] => ""
-    [block] => " Block {block} has too little clearance."
-    else => " Blocks {words.listed(blocks)} have too little clearance."
-  }
-
-  long = match flights {
-    [] => ""
-    [flight] => " Flight {flight} is too long for a battery."
-    else => " Flights {words.number_ranges(flights)} are too long for a battery."
-  }
-
-  high = ceiling_problems(editor.plan, editor.survey).map(problem => match problem {
-    :too_high(id, meters) => " {words.block_too_high(id, meters)}"
-    :flights_too_high(numbers, meters) => " {words.flights_too_high(numbers, meters)}"
-    else => panic("it isn't about the ceiling")
-  })
-
-  "No waypoints were downloaded.{low}{high.join("")}{long}"
 }
