@@ -200,6 +200,13 @@ pub proof fn has_safe_passes(layout: Layout, plan: Plan) {
   }
 }
 
+// No pass starts on the ground at the launch point.
+pub proof fn passes_start_in_the_air(plan: Plan) {
+  claim every it in lay_out(plan) {
+    every pass in it.passes { pass.start() != plan.launch_position() }
+  }
+}
+
 proof fn is_clear_inside(
   outline: Rectangle,
   from: Point,

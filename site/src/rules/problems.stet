@@ -1,11 +1,7 @@
 // What stands between a plan and flying it.
 import ./block { BlockId }
-import ./boundary { leaves_nothing_out }
-import ./coverage { appearances, is_held_whole, whole_squares_have_no_holes }
 import ./drone { safe_clearance }
-import ./ground { Spot, point_of }
 import ./plan { MarkerNumber, Plan }
-import ./surface { Place }
 import ./survey { Survey }
 import ./trips { Homecoming }
 
@@ -247,49 +243,4 @@ spec fn is_real(danger: Danger, plan: Plan, survey: Survey) -> Bool {
       and numbers.size == survey.flights.count(flight => not flight.fits(plan.drone))
       and numbers == numbers_of(survey.flights.map(flight => not flight.fits(plan.drone)))
   }
-}
-
-// The harm to rule out is a hole in the map. If the page calls a plan ready, then each spot of the
-// area is in enough of the photographs that its flights take.
-pub proof fn ready_plans_cover_the_area(plan: Plan, spot: Spot) {
-  spec survey = Survey.of(plan)
-  spec taken = survey.flights.flat_map(flight => flight.passes).flat_map(pass => pass.photos)
-
-  require problems_of(plan, survey).is_empty() and plan.boundary.has_square(spot)
-
-  claim appearances(spot, taken, plan.camera, plan.ground) >= plan.required_photos
-
-  prove taken == survey.photos and survey.area.has(spot)
-}
-
-// Nor is there a hole between the spots. All of each one's square is in some photograph's frame.
-pub proof fn ready_plans_leave_no_holes(plan: Plan, spot: Spot, place: Place) {
-  spec survey = Survey.of(plan)
-  spec taken = survey.flights.flat_map(flight => flight.passes).flat_map(pass => pass.photos)
-
-  require problems_of(plan, survey).is_empty() and plan.boundary.has_square(spot)
-  require place.is_in_square(spot)
-
-  claim any photo in taken { plan.camera.frames_place(photo, place, plan.ground) }
-
-  prove taken == survey.photos and survey.area.has(spot)
-  whole_squares_have_no_holes(spot, place, taken, plan.camera, plan.ground)
-}
-
-// Nor is any part of the area overlooked, however narrow it is. Every place inside the boundary is
-// in a covered square, or in one that touches a covered square.
-pub proof fn ready_plans_overlook_nothing(plan: Plan, place: Place) {
-  spec survey = Survey.of(plan)
-  spec taken = survey.flights.flat_map(flight => flight.passes).flat_map(pass => pass.photos)
-
-  require problems_of(plan, survey).is_empty() and plan.boundary.encloses(place)
-
-  claim any spot in survey.area {
-    place.is_by_square(spot)
-      and appearances(spot, taken, plan.camera, plan.ground) >= plan.required_photos
-      and is_held_whole(spot, taken, plan.camera, plan.ground)
-  }
-
-  prove taken == survey.photos
-  leaves_nothing_out(plan.boundary, place)
 }

@@ -4,7 +4,7 @@ import ./fixtures { expect_safe_leg }
 import ./flights { Flight }
 import ./geometry { Point, Position }
 import ./plan { Plan }
-import ./waypoints { flight_height }
+import ./route { flight_height }
 
 data Row { flight: Int, is_photograph: Bool, pass: Text, position: Position }
 

@@ -7,7 +7,7 @@ import ./geometry { Point }
 import ./ground { Spot, point_of, spot_count, spot_spacing }
 import ./layout { Layout, is_measured, is_mown, lay_out }
 import ./plan { Marker, Plan }
-import ./waypoints { flight_height }
+import ./route { flight_height }
 
 pub data Sighting { marker: Marker, photo_count: Int }
 

@@ -8,6 +8,9 @@ import ./fixtures {
 import ./flights { split_into_flights }
 import ./examples
 import ./geometry { Point }
+import ./ground { Ground }
+import ./layout
+import ./problems { problems_of }
 import ./rectangle { Rectangle }
 import ./sheet_model { expect_safe_sheet }
 
