@@ -5,7 +5,7 @@ import ./commands
 import ./map/side_view { SideView }
 import ./map/site_map { SiteMap }
 import ./map/toolbar { Toolbar }
-import ./panels/field { Refusals }
+import ./panels/refusals { Refusals }
 import ./panels/side_panel { SidePanel }
 import ./state/editor
 import ./top_bar { TopBar }

@@ -8,15 +8,15 @@ import ../rules/rectangle { Rectangle }
 
 with test_tabs
 
-const refusals = ".refusals span"
+const messages = ".refusals span"
 
 // A field takes both ends of its range, and names that range when it refuses what's just outside.
 fn expect_range(tab: BrowserTab, label: Str, least: Int, most: Int, rest: Str) {
   for (inside, outside) in [(least, least - 1), (most, most + 1)] {
     enter(tab, label, "{outside}")
-    expect text_of(tab, refusals) == "{label}: Enter {least} to {most} {rest}"
+    expect text_of(tab, messages) == "{label}: Enter {least} to {most} {rest}"
     enter(tab, label, "{inside}")
-    expect text_of(tab, refusals) == ""
+    expect text_of(tab, messages) == ""
   }
 }
 
@@ -39,7 +39,7 @@ test "the fields for the requirement, a block, the brush and a point say what th
   expect_range(tab, "North edge", 0, 680, edge_advice)
   expect_range(tab, "South edge", 700, 1000, edge_advice)
   enter(tab, "South edge", "800.5")
-  expect text_of(tab, refusals) == "South edge: Enter 0 to 1000 {edge_advice}"
+  expect text_of(tab, messages) == "South edge: Enter 0 to 1000 {edge_advice}"
   enter(tab, "South edge", "800")
 
   tab.click("Flights")
@@ -124,7 +124,7 @@ test "a refused entry that's left is put back, and its message stays until it's 
   tab = open_plan(field_plan())
   tab.type("Photographs required", each("31", "2.5", "many"))
   tab.click("Equipment")
-  expect text_of(tab, refusals)
+  expect text_of(tab, messages)
     == "Photographs required: Enter 1 to 30 photographs. Use a whole number."
   expect tab.value("Photographs required") == "2" and tab.is_disabled("Undo")
   tab.click("Dismiss")
@@ -141,9 +141,9 @@ test "several messages show together, and an entry that's taken ends only its ow
   enter(tab, "West edge", "861")
   enter(tab, "North edge", "721")
   enter(tab, "Side overlap", "96")
-  expect text_of(tab, refusals) == "{overlap} | {west} | {north}"
+  expect text_of(tab, messages) == "{overlap} | {west} | {north}"
   enter(tab, "North edge", "720")
-  expect text_of(tab, refusals) == "{overlap} | {west}"
+  expect text_of(tab, messages) == "{overlap} | {west}"
   expect saved_plan(tab).blocks[0].outline.north == 720
   tab.click("Undo")
   expect ["West edge", "North edge", "Side overlap"].map(it => tab.value(it))
@@ -157,7 +157,7 @@ test "a message can be dismissed by the very click that leaves another refused e
   enter(tab, "Focal length", "0")
   tab.type("Photographs required", "31")
   tab.click("Dismiss")
-  expect text_of(tab, refusals)
+  expect text_of(tab, messages)
     == "Photographs required: Enter 1 to 30 photographs. Use a whole number."
 }
 
@@ -169,7 +169,7 @@ test "one click dismisses a message and leaves a refused entry, whichever of the
   tab.type(second, "900")
   tab.click("Dismiss")
   tab.focus("Photographs required")
-  expect tab.count(css(refusals)) == 1 and text_of(tab, refusals).starts_with("{second}: Enter 0")
+  expect tab.count(css(messages)) == 1 and text_of(tab, messages).starts_with("{second}: Enter 0")
 }
 
 test "a measurement may have the decimal mark of the reader's language" {

@@ -1,7 +1,7 @@
 // The plan at a glance.
 import ../state/editor
 import ../words
-import ./field { Setting }
+import ./settings { Setting }
 
 pub view Summary() {
   survey = editor.survey

@@ -65,7 +65,13 @@ pub fn Rectangle.stretched(self, grip: Grip, to: Point) -> Rectangle {
   }
 }
 
-pub type Edge = west | east | north | south
+// `farthest` is the site's own size in that direction.
+pub table Edge | label: Str   | farthest: Int {
+  west         | "West edge"  | site_width
+  east         | "East edge"  | site_width
+  north        | "North edge" | site_depth
+  south        | "South edge" | site_depth
+}
 
 pub fn Rectangle.place_of(self, edge: Edge) -> Int {
   match edge {
