@@ -7,6 +7,7 @@ import ../rules/edits { Part }
 import ../rules/geometry { Point, site_depth, site_width }
 import ../rules/rectangle { Grip, Rectangle, least_side }
 import ./editor
+import ./pinching
 import ./sketching
 import ./workspace
 
@@ -45,7 +46,7 @@ fn point_under(event: PointerEvent) -> Point {
 pub fn press(event: PointerEvent) {
   aimed = @aimed_at.take()
   @pointer = point_under(event)
-  if event.button != 0 or editor.is_held { return }
+  if event.button != 0 or pinching.is_under_way { return }
 
   // A mouse, a pen or a finger calls off what another of them was doing.
   if @drag is some(earlier) and earlier.press.id != event.id {
@@ -90,7 +91,7 @@ fn handle_for(aimed: Handle?) -> Handle? {
 // A mouse's press enters what was typed in a field, but a finger's or a pen's doesn't. It's done as
 // they arrive, since the press itself may take the field away before its change is heard.
 pub fn arrive(event: PointerEvent) {
-  if (event.touch or event.pen) and not editor.is_held {
+  if (event.touch or event.pen) and not pinching.is_under_way {
     document.query_selector("input:focus")?.blur()
   }
 }

@@ -6,14 +6,12 @@ import widgets/toasts
 import ../rules/examples
 import ../rules/plan { Plan }
 import ../rules/survey { Survey }
+import ./pinching
 
 var history = undo.History<Plan>.new(max_steps: 200)
 
 // The plan as a drag would leave it. It's shown, but isn't saved until the drag ends.
 var draft: Plan? = none
-
-// While it's held, nothing changes the plan.
-pub var is_held = false
 
 // Earlier versions kept the plan in the ordinary area, from which a crash can take a minute's work.
 // What they left there is used until the first change.
@@ -47,8 +45,12 @@ task catch_up_on_waking {
   }
 }
 
-// Returns false, and shows the newer plan, if another tab has saved one that this one hasn't shown.
-fn save(plan: Plan) -> ignorable Bool {
+// Every change comes through here. `step` updates the history, and gives any plan to save.
+// Returns false during a pinch, or if another tab has saved a plan that this one hasn't shown.
+fn commit(step: fn() -> Plan?) -> ignorable Bool {
+  @draft = none
+  if pinching.is_under_way { return false }
+  next = step() else return true
   shown = copy @saved.value
   @saved.read_again()
   if @saved.value != shown {
@@ -57,11 +59,9 @@ fn save(plan: Plan) -> ignorable Bool {
     return false
   }
 
-  @saved.set(plan)
+  @saved.set(next)
   true
 }
-
-pub fn hold(is_held: Bool) { @is_held = is_held }
 
 // The repeats of a held key are undone together with its first press.
 pub fn change(make_change: fn(edit Plan), is_repeat: Bool = false) {
@@ -70,26 +70,25 @@ pub fn change(make_change: fn(edit Plan), is_repeat: Bool = false) {
   replace_plan(next, is_repeat: is_repeat)
 }
 
-// Returns false if the plan is held, or if another tab got there first.
+// Returns false if the change isn't allowed just now.
 pub fn replace_plan(next: Plan, is_repeat: Bool = false) -> ignorable Bool {
-  @draft = none
-  if @is_held { return false }
-  if next == @saved.value { return true }
-  if not (is_repeat and @history.can_undo()) { @history.record(@saved.value) }
-  save(next)
+  commit(() => {
+    if next == @saved.value { return none }
+    if not (is_repeat and @history.can_undo()) { @history.record(@saved.value) }
+    next
+  })
 }
 
 // In the middle of a drag, it takes back just that drag.
 pub fn step_back() {
   if @has_draft { return drop_draft() }
   var restored = copy @saved.value
-  if not @is_held and @history.undo(edit restored) { save(restored) }
+  commit(() => if @history.undo(edit restored) { restored } else { none })
 }
 
 pub fn step_forward() {
-  @draft = none
   var restored = copy @saved.value
-  if not @is_held and @history.redo(edit restored) { save(restored) }
+  commit(() => if @history.redo(edit restored) { restored } else { none })
 }
 
 // Shows the saved plan with a change, in place of any earlier draft.
