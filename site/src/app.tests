@@ -1,5 +1,5 @@
 import test_tabs { BrowserTab, css, open_tab }
-import ./helpers { enter, open_plan, path_of, text_of }
+import ./helpers { ask_for_waypoints, enter, open_plan, path_of, text_of }
 import ./rules/block { Block }
 import ./rules/drone { Drone }
 import ./rules/examples
@@ -17,6 +17,33 @@ test "the first visit shows a valley, with its river, its contours and some gaps
   expect tab.count(css(".contour")) >= 10
   expect text_of(tab, ".headline") == "85.8% of 55.5 ha covered"
   expect text_of(tab, ".totals span").starts_with("351 photographs | 3 flights |")
+}
+
+test "README.md's first plan goes as it's shown there" {
+  tab = open_tab("/")
+  expect text_of(tab, ".verdict span")
+    == "7.8 ha is in too few photographs. | Markers 3 and 5 are in too few photographs."
+  for (block, covered) in [("A", "90.1%"), ("B", "100%")] {
+    tab.click("Settings of block {block}")
+    tab.click("Follow the ground")
+    expect text_of(tab, ".headline strong") == covered
+  }
+
+  expect text_of(tab, ".verdict span").starts_with("Ready.")
+  expect text_of(tab, ".totals span").starts_with("351 photographs |")
+  tab.click("Flights")
+  expect text_of(tab, ".greatest-height") == "Up to 160 m | Up to 152 m | Up to 143 m"
+  expect text_of(tab, "tbody td:not(:first-child)")
+    == "A1–7 | 16:06 | 74% | A8–9, B1–6 | 16:16 | 74% | B7–9 | 8:44 | 40%"
+  ask_for_waypoints(tab)
+  expect tab.downloads()[0].name == "waypoints.csv"
+  expect tab.downloads()[0].text().lines()[..5] == [
+    "flight,action,pass,east_m,north_m,above_launch_m",
+    "1,take off,,0,0,0.0",
+    "1,fly to,,0,0,145.0",
+    "1,photograph,A1,-600,340,145.0",
+    "1,photograph,A1,-565,340,143.2",
+  ]
 }
 
 test "a covered field shows its totals and its passes, and no gaps" {
