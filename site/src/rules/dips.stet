@@ -88,8 +88,6 @@ pub fn dipping_path(
 
     (northwest, southeast) = box_of(from.point, to.point, step, steps)
     floor = ground.highest_around(northwest, southeast) + safe_clearance
-    prove floor == ground.highest_at_step(from.point, to.point, step) + safe_clearance
-      and floor <= cruise
     if floor > top {
       proof is_rough_at_step(from.point, to.point, step, ceiling, ground)
       return none

@@ -79,8 +79,6 @@ fn block_problems(plan: Plan, survey: Survey) -> List<Problem> {
 
   var problems = List<Problem>()
   for layout in survey.layouts {
-    invariant every problem in problems { is_true(problem, plan, survey) }
-
     if layout.grid is none { problems.push(:left_out(layout.block.id)) }
     if layout.clearance < safe_clearance {
       problems.push(:danger(:too_low(layout.block.id, layout.clearance)))

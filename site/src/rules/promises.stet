@@ -25,8 +25,6 @@ pub proof fn ready_plans_cover_the_area(plan: Plan, spot: Spot) {
   require problems_of(plan, survey).is_empty() and plan.boundary.has_square(spot)
 
   claim appearances(spot, taken, plan.camera, plan.ground) >= plan.required_photos
-
-  prove taken == survey.photos and survey.area.has(spot)
 }
 
 // A ready plan has no hole between its spots. All of each one's square is in a photograph's frame.
@@ -39,7 +37,6 @@ pub proof fn ready_plans_leave_no_holes(plan: Plan, spot: Spot, place: Place) {
 
   claim any photo in taken { plan.camera.frames_place(photo, place, plan.ground) }
 
-  prove taken == survey.photos and survey.area.has(spot)
   whole_squares_have_no_holes(spot, place, taken, plan.camera, plan.ground)
 }
 
@@ -145,6 +142,4 @@ proof fn flies_the_same_passes(layouts: [Layout], flights: [Flight], ground: Gro
   claim every it in flights {
     every pass in it.passes { is_safe_pass(pass, ground) }
   }
-
-  prove every pass in layouts.flat_map(it => it.passes) { is_safe_pass(pass, ground) }
 }

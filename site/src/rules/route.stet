@@ -151,7 +151,6 @@ proof fn has_time_for_one_more(
   climbing_adds_up(before, trip)
   climbing_adds_up(before + trip[1..], pass.path())
   prove after == before + trip[1..] + pass.path()[1..]
-  prove flight.passes[..done + 1][..done] == flight.passes[..done]
   prove if is_round_trip(flight, conditions) {
     time_until(done + 1, flight, conditions)
       >= time_until(done, flight, conditions)

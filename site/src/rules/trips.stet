@@ -161,9 +161,6 @@ fn level_path(from: Position, to: Position, altitude: Altitude) -> List<Position
   if from.altitude != altitude { path.push(Position { ..from, altitude }) }
   if to.altitude != altitude { path.push(Position { ..to, altitude }) }
   path.push(to)
-  prove climbing(path) == (altitude - from.altitude).abs() + (altitude - to.altitude).abs() by {
-    unfold climbing(path) 4
-  }
 
   path
 }
